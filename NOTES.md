@@ -1,0 +1,34 @@
+# Notes
+
+## Open questions about the spec
+Each has the answer that the app gives today.
+
+- **Does fixing a source fix what was built from it?** No. Each table keeps its bad days until it is rebuilt itself.
+- **What does changing a link do to the past?** A link says how a table has always been built. So a new link or table picks up every earlier warning that wasn't withdrawn, and an old rebuild stops counting if the new input was bad at the time. Removing a link takes away the days that only it reached, but never makes a held-back rebuild count.
+- **Which days does a monthly total spoil?** The whole calendar month, including the days before the bad one.
+- **Are days that haven't come yet affected?** Yes, if a window or a month reaches them. A rebuild may cover them too, and a later warning marks them again.
+- **Who may see the board?** Only people who were invited, since it describes a company's systems.
+
+## Rules that must always hold
+Who may do what:
+- A visitor sees nothing.
+- An analyst sees every table, warning and rebuild, and chooses what to follow.
+- An engineer also lists, changes and removes tables, posts and withdraws warnings, records rebuilds, and invites or disables analysts.
+- An admin also gives out roles, and can load an example onto an empty board.
+- Nobody sees or changes what someone else follows.
+
+The data:
+- A table's bad days are exactly those reached along any path from a warning, less those that a later rebuild has cleared.
+- A rebuild clears a day only if all its inputs were clean when it was recorded, whatever the engineer's screen showed.
+- No day is shown as clean while a day that it's built from is bad.
+- A rebuild never clears a warning that its engineer hasn't been shown.
+- No table is built from itself, however indirectly, or from one that isn't listed.
+- History is never rewritten, and nobody acts in someone else's name.
+
+## Other rules that a user would notice
+- A window of N days is the day itself and the N − 1 before it. N is from 2 to 366.
+- A warning is about days from the year 2000 on that have begun somewhere on Earth.
+- Any engineer can withdraw a false alarm, with a reason. Days that another warning reaches stay bad.
+- A rebuild that's held back is still recorded, and has to be recorded again once its inputs are clean.
+- No two tables have the same name, whatever its capitals.
+- A table can't be removed while another draws on it. Its history stays.
