@@ -1,0 +1,31 @@
+pub fn date(text: Str) -> time.Date { time.Date.parse(text) else panic("not a date") }
+
+pub fn span(first: Str, last: Str) -> Span {
+  Span.between(date(first), date(last)) else panic("the dates are out of order")
+}
+
+// Scenes start on March 1, 2027, so most tests are about the month before.
+pub fn feb(first: Int, last: Int) -> Span {
+  span("2027-02-{first.zero_pad(2)}", "2027-02-{last.zero_pad(2)}")
+}
+
+expect Span.between(date("2027-02-02"), date("2027-02-01")) is none
+
+test "a month runs from its first day to its last, in a leap year too" {
+  expect month_of(date("2027-02-14").day_number()) == feb(1, 28)
+  expect month_of(date("2028-02-01").day_number()) == span("2028-02-01", "2028-02-29")
+  expect month_of(date("2026-12-31").day_number()) == span("2026-12-01", "2026-12-31")
+  expect month_of(last_day) == span("9999-12-01", "9999-12-31")
+}
+
+test "cutting the middle out of a span leaves both ends" {
+  expect without([feb(1, 9)], [feb(3, 4), feb(9, 12)]) == [feb(1, 2), feb(5, 8)]
+  expect without([feb(3, 4)], [feb(1, 9)]).is_empty()
+  expect common([feb(1, 9)], [feb(3, 4), feb(9, 12)]) == [feb(3, 4), feb(9, 9)]
+}
+
+test "spans that overlap or touch are merged, and no day is counted twice" {
+  spans = [feb(8, 9), feb(1, 4), feb(2, 3), feb(5, 6)]
+  expect merged(spans) == [feb(1, 6), feb(8, 9)]
+  expect count(spans) == 8 and count([]) == 0
+}
