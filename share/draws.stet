@@ -34,3 +34,13 @@ pub fn Draw.widen(self, input: Span) -> Span {
     }
   }
 }
+
+pub fn Draw.widen_all(self, inputs: [Span]) -> List<Span> {
+  claim every day: Day {
+    days.covers(result, day) == any input_day: Day {
+      days.covers(inputs, input_day) and feeds(self, input_day, day)
+    }
+  }
+
+  inputs.map(input => @widen(input))
+}

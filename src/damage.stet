@@ -1,0 +1,154 @@
+// Which days of which tables are bad, and how a warning, a withdrawal and a rebuild change that.
+import ../share/days { Day, Span, covers }
+import ../share/draws { Draw, feeds }
+import ./lineage { Lineage, Link }
+
+// The days of one table that are still bad because of one warning.
+pub data Mark { warning: Int, days: List<Span> }
+
+pub type Damage { lineage: Lineage, pub readonly marks: List<List<Mark>> }
+  claim @marks.size == @lineage.inputs.size
+  // No day is ever clean while a day that it's built from is bad.
+  claim every table in 0..@marks.size {
+    every link in @lineage.inputs[table] {
+      passes_on(@marks[link.source], link.draw, @marks[table])
+    }
+  }
+
+pub fn Damage.new(take lineage: Lineage) -> Damage {
+  claim every marks in result.marks { marks.is_empty() }
+
+  marks = List.filled(lineage.size(), List<Mark>())
+  Damage { lineage, marks }
+}
+
+pub fn Damage.bad_days(self, table: Size) -> List<Span> {
+  require table < @marks.size
+  claim every day: Day { covers(result, day) == is_bad(@marks[table], day) }
+
+  var spans = List<Span>()
+  for mark in @marks[table] { spans.extend(mark.days) }
+  days.merged(spans)
+}
+
+// Returns the days that a rebuild can't clear yet.
+pub fn Damage.blocked_days(self, table: Size) -> List<Span> {
+  require table < @marks.size
+  claim every day: Day { covers(result, day) == @has_bad_input(table, day) }
+
+  links = @lineage.inputs[table]
+  var spans = List<Span>()
+  for at, link in links {
+    invariant every day: Day {
+      covers(spans, day) == any i in 0..at { @spoils(links[i], day) }
+    }
+
+    spoiled = link.draw.widen_all(@bad_days(link.source))
+    prove every day: Day { covers(spoiled, day) == @spoils(link, day) }
+    spans.extend(spoiled)
+  }
+
+  days.merged(spans)
+}
+
+// Marks exactly the days that the warning reaches, along any path.
+pub fn Damage.warn(edit self, warning: Int, origin: Size, warned: Span) {
+  claim identical(@lineage, old @lineage)
+  claim every table in 0..@marks.size {
+    every day: Day {
+      every number: Int {
+        is_marked(@marks[table], day, number)
+          == (is_marked((old @marks)[table], day, number)
+            or (number == warning and @lineage.reaches(origin, warned, table, day)))
+      }
+    }
+  }
+
+  reached = @lineage.reach(origin, warned)
+  for table, found in reached {
+    if found is some(span) { @marks[table].push(Mark { warning, days: [span] }) }
+  }
+}
+
+// Takes away one warning's marks, and no others.
+pub fn Damage.withdraw(edit self, warning: Int) {
+  claim identical(@lineage, old @lineage)
+  claim every table in 0..@marks.size {
+    every day: Day {
+      every number: Int {
+        is_marked(@marks[table], day, number)
+          == (is_marked((old @marks)[table], day, number) and number != warning)
+      }
+    }
+  }
+
+  for edit marks in @marks { marks.retain(mark => mark.warning != warning) }
+}
+
+// Clears exactly the rebuilt days whose inputs are all clean, and nothing in any other table.
+pub fn Damage.rebuild(edit self, table: Size, rebuilt: [Span]) {
+  require table < @marks.size
+  claim identical(@lineage, old @lineage)
+  claim every other in 0..@marks.size {
+    other == table or identical(@marks[other], (old @marks)[other])
+  }
+
+  claim every day: Day {
+    every number: Int {
+      is_marked(@marks[table], day, number)
+        == (is_marked((old @marks)[table], day, number)
+          and (not covers(rebuilt, day) or (old self).has_bad_input(table, day)))
+    }
+  }
+
+  clean = days.without(rebuilt, @blocked_days(table))
+  @marks[table] = unmarked(@marks[table], clean)
+}
+
+fn unmarked(marks: [Mark], clean: [Span]) -> List<Mark> {
+  claim every day: Day {
+    every number: Int {
+      is_marked(result, day, number) == (is_marked(marks, day, number) and not covers(clean, day))
+    }
+  }
+
+  var kept = List<Mark>()
+  for mark in marks {
+    left = days.without(mark.days, clean)
+    if not left.is_empty() { kept.push(Mark { warning: mark.warning, days: left }) }
+  }
+
+  kept
+}
+
+// ## What the claims mean
+
+spec fn is_marked(marks: [Mark], day: Day, warning: Int) -> Bool {
+  any mark in marks { mark.warning == warning and covers(mark.days, day) }
+}
+
+spec fn is_bad(marks: [Mark], day: Day) -> Bool {
+  any mark in marks { covers(mark.days, day) }
+}
+
+spec fn Damage.has_bad_input(self, table: Size, day: Day) -> Bool {
+  table < @marks.size and any link in @lineage.inputs[table] { @spoils(link, day) }
+}
+
+spec fn Damage.spoils(self, link: Link, day: Day) -> Bool {
+  link.source < @marks.size and any input_day: Day {
+    feeds(link.draw, input_day, day) and is_bad(@marks[link.source], input_day)
+  }
+}
+
+spec fn passes_on(input: [Mark], draw: Draw, output: [Mark]) -> Bool {
+  every input_day: Day {
+    every day: Day {
+      every warning: Int {
+        if is_marked(input, input_day, warning) and feeds(draw, input_day, day) {
+          is_marked(output, day, warning)
+        }
+      }
+    }
+  }
+}
