@@ -31,4 +31,5 @@ The data:
 - Any engineer can withdraw a false alarm, with a reason. Days that another warning reaches stay bad.
 - A rebuild that's held back is still recorded, and has to be recorded again once its inputs are clean.
 - No two tables have the same name, whatever its capitals.
+- A table has up to 100 inputs, and may draw on one source in several ways.
 - A table can't be removed while another draws on it. Its history stays.

@@ -1,12 +1,14 @@
 import server/access_test { Customer }
-import server/scenarios { anonymous }
+import server/scenarios { TestClient, anonymous }
 import server/two_worlds
 import ./account { joined, signed_in }
+import ./catalog { table_of }
 import ./main { play }
 import ./people { invited }
+import ./tables { relink }
 
 // This fails if a user can see or change what's another's, or use what's only for staff. It finds
-// each export by itself, so keep it when you replace the example. If the app is meant to share
+// each export by itself. If the app is meant to share
 // something, list that here.
 test "each route keeps users apart" with scenarios {
   set_time_limit(5m)
@@ -46,11 +48,22 @@ fn set_up_users(name: Str) -> Customer {
   expect signed_out.post("/_calls/sign_out", "").status() == 204
   ((clerk, _), (leaver, leaver_id)) =
     (invited("clerk-{name}", :engineer), invited("left-{name}", :engineer))
+  fill_board(clerk, name)
   Customer {
     people: [user],
     staff: [copy admin, copy clerk],  // They may see every user's data.
-    staff_only: ["/_calls/people/*"],
+    staff_only: ["/_calls/people/*", "/_calls/tables/*"],
     refused: [(signed_out, "/_calls/account/my_name"), (clerk, only_for_admins)],
     leavers: [(leaver, admin.new_call(Server.people.set_disabled(leaver_id, true)))],
   }
+}
+
+// Sends the calls whose arguments the test can't make up.
+fn fill_board(engineer: TestClient, name: Str) {
+  source = engineer.send(Server.tables.add(table_of("source {name}")))
+  report = table_of("report {name}", [(source, :rolling(7)), (source, :monthly)])
+  relink(engineer, engineer.send(Server.tables.add(report)), [
+    (source, :daily),
+    (source, :rolling(7)),
+  ])
 }

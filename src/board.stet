@@ -1,6 +1,7 @@
 // The whole board as it stands, which most screens draw from.
 import server/backend { User }
-import ./state { Kind, State }
+import ./catalog { Kind, Table }
+import ./state { State }
 
 pub data ListedTable { key id: Text, name: Text, kind: Kind, description: Text }
 
@@ -8,7 +9,7 @@ pub data Board { tables: List<ListedTable> }
 
 export query current(_user: User, db: State) -> Board {
   tables = db.tables.all().map(row => {
-    state.Table { name, kind, description } = row.value()
+    Table { name, kind, description, .. } = row.value()
     ListedTable { id: row.key(), name, kind, description }
   })
 

@@ -1,28 +1,26 @@
 // What the server saves, and the rules that it follows. Rows are held in memory, and each change is
 // synced to a log on disk before the reply is sent.
+import unicode
 import server/members
 import server/saved_state
 import server/store
+import ./catalog { Catalog, Table }
 import ./roles { Role }
 
 // A form shows the message that follows each `where`.
 pub type UserName = Text
   where not it.is_blank() and it.char_count() <= 100, "Enter a name of up to 100 characters."
 
-pub type TableName = Text
-  where not it.is_blank() and it.char_count() <= 80, "Enter a name of up to 80 characters."
+pub data TableIndexes { name: store.Index<Text> }
 
-pub type Note = Text where it.char_count() <= 1_000, "Keep this to 1,000 characters."
-
-// A report is a table that people read. Bad data passes through both in the same way.
-pub type Kind = table | report
-
-pub data Table { name: TableName, kind: Kind, description: Note }
+pub TableIndexes is store.Indexes<Text, Table> {
+  fn add_keys(edit self, _id: Text, table: Table) { @name.add_unique(unicode.name_key(table.name)) }
+}
 
 pub type State {
   // By user id. Show these to others, and not email addresses.
   pub names: store.Table<Text, UserName> = store.Table(),
-  pub tables: store.Table<Text, Table> = store.Table(),  // by id
+  pub tables: store.Table<Text, Table, store.InMemory, TableIndexes> = store.Table(),  // by id
 }
 
 pub State is store.Tables
@@ -57,5 +55,11 @@ pub State is saved_state.Stored {
     only_engineers = is_engineer or tables.all_changes(before.tables, (_, _, _) => false)
     kept_only_engineers = tx.keeps_rule("only an engineer can change the board", only_engineers)
     proved require kept_only_engineers
+  }
+
+  fn invariants(before: State, after: State, edit checks: saved_state.Checks) {
+    can_be_built = after.tables.all_changes(before.tables, (_, _, _) => false)
+      or Catalog.of(after.tables.all().to_map()) is not none
+    checks.guard_rule("no table is built from itself, or from one that isn't listed", can_be_built)
   }
 }

@@ -1,0 +1,27 @@
+pub fn table_of(name: TableName, sources: [(Text, Draw)] = [], kind: Kind = :table) -> Table {
+  var inputs = List<Input>()
+  for row, (source_id, draw) in sources { inputs.push(Input { row, source_id, draw }) }
+  Table { name, kind, inputs }
+}
+
+// Each table's id is its name.
+fn order_of(tables: [Table]) -> List<Text>? {
+  Catalog.of(Map.of(tables, table => (Text(table.name), copy table)))?.tables.keys()
+}
+
+test "a table comes after its inputs, whichever was listed first" {
+  tables = [
+    table_of("c", [("a", :daily), ("b", :monthly)]),
+    table_of("b", [("a", :daily)]),
+    table_of("a"),
+  ]
+
+  expect order_of(tables)?.join(" ") == "a b c"
+}
+
+test "there's no order if the links make a loop, or lead nowhere" {
+  expect order_of([
+    table_of("a", [(each("a", "b", "gone"), :daily)]),
+    table_of("b", [("a", :daily)]),
+  ]) is none
+}

@@ -1,0 +1,73 @@
+// How engineers list, change and remove tables.
+import calls { Edit, Seen }
+import unicode
+import server/backend { Staff, Tx }
+import ./catalog { Catalog, Table }
+import ./state { State }
+
+export query details(_engineer: Staff, db: State, id: Text) -> Table { find(db, id) }
+
+// allow(mass-assignment): An engineer sets every field.
+export mutation add(_engineer: Staff, edit db: State, edit tx: Tx, table: Table) -> Text {
+  id = tx.new_id()
+  check_fits(db, id, table)
+  db.tables.insert(id, table)
+  id
+}
+
+// allow(mass-assignment): An engineer sets every field.
+export mutation update(_engineer: Staff, edit db: State, id: Text, change: Edit<Table>) -> Table {
+  table = change.over(find(db, id))
+  check_fits(db, id, table)
+  db.tables.put(id, table)
+  table
+}
+
+// allow(mass-assignment): What was seen is only compared.
+export mutation remove(_engineer: Staff, edit db: State, id: Text, seen: Seen<Table>) {
+  table = find(db, id)
+  seen.check_unchanged(table)
+  for other in db.tables.all().values() {
+    if other.inputs.any(input => input.source_id == id) {
+      fail calls.invalid("{table.name} can't be removed while {other.name} draws on it.")
+    }
+  }
+
+  db.tables.remove(id)
+}
+
+pub fn find(db: State, id: Str) -> Table {
+  db.tables.get(id)
+    else fail calls.not_found("That table isn't on the board. It may have been removed.")
+}
+
+fn check_fits(db: State, id: Str, table: Table) {
+  if db.tables.find(it => it.name, unicode.name_key(table.name)) is some((other_id, other))
+      and other_id != id {
+    fail calls.invalid("{other.name} is already listed.", field: "name")
+  }
+
+  check_inputs(db, table)
+  var tables = db.tables.all().to_map()
+  tables[id] = table
+  if Catalog.of(tables) is none {
+    fail calls.invalid("Those inputs make a loop, so {table.name} would be built from itself.")
+  }
+}
+
+fn check_inputs(db: State, table: Table) {
+  for at, input in table.inputs {
+    field = "inputs[{at}].source_id"
+    if not db.tables.has(input.source_id) {
+      fail calls.invalid("Choose a table that's on the board.", field: field)
+    }
+
+    is_repeated = table.inputs[..at].any(other => {
+      other.row == input.row or (other.source_id == input.source_id and other.draw == input.draw)
+    })
+
+    if is_repeated {
+      fail calls.invalid("That input is listed twice.", field: field)
+    }
+  }
+}

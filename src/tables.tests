@@ -1,0 +1,94 @@
+import tasks
+import server/scenarios { TestClient }
+import ../share/draws { Draw }
+import ./account { joined, signed_in }
+import ./catalog { table_of }
+import ./main { play }
+import ./people { invited }
+
+with scenarios
+
+// The ids of a source, a three-day window on it, and a report of that window's monthly totals.
+pub data Chain { weights: Text, loads: Text, costs: Text }
+
+pub fn add_chain(engineer: TestClient) -> Chain {
+  weights = engineer.send(Server.tables.add(table_of("weights")))
+  loads = engineer.send(Server.tables.add(table_of("loads", [(weights, :rolling(3))])))
+  costs = engineer.send(Server.tables.add(table_of("Costs", [(loads, :monthly)], :report)))
+  Chain { weights, loads, costs }
+}
+
+pub fn relink(engineer: TestClient, id: Str, sources: [(Text, Draw)]) {
+  seen = engineer.send(Server.tables.details(id))
+  _ = engineer.send(
+    Server.tables.update(id, Edit.of(seen, table_of(seen.name, sources, seen.kind)))
+  )
+}
+
+pub fn remove_table(engineer: TestClient, id: Str) {
+  engineer.send(Server.tables.remove(id, Seen.of(engineer.send(Server.tables.details(id)))))
+}
+
+test "a name that's taken, a missing or repeated input, and a loop are each explained" {
+  play(() => {
+    eve = signed_in("admin")
+    Chain { weights, costs, .. } = add_chain(eve)
+    expect eve.send(Server.tables.add(table_of(" WEIGHTS"))) fails e
+      and e.message == "weights is already listed."
+    expect relink(eve, costs, [("gone", :daily)]) fails e
+      and e.message == "Choose a table that's on the board."
+    expect relink(eve, costs, [(weights, :daily), (weights, :daily)]) fails e
+      and e.message == "That input is listed twice."
+    for source in [copy weights, copy costs] {
+      expect relink(eve, weights, [(source, :daily)]) fails e and e.message.contains("make a loop")
+    }
+
+    relink(eve, costs, [(weights, :rolling(7)), (weights, :monthly)])
+  })
+}
+
+test "two engineers can't make a loop by each adding half of it at once" {
+  play(() => {
+    engineers = [signed_in("admin"), invited("eve", :engineer).0]
+    names: List<Text> = ["a", "b"]
+    ids = names.map(name => engineers[0].send(Server.tables.add(table_of(name))))
+    replies = tasks.map_index(2, i => {
+      change = Edit.of(table_of(names[i]), table_of(names[i], [(ids[1 - i], :daily)]))
+      engineers[i].post_call(Server.tables.update(ids[i], change))
+    })
+
+    expect replies.count(reply => reply.status() == 200) == 1
+    expect replies.count(reply => reply.contains("make a loop")) == 1
+  })
+}
+
+test "a table is only removed if nothing draws on it, and it's as the engineer saw it" {
+  play(() => {
+    eve = signed_in("admin")
+    Chain { loads, costs, .. } = add_chain(eve)
+    expect remove_table(eve, loads) fails e
+      and e.message == "loads can't be removed while Costs draws on it."
+
+    seen = eve.send(Server.tables.details(costs))
+    relink(eve, costs, [])
+    expect eve.send(Server.tables.remove(costs, Seen.of(seen))) fails e
+      and e.code == "changed_elsewhere"
+    expect eve.send(Server.tables.update(costs, Edit.of(seen, table_of("Spend")))) fails e
+      and e.code == "changed_elsewhere"
+
+    remove_table(eve, loads)
+    expect eve.send(Server.tables.details(loads)) fails e and e.kind is :not_found
+  })
+}
+
+test "an analyst can't list, change or remove a table" {
+  play(() => {
+    (eve, ann) = (signed_in("admin"), joined("ann"))
+    costs = add_chain(eve).costs
+    seen = eve.send(Server.tables.details(costs))
+    expect ann.send(Server.tables.add(table_of("mine"))) fails e and e.kind is :forbidden
+    expect ann.send(Server.tables.update(costs, Edit.of(seen, table_of("mine")))) fails e
+      and e.kind is :forbidden
+    expect ann.send(Server.tables.remove(costs, Seen.of(seen))) fails e and e.kind is :forbidden
+  })
+}
