@@ -14,6 +14,8 @@ pub fn Span.between(first: time.Date, last: time.Date) -> Span? {
   if from <= to { Span { first: from, last: to } } else { none }
 }
 
+pub fn Span.first_date(self) -> time.Date { time.Date.from_day_number(@first) }
+pub fn Span.last_date(self) -> time.Date { time.Date.from_day_number(@last) }
 pub fn Span.has(self, day: Day) -> Bool { @first <= day <= @last }
 pub fn Span.length(self) -> Int { @last - @first + 1 }
 

@@ -1,11 +1,13 @@
 import server/access_test { Customer }
 import server/scenarios { TestClient, anonymous }
 import server/two_worlds
+import ../share/days { feb }
 import ./account { joined, signed_in }
 import ./catalog { table_of }
 import ./main { play }
 import ./people { invited }
 import ./tables { relink }
+import ./warnings { warn }
 
 // This fails if a user can see or change what's another's, or use what's only for staff. It finds
 // each export by itself. If the app is meant to share
@@ -52,7 +54,7 @@ fn set_up_users(name: Str) -> Customer {
   Customer {
     people: [user],
     staff: [copy admin, copy clerk],  // They may see every user's data.
-    staff_only: ["/_calls/people/*", "/_calls/tables/*"],
+    staff_only: ["/_calls/people/*", "/_calls/tables/*", "/_calls/warnings/*"],
     refused: [(signed_out, "/_calls/account/my_name"), (clerk, only_for_admins)],
     leavers: [(leaver, admin.new_call(Server.people.set_disabled(leaver_id, true)))],
   }
@@ -61,6 +63,7 @@ fn set_up_users(name: Str) -> Customer {
 // Sends the calls whose arguments the test can't make up.
 fn fill_board(engineer: TestClient, name: Str) {
   source = engineer.send(Server.tables.add(table_of("source {name}")))
+  _ = warn(engineer, source, feb(9, 9))
   report = table_of("report {name}", [(source, :rolling(7)), (source, :monthly)])
   relink(engineer, engineer.send(Server.tables.add(report)), [
     (source, :daily),

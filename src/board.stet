@@ -1,17 +1,53 @@
 // The whole board as it stands, which most screens draw from.
 import server/backend { User }
-import ./catalog { Kind, Table }
+import ../share/days { Span }
+import ./access
+import ./catalog { Input, Kind, Table }
+import ./standing { Standing }
 import ./state { State }
+import ./warnings
 
-pub data ListedTable { key id: Text, name: Text, kind: Kind, description: Text }
+// A warning, and the days of one table that are still bad because of it.
+pub data Cause { key warning: Int, title: Text, origin_id: Text, days: List<Span> }
 
-pub data Board { tables: List<ListedTable> }
+pub data ListedTable {
+  key id: Text,
+  name: Text,
+  kind: Kind,
+  description: Text,
+  inputs: List<Input>,
+  bad: List<Span>,
+  causes: List<Cause>,
+}
 
-export query current(_user: User, db: State) -> Board {
-  tables = db.tables.all().map(row => {
-    Table { name, kind, description, .. } = row.value()
-    ListedTable { id: row.key(), name, kind, description }
-  })
+// A table comes after all of its inputs.
+pub data Board { tables: List<ListedTable>, may_change: Bool }
 
-  Board { tables }
+export query current(user: User, db: State) -> Board {
+  standing = Standing.of(db)
+  Board {
+    tables: standing.catalog.tables.map((id, table) => listed(db, standing, id, table)),
+    may_change: access.may_change_board(user),
+  }
+}
+
+fn listed(db: State, standing: Standing, id: Str, table: Table) -> ListedTable {
+  Table { name, kind, description, inputs } = table
+  ListedTable {
+    id,
+    name,
+    kind,
+    description,
+    inputs,
+    bad: standing.bad_days(id),
+    causes: standing.marks(id).map(mark => {
+      (entry, warning) = warnings.find(db, mark.warning)
+      Cause {
+        warning: mark.warning,
+        title: warning.title,
+        origin_id: entry.table_id,
+        days: mark.days,
+      }
+    }),
+  }
 }

@@ -1,7 +1,12 @@
 import test_tabs
-import server/scenarios { anonymous }
+import server/scenarios { TestClient, anonymous }
 import ./account { joined }
 import ./main { play }
+
+pub fn bad_days(reader: TestClient, table_id: Str) -> List<Span> {
+  tables = reader.send(Server.board.current()).tables
+  tables.first_where(table => table.id == table_id)?.bad else panic("it isn't listed")
+}
 
 test "a new board is empty, and a visitor can't see it" with scenarios, test_tabs {
   play(() => {

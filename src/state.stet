@@ -5,6 +5,7 @@ import server/members
 import server/saved_state
 import server/store
 import ./catalog { Catalog, Table }
+import ./history { Entry, Event }
 import ./roles { Role }
 
 // A form shows the message that follows each `where`.
@@ -17,10 +18,20 @@ pub TableIndexes is store.Indexes<Text, Table> {
   fn add_keys(edit self, _id: Text, table: Table) { @name.add_unique(unicode.name_key(table.name)) }
 }
 
+pub data EntryIndexes { withdraws: store.Index<Int> }
+
+pub EntryIndexes is store.Indexes<Int, Entry> {
+  fn add_keys(edit self, _number: Int, entry: Entry) {
+    if entry.event is :withdrawn(withdrawal) { @withdraws.add_unique(withdrawal.warning) }
+  }
+}
+
 pub type State {
   // By user id. Show these to others, and not email addresses.
   pub names: store.Table<Text, UserName> = store.Table(),
   pub tables: store.Table<Text, Table, store.InMemory, TableIndexes> = store.Table(),  // by id
+  // Entries are numbered from 1.
+  pub history: store.Table<Int, Entry, store.InMemory, EntryIndexes> = store.Table(),
 }
 
 pub State is store.Tables
@@ -46,15 +57,29 @@ pub State is saved_state.Stored {
   // This runs after every change, whichever mutation, job or sign-up made it. If a rule is broken,
   // nothing is saved.
   fn rules(before: State, after: State, edit tx: saved_state.Tx) {
-    State { names, tables } = after
+    State { names, tables, history } = after
     is_engineer = tx.role >= Role.engineer.rank()
 
     only_own_name = names.all_changes(before.names, (member_id, _, _) => member_id == tx.user_id)
     tx.guard_rule("only an engineer can set someone else's name", only_own_name or is_engineer)
 
-    only_engineers = is_engineer or tables.all_changes(before.tables, (_, _, _) => false)
+    only_engineers = is_engineer
+      or (tables.all_changes(before.tables, (_, _, _) => false)
+        and history.all_changes(before.history, (_, _, _) => false))
     kept_only_engineers = tx.keeps_rule("only an engineer can change the board", only_engineers)
     proved require kept_only_engineers
+
+    only_added = history.all_changes(before.history, (number, old_entry, _) => {
+      old_entry is none and number > before.history.size()
+    })
+
+    kept_history = tx.keeps_rule("history is never rewritten", only_added)
+    proved require kept_history
+
+    is_signed =
+      history.all_new_values(before.history, entry => entry.author_id, id => id == tx.user_id)
+    kept_signed = tx.keeps_rule("nobody acts in someone else's name", is_signed)
+    proved require kept_signed
   }
 
   fn invariants(before: State, after: State, edit checks: saved_state.Checks) {
@@ -62,4 +87,26 @@ pub State is saved_state.Stored {
       or Catalog.of(after.tables.all().to_map()) is not none
     checks.guard_rule("no table is built from itself, or from one that isn't listed", can_be_built)
   }
+}
+
+pub fn State.catalog(self) -> Catalog {
+  Catalog.of(@tables.all().to_map()) else panic("an invariant keeps loops out")
+}
+
+pub fn State.withdrawal_of(self, warning: Int) -> Entry? {
+  (_, entry) = try @history.find(it => it.withdraws, warning)
+  entry
+}
+
+// Adds an entry to the history, and returns its number.
+pub fn State.record(
+  edit self,
+  tx: saved_state.Tx,
+  table_id: Str,
+  table_name: Str,
+  take event: Event,
+) -> Int {
+  number = @history.size() + 1
+  @history.insert(number, Entry { table_id, table_name, author_id: tx.user_id, at: tx.now, event })
+  number
 }

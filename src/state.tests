@@ -1,6 +1,8 @@
 // These tests break each rule in `State.rules` on purpose. The mutations never do, so nothing else
 // would notice if a rule were weakened or removed.
+import ../share/days { feb }
 import ./catalog { table_of }
+import ./history { Warning }
 
 // Returns whether the rules let Ann make this edit to `before`, if she has this role.
 fn is_allowed(before: State, role: Role, make_edit: fn(edit State)) -> Bool {
@@ -21,12 +23,21 @@ test "only an engineer can change the tables" {
   expect not is_allowed(State {}, :analyst, db => db.tables.put("a", table_of("a")))
 }
 
-// Table b is a two-day window on table a.
+// Table b is a two-day window on table a, whose February 9 is bad.
 fn linked_pair() -> State {
   var db = State {}
   db.tables.put("a", table_of("a"))
   db.tables.put("b", table_of("b", [("a", :rolling(2))]))
+  db.history.put(1, warning_by("bo"))
   db
+}
+
+fn entry_by(author_id: Str, table_id: Str, event: Event) -> Entry {
+  Entry { table_id, table_name: table_id, author_id, at: Moment.epoch(), event }
+}
+
+fn warning_by(author_id: Str) -> Entry {
+  entry_by(author_id, "a", :warned(Warning { days: feb(9, 9), title: "Wrong" }))
 }
 
 test "no table is built from itself, or from one that isn't listed" {
@@ -34,4 +45,15 @@ test "no table is built from itself, or from one that isn't listed" {
   expect not is_allowed(linked_pair(), :engineer, db => db.tables.put("a", looped))
   expect not is_allowed(linked_pair(), :engineer, db => db.tables.remove("a"))
   expect is_allowed(linked_pair(), :engineer, db => db.tables.remove("b"))
+}
+
+test "only an engineer adds to the history, and only in their own name" {
+  expect is_allowed(linked_pair(), :engineer, db => db.history.put(2, warning_by("ann")))
+  expect not is_allowed(linked_pair(), :analyst, db => db.history.put(2, warning_by("ann")))
+  expect not is_allowed(linked_pair(), :engineer, db => db.history.put(2, warning_by("bo")))
+}
+
+test "history is never rewritten" {
+  expect not is_allowed(linked_pair(), :admin, db => db.history.put(each(0, 1), warning_by("ann")))
+  expect not is_allowed(linked_pair(), :admin, db => db.history.remove(1))
 }

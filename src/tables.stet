@@ -3,6 +3,7 @@ import calls { Edit, Seen }
 import unicode
 import server/backend { Staff, Tx }
 import ./catalog { Catalog, Table }
+import ./history { Source }
 import ./state { State }
 
 export query details(_engineer: Staff, db: State, id: Text) -> Table { find(db, id) }
@@ -12,19 +13,31 @@ export mutation add(_engineer: Staff, edit db: State, edit tx: Tx, table: Table)
   id = tx.new_id()
   check_fits(db, id, table)
   db.tables.insert(id, table)
+  _ = db.record(tx, id, table.name, :listed(sources_of(db, table)))
   id
 }
 
 // allow(mass-assignment): An engineer sets every field.
-export mutation update(_engineer: Staff, edit db: State, id: Text, change: Edit<Table>) -> Table {
-  table = change.over(find(db, id))
+export mutation update(
+  _engineer: Staff,
+  edit db: State,
+  edit tx: Tx,
+  id: Text,
+  change: Edit<Table>,
+) -> Table {
+  saved = find(db, id)
+  table = change.over(saved)
   check_fits(db, id, table)
   db.tables.put(id, table)
+  if table.inputs != saved.inputs {
+    _ = db.record(tx, id, table.name, :relinked(sources_of(db, table)))
+  }
+
   table
 }
 
 // allow(mass-assignment): What was seen is only compared.
-export mutation remove(_engineer: Staff, edit db: State, id: Text, seen: Seen<Table>) {
+export mutation remove(_engineer: Staff, edit db: State, edit tx: Tx, id: Text, seen: Seen<Table>) {
   table = find(db, id)
   seen.check_unchanged(table)
   for other in db.tables.all().values() {
@@ -34,11 +47,16 @@ export mutation remove(_engineer: Staff, edit db: State, id: Text, seen: Seen<Ta
   }
 
   db.tables.remove(id)
+  _ = db.record(tx, id, table.name, :removed)
 }
 
 pub fn find(db: State, id: Str) -> Table {
   db.tables.get(id)
     else fail calls.not_found("That table isn't on the board. It may have been removed.")
+}
+
+fn sources_of(db: State, table: Table) -> List<Source> {
+  table.inputs.map(input => Source { name: find(db, input.source_id).name, draw: input.draw })
 }
 
 fn check_fits(db: State, id: Str, table: Table) {

@@ -1,0 +1,35 @@
+// How the board stands now. Bad days aren't saved, but are worked out by replaying the history over
+// today's links, so they can't fall out of step with either.
+import ../share/days { Span }
+import ./catalog { Catalog }
+import ./damage { Damage, Mark }
+import ./history { Entry }
+import ./state { State }
+
+pub type Standing { pub readonly catalog: Catalog, damage: Damage }
+
+pub fn Standing.of(db: State) -> Standing {
+  catalog = db.catalog()
+  var standing = Standing { damage: Damage(catalog.lineage), catalog }
+  for row in db.history.all() { standing.replay(row.key(), row.value()) }
+  standing
+}
+
+fn Standing.replay(edit self, number: Int, entry: Entry) {
+  table = @catalog.position(entry.table_id) else return  // It has been removed since.
+  match entry.event {
+    :warned(warning) => @damage.warn(number, table, warning.days)
+    :withdrawn(withdrawal) => @damage.withdraw(withdrawal.warning)
+    :listed(_) | :relinked(_) | :removed => {}
+  }
+}
+
+pub fn Standing.marks(self, table_id: Str) -> List<Mark> { @damage.marks[@position(table_id)] }
+
+pub fn Standing.bad_days(self, table_id: Str) -> List<Span> {
+  @damage.bad_days(@position(table_id))
+}
+
+fn Standing.position(self, table_id: Str) -> Size {
+  @catalog.position(table_id) else panic("callers only ask about a table that's listed")
+}

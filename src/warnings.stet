@@ -1,0 +1,70 @@
+// How engineers post a warning, and withdraw a false alarm.
+import calls
+import time
+import server/backend { Staff, Tx }
+import ../share/days { Span }
+import ./account
+import ./catalog { Note }
+import ./history { Entry, Headline, Warning, Withdrawal }
+import ./state { State }
+import ./tables
+
+// A day begins this much earlier in Kiribati than it does in UTC.
+const earliest_zone = 14h
+
+// Returns the warning's number.
+export mutation post(
+  _engineer: Staff,
+  edit db: State,
+  edit tx: Tx,
+  table_id: Text,
+  first: time.Date,
+  last: time.Date,
+  title: Headline,
+  details: Note = "",
+) -> Int {
+  table = tables.find(db, table_id)
+  days = checked_span(first, last)
+  if last > time.date(tx.now + earliest_zone) {
+    fail calls.invalid("That day hasn't come yet.", field: "last")
+  }
+
+  db.record(tx, table_id, table.name, :warned(Warning { days, title, details }))
+}
+
+// A warning can't be edited, so its number says all that the engineer saw.
+export mutation withdraw(
+  _engineer: Staff,
+  edit db: State,
+  edit tx: Tx,
+  number: Int,
+  reason: Headline,
+) {
+  (entry, _) = find(db, number)
+  if db.withdrawal_of(number) is some(earlier) {
+    fail calls.invalid(
+      "{account.name_of(db, earlier.author_id)} has already withdrawn this warning."
+    )
+  }
+
+  withdrawal = Withdrawal { warning: number, reason }
+  _ = db.record(tx, entry.table_id, entry.table_name, :withdrawn(withdrawal))
+}
+
+pub fn find(db: State, number: Int) -> (Entry, Warning) {
+  if db.history.get(number) is some(entry) and entry.event is :warned(warning) {
+    return (copy entry, copy warning)
+  }
+
+  fail calls.not_found("There's no such warning.")
+}
+
+// The limit on the year catches one that was typed with two digits.
+pub fn checked_span(first: time.Date, last: time.Date) -> Span {
+  if first.year < 2000 {
+    fail calls.invalid("Choose a day in 2000 or later.", field: "first")
+  }
+
+  Span.between(first, last)
+    else fail calls.invalid("The last day can't be before the first.", field: "last")
+}

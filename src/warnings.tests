@@ -1,0 +1,100 @@
+import server/scenarios { TestClient, kill, start, wait }
+import ../share/days { date, feb, span }
+import ./account { joined, signed_in }
+import ./board { bad_days }
+import ./catalog { table_of }
+import ./main { play }
+import ./tables { Chain, add_chain, relink, remove_table }
+
+with scenarios
+
+pub fn warn(
+  engineer: TestClient,
+  table_id: Str,
+  warned: Span,
+  title: Str = "Scale was off",
+) -> Int {
+  engineer.send(Server.warnings.post(table_id, warned.first_date(), warned.last_date(), title))
+}
+
+test "an analyst sees a warning's days widen from table to table" {
+  play(() => {
+    (eve, ann) = (signed_in("admin"), joined("ann"))
+    Chain { weights, loads, costs } = add_chain(eve)
+    _ = warn(eve, weights, feb(27, 27))
+    expect bad_days(ann, weights) == [feb(27, 27)]
+    expect bad_days(ann, loads) == [span("2027-02-27", "2027-03-01")]
+    expect bad_days(ann, costs) == [span("2027-02-01", "2027-03-31")]
+  })
+}
+
+test "an earlier warning follows the links as they are now" {
+  play(() => {
+    eve = signed_in("admin")
+    Chain { weights, loads, .. } = add_chain(eve)
+    _ = warn(eve, weights, feb(9, 9))
+    late = eve.send(Server.tables.add(table_of("late", [(loads, :rolling(2))])))
+    expect bad_days(eve, late) == [feb(9, 12)]
+    relink(eve, loads, [])
+    expect bad_days(eve, late).is_empty()
+    relink(eve, loads, [(weights, :daily)])
+    expect bad_days(eve, late) == [feb(9, 10)]
+  })
+}
+
+test "a false alarm is withdrawn once, and leaves the other warnings" {
+  play(() => {
+    eve = signed_in("admin")
+    Chain { weights, loads, .. } = add_chain(eve)
+    false_alarm = warn(eve, weights, feb(9, 9))
+    _ = warn(eve, weights, feb(10, 10))
+    eve.send(Server.warnings.withdraw(false_alarm, "It was fine"))
+    expect bad_days(eve, loads) == [feb(10, 12)]
+    expect eve.send(Server.warnings.withdraw(false_alarm, "Again")) fails e
+      and e.message == "Admin has already withdrawn this warning."
+    expect eve.send(Server.warnings.withdraw(1, "It's a listing")) fails e and e.kind is :not_found
+  })
+}
+
+test "a warning needs days that have begun, in order, of a table that's listed" {
+  play(() => {
+    eve = signed_in("admin")
+    costs = add_chain(eve).costs
+    backward = Server.warnings.post(costs, date("2027-02-10"), date("2027-02-09"), "Oops")
+    expect eve.send(backward) fails e and e.message == "The last day can't be before the first."
+    expect warn(eve, costs, span("0027-02-09", "2027-02-09")) fails e and e.field == "first"
+
+    tomorrow = span("2027-03-02", "2027-03-02")
+    expect warn(eve, costs, tomorrow) fails e and e.message == "That day hasn't come yet."
+    wait(1h)
+    _ = warn(eve, costs, tomorrow)
+
+    remove_table(eve, costs)
+    expect warn(eve, costs, feb(9, 9)) fails e and e.kind is :not_found
+    expect eve.send(Server.board.current()).tables.all(table => table.bad.is_empty())
+  })
+}
+
+test "an analyst can't post or withdraw a warning" {
+  play(() => {
+    (eve, ann) = (signed_in("admin"), joined("ann"))
+    weights = add_chain(eve).weights
+    number = warn(eve, weights, feb(9, 9))
+    expect warn(ann, weights, feb(9, 9)) fails e and e.kind is :forbidden
+    expect ann.send(Server.warnings.withdraw(number, "No")) fails e and e.kind is :forbidden
+  })
+}
+
+test "a warning is posted once, even if the server crashes or its disk fails" {
+  play(() => {
+    eve = signed_in("admin")
+    day = date("2027-02-09")
+    posting = Server.warnings.post(add_chain(eve).weights, day, day, "Scale was off")
+    same_call = eve.with_header("idempotency-key", "first-warning")
+    _ = simulate(() => same_call.post_call(posting))
+    _ = same_call.send(posting)
+    kill()
+    start([])
+    expect eve.send(Server.board.current()).tables[0].causes.size == 1
+  })
+}
