@@ -21,7 +21,7 @@ The data:
 - A table's bad days are exactly those reached along any path from a warning, less those that a later rebuild has cleared.
 - A rebuild clears a day only if all its inputs were clean when it was recorded, whatever the engineer's screen showed.
 - No day is shown as clean while a day that it's built from is bad.
-- A rebuild never clears a warning that its engineer hasn't been shown.
+- Recording a rebuild never clears a warning that its engineer hasn't been shown.
 - No table is built from itself, however indirectly, or from one that isn't listed.
 - History is never rewritten, and nobody acts in someone else's name.
 

@@ -17,6 +17,7 @@ pub data ListedTable {
   description: Text,
   inputs: List<Input>,
   bad: List<Span>,
+  blocked: List<Span>,  // The bad days that have a bad input, so that a rebuild can't clear them.
   causes: List<Cause>,
 }
 
@@ -40,6 +41,7 @@ fn listed(db: State, standing: Standing, id: Str, table: Table) -> ListedTable {
     description,
     inputs,
     bad: standing.bad_days(id),
+    blocked: standing.blocked_days(id),
     causes: standing.marks(id).map(mark => {
       (entry, warning) = warnings.find(db, mark.warning)
       Cause {

@@ -3,10 +3,12 @@ import server/scenarios { TestClient, anonymous }
 import ./account { joined }
 import ./main { play }
 
-pub fn bad_days(reader: TestClient, table_id: Str) -> List<Span> {
+pub fn listed_table(reader: TestClient, id: Str) -> ListedTable {
   tables = reader.send(Server.board.current()).tables
-  tables.first_where(table => table.id == table_id)?.bad else panic("it isn't listed")
+  tables.first_where(table => table.id == id) else panic("it isn't listed")
 }
+
+pub fn bad_days(reader: TestClient, id: Str) -> List<Span> { listed_table(reader, id).bad }
 
 test "a new board is empty, and a visitor can't see it" with scenarios, test_tabs {
   play(() => {

@@ -11,6 +11,10 @@ pub data Warning { days: Span, title: Headline, details: Note = "" }
 // A warning goes by the number of its entry.
 pub data Withdrawal { warning: Int, reason: Headline }
 
+// Of the days that were rebuilt, `held` had a bad input at the time, and `cleared` stopped being
+// bad.
+pub data Rebuild { days: Span, cleared: List<Span>, held: List<Span>, note: Note = "" }
+
 // One of a table's inputs, by the name that it had at the time.
 pub data Source { name: Text, draw: Draw }
 
@@ -20,6 +24,7 @@ pub type Event =
   | removed
   | warned(Warning)
   | withdrawn(Withdrawal)
+  | rebuilt(Rebuild)
 
 // An entry keeps its table's name, so that it still makes sense once that's removed.
 pub data Entry { table_id: Text, table_name: Text, author_id: Text, at: Moment, event: Event }

@@ -5,6 +5,7 @@ import ./account
 import ./account_mail
 import ./board
 import ./people
+import ./rebuilds
 import ./reset
 import ./state { database }
 import ./tables
@@ -22,6 +23,7 @@ pub fn add(edit router: backend.Router) {
   account.add_routes(edit router)
   board.add_routes(edit router)
   people.add_routes(edit router)
+  rebuilds.add_routes(edit router)
   reset.add_routes(edit router)
   tables.add_routes(edit router)
   warnings.add_routes(edit router)

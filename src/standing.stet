@@ -8,10 +8,13 @@ import ./state { State }
 
 pub type Standing { pub readonly catalog: Catalog, damage: Damage }
 
-pub fn Standing.of(db: State) -> Standing {
+pub fn Standing.of(db: State) -> Standing { Standing.before(db, Int.max_value()) }
+
+// Leaves out the entry that has this number, and all later ones.
+pub fn Standing.before(db: State, number: Int) -> Standing {
   catalog = db.catalog()
   var standing = Standing { damage: Damage(catalog.lineage), catalog }
-  for row in db.history.all() { standing.replay(row.key(), row.value()) }
+  for row in db.history.all().before(number) { standing.replay(row.key(), row.value()) }
   standing
 }
 
@@ -20,6 +23,8 @@ fn Standing.replay(edit self, number: Int, entry: Entry) {
   match entry.event {
     :warned(warning) => @damage.warn(number, table, warning.days)
     :withdrawn(withdrawal) => @damage.withdraw(withdrawal.warning)
+    // The damage tests the inputs again, since a link may have been added.
+    :rebuilt(rebuild) => @damage.rebuild(table, days.without([rebuild.days], rebuild.held))
     :listed(_) | :relinked(_) | :removed => {}
   }
 }
@@ -28,6 +33,10 @@ pub fn Standing.marks(self, table_id: Str) -> List<Mark> { @damage.marks[@positi
 
 pub fn Standing.bad_days(self, table_id: Str) -> List<Span> {
   @damage.bad_days(@position(table_id))
+}
+
+pub fn Standing.blocked_days(self, table_id: Str) -> List<Span> {
+  @damage.blocked_days(@position(table_id))
 }
 
 fn Standing.position(self, table_id: Str) -> Size {

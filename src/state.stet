@@ -4,9 +4,11 @@ import unicode
 import server/members
 import server/saved_state
 import server/store
+import ../share/days
 import ./catalog { Catalog, Table }
 import ./history { Entry, Event }
 import ./roles { Role }
+import ./standing { Standing }
 
 // A form shows the message that follows each `where`.
 pub type UserName = Text
@@ -80,6 +82,9 @@ pub State is saved_state.Stored {
       history.all_new_values(before.history, entry => entry.author_id, id => id == tx.user_id)
     kept_signed = tx.keeps_rule("nobody acts in someone else's name", is_signed)
     proved require kept_signed
+
+    had_clean_inputs = history.all_changes(before.history, (number, _, _) => after.is_sound(number))
+    tx.guard_rule("a rebuild only counts for days whose inputs were clean", had_clean_inputs)
   }
 
   fn invariants(before: State, after: State, edit checks: saved_state.Checks) {
@@ -87,6 +92,14 @@ pub State is saved_state.Stored {
       or Catalog.of(after.tables.all().to_map()) is not none
     checks.guard_rule("no table is built from itself, or from one that isn't listed", can_be_built)
   }
+}
+
+// Returns false if this entry is a rebuild that counts for a day which had a bad input.
+fn State.is_sound(self, number: Int) -> Bool {
+  entry = @history.get(number) else return true
+  :rebuilt(rebuild) = entry.event else return true
+  counted = days.without([rebuild.days], rebuild.held) + rebuild.cleared
+  days.common(counted, Standing.before(self, number).blocked_days(entry.table_id)).is_empty()
 }
 
 pub fn State.catalog(self) -> Catalog {

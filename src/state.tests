@@ -2,7 +2,7 @@
 // would notice if a rule were weakened or removed.
 import ../share/days { feb }
 import ./catalog { table_of }
-import ./history { Warning }
+import ./history { Rebuild, Warning }
 
 // Returns whether the rules let Ann make this edit to `before`, if she has this role.
 fn is_allowed(before: State, role: Role, make_edit: fn(edit State)) -> Bool {
@@ -56,4 +56,18 @@ test "only an engineer adds to the history, and only in their own name" {
 test "history is never rewritten" {
   expect not is_allowed(linked_pair(), :admin, db => db.history.put(each(0, 1), warning_by("ann")))
   expect not is_allowed(linked_pair(), :admin, db => db.history.remove(1))
+}
+
+fn may_record(rebuild: Rebuild) -> Bool {
+  is_allowed(
+    linked_pair(),
+    :engineer,
+    db => db.history.put(2, entry_by("ann", "b", :rebuilt(rebuild))),
+  )
+}
+
+test "a rebuild only counts for days whose inputs were clean" {
+  expect may_record(Rebuild { days: feb(1, 28), cleared: [], held: [feb(9, 10)] })
+  expect not may_record(Rebuild { days: feb(1, 28), cleared: [], held: [feb(9, 9)] })
+  expect not may_record(Rebuild { days: feb(1, 28), cleared: [feb(10, 10)], held: [feb(9, 10)] })
 }

@@ -1,0 +1,132 @@
+import tasks
+import server/scenarios { TestClient, kill, start }
+import ../share/days { date, feb }
+import ./account { joined, signed_in }
+import ./board { bad_days, listed_table }
+import ./catalog { table_of }
+import ./main { play }
+import ./people { invited }
+import ./tables { Chain, add_chain, relink }
+import ./warnings { warn }
+
+with scenarios
+
+// Returns the call that a screen would send if it were opened now.
+fn rebuilding(engineer: TestClient, table_id: Str, rebuilt: Span) -> calls.ExportCall<Outcome> {
+  seen = listed_table(engineer, table_id).causes.map(cause => cause.warning)
+  Server.rebuilds.record(table_id, Seen.of(seen), rebuilt.first_date(), rebuilt.last_date())
+}
+
+pub fn rebuild(engineer: TestClient, table_id: Str, rebuilt: Span) -> Outcome {
+  engineer.send(rebuilding(engineer, table_id, rebuilt))
+}
+
+test "a rebuild clears the days whose inputs are clean, and holds back the rest" {
+  play(() => {
+    eve = signed_in("admin")
+    Chain { weights, loads, costs } = add_chain(eve)
+    _ = warn(eve, weights, feb(9, 10))
+    expect rebuild(eve, weights, feb(10, 20)) == Outcome { cleared: [feb(10, 10)], held: [] }
+    expect rebuild(eve, loads, feb(10, 20))
+      == Outcome { cleared: [feb(12, 12)], held: [feb(10, 11)] }
+    kill()
+    start([])
+    expect bad_days(eve, loads) == [feb(9, 11)] and bad_days(eve, costs) == [feb(1, 28)]
+  })
+}
+
+test "a rebuild that came too early doesn't count once its input is fixed" {
+  play(() => {
+    eve = signed_in("admin")
+    Chain { weights, loads, .. } = add_chain(eve)
+    _ = warn(eve, weights, feb(9, 9))
+    for id in [copy loads, weights] { _ = rebuild(eve, id, feb(1, 28)) }
+    expect bad_days(eve, loads) == [feb(9, 11)]
+  })
+}
+
+test "nor does it count once the link or the warning that held it back has gone" {
+  play(() => {
+    eve = signed_in("admin")
+    Chain { weights, loads, .. } = add_chain(eve)
+    upstream = warn(eve, weights, feb(9, 9))
+    _ = warn(eve, loads, feb(10, 10))
+    _ = rebuild(eve, loads, feb(1, 28))
+    if each(true, false) {
+      relink(eve, loads, [])
+    } else {
+      eve.send(Server.warnings.withdraw(upstream, "It was fine"))
+    }
+
+    expect bad_days(eve, loads) == [feb(10, 10)]
+  })
+}
+
+test "a rebuild stops counting if it turns out to have had an input that was bad" {
+  play(() => {
+    eve = signed_in("admin")
+    weights = add_chain(eve).weights
+    audit = eve.send(Server.tables.add(table_of("audit")))
+    _ = warn(eve, weights, feb(9, 10))
+    _ = rebuild(eve, weights, feb(9, 9))
+    _ = rebuild(eve, audit, feb(1, 28))
+    _ = rebuild(eve, weights, feb(10, 10))
+    relink(eve, audit, [(weights, :daily)])
+    expect bad_days(eve, audit) == [feb(10, 10)]
+  })
+}
+
+test "a warning on an input holds a day back, though it came after the screen was opened" {
+  play(() => {
+    (eve, (raj, _)) = (signed_in("admin"), invited("raj", :engineer))
+    Chain { weights, loads, .. } = add_chain(eve)
+    _ = warn(eve, loads, feb(9, 12))
+    from_old_screen = rebuilding(eve, loads, feb(9, 12))
+    _ = warn(raj, weights, feb(11, 11))
+    expect eve.send(from_old_screen) == Outcome { cleared: [feb(9, 10)], held: [feb(11, 12)] }
+    expect bad_days(eve, loads) == [feb(11, 13)]
+  })
+}
+
+test "a rebuild doesn't clear a warning that its engineer hasn't been shown" {
+  play(() => {
+    (eve, (raj, _)) = (signed_in("admin"), invited("raj", :engineer))
+    weights = add_chain(eve).weights
+    _ = warn(eve, weights, feb(9, 10))
+    from_old_screen = rebuilding(eve, weights, feb(9, 10))
+    _ = warn(raj, weights, feb(10, 10), "Rows are doubled")
+    expect eve.send(from_old_screen) fails e and e.message.contains("“Rows are doubled”")
+    expect bad_days(eve, weights) == [feb(9, 10)]
+    expect rebuild(eve, weights, feb(9, 10)).cleared == [feb(9, 10)]
+  })
+}
+
+test "if a rebuild races a warning on its input, the day is bad whichever wins" {
+  play(() => {
+    (eve, (raj, _)) = (signed_in("admin"), invited("raj", :engineer))
+    Chain { weights, loads, .. } = add_chain(eve)
+    _ = warn(eve, loads, feb(8, 9))
+    recording = rebuilding(eve, loads, feb(8, 9))
+    day = date("2027-02-09")
+    simulate(only: [], () => {
+      replies = tasks.map_index(2, i => {
+        if i == 0 {
+          eve.post_call(recording)
+        } else {
+          raj.post_call(Server.warnings.post(weights, day, day, "Late"))
+        }
+      })
+
+      expect replies.all(reply => reply.status() == 200)
+    })
+
+    expect bad_days(eve, loads) == [feb(9, 11)]
+  })
+}
+
+test "an analyst can't record a rebuild" {
+  play(() => {
+    weights = add_chain(signed_in("admin")).weights
+    expect rebuild(joined("ann"), weights, feb(9, 9)) fails e and e.kind is :forbidden
+  })
+}
