@@ -6,8 +6,9 @@ import ./account { joined, signed_in }
 import ./catalog { table_of }
 import ./main { play }
 import ./people { invited }
-import ./tables { relink }
+import ./tables { add_chain, relink }
 import ./warnings { warn }
+import ./following
 
 // This fails if a user can see or change what's another's, or use what's only for staff. It finds
 // each export by itself. If the app is meant to share
@@ -18,13 +19,13 @@ test "each route keeps users apart" with scenarios {
     :shared("/_calls/account/join"),
     :shared("/_calls/reset/*"),
     :shared("/_calls/board/current"),
+    :shared_input("POST /_calls/following/set_followed", "table_id"),
   ])
 }
 
 // The test above lets a `:shared` route send anything. This one plays a scene twice, changing only
-// a secret, and fails if any route then sends an outsider something different. Copy it for each
-// thing that your app hides, such as a private title or a bid.
-test "only staff can tell what a member's email address is" with scenarios {
+// a secret, and fails if any route then sends an outsider something different.
+test "only engineers can tell what a member's email address is" with scenarios {
   set_time_limit(5m)
   two_worlds.run(play, worlds => {
     (admin, (bo, _)) = (signed_in("admin"), invited("bo"))
@@ -34,6 +35,20 @@ test "only staff can tell what a member's email address is" with scenarios {
       () => admin.post_call(Server.people.invite("Ann", "ann@example.com", :analyst)),
       () => admin.post_call(Server.people.invite("Ann", "amy@example.com", :analyst)),
     )
+  })
+}
+
+test "not even an admin can tell what someone follows" with scenarios {
+  set_time_limit(5m)
+  two_worlds.run(play, worlds => {
+    (admin, ann, bo) = (signed_in("admin"), joined("ann"), joined("bo"))
+    costs = add_chain(admin).costs
+    _ = worlds.secretly(
+      owner: ann,
+      outsiders: [copy admin, bo],
+      () => ann.post_call(Server.following.set_followed(costs, true)),
+    )
+    _ = warn(admin, costs, feb(9, 9))
   })
 }
 

@@ -19,6 +19,7 @@ pub data ListedTable {
   bad: List<Span>,
   blocked: List<Span>,  // The bad days that have a bad input, so that a rebuild can't clear them.
   causes: List<Cause>,
+  is_followed: Bool,
 }
 
 // A table comes after all of its inputs.
@@ -26,13 +27,16 @@ pub data Board { tables: List<ListedTable>, may_change: Bool }
 
 export query current(user: User, db: State) -> Board {
   standing = Standing.of(db)
+  followed = access.following(db, user).table_ids
   Board {
-    tables: standing.catalog.tables.map((id, table) => listed(db, standing, id, table)),
+    tables: standing.catalog.tables.map(
+      (id, table) => listed(db, standing, id, table, followed.has(id))
+    ),
     may_change: access.may_change_board(user),
   }
 }
 
-fn listed(db: State, standing: Standing, id: Str, table: Table) -> ListedTable {
+fn listed(db: State, standing: Standing, id: Str, table: Table, is_followed: Bool) -> ListedTable {
   Table { name, kind, description, inputs } = table
   ListedTable {
     id,
@@ -40,6 +44,7 @@ fn listed(db: State, standing: Standing, id: Str, table: Table) -> ListedTable {
     kind,
     description,
     inputs,
+    is_followed,
     bad: standing.bad_days(id),
     blocked: standing.blocked_days(id),
     causes: standing.marks(id).map(mark => {

@@ -4,6 +4,7 @@ import server/http
 import ./account
 import ./account_mail
 import ./board
+import ./following
 import ./people
 import ./rebuilds
 import ./reset
@@ -22,6 +23,7 @@ pub fn config() -> http.Config {
 pub fn add(edit router: backend.Router) {
   account.add_routes(edit router)
   board.add_routes(edit router)
+  following.add_routes(edit router)
   people.add_routes(edit router)
   rebuilds.add_routes(edit router)
   reset.add_routes(edit router)

@@ -2,6 +2,7 @@
 // synced to a log on disk before the reply is sent.
 import unicode
 import server/members
+import server/private_rows { Private }
 import server/saved_state
 import server/store
 import ../share/days
@@ -28,12 +29,16 @@ pub EntryIndexes is store.Indexes<Int, Entry> {
   }
 }
 
+// This may name a table that has since been removed.
+pub data Following { table_ids: List<Text> = [] }
+
 pub type State {
   // By user id. Show these to others, and not email addresses.
   pub names: store.Table<Text, UserName> = store.Table(),
   pub tables: store.Table<Text, Table, store.InMemory, TableIndexes> = store.Table(),  // by id
   // Entries are numbered from 1.
   pub history: store.Table<Int, Entry, store.InMemory, EntryIndexes> = store.Table(),
+  pub following: store.Table<Text, Private<Following>> = store.Table(),  // by user id
 }
 
 pub State is store.Tables
@@ -59,11 +64,18 @@ pub State is saved_state.Stored {
   // This runs after every change, whichever mutation, job or sign-up made it. If a rule is broken,
   // nothing is saved.
   fn rules(before: State, after: State, edit tx: saved_state.Tx) {
-    State { names, tables, history } = after
+    State { names, tables, history, following } = after
     is_engineer = tx.role >= Role.engineer.rank()
 
     only_own_name = names.all_changes(before.names, (member_id, _, _) => member_id == tx.user_id)
     tx.guard_rule("only an engineer can set someone else's name", only_own_name or is_engineer)
+
+    only_own_following = following.all_changes(before.following, (user_id, _, row) => {
+      user_id == tx.user_id and (row is none or row?.owner == user_id)
+    })
+
+    kept_following = tx.keeps_rule("nobody changes what someone else follows", only_own_following)
+    proved require kept_following
 
     only_engineers = is_engineer
       or (tables.all_changes(before.tables, (_, _, _) => false)

@@ -71,3 +71,10 @@ test "a rebuild only counts for days whose inputs were clean" {
   expect not may_record(Rebuild { days: feb(1, 28), cleared: [], held: [feb(9, 9)] })
   expect not may_record(Rebuild { days: feb(1, 28), cleared: [feb(10, 10)], held: [feb(9, 10)] })
 }
+
+test "nobody changes what someone else follows" {
+  (user_id, owner) = (each("ann", "bo"), each("ann", "bo"))
+  row = Private(owner, Following {})
+  expect is_allowed(State {}, :admin, db => db.following.put(user_id, row))
+    == (user_id == "ann" and owner == "ann")
+}

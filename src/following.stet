@@ -1,0 +1,23 @@
+// Which reports and tables a person follows. Nobody else can see that.
+import server/backend { Tx, User }
+import server/private_rows { Private }
+import ./access
+import ./state { State }
+import ./tables
+
+export mutation set_followed(
+  user: User,
+  edit db: State,
+  edit tx: Tx,
+  table_id: Text,
+  is_followed: Bool,
+) {
+  var following = access.following(db, user)
+  following.table_ids.retain(id => id != table_id and db.tables.has(id))
+  if is_followed {
+    _ = tables.find(db, table_id)
+    following.table_ids.push(table_id)
+  }
+
+  db.following.put(tx.user_id, Private(tx.user_id, following))
+}
