@@ -70,9 +70,14 @@ fn set_up_users(name: Str) -> Customer {
     people: [user],
     staff: [copy admin, copy clerk],  // They may see every user's data.
     staff_only: [
-      "/_calls/people/*", "/_calls/rebuilds/*", "/_calls/tables/*", "/_calls/warnings/*",
+      "/_calls/example/*", "/_calls/people/*", "/_calls/rebuilds/*", "/_calls/tables/*",
+      "/_calls/warnings/*",
     ],
-    refused: [(signed_out, "/_calls/account/my_name"), (clerk, only_for_admins)],
+    refused: [
+      (signed_out, "/_calls/account/my_name"),
+      (clerk, only_for_admins),
+      (clerk, "/_calls/example/*"),
+    ],
     leavers: [(leaver, admin.new_call(Server.people.set_disabled(leaver_id, true)))],
   }
 }

@@ -5,7 +5,6 @@ import server/backend { Staff, Tx }
 import ../share/days { Span }
 import ./catalog { Note }
 import ./damage { Mark }
-import ./history { Rebuild }
 import ./standing { Standing }
 import ./state { State }
 import ./tables
@@ -29,14 +28,13 @@ export mutation record(
   table = tables.find(db, table_id)
   rebuilt = warnings.checked_span(first, last)
   standing = Standing.of(db)
-  held = days.common([rebuilt], standing.blocked_days(table_id))
-  cleared = days.without(days.common([rebuilt], standing.bad_days(table_id)), held)
+  rebuild = standing.rebuild_of(table_id, rebuilt, note)
   for mark in standing.marks(table_id) {
-    if not seen.value.has(mark.warning) { check_is_untouched(db, mark, cleared) }
+    if not seen.value.has(mark.warning) { check_is_untouched(db, mark, rebuild.cleared) }
   }
 
-  _ = db.record(tx, table_id, table.name, :rebuilt(Rebuild { days: rebuilt, cleared, held, note }))
-  Outcome { cleared, held }
+  _ = db.record(tx, table_id, table.name, :rebuilt(rebuild))
+  Outcome { cleared: rebuild.cleared, held: rebuild.held }
 }
 
 // Clean inputs don't show that a rebuild has fixed a problem which its engineer never heard of.

@@ -4,6 +4,7 @@ import server/http
 import ./account
 import ./account_mail
 import ./board
+import ./example
 import ./following
 import ./people
 import ./rebuilds
@@ -23,6 +24,7 @@ pub fn config() -> http.Config {
 pub fn add(edit router: backend.Router) {
   account.add_routes(edit router)
   board.add_routes(edit router)
+  example.add_routes(edit router)
   following.add_routes(edit router)
   people.add_routes(edit router)
   rebuilds.add_routes(edit router)

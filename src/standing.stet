@@ -1,9 +1,9 @@
 // How the board stands now. Bad days aren't saved, but are worked out by replaying the history over
 // today's links, so they can't fall out of step with either.
 import ../share/days { Span }
-import ./catalog { Catalog }
+import ./catalog { Catalog, Note }
 import ./damage { Damage, Mark }
-import ./history { Entry }
+import ./history { Entry, Rebuild }
 import ./state { State }
 
 pub type Standing { pub readonly catalog: Catalog, damage: Damage }
@@ -37,6 +37,13 @@ pub fn Standing.bad_days(self, table_id: Str) -> List<Span> {
 
 pub fn Standing.blocked_days(self, table_id: Str) -> List<Span> {
   @damage.blocked_days(@position(table_id))
+}
+
+// Returns what a rebuild of these days would do, if it were recorded now.
+pub fn Standing.rebuild_of(self, table_id: Str, rebuilt: Span, note: Note) -> Rebuild {
+  held = days.common([rebuilt], @blocked_days(table_id))
+  cleared = days.without(days.common([rebuilt], @bad_days(table_id)), held)
+  Rebuild { days: rebuilt, cleared, held, note }
 }
 
 fn Standing.position(self, table_id: Str) -> Size {

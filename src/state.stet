@@ -131,7 +131,17 @@ pub fn State.record(
   table_name: Str,
   take event: Event,
 ) -> Int {
+  claim @continues(old self)
+
   number = @history.size() + 1
   @history.insert(number, Entry { table_id, table_name, author_id: tx.user_id, at: tx.now, event })
   number
+}
+
+// Says whether the history is an earlier one with more at its end.
+pub spec fn State.continues(self, earlier: State) -> Bool {
+  @history.size() >= earlier.history.size() and every number: Int {
+    identical(@history.row(number), earlier.history.row(number))
+      or (earlier.history.row(number) is none and number > earlier.history.size())
+  }
 }

@@ -10,6 +10,10 @@ export query details(_engineer: Staff, db: State, id: Text) -> Table { find(db, 
 
 // allow(mass-assignment): An engineer sets every field.
 export mutation add(_engineer: Staff, edit db: State, edit tx: Tx, table: Table) -> Text {
+  insert(edit db, edit tx, table)
+}
+
+pub fn insert(edit db: State, edit tx: Tx, table: Table) -> Text {
   id = tx.new_id()
   check_fits(db, id, table)
   db.tables.insert(id, table)
