@@ -15,3 +15,25 @@ fieldset[name=code] { display: contents }
 .whoami { --gap: 0.25rem; flex-wrap: nowrap }
 .whoami > a { text-decoration: none }
 .whoami > span { flex: 1; min-width: 0; margin-inline-start: 0.25rem; overflow: hidden; text-overflow: ellipsis; white-space: nowrap }
+
+/* Red always means bad data, and green means data that has been rebuilt. */
+:root {
+  --bad: light-dark(#c9372c, #f08a80);
+  --on-bad: light-dark(#fff, #2b0b08);
+  --bad-tint: color-mix(in srgb, var(--bad) 9%, var(--card));
+  --good: light-dark(#1f7a52, #6fcf9f);
+  --good-tint: color-mix(in srgb, var(--good) 10%, var(--card));
+}
+
+main { overflow-wrap: break-word }
+.with-icon { display: flex; align-items: center; gap: 0.5rem; overflow-wrap: anywhere }
+.with-icon > svg { flex: none; color: var(--muted-foreground) }
+.titled { display: grid; justify-items: start }
+.titled small { color: var(--muted-foreground); font-weight: 400 }
+.titled a, .list a:not(.button), h2 a { color: inherit; font-weight: 550; text-decoration: none }
+.titled a:hover, .list a:not(.button):hover, h2 a:hover { text-decoration: underline }
+
+.follow[aria-pressed=true] { background: none }
+.follow[aria-pressed=true] svg { fill: #f2b01e; color: #c98a00 }
+.cause-days { color: var(--bad); font-weight: 500; text-align: end }
+.verdict { display: flex; flex-wrap: wrap; align-items: center; justify-content: space-between; gap: 0.75rem }

@@ -1,7 +1,10 @@
-import test_tabs
-import server/scenarios { TestClient, anonymous }
-import ./account { joined }
+import test_tabs { BrowserTab, css }
+import server/scenarios { TestClient, anonymous, becomes_true }
+import ../share/days { span }
+import ./account { joined, signed_in }
+import ./example { id_of, with_example }
 import ./main { play }
+import ./warnings { warn }
 
 pub fn listed_table(reader: TestClient, id: Str) -> ListedTable {
   tables = reader.send(Server.board.current()).tables
@@ -14,5 +17,49 @@ test "a new board is empty, and a visitor can't see it" with scenarios, test_tab
   play(() => {
     expect joined("ann").open_tab("/").is_visible("No tables are listed yet.")
     expect anonymous().send(Server.board.current()) fails e and e.kind is :signed_out
+  })
+}
+
+pub fn open_table(reader: TestClient, name: Str) -> BrowserTab {
+  reader.open_tab("/tables/{id_of(reader, name)}")
+}
+
+test "the list of tables gives each one's bad days" with scenarios, test_tabs {
+  play(() => {
+    tab = signed_in("admin").open_tab("/")
+    tab.click("Load an example")
+    expect tab.count(css("tbody a")) == 13
+    expect tab.texts(css("tbody a"))[..4]
+      == ["Carrier Scorecard", "carrier_invoices", "Daily Dispatch", "deliveries"]
+    expect tab.texts(css("tbody .status"))[..4] == ["Affected", "Affected", "Affected", "Clean"]
+    expect tab.texts(css("tbody td:nth-child(4)"))[..3]
+      == ["Feb 11–16, Feb 23–27", "Feb 11–12", "Feb 23"]
+  })
+}
+
+test "a report's screen shows when it's bad, and why" with scenarios, test_tabs {
+  play(() => {
+    tab = open_table(with_example(), "Carrier Scorecard")
+    expect tab.is_visible("Don't rely on 11 days: Feb 11–16, Feb 23–27")
+    expect tab.texts(css(".day.bad")).join(" ") == "11 12 13 14 15 16 23 24 25 26 27"
+    expect tab.texts(css(".causes small"))
+      == ["Started in carrier_invoices", "Started in scale_readings"]
+    expect tab.texts(css(".cause-days")) == ["Feb 11–16", "Feb 23–27"]
+    expect tab.attribute(css(".day", text: "16"), "data-tip")
+      == "Feb 16: Northway's invoices were loaded twice"
+  })
+}
+
+test "a calendar puts days under their weekdays, and can go further back"
+    with scenarios, test_tabs {
+  play(() => {
+    admin = with_example()
+    tab = open_table(admin, "gps_pings")
+    expect tab.is_visible("No day is known to be bad.")
+    _ = warn(admin, id_of(admin, "gps_pings"), span("2026-07-31", "2027-01-01"))
+    expect becomes_true(15s, () => tab.count(css(".month")) == 6)
+    expect tab.count(css(".month:last-child .blank")) == 4  // January 1 is a Friday.
+    tab.click("Show earlier months")
+    expect tab.texts(css(".month h3"))[0] == "July 2026" and tab.count(css(".day.bad")) == 155
   })
 }

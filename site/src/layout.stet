@@ -6,6 +6,7 @@ import widgets/dialog
 import widgets/toasts
 import widgets/tooltips
 import ../../src/account
+import ./dates
 import ./sign_in { SignInAgain }
 
 // Goes around every screen.
@@ -29,6 +30,13 @@ pub view Shell(children: view()) in Layout {
   live is_engineer = await Server.account.is_engineer()
 
   task live { await Server.follow_changes() }
+
+  task calendar {
+    loop {
+      await sleep(10m)
+      dates.refresh_today()
+    }
+  }
 
   <div class="shell side">
     <header>

@@ -1,0 +1,41 @@
+// How days are written, and which day it is for the reader.
+import locale
+import time { Date }
+import ../../share/days { Day, Span }
+
+pub var today = local_today()
+
+fn local_today() -> Date {
+  now = Clock.now()
+  locale.local_date(now) else time.date(now)
+}
+
+// A board may be left open overnight.
+pub fn refresh_today() { @today = local_today() }
+
+// Gives text such as "Feb 11–16, Feb 23".
+pub fn describe(spans: [Span]) -> Text {
+  days.merged(spans).map(span => span_text(span, @today.year)).join(", ")
+}
+
+pub fn describe_day(day: Day) -> Text { describe([Span { first: day, last: day }]) }
+
+pub fn count_text(spans: [Span]) -> Text { days.count(spans).with_noun("day", "days") }
+
+// The year is left out if it's this one.
+fn span_text(span: Span, this_year: Int) -> Text {
+  (first, last) = (span.first_date(), span.last_date())
+  if first.year != last.year {
+    return "{day_text(first)} {first.year} – {day_text(last)} {last.year}"
+  }
+
+  year: Text = if first.year == this_year { "" } else { " {first.year}" }
+  if first == last { return "{day_text(first)}{year}" }
+  if span == days.month_of(span.first) { return "All of {month_name(first)}{year}" }
+  if first.month == last.month { return "{day_text(first)}–{last.day}{year}" }
+  "{day_text(first)} – {day_text(last)}{year}"
+}
+
+pub fn month_name(date: Date) -> Text { time.month_names[date.month - 1] }
+
+fn day_text(date: Date) -> Text { "{month_name(date).first_bytes(3)} {date.day}" }
