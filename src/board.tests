@@ -15,7 +15,7 @@ pub fn bad_days(reader: TestClient, id: Str) -> List<Span> { listed_table(reader
 
 test "a new board is empty, and a visitor can't see it" with scenarios, test_tabs {
   play(() => {
-    expect joined("ann").open_tab("/").is_visible("No tables are listed yet.")
+    expect joined("ann").open_tab("/tables").is_visible("No tables are listed yet.")
     expect anonymous().send(Server.board.current()) fails e and e.kind is :signed_out
   })
 }
@@ -26,7 +26,7 @@ pub fn open_table(reader: TestClient, name: Str) -> BrowserTab {
 
 test "the list of tables gives each one's bad days" with scenarios, test_tabs {
   play(() => {
-    tab = signed_in("admin").open_tab("/")
+    tab = signed_in("admin").open_tab("/tables")
     tab.click("Load an example")
     expect tab.count(css("tbody a")) == 13
     expect tab.texts(css("tbody a"))[..4]

@@ -1,8 +1,12 @@
-import server/scenarios { TestClient }
+import test_tabs { css }
+import server/scenarios { TestClient, becomes_true, wait }
+import ../share/days { feb }
 import ./account { joined, signed_in }
 import ./board
+import ./example { id_of, with_example }
 import ./main { play }
 import ./tables { Chain, add_chain, remove_table }
+import ./warnings { warn }
 
 fn followed_names(reader: TestClient) -> List<Text> {
   tables = reader.send(Server.board.current()).tables
@@ -23,5 +27,41 @@ test "each person follows their own choice of tables, while those are listed" wi
     remove_table(eve, costs)
     expect followed_names(ann).is_empty()
     expect ann.send(Server.following.set_followed(costs, true)) fails e and e.kind is :not_found
+  })
+}
+
+test "the first screen shows the bad days of what an analyst follows" with scenarios, test_tabs {
+  play(() => {
+    _ = with_example()
+    tab = joined("ann").open_tab("/")
+    tab.click("Follow On-Time Delivery")
+    expect tab.is_visible("Everything that you follow is clean.")
+    tab.click("Follow Truck Utilization")
+    tab.click("Follow Freight Spend")
+    expect tab.is_visible("2 of the 3 that you follow have bad days.")
+    expect tab.texts(css("article h2"))
+      == ["Freight Spend", "Truck Utilization", "On-Time Delivery"]
+    expect tab.texts(css(".bad-days")) == ["All of February", "Feb 23 – Mar 3", "No known problems"]
+    expect tab.texts(css("article .badge")) == ["28 bad days", "9 bad days", "Clean"]
+    expect tab.texts(css(".others a")) == ["Carrier Scorecard", "Daily Dispatch"]
+
+    // The strip runs from January 31 to today, March 1.
+    expect tab.count(css("article:nth-child(2) .strip .bad")) == 7
+    expect tab.attribute(css("article:nth-child(2) .strip .bad:nth-child(24)"), "data-tip")
+      == "Feb 23"
+  })
+}
+
+test "a screen that's left open shows a new warning, and a new day" with scenarios, test_tabs {
+  play(() => {
+    admin = with_example()
+    wait(14h + 50m)
+    tab = joined("ann").open_tab("/")
+    tab.click("Follow On-Time Delivery")
+    _ = warn(admin, id_of(admin, "gps_pings"), feb(1, 1))
+    expect becomes_true(15s, () => tab.texts(css(".bad-days")) == ["Feb 1–14"])
+    expect tab.texts(css(".ends small")) == ["Jan 31", "Today"]
+    wait(21m)
+    expect tab.texts(css(".ends small")) == ["Feb 1", "Today"]
   })
 }

@@ -45,7 +45,7 @@ view Month(month: Span, causes: [Cause]) {
   </div>
 }
 
-pub view DayCell(day: Day, causes: [Cause]) {
+view DayCell(day: Day, causes: [Cause]) {
   live date = Date.from_day_number(day)
   live titles = causes.filter(cause => days.covers(cause.days, day)).map(cause => cause.title)
   live verdict = if @titles.is_empty() { "clean" } else { @titles.join("; ") }

@@ -42,7 +42,8 @@ pub view Shell(children: view()) in Layout {
     <header>
       <a class="brand" href="/"><Icon name={icons.waves}/>"Bad Data Downstream"</a>
       <nav>
-        <NavLink section=""><Icon name={icons.database}/>"Tables"</NavLink>
+        <NavLink section=""><Icon name={icons.star}/>"My reports"</NavLink>
+        <NavLink section="tables"><Icon name={icons.database}/>"Tables"</NavLink>
       </nav>
       <div class="row whoami">
         <a href="/account" aria-label="Your account"><Avatar name={@name}/></a>

@@ -33,7 +33,7 @@ fn row_of(table: ListedTable) -> Row {
   }
 }
 
-view TablesScreen() at "/" in Shell {
+view TablesScreen() at "/tables" in Shell {
   live board = await Server.board.current()
 
   <title>"Tables and reports"</title>
