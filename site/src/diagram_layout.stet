@@ -1,0 +1,138 @@
+// Where the diagram's boxes and lines go. Data flows from left to right, a column at a time.
+
+pub const box_width = 176
+pub const box_height = 54
+const column_gap = 104
+const row_gap = 22
+const margin = 16
+
+pub data Point { x: Int, y: Int }
+
+// A line curves from each even point to the next, and runs straight across a column between those.
+pub data Line { source: Size, target: Size, points: List<Point> }
+
+// Each of `boxes` is a top left corner.
+pub data Layout { boxes: List<Point>, lines: List<Line>, width: Int, height: Int }
+
+// A place in a column, for a box or for the lines that pass through on their way from one. `y` is
+// its middle, and `neighbors` is the slots that it's joined to in the columns on each side.
+data Slot { column: Int, height: Int, y: Int = 0, neighbors: List<Size> = [] }
+
+// `sources` has the positions of each box's inputs, which all come before it.
+pub fn Layout.of(sources: [List<Size>]) -> Layout {
+  var slots = columns_for(sources).map(column => Slot { column, height: box_height })
+  routes = add_routes(edit slots, sources)
+  column_count = (slots.map(slot => slot.column).max() else 0) + 1
+  for _ in 0..4 {
+    for column in 0..column_count { arrange(edit slots, column, toward: column - 1) }
+    for column in reverse 0..column_count { arrange(edit slots, column, toward: column + 1) }
+  }
+
+  top = slots.map(slot => slot.y - slot.height / 2).min() else 0
+  for edit slot in slots { slot.y += margin - top }
+  Layout {
+    boxes: slots[..sources.size].map(slot => Point { x: slot.left(), y: slot.y - box_height / 2 }),
+    lines: routes.map(route => line_along(slots, route)),
+    width: column_count * (box_width + column_gap) - column_gap + 2 * margin,
+    height: (slots.map(slot => slot.y + slot.height / 2).max() else 0) + margin,
+  }
+}
+
+fn Slot.left(self) -> Int { margin + @column * (box_width + column_gap) }
+
+// A box goes just after its last input, or if it has none, just before the first box that uses it.
+fn columns_for(sources: [List<Size>]) -> List<Int> {
+  var columns = List<Int>(), first_use = Map<Size, Int>()
+  for inputs in sources {
+    column = inputs.map(source => columns[source] + 1).max() else 0
+    for source in inputs {
+      first_use[source] = min(first_use.get(source) else column, column)
+    }
+
+    columns.push(column)
+  }
+
+  for source, column in first_use {
+    if sources[source].is_empty() { columns[source] = column - 1 }
+  }
+
+  columns
+}
+
+// Returns the slots that each line visits. It adds one wherever a line crosses a column, so that
+// the line goes between the boxes there.
+fn add_routes(edit slots: List<Slot>, sources: [List<Size>]) -> List<List<Size>> {
+  var routes = List<List<Size>>(), crossings = Map<(Size, Int), Size>()
+  for target, inputs in sources {
+    for source in inputs {
+      var route: List<Size> = [source]
+      for column in slots[source].column + 1..slots[target].column {
+        crossing = copy crossings.get_or_insert((source, column), slots.size)
+        if crossing == slots.size { slots.push(Slot { column, height: 0 }) }
+        route.push(crossing)
+      }
+
+      route.push(target)
+      for i in 1..route.size {
+        slots[route[i]].neighbors.push(route[i - 1])
+        slots[route[i - 1]].neighbors.push(route[i])
+      }
+
+      routes.push(route)
+    }
+  }
+
+  routes
+}
+
+// Moves each slot of a column as near as it can get to its neighbors in another.
+fn arrange(edit slots: List<Slot>, column: Int, toward: Int) {
+  var wishes = List<(Int, Size)>()
+  for index, slot in slots {
+    if slot.column != column { continue }
+    levels = slot.neighbors.filter(i => slots[i].column == toward).map(i => slots[i].y)
+    wishes.push((if levels.is_empty() { slot.y } else { levels.sum() / levels.size }, index))
+  }
+
+  wishes.sort()
+  var next_free: Int? = none, pushed = 0
+  for (wish, index) in wishes {
+    edit slot = slots[index]
+    slot.y = if next_free is some(top) { max(wish, top + slot.height / 2) } else { wish }
+    next_free = slot.y + slot.height / 2 + row_gap
+    pushed += slot.y - wish
+  }
+
+  // Making room only pushes slots down, so this centers the column again.
+  for (_, index) in wishes { slots[index].y -= pushed / wishes.size }
+}
+
+fn line_along(slots: [Slot], route: [Size]) -> Line {
+  var points = List<Point>()
+  for i in 1..route.size {
+    (from, to) = (route[i - 1], route[i])
+    points.push(Point { x: slots[from].left() + box_width, y: slots[from].y })
+    points.push(Point { x: slots[to].left(), y: slots[to].y })
+  }
+
+  Line { source: route[0], target: route[route.size - 1], points }
+}
+
+// Returns the line as an SVG path.
+pub fn Line.path(self) -> Text {
+  var path = ""
+  for pair in @points.chunks(2) {
+    (from, to) = (pair[0], pair[1])
+    middle = (from.x + to.x) / 2
+    path.add(if path.is_empty() { "M" } else { "L" })
+    path.add("{from.x} {from.y}C{middle} {from.y} {middle} {to.y} {to.x} {to.y}")
+  }
+
+  path
+}
+
+// Returns the middle of the line's last curve, which it shares with no other line.
+pub fn Line.label_point(self) -> Point {
+  (from, to) = (@points[@points.size - 2], @points[@points.size - 1])
+  Point { x: (from.x + to.x) / 2, y: (from.y + to.y) / 2 }
+}
