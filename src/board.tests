@@ -63,3 +63,31 @@ test "a calendar puts days under their weekdays, and can go further back"
     expect tab.texts(css(".month h3"))[0] == "July 2026" and tab.count(css(".day.bad")) == 155
   })
 }
+
+test "a table's diagram has just what's upstream and downstream of it" with scenarios, test_tabs {
+  play(() => {
+    tab = open_table(with_example(), "lane_loads")
+    expect tab.texts(css(".box .name"))
+      == ["scale_readings", "orders", "shipments", "lane_loads", "Truck Utilization"]
+    expect tab.texts(css(".box .days"))
+      == ["Clean", "Clean", "Feb 23", "Feb 23 – Mar 1", "Feb 23 – Mar 3"]
+    expect tab.texts(css(".link-label")) == ["7-day window", "3-day window"]
+    expect tab.count(css(".link-line")) == 4 and tab.count(css(".link-line.bad")) == 2
+    expect tab.count(css(".box.bad")) == 3
+    tab.click("shipments: Feb 23")
+    expect tab.texts(css("h1")) == ["shipments"]
+  })
+}
+
+test "the diagram narrows to the reader's reports, or to what's bad" with scenarios, test_tabs {
+  play(() => {
+    tab = with_example().open_tab("/")
+    tab.click("Follow On-Time Delivery")
+    tab.click("Diagram")
+    expect tab.count(css(".box")) == 13 and tab.count(css(".link-line")) == 13
+    tab.click("Behind my reports")
+    expect tab.texts(css(".box .name")) == ["orders", "gps_pings", "deliveries", "On-Time Delivery"]
+    tab.click("Only bad data")
+    expect tab.count(css(".box")) == 8 and tab.count(css(".box.bad")) == 8
+  })
+}

@@ -43,6 +43,7 @@ pub view Shell(children: view()) in Layout {
       <a class="brand" href="/"><Icon name={icons.waves}/>"Bad Data Downstream"</a>
       <nav>
         <NavLink section=""><Icon name={icons.star}/>"My reports"</NavLink>
+        <NavLink section="diagram"><Icon name={icons.workflow}/>"Diagram"</NavLink>
         <NavLink section="tables"><Icon name={icons.database}/>"Tables"</NavLink>
       </nav>
       <div class="row whoami">

@@ -2,6 +2,7 @@
 import ../../src/board { ListedTable }
 import ./calendar { Calendar }
 import ./dates
+import ./diagram { Diagram }
 import ./layout { Shell }
 import ./links
 import ./parts { Causes, FollowButton, KindIcon, MissingTable }
@@ -19,6 +20,10 @@ view TableScreen(id: Text) at "/tables/{id}" in Shell {
       <FollowButton id={id} name={table.name} is_followed={table.is_followed}/>
     </header>
     <BadDays table={table} tables={@board.tables}/>
+    <section>
+      <h2>"Upstream and downstream"</h2>
+      <Diagram tables={links.around(@board.tables, id)} current_id={id}/>
+    </section>
   } else {
     <MissingTable/>
   }

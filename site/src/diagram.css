@@ -1,0 +1,44 @@
+.diagram { margin: 0; border: 1px solid var(--border); border-radius: var(--radius); background: var(--card); overflow: hidden }
+.diagram :global(.zoomable-frame) { background: none }
+figcaption { padding: 0.5rem 1rem; border-top: 1px solid var(--border); color: var(--muted-foreground); font-size: 0.8125rem }
+
+/* The room at the bottom is for the zoom buttons. */
+svg { display: block; box-sizing: content-box; width: 100%; height: auto; padding-block: 0.5rem 2.75rem }
+
+.link-line { fill: none; stroke: var(--muted-foreground); stroke-opacity: 0.45; stroke-width: 1.5 }
+.link-line.bad { stroke: var(--bad); stroke-opacity: 0.85; stroke-width: 2 }
+.link-label {
+  fill: var(--foreground);
+  stroke: var(--card);
+  stroke-width: 7;
+  stroke-linejoin: round;
+  paint-order: stroke;
+  font-size: 11.5px;
+  text-anchor: middle;
+  dominant-baseline: middle;
+}
+
+.box {
+  display: grid;
+  grid-template-columns: 1fr auto;
+  align-content: center;
+  box-sizing: border-box;
+  height: 100%;
+  padding-inline: 12px;
+  border: 1px solid var(--input);
+  border-radius: 5px;
+  background: var(--card);
+  color: var(--foreground);
+  font-size: 13.5px;
+  line-height: 18px;
+  text-decoration: none;
+  outline-offset: -3px;
+}
+.box.report { border-radius: 18px }
+.box.bad { border-color: var(--bad); background: var(--bad-tint) }
+.box.current, .box:hover { padding-inline: 10px; border-width: 3px }
+.name, .days { overflow: hidden; text-overflow: ellipsis; white-space: nowrap }
+.name { font-weight: 600 }
+.days { grid-column: 1 / -1; color: var(--good); font-size: 12.5px }
+.bad .days { color: var(--bad); font-weight: 600 }
+.star { color: #e0a010 }
