@@ -1,8 +1,11 @@
 import tasks
+import test_tabs { css }
 import server/scenarios { TestClient }
 import ../share/draws { Draw }
 import ./account { joined, signed_in }
+import ./board { open_table }
 import ./catalog { table_of }
+import ./example { with_example }
 import ./main { play }
 import ./people { invited }
 
@@ -90,5 +93,54 @@ test "an analyst can't list, change or remove a table" {
     expect ann.send(Server.tables.update(costs, Edit.of(seen, table_of("mine")))) fails e
       and e.kind is :forbidden
     expect ann.send(Server.tables.remove(costs, Seen.of(seen))) fails e and e.kind is :forbidden
+  })
+}
+
+// ## Through the page
+
+test "an engineer lists a report with two inputs, and it has their bad days" with test_tabs {
+  play(() => {
+    tab = with_example().open_tab("/tables")
+    tab.click("Add a table")
+    tab.type("Name", "Orders")
+    tab.type("Kind", "Report")
+    tab.click("Add an input")
+    tab.type("Input 1", "carrier_invoices")
+    tab.click("Add an input")
+    tab.type("Input 2", "shipments")
+    tab.type("How input 2 is used", "over a rolling window")
+    tab.type("Days in window 2", "1")
+    tab.click("Add to the board")
+    expect tab.is_visible("Choose a window of 2 to 366 days.")
+    tab.type("Days in window 2", "4")
+    tab.click("Add to the board")
+    expect tab.is_visible("orders is already listed.")
+    tab.type("Name", "Margins")
+    tab.click("Add to the board")
+    expect tab.is_visible("Don't rely on 6 days: Feb 11–12, Feb 23–26")
+  })
+}
+
+test "an engineer takes away an input, and then the whole report" with test_tabs {
+  play(() => {
+    tab = open_table(with_example(), "Carrier Scorecard")
+    tab.click("Edit")
+    tab.click("Remove input 1")
+    tab.click("Save")
+    expect tab.is_visible("No day is known to be bad.")
+    tab.click("Edit")
+    tab.click("Remove from the board")
+    tab.click("Remove")
+    expect tab.address() == "/tables" and tab.count(css("tbody a")) == 12
+  })
+}
+
+test "an analyst isn't offered the editor" with test_tabs {
+  play(() => {
+    _ = with_example()
+    tab = open_table(joined("ann"), "shipments")
+    expect not tab.is_visible("Edit")
+    tab.visit("/tables/new")
+    expect tab.is_visible("Only an engineer can do this.")
   })
 }

@@ -9,6 +9,7 @@ import ./home_screen
 import ./people_screen
 import ./reset_screens
 import ./sign_in { SignInForm }
+import ./table_editor
 import ./table_screen
 import ./tables_screen
 

@@ -52,3 +52,5 @@ pub view MissingTable() {
   <h1>"That table isn't on the board."</h1>
   <p>"It may have been removed. " <a href="/tables">"See all tables"</a></p>
 }
+
+pub view EngineersOnly() { <p class="empty">"Only an engineer can do this."</p> }

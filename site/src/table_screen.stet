@@ -18,6 +18,7 @@ view TableScreen(id: Text) at "/tables/{id}" in Shell {
         <p>{table.description}</p>
       </hgroup>
       <FollowButton id={id} name={table.name} is_followed={table.is_followed}/>
+      if @board.may_change { <a class="button" href="/tables/{id}/edit">"Edit"</a> }
     </header>
     <BadDays table={table} tables={@board.tables}/>
     <section>

@@ -42,6 +42,9 @@ view TablesScreen() at "/tables" in Shell {
       <h1>"Tables and reports"</h1>
       <p>"Follow the ones that you rely on."</p>
     </hgroup>
+    if @board.may_change {
+      <a class="button primary" href="/tables/new">"Add a table"</a>
+    }
   </header>
   if @board.tables.is_empty() {
     <EmptyBoard/>
