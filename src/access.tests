@@ -19,6 +19,7 @@ test "each route keeps users apart" with scenarios {
     :shared("/_calls/account/join"),
     :shared("/_calls/reset/*"),
     :shared("/_calls/board/current"),
+    :shared("/_calls/impact/*"),
     :shared_input("POST /_calls/following/set_followed", "table_id"),
   ])
 }

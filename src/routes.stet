@@ -6,6 +6,7 @@ import ./account_mail
 import ./board
 import ./example
 import ./following
+import ./impact
 import ./people
 import ./rebuilds
 import ./reset
@@ -26,6 +27,7 @@ pub fn add(edit router: backend.Router) {
   board.add_routes(edit router)
   example.add_routes(edit router)
   following.add_routes(edit router)
+  impact.add_routes(edit router)
   people.add_routes(edit router)
   rebuilds.add_routes(edit router)
   reset.add_routes(edit router)

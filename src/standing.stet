@@ -39,6 +39,16 @@ pub fn Standing.blocked_days(self, table_id: Str) -> List<Span> {
   @damage.blocked_days(@position(table_id))
 }
 
+// Returns how many tables are still bad, for each warning that has any.
+pub fn Standing.bad_table_counts(self) -> Map<Int, Int> {
+  var counts = Map<Int, Int>()
+  for marks in @damage.marks {
+    for mark in marks { counts.get_or_insert(mark.warning, 0) += 1 }
+  }
+
+  counts
+}
+
 // Returns what a rebuild of these days would do, if it were recorded now.
 pub fn Standing.rebuild_of(self, table_id: Str, rebuilt: Span, note: Note) -> Rebuild {
   held = days.common([rebuilt], @blocked_days(table_id))

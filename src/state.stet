@@ -118,6 +118,11 @@ pub fn State.catalog(self) -> Catalog {
   Catalog.of(@tables.all().to_map()) else panic("an invariant keeps loops out")
 }
 
+pub fn State.table_name(self, entry: Entry) -> Text {
+  table = @tables.get(entry.table_id) else return entry.table_name
+  table.name
+}
+
 pub fn State.withdrawal_of(self, warning: Int) -> Entry? {
   (_, entry) = try @history.find(it => it.withdraws, warning)
   entry

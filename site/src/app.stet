@@ -12,6 +12,8 @@ import ./sign_in { SignInForm }
 import ./table_editor
 import ./table_screen
 import ./tables_screen
+import ./warning_screen
+import ./warnings_screen
 
 // The page's settings, which an ordinary app leaves as they are.
 const config = site.Config {}

@@ -7,7 +7,7 @@ import ./links
 import ../../share/days
 
 // A link to a table that isn't among `tables` is left out.
-pub view Diagram(tables: List<ListedTable>, current_id: Str = "") {
+pub view Diagram(tables: List<ListedTable>, current_id: Str = "", if_not_bad: Str = "Clean") {
   live layout = Layout.of(sources_of(tables))
 
   <figure class="diagram">
@@ -24,7 +24,12 @@ pub view Diagram(tables: List<ListedTable>, current_id: Str = "") {
           <LinkLabel line={line} source={tables[line.source]} target={tables[line.target]}/>
         }
         for i, table in tables {
-          <TableBox table={table} corner={@layout.boxes[i]} is_current={table.id == current_id}/>
+          <TableBox
+            table={table}
+            corner={@layout.boxes[i]}
+            is_current={table.id == current_id}
+            if_not_bad={if_not_bad}
+          />
         }
       </svg>
     </Zoomable>
@@ -52,8 +57,8 @@ view LinkLabel(line: Line, source: ListedTable, target: ListedTable) {
   }
 }
 
-view TableBox(table: ListedTable, corner: Point, is_current: Bool) {
-  live verdict: Text = if table.bad.is_empty() { "Clean" } else { dates.describe(table.bad) }
+view TableBox(table: ListedTable, corner: Point, is_current: Bool, if_not_bad: Str) {
+  live verdict: Text = if table.bad.is_empty() { if_not_bad } else { dates.describe(table.bad) }
 
   <foreignObject x={corner.x} y={corner.y} width={box_width} height={box_height}>
     <a

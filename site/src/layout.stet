@@ -44,6 +44,7 @@ pub view Shell(children: view()) in Layout {
       <nav>
         <NavLink section=""><Icon name={icons.star}/>"My reports"</NavLink>
         <NavLink section="diagram"><Icon name={icons.workflow}/>"Diagram"</NavLink>
+        <NavLink section="warnings"><Icon name={icons.triangle_alert}/>"Warnings"</NavLink>
         <NavLink section="tables"><Icon name={icons.database}/>"Tables"</NavLink>
       </nav>
       <div class="row whoami">

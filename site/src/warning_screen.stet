@@ -1,0 +1,66 @@
+// One warning, and how far it has spread.
+import locale
+import ../../src/board { ListedTable }
+import ../../src/impact { Impact, Step }
+import ./dates
+import ./diagram { Diagram }
+import ./layout { Shell }
+import ./spread { Spread }
+
+view WarningScreen(number: Int) at "/warnings/{number}" in Shell {
+  live warning = await Server.impact.one(number)
+  live board = await Server.board.current()
+  live summary = @warning.summary
+
+  <title>{@summary.title}</title>
+  <header>
+    <hgroup>
+      <h1>{@summary.title}</h1>
+      <p>
+        "{dates.describe([@summary.days])} in {@summary.table_name}. "
+        "Posted by {@summary.author} on {locale.date_time(@summary.at)}."
+      </p>
+    </hgroup>
+  </header>
+  if not @warning.details.is_blank() { <p class="typed">{@warning.details}</p> }
+  <p
+    class="alert verdict"
+    class.danger={@summary.status is :open}
+    class.success={@summary.status is :cleared}
+  >
+    {verdict(@warning)}
+  </p>
+  if @summary.status is :open | :cleared {
+    <section><h2>"How the dates widen"</h2><Spread steps={@warning.steps}/></section>
+    <section>
+      <h2>"This warning's paths"</h2>
+      <Diagram
+        tables={reached_tables(@board.tables, @warning.steps)}
+        current_id={@summary.table_id}
+        if_not_bad="Rebuilt"
+      />
+    </section>
+  }
+}
+
+fn verdict(warning: Impact) -> Text {
+  if warning.retraction is some(it) { return "Withdrawn by {it.author}: {it.reason}" }
+  if warning.summary.status is :table_removed {
+    return "Its table has been removed from the board."
+  }
+
+  if warning.summary.status is :cleared { return "Every day that it reaches has been rebuilt." }
+
+  bad = warning.steps.filter(step => not step.bad.is_empty())
+  reports = bad.count(step => step.kind is :report).with_noun("report", "reports")
+  tables = bad.count(step => step.kind is :table).with_noun("table", "tables")
+  "Still bad in {reports} and {tables}."
+}
+
+// Gives each table just this warning's bad days.
+fn reached_tables(tables: [ListedTable], steps: [Step]) -> List<ListedTable> {
+  tables.filter_map(table => {
+    step = try steps.first_where(it => it.table_id == table.id)
+    ListedTable { ..table, bad: step.bad }
+  })
+}

@@ -1,0 +1,114 @@
+// How far each warning has reached, and how much of that is still bad.
+import server/backend { User }
+import ../share/days { Span }
+import ./account
+import ./catalog { Kind }
+import ./history { Entry, Warning }
+import ./standing { Standing }
+import ./state { State }
+import ./warnings
+
+pub type Status = open | cleared | withdrawn | table_removed
+
+pub data Summary {
+  key number: Int,
+  title: Text,
+  table_id: Text,
+  table_name: Text,
+  days: Span,
+  author: Text,
+  at: Moment,
+  status: Status,
+  bad_tables: Int,  // This includes reports.
+}
+
+// What a warning does to one table. `bad` is the part of `reached` that hasn't been cleared.
+pub data Step { key table_id: Text, name: Text, kind: Kind, reached: Span, bad: List<Span> }
+
+pub data Retraction { author: Text, reason: Text }
+
+pub data Impact { summary: Summary, details: Text, retraction: Retraction?, steps: List<Step> }
+
+// Gives the open warnings first, and otherwise the newest.
+export query list(_user: User, db: State) -> List<Summary> {
+  counts = Standing.of(db).bad_table_counts()
+  var summaries = List<Summary>()
+  for row in db.history.all().reversed() {
+    entry = row.value()
+    if entry.event is :warned(warning) {
+      summaries.push(summarize(db, counts, row.key(), entry, warning))
+    }
+  }
+
+  summaries.sorted_by(summary => summary.status is not :open)
+}
+
+export query one(_user: User, db: State, number: Int) -> Impact {
+  (entry, warning) = warnings.find(db, number)
+  standing = Standing.of(db)
+  var steps = steps_from(standing, entry.table_id, warning.days)
+  for edit step in steps {
+    step.bad =
+      standing.marks(step.table_id).first_where(mark => mark.warning == number)?.days else []
+  }
+
+  Impact {
+    summary: summarize(db, standing.bad_table_counts(), number, entry, warning),
+    details: warning.details,
+    retraction: retraction_of(db, number),
+    steps,
+  }
+}
+
+// Returns what a warning does before anything is rebuilt.
+fn steps_from(standing: Standing, origin_id: Str, warned: Span) -> List<Step> {
+  catalog = standing.catalog
+  origin = catalog.position(origin_id) else return []
+  reach = catalog.lineage.reach(origin, warned)
+  var steps = List<Step>()
+  for position, table_id in catalog.tables.keys() {
+    reached = reach[position] else continue
+    table = catalog.tables[table_id]
+    steps.push(Step { table_id, name: table.name, kind: table.kind, reached, bad: [reached] })
+  }
+
+  steps
+}
+
+fn summarize(
+  db: State,
+  counts: Map<Int, Int>,
+  number: Int,
+  entry: Entry,
+  warning: Warning,
+) -> Summary {
+  bad_tables = counts.get(number) else 0
+  Summary {
+    number,
+    title: warning.title,
+    table_id: entry.table_id,
+    table_name: db.table_name(entry),
+    days: warning.days,
+    author: account.name_of(db, entry.author_id),
+    at: entry.at,
+    status: status_of(
+      bad_tables > 0,
+      db.withdrawal_of(number) is not none,
+      db.tables.has(entry.table_id),
+    ),
+    bad_tables,
+  }
+}
+
+table status_of(has_bad_days: Bool, is_withdrawn: Bool, is_listed: Bool) -> Status {
+  true  | _     | _     => :open
+  false | true  | _     => :withdrawn
+  false | false | true  => :cleared
+  false | false | false => :table_removed
+}
+
+fn retraction_of(db: State, number: Int) -> Retraction? {
+  entry = try db.withdrawal_of(number)
+  :withdrawn(withdrawal) = entry.event else return none
+  Retraction { author: account.name_of(db, entry.author_id), reason: withdrawal.reason }
+}
