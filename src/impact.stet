@@ -2,7 +2,7 @@
 import server/backend { User }
 import ../share/days { Span }
 import ./account
-import ./catalog { Kind }
+import ./catalog { Catalog, Kind }
 import ./history { Entry, Warning }
 import ./standing { Standing }
 import ./state { State }
@@ -46,7 +46,7 @@ export query list(_user: User, db: State) -> List<Summary> {
 export query one(_user: User, db: State, number: Int) -> Impact {
   (entry, warning) = warnings.find(db, number)
   standing = Standing.of(db)
-  var steps = steps_from(standing, entry.table_id, warning.days)
+  var steps = steps_from(standing.catalog, entry.table_id, warning.days)
   for edit step in steps {
     step.bad =
       standing.marks(step.table_id).first_where(mark => mark.warning == number)?.days else []
@@ -60,9 +60,12 @@ export query one(_user: User, db: State, number: Int) -> Impact {
   }
 }
 
+export query preview(_user: User, db: State, table_id: Text, warned: Span) -> List<Step> {
+  steps_from(db.catalog(), table_id, warned)
+}
+
 // Returns what a warning does before anything is rebuilt.
-fn steps_from(standing: Standing, origin_id: Str, warned: Span) -> List<Step> {
-  catalog = standing.catalog
+fn steps_from(catalog: Catalog, origin_id: Str, warned: Span) -> List<Step> {
   origin = catalog.position(origin_id) else return []
   reach = catalog.lineage.reach(origin, warned)
   var steps = List<Step>()

@@ -1,8 +1,10 @@
+import test_tabs { css }
 import server/scenarios { TestClient, kill, start, wait }
 import ../share/days { date, feb, span }
 import ./account { joined, signed_in }
 import ./board { bad_days }
 import ./catalog { table_of }
+import ./example { with_example }
 import ./main { play }
 import ./tables { Chain, add_chain, relink, remove_table }
 
@@ -96,5 +98,46 @@ test "a warning is posted once, even if the server crashes or its disk fails" {
     kill()
     start([])
     expect eve.send(Server.board.current()).tables[0].causes.size == 1
+  })
+}
+
+// ## Through the page
+
+test "an engineer previews a warning, posts it once, and withdraws it" with test_tabs {
+  play(() => {
+    tab = with_example().open_tab("/warnings")
+    tab.click("Post a warning")
+    tab.type("Table's name", "deliveri")
+    tab.press("enter")
+    tab.type("What's wrong", "Times are in the wrong zone")
+    tab.type("First bad day", "2027-03-09")
+    tab.click("Post warning")
+    expect tab.is_visible("That day hasn't come yet.")
+
+    tab.type("First bad day", "2027-02-01")
+    expect tab.texts(css(".outcome")) == ["Feb 1", "Feb 1–14", "Feb 1–14"]
+    tab.type("Last, if there are several", "2027-02-02")
+    tab.set_network(each(:ok, :lost_reply(1)))
+    tab.click("Post warning")
+    wait(45s)
+    expect tab.is_visible("Still bad in 2 reports and 1 table.")
+    expect tab.texts(css(".outcome")) == ["Feb 1–2", "Feb 1–15", "Feb 1–15"]
+
+    tab.click("Withdraw")
+    tab.type("Reason", "I misread them.")
+    tab.click("Withdraw warning")
+    expect tab.is_visible("Withdrawn by Admin: I misread them.")
+    tab.click("Warnings")
+    expect tab.count(css("tbody a")) == 5
+  })
+}
+
+test "an analyst isn't offered a way to post or withdraw" with test_tabs {
+  play(() => {
+    _ = with_example()
+    tab = joined("ann").open_tab("/warnings")
+    expect not tab.is_visible("Post a warning")
+    tab.click("Tuesday's shipment weights were wrong")
+    expect not tab.is_visible("Withdraw")
   })
 }

@@ -12,6 +12,7 @@ import ./sign_in { SignInForm }
 import ./table_editor
 import ./table_screen
 import ./tables_screen
+import ./warning_forms
 import ./warning_screen
 import ./warnings_screen
 

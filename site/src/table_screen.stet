@@ -18,7 +18,10 @@ view TableScreen(id: Text) at "/tables/{id}" in Shell {
         <p>{table.description}</p>
       </hgroup>
       <FollowButton id={id} name={table.name} is_followed={table.is_followed}/>
-      if @board.may_change { <a class="button" href="/tables/{id}/edit">"Edit"</a> }
+      if @board.may_change {
+        <a class="button" href="/tables/{id}/edit">"Edit"</a>
+        <a class="button primary" href="/tables/{id}/warn">"Post a warning"</a>
+      }
     </header>
     <BadDays table={table} tables={@board.tables}/>
     <section>

@@ -6,6 +6,7 @@ import ./dates
 import ./diagram { Diagram }
 import ./layout { Shell }
 import ./spread { Spread }
+import ./warning_forms { WithdrawButton }
 
 view WarningScreen(number: Int) at "/warnings/{number}" in Shell {
   live warning = await Server.impact.one(number)
@@ -21,6 +22,7 @@ view WarningScreen(number: Int) at "/warnings/{number}" in Shell {
         "Posted by {@summary.author} on {locale.date_time(@summary.at)}."
       </p>
     </hgroup>
+    if @board.may_change and @summary.status is :open { <WithdrawButton number={number}/> }
   </header>
   if not @warning.details.is_blank() { <p class="typed">{@warning.details}</p> }
   <p

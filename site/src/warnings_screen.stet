@@ -2,9 +2,11 @@
 import fields
 import extra/data_table { DataTable }
 import widgets/relative_time { RelativeTime }
+import ../../src/board
 import ../../src/impact { Status, Summary }
 import ./dates
 import ./layout { Shell }
+import ./warning_forms { PostWarningButton }
 
 data Row {
   number: Int,
@@ -34,6 +36,7 @@ fn row_of(warning: Summary) -> Row {
 
 view WarningsScreen() at "/warnings" in Shell {
   live warnings = await Server.impact.list()
+  live board = await Server.board.current()
 
   <title>"Warnings"</title>
   <header>
@@ -41,6 +44,9 @@ view WarningsScreen() at "/warnings" in Shell {
       <h1>"Warnings"</h1>
       <p>"A warning stays open until every day that it reaches has been rebuilt."</p>
     </hgroup>
+    if @board.may_change and not @board.tables.is_empty() {
+      <PostWarningButton choices={@board.tables}/>
+    }
   </header>
   if @warnings.is_empty() {
     <p class="empty">"Nobody has posted a warning."</p>
