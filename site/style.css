@@ -39,3 +39,4 @@ main { overflow-wrap: break-word }
 .verdict { display: flex; flex-wrap: wrap; align-items: center; justify-content: space-between; gap: 0.75rem }
 .field-pair { display: grid; grid-template-columns: repeat(auto-fit, minmax(9rem, 1fr)); align-items: start; gap: 1rem }
 .typed { white-space: pre-line }
+.forecast { --gap: 0.5rem }

@@ -1,9 +1,11 @@
 import tasks
-import server/scenarios { TestClient, kill, start }
+import test_tabs { css }
+import server/scenarios { TestClient, becomes_true, kill, start }
 import ../share/days { date, feb }
 import ./account { joined, signed_in }
-import ./board { bad_days, listed_table }
+import ./board { bad_days, listed_table, open_table }
 import ./catalog { table_of }
+import ./example { id_of, with_example }
 import ./main { play }
 import ./people { invited }
 import ./tables { Chain, add_chain, relink }
@@ -128,5 +130,80 @@ test "an analyst can't record a rebuild" {
   play(() => {
     weights = add_chain(signed_in("admin")).weights
     expect rebuild(joined("ann"), weights, feb(9, 9)) fails e and e.kind is :forbidden
+  })
+}
+
+// ## Through the page
+
+test "the queue says what's ready, and what each of the rest is waiting for" with test_tabs {
+  play(() => {
+    tab = with_example().open_tab("/rebuilds")
+    expect tab.texts(css(".ready div a")) == ["carrier_invoices", "shipments"]
+    tab.click("Record a rebuild of shipments")
+    tab.click("Record rebuild")
+    expect tab.is_visible("Cleared in shipments: Feb 23.")
+    expect tab.texts(css(".ready div a"))
+      == ["carrier_invoices", "lane_loads", "freight_costs", "Daily Dispatch"]
+    expect tab.texts(css(".ready .cause-days"))
+      == ["Feb 11–12", "Feb 23 – Mar 1", "Feb 23", "Feb 23"]
+    expect tab.texts(css(".ready small"))[2] == "Tuesday's shipment weights were wrong"
+    expect tab.texts(css(".waiting small")) == [
+      "After carrier_invoices",
+      "After lane_loads",
+      "After freight_costs",
+      "After freight_costs",
+    ]
+    expect tab.texts(css(".waiting .cause-days"))[0] == "Feb 11–12"
+    expect joined("ann").open_tab("/rebuilds").count(css(".ready .button")) == 0
+  })
+}
+
+test "working from the top of the queue clears the whole board" with test_tabs {
+  play(() => {
+    tab = with_example().open_tab("/rebuilds")
+    for _ in 0..8 {
+      tab.click(css(".ready li:first-child .button"))
+      if tab.is_visible("Also ready: Feb 23.") or tab.is_visible("Also ready: Feb 23–27.") {
+        tab.type("Last day rebuilt", "2027-02-28")
+      }
+
+      tab.click("Record rebuild")
+    }
+
+    expect tab.is_visible("There's nothing to rebuild.")
+  })
+}
+
+test "an engineer is told if a colleague's warning overtakes their rebuild" with test_tabs {
+  play(() => {
+    (eve, (raj, _)) = (with_example(), invited("raj", :engineer))
+    tab = open_table(eve, "shipments")
+    tab.click("Record a rebuild")
+    expect tab.texts(css(".forecast p")) == ["This will clear Feb 23."]
+    tab.set_network(:late_request(2s))
+    tab.click("Record rebuild")
+    _ = warn(raj, id_of(raj, "orders"), feb(23, 23))
+    expect becomes_true(
+      15s,
+      () => tab.is_visible("Still bad in shipments, because an input is: Feb 23."),
+    )
+    expect bad_days(raj, id_of(raj, "shipments")) == [feb(23, 23)]
+  })
+}
+
+test "a warning that appears on an open form stops the next press" with test_tabs {
+  play(() => {
+    (eve, (raj, _)) = (with_example(), invited("raj", :engineer))
+    shipments = id_of(raj, "shipments")
+    tab = eve.open_tab("/tables/{shipments}/rebuild")
+    tab.type("First day rebuilt", "2027-02-20")
+    _ = warn(raj, shipments, feb(23, 23), "Rows are doubled")
+    _ = warn(raj, id_of(raj, "orders"), feb(20, 20))
+    expect becomes_true(15s, () => tab.is_visible("Feb 20 will stay bad, because of orders."))
+    tab.click("Record rebuild")
+    expect tab.has_text(css("form"), "has changed since")
+    expect bad_days(raj, shipments) == [feb(20, 20), feb(23, 23)]
+    tab.click("Record rebuild")
+    expect bad_days(raj, shipments) == [feb(20, 20)]
   })
 }

@@ -7,6 +7,8 @@ import ./account_screen
 import ./diagram_screen
 import ./home_screen
 import ./people_screen
+import ./rebuild_form
+import ./rebuilds_screen
 import ./reset_screens
 import ./sign_in { SignInForm }
 import ./table_editor

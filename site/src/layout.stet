@@ -45,6 +45,7 @@ pub view Shell(children: view()) in Layout {
         <NavLink section=""><Icon name={icons.star}/>"My reports"</NavLink>
         <NavLink section="diagram"><Icon name={icons.workflow}/>"Diagram"</NavLink>
         <NavLink section="warnings"><Icon name={icons.triangle_alert}/>"Warnings"</NavLink>
+        <NavLink section="rebuilds"><Icon name={icons.hammer}/>"Rebuilds"</NavLink>
         <NavLink section="tables"><Icon name={icons.database}/>"Tables"</NavLink>
       </nav>
       <div class="row whoami">

@@ -23,7 +23,7 @@ view TableScreen(id: Text) at "/tables/{id}" in Shell {
         <a class="button primary" href="/tables/{id}/warn">"Post a warning"</a>
       }
     </header>
-    <BadDays table={table} tables={@board.tables}/>
+    <BadDays table={table} tables={@board.tables} may_rebuild={@board.may_change}/>
     <section>
       <h2>"Upstream and downstream"</h2>
       <Diagram tables={links.around(@board.tables, id)} current_id={id}/>
@@ -33,7 +33,7 @@ view TableScreen(id: Text) at "/tables/{id}" in Shell {
   }
 }
 
-view BadDays(table: ListedTable, tables: [ListedTable]) {
+view BadDays(table: ListedTable, tables: [ListedTable], may_rebuild: Bool) {
   if table.bad.is_empty() {
     <p class="alert success verdict">"No day is known to be bad."</p>
   } else {
@@ -41,6 +41,9 @@ view BadDays(table: ListedTable, tables: [ListedTable]) {
       <p>
         "Don't rely on {dates.count_text(table.bad)}: " <strong>{dates.describe(table.bad)}</strong>
       </p>
+      if may_rebuild {
+        <a class="button" href="/tables/{table.id}/rebuild">"Record a rebuild"</a>
+      }
     </div>
     <div class="columns">
       <section><h2>"When"</h2><Calendar table={table}/></section>
