@@ -3,6 +3,7 @@ import server/backend
 import server/http
 import ./account
 import ./account_mail
+import ./activity
 import ./board
 import ./example
 import ./following
@@ -24,6 +25,7 @@ pub fn config() -> http.Config {
 // A file's add_routes serves its queries and mutations.
 pub fn add(edit router: backend.Router) {
   account.add_routes(edit router)
+  activity.add_routes(edit router)
   board.add_routes(edit router)
   example.add_routes(edit router)
   following.add_routes(edit router)

@@ -5,6 +5,7 @@ import site
 import ./layout { Layout }
 import ./account_screen
 import ./diagram_screen
+import ./history_screen
 import ./home_screen
 import ./people_screen
 import ./rebuild_form

@@ -47,6 +47,7 @@ pub view Shell(children: view()) in Layout {
         <NavLink section="warnings"><Icon name={icons.triangle_alert}/>"Warnings"</NavLink>
         <NavLink section="rebuilds"><Icon name={icons.hammer}/>"Rebuilds"</NavLink>
         <NavLink section="tables"><Icon name={icons.database}/>"Tables"</NavLink>
+        <NavLink section="history"><Icon name={icons.history}/>"History"</NavLink>
       </nav>
       <div class="row whoami">
         <a href="/account" aria-label="Your account"><Avatar name={@name}/></a>

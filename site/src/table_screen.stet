@@ -3,6 +3,7 @@ import ../../src/board { ListedTable }
 import ./calendar { Calendar }
 import ./dates
 import ./diagram { Diagram }
+import ./history_screen { History }
 import ./layout { Shell }
 import ./links
 import ./parts { Causes, FollowButton, KindIcon, MissingTable }
@@ -28,6 +29,7 @@ view TableScreen(id: Text) at "/tables/{id}" in Shell {
       <h2>"Upstream and downstream"</h2>
       <Diagram tables={links.around(@board.tables, id)} current_id={id}/>
     </section>
+    <section><h2>"History"</h2><History key={id} table_id={id}/></section>
   } else {
     <MissingTable/>
   }

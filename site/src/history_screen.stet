@@ -1,0 +1,80 @@
+// Who did what, and when.
+import widgets/relative_time { RelativeTime }
+import ../../src/activity { Happening }
+import ../../src/history { Event, Rebuild, Source }
+import ./dates
+import ./layout { Shell }
+import ./links
+
+view HistoryScreen() at "/history" in Shell {
+  <title>"History"</title>
+  <h1>"History"</h1>
+  <History table_id={none}/>
+}
+
+pub view History(table_id: Text?) {
+  var cursor = ""
+  live found = Server.activity.page(table_id, @cursor)
+
+  if @found is some(page) {
+    <ul class="list history">
+      for happening in page.happenings { <HistoryRow happening={happening}/> }
+    </ul>
+    <div class="row">
+      if not @cursor.is_empty() { <button on.click={@cursor = ""}>"Newest"</button> }
+      if page.next is some(next) { <button on.click={@cursor = next}>"Older"</button> }
+    </div>
+  }
+}
+
+view HistoryRow(happening: Happening) {
+  <li>
+    <div>
+      <p>
+        "{happening.author} {deed(happening.event)} "
+        <a href="/tables/{happening.table_id}">{happening.table_name}</a>
+      </p>
+      <small>
+        match happening.event {
+          :listed(sources) | :relinked(sources) => "{sources_text(sources)}"
+          :warned(warning) => <a href="/warnings/{happening.number}">{warning.title}</a>
+          :withdrawn(it) => <a href="/warnings/{it.warning}">{it.reason}</a>
+          :rebuilt(rebuild) => "{rebuild_text(rebuild)}"
+          :removed => ""
+        }
+      </small>
+    </div>
+    <RelativeTime class="muted" at={happening.at} is_past={true}/>
+  </li>
+}
+
+fn deed(event: Event) -> Text {
+  match event {
+    :listed(_) => "listed"
+    :relinked(_) => "changed the inputs of"
+    :removed => "removed"
+    :warned(warning) => "warned about {dates.describe([warning.days])} in"
+    :withdrawn(_) => "withdrew a warning about"
+    :rebuilt(rebuild) => "rebuilt {dates.describe([rebuild.days])} in"
+  }
+}
+
+fn sources_text(sources: [Source]) -> Text {
+  if sources.is_empty() { return "It has no inputs." }
+  "Built from {sources.map(it => "{it.name} ({links.draw_text(it.draw)})").join(", ")}."
+}
+
+fn rebuild_text(rebuild: Rebuild) -> Text {
+  cleared: Text = if rebuild.cleared.is_empty() {
+    "nothing"
+  } else {
+    dates.describe(rebuild.cleared)
+  }
+
+  var text = "Cleared {cleared}. "
+  if not rebuild.held.is_empty() {
+    text.add("A bad input held back {dates.describe(rebuild.held)}. ")
+  }
+
+  text + rebuild.note
+}
