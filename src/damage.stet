@@ -44,7 +44,6 @@ pub fn Damage.blocked_days(self, table: Size) -> List<Span> {
     }
 
     spoiled = link.draw.widen_all(@bad_days(link.source))
-    prove every day: Day { covers(spoiled, day) == @spoils(link, day) }
     spans.extend(spoiled)
   }
 

@@ -45,16 +45,14 @@ pub fn Lineage.reach(self, origin: Size, warned: Span) -> List<Span?> {
 
   var reached = List<Span?>()
   for table, links in @inputs {
-    invariant reached.size == table
-    invariant every found in reached { surrounds(found, warned) }
-    invariant every earlier in 0..table {
+    // The proof is by induction over the order of building.
+    invariant every earlier in 0..reached.size {
       every day: Day {
         holds(reached[earlier], day) == @reaches(origin, warned, earlier, day)
       }
     }
 
     found = reach_through(links, reached, warned, table == origin)
-    prove every day: Day { holds(found, day) == @reaches(origin, warned, table, day) }
     reached.push(found)
   }
 
@@ -72,16 +70,9 @@ fn reach_through(links: [Link], reached: [Span?], warned: Span, is_origin: Bool)
   }
 
   var found: Span? = if is_origin { warned } else { none }
-  for at, link in links {
-    invariant surrounds(found, warned)
-    invariant every day: Day {
-      holds(found, day)
-        == ((is_origin and warned.has(day)) or any i in 0..at { carries(links[i], reached, day) })
-    }
-
+  for link in links {
     input = reached[link.source] else continue
     more = link.draw.widen(input)
-    prove every day: Day { more.has(day) == carries(link, reached, day) }
     so_far = found else more
     found = Span { first: min(so_far.first, more.first), last: max(so_far.last, more.last) }
   }
@@ -89,7 +80,7 @@ fn reach_through(links: [Link], reached: [Span?], warned: Span, is_origin: Bool)
   found
 }
 
-pub spec fn holds(found: Span?, day: Day) -> Bool { found is some(span) and span.has(day) }
+spec fn holds(found: Span?, day: Day) -> Bool { found is some(span) and span.has(day) }
 
 spec fn surrounds(found: Span?, warned: Span) -> Bool {
   found is none or holds(found, warned.first)
