@@ -158,6 +158,17 @@ test "the queue says what's ready, and what each of the rest is waiting for" wit
   })
 }
 
+test "the form blames only the inputs that hold back the chosen days" with test_tabs {
+  play(() => {
+    tab = open_table(with_example(), "freight_costs")
+    tab.click("Record a rebuild")
+    tab.type("First day rebuilt", "2027-02-13")
+    tab.type("Last day rebuilt", "2027-02-28")
+    expect tab.texts(css(".forecast p"))
+      == ["This won't clear any days.", "Feb 23 will stay bad, because of shipments."]
+  })
+}
+
 test "working from the top of the queue clears the whole board" with test_tabs {
   play(() => {
     tab = with_example().open_tab("/rebuilds")

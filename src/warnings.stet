@@ -25,8 +25,10 @@ export mutation post(
 ) -> Int {
   table = tables.find(db, table_id)
   days = checked_span(first, last)
-  if last > time.date(tx.now + earliest_zone) {
-    fail calls.invalid("That day hasn't come yet.", field: "last")
+  today = time.date(tx.now + earliest_zone)
+  if last > today {
+    field = if first > today { "first" } else { "last" }
+    fail calls.invalid("That day hasn't come yet.", field: field)
   }
 
   db.record(tx, table_id, table.name, :warned(Warning { days, title, details }))

@@ -68,6 +68,8 @@ test "a warning needs days that have begun, in order, of a table that's listed" 
 
     tomorrow = span("2027-03-02", "2027-03-02")
     expect warn(eve, costs, tomorrow) fails e and e.message == "That day hasn't come yet."
+    expect warn(eve, costs, tomorrow) fails e and e.field == "first"
+    expect warn(eve, costs, span("2027-03-01", "2027-03-02")) fails e and e.field == "last"
     wait(1h)
     _ = warn(eve, costs, tomorrow)
 

@@ -83,7 +83,7 @@ view Forecast(table: ListedTable, tables: [ListedTable], rebuilt: Span) {
     }
     if not @held.is_empty() {
       <p class="alert warning">
-        "{dates.describe(@held)} will stay bad, because of {bad_inputs(table, tables)}."
+        "{dates.describe(@held)} will stay bad, because of {bad_inputs(table, tables, @held)}."
       </p>
     }
     if not @left_out.is_empty() {

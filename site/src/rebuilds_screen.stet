@@ -7,11 +7,15 @@ import ./links
 
 pub fn ready_days(table: ListedTable) -> List<Span> { days.without(table.bad, table.blocked) }
 
-// Names the inputs that have a bad day.
-pub fn bad_inputs(table: ListedTable, tables: [ListedTable]) -> Text {
-  sources = table.inputs.filter_map(input => links.find(tables, input.source_id))
-  names = sources.filter(source => not source.bad.is_empty()).map(source => source.name)
-  Set.of(names).keys().join(" and ")
+// Names the inputs that hold back any of these days.
+pub fn bad_inputs(table: ListedTable, tables: [ListedTable], held: [Span]) -> Text {
+  var names = Set<Text>()
+  for input in table.inputs {
+    source = links.find(tables, input.source_id) else continue
+    if not days.common(input.draw.widen_all(source.bad), held).is_empty() { names.add(source.name) }
+  }
+
+  names.keys().join(" and ")
 }
 
 view RebuildsScreen() at "/rebuilds" in Shell {
@@ -61,7 +65,7 @@ view RebuildsScreen() at "/rebuilds" in Shell {
           <li>
             <div>
               <a href="/tables/{table.id}">{table.name}</a>
-              <small>"After {bad_inputs(table, @board.tables)}"</small>
+              <small>"After {bad_inputs(table, @board.tables, table.blocked)}"</small>
             </div>
             <span class="cause-days">{dates.describe(table.blocked)}</span>
           </li>
