@@ -1,0 +1,72 @@
+#!/usr/bin/env python3
+"""Fills the built server with a large board and a long history, and checks that it still answers."""
+import datetime, http.client, json, os, subprocess, tempfile, time, uuid
+
+CHAINS, CHAIN_LENGTH, WARNINGS = 60, 5, 300
+DRAWS = ["daily", {"rolling": 7}, "monthly", "daily"]
+ADMIN = {"email": "admin@example.com", "password": "a-long-password"}
+
+connection = http.client.HTTPConnection("127.0.0.1", int(os.environ["PORT"]), timeout=30)
+headers = {"content-type": "application/json"}
+
+
+def call(name, **arguments):
+    key = {"idempotency-key": uuid.uuid4().hex}
+    connection.request("POST", f"/_calls/{name}", json.dumps(arguments), headers | key)
+    reply = connection.getresponse()
+    body = reply.read()
+    assert reply.status == 200, (name, reply.status, body)
+    if cookies := reply.headers.get_all("set-cookie"):
+        headers["cookie"] = "; ".join(cookie.split(";")[0] for cookie in cookies)
+    return json.loads(body)
+
+
+def sign_in_once_started():
+    for _ in range(300):
+        try:
+            return call("account/sign_in", **ADMIN)
+        except ConnectionError:
+            connection.close()
+            time.sleep(0.1)
+    raise SystemExit("the server didn't start")
+
+
+def add_chain(number):
+    ids = []
+    for step in range(CHAIN_LENGTH):
+        inputs = [{"row": 0, "source_id": ids[-1], "draw": DRAWS[step - 1]}] if ids else []
+        ids.append(call("tables/add", table={"name": f"t{number}.{step}", "inputs": inputs}))
+    return ids
+
+
+def warn(table_id, first, last):
+    return call("warnings/post", table_id=table_id, first=first, last=last, title="Wrong")
+
+
+def check_large_board():
+    sign_in_once_started()
+    chains = [add_chain(number) for number in range(CHAINS)]
+    for count in range(WARNINGS):
+        chain = chains[count % CHAINS]
+        day = str(datetime.date(2020, 1, 1) + datetime.timedelta(count))
+        seen = [warn(chain[0], day, day)]
+        for table_id in chain:
+            call("rebuilds/record", table_id=table_id, seen=seen, first="2020-01-01", last="9999-12-31")
+
+    warn(chains[0][0], "2000-01-01", "2024-12-31")
+    started = time.monotonic()
+    tables = call("board/current")["tables"]
+    print(f"the board took {time.monotonic() - started:.3f} s")
+    bad = [span["last"] - span["first"] + 1 for table in tables for span in table["bad"]]
+    assert bad == [9132, 9132, 9132 + 6, 9132 + 31, 9132 + 31], bad
+
+
+settings = {"ADMIN_EMAIL": ADMIN["email"], "ADMIN_PASSWORD": ADMIN["password"]}
+with tempfile.TemporaryDirectory() as folder:
+    settings["DATA"] = f"{folder}/data"
+    server = subprocess.Popen([os.environ["PROGRAM"]], env=os.environ | settings, stderr=subprocess.DEVNULL)
+    try:
+        check_large_board()
+    finally:
+        server.kill()
+        server.wait()
