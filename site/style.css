@@ -35,8 +35,10 @@ main { overflow-wrap: break-word }
 
 .follow[aria-pressed=true] { background: none }
 .follow[aria-pressed=true] svg { fill: #f2b01e; color: #c98a00 }
-.cause-days { color: var(--bad); font-weight: 500; text-align: end }
-.verdict { display: flex; flex-wrap: wrap; align-items: center; justify-content: space-between; gap: 0.75rem }
+.cause-days { align-self: center; color: var(--bad); font-weight: 500; text-align: end }
+.verdict { max-width: none; display: flex; flex-wrap: wrap; align-items: center; justify-content: space-between; gap: 0.75rem }
 .field-pair { display: grid; grid-template-columns: repeat(auto-fit, minmax(9rem, 1fr)); align-items: start; gap: 1rem }
 .typed { white-space: pre-line }
 .forecast { --gap: 0.5rem }
+dialog [role=combobox] { width: 100% }
+.list small { white-space: normal }

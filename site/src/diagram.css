@@ -42,3 +42,6 @@ svg { display: block; box-sizing: content-box; width: 100%; height: auto; paddin
 .days { grid-column: 1 / -1; color: var(--good); font-size: 12.5px }
 .bad .days { color: var(--bad); font-weight: 600 }
 .star { color: #e0a010 }
+
+/* A phone shows the whole diagram very small, so it needs room to zoom in. */
+@media (width < 40rem) { svg { min-height: 16rem } }

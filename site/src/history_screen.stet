@@ -17,6 +17,7 @@ pub view History(table_id: Text?) {
   live found = Server.activity.page(table_id, @cursor)
 
   if @found is some(page) {
+    if page.happenings.is_empty() { <p class="empty">"Nothing has happened yet."</p> }
     <ul class="list history">
       for happening in page.happenings { <HistoryRow happening={happening}/> }
     </ul>

@@ -3,3 +3,4 @@
 .input-row > div { flex: 1 1 12rem; min-width: 0 }
 .input-row > div:has(input) { flex: 0 1 8rem }
 .input-row select, .input-row input { width: 100% }
+.input-row .input { padding-inline-end: 0.625rem }

@@ -141,7 +141,7 @@ view InputRow(edit input: Draft<Input>, number: Int, sources: [ListedTable], on.
             value={edit @input.draw.rolling}
             required
           />
-          "days"
+          <span>"days"</span>
         </label>
       </div>
     }

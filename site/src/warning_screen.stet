@@ -22,7 +22,9 @@ view WarningScreen(number: Int) at "/warnings/{number}" in Shell {
         "Posted by {@summary.author} on {locale.date_time(@summary.at)}."
       </p>
     </hgroup>
-    if @board.may_change and @summary.status is :open { <WithdrawButton number={number}/> }
+    if @board.may_change and @summary.status is :open | :cleared {
+      <WithdrawButton number={number}/>
+    }
   </header>
   if not @warning.details.is_blank() { <p class="typed">{@warning.details}</p> }
   <p
