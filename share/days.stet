@@ -28,7 +28,10 @@ pub fn month_of(day: Day) -> Span {
   Span { first, last: first + time.days_in_month(date.year, date.month) - 1 }
 }
 
-pub proof fn months_do_not_overlap(day: Day, other: Day) {
+pub proof fn months_match_the_calendar(day: Day, other: Day) {
+  claim month_of(day).has(other)
+    == (time.Date.from_day_number(day).year_month()
+      == time.Date.from_day_number(other).year_month())
   claim if month_of(day).has(other) { month_of(other) == month_of(day) }
 }
 
