@@ -1,6 +1,6 @@
 import tasks
 import test_tabs { css }
-import server/scenarios { TestClient, becomes_true, kill, start }
+import server/scenarios { TestClient, becomes_true, kill, start, wait }
 import ../share/days { date, feb }
 import ./account { joined, signed_in }
 import ./board { bad_days, listed_table, open_table }
@@ -100,6 +100,24 @@ test "a rebuild doesn't clear a warning that its engineer hasn't been shown" {
     expect eve.send(from_old_screen) fails e and e.message.contains("“Rows are doubled”")
     expect bad_days(eve, weights) == [feb(9, 10)]
     expect rebuild(eve, weights, feb(9, 10)).cleared == [feb(9, 10)]
+  })
+}
+
+test "nor does it clear one that came through an input, which has since been rebuilt" {
+  play(() => {
+    (eve, (raj, _)) = (signed_in("admin"), invited("raj", :engineer))
+    Chain { weights, loads, .. } = add_chain(eve)
+    _ = warn(eve, loads, feb(8, 12))
+    (overlapping, apart) = (rebuilding(eve, loads, feb(12, 12)), rebuilding(eve, loads, feb(8, 9)))
+    _ = warn(raj, weights, feb(10, 10), "Rows are doubled")
+    _ = rebuild(raj, weights, feb(10, 10))
+
+    // Every input is clean again, and only the window carried the warning to the 12th.
+    expect listed_table(eve, loads).blocked.is_empty()
+    expect eve.send(overlapping) fails e and e.message.contains("“Rows are doubled”")
+    expect bad_days(eve, loads) == [feb(8, 12)]
+    expect eve.send(apart) == Outcome { cleared: [feb(8, 9)], held: [] }
+    expect rebuild(eve, loads, feb(12, 12)) == Outcome { cleared: [feb(12, 12)], held: [] }
   })
 }
 
@@ -216,5 +234,33 @@ test "a warning that appears on an open form stops the next press" with test_tab
     expect bad_days(raj, shipments) == [feb(20, 20), feb(23, 23)]
     tab.click("Record rebuild")
     expect bad_days(raj, shipments) == [feb(20, 20)]
+  })
+}
+
+test "an input that's warned about and rebuilt behind an open form stops a press" with test_tabs {
+  play(() => {
+    (eve, (raj, _)) = (signed_in("admin"), invited("raj", :engineer))
+    Chain { weights, loads, .. } = add_chain(eve)
+    _ = warn(eve, loads, feb(11, 12))
+    tab = eve.open_tab("/tables/{loads}/rebuild")
+
+    // The server has to stop a press that's already on its way, and the page stops the next one.
+    is_on_its_way = each(true, false)
+    if is_on_its_way {
+      tab.set_network(:late_request(2s))
+      tab.click("Record rebuild")
+    }
+
+    _ = warn(raj, weights, feb(10, 10), "Rows are doubled")
+    _ = rebuild(raj, weights, feb(10, 10))
+    tab.set_network(:ok)
+    wait(15s)
+    expect tab.has_text(css("form"), "A new warning has reached") == is_on_its_way
+    tab.click("Record rebuild")
+    expect tab.has_text(css("form"), "has changed since") and tab.is_visible("Rows are doubled")
+    expect bad_days(raj, loads) == [feb(10, 12)]
+
+    tab.click("Record rebuild")
+    expect bad_days(raj, loads) == [feb(10, 10)]
   })
 }
