@@ -1,4 +1,5 @@
-// Compares the server with a slow, plain model, which walks every path one date at a time.
+// Takes random steps on the server and on the plain model in model.tests, and compares the two.
+import calls { Seen }
 import random
 import time { Date }
 import server/scenarios { TestClient }
@@ -7,101 +8,184 @@ import ../share/draws { Draw }
 import ./account { signed_in }
 import ./catalog { table_of }
 import ./main { play }
-import ./rebuilds { rebuild }
+import ./model { Model, later }
+import ./tables { relink, remove_table }
 import ./warnings { warn }
-import ./tables
 import ./board
+import ./impact
+import ./rebuilds
 
-data Edge { source: Text, target: Text, draw: Draw }
-data Stain { table: Text, day: Date, warning: Int }
-data Model { tables: List<Text> = [], edges: List<Edge> = [], stains: Set<Stain> = Set() }
+// A form for recording a rebuild, and the warnings that it showed when it was opened.
+data Form { table: Text, seen: List<Int> }
 
-fn later(day: Date, count: Int) -> Date { day.plus_days(count) else never }
-
-fn built_from(edge: Edge, day: Date) -> List<Date> {
-  match edge.draw {
-    :daily => [day]
-    :rolling(length) => List.filled_by(length, i => later(day, i))
-    :monthly => day.with_day(1).through(day.with_day(31))
-  }
-}
-
-fn Model.spread(edit self, stain: Stain) {
-  if @stains.has(stain) { return }
-  @stains.add(stain)
-  for edge in @edges.filter(edge => edge.source == stain.table) {
-    for day in built_from(edge, stain.day) {
-      @spread(Stain { table: edge.target, day, warning: stain.warning })
-    }
-  }
-}
-
-fn Model.rebuild(edit self, table: Str, rebuilt: [Date]) {
-  var blocked = Set<Date>()
-  for edge in @edges.filter(edge => edge.target == table) {
-    for day in @bad_dates(edge.source).flat_map(bad => built_from(edge, bad)) { blocked.add(day) }
-  }
-
-  @stains.retain(it => it.table != table or not rebuilt.has(it.day) or blocked.has(it.day))
-}
-
-fn Model.bad_dates(self, table: Str) -> List<Date> {
-  var dates = List<Date>()
-  for stain in @stains {
-    if stain.table == table and not dates.has(stain.day) { dates.push(stain.day) }
-  }
-
-  dates.sorted()
+data Trial {
+  engineer: TestClient,
+  rng: random.Rng,
+  season: Date,  // Every warning begins in the 16 days from this one.
+  model: Model = Model {},
+  open_forms: List<Form> = [],
+  listed_count: Int = 0,
 }
 
 fn dates_of(spans: [Span]) -> List<Date> {
   spans.flat_map(span => span.first_date().through(span.last_date()))
 }
 
-fn add_some_table(engineer: TestClient, edit model: Model, edit rng: random.Rng) {
+fn Trial.some_table(edit self) -> Text { @model.tables[@rng.below(@model.tables.size)] }
+
+fn Trial.some_sources(edit self, chance_in_five: Int) -> List<(Text, Draw)> {
   ways: List<Draw> = [:daily, :daily, :rolling(2), :rolling(7), :monthly]
   var sources = List<(Text, Draw)>()
-  for source in model.tables {
-    if rng.below(5) < 2 { sources.push((source, ways[rng.below(ways.size)])) }
+  for source in @model.tables {
+    if @rng.below(5) < chance_in_five { sources.push((source, ways[@rng.below(ways.size)])) }
   }
 
-  target = engineer.send(Server.tables.add(table_of("table {model.tables.size}", sources)))
-  for (source, draw) in sources { model.edges.push(Edge { source, target, draw }) }
-  model.tables.push(target)
+  sources
 }
 
-// The dates straddle the new year, and so two months.
-fn take_some_step(engineer: TestClient, edit model: Model, edit rng: random.Rng) {
-  table = copy model.tables[rng.below(model.tables.size)]
-  first = later(date("2026-12-20"), rng.below(16))
-  if rng.below(4) == 0 {
-    warned = Span.between(first, later(first, rng.below(3))) else never
-    warning = warn(engineer, table, warned)
-    for day in dates_of([warned]) { model.spread(Stain { table, day, warning }) }
-  } else if rng.below(10) == 0 and model.stains.keys().first()?.warning is some(warning) {
-    engineer.send(Server.warnings.withdraw(warning, "A false alarm"))
-    model.stains.retain(stain => stain.warning != warning)
+fn Trial.list_table(edit self) {
+  sources = @some_sources(2)
+  @listed_count += 1
+  id = @engineer.send(Server.tables.add(table_of("table {@listed_count}", sources)))
+  @model.link(id, sources)
+}
+
+fn Trial.relink_table(edit self) {
+  (table, sources) = (@some_table(), @some_sources(1))
+  if sources.any(((source, _)) => @model.is_or_draws_on(source, table)) {
+    expect relink(@engineer, table, sources) fails e and e.message.contains("make a loop")
   } else {
-    rebuilt = Span.between(later(first, -rng.below(25)), later(first, rng.below(25))) else never
-    was_bad = model.bad_dates(table)
-    model.rebuild(table, dates_of([rebuilt]))
-    still_bad = model.bad_dates(table)
-    expect dates_of(rebuild(engineer, table, rebuilt).cleared)
-      == was_bad.filter(day => not still_bad.has(day))
+    expect relink(@engineer, table, sources) succeeds
+    @model.link(table, sources)
   }
 }
 
-test "every table's bad dates match the model's after each step" with scenarios {
-  set_time_limit(120s)
-  play(() => {
-    eve = signed_in("admin")
-    var model = Model {}, rng = random.new(u64(each(0..20)))
-    for _ in 0..6 { add_some_table(eve, edit model, edit rng) }
-    for _ in 0..40 {
-      take_some_step(eve, edit model, edit rng)
-      for table in eve.send(Server.board.current()).tables {
-        expect dates_of(table.bad) == model.bad_dates(table.id)
-      }
-    }
+fn Trial.unlist_table(edit self) {
+  table = @some_table()
+  if @model.edges.any(edge => edge.source == table) {
+    expect remove_table(@engineer, table) fails e and e.message.contains("draws on it")
+  } else {
+    expect remove_table(@engineer, table) succeeds
+    @model.remove(table)
+    if @model.tables.is_empty() { @list_table() }
+  }
+}
+
+fn Trial.post_warning(edit self) {
+  (table, first) = (@some_table(), later(@season, @rng.below(16)))
+  warned = Span.between(first, later(first, @rng.below(3))) else never
+  @model.record(:warned(warn(@engineer, table, warned), table, dates_of([warned])))
+}
+
+// The warning may have been cleared already, or be about a table that has been removed.
+fn Trial.withdraw_warning(edit self) {
+  numbers = @model.deeds.filter_map(deed => {
+    :warned(number, _, _) = deed else return none
+    if @model.deeds.has(:withdrawn(number)) { none } else { some(number) }
   })
+
+  if numbers.is_empty() { return }
+  number = numbers[@rng.below(numbers.size)]
+  @engineer.send(Server.warnings.withdraw(number, "A false alarm"))
+  @model.record(:withdrawn(number))
+}
+
+fn Trial.some_form(edit self) -> Form {
+  table = @some_table()
+  Form { seen: @model.warnings_on(table), table }
+}
+
+fn Trial.send_rebuild(edit self, form: Form) {
+  Form { table, seen } = form
+  middle = later(@season, @rng.below(16))
+  (first, last) = (later(middle, -@rng.below(25)), later(middle, @rng.below(25)))
+  recording = Server.rebuilds.record(table, Seen.of(seen), first, last)
+  if not @model.tables.has(table) {
+    expect @engineer.send(recording) fails e and e.kind is :not_found
+    return
+  }
+
+  blocked = @model.blocked_dates(table)
+  counted = first.through(last).filter(day => not blocked.has(day))
+  unseen = @model.warnings_on(table).filter(number => not seen.has(number))
+  if unseen.any(number => @model.bad_dates(table, warning: number).any(day => counted.has(day))) {
+    expect @engineer.send(recording) fails e and e.message.contains("A new warning has reached")
+    return
+  }
+
+  outcome = @engineer.send(recording)
+  expect dates_of(outcome.cleared) == @model.bad_dates(table).filter(day => counted.has(day))
+  expect dates_of(outcome.held) == blocked.filter(day => first <= day <= last)
+  @model.record(:rebuilt(table, counted))
+}
+
+fn Trial.take_some_step(edit self) {
+  match @rng.below(20) {
+    0 => @list_table()
+    1 => @unlist_table()
+    2 | 3 => @relink_table()
+    4 => @withdraw_warning()
+    5..=8 => @post_warning()
+    9..=12 => {
+      // Each of these forms is left open until two more have been.
+      @open_forms.push(@some_form())
+      if @open_forms.size > 2 { @send_rebuild(@open_forms.remove(0)) }
+    }
+    else => @send_rebuild(@some_form())
+  }
+}
+
+fn Trial.compare_board(self) {
+  listed = @engineer.send(Server.board.current()).tables
+  expect listed.map(table => table.id).sorted() == @model.tables.sorted()
+  for table in listed {
+    expect table.inputs.map(input => (copy input.source_id, input.draw)) == @model.sources(table.id)
+    expect dates_of(table.bad) == @model.bad_dates(table.id)
+    expect dates_of(table.blocked) == @model.blocked_dates(table.id)
+    expect table.causes.map(cause => cause.warning) == @model.warnings_on(table.id)
+    for cause in table.causes {
+      expect dates_of(cause.days) == @model.bad_dates(table.id, warning: cause.warning)
+    }
+  }
+}
+
+// Compares what each warning's own screen is sent.
+fn Trial.compare_warnings(self) {
+  summaries = @engineer.send(Server.impact.list())
+  for deed in @model.deeds {
+    :warned(number, _, _) = deed else continue
+    var alone = Model { tables: @model.tables, edges: @model.edges }
+    alone.record(deed)
+
+    shown = @engineer.send(Server.impact.one(number))
+    bad_tables = @model.tables.count(table => @model.warnings_on(table).has(number))
+    expect summaries.has(shown.summary) and shown.summary.bad_tables == bad_tables
+    expect (shown.summary.status is :open) == (bad_tables > 0)
+    expect shown.steps.map(step => step.table_id).sorted()
+      == @model.tables.filter(table => alone.warnings_on(table).has(number)).sorted()
+    for step in shown.steps {
+      expect dates_of([step.reached]) == alone.bad_dates(step.table_id)
+      expect dates_of(step.bad) == @model.bad_dates(step.table_id, warning: number)
+    }
+  }
+}
+
+fn compare_with_model(season: Date, seed: Int) {
+  var trial = Trial { engineer: signed_in("admin"), rng: random.new(u64(seed)), season }
+  for _ in 0..6 { trial.list_table() }
+  for step in 1..=60 {
+    trial.take_some_step()
+    trial.compare_board()
+    if step % 20 == 0 { trial.compare_warnings() }
+  }
+}
+
+test "the server matches the model after each step, around a new year" with scenarios {
+  set_time_limit(5m)
+  play(() => compare_with_model(date("2026-12-20"), each(0..20)))
+}
+
+test "the server matches the model after each step, around a leap day" with scenarios {
+  set_time_limit(5m)
+  play(() => compare_with_model(date("2024-02-18"), each(20..40)))
 }
