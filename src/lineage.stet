@@ -16,7 +16,7 @@ pub fn Lineage.new() -> Lineage { Lineage {} }
 pub fn Lineage.size(self) -> Size { @inputs.size }
 
 pub fn Lineage.add(edit self, take links: List<Link>) {
-  require links.all(link => link.source < @inputs.size)
+  proved require links.all(link => link.source < @inputs.size)
 
   @inputs.push(links)
 }
