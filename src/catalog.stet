@@ -1,4 +1,6 @@
 // The tables that engineers have listed, in the order that they're built.
+part proofs/catalog
+
 import json { Json }
 import ../share/draws { Draw }
 import ./lineage { Lineage, Link }
@@ -38,9 +40,9 @@ pub type Catalog {
 
 // Returns none if a table is built from itself, or from one that isn't listed.
 pub fn Catalog.of(take waiting: Map<Text, Table>) -> Catalog? {
-  claim if result is some(made) {
-    every id: Text { identical(made.tables.get(id), (old waiting).get(id)) }
-  }
+  claim terminates
+  claim (result is not none) == can_be_built(SpecMap.of(old waiting))
+  claim if result is some(made) { made.lists(SpecMap.of(old waiting)) }
 
   var catalog = Catalog { tables: Map(), lineage: Lineage(), positions: Map() }
   while waiting.size > 0 {
@@ -52,12 +54,22 @@ pub fn Catalog.of(take waiting: Map<Text, Table>) -> Catalog? {
       )
     }
 
+    decreases waiting.size
+
     placed = catalog.tables.size
     catalog.place_ready(waiting)
-    if catalog.tables.size == placed { return none }
+    if catalog.tables.size == placed {
+      proof none_can_be_first(SpecMap.of(old waiting), waiting)
+      return none
+    }
+
+    prove waiting.entry_list().count(entry => not catalog.tables.has(entry.key)) < waiting.size
+    spec had = waiting
     waiting.retain((id, _) => not catalog.tables.has(id))
+    prove waiting.size < had.size
   }
 
+  prove is_build_order(SpecMap.of(old waiting), catalog.positions)
   catalog
 }
 
@@ -67,6 +79,13 @@ fn Catalog.place_ready(edit self, waiting: Map<Text, Table>) {
   claim every id: Text {
     identical(@tables.get(id), (old @tables).get(id))
       or (waiting.has(id) and identical(@tables.get(id), waiting.get(id)))
+  }
+
+  claim @tables.size >= old @tables.size
+  claim if @tables.size == old @tables.size {
+    every _, table in waiting { any input in table.inputs { not (old @tables).has(input.source_id) } }
+  } else {
+    any id, _ in waiting { @tables.has(id) }
   }
 
   for id, table in waiting {
@@ -105,9 +124,52 @@ fn Catalog.links_of(self, table: Table) -> List<Link>? {
   links
 }
 
+// ## What the claims mean
+
+// The listed tables, by id.
+pub type Listing = SpecMap<Text, Table>
+
+pub spec fn Catalog.lists(self, tables: Listing) -> Bool {
+  every id: Text { identical(@tables.get(id), tables.get(id)) }
+}
+
+// Says whether there's some order in which each table comes after all of its inputs.
+pub spec fn can_be_built(tables: Listing) -> Bool {
+  any ranks: Map<Text, Size> { is_build_order(tables, ranks) }
+}
+
+pub spec fn is_build_order(tables: Listing, ranks: Map<Text, Size>) -> Bool {
+  every id: Text {
+    if tables.get(id) is some(table) {
+      every input in table.inputs {
+        tables.has(input.source_id) and rank(ranks, input.source_id) < rank(ranks, id)
+      }
+    }
+  }
+}
+
+spec fn rank(ranks: Map<Text, Size>, id: Text) -> Size { ranks.get(id) else 0 }
+
 spec fn are_links_of(table: Table, links: [Link], positions: Map<Text, Size>) -> Bool {
   links.size == table.inputs.size and every i in 0..links.size {
     positions.get(table.inputs[i].source_id) == links[i].source
       and table.inputs[i].draw == links[i].draw
   }
+}
+
+// Follow inputs from a table for as long as you like, and you never come back to it.
+pub proof fn no_table_is_built_from_itself(tables: Listing, path: [Text]) {
+  require can_be_built(tables)
+  require every i in 1..path.size { draws_on(tables, path[i - 1], path[i]) }
+  claim every i in 1..path.size { tables.has(path[i]) and path[i] != path[0] }
+
+  prove every ranks: Map<Text, Size> {
+    if is_build_order(tables, ranks) {
+      every i in 1..path.size { rank(ranks, path[i]) < rank(ranks, path[0]) }
+    }
+  }
+}
+
+spec fn draws_on(tables: Listing, id: Text, source_id: Text) -> Bool {
+  tables.get(id) is some(table) and any input in table.inputs { input.source_id == source_id }
 }

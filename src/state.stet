@@ -98,13 +98,34 @@ pub State is saved_state.Stored {
 
     had_clean_inputs = history.all_changes(before.history, (number, _, _) => after.is_sound(number))
     tx.guard_rule("a rebuild only counts for days whose inputs were clean", had_clean_inputs)
+
+    // No change can make a loop or leave an input missing, even without the guard below.
+    if not tx.skips_proof {
+      proved require if before.can_be_built() { after.can_be_built() }
+    }
   }
 
   fn invariants(before: State, after: State, edit checks: saved_state.Checks) {
-    can_be_built = after.tables.all_changes(before.tables, (_, _, _) => false)
-      or Catalog.of(after.tables.all().to_map()) is not none
+    // At a start `before` is empty, and all of the tables are tested.
+    is_as_before =
+      before.tables.size() > 0 and after.tables.all_changes(before.tables, (_, _, _) => false)
+    can_be_built = is_as_before or after.try_catalog() is not none
+    prove if can_be_built and not is_as_before { after.can_be_built() }
     checks.guard_rule("no table is built from itself, or from one that isn't listed", can_be_built)
+
+    prove if checks.have_passed() { can_be_built }
+
+    // The guard is enough for rows that this build didn't save, which it tests at a start.
+    proved require if before.can_be_built() and checks.have_passed() { after.can_be_built() }
   }
+}
+
+pub spec fn State.can_be_built(self) -> Bool { catalog.can_be_built(@tables.contents()) }
+
+pub proof fn an_empty_board_can_be_built() {
+  claim State {}.can_be_built()
+
+  prove catalog.is_build_order(State {}.tables.contents(), Map())
 }
 
 // Returns false if this entry is a rebuild that counts for a day which had a bad input.
@@ -116,7 +137,16 @@ fn State.is_sound(self, number: Int) -> Bool {
 }
 
 pub fn State.catalog(self) -> Catalog {
-  Catalog.of(@tables.all().to_map()) else panic("an invariant keeps loops out")
+  claim result.lists(@tables.contents())
+
+  @try_catalog() else panic("every saved state is proved to have a catalog")
+}
+
+fn State.try_catalog(self) -> Catalog? {
+  claim (result is not none) == @can_be_built()
+  claim if result is some(made) { made.lists(@tables.contents()) }
+
+  Catalog.of(@tables.all().to_map())
 }
 
 pub fn State.table_name(self, entry: Entry) -> Text {
