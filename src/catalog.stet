@@ -83,7 +83,9 @@ fn Catalog.place_ready(edit self, waiting: Map<Text, Table>) {
 
   claim @tables.size >= old @tables.size
   claim if @tables.size == old @tables.size {
-    every _, table in waiting { any input in table.inputs { not (old @tables).has(input.source_id) } }
+    every _, table in waiting {
+      any input in table.inputs { not (old @tables).has(input.source_id) }
+    }
   } else {
     any id, _ in waiting { @tables.has(id) }
   }
@@ -135,6 +137,8 @@ pub spec fn Catalog.lists(self, tables: Listing) -> Bool {
 
 // Says whether there's some order in which each table comes after all of its inputs.
 pub spec fn can_be_built(tables: Listing) -> Bool {
+  opaque
+
   any ranks: Map<Text, Size> { is_build_order(tables, ranks) }
 }
 

@@ -6,7 +6,7 @@ import ./lineage { Lineage, Link }
 // The days of one table that are still bad because of one warning.
 pub data Mark { warning: Int, days: List<Span> }
 
-pub type Damage { lineage: Lineage, pub readonly marks: List<List<Mark>> }
+pub type Damage { pub readonly lineage: Lineage, pub readonly marks: List<List<Mark>> }
   claim @marks.size == @lineage.inputs.size
   // No day is ever clean while a day that it's built from is bad.
   claim every table in 0..@marks.size {
@@ -16,6 +16,7 @@ pub type Damage { lineage: Lineage, pub readonly marks: List<List<Mark>> }
   }
 
 pub fn Damage.new(take lineage: Lineage) -> Damage {
+  claim identical(result.lineage, old lineage)
   claim every marks in result.marks { marks.is_empty() }
 
   marks = List.filled(lineage.size(), List<Mark>())
@@ -122,15 +123,15 @@ fn unmarked(marks: [Mark], clean: [Span]) -> List<Mark> {
 
 // ## What the claims mean
 
-spec fn is_marked(marks: [Mark], day: Day, warning: Int) -> Bool {
+pub spec fn is_marked(marks: [Mark], day: Day, warning: Int) -> Bool {
   any mark in marks { mark.warning == warning and covers(mark.days, day) }
 }
 
-spec fn is_bad(marks: [Mark], day: Day) -> Bool {
+pub spec fn is_bad(marks: [Mark], day: Day) -> Bool {
   any mark in marks { covers(mark.days, day) }
 }
 
-spec fn Damage.has_bad_input(self, table: Size, day: Day) -> Bool {
+pub spec fn Damage.has_bad_input(self, table: Size, day: Day) -> Bool {
   table < @marks.size and any link in @lineage.inputs[table] { @spoils(link, day) }
 }
 

@@ -54,9 +54,12 @@ export mutation load(staff: Staff, edit db: State, edit tx: Tx) {
 
 // Returns their ids, in the order of `Sample.all`.
 fn add_tables(edit db: State, edit tx: Tx) -> List<Text> {
+  claim if succeeds and (old db).can_be_built() { db.can_be_built() }
+
   var ids = List<Text>()
   for sample in Sample.all {
     invariant db.continues(old db)
+    invariant if (old db).can_be_built() { db.can_be_built() }
 
     inputs = sample.sources()
       .map(((source, draw)) => Input { row: Int(source), source_id: ids[Int(source)], draw })
@@ -69,6 +72,8 @@ fn add_tables(edit db: State, edit tx: Tx) -> List<Text> {
 
 // One warning is all cleared, one was a false alarm, one is partly fixed and one is untouched.
 fn add_incidents(edit db: State, tx: Tx, ids: [Text]) {
+  claim identical(db.tables, old db.tables)
+
   outage = Warning { days: around_tuesday(tx, -20, -19), title: "The GPS feed was down" }
   _ = warn(edit db, tx, ids, :pings, outage)
   for sample in [Sample.pings, :deliveries, :on_time, :scorecard] {

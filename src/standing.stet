@@ -1,31 +1,91 @@
 // How the board stands now. Bad days aren't saved, but are worked out by replaying the history over
 // today's links, so they can't fall out of step with either.
-import ../share/days { Span }
+part proofs/standing
+
+import ../share/days { Day, Span, covers }
 import ./catalog { Catalog, Note }
-import ./damage { Damage, Mark }
+import ./damage { Damage, Mark, is_bad, is_marked }
 import ./history { Entry, Rebuild }
+import ./meaning { Saved }
 import ./state { State }
 
-pub type Standing { pub readonly catalog: Catalog, damage: Damage }
+pub type Standing {
+  pub readonly catalog: Catalog,
+  damage: Damage,
+  // It shows these rows, as of just before the entry whose number is `end`.
+  pub readonly saved: ProofOnly<Saved>,
+  pub readonly end: ProofOnly<Int>,
+}
+  claim shows(@catalog, @damage, @saved, @end)
+
+spec fn shows(catalog: Catalog, damage: Damage, saved: Saved, end: Int) -> Bool {
+  opaque
+
+  catalog.lists(saved.tables) and identical(damage.lineage, catalog.lineage) and every id: Text {
+    if catalog.position(id) is some(at) {
+      every day: Day {
+        every warning: Int {
+          is_marked(damage.marks[at], day, warning) == saved.is_marked(end, id, day, warning)
+        }
+      }
+    }
+  }
+}
 
 pub fn Standing.of(db: State) -> Standing { Standing.before(db, Int.max_value()) }
 
 // Leaves out the entry that has this number, and all later ones.
 pub fn Standing.before(db: State, number: Int) -> Standing {
+  claim identical(result.saved, db.saved()) and result.end == number
+
   catalog = db.catalog()
-  var standing = Standing { damage: Damage(catalog.lineage), catalog }
-  for row in db.history.all().before(number) { standing.replay(row.key(), row.value()) }
-  standing
+  var damage = Damage(catalog.lineage)
+  spec var next = Int.min_value()
+  for row in db.history.all().before(number) {
+    invariant Int.min_value() <= next <= number and shows(catalog, damage, db.saved(), next)
+    invariant every other: Int {
+      _rest.rows_left().has(other) == (next <= other < number and db.saved().history.has(other))
+    }
+
+    proof meaning.nothing_changes_between_entries(db.saved(), next, row.key())
+    replay(edit damage, catalog, row.key(), row.value(), proof_only(db.saved()))
+    spec next = row.key() + 1
+  }
+
+  proof meaning.nothing_changes_between_entries(db.saved(), next, number)
+  Standing { catalog, damage, saved: proof_only(db.saved()), end: proof_only(number) }
 }
 
-fn Standing.replay(edit self, number: Int, entry: Entry) {
-  table = @catalog.position(entry.table_id) else return  // It has been removed since.
-  match entry.event {
-    :warned(warning) => @damage.warn(number, table, warning.days)
-    :withdrawn(withdrawal) => @damage.withdraw(withdrawal.warning)
+fn replay(
+  edit damage: Damage,
+  catalog: Catalog,
+  number: Int,
+  entry: Entry,
+  saved: ProofOnly<Saved>,
+) {
+  proved require number < Int.max_value() and identical(saved.history.get(number), some(entry))
+  proved require shows(catalog, damage, saved, number)
+  claim shows(catalog, damage, saved, number + 1)
+
+  proof meaning.after_one_entry(saved, number)
+  match (entry.event, catalog.position(entry.table_id)) {
+    (:warned(warning), some(table)) => {
+      proof meaning.lineage_has_the_same_paths(
+        catalog, saved.tables, entry.table_id, table, warning.days,
+      )
+      damage.warn(number, table, warning.days)
+    }
+    (:warned(warning), none) => {
+      proof meaning.a_removed_table_reaches_nothing(saved.tables, entry.table_id, warning.days)
+    }
+    (:withdrawn(withdrawal), _) => damage.withdraw(withdrawal.warning)
     // The damage tests the inputs again, since a link may have been added.
-    :rebuilt(rebuild) => @damage.rebuild(table, days.without([rebuild.days], rebuild.held))
-    :listed(_) | :relinked(_) | :removed => {}
+    (:rebuilt(rebuild), some(table)) => {
+      proof has_the_same_bad_inputs(catalog, damage, saved, number, entry.table_id, table)
+      damage.rebuild(table, days.without([rebuild.days], rebuild.held))
+    }
+    (:rebuilt(_), none) => {}
+    (:listed(_) | :relinked(_) | :removed, _) => {}
   }
 }
 

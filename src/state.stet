@@ -8,6 +8,7 @@ import server/store
 import ../share/days
 import ./catalog { Catalog, Table }
 import ./history { Entry, Event }
+import ./meaning { Saved }
 import ./roles { Role }
 import ./standing { Standing }
 
@@ -110,14 +111,15 @@ pub State is saved_state.Stored {
     is_as_before =
       before.tables.size() > 0 and after.tables.all_changes(before.tables, (_, _, _) => false)
     can_be_built = is_as_before or after.try_catalog() is not none
-    prove if can_be_built and not is_as_before { after.can_be_built() }
     checks.guard_rule("no table is built from itself, or from one that isn't listed", can_be_built)
 
-    prove if checks.have_passed() { can_be_built }
-
-    // The guard is enough for rows that this build didn't save, which it tests at a start.
-    proved require if before.can_be_built() and checks.have_passed() { after.can_be_built() }
+    // So the guard is enough for rows that another build saved.
+    proved require if before.tables.size() == 0 and can_be_built { after.can_be_built() }
   }
+}
+
+pub spec fn State.saved(self) -> Saved {
+  Saved { tables: @tables.contents(), history: @history.contents() }
 }
 
 pub spec fn State.can_be_built(self) -> Bool { catalog.can_be_built(@tables.contents()) }
@@ -167,7 +169,7 @@ pub fn State.record(
   table_name: Str,
   take event: Event,
 ) -> Int {
-  claim @continues(old self)
+  claim @continues(old self) and identical(self, State { ..old self, history: @history })
 
   number = @history.size() + 1
   @history.insert(number, Entry { table_id, table_name, author_id: tx.user_id, at: tx.now, event })

@@ -14,6 +14,8 @@ export mutation add(_engineer: Staff, edit db: State, edit tx: Tx, table: Table)
 }
 
 pub fn insert(edit db: State, edit tx: Tx, table: Table) -> Text {
+  claim if succeeds { db.can_be_built() }
+
   id = tx.new_id()
   check_fits(db, id, table)
   db.tables.insert(id, table)

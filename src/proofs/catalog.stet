@@ -3,8 +3,9 @@ part of catalog
 
 spec fn are_stuck(tables: Listing, stuck: Map<Text, Table>) -> Bool {
   every id, table in stuck {
-    identical(tables.get(id), some(table))
-      and any input in table.inputs { stuck.has(input.source_id) or not tables.has(input.source_id) }
+    identical(tables.get(id), some(table)) and any input in table.inputs {
+      stuck.has(input.source_id) or not tables.has(input.source_id)
+    }
   }
 }
 
@@ -18,12 +19,18 @@ proof fn none_can_be_first(tables: Listing, stuck: Map<Text, Table>) {
   }
 }
 
-proof fn is_out_of_order(tables: Listing, stuck: Map<Text, Table>, ranks: Map<Text, Size>, id: Text) {
+proof fn is_out_of_order(
+  tables: Listing,
+  stuck: Map<Text, Table>,
+  ranks: Map<Text, Size>,
+  id: Text,
+) {
   require stuck.has(id) and are_stuck(tables, stuck)
   claim not is_build_order(tables, ranks)
   decreases rank(ranks, id)
 
-  if stuck[id].inputs.first_where(input => stuck.has(input.source_id)) is some(input) and rank(ranks, input.source_id) < rank(ranks, id) {
+  if stuck[id].inputs.first_where(input => stuck.has(input.source_id)) is some(input)
+      and rank(ranks, input.source_id) < rank(ranks, id) {
     is_out_of_order(tables, stuck, ranks, input.source_id)
   }
 }

@@ -1,0 +1,85 @@
+// What it means for a day to be bad, in terms of the saved rows alone. None of this runs. The
+// claims on the server's replies and writes are stated in these words, so it has to stay apart from
+// the code that works those out.
+part proofs/meaning
+
+import ../share/days { Day, Span, covers }
+import ../share/draws { feeds }
+import ./catalog { Catalog, Listing }
+import ./history { Entry, Rebuild }
+
+// Says whether some path of inputs leads from a `warned` day of `origin_id` to this day of `id`.
+pub spec fn reaches(tables: Listing, origin_id: Text, warned: Span, id: Text, day: Day) -> Bool {
+  any steps: Size { reaches_within(tables, origin_id, warned, id, day, steps) }
+}
+
+pub spec fn reaches_within(
+  tables: Listing,
+  origin_id: Text,
+  warned: Span,
+  id: Text,
+  day: Day,
+  steps: Size,
+) -> Bool {
+  decreases steps
+
+  table = tables.get(id) else return false
+  (id == origin_id and warned.has(day))
+    or (steps > 0 and any input in table.inputs {
+      any input_day: Day {
+        feeds(input.draw, input_day, day)
+          and reaches_within(tables, origin_id, warned, input.source_id, input_day, steps - 1)
+      }
+    })
+}
+
+// The saved tables, and the history by its entries' numbers. Each method takes an `end`, and is
+// about the moment just before the entry that has that number.
+pub spec data Saved { tables: Listing, history: SpecMap<Int, Entry> }
+
+// A day is bad because of a warning if that reached it, and no entry since has lifted it.
+pub spec fn Saved.is_marked(self, end: Int, id: Text, day: Day, warning: Int) -> Bool {
+  decreases (end - Int.min_value(), 0)
+
+  warning < end and @is_reached(id, day, warning) and every later: Int {
+    if warning < later < end { not @lifts(later, id, day, warning) }
+  }
+}
+
+pub spec fn Saved.is_reached(self, id: Text, day: Day, warning: Int) -> Bool {
+  @history.get(warning) is some(entry)
+    and entry.event is :warned(posted)
+    and reaches(@tables, entry.table_id, posted.days, id, day)
+}
+
+// An entry lifts a warning from a day if it withdraws the warning, or rebuilds the day from clean
+// inputs. A day that was held back when it was rebuilt never counts, whatever the links are now.
+pub spec fn Saved.lifts(self, number: Int, id: Text, day: Day, warning: Int) -> Bool {
+  decreases (number - Int.min_value(), 3)
+
+  entry = @history.get(number) else return false
+  match entry.event {
+    :withdrawn(withdrawal) => withdrawal.warning == warning
+    :rebuilt(rebuild) => entry.table_id == id
+      and rebuild.days.has(day)
+      and not covers(rebuild.held, day)
+      and not @has_bad_input(number, id, day)
+    :warned(_) | :listed(_) | :relinked(_) | :removed => false
+  }
+}
+
+pub spec fn Saved.is_bad(self, end: Int, id: Text, day: Day) -> Bool {
+  decreases (end - Int.min_value(), 1)
+
+  any warning: Int { @is_marked(end, id, day, warning) }
+}
+
+pub spec fn Saved.has_bad_input(self, end: Int, id: Text, day: Day) -> Bool {
+  decreases (end - Int.min_value(), 2)
+
+  @tables.get(id) is some(table) and any input in table.inputs {
+    any input_day: Day {
+      feeds(input.draw, input_day, day) and @is_bad(end, input.source_id, input_day)
+    }
+  }
+}

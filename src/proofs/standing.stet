@@ -1,0 +1,43 @@
+// The lemmas behind standing.stet's claims.
+part of standing
+
+proof fn has_the_same_bad_days(
+  catalog: Catalog,
+  damage: Damage,
+  saved: Saved,
+  end: Int,
+  id: Text,
+  at: Size,
+) {
+  require shows(catalog, damage, saved, end) and catalog.position(id) == at
+  claim every day: Day { is_bad(damage.marks[at], day) == saved.is_bad(end, id, day) }
+
+  prove every day: Day {
+    every mark in damage.marks[at] {
+      if covers(mark.days, day) { saved.is_marked(end, id, day, mark.warning) }
+    }
+  }
+}
+
+proof fn has_the_same_bad_inputs(
+  catalog: Catalog,
+  damage: Damage,
+  saved: Saved,
+  end: Int,
+  id: Text,
+  at: Size,
+) {
+  require shows(catalog, damage, saved, end) and catalog.position(id) == at
+  claim every day: Day {
+    damage.has_bad_input(at, day) == saved.has_bad_input(end, id, day)
+  }
+
+  (inputs, links) = (catalog.tables[id].inputs, catalog.lineage.inputs[at])
+  prove every i in 0..links.size {
+    every day: Day {
+      is_bad(damage.marks[links[i].source], day) == saved.is_bad(end, inputs[i].source_id, day)
+    }
+  } by {
+    has_the_same_bad_days(catalog, damage, saved, end, inputs[i].source_id, links[i].source)
+  }
+}
