@@ -1,8 +1,9 @@
 // The whole board as it stands, which most screens draw from.
 import server/backend { User }
-import ../share/days { Span }
+import ../share/days { Day, Span, covers }
 import ./access
 import ./catalog { Input, Kind, Table }
+import ./meaning { Saved }
 import ./standing { Standing }
 import ./state { State }
 import ./warnings
@@ -26,17 +27,37 @@ pub data ListedTable {
 pub data Board { tables: List<ListedTable>, may_change: Bool }
 
 export query current(user: User, db: State) -> Board {
+  claim succeeds and are_true(result.tables, db.saved(), db.next_number())
+
   standing = Standing.of(db)
   followed = access.following(db, user).table_ids
-  Board {
-    tables: standing.catalog.tables.map(
-      (id, table) => listed(db, standing, id, table, followed.has(id))
-    ),
-    may_change: access.may_change_board(user),
+  Board { tables: all_listed(db, standing, followed), may_change: access.may_change_board(user) }
+}
+
+fn all_listed(db: State, standing: Standing, followed: [Text]) -> List<ListedTable> {
+  proved require standing.is_current(db)
+  claim succeeds and are_true(result, standing.saved, standing.end)
+
+  var tables = List<ListedTable>()
+  for id, table in standing.catalog.tables {
+    invariant every shown in tables { shown.is_true(standing.saved, standing.end) }
+    invariant every other: Text {
+      if standing.catalog.tables.has(other) and not _rest.has(other) {
+        any shown in tables { shown.id == other }
+      }
+    }
+
+    tables.push(listed(db, standing, id, table, followed.has(id)))
   }
+
+  tables
 }
 
 fn listed(db: State, standing: Standing, id: Str, table: Table, is_followed: Bool) -> ListedTable {
+  proved require standing.is_current(db)
+  claim succeeds and result.id == id and identical(result.inputs, table.inputs)
+  claim succeeds and result.has_true_days(standing.saved, standing.end)
+
   Table { name, kind, description, inputs } = table
   ListedTable {
     id,
@@ -56,5 +77,35 @@ fn listed(db: State, standing: Standing, id: Str, table: Table, is_followed: Boo
         days: mark.days,
       }
     }),
+  }
+}
+
+// ## What the claims mean
+
+// Every saved table is shown, and no other, with its own inputs and exactly its own days.
+spec fn are_true(tables: [ListedTable], saved: Saved, end: Int) -> Bool {
+  (every shown in tables { shown.is_true(saved, end) }) and every id: Text {
+    if saved.tables.has(id) {
+      any shown in tables { shown.id == id }
+    }
+  }
+}
+
+spec fn ListedTable.is_true(self, saved: Saved, end: Int) -> Bool {
+  saved.tables.get(@id) is some(table)
+    and identical(@inputs, table.inputs)
+    and @has_true_days(saved, end)
+}
+
+spec fn ListedTable.has_true_days(self, saved: Saved, end: Int) -> Bool {
+  opaque
+
+  every day: Day {
+    covers(@bad, day) == saved.is_bad(end, @id, day)
+      and covers(@blocked, day) == saved.has_bad_input(end, @id, day)
+      and every warning: Int {
+        saved.is_marked(end, @id, day, warning)
+          == any cause in @causes { cause.warning == warning and covers(cause.days, day) }
+      }
   }
 }

@@ -8,6 +8,9 @@ pub data Mark { warning: Int, days: List<Span> }
 
 pub type Damage { pub readonly lineage: Lineage, pub readonly marks: List<List<Mark>> }
   claim @marks.size == @lineage.inputs.size
+  claim every marks in @marks {
+    every mark in marks { mark.days.size > 0 }
+  }
   // No day is ever clean while a day that it's built from is bad.
   claim every table in 0..@marks.size {
     every link in @lineage.inputs[table] {
@@ -106,6 +109,7 @@ pub fn Damage.rebuild(edit self, table: Size, rebuilt: [Span]) {
 }
 
 fn unmarked(marks: [Mark], clean: [Span]) -> List<Mark> {
+  claim every mark in result { mark.days.size > 0 }
   claim every day: Day {
     every number: Int {
       is_marked(result, day, number) == (is_marked(marks, day, number) and not covers(clean, day))

@@ -32,7 +32,15 @@ spec fn shows(catalog: Catalog, damage: Damage, saved: Saved, end: Int) -> Bool 
   }
 }
 
-pub fn Standing.of(db: State) -> Standing { Standing.before(db, Int.max_value()) }
+pub fn Standing.of(db: State) -> Standing {
+  claim result.is_current(db)
+
+  Standing.before(db, db.next_number())
+}
+
+pub spec fn Standing.is_current(self, db: State) -> Bool {
+  identical(@saved, db.saved()) and @end == db.next_number()
+}
 
 // Leaves out the entry that has this number, and all later ones.
 pub fn Standing.before(db: State, number: Int) -> Standing {
@@ -89,14 +97,39 @@ fn replay(
   }
 }
 
-pub fn Standing.marks(self, table_id: Str) -> List<Mark> { @damage.marks[@position(table_id)] }
+pub fn Standing.marks(self, table_id: Str) -> List<Mark> {
+  claim every day: Day {
+    every warning: Int {
+      is_marked(result, day, warning) == @saved.is_marked(@end, table_id, day, warning)
+    }
+  }
+
+  claim every mark in result { @saved.history.get(mark.warning)?.event is some(:warned(_)) }
+
+  marks = @damage.marks[@position(table_id)]
+  prove every mark in marks {
+    @saved.is_marked(@end, table_id, mark.days[0].first, mark.warning)
+  }
+
+  marks
+}
 
 pub fn Standing.bad_days(self, table_id: Str) -> List<Span> {
-  @damage.bad_days(@position(table_id))
+  claim every day: Day { covers(result, day) == @saved.is_bad(@end, table_id, day) }
+
+  table = @position(table_id)
+  proof has_the_same_bad_days(@catalog, @damage, @saved, @end, table_id, table)
+  @damage.bad_days(table)
 }
 
 pub fn Standing.blocked_days(self, table_id: Str) -> List<Span> {
-  @damage.blocked_days(@position(table_id))
+  claim every day: Day {
+    covers(result, day) == @saved.has_bad_input(@end, table_id, day)
+  }
+
+  table = @position(table_id)
+  proof has_the_same_bad_inputs(@catalog, @damage, @saved, @end, table_id, table)
+  @damage.blocked_days(table)
 }
 
 // Returns how many tables are still bad, for each warning that has any.

@@ -107,6 +107,14 @@ pub State is saved_state.Stored {
   }
 
   fn invariants(before: State, after: State, edit checks: saved_state.Checks) {
+    // So a replay that stops at `next_number` leaves nothing out.
+    is_numbered = after.history.all_changes(
+      before.history,
+      (number, _, _) => 1 <= number <= after.history.size(),
+    )
+    kept_numbered = checks.keeps_rule("entries are numbered from 1, with no gaps", is_numbered)
+    proved require kept_numbered
+
     // At a start `before` is empty, and all of the tables are tested.
     is_as_before =
       before.tables.size() > 0 and after.tables.all_changes(before.tables, (_, _, _) => false)
@@ -161,6 +169,8 @@ pub fn State.withdrawal_of(self, warning: Int) -> Entry? {
   entry
 }
 
+pub fn State.next_number(self) -> Int { @history.size() + 1 }
+
 // Adds an entry to the history, and returns its number.
 pub fn State.record(
   edit self,
@@ -171,7 +181,7 @@ pub fn State.record(
 ) -> Int {
   claim @continues(old self) and identical(self, State { ..old self, history: @history })
 
-  number = @history.size() + 1
+  number = @next_number()
   @history.insert(number, Entry { table_id, table_name, author_id: tx.user_id, at: tx.now, event })
   number
 }
@@ -180,6 +190,7 @@ pub fn State.record(
 pub spec fn State.continues(self, earlier: State) -> Bool {
   @history.size() >= earlier.history.size() and every number: Int {
     identical(@history.row(number), earlier.history.row(number))
-      or (earlier.history.row(number) is none and number > earlier.history.size())
+      or (earlier.history.row(number) is none
+        and earlier.history.size() < number <= @history.size())
   }
 }

@@ -58,6 +58,12 @@ test "history is never rewritten" {
   expect not is_allowed(linked_pair(), :admin, db => db.history.remove(1))
 }
 
+test "entries are numbered from 1, with no gaps" {
+  number = each(0..4)
+  expect is_allowed(State {}, :admin, db => db.history.put(number, warning_by("ann")))
+    == (number == 1)
+}
+
 fn may_record(rebuild: Rebuild) -> Bool {
   is_allowed(
     linked_pair(),
