@@ -55,11 +55,17 @@ export mutation load(staff: Staff, edit db: State, edit tx: Tx) {
 // Returns their ids, in the order of `Sample.all`.
 fn add_tables(edit db: State, edit tx: Tx) -> List<Text> {
   claim if succeeds and (old db).can_be_built() { db.can_be_built() }
+  claim if succeeds {
+    db.continues(old db, tx.user_id) and db.is_truthful_since(old db)
+  }
 
   var ids = List<Text>()
   for sample in Sample.all {
-    invariant db.continues(old db)
+    invariant db.continues(old db, tx.user_id)
     invariant if (old db).can_be_built() { db.can_be_built() }
+    invariant every number: Int {
+      (old db).history.has(number) or db.history.row(number)?.event is not some(:rebuilt(_))
+    }
 
     inputs = sample.sources()
       .map(((source, draw)) => Input { row: Int(source), source_id: ids[Int(source)], draw })
@@ -72,12 +78,12 @@ fn add_tables(edit db: State, edit tx: Tx) -> List<Text> {
 
 // One warning is all cleared, one was a false alarm, one is partly fixed and one is untouched.
 fn add_incidents(edit db: State, tx: Tx, ids: [Text]) {
-  claim identical(db.tables, old db.tables)
+  claim db.builds_on(old db, tx.user_id)
 
   outage = Warning { days: around_tuesday(tx, -20, -19), title: "The GPS feed was down" }
   _ = warn(edit db, tx, ids, :pings, outage)
   for sample in [Sample.pings, :deliveries, :on_time, :scorecard] {
-    invariant db.continues(old db)
+    invariant db.builds_on(old db, tx.user_id)
 
     rebuild(edit db, tx, ids, sample, around_tuesday(tx, -20, -6), "")
   }
@@ -115,10 +121,14 @@ fn around_tuesday(tx: Tx, first: Int, last: Int) -> Span {
 }
 
 fn warn(edit db: State, tx: Tx, ids: [Text], sample: Sample, warning: Warning) -> Int {
+  claim db.builds_on(old db, tx.user_id)
+
   db.record(tx, ids[Int(sample)], sample.title, :warned(warning))
 }
 
 fn rebuild(edit db: State, tx: Tx, ids: [Text], sample: Sample, rebuilt: Span, note: Str) {
+  claim db.builds_on(old db, tx.user_id)
+
   id = ids[Int(sample)]
   outcome = Standing.of(db).rebuild_of(id, rebuilt, note)
   _ = db.record(tx, id, sample.title, :rebuilt(outcome))

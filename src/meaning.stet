@@ -83,3 +83,28 @@ pub spec fn Saved.has_bad_input(self, end: Int, id: Text, day: Day) -> Bool {
     }
   }
 }
+
+// Says whether these are the days that a rebuild holds back and clears, if it's recorded at `end`.
+pub spec fn Saved.is_outcome(self, end: Int, id: Text, rebuild: Rebuild) -> Bool {
+  every day: Day {
+    is_blocked = @has_bad_input(end, id, day)
+    covers(rebuild.held, day) == (rebuild.days.has(day) and is_blocked)
+      and covers(rebuild.cleared, day)
+        == (rebuild.days.has(day) and @is_bad(end, id, day) and not is_blocked)
+  }
+}
+
+// If this entry is a rebuild, it was saved with the right outcome.
+pub spec fn Saved.is_truthful(self, number: Int) -> Bool {
+  opaque
+
+  entry = @history.get(number) else return true
+  :rebuilt(rebuild) = entry.event else return true
+  @is_outcome(number, entry.table_id, rebuild)
+}
+
+pub spec fn Saved.is_same_before(self, other: Saved, end: Int) -> Bool {
+  identical(@tables, other.tables) and every number: Int {
+    if number < end { identical(@history.get(number), other.history.get(number)) }
+  }
+}

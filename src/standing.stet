@@ -144,6 +144,8 @@ pub fn Standing.bad_table_counts(self) -> Map<Int, Int> {
 
 // Returns what a rebuild of these days would do, if it were recorded now.
 pub fn Standing.rebuild_of(self, table_id: Str, rebuilt: Span, note: Note) -> Rebuild {
+  claim result.days == rebuilt and @saved.is_outcome(@end, table_id, result)
+
   held = days.common([rebuilt], @blocked_days(table_id))
   cleared = days.without(days.common([rebuilt], @bad_days(table_id)), held)
   Rebuild { days: rebuilt, cleared, held, note }

@@ -98,10 +98,15 @@ pub State is saved_state.Stored {
     proved require kept_signed
 
     had_clean_inputs = history.all_changes(before.history, (number, _, _) => after.is_sound(number))
-    tx.guard_rule("a rebuild only counts for days whose inputs were clean", had_clean_inputs)
+    kept_clean_inputs =
+      tx.keeps_rule("a rebuild only counts for days whose inputs were clean", had_clean_inputs)
+    proved require kept_clean_inputs
 
-    // No change can make a loop or leave an input missing, even without the guard below.
     if not tx.skips_proof {
+      // That guard uses the replay. This says more, from the definitions in meaning.stet alone.
+      proved require after.is_truthful_since(before)
+
+      // No change can make a loop or leave an input missing, even without the guard below.
       proved require if before.can_be_built() { after.can_be_built() }
     }
   }
@@ -140,10 +145,14 @@ pub proof fn an_empty_board_can_be_built() {
 
 // Returns false if this entry is a rebuild that counts for a day which had a bad input.
 fn State.is_sound(self, number: Int) -> Bool {
+  claim if @saved().is_truthful(number) { result }
+
   entry = @history.get(number) else return true
   :rebuilt(rebuild) = entry.event else return true
   counted = days.without([rebuild.days], rebuild.held) + rebuild.cleared
-  days.common(counted, Standing.before(self, number).blocked_days(entry.table_id)).is_empty()
+  unsound = days.common(counted, Standing.before(self, number).blocked_days(entry.table_id))
+  prove unsound.is_empty() or days.covers(unsound, unsound[0].first)
+  unsound.is_empty()
 }
 
 pub fn State.catalog(self) -> Catalog {
@@ -179,18 +188,50 @@ pub fn State.record(
   table_name: Str,
   take event: Event,
 ) -> Int {
-  claim @continues(old self) and identical(self, State { ..old self, history: @history })
+  proved require if event is :rebuilt(rebuild) {
+    @saved().is_outcome(@next_number(), table_id, rebuild)
+  }
+
+  claim @builds_on(old self, tx.user_id)
+    and identical(self, State { ..old self, history: @history })
+  claim result == old @next_number() and @next_number() == result + 1
+  claim @history.differs_only_at(old @history, result)
+  claim @history.row(result) is some(entry)
+    and entry.table_id == table_id
+    and identical(entry.event, old event)
 
   number = @next_number()
   @history.insert(number, Entry { table_id, table_name, author_id: tx.user_id, at: tx.now, event })
+  proof meaning.the_past_is_fixed((old self).saved(), @saved(), number)
+  proof meaning.entries_stay_truthful((old self).saved(), @saved(), number)
   number
 }
 
-// Says whether the history is an earlier one with more at its end.
-pub spec fn State.continues(self, earlier: State) -> Bool {
+// Says whether the history is an earlier one with more at its end, all by one author.
+pub spec fn State.continues(self, earlier: State, author_id: Str) -> Bool {
   @history.size() >= earlier.history.size() and every number: Int {
     identical(@history.row(number), earlier.history.row(number))
       or (earlier.history.row(number) is none
-        and earlier.history.size() < number <= @history.size())
+        and earlier.history.size() < number <= @history.size()
+        and @history.row(number)?.author_id == author_id)
   }
+}
+
+// Says whether each rebuild that has been added was saved with the right outcome.
+pub spec fn State.is_truthful_since(self, earlier: State) -> Bool {
+  every number: Int {
+    earlier.history.row(number) is not none or @saved().is_truthful(number)
+  }
+}
+
+// Says whether entries were only added, all of them truthful, and the tables were left alone.
+pub spec fn State.builds_on(self, earlier: State, author_id: Str) -> Bool {
+  @continues(earlier, author_id)
+    and identical(@tables, earlier.tables)
+    and @is_truthful_since(earlier)
+    and every number: Int {
+      if number < earlier.next_number() and earlier.saved().is_truthful(number) {
+        @saved().is_truthful(number)
+      }
+    }
 }

@@ -138,3 +138,42 @@ proof fn reaches_nothing_within(tables: Listing, origin_id: Text, warned: Span, 
 
   if steps > 0 { reaches_nothing_within(tables, origin_id, warned, steps - 1) }
 }
+
+// What was bad at some moment doesn't depend on the entries that came later.
+pub proof fn the_past_is_fixed(saved: Saved, other: Saved, end: Int) {
+  require saved.is_same_before(other, end)
+  claim every id: Text {
+    every day: Day {
+      every warning: Int {
+        saved.is_marked(end, id, day, warning) == other.is_marked(end, id, day, warning)
+      }
+    }
+  }
+
+  claim every id: Text {
+    every day: Day { saved.is_bad(end, id, day) == other.is_bad(end, id, day) }
+  }
+
+  claim every id: Text {
+    every day: Day {
+      saved.has_bad_input(end, id, day) == other.has_bad_input(end, id, day)
+    }
+  }
+
+  decreases end - Int.min_value()
+
+  if end > Int.min_value() {
+    the_past_is_fixed(saved, other, end - 1)
+    after_one_entry(saved, end - 1)
+    after_one_entry(other, end - 1)
+  }
+}
+
+pub proof fn entries_stay_truthful(saved: Saved, other: Saved, end: Int) {
+  require saved.is_same_before(other, end)
+  claim every number: Int {
+    if number < end and saved.is_truthful(number) { other.is_truthful(number) }
+  } by {
+    the_past_is_fixed(saved, other, number)
+  }
+}
