@@ -14,6 +14,10 @@ pub fn Span.between(first: time.Date, last: time.Date) -> Span? {
   if from <= to { Span { first: from, last: to } } else { none }
 }
 
+pub spec fn is_between(first: time.Date, last: time.Date, day: Day) -> Bool {
+  first.day_number() <= day <= last.day_number()
+}
+
 pub fn Span.first_date(self) -> time.Date { time.Date.from_day_number(@first) }
 pub fn Span.last_date(self) -> time.Date { time.Date.from_day_number(@last) }
 pub fn Span.has(self, day: Day) -> Bool { @first <= day <= @last }
@@ -74,6 +78,14 @@ pub fn common(spans: [Span], others: [Span]) -> List<Span> {
   }
 
   without(spans, without(spans, others))
+}
+
+pub fn are_apart(spans: [Span], others: [Span]) -> Bool {
+  claim result == every day: Day { not (covers(spans, day) and covers(others, day)) }
+
+  shared_days = common(spans, others)
+  prove shared_days.is_empty() or covers(shared_days, shared_days[0].first)
+  shared_days.is_empty()
 }
 
 // Returns the same days in order, in as few spans as will hold them.

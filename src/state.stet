@@ -5,7 +5,7 @@ import server/members
 import server/private_rows { Private }
 import server/saved_state
 import server/store
-import ../share/days
+import ../share/days { Day }
 import ./catalog { Catalog, Table }
 import ./history { Entry, Event }
 import ./meaning { Saved }
@@ -135,6 +135,15 @@ pub spec fn State.saved(self) -> Saved {
   Saved { tables: @tables.contents(), history: @history.contents() }
 }
 
+// Says whether this day of this table is bad now because of this warning.
+pub spec fn State.is_marked(self, id: Text, day: Day, warning: Int) -> Bool {
+  @saved().is_marked(@next_number(), id, day, warning)
+}
+
+pub spec fn State.has_bad_input(self, id: Text, day: Day) -> Bool {
+  @saved().has_bad_input(@next_number(), id, day)
+}
+
 pub spec fn State.can_be_built(self) -> Bool { catalog.can_be_built(@tables.contents()) }
 
 pub proof fn an_empty_board_can_be_built() {
@@ -150,9 +159,7 @@ fn State.is_sound(self, number: Int) -> Bool {
   entry = @history.get(number) else return true
   :rebuilt(rebuild) = entry.event else return true
   counted = days.without([rebuild.days], rebuild.held) + rebuild.cleared
-  unsound = days.common(counted, Standing.before(self, number).blocked_days(entry.table_id))
-  prove unsound.is_empty() or days.covers(unsound, unsound[0].first)
-  unsound.is_empty()
+  days.are_apart(counted, Standing.before(self, number).blocked_days(entry.table_id))
 }
 
 pub fn State.catalog(self) -> Catalog {
@@ -199,11 +206,30 @@ pub fn State.record(
   claim @history.row(result) is some(entry)
     and entry.table_id == table_id
     and identical(entry.event, old event)
+  claim every id: Text {
+    every day: Day {
+      @saved().has_bad_input(result, id, day) == (old self).has_bad_input(id, day)
+    }
+  }
+
+  claim every id: Text {
+    every day: Day {
+      every warning: Int {
+        @is_marked(id, day, warning)
+          == if warning == result {
+            @saved().is_reached(id, day, warning)
+          } else {
+            (old self).is_marked(id, day, warning) and not @saved().lifts(result, id, day, warning)
+          }
+      }
+    }
+  }
 
   number = @next_number()
   @history.insert(number, Entry { table_id, table_name, author_id: tx.user_id, at: tx.now, event })
   proof meaning.the_past_is_fixed((old self).saved(), @saved(), number)
   proof meaning.entries_stay_truthful((old self).saved(), @saved(), number)
+  proof meaning.after_one_entry(@saved(), number)
   number
 }
 
