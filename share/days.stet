@@ -10,6 +10,10 @@ pub const last_day: Day = 2_932_896  // December 31, 9999
 pub data Span { first: Day, last: Day } where first <= last
 
 pub fn Span.between(first: time.Date, last: time.Date) -> Span? {
+  claim every day: Day {
+    (result is some(span) and span.has(day)) == is_between(first, last, day)
+  }
+
   (from, to) = (first.day_number(), last.day_number())
   if from <= to { Span { first: from, last: to } } else { none }
 }

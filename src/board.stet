@@ -29,6 +29,13 @@ pub data Board { tables: List<ListedTable>, may_change: Bool }
 export query current(user: User, db: State) -> Board {
   claim succeeds and are_true(result.tables, db.saved(), db.next_number())
 
+  // No day is shown as clean while a day that it's built from is bad.
+  claim succeeds and every shown in result.tables {
+    every day: Day {
+      if db.has_bad_input(shown.id, day) { covers(shown.bad, day) }
+    }
+  }
+
   standing = Standing.of(db)
   followed = access.following(db, user).table_ids
   Board { tables: all_listed(db, standing, followed), may_change: access.may_change_board(user) }
@@ -103,6 +110,7 @@ spec fn ListedTable.has_true_days(self, saved: Saved, end: Int) -> Bool {
   every day: Day {
     covers(@bad, day) == saved.is_bad(end, @id, day)
       and covers(@blocked, day) == saved.has_bad_input(end, @id, day)
+      and (covers(@bad, day) or not covers(@blocked, day))
       and every warning: Int {
         saved.is_marked(end, @id, day, warning)
           == any cause in @causes { cause.warning == warning and covers(cause.days, day) }

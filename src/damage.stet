@@ -39,6 +39,9 @@ pub fn Damage.bad_days(self, table: Size) -> List<Span> {
 pub fn Damage.blocked_days(self, table: Size) -> List<Span> {
   require table < @marks.size
   claim every day: Day { covers(result, day) == @has_bad_input(table, day) }
+  claim every day: Day {
+    if covers(result, day) { is_bad(@marks[table], day) }
+  }
 
   links = @lineage.inputs[table]
   var spans = List<Span>()
@@ -50,6 +53,10 @@ pub fn Damage.blocked_days(self, table: Size) -> List<Span> {
     spoiled = link.draw.widen_all(@bad_days(link.source))
     spans.extend(spoiled)
   }
+
+  prove every link in links {
+    every day: Day { if @spoils(link, day) { is_bad(@marks[table], day) } }
+  } by { bad_days_pass_on(@marks[link.source], link.draw, @marks[table]) }
 
   days.merged(spans)
 }
@@ -154,5 +161,18 @@ spec fn passes_on(input: [Mark], draw: Draw, output: [Mark]) -> Bool {
         }
       }
     }
+  }
+}
+
+proof fn bad_days_pass_on(input: [Mark], draw: Draw, output: [Mark]) {
+  require passes_on(input, draw, output)
+  claim every input_day: Day {
+    every day: Day {
+      if is_bad(input, input_day) and feeds(draw, input_day, day) { is_bad(output, day) }
+    }
+  }
+
+  prove every input_day: Day {
+    every mark in input { if covers(mark.days, input_day) { is_marked(input, input_day, mark.warning) } }
   }
 }

@@ -127,7 +127,12 @@ pub fn Standing.blocked_days(self, table_id: Str) -> List<Span> {
     covers(result, day) == @saved.has_bad_input(@end, table_id, day)
   }
 
+  claim every day: Day {
+    if covers(result, day) { @saved.is_bad(@end, table_id, day) }
+  }
+
   table = @position(table_id)
+  proof has_the_same_bad_days(@catalog, @damage, @saved, @end, table_id, table)
   proof has_the_same_bad_inputs(@catalog, @damage, @saved, @end, table_id, table)
   @damage.blocked_days(table)
 }

@@ -2,10 +2,11 @@
 import calls
 import time
 import server/backend { Staff, Tx }
-import ../share/days { Span }
+import ../share/days { Day, Span }
 import ./account
 import ./catalog { Note }
 import ./history { Entry, Headline, Warning, Withdrawal }
+import ./meaning
 import ./state { State }
 import ./tables
 
@@ -23,6 +24,20 @@ export mutation post(
   title: Headline,
   details: Note = "",
 ) -> Int {
+  // It marks exactly the days that are reached from these dates, and leaves every other warning's.
+  claim if succeeds {
+    Span.between(first, last) is some(warned) and every id: Text {
+      every day: Day {
+        every number: Int {
+          db.is_marked(id, day, number)
+            == ((old db).is_marked(id, day, number)
+              or (number == result
+                and meaning.reaches(db.saved().tables, table_id, warned, id, day)))
+        }
+      }
+    }
+  }
+
   table = tables.find(db, table_id)
   days = checked_span(first, last)
   today = time.date(tx.now + earliest_zone)
@@ -42,6 +57,17 @@ export mutation withdraw(
   number: Int,
   reason: Headline,
 ) {
+  // It takes away that warning's days, and no other's.
+  claim if succeeds {
+    every id: Text {
+      every day: Day {
+        every other: Int {
+          db.is_marked(id, day, other) == ((old db).is_marked(id, day, other) and other != number)
+        }
+      }
+    }
+  }
+
   (entry, _) = find(db, number)
   if db.withdrawal_of(number) is some(earlier) {
     fail calls.invalid(
