@@ -2,7 +2,7 @@
 import server/backend { User }
 import ./account
 import ./history { Entry, Event }
-import ./state { State }
+import ./state { Public, State }
 
 pub data Happening {
   key number: Int,
@@ -22,15 +22,17 @@ const page_size = 20
 export query page(_user: User, db: State, table_id: Text?, cursor: Text) -> Page {
   found = if table_id is some(id) {
     entries = db.history.all_with_key(it => it.table, id).reversed()
-    entries.page(cursor, page_size, (number, entry) => shown(db, number, entry))
+    entries.page(cursor, page_size, (number, entry) => shown(db.public(), number, entry))
   } else {
-    db.history.all().reversed().page(cursor, page_size, (number, entry) => shown(db, number, entry))
+    db.history.all()
+      .reversed()
+      .page(cursor, page_size, (number, entry) => shown(db.public(), number, entry))
   }
 
   Page { happenings: found.items, next: found.next }
 }
 
-fn shown(db: State, number: Int, entry: Entry) -> Happening {
+fn shown(db: Public, number: Int, entry: Entry) -> Happening {
   Happening {
     number,
     table_id: entry.table_id,

@@ -5,7 +5,7 @@ import ./access
 import ./catalog { Input, Kind, Table }
 import ./meaning { Saved }
 import ./standing { Standing }
-import ./state { State }
+import ./state { Public, State }
 import ./warnings
 
 // A warning, and the days of one table that are still bad because of it.
@@ -36,12 +36,15 @@ export query current(user: User, db: State) -> Board {
     }
   }
 
-  standing = Standing.of(db)
+  standing = Standing.of(db.public())
   followed = access.following(db, user).table_ids
-  Board { tables: all_listed(db, standing, followed), may_change: access.may_change_board(user) }
+  Board {
+    tables: all_listed(db.public(), standing, followed),
+    may_change: access.may_change_board(user),
+  }
 }
 
-fn all_listed(db: State, standing: Standing, followed: [Text]) -> List<ListedTable> {
+fn all_listed(db: Public, standing: Standing, followed: [Text]) -> List<ListedTable> {
   proved require standing.is_current(db)
   claim succeeds and are_true(result, standing.saved, standing.end)
 
@@ -60,7 +63,7 @@ fn all_listed(db: State, standing: Standing, followed: [Text]) -> List<ListedTab
   tables
 }
 
-fn listed(db: State, standing: Standing, id: Str, table: Table, is_followed: Bool) -> ListedTable {
+fn listed(db: Public, standing: Standing, id: Str, table: Table, is_followed: Bool) -> ListedTable {
   proved require standing.is_current(db)
   claim succeeds and result.id == id and identical(result.inputs, table.inputs)
   claim succeeds and result.has_true_days(standing.saved, standing.end)

@@ -174,6 +174,6 @@ pub proof fn no_table_is_built_from_itself(tables: Listing, path: [Text]) {
   }
 }
 
-spec fn draws_on(tables: Listing, id: Text, source_id: Text) -> Bool {
+pub spec fn draws_on(tables: Listing, id: Text, source_id: Text) -> Bool {
   tables.get(id) is some(table) and any input in table.inputs { input.source_id == source_id }
 }

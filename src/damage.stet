@@ -55,8 +55,12 @@ pub fn Damage.blocked_days(self, table: Size) -> List<Span> {
   }
 
   prove every link in links {
-    every day: Day { if @spoils(link, day) { is_bad(@marks[table], day) } }
-  } by { bad_days_pass_on(@marks[link.source], link.draw, @marks[table]) }
+    every day: Day {
+      if @spoils(link, day) { is_bad(@marks[table], day) }
+    }
+  } by {
+    bad_days_pass_on(@marks[link.source], link.draw, @marks[table])
+  }
 
   days.merged(spans)
 }
@@ -173,6 +177,8 @@ proof fn bad_days_pass_on(input: [Mark], draw: Draw, output: [Mark]) {
   }
 
   prove every input_day: Day {
-    every mark in input { if covers(mark.days, input_day) { is_marked(input, input_day, mark.warning) } }
+    every mark in input {
+      if covers(mark.days, input_day) { is_marked(input, input_day, mark.warning) }
+    }
   }
 }

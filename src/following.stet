@@ -2,7 +2,7 @@
 import server/backend { Tx, User }
 import server/private_rows { Private }
 import ./access
-import ./state { State }
+import ./state { Following, Public, State }
 import ./tables
 
 export mutation set_followed(
@@ -12,12 +12,21 @@ export mutation set_followed(
   table_id: Text,
   is_followed: Bool,
 ) {
-  var following = access.following(db, user)
+  following = with_choice(db.public(), access.following(db, user), table_id, is_followed)
+  db.following.put(tx.user_id, Private(tx.user_id, following))
+}
+
+fn with_choice(
+  db: Public,
+  take following: Following,
+  table_id: Str,
+  is_followed: Bool,
+) -> Following {
   following.table_ids.retain(id => id != table_id and db.tables.has(id))
   if is_followed {
     _ = tables.find(db, table_id)
     following.table_ids.push(table_id)
   }
 
-  db.following.put(tx.user_id, Private(tx.user_id, following))
+  following
 }

@@ -5,7 +5,7 @@ import ./account
 import ./catalog { Catalog, Kind }
 import ./history { Entry, Warning }
 import ./standing { Standing }
-import ./state { State }
+import ./state { Public, State }
 import ./warnings
 
 pub type Status = open | cleared | withdrawn | table_removed
@@ -29,8 +29,15 @@ pub data Retraction { author: Text, reason: Text }
 
 pub data Impact { summary: Summary, details: Text, retraction: Retraction?, steps: List<Step> }
 
+export query list(_user: User, db: State) -> List<Summary> { summaries_of(db.public()) }
+export query one(_user: User, db: State, number: Int) -> Impact { impact_of(db.public(), number) }
+
+export query preview(_user: User, db: State, table_id: Text, warned: Span) -> List<Step> {
+  steps_from(db.public().catalog(), table_id, warned)
+}
+
 // Gives the open warnings first, and otherwise the newest.
-export query list(_user: User, db: State) -> List<Summary> {
+fn summaries_of(db: Public) -> List<Summary> {
   counts = Standing.of(db).bad_table_counts()
   var summaries = List<Summary>()
   for row in db.history.all().reversed() {
@@ -43,7 +50,7 @@ export query list(_user: User, db: State) -> List<Summary> {
   summaries.sorted_by(summary => summary.status is not :open)
 }
 
-export query one(_user: User, db: State, number: Int) -> Impact {
+fn impact_of(db: Public, number: Int) -> Impact {
   (entry, warning) = warnings.find(db, number)
   standing = Standing.of(db)
   var steps = steps_from(standing.catalog, entry.table_id, warning.days)
@@ -58,10 +65,6 @@ export query one(_user: User, db: State, number: Int) -> Impact {
     retraction: retraction_of(db, number),
     steps,
   }
-}
-
-export query preview(_user: User, db: State, table_id: Text, warned: Span) -> List<Step> {
-  steps_from(db.catalog(), table_id, warned)
 }
 
 // Returns what a warning does before anything is rebuilt.
@@ -79,7 +82,7 @@ fn steps_from(catalog: Catalog, origin_id: Str, warned: Span) -> List<Step> {
 }
 
 fn summarize(
-  db: State,
+  db: Public,
   counts: Map<Int, Int>,
   number: Int,
   entry: Entry,
@@ -110,7 +113,7 @@ table status_of(has_bad_days: Bool, is_withdrawn: Bool, is_listed: Bool) -> Stat
   false | false | false => :table_removed
 }
 
-fn retraction_of(db: State, number: Int) -> Retraction? {
+fn retraction_of(db: Public, number: Int) -> Retraction? {
   entry = try db.withdrawal_of(number)
   :withdrawn(withdrawal) = entry.event else return none
   Retraction { author: account.name_of(db, entry.author_id), reason: withdrawal.reason }

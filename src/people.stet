@@ -39,7 +39,7 @@ pub data Person {
 export query list(staff: Staff) -> List<Person> {
   database.members().list().items.map(member => Person {
     id: member.id,
-    name: account.name_of(database.state(), member.id),
+    name: account.name_of(database.state().public(), member.id),
     email: member.name,
     role: roles.with_rank(member.role),
     is_invited: member.invited,

@@ -6,7 +6,7 @@ import ../share/days { Day, Span, covers }
 import ./catalog { Note }
 import ./damage { Mark, is_marked }
 import ./standing { Standing }
-import ./state { State }
+import ./state { Public, State }
 import ./tables
 import ./warnings
 
@@ -73,17 +73,17 @@ export mutation record(
     }
   }
 
-  table = tables.find(db, table_id)
+  table = tables.find(db.public(), table_id)
   rebuilt = warnings.checked_span(first, last)
-  standing = Standing.of(db)
+  standing = Standing.of(db.public())
   rebuild = standing.rebuild_of(table_id, rebuilt, note)
-  check_were_seen(db, standing.marks(table_id), seen.value, rebuild.cleared)
+  check_were_seen(db.public(), standing.marks(table_id), seen.value, rebuild.cleared)
   _ = db.record(tx, table_id, table.name, :rebuilt(rebuild))
   Outcome { cleared: rebuild.cleared, held: rebuild.held }
 }
 
 // Clean inputs don't show that a rebuild has fixed a problem which its engineer never heard of.
-fn check_were_seen(db: State, marks: [Mark], seen: [Int], cleared: [Span]) {
+fn check_were_seen(db: Public, marks: [Mark], seen: [Int], cleared: [Span]) {
   claim succeeds == every day: Day {
     every number: Int {
       if covers(cleared, day) and is_marked(marks, day, number) { seen.has(number) }

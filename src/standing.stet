@@ -7,7 +7,7 @@ import ./catalog { Catalog, Note }
 import ./damage { Damage, Mark, is_bad, is_marked }
 import ./history { Entry, Rebuild }
 import ./meaning { Saved }
-import ./state { State }
+import ./state { Public }
 
 pub type Standing {
   pub readonly catalog: Catalog,
@@ -32,18 +32,18 @@ spec fn shows(catalog: Catalog, damage: Damage, saved: Saved, end: Int) -> Bool 
   }
 }
 
-pub fn Standing.of(db: State) -> Standing {
+pub fn Standing.of(db: Public) -> Standing {
   claim result.is_current(db)
 
   Standing.before(db, db.next_number())
 }
 
-pub spec fn Standing.is_current(self, db: State) -> Bool {
+pub spec fn Standing.is_current(self, db: Public) -> Bool {
   identical(@saved, db.saved()) and @end == db.next_number()
 }
 
 // Leaves out the entry that has this number, and all later ones.
-pub fn Standing.before(db: State, number: Int) -> Standing {
+pub fn Standing.before(db: Public, number: Int) -> Standing {
   claim identical(result.saved, db.saved()) and result.end == number
 
   catalog = db.catalog()

@@ -45,6 +45,16 @@ pub type State {
 
 pub State is store.Tables
 
+// The part of the State that everyone who is signed in may read. A helper that only takes this
+// can't give away what anyone follows, so the proofs in privacy.stet needn't look inside it.
+pub data Public {
+  names: read store.Table<Text, UserName>,
+  tables: read store.Table<Text, Table, store.InMemory, TableIndexes>,
+  history: read store.Table<Int, Entry, store.InMemory, EntryIndexes>,
+}
+
+pub fn State.public(self) -> Public { Public { names: @names, tables: @tables, history: @history } }
+
 pub const database = saved_state.Database<State>.new()
 
 // Users sign in with an email address that they've shown is theirs. Their session is in a cookie.
@@ -123,7 +133,7 @@ pub State is saved_state.Stored {
     // At a start `before` is empty, and all of the tables are tested.
     is_as_before =
       before.tables.size() > 0 and after.tables.all_changes(before.tables, (_, _, _) => false)
-    can_be_built = is_as_before or after.try_catalog() is not none
+    can_be_built = is_as_before or after.public().try_catalog() is not none
     checks.guard_rule("no table is built from itself, or from one that isn't listed", can_be_built)
 
     // So the guard is enough for rows that another build saved.
@@ -131,7 +141,9 @@ pub State is saved_state.Stored {
   }
 }
 
-pub spec fn State.saved(self) -> Saved {
+pub spec fn State.saved(self) -> Saved { @public().saved() }
+
+pub spec fn Public.saved(self) -> Saved {
   Saved { tables: @tables.contents(), history: @history.contents() }
 }
 
@@ -159,33 +171,34 @@ fn State.is_sound(self, number: Int) -> Bool {
   entry = @history.get(number) else return true
   :rebuilt(rebuild) = entry.event else return true
   counted = days.without([rebuild.days], rebuild.held) + rebuild.cleared
-  days.are_apart(counted, Standing.before(self, number).blocked_days(entry.table_id))
+  days.are_apart(counted, Standing.before(@public(), number).blocked_days(entry.table_id))
 }
 
-pub fn State.catalog(self) -> Catalog {
+pub fn Public.catalog(self) -> Catalog {
   claim result.lists(@tables.contents())
 
   @try_catalog() else panic("every saved state is proved to have a catalog")
 }
 
-fn State.try_catalog(self) -> Catalog? {
-  claim (result is not none) == @can_be_built()
+fn Public.try_catalog(self) -> Catalog? {
+  claim (result is not none) == catalog.can_be_built(@tables.contents())
   claim if result is some(made) { made.lists(@tables.contents()) }
 
   Catalog.of(@tables.all().to_map())
 }
 
-pub fn State.table_name(self, entry: Entry) -> Text {
+pub fn Public.table_name(self, entry: Entry) -> Text {
   table = @tables.get(entry.table_id) else return entry.table_name
   table.name
 }
 
-pub fn State.withdrawal_of(self, warning: Int) -> Entry? {
+pub fn Public.withdrawal_of(self, warning: Int) -> Entry? {
   (_, entry) = try @history.find(it => it.withdraws, warning)
   entry
 }
 
-pub fn State.next_number(self) -> Int { @history.size() + 1 }
+pub fn Public.next_number(self) -> Int { @history.size() + 1 }
+pub fn State.next_number(self) -> Int { @public().next_number() }
 
 // Adds an entry to the history, and returns its number.
 pub fn State.record(

@@ -4,9 +4,9 @@ import unicode
 import server/backend { Staff, Tx }
 import ./catalog { Catalog, Table }
 import ./history { Source }
-import ./state { State }
+import ./state { Public, State }
 
-export query details(_engineer: Staff, db: State, id: Text) -> Table { find(db, id) }
+export query details(_engineer: Staff, db: State, id: Text) -> Table { find(db.public(), id) }
 
 // allow(mass-assignment): An engineer sets every field.
 export mutation add(_engineer: Staff, edit db: State, edit tx: Tx, table: Table) -> Text {
@@ -17,9 +17,9 @@ pub fn insert(edit db: State, edit tx: Tx, table: Table) -> Text {
   claim if succeeds { db.can_be_built() }
 
   id = tx.new_id()
-  check_fits(db, id, table)
+  check_fits(db.public(), id, table)
   db.tables.insert(id, table)
-  _ = db.record(tx, id, table.name, :listed(sources_of(db, table)))
+  _ = db.record(tx, id, table.name, :listed(sources_of(db.public(), table)))
   id
 }
 
@@ -31,12 +31,12 @@ export mutation update(
   id: Text,
   change: Edit<Table>,
 ) -> Table {
-  saved = find(db, id)
+  saved = find(db.public(), id)
   table = change.over(saved)
-  check_fits(db, id, table)
+  check_fits(db.public(), id, table)
   db.tables.put(id, table)
   if table.inputs != saved.inputs {
-    _ = db.record(tx, id, table.name, :relinked(sources_of(db, table)))
+    _ = db.record(tx, id, table.name, :relinked(sources_of(db.public(), table)))
   }
 
   table
@@ -44,28 +44,27 @@ export mutation update(
 
 // allow(mass-assignment): What was seen is only compared.
 export mutation remove(_engineer: Staff, edit db: State, edit tx: Tx, id: Text, seen: Seen<Table>) {
-  table = find(db, id)
+  table = find(db.public(), id)
   seen.check_unchanged(table)
-  for other in db.tables.all().values() {
-    if other.inputs.any(input => input.source_id == id) {
-      fail calls.invalid("{table.name} can't be removed while {other.name} draws on it.")
-    }
-  }
-
+  check_is_unused(db.public(), id, table)
   db.tables.remove(id)
   _ = db.record(tx, id, table.name, :removed)
 }
 
-pub fn find(db: State, id: Str) -> Table {
+pub fn find(db: Public, id: Str) -> Table {
   db.tables.get(id)
     else fail calls.not_found("That table isn't on the board. It may have been removed.")
 }
 
-fn sources_of(db: State, table: Table) -> List<Source> {
+fn sources_of(db: Public, table: Table) -> List<Source> {
   table.inputs.map(input => Source { name: find(db, input.source_id).name, draw: input.draw })
 }
 
-fn check_fits(db: State, id: Str, table: Table) {
+fn check_fits(db: Public, id: Str, table: Table) {
+  claim if succeeds {
+    catalog.can_be_built(db.tables.contents().with_entry(id, table))
+  }
+
   if db.tables.find(it => it.name, unicode.name_key(table.name)) is some((other_id, other))
       and other_id != id {
     fail calls.invalid("{other.name} is already listed.", field: "name")
@@ -79,7 +78,7 @@ fn check_fits(db: State, id: Str, table: Table) {
   }
 }
 
-fn check_inputs(db: State, table: Table) {
+fn check_inputs(db: Public, table: Table) {
   for at, input in table.inputs {
     field = "inputs[{at}].source_id"
     if not db.tables.has(input.source_id) {
@@ -92,6 +91,18 @@ fn check_inputs(db: State, table: Table) {
 
     if is_repeated {
       fail calls.invalid("That input is listed twice.", field: field)
+    }
+  }
+}
+
+fn check_is_unused(db: Public, id: Str, table: Table) {
+  claim if succeeds {
+    every other_id: Text { not catalog.draws_on(db.tables.contents(), other_id, id) }
+  }
+
+  for other in db.tables.all().values() {
+    if other.inputs.any(input => input.source_id == id) {
+      fail calls.invalid("{table.name} can't be removed while {other.name} draws on it.")
     }
   }
 }

@@ -7,7 +7,7 @@ import ./account
 import ./catalog { Note }
 import ./history { Entry, Headline, Warning, Withdrawal }
 import ./meaning
-import ./state { State }
+import ./state { Public, State }
 import ./tables
 
 // A day begins this much earlier in Kiribati than it does in UTC.
@@ -38,7 +38,7 @@ export mutation post(
     }
   }
 
-  table = tables.find(db, table_id)
+  table = tables.find(db.public(), table_id)
   days = checked_span(first, last)
   today = time.date(tx.now + earliest_zone)
   if last > today {
@@ -68,10 +68,10 @@ export mutation withdraw(
     }
   }
 
-  (entry, _) = find(db, number)
-  if db.withdrawal_of(number) is some(earlier) {
+  (entry, _) = find(db.public(), number)
+  if db.public().withdrawal_of(number) is some(earlier) {
     fail calls.invalid(
-      "{account.name_of(db, earlier.author_id)} has already withdrawn this warning."
+      "{account.name_of(db.public(), earlier.author_id)} has already withdrawn this warning."
     )
   }
 
@@ -79,7 +79,7 @@ export mutation withdraw(
   _ = db.record(tx, entry.table_id, entry.table_name, :withdrawn(withdrawal))
 }
 
-pub fn find(db: State, number: Int) -> (Entry, Warning) {
+pub fn find(db: Public, number: Int) -> (Entry, Warning) {
   if db.history.get(number) is some(entry) and entry.event is :warned(warning) {
     return (copy entry, copy warning)
   }
