@@ -6,9 +6,11 @@ import ./account { joined, signed_in }
 import ./catalog { table_of }
 import ./main { play }
 import ./people { invited }
-import ./tables { add_chain, relink }
+import ./tables { add_chain, relink, remove_table }
 import ./warnings { warn }
+import ./board
 import ./following
+import ./example
 
 // This fails if a user can see or change what's another's, or use what's only for staff. It finds
 // each export by itself. If the app is meant to share
@@ -51,6 +53,22 @@ test "not even an admin can tell what someone follows" with scenarios {
       () => ann.post_call(Server.following.set_followed(costs, true)),
     )
     _ = warn(admin, costs, feb(9, 9))
+  })
+}
+
+// The example only loads onto an empty board, which the test above doesn't have.
+test "nor can they tell what someone followed on a board that has been emptied" with scenarios {
+  set_time_limit(5m)
+  two_worlds.run(play, worlds => {
+    (admin, ann) = (signed_in("admin"), joined("ann"))
+    costs = admin.send(Server.tables.add(table_of("Costs")))
+    _ = worlds.secretly(
+      owner: ann,
+      outsiders: [copy admin],
+      () => ann.post_call(Server.following.set_followed(costs, true)),
+    )
+    _ = ann.send(Server.board.current())
+    remove_table(admin, costs)
   })
 }
 
