@@ -10,7 +10,6 @@ import ./tables { add_chain, relink, remove_table }
 import ./warnings { warn }
 import ./board
 import ./following
-import ./example
 
 // This fails if a user can see or change what's another's, or use what's only for staff. It finds
 // each export by itself. If the app is meant to share

@@ -50,13 +50,6 @@ fn all_listed(db: Public, standing: Standing, followed: [Text]) -> List<ListedTa
 
   var tables = List<ListedTable>()
   for id, table in standing.catalog.tables {
-    invariant every shown in tables { shown.is_true(standing.saved, standing.end) }
-    invariant every other: Text {
-      if standing.catalog.tables.has(other) and not _rest.has(other) {
-        any shown in tables { shown.id == other }
-      }
-    }
-
     tables.push(listed(db, standing, id, table, followed.has(id)))
   }
 

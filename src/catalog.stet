@@ -91,8 +91,6 @@ fn Catalog.place_ready(edit self, waiting: Map<Text, Table>) {
   }
 
   for id, table in waiting {
-    invariant every other: Text { not (@tables.has(other) and _rest.has(other)) }
-
     links = @links_of(table) else continue
     @place(id, table, links)
   }

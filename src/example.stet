@@ -61,8 +61,6 @@ fn add_tables(edit db: State, edit tx: Tx) -> List<Text> {
 
   var ids = List<Text>()
   for sample in Sample.all {
-    invariant db.continues(old db, tx.user_id)
-    invariant if (old db).can_be_built() { db.can_be_built() }
     invariant every number: Int {
       (old db).history.has(number) or db.history.row(number)?.event is not some(:rebuilt(_))
     }

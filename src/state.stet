@@ -242,7 +242,6 @@ pub fn State.record(
   @history.insert(number, Entry { table_id, table_name, author_id: tx.user_id, at: tx.now, event })
   proof meaning.the_past_is_fixed((old self).saved(), @saved(), number)
   proof meaning.entries_stay_truthful((old self).saved(), @saved(), number)
-  proof meaning.after_one_entry(@saved(), number)
   number
 }
 

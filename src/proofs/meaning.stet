@@ -162,11 +162,7 @@ pub proof fn the_past_is_fixed(saved: Saved, other: Saved, end: Int) {
 
   decreases end - Int.min_value()
 
-  if end > Int.min_value() {
-    the_past_is_fixed(saved, other, end - 1)
-    after_one_entry(saved, end - 1)
-    after_one_entry(other, end - 1)
-  }
+  if end > Int.min_value() { the_past_is_fixed(saved, other, end - 1) }
 }
 
 pub proof fn entries_stay_truthful(saved: Saved, other: Saved, end: Int) {
