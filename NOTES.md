@@ -5,6 +5,7 @@ Each has the answer that the app gives today.
 
 - **Does fixing a source fix what was built from it?** No. Each table keeps its bad days until it is rebuilt itself.
 - **What does changing a link do to the past?** A link says how a table has always been built. So a new link or table picks up every earlier warning that wasn't withdrawn, and an old rebuild stops counting if the new input was bad at the time. Removing a link takes away the days that only it reached, but never makes a held-back rebuild count.
+- **Does an old rebuild count against a warning that a new link brings?** Yes, if the new input had been fixed by then. Its engineer was never shown that warning, but the rebuild did use clean inputs.
 - **Which days does a monthly total spoil?** The whole calendar month, including the days before the bad one.
 - **Are days that haven't come yet affected?** Yes, if a window or a month reaches them. A rebuild may cover them too, and a later warning marks them again.
 - **Who may see the board?** Only people who were invited, since it describes a company's systems.
@@ -30,6 +31,7 @@ The data:
 - A warning is about days from the year 2000 on that have begun somewhere on Earth.
 - Any engineer can withdraw a false alarm, with a reason. Days that another warning reaches stay bad.
 - A rebuild that's held back is still recorded, and has to be recorded again once its inputs are clean.
+- If a warning reaches a table while its rebuild form is open, the next press is stopped, even if the server has just refused one for the same warning.
 - No two tables have the same name, whatever its capitals.
 - A table has up to 100 inputs, and may draw on one source in several ways.
 - A table can't be removed while another draws on it. Its history stays.

@@ -9,22 +9,32 @@ Open http://127.0.0.1:8081 and sign in. **Load an example** fills an empty board
 NOTES.md has the rules, and what was decided where the spec is silent.
 
 ## What's proved and what's tested
-Proved, for any links without a loop (src/lineage.stet and src/damage.stet):
-- A warning marks exactly the days that are reached along some path from it.
-- A rebuild clears exactly those of its days whose inputs are all clean, and nothing in any other table.
-- Withdrawing a warning takes away its marks and no others.
-- No day is clean while a day that it's built from is bad.
+src/meaning.stet defines a bad day from the saved rows alone: a warning reaches it along some path of inputs, and since then the warning hasn't been withdrawn, and the day hasn't been rebuilt from clean inputs. The proofs are against that definition. They take Stet's store and sign-in on trust, and say nothing of a call that panics, which saves nothing.
 
-Turning the saved tables into those links, and replaying the saved history through those steps, is only tested. One test compares the whole server with a plain model that walks a date at a time.
+Proved of the exports themselves (src/board.stet, warnings.stet and rebuilds.stet):
+- The board is sent with every saved table and its inputs, and exactly its bad days, its blocked days and each warning's own days. No day is sent as clean while a day that it's built from is bad.
+- Posting a warning marks exactly the days that are reached from its dates. Withdrawing one takes away its days, and no other's.
+- Recording a rebuild clears exactly those of its days whose inputs are all clean at that moment, and nothing in any other table. Its reply gives exactly the days that were cleared and held back.
+- Recording a rebuild never clears a warning that isn't in the list which the page sends with it. That this list is what the engineer was shown is only tested.
+- An engineer's rebuild is refused only for such a warning, a table that isn't listed, or dates that are out of order or before 2000.
 
-Proved for every mutation (src/state.stet):
+Proved for every mutation, and checked on every write too (src/state.stet):
 - Only an engineer or an admin changes the tables or the history.
-- History is only added to, and only in the caller's own name.
+- History is only added to, at its end, and in the caller's own name.
+- A rebuild is only saved as counting for days whose inputs were clean.
+- No table is built from itself, or from one that isn't listed. So `State.catalog` never reaches its panic. Rows that another build saved are checked for this at a start.
 - Nobody changes what someone else follows.
 
-Checked on every write, and not proved: that the links have no loop or missing table, and that a rebuild is only saved as counting for days whose inputs were clean.
+Proved in src/privacy.stet: what other people follow makes no difference to a reply, a refusal or the public rows that are saved, in any export about tables, warnings, rebuilds, the history, the board or following. That says nothing of timing. For loading the example and for accounts, it's only tested.
 
-Only tested: that recording a rebuild doesn't clear a warning which its engineer wasn't shown, that visitors see nothing, that no reply gives away what someone else follows, and all that the page draws.
+Only tested:
+- That a valid table, link, warning or withdrawal is accepted, and that a table is saved as it was sent.
+- What the warnings' own screens, the preview and the history are sent, and the board's names, titles and order.
+- That visitors see nothing, who may manage accounts, and all that the page draws.
+
+src/standing.tests compares the whole server with a plain model that walks a date at a time. It lists, relinks and removes tables between warnings, sends rebuilds from old screens, and crosses a new year and a leap day.
+
+Only checked on every write, and tested: that an analyst can't set someone else's name, and that no two tables have the same name.
 
 ## The code
     stet test --scripts    # runs the tests, and opens the built page in Chromium
@@ -32,7 +42,7 @@ Only tested: that recording a rebuild doesn't clear a warning which its engineer
     stet accept            # records the stored types after they change
 
 - share/ has spans of days, and the three ways to draw on a table. `feeds`, in draws.stet, is the definition that the proofs rest on.
-- src/ is the server. Start at lineage.stet, damage.stet and standing.stet. Bad days aren't saved, but are worked out from the history for each request.
+- src/ is the server. Start at meaning.stet, and then lineage.stet, damage.stet and standing.stet. Bad days aren't saved, but are worked out from the history for each request. src/proofs/ has the lemmas.
 - site/ is the page. It uses Stet's look, data tables, zoomable, dialogs, toasts, tabs, tooltips and combobox. It leaves out tree_view, since a table can have several parents. A table's inputs are plain selects, since the combobox's `SelectField` edits an optional and an input always has a source.
 
 ## Putting it online
