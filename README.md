@@ -16,7 +16,7 @@ Proved of the exports themselves (src/board.stet, warnings.stet and rebuilds.ste
 - Posting a warning marks exactly the days that are reached from its dates. Withdrawing one takes away its days, and no other's.
 - Recording a rebuild clears exactly those of its days whose inputs are all clean at that moment, and nothing in any other table. Its reply gives exactly the days that were cleared and held back.
 - Recording a rebuild never clears a warning that isn't in the list which the page sends with it. That this list is what the engineer was shown is only tested.
-- An engineer's rebuild is refused only for such a warning, a table that isn't listed, or dates that are out of order or before 2000.
+- An engineer's well-formed rebuild is refused only for such a warning, a table that isn't listed, or dates that are out of order or before 2000.
 
 Proved for every mutation, and checked on every write too (src/state.stet):
 - Only an engineer or an admin changes the tables or the history.

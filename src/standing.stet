@@ -76,6 +76,8 @@ fn replay(
   claim shows(catalog, damage, saved, number + 1)
 
   proof meaning.after_one_entry(saved, number)
+
+  // The position is none if the table has been removed since.
   match (entry.event, catalog.position(entry.table_id)) {
     (:warned(warning), some(table)) => {
       proof meaning.lineage_has_the_same_paths(
