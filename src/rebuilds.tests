@@ -2,7 +2,7 @@ import tasks
 import test_tabs { css }
 import server/scenarios { TestClient, becomes_true, kill, start, wait }
 import ../share/days { date, feb }
-import ./account { joined, signed_in }
+import ./account { end_sessions, joined, sign_in_by_form, signed_in }
 import ./board { bad_days, listed_table, open_table }
 import ./catalog { table_of }
 import ./example { id_of, with_example }
@@ -262,5 +262,24 @@ test "an input that's warned about and rebuilt behind an open form stops a press
 
     tab.click("Record rebuild")
     expect bad_days(raj, loads) == [feb(10, 10)]
+  })
+}
+
+test "a warning that comes while the engineer has to sign in again stops a press" with test_tabs {
+  play(() => {
+    (raj, (eve, _)) = (signed_in("admin"), invited("eve", :engineer))
+    weights = add_chain(raj).weights
+    _ = warn(raj, weights, feb(9, 12))
+    tab = eve.open_tab("/tables/{weights}/rebuild")
+    end_sessions("eve")
+    _ = warn(raj, weights, feb(10, 10), "Rows are doubled")
+    expect becomes_true(15s, () => tab.is_visible("Your session has ended."))
+    sign_in_by_form(tab, "eve", "a-password")
+
+    tab.click("Record rebuild")
+    expect bad_days(raj, weights) == [feb(9, 12)]
+    expect becomes_true(2s, () => tab.has_text(css("form"), "has changed since"))
+    tab.click("Record rebuild")
+    expect bad_days(raj, weights).is_empty()
   })
 }
