@@ -1,0 +1,104 @@
+// An engineer leaves a screen open, while a colleague changes what it's about. Whatever happens to
+// the tab meanwhile, one press is stopped after each such change, and no other press is.
+import calls { Edit }
+import test_tabs { BrowserTab }
+import server/scenarios { TestClient, becomes_true, kill, start, wait }
+import ../share/days { feb }
+import ./account { end_sessions, sign_in_by_form, signed_in }
+import ./catalog { Table, table_of }
+import ./main { play }
+import ./people { invited }
+import ./warnings { warn }
+import ./activity
+import ./tables
+
+type Decision = rebuild | removal
+type Interruption = hidden | offline | restart | signed_out | left_alone
+type Timing = no_change | before | during | after
+
+data Desk { decision: Decision, tab: BrowserTab, colleague: TestClient, table_id: Text }
+
+fn Desk.open(decision: Decision) -> Desk {
+  (colleague, (eve, _)) = (signed_in("admin"), invited("eve", :engineer))
+  table_id = colleague.send(Server.tables.add(table_of("weights")))
+  _ = warn(colleague, table_id, feb(9, 12))
+  screen = if decision is :rebuild { "rebuild" } else { "edit" }
+  Desk { decision, tab: eve.open_tab("/tables/{table_id}/{screen}"), colleague, table_id }
+}
+
+fn Desk.change(self) {
+  match @decision {
+    :rebuild => _ = warn(@colleague, @table_id, feb(10, 10), "Rows are doubled")
+    :removal => {
+      saved = @colleague.send(Server.tables.details(@table_id))
+      changed = Table { ..saved, description: "{saved.description} Still in use." }
+      _ = @colleague.send(Server.tables.update(@table_id, Edit.of(saved, changed)))
+    }
+  }
+
+  wait(15s)
+}
+
+fn Desk.interrupt(self, interruption: Interruption) {
+  match interruption {
+    :hidden => @tab.hide()
+    :offline => @tab.set_network(:offline)
+    :restart => {
+      kill()
+      start([])
+    }
+    :signed_out => {
+      end_sessions("eve")
+      expect becomes_true(2m, () => @tab.is_visible("Your session has ended."))
+    }
+    :left_alone => wait(11m)
+  }
+}
+
+fn Desk.resume(self, interruption: Interruption) {
+  match interruption {
+    :hidden => @tab.show()
+    :offline => @tab.set_network(:ok)
+    :signed_out => sign_in_by_form(@tab, "eve", "a-password")
+    :restart | :left_alone => {}
+  }
+
+  wait(1m)
+}
+
+// Returns whether it was saved.
+fn Desk.press(self, is_double: Bool = false) -> Bool {
+  match @decision {
+    :rebuild if is_double => @tab.double_click("Record rebuild")
+    :rebuild => @tab.click("Record rebuild")
+    :removal => {
+      @tab.click("Remove from the board")
+      @tab.click("Remove")
+    }
+  }
+
+  wait(2s)
+  @colleague.send(Server.activity.page(none, "")).happenings[0].author == "eve"
+}
+
+test "a colleague's change stops one press, whatever has happened to the tab"
+    with scenarios, test_tabs {
+  set_time_limit(5m)
+  play(() => {
+    desk = Desk.open(each(Decision.all))
+    (interruption, timing) = (each(Interruption.all), each(Timing.all))
+    for _ in 0..2 {
+      if timing is :before { desk.change() }
+      desk.interrupt(interruption)
+      if timing is :during { desk.change() }
+      desk.resume(interruption)
+      if timing is :after { desk.change() }
+      if timing is not :no_change {
+        // The second half of a double click mustn't get past the stop.
+        expect not desk.press(is_double: true) and desk.tab.screen().contains("has changed since")
+      }
+    }
+
+    expect desk.press()
+  })
+}
