@@ -31,7 +31,8 @@ The data:
 - A warning is about days from the year 2000 on that have begun somewhere on Earth.
 - Any engineer can withdraw a false alarm, with a reason. Days that another warning reaches stay bad.
 - A rebuild that's held back is still recorded, and has to be recorded again once its inputs are clean.
-- If a warning reaches a table while its rebuild form is open, the next press is stopped, even if the server has just refused one for the same warning.
+- If a table's warnings change while its rebuild form is open, the next press is stopped, even if the engineer has had to sign in again, or the server has just refused one for the same warning.
+- Removing a table is stopped once in the same way, if a colleague has changed it while the editor was open.
 - No two tables have the same name, whatever its capitals.
 - A table has up to 100 inputs, and may draw on one source in several ways.
 - A table can't be removed while another draws on it. Its history stays.

@@ -1,5 +1,5 @@
 import tasks
-import test_tabs { css }
+import test_tabs { BrowserTab, css }
 import server/scenarios { TestClient, becomes_true, kill, start, wait }
 import ../share/days { date, feb }
 import ./account { end_sessions, joined, sign_in_by_form, signed_in }
@@ -220,6 +220,12 @@ test "an engineer is told if a colleague's warning overtakes their rebuild" with
   })
 }
 
+// A press that came any sooner after a stop would be taken for the rest of a double click.
+fn press_again(tab: BrowserTab) {
+  wait(1s)
+  tab.click("Record rebuild")
+}
+
 test "a warning that appears on an open form stops the next press" with test_tabs {
   play(() => {
     (eve, (raj, _)) = (with_example(), invited("raj", :engineer))
@@ -232,7 +238,7 @@ test "a warning that appears on an open form stops the next press" with test_tab
     tab.click("Record rebuild")
     expect tab.has_text(css("form"), "has changed since")
     expect bad_days(raj, shipments) == [feb(20, 20), feb(23, 23)]
-    tab.click("Record rebuild")
+    press_again(tab)
     expect bad_days(raj, shipments) == [feb(20, 20)]
   })
 }
@@ -260,7 +266,7 @@ test "an input that's warned about and rebuilt behind an open form stops a press
     expect tab.has_text(css("form"), "has changed since") and tab.is_visible("Rows are doubled")
     expect bad_days(raj, loads) == [feb(10, 12)]
 
-    tab.click("Record rebuild")
+    press_again(tab)
     expect bad_days(raj, loads) == [feb(10, 10)]
   })
 }
@@ -278,8 +284,8 @@ test "a warning that comes while the engineer has to sign in again stops a press
 
     tab.click("Record rebuild")
     expect bad_days(raj, weights) == [feb(9, 12)]
-    expect becomes_true(2s, () => tab.has_text(css("form"), "has changed since"))
-    tab.click("Record rebuild")
+    expect tab.has_text(css("form"), "has changed since")
+    press_again(tab)
     expect bad_days(raj, weights).is_empty()
   })
 }

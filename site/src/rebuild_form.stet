@@ -1,5 +1,4 @@
 // Where an engineer records a rebuild.
-import calls
 import router
 import time { Date }
 import widgets/toasts
@@ -7,6 +6,7 @@ import ../../share/days { Span }
 import ../../src/board { ListedTable }
 import ../../src/rebuilds { Outcome }
 import ./dates
+import ./decisions
 import ./layout { Field, Shell }
 import ./links
 import ./parts { Causes, EngineersOnly, MissingTable }
@@ -37,7 +37,7 @@ view RecordRebuildScreen(id: Text) at "/tables/{id}/rebuild" in Shell {
 
 view RebuildForm(table: ListedTable, tables: [ListedTable]) {
   live ready = ready_days(table)
-  live decision = calls.deciding_on(table.causes.map(cause => cause.warning))
+  live decision = decisions.watching(table.causes.map(cause => cause.warning))
 
   // These don't follow the board, so that a new warning can't change what the engineer says they
   // did.
@@ -47,7 +47,7 @@ view RebuildForm(table: ListedTable, tables: [ListedTable]) {
   <form
     class="card"
     on.submit={
-      outcome = await Server.rebuilds.record(table.id, @decision.seen, form)
+      outcome = await Server.rebuilds.record(table.id, @decision.confirm(), form)
       announce(table.name, outcome)
       router.push("/rebuilds")
     }

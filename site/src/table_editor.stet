@@ -1,5 +1,4 @@
 // Where an engineer lists a table, or changes or removes one.
-import calls
 import editing { Draft }
 import icons { Icon }
 import router
@@ -7,6 +6,7 @@ import widgets/dialog
 import ../../src/board { ListedTable }
 import ../../src/catalog { Input, Table }
 import ../../src/tables
+import ./decisions
 import ./layout { Field, Shell }
 import ./parts { EngineersOnly }
 
@@ -40,7 +40,7 @@ view NewTableScreen() at "/tables/new" in Shell {
 view EditTableScreen(id: Text) at "/tables/{id}/edit" in Shell {
   live saved = await Server.tables.details(id)
   live board = await Server.board.current()
-  live decision = calls.deciding_on(@saved)
+  live decision = decisions.watching(@saved)
   var draft = Draft.of(@saved)
 
   fn remove() {
@@ -51,7 +51,7 @@ view EditTableScreen(id: Text) at "/tables/{id}/edit" in Shell {
       accept: "Remove",
       is_destructive: true,
     ) {
-      await Server.tables.remove(id, @decision.seen)
+      await Server.tables.remove(id, @decision.confirm())
       router.push("/tables")
     }
   }
