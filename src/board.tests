@@ -2,9 +2,11 @@ import test_tabs { BrowserTab, css }
 import server/scenarios { TestClient, anonymous, becomes_true }
 import ../share/days { span }
 import ./account { joined, signed_in }
+import ./catalog { table_of }
 import ./example { id_of, with_example }
 import ./main { play }
 import ./warnings { warn }
+import ./tables
 
 pub fn listed_table(reader: TestClient, id: Str) -> ListedTable {
   tables = reader.send(Server.board.current()).tables
@@ -76,6 +78,23 @@ test "a table's diagram has just what's upstream and downstream of it" with scen
     expect tab.count(css(".box.bad")) == 3
     tab.click("shipments: Feb 23")
     expect tab.texts(css("h1")) == ["shipments"]
+  })
+}
+
+test "where two links cross, neither's label hides the other's" with scenarios, test_tabs {
+  play(() => {
+    eve = signed_in("admin")
+    orders = eve.send(Server.tables.add(table_of("orders")))
+    loads = eve.send(Server.tables.add(table_of("loads")))
+    _ = eve.send(Server.tables.add(table_of("Revenue", [(orders, :daily), (loads, :rolling(7))])))
+    _ = eve.send(Server.tables.add(table_of("Costs", [(orders, :monthly), (loads, :daily)])))
+
+    tab = eve.open_tab("/diagram")
+    levels = ["7-day window", "monthly total"].map(label => {
+      tab.attribute(css(".link-label", text: label), "y")?.to_int() else never
+    })
+
+    expect (levels[0] - levels[1]).abs() >= 14
   })
 }
 
