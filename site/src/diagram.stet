@@ -2,13 +2,13 @@
 import extra/zoomable { Zoomable }
 import ../../src/board { ListedTable }
 import ./dates
-import ./diagram_layout { Layout, Line, Point, box_height, box_width }
+import ./diagram_layout { Layout, Link, Point, box_height, box_width }
 import ./links
 import ../../share/days
 
 // A link to a table that isn't among `tables` is left out.
 pub view Diagram(tables: List<ListedTable>, current_id: Str = "", if_not_bad: Str = "Clean") {
-  live layout = Layout.of(sources_of(tables))
+  live layout = Layout.of(links_of(tables))
 
   <figure class="diagram">
     <Zoomable label="Diagram">
@@ -21,7 +21,9 @@ pub view Diagram(tables: List<ListedTable>, current_id: Str = "", if_not_bad: St
           />
         }
         for line in @layout.lines key (line.source, line.target) {
-          <LinkLabel line={line} source={tables[line.source]} target={tables[line.target]}/>
+          for i, label in line.labels key i {
+            <text class="link-label" x={label.middle.x} y={label.middle.y}>{label.text}</text>
+          }
         }
         for i, table in tables {
           <TableBox
@@ -39,22 +41,20 @@ pub view Diagram(tables: List<ListedTable>, current_id: Str = "", if_not_bad: St
   </figure>
 }
 
-fn sources_of(tables: [ListedTable]) -> List<List<Size>> {
+// A table that draws on one source in several ways has one link from it, with a label for each.
+fn links_of(tables: [ListedTable]) -> List<List<Link>> {
   var positions = Map<Text, Size>()
   for position, table in tables { positions[table.id] = position }
-  tables.map(
-    table => Set.of(table.inputs.filter_map(input => positions.get(input.source_id))).keys()
-  )
-}
+  tables.map(table => {
+    var by_source = Map<Size, Link>()
+    for input in table.inputs {
+      source = positions.get(input.source_id) else continue
+      edit link = by_source.get_or_insert(source, Link { source })
+      if input.draw is not :daily { link.labels.push(links.draw_text(input.draw)) }
+    }
 
-view LinkLabel(line: Line, source: ListedTable, target: ListedTable) {
-  live inputs =
-    target.inputs.filter(input => input.source_id == source.id and input.draw is not :daily)
-  live point = line.label_point()
-
-  for i, input in @inputs {
-    <text class="link-label" x={@point.x} y={@point.y + 14 * i}>{links.draw_text(input.draw)}</text>
-  }
+    by_source.values()
+  })
 }
 
 view TableBox(table: ListedTable, corner: Point, is_current: Bool, if_not_bad: Str) {

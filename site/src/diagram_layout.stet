@@ -2,14 +2,21 @@
 
 pub const box_width = 176
 pub const box_height = 54
+const label_width = 88  // This fits "366-day window".
+const label_height = 14
 const column_gap = 104
 const row_gap = 22
 const margin = 16
 
 pub data Point { x: Int, y: Int }
 
+// One of a box's inputs, by its position, and what to write on the line from it.
+pub data Link { source: Size, labels: List<Text> = [] }
+
+pub data Label { text: Text, middle: Point }
+
 // A line curves from each even point to the next, and runs straight across a column between those.
-pub data Line { source: Size, target: Size, points: List<Point> }
+pub data Line { source: Size, target: Size, points: List<Point>, labels: List<Label> }
 
 // Each of `boxes` is a top left corner.
 pub data Layout { boxes: List<Point>, lines: List<Line>, width: Int, height: Int }
@@ -18,10 +25,14 @@ pub data Layout { boxes: List<Point>, lines: List<Line>, width: Int, height: Int
 // its middle, and `neighbors` is the slots that it's joined to in the columns on each side.
 data Slot { column: Int, height: Int, y: Int = 0, neighbors: List<Size> = [] }
 
-// `sources` has the positions of each box's inputs, which all come before it.
-pub fn Layout.of(sources: [List<Size>]) -> Layout {
+// The slots that a line visits.
+data Route { slots: List<Size>, labels: List<Text> }
+
+// `inputs` has the links to each box, whose sources all come before it.
+pub fn Layout.of(inputs: [List<Link>]) -> Layout {
+  sources = inputs.map(links => links.map(link => link.source))
   var slots = columns_for(sources).map(column => Slot { column, height: box_height })
-  routes = add_routes(edit slots, sources)
+  routes = add_routes(edit slots, inputs)
   column_count = (slots.map(slot => slot.column).max() else 0) + 1
   for _ in 0..4 {
     for column in 0..column_count { arrange(edit slots, column, toward: column - 1) }
@@ -59,12 +70,12 @@ fn columns_for(sources: [List<Size>]) -> List<Int> {
   columns
 }
 
-// Returns the slots that each line visits. It adds one wherever a line crosses a column, so that
-// the line goes between the boxes there.
-fn add_routes(edit slots: List<Slot>, sources: [List<Size>]) -> List<List<Size>> {
-  var routes = List<List<Size>>(), crossings = Map<(Size, Int), Size>()
-  for target, inputs in sources {
-    for source in inputs {
+// Adds a slot wherever a line crosses a column, so that the line goes between the boxes there.
+fn add_routes(edit slots: List<Slot>, inputs: [List<Link>]) -> List<Route> {
+  var routes = List<Route>(), crossings = Map<(Size, Int), Size>()
+  for target, links in inputs {
+    for link in links {
+      Link { source, labels } = link
       var route: List<Size> = [source]
       for column in slots[source].column + 1..slots[target].column {
         crossing = copy crossings.get_or_insert((source, column), slots.size)
@@ -78,7 +89,7 @@ fn add_routes(edit slots: List<Slot>, sources: [List<Size>]) -> List<List<Size>>
         slots[route[i - 1]].neighbors.push(route[i])
       }
 
-      routes.push(route)
+      routes.push(Route { slots: route, labels })
     }
   }
 
@@ -107,15 +118,23 @@ fn arrange(edit slots: List<Slot>, column: Int, toward: Int) {
   for (_, index) in wishes { slots[index].y -= pushed / wishes.size }
 }
 
-fn line_along(slots: [Slot], route: [Size]) -> Line {
+fn line_along(slots: [Slot], route: Route) -> Line {
+  stops = route.slots
   var points = List<Point>()
-  for i in 1..route.size {
-    (from, to) = (route[i - 1], route[i])
+  for i in 1..stops.size {
+    (from, to) = (stops[i - 1], stops[i])
     points.push(Point { x: slots[from].left() + box_width, y: slots[from].y })
     points.push(Point { x: slots[to].left(), y: slots[to].y })
   }
 
-  Line { source: route[0], target: route[route.size - 1], points }
+  (from, to) = (points[points.size - 2], points[points.size - 1])
+  var labels = List<Label>()
+  for i, text in route.labels {
+    middle = Point { x: (from.x + to.x) / 2, y: (from.y + to.y) / 2 + label_height * i }
+    labels.push(Label { text, middle })
+  }
+
+  Line { source: stops[0], target: stops[stops.size - 1], points, labels }
 }
 
 // Returns the line as an SVG path.
@@ -129,10 +148,4 @@ pub fn Line.path(self) -> Text {
   }
 
   path
-}
-
-// Returns the middle of the line's last curve, which it shares with no other line.
-pub fn Line.label_point(self) -> Point {
-  (from, to) = (@points[@points.size - 2], @points[@points.size - 1])
-  Point { x: (from.x + to.x) / 2, y: (from.y + to.y) / 2 }
 }

@@ -1,22 +1,24 @@
-// Each number's bits say which of the eight boxes before it are a box's inputs.
-fn sources_from(patterns: [u8]) -> List<List<Size>> {
-  var sources = List<List<Size>>()
+// Each number's bits say which of the eight boxes before it are a box's inputs. A link has up to
+// three labels.
+fn inputs_from(patterns: [u8]) -> List<List<Link>> {
+  var inputs = List<List<Link>>()
   for target, pattern in patterns {
-    var inputs = List<Size>()
+    var links = List<Link>()
     for bit in 0..min(8, target) {
-      if ((pattern >> bit) & 1) == 1 { inputs.push(target - 1 - bit) }
+      labels = List.filled_by((Int(pattern) + target + bit) % 4, i => "{bit}.{i}")
+      if ((pattern >> bit) & 1) == 1 { links.push(Link { source: target - 1 - bit, labels }) }
     }
 
-    sources.push(inputs)
+    inputs.push(links)
   }
 
-  sources
+  inputs
 }
 
 type Patterns = List<u8> where it.size <= 20
 
 test "boxes are inside the picture, and never overlap" (patterns: Patterns) {
-  Layout { boxes, width, height, .. } = Layout.of(sources_from(patterns))
+  Layout { boxes, width, height, .. } = Layout.of(inputs_from(patterns))
   for i, box in boxes {
     expect 0 <= box.x <= width - box_width and 0 <= box.y <= height - box_height
     expect boxes[..i].all(
@@ -28,12 +30,12 @@ test "boxes are inside the picture, and never overlap" (patterns: Patterns) {
 test "each line runs rightward from its source to its target, and behind no box" (
   patterns: Patterns,
 ) {
-  sources = sources_from(patterns)
-  Layout { boxes, lines, .. } = Layout.of(sources)
-  expect lines.size == sources.sum(inputs => inputs.size)
+  inputs = inputs_from(patterns)
+  Layout { boxes, lines, .. } = Layout.of(inputs)
+  expect lines.size == inputs.sum(links => links.size)
   for line in lines {
     (from, to) = (boxes[line.source], boxes[line.target])
-    expect sources[line.target].has(line.source) and from.x < to.x
+    expect inputs[line.target].any(link => link.source == line.source) and from.x < to.x
     expect line.points.first() == Point { x: from.x + box_width, y: from.y + box_height / 2 }
     expect line.points.last() == Point { x: to.x, y: to.y + box_height / 2 }
     for point in line.points[1..line.points.size - 1] {
@@ -42,8 +44,59 @@ test "each line runs rightward from its source to its target, and behind no box"
   }
 }
 
+// Returns points all along a line. With level ends, the same curve gives a straight stretch.
+fn trail_of(line: Line) -> List<Point> {
+  var trail = List<Point>()
+  for i in 1..line.points.size {
+    (from, to) = (line.points[i - 1], line.points[i])
+    for t in 0..=10 {
+      u = 10 - t
+      x = u * u * u * from.x + 3 * u * t * 5 * (from.x + to.x) + t * t * t * to.x
+      y = u * u * (u + 3 * t) * from.y + t * t * (t + 3 * u) * to.y
+      trail.push(Point { x: x / 1_000, y: y / 1_000 })
+    }
+  }
+
+  trail
+}
+
+// Says whether a label overlaps or touches a rectangle, which is a point if it has no size.
+fn Label.meets(self, middle: Point, width: Int = 0, height: Int = 0) -> Bool {
+  2 * (@middle.x - middle.x).abs() <= label_width + width
+    and 2 * (@middle.y - middle.y).abs() <= label_height + height
+}
+
+type FewPatterns = List<u8> where it.size <= 8
+
+test "a link's labels can all be read, and are on its own line and no other" (
+  patterns: FewPatterns,
+) {
+  inputs = inputs_from(patterns)
+  Layout { boxes, lines, height, .. } = Layout.of(inputs)
+  trails = lines.map(trail_of)
+  middles = boxes.map(box => Point { x: box.x + box_width / 2, y: box.y + box_height / 2 })
+  for i, line in lines {
+    link = Link { source: line.source, labels: line.labels.map(label => label.text) }
+    expect inputs[line.target].has(link)
+    if line.labels.is_empty() { continue }
+    expect line.labels.any(label => trails[i].any(point => label.meets(point)))
+
+    for row, label in line.labels {
+      top = line.labels[0].middle
+      expect label.middle == Point { ..top, y: top.y + label_height * row }
+      expect label_height / 2 <= label.middle.y <= height - label_height / 2
+      expect not middles.any(middle => label.meets(middle, box_width, box_height))
+      for j, other in lines {
+        if j == i { continue }
+        expect not other.labels.any(it => label.meets(it.middle, label_width, label_height))
+        expect not trails[j].any(point => label.meets(point))
+      }
+    }
+  }
+}
+
 test "a chain is drawn in a straight line" {
-  layout = Layout.of([[], [0], [1]])
+  layout = Layout.of([[], [Link { source: 0 }], [Link { source: 1 }]])
   expect layout.lines.map(line => line.path())
     == ["M192 43C244 43 244 43 296 43", "M472 43C524 43 524 43 576 43"]
 }
