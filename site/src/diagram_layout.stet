@@ -1,10 +1,11 @@
 // Where the diagram's boxes and lines go. Data flows from left to right, a column at a time.
+// Boxes are in the even columns, and the lines' labels are in the odd ones.
 
 pub const box_width = 176
 pub const box_height = 54
 const label_width = 88  // This fits "366-day window".
 const label_height = 14
-const column_gap = 104
+const column_gap = 32
 const row_gap = 22
 const margin = 16
 
@@ -21,8 +22,9 @@ pub data Line { source: Size, target: Size, points: List<Point>, labels: List<La
 // Each of `boxes` is a top left corner.
 pub data Layout { boxes: List<Point>, lines: List<Line>, width: Int, height: Int }
 
-// A place in a column, for a box or for the lines that pass through on their way from one. `y` is
-// its middle, and `neighbors` is the slots that it's joined to in the columns on each side.
+// A place in a column, for a box, for one line's labels, or for the lines that pass through on
+// their way from a box. `y` is its middle, and `neighbors` is the slots that it's joined to in the
+// columns on each side.
 data Slot { column: Int, height: Int, y: Int = 0, neighbors: List<Size> = [] }
 
 // The slots that a line visits.
@@ -31,7 +33,7 @@ data Route { slots: List<Size>, labels: List<Text> }
 // `inputs` has the links to each box, whose sources all come before it.
 pub fn Layout.of(inputs: [List<Link>]) -> Layout {
   sources = inputs.map(links => links.map(link => link.source))
-  var slots = columns_for(sources).map(column => Slot { column, height: box_height })
+  var slots = columns_for(sources).map(column => Slot { column: 2 * column, height: box_height })
   routes = add_routes(edit slots, inputs)
   column_count = (slots.map(slot => slot.column).max() else 0) + 1
   for _ in 0..4 {
@@ -44,12 +46,18 @@ pub fn Layout.of(inputs: [List<Link>]) -> Layout {
   Layout {
     boxes: slots[..sources.size].map(slot => Point { x: slot.left(), y: slot.y - box_height / 2 }),
     lines: routes.map(route => line_along(slots, route)),
-    width: column_count * (box_width + column_gap) - column_gap + 2 * margin,
+    width: (slots.map(slot => slot.right()).max() else 0) + margin,
     height: (slots.map(slot => slot.y + slot.height / 2).max() else 0) + margin,
   }
 }
 
-fn Slot.left(self) -> Int { margin + @column * (box_width + column_gap) }
+fn Slot.left(self) -> Int {
+  margin + (@column + 1) / 2 * box_width + @column / 2 * label_width + @column * column_gap
+}
+
+fn Slot.right(self) -> Int {
+  @left() + if @column % 2 == 0 { box_width } else { label_width }
+}
 
 // A box goes just after its last input, or if it has none, just before the first box that uses it.
 fn columns_for(sources: [List<Size>]) -> List<Int> {
@@ -70,7 +78,8 @@ fn columns_for(sources: [List<Size>]) -> List<Int> {
   columns
 }
 
-// Adds a slot wherever a line crosses a column, so that the line goes between the boxes there.
+// Adds a slot wherever a line crosses a column, so that the line goes between the boxes and labels
+// there. Lines from one source share these, but a line with labels has its last one to itself.
 fn add_routes(edit slots: List<Slot>, inputs: [List<Link>]) -> List<Route> {
   var routes = List<Route>(), crossings = Map<(Size, Int), Size>()
   for target, links in inputs {
@@ -78,8 +87,14 @@ fn add_routes(edit slots: List<Slot>, inputs: [List<Link>]) -> List<Route> {
       Link { source, labels } = link
       var route: List<Size> = [source]
       for column in slots[source].column + 1..slots[target].column {
-        crossing = copy crossings.get_or_insert((source, column), slots.size)
-        if crossing == slots.size { slots.push(Slot { column, height: 0 }) }
+        height = if column + 1 == slots[target].column { labels.size * label_height } else { 0 }
+        crossing = if height > 0 {
+          slots.size
+        } else {
+          copy crossings.get_or_insert((source, column), slots.size)
+        }
+
+        if crossing == slots.size { slots.push(Slot { column, height }) }
         route.push(crossing)
       }
 
@@ -123,15 +138,15 @@ fn line_along(slots: [Slot], route: Route) -> Line {
   var points = List<Point>()
   for i in 1..stops.size {
     (from, to) = (stops[i - 1], stops[i])
-    points.push(Point { x: slots[from].left() + box_width, y: slots[from].y })
+    points.push(Point { x: slots[from].right(), y: slots[from].y })
     points.push(Point { x: slots[to].left(), y: slots[to].y })
   }
 
-  (from, to) = (points[points.size - 2], points[points.size - 1])
+  place = slots[stops[stops.size - 2]]
+  (x, first_y) = (place.left() + label_width / 2, place.y - (place.height - label_height) / 2)
   var labels = List<Label>()
   for i, text in route.labels {
-    middle = Point { x: (from.x + to.x) / 2, y: (from.y + to.y) / 2 + label_height * i }
-    labels.push(Label { text, middle })
+    labels.push(Label { text, middle: Point { x, y: first_y + label_height * i } })
   }
 
   Line { source: stops[0], target: stops[stops.size - 1], points, labels }

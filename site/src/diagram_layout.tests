@@ -97,6 +97,8 @@ test "a link's labels can all be read, and are on its own line and no other" (
 
 test "a chain is drawn in a straight line" {
   layout = Layout.of([[], [Link { source: 0 }], [Link { source: 1 }]])
-  expect layout.lines.map(line => line.path())
-    == ["M192 43C244 43 244 43 296 43", "M472 43C524 43 524 43 576 43"]
+  expect layout.lines.map(line => line.path()) == [
+    "M192 43C208 43 208 43 224 43L312 43C328 43 328 43 344 43",
+    "M520 43C536 43 536 43 552 43L640 43C656 43 656 43 672 43",
+  ]
 }
