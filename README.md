@@ -9,7 +9,7 @@ Open http://127.0.0.1:8081 and sign in. **Load an example** fills an empty board
 NOTES.md has the rules, and what was decided where the spec is silent.
 
 ## What's proved and what's tested
-src/meaning.stet defines a bad day from the saved rows alone: a warning reaches it along some path of inputs, and since then the warning hasn't been withdrawn, and the day hasn't been rebuilt from clean inputs. The proofs are against that definition. They take Stet's store and sign-in on trust, and say nothing of a call that panics, which saves nothing.
+src/meaning.stet defines a bad day from the saved rows alone: a warning reaches it along some path of inputs, and since then the warning hasn't been withdrawn, and the day hasn't been rebuilt from clean inputs. The proofs are against that definition. It uses the links as they are today, so no proof stops a change of links from taking bad days away. The proofs take Stet's store and sign-in on trust, and say nothing of a call that panics, which saves nothing.
 
 Proved of the exports themselves (src/board.stet, warnings.stet and rebuilds.stet):
 - The board is sent with every saved table and its inputs, and exactly its bad days, its blocked days and each warning's own days. No day is sent as clean while a day that it's built from is bad.
@@ -29,10 +29,10 @@ Proved in src/privacy.stet: what other people follow makes no difference to a re
 
 Only tested:
 - That a valid table, link, warning or withdrawal is accepted, and that a table is saved as it was sent.
-- What the warnings' own screens, the preview and the history are sent, and the board's names, titles and order.
+- What the warnings' own screens, the preview and the history are sent, and the board's names, titles and order, and which of its tables the reader follows.
 - That visitors see nothing, who may manage accounts, and all that the page draws.
 
-src/standing.tests compares the whole server with a plain model that walks a date at a time. It lists, relinks and removes tables between warnings, sends rebuilds from old screens, and crosses a new year and a leap day.
+src/standing.tests compares the whole server with a plain model that walks a date at a time. It lists, relinks and removes tables between warnings, sends rebuilds from old screens, and crosses a new year and a leap day. src/open_screens.tests checks that a colleague's change stops a press, after a tab has been hidden, offline or signed out.
 
 Only checked on every write, and tested: that an analyst can't set someone else's name, and that no two tables have the same name.
 
@@ -43,7 +43,7 @@ Only checked on every write, and tested: that an analyst can't set someone else'
 
 - share/ has spans of days, and the three ways to draw on a table. `feeds`, in draws.stet, is the definition that the proofs rest on.
 - src/ is the server. Start at meaning.stet, and then lineage.stet, damage.stet and standing.stet. Bad days aren't saved, but are worked out from the history for each request. src/proofs/ has the lemmas.
-- site/ is the page. It uses Stet's look, data tables, zoomable, dialogs, toasts, tabs, tooltips and combobox. It leaves out tree_view, since a table can have several parents. A table's inputs are plain selects, since the combobox's `SelectField` edits an optional and an input always has a source.
+- site/ is the page. It uses Stet's look, data tables, zoomable, dialogs, toasts, tabs, tooltips and combobox. It leaves out tree_view, since a table can have several parents. A table's inputs are plain selects, since the combobox's `SelectField` edits an optional and an input always has a source. site/src/decisions.stet takes the place of `calls.deciding_on`, which misses a change that comes while someone signs in again.
 
 ## Putting it online
 Stet's pages are experimental, and `stet doc KNOWN.pages` lists their known bugs.
@@ -53,4 +53,4 @@ For a hosting service, run `stet release --verify --target x86_64-linux-gnu` and
 - STET_BEHIND_PROXY=https says that a proxy in front of it handles TLS. With no proxy, as on a local network, set it to `none`. Passwords and cookies then travel unencrypted.
 - DATA is the folder that it saves in, which has to be on a disk that lasts. After the first start, set DATA_THERE=1, so that it won't start empty if that disk is missing. Back it up with `out/backup --from FOLDER --to NEW_FOLDER`, and never with cp.
 - ADMIN_EMAIL and ADMIN_PASSWORD add an admin. The server starts without them, but then nobody can be invited. Use an address that's yours, since its mail can reset the password. If no admin can sign in, a new address adds another.
-- SMTP is the mail relay's HOST:PORT, and SMTP_LOGIN is user:password@HOST if it needs a login. MAIL_FROM is the sender's address, and SITE_URL is where a mail's links lead.
+- SMTP is the mail relay's HOST:PORT, and SMTP_LOGIN is user:password@HOST if it needs a login. MAIL_FROM is the sender's address, and SITE_URL is where a mail's links lead. Without them a built server invites nobody, since only `stet run` prints the links.

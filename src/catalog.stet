@@ -18,7 +18,7 @@ pub data Input { key row: Int, source_id: Text, draw: Draw = :daily }
 
 pub type Inputs = List<Input> where it.size <= 100, "A table can have up to 100 inputs."
 
-// An engineer sets all of this, and everyone may read it. Who did so is kept in the history.
+// An engineer sets all of this, and everyone may read it. The history says who set its inputs.
 pub data Table { name: TableName, kind: Kind = :table, description: Note = "", inputs: Inputs = [] }
 
 pub Table is Json
