@@ -10,6 +10,7 @@ pub helper watching<T: Owned + Copy + Equal>(shown: T) {
 
   // Fails once after a change, so that the person can look, and then press again.
   pub fn confirm() -> Seen<T> {
+    // allow(unchecked-edit): A refresh changes `shown`, and never this.
     seen = Seen.of(@noticed)
     if @noticed != shown { notice_soon(shown) }
     seen.check_unchanged(shown)
