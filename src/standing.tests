@@ -11,7 +11,8 @@ import ./main { play }
 import ./model { Model, later }
 import ./tables { relink, remove_table }
 import ./warnings { warn }
-import ./board
+import ./activity
+import ./board { ListedTable }
 import ./impact
 import ./rebuilds
 
@@ -25,6 +26,7 @@ data Trial {
   model: Model = Model {},
   open_forms: List<Form> = [],
   listed_count: Int = 0,
+  last_tables: List<ListedTable> = [],  // The board as it was before the latest step.
 }
 
 fn dates_of(spans: [Span]) -> List<Date> {
@@ -170,11 +172,35 @@ fn Trial.compare_warnings(self) {
   }
 }
 
+// This doesn't use the model. Whatever the step was, a day of a table that's still listed may only
+// have lost a warning if the history has a reason.
+fn Trial.check_nothing_is_lost(edit self) {
+  tables = @engineer.send(Server.board.current()).tables
+  latest = @engineer.send(Server.activity.page(none, "")).happenings[0]
+  for was in @last_tables {
+    now = tables.first_where(table => table.id == was.id) else continue
+    for cause in was.causes {
+      left = now.causes.first_where(it => it.warning == cause.warning)?.days else []
+      lost = dates_of(cause.days).filter(day => not dates_of(left).has(day))
+      expect lost.is_empty() or match latest.event {
+        :withdrawn(withdrawal) => withdrawal.warning == cause.warning
+        :rebuilt(rebuild) => latest.table_id == was.id and lost.all(day => {
+          dates_of([rebuild.days]).has(day) and not dates_of(was.blocked).has(day)
+        })
+        else => false
+      }
+    }
+  }
+
+  @last_tables = tables
+}
+
 fn compare_with_model(season: Date, seed: Int) {
   var trial = Trial { engineer: signed_in("admin"), rng: random.new(u64(seed)), season }
   for _ in 0..6 { trial.list_table() }
   for step in 1..=60 {
     trial.take_some_step()
+    trial.check_nothing_is_lost()
     trial.compare_board()
     if step % 20 == 0 { trial.compare_warnings() }
   }

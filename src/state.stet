@@ -116,6 +116,8 @@ pub State is saved_state.Stored {
       // That guard uses the replay. This says more, from the definitions in meaning.stet alone.
       proved require after.is_truthful_since(before)
 
+      proved require after.loses_no_bad_days_since(before)
+
       // No change can make a loop or leave an input missing, even without the guard below.
       proved require if before.can_be_built() { after.can_be_built() }
     }
@@ -259,6 +261,22 @@ pub spec fn State.continues(self, earlier: State, author_id: Str) -> Bool {
 pub spec fn State.is_truthful_since(self, earlier: State) -> Bool {
   every number: Int {
     earlier.history.row(number) is not none or @saved().is_truthful(number)
+  }
+}
+
+// A listed table's day only loses a warning by a rebuild from clean inputs, or by a withdrawal.
+pub spec fn State.loses_no_bad_days_since(self, earlier: State) -> Bool {
+  every id: Text {
+    every day: Day {
+      every warning: Int {
+        if earlier.is_marked(id, day, warning) and @tables.contents().has(id) {
+          @is_marked(id, day, warning) or any number: Int {
+            earlier.next_number() <= number < @next_number()
+              and @saved().lifts(number, id, day, warning)
+          }
+        }
+      }
+    }
   }
 }
 
