@@ -84,6 +84,47 @@ pub fn Damage.warn(edit self, warning: Int, origin: Size, warned: Span) {
   }
 }
 
+// Marks exactly the days that are reached from any of `starts`, for a warning that may have marks.
+pub fn Damage.warn_again(edit self, warning: Int, starts: [List<Span>]) {
+  require starts.size == @marks.size
+  claim identical(@lineage, old @lineage)
+  claim every table in 0..@marks.size {
+    every day: Day {
+      every number: Int {
+        is_marked(@marks[table], day, number)
+          == (is_marked((old @marks)[table], day, number)
+            or (number == warning and @lineage.reaches_from(starts, table, day)))
+      }
+    }
+  }
+
+  reached = @lineage.reach_from(starts)
+  for table, spans in reached {
+    if not spans.is_empty() { add_days(edit @marks[table], warning, spans) }
+  }
+}
+
+// A table has one mark for each of its warnings, in the order that those were posted.
+fn add_days(edit marks: List<Mark>, warning: Int, spans: [Span]) {
+  proved require spans.size > 0 and every mark in marks { mark.days.size > 0 }
+  claim every mark in marks { mark.days.size > 0 }
+  claim every day: Day {
+    every number: Int {
+      is_marked(marks, day, number)
+        == (is_marked(old marks, day, number) or (number == warning and covers(spans, day)))
+    }
+  }
+
+  at = marks.find_where(mark => mark.warning >= warning) else marks.size
+  if at < marks.size and marks[at].warning == warning {
+    edit mark = marks[at]
+    mark.days.extend(spans)
+    mark.days = days.merged(mark.days)
+  } else {
+    marks.insert(at, Mark { warning, days: spans })
+  }
+}
+
 // Takes away one warning's marks, and no others.
 pub fn Damage.withdraw(edit self, warning: Int) {
   claim identical(@lineage, old @lineage)

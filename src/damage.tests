@@ -45,3 +45,15 @@ test "withdrawing a warning leaves the days that another reaches" {
   damage.withdraw(1)
   expect damage.bad_days(0).is_empty() and damage.bad_days(1) == [feb(12, 13)]
 }
+
+test "a warning that starts again joins its own marks, in their place" {
+  var damage = warned_chain()
+  damage.warn(3, 1, feb(1, 1))
+  damage.warn_again(1, [[], [feb(13, 13), feb(20, 20)], []])
+  damage.warn_again(2, [[feb(5, 5)], [], []])
+  expect damage.marks[1] == [
+    Mark { warning: 1, days: [feb(9, 13), feb(20, 20)] },
+    Mark { warning: 2, days: [feb(5, 7)] },
+    Mark { warning: 3, days: [feb(1, 1)] },
+  ]
+}

@@ -1,5 +1,5 @@
 // Which tables are built from which, and how far a warning reaches through them.
-import ../share/days { Day, Span }
+import ../share/days { Day, Span, covers }
 import ../share/draws { Draw, feeds }
 
 // Here a table goes by its position in the order of building.
@@ -78,6 +78,61 @@ fn reach_through(links: [Link], reached: [Span?], warned: Span, is_origin: Bool)
   }
 
   found
+}
+
+// Says whether some path of links leads to this day of `table` from any of `starts`, which has some
+// days for each table.
+pub spec fn Lineage.reaches_from(self, starts: [List<Span>], table: Size, day: Day) -> Bool {
+  decreases table
+
+  if table >= @inputs.size or table >= starts.size { return false }
+  covers(starts[table], day) or any link in @inputs[table] {
+    any input_day: Day {
+      feeds(link.draw, input_day, day) and @reaches_from(starts, link.source, input_day)
+    }
+  }
+}
+
+// Returns the days of each table that are reached from any of `starts`. Unlike the days that one
+// span reaches, they may have gaps.
+pub fn Lineage.reach_from(self, starts: [List<Span>]) -> List<List<Span>> {
+  require starts.size == @inputs.size
+  claim result.size == @inputs.size
+  claim every table in 0..result.size {
+    every day: Day {
+      covers(result[table], day) == @reaches_from(starts, table, day)
+    }
+  }
+
+  var reached = List<List<Span>>()
+  for table, links in @inputs {
+    invariant every earlier in 0..reached.size {
+      every day: Day {
+        covers(reached[earlier], day) == @reaches_from(starts, earlier, day)
+      }
+    }
+
+    found = reach_all_through(links, reached, starts[table])
+    reached.push(found)
+  }
+
+  reached
+}
+
+fn reach_all_through(links: [Link], reached: [List<Span>], own: [Span]) -> List<Span> {
+  proved require every link in links { link.source < reached.size }
+  claim every day: Day {
+    covers(result, day)
+      == (covers(own, day) or any link in links {
+        any input_day: Day {
+          feeds(link.draw, input_day, day) and covers(reached[link.source], input_day)
+        }
+      })
+  }
+
+  var spans: List<Span> = own
+  for link in links { spans.extend(link.draw.widen_all(reached[link.source])) }
+  days.merged(spans)
 }
 
 spec fn holds(found: Span?, day: Day) -> Bool { found is some(span) and span.has(day) }

@@ -30,3 +30,9 @@ test "a warning goes neither upstream nor sideways" {
   fork = lineage_of([[], [(0, :daily)], [(0, :daily)]])
   expect fork.reach(1, feb(9, 9)) == [none, some(feb(9, 9)), none]
 }
+
+test "days that start in several tables each widen, and keep the gaps between them" {
+  chain = lineage_of([[], [(0, :rolling(3))], [(1, :rolling(2))], []])
+  expect chain.reach_from([[feb(1, 1)], [feb(9, 9)], [feb(5, 5)], []])
+    == [[feb(1, 1)], [feb(1, 3), feb(9, 9)], [feb(1, 5), feb(9, 10)], []]
+}
