@@ -1,7 +1,7 @@
 // The history, for people to read.
 import server/backend { User }
 import ./account
-import ./history { Entry, Event }
+import ./history { Entry, Event, Relink }
 import ./state { Public, State }
 
 pub data Happening {
@@ -33,12 +33,19 @@ export query page(_user: User, db: State, table_id: Text?, cursor: Text) -> Page
 }
 
 fn shown(db: Public, number: Int, entry: Entry) -> Happening {
+  // Kept days may run to thousands, and each warning's own screen has them.
+  event: Event = match entry.event {
+    :relinked(Relink { sources, is_correction, .. }) =>
+      :relinked(Relink { sources, kept: Map(), is_correction })
+    else => entry.event
+  }
+
   Happening {
     number,
     table_id: entry.table_id,
     table_name: db.table_name(entry),
     author: account.name_of(db, entry.author_id),
     at: entry.at,
-    event: entry.event,
+    event,
   }
 }

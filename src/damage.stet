@@ -177,6 +177,17 @@ fn unmarked(marks: [Mark], clean: [Span]) -> List<Mark> {
   kept
 }
 
+pub fn days_of(marks: [Mark], warning: Int) -> List<Span> {
+  claim every day: Day { covers(result, day) == is_marked(marks, day, warning) }
+
+  var spans = List<Span>()
+  for mark in marks {
+    if mark.warning == warning { spans.extend(mark.days) }
+  }
+
+  spans
+}
+
 // ## What the claims mean
 
 pub spec fn is_marked(marks: [Mark], day: Day, warning: Int) -> Bool {

@@ -1,5 +1,6 @@
 // What engineers have done, in the order that the server recorded it.
-import ../share/days { Span }
+import server/store
+import ../share/days { Day, Span, covers }
 import ../share/draws { Draw }
 import ./catalog { Note }
 
@@ -18,9 +19,25 @@ pub data Rebuild { days: Span, cleared: List<Span>, held: List<Span>, note: Note
 // One of a table's inputs, by the name that it had at the time.
 pub data Source { name: Text, draw: Draw }
 
+// Some days of some tables, by the tables' ids.
+pub type TableDays = Map<Text, List<Span>>
+
+pub spec fn has_day(days: TableDays, id: Text, day: Day) -> Bool {
+  days.get(id) is some(spans) and covers(spans, day)
+}
+
+// A change of a table's inputs. `kept` has the days, of any table, that it would otherwise have
+// taken each warning from. A correction says that the old inputs were listed by mistake, and keeps
+// none.
+pub data Relink { sources: List<Source>, kept: Map<Int, TableDays>, is_correction: Bool }
+
+pub spec fn keeps(kept: Map<Int, TableDays>, id: Text, day: Day, warning: Int) -> Bool {
+  kept.get(warning) is some(days) and has_day(days, id, day)
+}
+
 pub type Event =
   | listed(List<Source>)
-  | relinked(List<Source>)
+  | relinked(Relink)
   | removed
   | warned(Warning)
   | withdrawn(Withdrawal)
@@ -28,3 +45,38 @@ pub type Event =
 
 // An entry keeps its table's name, so that it still makes sense once that's removed.
 pub data Entry { table_id: Text, table_name: Text, author_id: Text, at: Moment, event: Event }
+
+// ## Entries as the first release saved them
+
+pub Entry is store.Row {
+  version = 2
+
+  fn upgrade(take old: EntryV1) -> Entry {
+    EntryV1 { table_id, table_name, author_id, at, event } = take old
+    Entry { table_id, table_name, author_id, at, event: upgraded(event) }
+  }
+}
+
+data EntryV1 { table_id: Text, table_name: Text, author_id: Text, at: Moment, event: EventV1 }
+
+pub EntryV1 is store.Row
+
+type EventV1 =
+  | listed(List<Source>)
+  | relinked(List<Source>)
+  | removed
+  | warned(Warning)
+  | withdrawn(Withdrawal)
+  | rebuilt(Rebuild)
+
+// A change of inputs kept no days then, so the board has the same bad days as it did.
+fn upgraded(take event: EventV1) -> Event {
+  match take event {
+    :listed(sources) => :listed(sources)
+    :relinked(sources) => :relinked(Relink { sources, kept: Map(), is_correction: false })
+    :removed => :removed
+    :warned(warning) => :warned(warning)
+    :withdrawn(withdrawal) => :withdrawn(withdrawal)
+    :rebuilt(rebuild) => :rebuilt(rebuild)
+  }
+}

@@ -3,8 +3,9 @@ import server/backend { User }
 import ../share/days { Span }
 import ./account
 import ./catalog { Catalog, Kind }
-import ./history { Entry, Warning }
-import ./standing { Standing }
+import ./damage { days_of }
+import ./history { Entry, TableDays, Warning }
+import ./standing { Standing, by_position }
 import ./state { Public, State }
 import ./warnings
 
@@ -23,7 +24,7 @@ pub data Summary {
 }
 
 // What a warning does to one table. `bad` is the part of `reached` that hasn't been cleared.
-pub data Step { key table_id: Text, name: Text, kind: Kind, reached: Span, bad: List<Span> }
+pub data Step { key table_id: Text, name: Text, kind: Kind, reached: List<Span>, bad: List<Span> }
 
 pub data Retraction { author: Text, reason: Text }
 
@@ -33,7 +34,7 @@ export query list(_user: User, db: State) -> List<Summary> { summaries_of(db.pub
 export query one(_user: User, db: State, number: Int) -> Impact { impact_of(db.public(), number) }
 
 export query preview(_user: User, db: State, table_id: Text, warned: Span) -> List<Step> {
-  steps_from(db.public().catalog(), table_id, warned)
+  steps_from(db.public().catalog(), table_id, warned, Map())
 }
 
 // Gives the open warnings first, and otherwise the newest.
@@ -53,11 +54,8 @@ fn summaries_of(db: Public) -> List<Summary> {
 fn impact_of(db: Public, number: Int) -> Impact {
   (entry, warning) = warnings.find(db, number)
   standing = Standing.of(db)
-  var steps = steps_from(standing.catalog, entry.table_id, warning.days)
-  for edit step in steps {
-    step.bad =
-      standing.marks(step.table_id).first_where(mark => mark.warning == number)?.days else []
-  }
+  var steps = steps_from(standing.catalog, entry.table_id, warning.days, kept_days(db, number))
+  for edit step in steps { step.bad = days_of(standing.marks(step.table_id), number) }
 
   Impact {
     summary: summarize(db, standing.bad_table_counts(), number, entry, warning),
@@ -67,15 +65,29 @@ fn impact_of(db: Public, number: Int) -> Impact {
   }
 }
 
+// Returns the days that any change of inputs has kept for a warning, even if they've been rebuilt.
+fn kept_days(db: Public, number: Int) -> TableDays {
+  var all = TableDays()
+  for row in db.history.all().after(number) {
+    if row.value().event is :relinked(relink) and relink.kept.get(number) is some(kept) {
+      for table_id, spans in kept { all.get_or_insert(table_id, []).extend(spans) }
+    }
+  }
+
+  all
+}
+
 // Returns what a warning does before anything is rebuilt.
-fn steps_from(catalog: Catalog, origin_id: Str, warned: Span) -> List<Step> {
-  origin = catalog.position(origin_id) else return []
-  reach = catalog.lineage.reach(origin, warned)
+fn steps_from(catalog: Catalog, origin_id: Str, warned: Span, kept: TableDays) -> List<Step> {
+  var starts = by_position(catalog, kept)
+  if catalog.position(origin_id) is some(origin) { starts[origin].push(warned) }
+  reach = catalog.lineage.reach_from(starts)
   var steps = List<Step>()
   for position, table_id in catalog.tables.keys() {
-    reached = reach[position] else continue
+    reached = reach[position]
+    if reached.is_empty() { continue }
     table = catalog.tables[table_id]
-    steps.push(Step { table_id, name: table.name, kind: table.kind, reached, bad: [reached] })
+    steps.push(Step { table_id, name: table.name, kind: table.kind, reached, bad: reached })
   }
 
   steps

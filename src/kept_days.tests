@@ -1,11 +1,17 @@
 // What becomes of bad days when a table's inputs change.
-import server/scenarios { TestClient }
+import calls { Edit }
+import tasks
+import server/scenarios { TestClient, kill, start }
 import ../share/days { Span, span }
 import ./account { signed_in }
-import ./board { bad_days }
+import ./activity
+import ./board
 import ./catalog { table_of }
+import ./impact
 import ./main { play }
-import ./tables { relink }
+import ./people { invited }
+import ./rebuilds { Outcome, rebuild }
+import ./tables { relink, remove_table }
 import ./warnings { warn }
 
 with scenarios
@@ -36,21 +42,122 @@ pub fn Depot.new(eve: TestClient) -> Depot {
   Depot { eve, old_source, new_source, shipments, weekly, monthly, warning }
 }
 
-fn Depot.move_shipments(self) { relink(@eve, @shipments, [(@new_source, :daily)]) }
+fn Depot.move_shipments(self, is_correction: Bool = false) {
+  relink(@eve, @shipments, [(@new_source, :daily)], is_correction: is_correction)
+}
 
-test "moving a table to a new source leaves its bad days, and its reports'" {
+// Gives each table's bad days in February, once for each warning, as in "Weekly 10–16".
+fn Depot.bad(self) -> Text {
+  tables = @eve.send(Server.board.current()).tables.sorted_by(table => table.name[..])
+  var lines = List<Text>()
+  for table in tables {
+    for cause in table.causes {
+      origin: Str = if cause.warning == @warning { "" } else { " (another warning)" }
+      for it in cause.days {
+        lines.push("{table.name} {it.first_date().day}–{it.last_date().day}{origin}")
+      }
+    }
+  }
+
+  lines.join(", ")
+}
+
+const as_warned = "Monthly 1–28, Old 10–10, Shipments 10–10, Weekly 10–16"
+
+test "a table that's moved keeps its bad days, and its reports theirs, until each is rebuilt" {
   play(() => {
     depot = Depot(signed_in("admin"))
+    Depot { eve, old_source, shipments, weekly, .. } = depot
     depot.move_shipments()
-    expect bad_days(depot.eve, depot.shipments) == [feb_2026(10, 10)]
-    expect bad_days(depot.eve, depot.weekly) == [feb_2026(10, 16)]
+    expect depot.bad() == as_warned
+
+    week = feb_2026(10, 16)
+    expect rebuild(eve, weekly, week) == Outcome { cleared: [], held: [week] }
+    expect rebuild(eve, shipments, feb_2026(10, 10)).cleared == [feb_2026(10, 10)]
+    expect rebuild(eve, weekly, week) == Outcome { cleared: [week], held: [] }
+    expect depot.bad() == "Monthly 1–28, Old 10–10"
+
+    _ = warn(eve, old_source, feb_2026(20, 20))
+    expect depot.bad() == "Monthly 1–28, Old 10–10, Old 20–20 (another warning)"
   })
 }
 
-test "a window that's narrowed keeps its bad days" {
+test "kept days outlast their source and a restart, and go when the warning is withdrawn" {
   play(() => {
-    Depot { eve, shipments, weekly, .. } = Depot(signed_in("admin"))
-    relink(eve, weekly, [(shipments, :rolling(3))])
-    expect bad_days(eve, weekly) == [feb_2026(10, 16)]
+    depot = Depot(signed_in("admin"))
+    Depot { eve, old_source, shipments, warning, .. } = depot
+    for id in [copy old_source, copy shipments] { _ = rebuild(eve, id, feb_2026(10, 10)) }
+    depot.move_shipments()
+    remove_table(eve, old_source)
+    if each(false, true) {
+      kill()
+      start([])
+    }
+
+    expect depot.bad() == "Monthly 1–28, Weekly 10–16"
+    expect eve.send(Server.impact.one(warning)).summary.status is :open
+    eve.send(Server.warnings.withdraw(warning, "It was fine"))
+    expect depot.bad() == ""
+  })
+}
+
+test "fixing the old source doesn't clear a kept day" {
+  play(() => {
+    depot = Depot(signed_in("admin"))
+    depot.move_shipments()
+    _ = rebuild(depot.eve, depot.old_source, feb_2026(10, 10))
+    expect depot.bad() == "Monthly 1–28, Shipments 10–10, Weekly 10–16"
+  })
+}
+
+test "a window that's narrowed keeps its bad days, and is rebuilt by its new length" {
+  play(() => {
+    depot = Depot(signed_in("admin"))
+    relink(depot.eve, depot.weekly, [(depot.shipments, :rolling(3))])
+    expect depot.bad() == as_warned
+    expect rebuild(depot.eve, depot.weekly, feb_2026(10, 16))
+      == Outcome { cleared: [feb_2026(13, 16)], held: [feb_2026(10, 12)] }
+  })
+}
+
+test "a change that corrects a mistake keeps no days" {
+  play(() => {
+    depot = Depot(signed_in("admin"))
+    depot.move_shipments(is_correction: true)
+    expect depot.bad() == "Old 10–10"
+  })
+}
+
+test "kept days reach a new table, and outlast a later correction" {
+  play(() => {
+    depot = Depot(signed_in("admin"))
+    depot.move_shipments()
+    _ = depot.eve.send(Server.tables.add(table_of("Digest", [(depot.weekly, :rolling(2))])))
+    expect depot.bad() == "Digest 10–17, {as_warned}"
+    relink(depot.eve, each(depot.shipments, depot.monthly), [], is_correction: true)
+    expect depot.bad() == "Digest 10–17, {as_warned}"
+  })
+}
+
+test "if a warning races a move, either all of its days are kept or it stays in the old source" {
+  play(() => {
+    depot = Depot(signed_in("admin"))
+    Depot { eve, old_source, new_source, shipments, .. } = depot
+    (raj, _) = invited("raj", :engineer)
+    saved = eve.send(Server.tables.details(shipments))
+    moving = Edit.of(saved, table_of("Shipments", [(new_source, :daily)]))
+    (day, first) = (feb_2026(20, 20).first_date(), each(0, 1))
+    replies = tasks.map_index(2, i => {
+      if i == first {
+        eve.post_call(Server.tables.update(shipments, moving))
+      } else {
+        raj.post_call(Server.warnings.post(old_source, day, day, "Late"))
+      }
+    })
+
+    expect replies.all(reply => reply.status() == 200)
+    was_move_last = eve.send(Server.activity.page(none, "")).happenings[0].event is :relinked(_)
+    late = eve.send(Server.impact.list()).first_where(it => it.title == "Late") else never
+    expect late.bad_tables == if was_move_last { 4 } else { 1 }
   })
 }

@@ -6,7 +6,7 @@ part proofs/meaning
 import ../share/days { Day, Span, covers }
 import ../share/draws { feeds }
 import ./catalog { Catalog, Listing }
-import ./history { Entry, Rebuild }
+import ./history { Entry, Rebuild, TableDays, has_day }
 
 // Says whether some path of inputs leads from a `warned` day of `origin_id` to this day of `id`.
 pub spec fn reaches(tables: Listing, origin_id: Text, warned: Span, id: Text, day: Day) -> Bool {
@@ -33,23 +33,46 @@ pub spec fn reaches_within(
     })
 }
 
+// Says whether it would be reached by a warning about any one of these days.
+pub spec fn reaches_from(tables: Listing, origins: TableDays, id: Text, day: Day) -> Bool {
+  any origin_id: Text {
+    any origin_day: Day {
+      has_day(origins, origin_id, origin_day)
+        and reaches(tables, origin_id, Span { first: origin_day, last: origin_day }, id, day)
+    }
+  }
+}
+
 // The saved tables, and the history by its entries' numbers. Each method takes an `end`, and is
 // about the moment just before the entry that has that number.
 pub spec data Saved { tables: Listing, history: SpecMap<Int, Entry> }
 
-// A day is bad because of a warning if that reached it, and no entry since has lifted it.
+// A day is bad because of a warning if some entry brought that to it, and none since has lifted it.
 pub spec fn Saved.is_marked(self, end: Int, id: Text, day: Day, warning: Int) -> Bool {
   decreases (end - Int.min_value(), 0)
 
-  warning < end and @is_reached(id, day, warning) and every later: Int {
-    if warning < later < end { not @lifts(later, id, day, warning) }
+  any number: Int {
+    number < end and @brings(number, id, day, warning) and every later: Int {
+      if number < later < end { not @lifts(later, id, day, warning) }
+    }
   }
 }
 
-pub spec fn Saved.is_reached(self, id: Text, day: Day, warning: Int) -> Bool {
-  @history.get(warning) is some(entry)
-    and entry.event is :warned(posted)
-    and reaches(@tables, entry.table_id, posted.days, id, day)
+// A warning is brought by its own entry. If a change of inputs keeps a day, it's as if the warning
+// had been posted again just then, about that day.
+pub spec fn Saved.brings(self, number: Int, id: Text, day: Day, warning: Int) -> Bool {
+  entry = @history.get(number) else return false
+  match entry.event {
+    :warned(posted) => warning == number and reaches(@tables, entry.table_id, posted.days, id, day)
+    :relinked(relink) => @is_warning(number, warning)
+      and relink.kept.get(warning) is some(kept)
+      and reaches_from(@tables, kept, id, day)
+    :withdrawn(_) | :rebuilt(_) | :listed(_) | :removed => false
+  }
+}
+
+pub spec fn Saved.is_warning(self, end: Int, number: Int) -> Bool {
+  number < end and @history.get(number)?.event is some(:warned(_))
 }
 
 // An entry lifts a warning from a day if it withdraws the warning, or rebuilds the day from clean
@@ -66,6 +89,10 @@ pub spec fn Saved.lifts(self, number: Int, id: Text, day: Day, warning: Int) -> 
       and not @has_bad_input(number, id, day)
     :warned(_) | :listed(_) | :relinked(_) | :removed => false
   }
+}
+
+pub spec fn Saved.is_correction(self, number: Int) -> Bool {
+  @history.get(number)?.event is some(:relinked(relink)) and relink.is_correction
 }
 
 pub spec fn Saved.is_bad(self, end: Int, id: Text, day: Day) -> Bool {

@@ -8,6 +8,7 @@ pub data Stain { table: Text, day: Date, warning: Int }
 
 pub type Deed =
   | warned(warning: Int, table: Text, dates: List<Date>)
+  | kept(Stain)
   | withdrawn(warning: Int)
   | rebuilt(table: Text, counted: List<Date>)
 
@@ -31,6 +32,7 @@ fn built_from(edge: Edge, day: Date) -> List<Date> {
 pub fn Model.record(edit self, deed: Deed) {
   match deed {
     :warned(warning, table, dates) => for day in dates { @spread(Stain { table, day, warning }) }
+    :kept(stain) => @spread(stain)
     :withdrawn(warning) => @stains.retain(stain => stain.warning != warning)
     :rebuilt(table, counted) => {
       blocked = @blocked_dates(table)
@@ -51,12 +53,15 @@ fn Model.spread(edit self, stain: Stain) {
   }
 }
 
-// Lists a table, or changes its inputs.
-pub fn Model.link(edit self, target: Text, sources: [(Text, Draw)]) {
+// Lists a table, or changes its inputs. Each day that would lose a warning is warned about again.
+pub fn Model.link(edit self, target: Text, sources: [(Text, Draw)], is_correction: Bool = false) {
+  had = @stains.keys()
   if not @tables.has(target) { @tables.push(target) }
   @edges.retain(edge => edge.target != target)
   for (source, draw) in sources { @edges.push(Edge { source, target, draw }) }
   @relive()
+  if is_correction { return }
+  for stain in had.filter(stain => not @stains.has(stain)) { @record(:kept(stain)) }
 }
 
 pub fn Model.remove(edit self, table: Str) {
@@ -65,7 +70,7 @@ pub fn Model.remove(edit self, table: Str) {
   @relive()
 }
 
-// A link says how a table has always been built.
+// Every deed is done again, by today's links.
 fn Model.relive(edit self) {
   @stains = Set()
   for deed in replace(edit @deeds, []) { @record(deed) }

@@ -104,10 +104,11 @@ pub fn Writing.update_table(
   staff: Staff,
   id: Text,
   change: Edit<Table>,
+  is_correction: Bool,
 ) -> ProofOnly<Bool> {
   claim result
 
-  @hides((db, tx) => tables.update(staff, edit db, edit tx, id, change))
+  @hides((db, tx) => tables.update(staff, edit db, edit tx, id, change, is_correction))
 }
 
 pub fn Writing.remove_table(

@@ -55,7 +55,7 @@ test "nor does it count once the link or the warning that held it back has gone"
     _ = warn(eve, loads, feb(10, 10))
     _ = rebuild(eve, loads, feb(1, 28))
     if each(true, false) {
-      relink(eve, loads, [])
+      relink(eve, loads, [], is_correction: true)
     } else {
       eve.send(Server.warnings.withdraw(upstream, "It was fine"))
     }

@@ -1,11 +1,11 @@
-// How the board stands now. Bad days aren't saved, but are worked out by replaying the history over
-// today's links, so they can't fall out of step with either.
+// How the board stands now. Bad days are worked out by replaying the history over today's links, so
+// they can't fall out of step with either. A change of inputs saves the days that this would lose.
 part proofs/standing
 
 import ../share/days { Day, Span, covers }
 import ./catalog { Catalog, Note }
-import ./damage { Damage, Mark, is_bad, is_marked }
-import ./history { Entry, Rebuild }
+import ./damage { Damage, Mark, days_of, is_bad, is_marked }
+import ./history { Entry, Rebuild, TableDays, has_day, keeps }
 import ./meaning { Saved }
 import ./state { Public }
 
@@ -56,7 +56,7 @@ pub fn Standing.before(db: Public, number: Int) -> Standing {
     }
 
     proof meaning.nothing_changes_between_entries(db.saved(), next, row.key())
-    replay(edit damage, catalog, row.key(), row.value(), proof_only(db.saved()))
+    replay(edit damage, db, catalog, row.key(), row.value())
     spec next = row.key() + 1
   }
 
@@ -64,13 +64,8 @@ pub fn Standing.before(db: Public, number: Int) -> Standing {
   Standing { catalog, damage, saved: proof_only(db.saved()), end: proof_only(number) }
 }
 
-fn replay(
-  edit damage: Damage,
-  catalog: Catalog,
-  number: Int,
-  entry: Entry,
-  saved: ProofOnly<Saved>,
-) {
+fn replay(edit damage: Damage, db: Public, catalog: Catalog, number: Int, entry: Entry) {
+  spec saved = db.saved()
   proved require number < Int.max_value() and identical(saved.history.get(number), some(entry))
   proved require shows(catalog, damage, saved, number)
   claim shows(catalog, damage, saved, number + 1)
@@ -95,8 +90,22 @@ fn replay(
       damage.rebuild(table, days.without([rebuild.days], rebuild.held))
     }
     (:rebuilt(_), none) => {}
-    (:listed(_) | :relinked(_) | :removed, _) => {}
+    (:relinked(relink), _) => {
+      for warning, kept in relink.kept {
+        if warning >= number or db.history.get(warning)?.event is not some(:warned(_)) {
+          panic("days are only kept for a warning that has been posted")
+        }
+
+        damage.warn_again(warning, by_position(catalog, kept))
+      }
+    }
+    (:listed(_) | :removed, _) => {}
   }
+}
+
+// Leaves out any table that has been removed.
+pub fn by_position(catalog: Catalog, days: TableDays) -> List<List<Span>> {
+  catalog.tables.map((id, _) => days.get(id) else [])
 }
 
 pub fn Standing.marks(self, table_id: Str) -> List<Mark> {
@@ -156,6 +165,22 @@ pub fn Standing.rebuild_of(self, table_id: Str, rebuilt: Span, note: Note) -> Re
   held = days.common([rebuilt], @blocked_days(table_id))
   cleared = days.without(days.common([rebuilt], @bad_days(table_id)), held)
   Rebuild { days: rebuilt, cleared, held, note }
+}
+
+// Returns the days that have each warning here, and don't have it in `other`.
+pub fn Standing.days_lost_in(self, other: Standing) -> Map<Int, TableDays> {
+  var lost = Map<Int, TableDays>()
+  for id, _ in @catalog.tables {
+    others = other.marks(id)
+    for mark in @marks(id) {
+      gone = days.without(mark.days, days_of(others, mark.warning))
+      if not gone.is_empty() {
+        lost.get_or_insert(mark.warning, Map()).get_or_insert(id, []).extend(gone)
+      }
+    }
+  }
+
+  lost
 }
 
 fn Standing.position(self, table_id: Str) -> Size {

@@ -57,8 +57,9 @@ fn Trial.relink_table(edit self) {
   if sources.any(((source, _)) => @model.is_or_draws_on(source, table)) {
     expect relink(@engineer, table, sources) fails e and e.message.contains("make a loop")
   } else {
-    expect relink(@engineer, table, sources) succeeds
-    @model.link(table, sources)
+    is_correction = @rng.below(4) == 0
+    expect relink(@engineer, table, sources, is_correction: is_correction) succeeds
+    @model.link(table, sources, is_correction: is_correction)
   }
 }
 
@@ -158,6 +159,9 @@ fn Trial.compare_warnings(self) {
     :warned(number, _, _) = deed else continue
     var alone = Model { tables: @model.tables, edges: @model.edges }
     alone.record(deed)
+    for other in @model.deeds {
+      if other is :kept(stain) and stain.warning == number { alone.record(other) }
+    }
 
     shown = @engineer.send(Server.impact.one(number))
     bad_tables = @model.tables.count(table => @model.warnings_on(table).has(number))
@@ -166,7 +170,7 @@ fn Trial.compare_warnings(self) {
     expect shown.steps.map(step => step.table_id).sorted()
       == @model.tables.filter(table => alone.warnings_on(table).has(number)).sorted()
     for step in shown.steps {
-      expect dates_of([step.reached]) == alone.bad_dates(step.table_id)
+      expect dates_of(step.reached) == alone.bad_dates(step.table_id)
       expect dates_of(step.bad) == @model.bad_dates(step.table_id, warning: number)
     }
   }
@@ -187,6 +191,7 @@ fn Trial.check_nothing_is_lost(edit self) {
         :rebuilt(rebuild) => latest.table_id == was.id and lost.all(day => {
           dates_of([rebuild.days]).has(day) and not dates_of(was.blocked).has(day)
         })
+        :relinked(relink) => relink.is_correction
         else => false
       }
     }

@@ -231,11 +231,9 @@ pub fn State.record(
     every day: Day {
       every warning: Int {
         @is_marked(id, day, warning)
-          == if warning == result {
-            @saved().is_reached(id, day, warning)
-          } else {
-            (old self).is_marked(id, day, warning) and not @saved().lifts(result, id, day, warning)
-          }
+          == (@saved().brings(result, id, day, warning)
+            or ((old self).is_marked(id, day, warning)
+              and not @saved().lifts(result, id, day, warning)))
       }
     }
   }
@@ -264,7 +262,8 @@ pub spec fn State.is_truthful_since(self, earlier: State) -> Bool {
   }
 }
 
-// A listed table's day only loses a warning by a rebuild from clean inputs, or by a withdrawal.
+// A listed table's day only loses a warning by a rebuild from clean inputs, a withdrawal, or a
+// change of inputs that corrects a mistake.
 pub spec fn State.loses_no_bad_days_since(self, earlier: State) -> Bool {
   every id: Text {
     every day: Day {
@@ -272,7 +271,7 @@ pub spec fn State.loses_no_bad_days_since(self, earlier: State) -> Bool {
         if earlier.is_marked(id, day, warning) and @tables.contents().has(id) {
           @is_marked(id, day, warning) or any number: Int {
             earlier.next_number() <= number < @next_number()
-              and @saved().lifts(number, id, day, warning)
+              and (@saved().lifts(number, id, day, warning) or @saved().is_correction(number))
           }
         }
       }

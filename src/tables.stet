@@ -3,7 +3,8 @@ import calls { Edit, Seen }
 import unicode
 import server/backend { Staff, Tx }
 import ./catalog { Catalog, Table }
-import ./history { Source }
+import ./history { Relink, Source }
+import ./standing { Standing }
 import ./state { Public, State }
 
 export query details(_engineer: Staff, db: State, id: Text) -> Table { find(db.public(), id) }
@@ -30,16 +31,26 @@ export mutation update(
   edit tx: Tx,
   id: Text,
   change: Edit<Table>,
+  is_correction: Bool = false,
 ) -> Table {
   saved = find(db.public(), id)
   table = change.over(saved)
   check_fits(db.public(), id, table)
-  db.tables.put(id, table)
-  if table.inputs != saved.inputs {
-    _ = db.record(tx, id, table.name, :relinked(sources_of(db.public(), table)))
+  if table.inputs == saved.inputs {
+    db.tables.put(id, table)
+  } else {
+    change_inputs(edit db, tx, id, table, is_correction)
   }
 
   table
+}
+
+fn change_inputs(edit db: State, tx: Tx, id: Text, table: Table, is_correction: Bool) {
+  before = Standing.of(db.public())
+  db.tables.put(id, table)
+  kept = if is_correction { Map() } else { before.days_lost_in(Standing.of(db.public())) }
+  relink = Relink { sources: sources_of(db.public(), table), kept, is_correction }
+  _ = db.record(tx, id, table.name, :relinked(relink))
 }
 
 // allow(mass-assignment): What was seen is only compared.

@@ -21,11 +21,10 @@ pub fn add_chain(engineer: TestClient) -> Chain {
   Chain { weights, loads, costs }
 }
 
-pub fn relink(engineer: TestClient, id: Str, sources: [(Text, Draw)]) {
+pub fn relink(engineer: TestClient, id: Str, sources: [(Text, Draw)], is_correction: Bool = false) {
   seen = engineer.send(Server.tables.details(id))
-  _ = engineer.send(
-    Server.tables.update(id, Edit.of(seen, table_of(seen.name, sources, seen.kind)))
-  )
+  change = Edit.of(seen, table_of(seen.name, sources, seen.kind))
+  _ = engineer.send(Server.tables.update(id, change, is_correction: is_correction))
 }
 
 pub fn remove_table(engineer: TestClient, id: Str) {
@@ -127,7 +126,9 @@ test "an engineer takes away an input, and then the whole report" with test_tabs
     tab.click("Edit")
     tab.click("Remove input 1")
     tab.click("Save")
-    expect tab.is_visible("No day is known to be bad.")
+    expect tab.is_visible("Don't rely on 11 days: Feb 11–16, Feb 23–27")
+    expect tab.texts(css(".box .name"))
+      == ["orders", "gps_pings", "deliveries", "Carrier Scorecard"]
     tab.click("Edit")
     tab.click("Remove from the board")
     tab.click("Remove")

@@ -37,7 +37,7 @@ test "an earlier warning follows the links as they are now" {
     _ = warn(eve, weights, feb(9, 9))
     late = eve.send(Server.tables.add(table_of("late", [(loads, :rolling(2))])))
     expect bad_days(eve, late) == [feb(9, 12)]
-    relink(eve, loads, [])
+    relink(eve, loads, [], is_correction: true)
     expect bad_days(eve, late).is_empty()
     relink(eve, loads, [(weights, :daily)])
     expect bad_days(eve, late) == [feb(9, 10)]

@@ -37,7 +37,8 @@ view HistoryRow(happening: Happening) {
       </p>
       <small>
         match happening.event {
-          :listed(sources) | :relinked(sources) => "{sources_text(sources)}"
+          :listed(sources) => "{sources_text(sources)}"
+          :relinked(relink) => "{sources_text(relink.sources)}"
           :warned(warning) => <a href="/warnings/{happening.number}">{warning.title}</a>
           :withdrawn(it) => <a href="/warnings/{it.warning}">{it.reason}</a>
           :rebuilt(rebuild) => "{rebuild_text(rebuild)}"

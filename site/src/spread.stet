@@ -5,8 +5,11 @@ import ./dates
 import ./parts { KindIcon }
 
 pub view Spread(steps: [Step]) {
-  // The spans all overlap, so they merge into one.
-  whole = days.merged(steps.map(step => step.reached)).first() else return
+  reached = days.merged(steps.flat_map(step => step.reached))
+
+  if reached.is_empty() { return }
+
+  whole = Span { first: reached[0].first, last: reached[reached.size - 1].last }
 
   <div class="spread">
     <div class="axis" aria-hidden="true">
@@ -19,7 +22,7 @@ pub view Spread(steps: [Step]) {
       </a>
       <div class="track">
         for span in step.bad key span.first { <Bar span={span} whole={whole} is_bad={true}/> }
-        for span in days.without([step.reached], step.bad) key span.first {
+        for span in days.without(step.reached, step.bad) key span.first {
           <Bar span={span} whole={whole} is_bad={false}/>
         }
       </div>

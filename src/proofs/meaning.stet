@@ -80,18 +80,16 @@ proof fn same_paths_within(
   }
 }
 
-// Each entry adds its own marks, if it's a warning, and takes away those that it lifts.
+// Each entry adds the marks that it brings, and takes away those that it lifts.
 pub proof fn after_one_entry(saved: Saved, number: Int) {
   require number < Int.max_value()
   claim every id: Text {
     every day: Day {
       every warning: Int {
         saved.is_marked(number + 1, id, day, warning)
-          == if warning == number {
-            saved.is_reached(id, day, warning)
-          } else {
-            saved.is_marked(number, id, day, warning) and not saved.lifts(number, id, day, warning)
-          }
+          == (saved.brings(number, id, day, warning)
+            or (saved.is_marked(number, id, day, warning)
+              and not saved.lifts(number, id, day, warning)))
       }
     }
   }
