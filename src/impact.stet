@@ -23,8 +23,16 @@ pub data Summary {
   bad_tables: Int,  // This includes reports.
 }
 
-// What a warning does to one table. `bad` is the part of `reached` that hasn't been cleared.
-pub data Step { key table_id: Text, name: Text, kind: Kind, reached: List<Span>, bad: List<Span> }
+// What a warning does to one table. `bad` is the part of `reached` that hasn't been cleared, and
+// `kept` is the part of `bad` that came through a link which has since changed.
+pub data Step {
+  key table_id: Text,
+  name: Text,
+  kind: Kind,
+  reached: List<Span>,
+  bad: List<Span>,
+  kept: List<Span> = [],
+}
 
 pub data Retraction { author: Text, reason: Text }
 
@@ -54,8 +62,12 @@ fn summaries_of(db: Public) -> List<Summary> {
 fn impact_of(db: Public, number: Int) -> Impact {
   (entry, warning) = warnings.find(db, number)
   standing = Standing.of(db)
-  var steps = steps_from(standing.catalog, entry.table_id, warning.days, kept_days(db, number))
-  for edit step in steps { step.bad = days_of(standing.marks(step.table_id), number) }
+  kept = kept_days(db, number)
+  var steps = steps_from(standing.catalog, entry.table_id, warning.days, kept)
+  for edit step in steps {
+    step.bad = days_of(standing.marks(step.table_id), number)
+    step.kept = days.common(step.bad, kept.get(step.table_id) else [])
+  }
 
   Impact {
     summary: summarize(db, standing.bad_table_counts(), number, entry, warning),

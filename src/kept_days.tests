@@ -1,9 +1,10 @@
 // What becomes of bad days when a table's inputs change.
 import calls { Edit }
 import tasks
-import server/scenarios { TestClient, kill, start }
+import test_tabs { css }
+import server/scenarios { TestClient, kill, start, wait }
 import ../share/days { Span, span }
-import ./account { signed_in }
+import ./account { joined, signed_in }
 import ./activity
 import ./board
 import ./catalog { table_of }
@@ -159,5 +160,69 @@ test "if a warning races a move, either all of its days are kept or it stays in 
     was_move_last = eve.send(Server.activity.page(none, "")).happenings[0].event is :relinked(_)
     late = eve.send(Server.impact.list()).first_where(it => it.title == "Late") else never
     expect late.bad_tables == if was_move_last { 4 } else { 1 }
+  })
+}
+
+// ## Through the page
+
+const mistake_box = "The old inputs were listed by mistake"
+
+test "a move keeps its days unless the box is ticked, and the history says which" with test_tabs {
+  play(() => {
+    depot = Depot(signed_in("admin"))
+    tab = depot.eve.open_tab("/tables/{depot.shipments}/edit")
+    tab.type("Input 1", "New")
+    is_ticked = each(false, true)
+    if is_ticked { tab.click(mistake_box) }
+    tab.click("Save")
+    expect depot.bad() == if is_ticked { "Old 10–10" } else { as_warned }
+    deed: Str = if is_ticked { "corrected a mistake in" } else { "changed" }
+    expect tab.texts(css(".history p"))[0] == "Admin {deed} the inputs of Shipments"
+
+    tab.click("Edit")
+    expect not tab.is_checked(mistake_box)
+  })
+}
+
+test "the box is off each time that the editor opens, even if typing comes back" with test_tabs {
+  play(() => {
+    depot = Depot(signed_in("admin"))
+    tab = depot.eve.open_tab("/tables/{depot.shipments}/edit")
+    tab.type("Input 1", "New")
+    tab.click(mistake_box)
+    expect tab.is_checked(mistake_box)
+    if each(true, false) {
+      tab.reload()
+    } else {
+      tab.click("History")
+      tab.back()
+    }
+
+    wait(1s)
+    expect tab.value("Input 1") == depot.new_source and not tab.is_checked(mistake_box)
+    tab.click("Save")
+    expect depot.bad() == as_warned
+  })
+}
+
+test "a warning's screen lists its kept days, though its table has been removed" with test_tabs {
+  play(() => {
+    depot = Depot(signed_in("admin"))
+    Depot { eve, old_source, shipments, weekly, warning, .. } = depot
+    tab = joined("ann").open_tab("/warnings/{warning}")
+    expect tab.count(css(".kept")) == 0
+    for id in [copy old_source, copy shipments] { _ = rebuild(eve, id, feb_2026(10, 10)) }
+    depot.move_shipments()
+    remove_table(eve, old_source)
+    tab.reload()
+    expect tab.is_visible("Still bad in 2 reports and 0 tables.")
+    expect tab.has_text(css(".kept"), "These came through a link that has since changed")
+    expect tab.texts(css(".kept a")) == ["Weekly", "Monthly"]
+    expect tab.texts(css(".kept .cause-days")) == ["Feb 10–16 2026", "All of February 2026"]
+
+    _ = rebuild(eve, weekly, feb_2026(10, 12))
+    tab.reload()
+    expect tab.texts(css(".kept .cause-days")) == ["Feb 13–16 2026", "All of February 2026"]
+    expect eve.open_tab("/warnings/{warning}").is_visible("Withdraw")
   })
 }

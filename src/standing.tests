@@ -8,7 +8,7 @@ import ../share/draws { Draw }
 import ./account { signed_in }
 import ./catalog { table_of }
 import ./main { play }
-import ./model { Model, later }
+import ./model { Model, Stain, later }
 import ./tables { relink, remove_table }
 import ./warnings { warn }
 import ./activity
@@ -172,6 +172,9 @@ fn Trial.compare_warnings(self) {
     for step in shown.steps {
       expect dates_of(step.reached) == alone.bad_dates(step.table_id)
       expect dates_of(step.bad) == @model.bad_dates(step.table_id, warning: number)
+      expect dates_of(step.kept) == dates_of(step.bad).filter(day => {
+        @model.deeds.has(:kept(Stain { table: step.table_id, day, warning: number }))
+      })
     }
   }
 }

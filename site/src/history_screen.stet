@@ -53,6 +53,7 @@ view HistoryRow(happening: Happening) {
 fn deed(event: Event) -> Text {
   match event {
     :listed(_) => "listed"
+    :relinked(relink) if relink.is_correction => "corrected a mistake in the inputs of"
     :relinked(_) => "changed the inputs of"
     :removed => "removed"
     :warned(warning) => "warned about {dates.describe([warning.days])} in"

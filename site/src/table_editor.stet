@@ -71,11 +71,25 @@ view EditTableScreen(id: Text) at "/tables/{id}/edit" in Shell {
     }
   >
     <TableFields table={edit @draft} sources={@board.tables.filter(table => table.id != id)}/>
+    <MistakeBox/>
     <footer>
       <button type="button" on.click={router.push("/tables/{id}")}>"Cancel"</button>
       <button class="primary">"Save"</button>
     </footer>
   </form>
+}
+
+view MistakeBox() {
+  // A page puts a tick back after a reload or Back, unless its box has a new key.
+  var opening = Random.below(1 << 50)
+
+  <label>
+    <input type="checkbox" name="is_correction" key={@opening}/>
+    "The old inputs were listed by mistake"
+  </label>
+  <small class="muted">
+    "Days that are bad because of the old inputs stay bad until they're rebuilt. Tick this only if the table was never built that way, and they'll show as clean."
+  </small>
 }
 
 view TableFields(edit table: Draft<Table>, sources: [ListedTable]) {
@@ -92,9 +106,7 @@ view TableFields(edit table: Draft<Table>, sources: [ListedTable]) {
   <label>"What's in it" <textarea value={edit @table.description}></textarea></label>
   <hgroup>
     <h2>"Built from"</h2>
-    <p>
-      "These links apply to the past too, so changing them changes where earlier warnings reach."
-    </p>
+    <p>"A new link applies to the past too, so it picks up earlier warnings."</p>
   </hgroup>
   for i, input in @table.inputs {
     <InputRow

@@ -12,6 +12,7 @@ view WarningScreen(number: Int) at "/warnings/{number}" in Shell {
   live warning = await Server.impact.one(number)
   live board = await Server.board.current()
   live summary = @warning.summary
+  live keeping = @warning.steps.filter(step => not step.kept.is_empty())
 
   <title>{@summary.title}</title>
   <header>
@@ -34,6 +35,7 @@ view WarningScreen(number: Int) at "/warnings/{number}" in Shell {
   >
     {verdict(@warning)}
   </p>
+  if not @keeping.is_empty() { <KeptDays steps={@keeping}/> }
   if @summary.status is :open | :cleared {
     <section><h2>"How the dates widen"</h2><Spread steps={@warning.steps}/></section>
     <section>
@@ -45,6 +47,23 @@ view WarningScreen(number: Int) at "/warnings/{number}" in Shell {
       />
     </section>
   }
+}
+
+view KeptDays(steps: [Step]) {
+  <section class="kept">
+    <hgroup>
+      <h2>"Kept days"</h2>
+      <p>"These came through a link that has since changed, and stay bad until they're rebuilt."</p>
+    </hgroup>
+    <ul class="list">
+      for step in steps {
+        <li>
+          <div><a href="/tables/{step.table_id}">{step.name}</a></div>
+          <span class="cause-days">{dates.describe(step.kept)}</span>
+        </li>
+      }
+    </ul>
+  </section>
 }
 
 fn verdict(warning: Impact) -> Text {
