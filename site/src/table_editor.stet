@@ -1,6 +1,7 @@
 // Where an engineer lists a table, or changes or removes one.
 import editing { Draft }
 import icons { Icon }
+import page
 import router
 import widgets/dialog
 import ../../src/board { ListedTable }
@@ -81,7 +82,7 @@ view EditTableScreen(id: Text) at "/tables/{id}/edit" in Shell {
 
 view MistakeBox() {
   // A page puts a tick back after a reload or Back, unless its box has a new key.
-  var opening = Random.below(1 << 50)
+  var opening = page.uuid()
 
   <label>
     <input type="checkbox" name="is_correction" key={@opening}/>
