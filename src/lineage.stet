@@ -119,6 +119,31 @@ pub fn Lineage.reach_from(self, starts: [List<Span>]) -> List<List<Span>> {
   reached
 }
 
+pub proof fn Lineage.each_path_has_one_start(self, starts: [List<Span>], table: Size, day: Day) {
+  require starts.size == @inputs.size and table < @inputs.size
+  claim @reaches_from(starts, table, day) == any origin in 0..starts.size {
+    any start: Day {
+      covers(starts[origin], start)
+        and @reaches(origin, Span { first: start, last: start }, table, day)
+    }
+  }
+
+  decreases table
+
+  prove every link in @inputs[table] {
+    every input_day: Day {
+      @reaches_from(starts, link.source, input_day) == any origin in 0..starts.size {
+        any start: Day {
+          covers(starts[origin], start)
+            and @reaches(origin, Span { first: start, last: start }, link.source, input_day)
+        }
+      }
+    }
+  } by {
+    @each_path_has_one_start(starts, link.source, input_day)
+  }
+}
+
 fn reach_all_through(links: [Link], reached: [List<Span>], own: [Span]) -> List<Span> {
   proved require every link in links { link.source < reached.size }
   claim every day: Day {

@@ -6,7 +6,7 @@ part proofs/meaning
 import ../share/days { Day, Span, covers }
 import ../share/draws { feeds }
 import ./catalog { Catalog, Listing }
-import ./history { Entry, Rebuild, TableDays, has_day }
+import ./history { Entry, Rebuild, TableDays, has_day, keeps }
 
 // Says whether some path of inputs leads from a `warned` day of `origin_id` to this day of `id`.
 pub spec fn reaches(tables: Listing, origin_id: Text, warned: Span, id: Text, day: Day) -> Bool {

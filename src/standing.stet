@@ -90,21 +90,64 @@ fn replay(edit damage: Damage, db: Public, catalog: Catalog, number: Int, entry:
       damage.rebuild(table, days.without([rebuild.days], rebuild.held))
     }
     (:rebuilt(_), none) => {}
-    (:relinked(relink), _) => {
-      for warning, kept in relink.kept {
-        if warning >= number or db.history.get(warning)?.event is not some(:warned(_)) {
-          panic("days are only kept for a warning that has been posted")
-        }
+    (:relinked(relink), _) => keep_days(edit damage, db, catalog, number, relink.kept)
+    (:listed(_) | :removed, _) => {}
+  }
+}
 
-        damage.warn_again(warning, by_position(catalog, kept))
+fn keep_days(
+  edit damage: Damage,
+  db: Public,
+  catalog: Catalog,
+  number: Int,
+  kept: Map<Int, TableDays>,
+) {
+  proved require catalog.lists(db.saved().tables) and identical(damage.lineage, catalog.lineage)
+  claim identical(damage.lineage, catalog.lineage)
+  claim every warning, _ in kept { db.saved().is_warning(number, warning) }
+  claim every id: Text {
+    if catalog.position(id) is some(at) {
+      every day: Day {
+        every warning: Int {
+          is_marked(damage.marks[at], day, warning)
+            == (is_marked((old damage.marks)[at], day, warning)
+              or (kept.get(warning) is some(origins)
+                and meaning.reaches_from(db.saved().tables, origins, id, day)))
+        }
       }
     }
-    (:listed(_) | :removed, _) => {}
+  }
+
+  for warning, origins in kept {
+    invariant identical(damage.lineage, catalog.lineage)
+    invariant every id: Text {
+      if catalog.position(id) is some(at) {
+        every day: Day {
+          every other: Int {
+            is_marked(damage.marks[at], day, other)
+              == (is_marked((old damage.marks)[at], day, other)
+                or (not _rest.has(other)
+                  and kept.get(other) is some(done)
+                  and meaning.reaches_from(db.saved().tables, done, id, day)))
+          }
+        }
+      }
+    }
+
+    if warning >= number or db.history.get(warning)?.event is not some(:warned(_)) {
+      panic("days are only kept for a warning that has been posted")
+    }
+
+    starts = by_position(catalog, origins)
+    proof meaning.lineage_has_the_same_paths_from(catalog, db.saved().tables, origins, starts)
+    damage.warn_again(warning, starts)
   }
 }
 
 // Leaves out any table that has been removed.
 pub fn by_position(catalog: Catalog, days: TableDays) -> List<List<Span>> {
+  claim meaning.are_by_position(catalog, days, result)
+
   catalog.tables.map((id, _) => days.get(id) else [])
 }
 
@@ -169,18 +212,68 @@ pub fn Standing.rebuild_of(self, table_id: Str, rebuilt: Span, note: Note) -> Re
 
 // Returns the days that have each warning here, and don't have it in `other`.
 pub fn Standing.days_lost_in(self, other: Standing) -> Map<Int, TableDays> {
-  var lost = Map<Int, TableDays>()
-  for id, _ in @catalog.tables {
-    others = other.marks(id)
-    for mark in @marks(id) {
-      gone = days.without(mark.days, days_of(others, mark.warning))
-      if not gone.is_empty() {
-        lost.get_or_insert(mark.warning, Map()).get_or_insert(id, []).extend(gone)
+  claim every id: Text {
+    every day: Day {
+      every warning: Int {
+        keeps(result, id, day, warning)
+          == (@saved.tables.has(id)
+            and @saved.is_marked(@end, id, day, warning)
+            and not other.saved.is_marked(other.end, id, day, warning))
       }
     }
   }
 
+  var lost = Map<Int, TableDays>()
+  for id, _ in @catalog.tables {
+    invariant every done: Text {
+      every day: Day {
+        every warning: Int {
+          keeps(lost, done, day, warning)
+            == (@saved.tables.has(done)
+              and not _rest.has(done)
+              and @saved.is_marked(@end, done, day, warning)
+              and not other.saved.is_marked(other.end, done, day, warning))
+        }
+      }
+    }
+
+    add_lost(edit lost, id, @marks(id), other.marks(id))
+  }
+
   lost
+}
+
+fn add_lost(edit lost: Map<Int, TableDays>, table_id: Text, had: [Mark], left: [Mark]) {
+  claim every id: Text {
+    every day: Day {
+      every warning: Int {
+        keeps(lost, id, day, warning)
+          == (keeps(old lost, id, day, warning)
+            or (id == table_id
+              and is_marked(had, day, warning)
+              and not is_marked(left, day, warning)))
+      }
+    }
+  }
+
+  for at, mark in had {
+    invariant every id: Text {
+      every day: Day {
+        every warning: Int {
+          keeps(lost, id, day, warning)
+            == (keeps(old lost, id, day, warning)
+              or (id == table_id
+                and is_marked(had[..at], day, warning)
+                and not is_marked(left, day, warning)))
+        }
+      }
+    }
+
+    gone = days.without(mark.days, days_of(left, mark.warning))
+    if not gone.is_empty() {
+      lost.get_or_insert(mark.warning, Map()).get_or_insert(table_id, []).extend(gone)
+    }
+  }
 }
 
 fn Standing.position(self, table_id: Str) -> Size {

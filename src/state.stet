@@ -116,7 +116,7 @@ pub State is saved_state.Stored {
       // That guard uses the replay. This says more, from the definitions in meaning.stet alone.
       proved require after.is_truthful_since(before)
 
-      proved require after.loses_no_bad_days_since(before)
+      proved require if before.can_be_built() { after.loses_no_bad_days_since(before) }
 
       // No change can make a loop or leave an input missing, even without the guard below.
       proved require if before.can_be_built() { after.can_be_built() }
@@ -268,7 +268,8 @@ pub spec fn State.loses_no_bad_days_since(self, earlier: State) -> Bool {
   every id: Text {
     every day: Day {
       every warning: Int {
-        if earlier.is_marked(id, day, warning) and @tables.contents().has(id) {
+        is_listed = earlier.tables.contents().has(id) and @tables.contents().has(id)
+        if is_listed and earlier.is_marked(id, day, warning) {
           @is_marked(id, day, warning) or any number: Int {
             earlier.next_number() <= number < @next_number()
               and (@saved().lifts(number, id, day, warning) or @saved().is_correction(number))

@@ -2,8 +2,10 @@
 import calls { Edit, Seen }
 import unicode
 import server/backend { Staff, Tx }
+import ../share/days { Day }
 import ./catalog { Catalog, Table }
-import ./history { Relink, Source }
+import ./history { Relink, Source, keeps }
+import ./meaning { Saved }
 import ./standing { Standing }
 import ./state { Public, State }
 
@@ -16,10 +18,12 @@ export mutation add(_engineer: Staff, edit db: State, edit tx: Tx, table: Table)
 
 pub fn insert(edit db: State, edit tx: Tx, table: Table) -> Text {
   claim if succeeds { db.can_be_built() }
+  claim if succeeds and (old db).can_be_built() { db.loses_no_bad_days_since(old db) }
 
   id = tx.new_id()
   check_fits(db.public(), id, table)
   db.tables.insert(id, table)
+  proof meaning.only_inputs_matter((old db).saved(), db.saved(), db.next_number())
   _ = db.record(tx, id, table.name, :listed(sources_of(db.public(), table)))
   id
 }
@@ -33,11 +37,20 @@ export mutation update(
   change: Edit<Table>,
   is_correction: Bool = false,
 ) -> Table {
+  // Unless it corrects a mistake, no day of any table loses a warning.
+  claim if succeeds and (old db).can_be_built() and not is_correction { has_all_marks(db, old db) }
+
+  // A change of inputs is saved with exactly the days that the new links alone would lose.
+  claim if succeeds and (old db).tables.row(id)?.inputs != result.inputs {
+    ends_with_relink(db, old db, is_correction)
+  }
+
   saved = find(db.public(), id)
   table = change.over(saved)
   check_fits(db.public(), id, table)
   if table.inputs == saved.inputs {
     db.tables.put(id, table)
+    proof meaning.only_inputs_matter((old db).saved(), db.saved(), db.next_number())
   } else {
     change_inputs(edit db, tx, id, table, is_correction)
   }
@@ -46,11 +59,15 @@ export mutation update(
 }
 
 fn change_inputs(edit db: State, tx: Tx, id: Text, table: Table, is_correction: Bool) {
+  claim if succeeds { ends_with_relink(db, old db, is_correction) }
+  claim if succeeds and not is_correction { has_all_marks(db, old db) }
+
   before = Standing.of(db.public())
   db.tables.put(id, table)
   kept = if is_correction { Map() } else { before.days_lost_in(Standing.of(db.public())) }
   relink = Relink { sources: sources_of(db.public(), table), kept, is_correction }
   _ = db.record(tx, id, table.name, :relinked(relink))
+  proof meaning.kept_days_are_marked((old db).saved(), db.saved(), (old db).next_number())
 }
 
 // allow(mass-assignment): What was seen is only compared.
@@ -59,6 +76,7 @@ export mutation remove(_engineer: Staff, edit db: State, edit tx: Tx, id: Text, 
   seen.check_unchanged(table)
   check_is_unused(db.public(), id, table)
   db.tables.remove(id)
+  proof meaning.only_inputs_matter(db.saved(), (old db).saved(), db.next_number())
   _ = db.record(tx, id, table.name, :removed)
 }
 
@@ -116,4 +134,37 @@ fn check_is_unused(db: Public, id: Str, table: Table) {
       fail calls.invalid("{table.name} can't be removed while {other.name} draws on it.")
     }
   }
+}
+
+// ## What the claims mean
+
+spec fn has_all_marks(db: State, earlier: State) -> Bool {
+  every id: Text {
+    every day: Day {
+      every warning: Int {
+        if earlier.tables.contents().has(id) and earlier.is_marked(id, day, warning) {
+          db.is_marked(id, day, warning)
+        }
+      }
+    }
+  }
+}
+
+spec fn ends_with_relink(db: State, earlier: State, is_correction: Bool) -> Bool {
+  number = earlier.next_number()
+  by_new_links = Saved { tables: db.saved().tables, history: earlier.saved().history }
+  db.next_number() == number + 1
+    and db.history.row(number)?.event is some(:relinked(relink))
+    and relink.is_correction == is_correction
+    and every id: Text {
+      every day: Day {
+        every warning: Int {
+          keeps(relink.kept, id, day, warning)
+            == (not is_correction
+              and earlier.tables.contents().has(id)
+              and earlier.is_marked(id, day, warning)
+              and not by_new_links.is_marked(number, id, day, warning))
+        }
+      }
+    }
 }

@@ -34,3 +34,7 @@ proof fn is_out_of_order(
     is_out_of_order(tables, stuck, ranks, input.source_id)
   }
 }
+
+pub proof fn Catalog.each_position_has_a_table(self) {
+  claim every at in 0..@lineage.inputs.size { @position(@tables.entry_list()[at].key) == at }
+}

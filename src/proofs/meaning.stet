@@ -80,6 +80,50 @@ proof fn same_paths_within(
   }
 }
 
+pub spec fn are_by_position(made: Catalog, origins: TableDays, starts: [List<Span>]) -> Bool {
+  starts.size == made.lineage.inputs.size and every id: Text {
+    if made.position(id) is some(at) {
+      every day: Day { covers(starts[at], day) == has_day(origins, id, day) }
+    }
+  }
+}
+
+// The same goes for the paths from several tables at once.
+pub proof fn lineage_has_the_same_paths_from(
+  made: Catalog,
+  tables: Listing,
+  origins: TableDays,
+  starts: [List<Span>],
+) {
+  require made.lists(tables) and are_by_position(made, origins, starts)
+  claim every id: Text {
+    every day: Day {
+      if made.position(id) is some(at) {
+        made.lineage.reaches_from(starts, at, day) == reaches_from(tables, origins, id, day)
+      }
+    }
+  } by {
+    if made.position(id) is some(at) {
+      made.lineage.each_path_has_one_start(starts, at, day)
+      prove every origin_id: Text {
+        every warned: Span {
+          reaches(tables, origin_id, warned, id, day)
+            == (made.position(origin_id) is some(origin)
+              and made.lineage.reaches(origin, warned, at, day))
+        }
+      } by {
+        if made.position(origin_id) is some(origin) {
+          lineage_has_the_same_paths(made, tables, origin_id, origin, warned)
+        } else {
+          a_removed_table_reaches_nothing(tables, origin_id, warned)
+        }
+      }
+
+      made.each_position_has_a_table()
+    }
+  }
+}
+
 // Each entry adds the marks that it brings, and takes away those that it lifts.
 pub proof fn after_one_entry(saved: Saved, number: Int) {
   require number < Int.max_value()
@@ -92,6 +136,32 @@ pub proof fn after_one_entry(saved: Saved, number: Int) {
               and not saved.lifts(number, id, day, warning)))
       }
     }
+  }
+}
+
+// If a change of inputs keeps a day that was marked by the old links, it's marked by the new.
+pub proof fn kept_days_are_marked(earlier: Saved, saved: Saved, number: Int) {
+  require number < Int.max_value() and every other: Int {
+    if other < number {
+      identical(earlier.history.get(other), saved.history.get(other))
+    }
+  }
+
+  claim every id: Text {
+    every day: Day {
+      every warning: Int {
+        if saved.history.get(number)?.event is some(:relinked(relink))
+            and keeps(relink.kept, id, day, warning)
+            and saved.tables.has(id)
+            and earlier.is_marked(number, id, day, warning) {
+          saved.is_marked(number + 1, id, day, warning)
+        }
+      }
+    }
+  } by {
+    prove saved.tables.has(id)
+      == reaches_within(saved.tables, id, Span { first: day, last: day }, id, day, 0)
+    after_one_entry(saved, number)
   }
 }
 
@@ -160,7 +230,19 @@ pub proof fn the_past_is_fixed(saved: Saved, other: Saved, end: Int) {
 
   decreases end - Int.min_value()
 
-  if end > Int.min_value() { the_past_is_fixed(saved, other, end - 1) }
+  if end > Int.min_value() {
+    the_past_is_fixed(saved, other, end - 1)
+    after_one_entry(saved, end - 1)
+    after_one_entry(other, end - 1)
+    prove every id: Text {
+      every day: Day {
+        every warning: Int {
+          saved.brings(end - 1, id, day, warning) == other.brings(end - 1, id, day, warning)
+            and saved.lifts(end - 1, id, day, warning) == other.lifts(end - 1, id, day, warning)
+        }
+      }
+    }
+  }
 }
 
 pub proof fn entries_stay_truthful(saved: Saved, other: Saved, end: Int) {
@@ -169,5 +251,114 @@ pub proof fn entries_stay_truthful(saved: Saved, other: Saved, end: Int) {
     if number < end and saved.is_truthful(number) { other.is_truthful(number) }
   } by {
     the_past_is_fixed(saved, other, number)
+  }
+}
+
+// Says whether each of `some_tables` is in `tables` too, with the same inputs, and draws only on
+// others of them.
+pub spec fn is_part_of(some_tables: Listing, tables: Listing) -> Bool {
+  every id: Text {
+    if some_tables.get(id) is some(table) {
+      tables.get(id) is some(same)
+        and identical(same.inputs, table.inputs)
+        and every input in table.inputs { some_tables.has(input.source_id) }
+    }
+  }
+}
+
+// A table's bad days don't depend on the tables that it isn't built from.
+pub proof fn only_inputs_matter(part: Saved, whole: Saved, end: Int) {
+  spec is_part = is_part_of(part.tables, whole.tables) and identical(part.history, whole.history)
+  claim if is_part {
+    every id: Text {
+      every day: Day {
+        every warning: Int {
+          if part.tables.has(id) {
+            part.is_marked(end, id, day, warning) == whole.is_marked(end, id, day, warning)
+          }
+        }
+      }
+    }
+  }
+
+  decreases end - Int.min_value()
+
+  if is_part and end > Int.min_value() {
+    only_inputs_matter(part, whole, end - 1)
+    a_part_has_the_same_paths(part.tables, whole.tables)
+    after_one_entry(part, end - 1)
+    after_one_entry(whole, end - 1)
+    prove every id: Text {
+      every day: Day {
+        if part.tables.has(id) {
+          part.is_bad(end - 1, id, day) == whole.is_bad(end - 1, id, day)
+        }
+      }
+    }
+
+    prove every id: Text {
+      every day: Day {
+        if part.tables.has(id) {
+          part.has_bad_input(end - 1, id, day) == whole.has_bad_input(end - 1, id, day)
+        }
+      }
+    }
+
+    prove every id: Text {
+      every day: Day {
+        every warning: Int {
+          if part.tables.has(id) {
+            part.brings(end - 1, id, day, warning) == whole.brings(end - 1, id, day, warning)
+              and part.lifts(end - 1, id, day, warning) == whole.lifts(end - 1, id, day, warning)
+          }
+        }
+      }
+    }
+  }
+}
+
+proof fn a_part_has_the_same_paths(part: Listing, whole: Listing) {
+  require is_part_of(part, whole)
+  claim every origin_id: Text {
+    every warned: Span {
+      every id: Text {
+        every day: Day {
+          if part.has(id) {
+            reaches(part, origin_id, warned, id, day) == reaches(whole, origin_id, warned, id, day)
+          }
+        }
+      }
+    }
+  } by {
+    prove every steps: Size {
+      if part.has(id) {
+        reaches_within(part, origin_id, warned, id, day, steps)
+          == reaches_within(whole, origin_id, warned, id, day, steps)
+      }
+    } by {
+      a_part_has_the_same_paths_within(part, whole, origin_id, warned, steps)
+    }
+  }
+}
+
+proof fn a_part_has_the_same_paths_within(
+  part: Listing,
+  whole: Listing,
+  origin_id: Text,
+  warned: Span,
+  steps: Size,
+) {
+  require is_part_of(part, whole)
+  claim every id: Text {
+    every day: Day {
+      if part.has(id) {
+        reaches_within(part, origin_id, warned, id, day, steps)
+          == reaches_within(whole, origin_id, warned, id, day, steps)
+      }
+    }
+  }
+
+  if steps > 0 {
+    a_part_has_the_same_paths_within(part, whole, origin_id, warned, steps - 1)
   }
 }
