@@ -289,3 +289,28 @@ test "a warning that comes while the engineer has to sign in again stops a press
     expect bad_days(raj, weights).is_empty()
   })
 }
+
+test "a form that comes back with its note has its dates too, and stops a press" with test_tabs {
+  play(() => {
+    (raj, (eve, _)) = (signed_in("admin"), invited("eve", :engineer))
+    weights = add_chain(raj).weights
+    _ = warn(raj, weights, feb(9, 12))
+    tab = eve.open_tab("/tables/{weights}/rebuild")
+    tab.type("Note", "Reloaded from the dock.")
+    _ = warn(raj, weights, feb(13, 13), "Rows are doubled")
+    if each(true, false) {
+      tab.reload()
+    } else {
+      tab.click("History")
+      tab.back()
+    }
+
+    expect tab.value("Note") == "Reloaded from the dock."
+    expect tab.value("First day rebuilt") == "2027-02-09"
+    expect tab.value("Last day rebuilt") == "2027-02-12"
+    tab.click("Record rebuild")
+    expect tab.has_text(css("form"), "has changed since") and bad_days(raj, weights) == [feb(9, 13)]
+    press_again(tab)
+    expect bad_days(raj, weights) == [feb(13, 13)]
+  })
+}
