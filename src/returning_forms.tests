@@ -1,0 +1,111 @@
+// An engineer leaves the rebuild form and comes back, while a colleague warns about another day. If
+// anything that they typed is back, it's the same form. Otherwise it's a new one.
+import test_tabs { BrowserTab }
+import server/scenarios { TestClient, wait }
+import ../share/days { feb }
+import ./account { signed_in }
+import ./board { bad_days }
+import ./catalog { table_of }
+import ./main { play }
+import ./people { invited }
+import ./warnings { warn }
+import ./activity
+import ./tables
+
+with scenarios, test_tabs
+
+type Typing = nothing | erased_note | note | first_day | last_day
+type Way = reload | back | link | new_tab
+
+data Visit { eve: TestClient, raj: TestClient, table_id: Text, tab: BrowserTab }
+
+fn Visit.open(typing: Typing) -> Visit {
+  (raj, (eve, _)) = (signed_in("admin"), invited("eve", :engineer))
+  table_id = raj.send(Server.tables.add(table_of("Weights")))
+  _ = warn(raj, table_id, feb(9, 12))
+  tab = eve.open_tab("/rebuilds")
+  tab.click("Record a rebuild of Weights")
+  match typing {
+    :nothing => {}
+    :erased_note => for text in ["Reloaded.", ""] { tab.type("Note", text) }
+    :note => tab.type("Note", "Reloaded.")
+    :first_day => tab.type("First day rebuilt", "2027-02-10")
+    :last_day => tab.type("Last day rebuilt", "2027-02-11")
+  }
+
+  Visit { eve, raj, table_id, tab }
+}
+
+// The colleague's warning widens the days that a new form suggests, at both ends.
+fn Visit.warn(self) {
+  _ = warn(@raj, @table_id, feb(8, 13), "Rows are doubled")
+  wait(5s)
+}
+
+fn Visit.leave_and_return(edit self, way: Way, meanwhile: fn(Visit)) {
+  match way {
+    :reload => {}
+    :back | :link => @tab.click("Rebuilds")
+    :new_tab => @tab.close()
+  }
+
+  meanwhile(self)
+  match way {
+    :reload => @tab.reload()
+    :back => @tab.back()
+    :link => @tab.click("Record a rebuild of Weights")
+    :new_tab => @tab = @eve.open_tab("/tables/{@table_id}/rebuild")
+  }
+
+  wait(2s)
+}
+
+fn Visit.entries(self) -> List<Text> {
+  ["First day rebuilt", "Last day rebuilt", "Note"].map(label => @tab.value(label))
+}
+
+const suggested: List<Text> = ["2027-02-08", "2027-02-13", ""]
+
+// Returns whether it was saved.
+fn Visit.press(self) -> Bool {
+  @tab.click("Record rebuild")
+  wait(2s)
+  @raj.send(Server.activity.page(none, "")).happenings[0].author == "eve"
+}
+
+test "a form comes back whole and stops one press, or else is new and stops none" {
+  set_time_limit(5m)
+  play(() => {
+    (typing, way) = (each(Typing.all), each(Way.all))
+    var visit = Visit.open(typing)
+    as_left = visit.entries()
+    visit.leave_and_return(way, it => it.warn())
+    if typing is :nothing | :erased_note {
+      expect visit.entries() == suggested and visit.press()
+      return
+    }
+
+    // It's the same form however often it comes back, and so doesn't stop a press twice.
+    visit.leave_and_return(way, _ => {})
+    expect visit.entries() == as_left and not visit.press()
+    visit.leave_and_return(way, _ => {})
+    expect visit.entries() == as_left and visit.press()
+    expect days.covers(bad_days(visit.raj, visit.table_id), feb(13, 13).first)
+  })
+}
+
+test "a form that was canceled or saved brings nothing back" {
+  play(() => {
+    var visit = Visit.open(:note)
+    visit.tab.click(each("Cancel", "Record rebuild"))
+    visit.warn()
+    if each(true, false) {
+      visit.tab.back()
+    } else {
+      visit.tab.click("Record a rebuild of Weights")
+    }
+
+    wait(2s)
+    expect visit.entries() == suggested and visit.press()
+  })
+}
