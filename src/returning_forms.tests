@@ -1,6 +1,6 @@
 // An engineer leaves the rebuild form and comes back, while a colleague warns about another day. If
 // anything that they typed is back, it's the same form. Otherwise it's a new one.
-import test_tabs { BrowserTab }
+import test_tabs { BrowserTab, css }
 import server/scenarios { TestClient, wait }
 import ../share/days { feb }
 import ./account { signed_in }
@@ -14,7 +14,7 @@ import ./tables
 
 with scenarios, test_tabs
 
-type Typing = nothing | erased_note | note | first_day | last_day
+type Typing = nothing | erased_note | note | first_day | last_day | blank_day
 type Way = reload | back | link | new_tab
 
 data Visit { eve: TestClient, raj: TestClient, table_id: Text, tab: BrowserTab }
@@ -31,6 +31,7 @@ fn Visit.open(typing: Typing) -> Visit {
     :note => tab.type("Note", "Reloaded.")
     :first_day => tab.type("First day rebuilt", "2027-02-10")
     :last_day => tab.type("Last day rebuilt", "2027-02-11")
+    :blank_day => tab.type("Last day rebuilt", "")
   }
 
   Visit { eve, raj, table_id, tab }
@@ -87,9 +88,12 @@ test "a form comes back whole and stops one press, or else is new and stops none
 
     // It's the same form however often it comes back, and so doesn't stop a press twice.
     visit.leave_and_return(way, _ => {})
-    expect visit.entries() == as_left and not visit.press()
+    expect visit.entries() == as_left
+    if typing is :blank_day { visit.tab.type("Last day rebuilt", "2027-02-12") }
+    as_pressed = visit.entries()
+    expect not visit.press()
     visit.leave_and_return(way, _ => {})
-    expect visit.entries() == as_left and visit.press()
+    expect visit.entries() == as_pressed and visit.press()
     expect days.covers(bad_days(visit.raj, visit.table_id), feb(13, 13).first)
   })
 }
@@ -107,5 +111,21 @@ test "a form that was canceled or saved brings nothing back" {
 
     wait(2s)
     expect visit.entries() == suggested and visit.press()
+  })
+}
+
+test "a form that's reloaded while it's being sent is the same form, if it wasn't saved" {
+  play(() => {
+    visit = Visit.open(:note)
+    as_left = visit.entries()
+    visit.tab.set_network(:lost_request(99), only: "/_calls/rebuilds/record")
+    visit.tab.click("Record rebuild")
+    visit.warn()
+    visit.tab.reload()
+    visit.tab.set_network(:ok)
+    wait(15s)
+    expect visit.tab.has_text(css("form"), "This wasn't saved.")
+    expect visit.entries() == as_left and not visit.press()
+    expect visit.press()
   })
 }

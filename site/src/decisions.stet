@@ -1,27 +1,47 @@
 // Stops a press if what it's about has changed since the screen was opened, or since the last stop.
-import calls { Seen }
+import calls { CallError, Seen }
 
 const double_click_time = 500ms
+
+// The second half of a double click doesn't show that they've looked, so it gets the same stop.
+pub helper stopping() {
+  var recent: CallError? = none
+
+  pub fn check_has_looked() {
+    if @recent is some(error) { fail error }
+  }
+
+  pub fn stop(error: CallError) {
+    hold(copy error)
+    fail error
+  }
+
+  action hold(take error: CallError) {
+    restart if running
+
+    @recent = error
+    await sleep(double_click_time)
+    @recent = none
+  }
+}
 
 // Use this in place of `calls.deciding_on`, which stops nothing for a change that's first drawn as
 // someone signs in again. It counts a person's own changes too, so leave the screen after a save.
 pub helper watching<T: Owned + Copy + Equal>(shown: T) {
   var noticed = shown
+  live stops = stopping()
 
   // Fails once after a change, so that the person can look, and then press again.
   pub fn confirm() -> Seen<T> {
+    @stops.check_has_looked()
+
     // allow(unchecked-edit): A refresh changes `shown`, and never this.
     seen = Seen.of(@noticed)
-    if @noticed != shown { notice_soon(shown) }
-    seen.check_unchanged(shown)
+    seen.check_unchanged(shown) catch error {
+      @noticed = shown
+      @stops.stop(error)
+    }
+
     seen
-  }
-
-  // The second half of a double click doesn't show that they've looked.
-  action notice_soon(take value: T) {
-    skip if running
-
-    await sleep(double_click_time)
-    @noticed = value
   }
 }

@@ -1,9 +1,13 @@
 // Where an engineer records a rebuild.
+import calls { Seen }
+import drafts
+import editing { Draft }
 import router
 import time { Date }
 import widgets/toasts
 import ../../share/days { Span }
 import ../../src/board { ListedTable }
+import ../../src/catalog { Note }
 import ../../src/rebuilds { Outcome }
 import ./dates
 import ./decisions
@@ -35,35 +39,107 @@ view RecordRebuildScreen(id: Text) at "/tables/{id}/rebuild" in Shell {
   }
 }
 
-view RebuildForm(table: ListedTable, tables: [ListedTable]) {
-  live ready = ready_days(table)
-  live decision = decisions.watching(table.causes.map(cause => cause.warning))
+// All that a form holds. `noticed` is the warnings that it showed when it was first opened, or when
+// it last stopped a press.
+data Attempt { first: Text, last: Text, note: Text, noticed: List<Int> }
 
-  // These don't follow the board, so that a new warning can't change what the engineer says they
+data Progress { attempt: Attempt? = none }
+
+fn Attempt.new(table: ListedTable) -> Attempt {
+  ready = ready_days(table).first()
+  Attempt {
+    first: ready.map(span => "{span.first_date()}") else "",
+    last: ready.map(span => "{span.last_date()}") else "",
+    note: "",
+    noticed: warnings_on(table),
+  }
+}
+
+fn warnings_on(table: ListedTable) -> List<Int> { table.causes.map(cause => cause.warning) }
+
+view RebuildForm(table: ListedTable, tables: [ListedTable]) {
+  // This doesn't follow the board, so that a new warning can't change what the engineer says they
   // did.
-  var first_day: Date? = @ready.first()?.first_date()
-  var last_day: Date? = @ready.first()?.last_date()
+  var untouched = Attempt(table)
+
+  // Once anything is typed, the device keeps the whole attempt, so none of it comes back without
+  // the rest. The dates aren't a preset, since a draft isn't put back once its preset has changed.
+  var draft = Draft.of(Progress {})
+  live attempt = @draft.attempt.value() else @untouched
+  live stops = decisions.stopping()
+
+  fn change(take changed: Attempt) {
+    @untouched.noticed = changed.noticed
+    @draft.attempt.set(if changed == @untouched { none } else { some(changed) })
+  }
+
+  // Taking the draft tells Autosave that it was sent, in case the reply is lost with the page.
+  fn record(first: Date, last: Date, note: Note, _progress: Progress) -> Outcome {
+    @stops.check_has_looked()
+
+    // allow(unchecked-edit): A refresh changes `table`, and never this.
+    seen = Seen.of(@attempt.noticed)
+    seen.check_unchanged(warnings_on(table)) catch error {
+      change(Attempt { ..@attempt, noticed: warnings_on(table) })
+      @stops.stop(error)
+    }
+
+    await Server.rebuilds.record(table.id, seen, first, last, note)
+  }
 
   <form
     class="card"
+    edits={edit @draft}
+    key={table.id}
     on.submit={
-      outcome = await Server.rebuilds.record(table.id, @decision.confirm(), form)
+      outcome = await record(form)
+      form.reset()
       announce(table.name, outcome)
       router.push("/rebuilds")
     }
   >
     <div class="field-pair">
-      <Field label="First day rebuilt" name="first" type="date" value={edit @first_day} required/>
-      <Field label="Last day rebuilt" name="last" type="date" value={edit @last_day} required/>
+      <Field
+        label="First day rebuilt"
+        name="first"
+        type="date"
+        value={@attempt.first}
+        on.input={change(Attempt { ..@attempt, first: value })}
+        required
+      />
+      <Field
+        label="Last day rebuilt"
+        name="last"
+        type="date"
+        value={@attempt.last}
+        on.input={change(Attempt { ..@attempt, last: value })}
+        required
+      />
     </div>
-    if @first_day is some(first)
-        and @last_day is some(last)
+    if Date.parse(@attempt.first) is some(first)
+        and Date.parse(@attempt.last) is some(last)
         and Span.between(first, last) is some(span) {
       <Forecast table={table} tables={tables} rebuilt={span}/>
     }
-    <label>"Note" <textarea name="note"></textarea></label>
+    <label>
+      "Note"
+      <textarea
+        name="note"
+        value={@attempt.note}
+        on.input={change(Attempt { ..@attempt, note: value })}
+      ></textarea>
+    </label>
+    <drafts.Autosave name="rebuild"/>
     <footer>
-      <button type="button" on.click={router.push("/rebuilds")}>"Cancel"</button>
+      <button
+        type="button"
+        on.click={
+          form.reset()
+          router.push("/rebuilds")
+        }
+      >
+        "Cancel"
+      </button>
       <button class="primary">"Record rebuild"</button>
     </footer>
   </form>
