@@ -314,3 +314,27 @@ test "a form that comes back with its note has its dates too, and stops a press"
     expect bad_days(raj, weights) == [feb(13, 13)]
   })
 }
+
+test "a warning that a refusal has named stops no further press" with test_tabs {
+  play(() => {
+    (raj, (eve, _)) = (signed_in("admin"), invited("eve", :engineer))
+    weights = add_chain(raj).weights
+    _ = warn(raj, weights, feb(9, 12))
+    tab = eve.open_tab("/tables/{weights}/rebuild")
+    tab.set_network(:late_request(2s))
+    tab.click("Record rebuild")
+    _ = warn(raj, weights, feb(10, 10), "Rows are doubled")
+    tab.set_network(:ok)
+    wait(15s)
+    expect tab.has_text(css("form"), "“Rows are doubled”. Nothing was recorded.")
+
+    if each(false, true) {
+      _ = warn(raj, weights, feb(11, 11), "Rows are missing")
+      press_again(tab)
+      expect bad_days(raj, weights) == [feb(9, 12)]
+    }
+
+    press_again(tab)
+    expect bad_days(raj, weights).is_empty()
+  })
+}
