@@ -26,7 +26,7 @@ fn Desk.open(decision: Decision) -> Desk {
   Desk { decision, tab: eve.open_tab("/tables/{table_id}/{screen}"), colleague, table_id }
 }
 
-fn Desk.change(self) {
+fn Desk.change(self, then_wait: Duration = 15s) {
   match @decision {
     :rebuild => _ = warn(@colleague, @table_id, feb(10, 10), "Rows are doubled")
     :removal => {
@@ -36,7 +36,7 @@ fn Desk.change(self) {
     }
   }
 
-  wait(15s)
+  wait(then_wait)
 }
 
 fn Desk.interrupt(self, interruption: Interruption) {
@@ -66,8 +66,7 @@ fn Desk.resume(self, interruption: Interruption) {
   wait(1m)
 }
 
-// Returns whether it was saved.
-fn Desk.press(self, is_double: Bool = false) -> Bool {
+fn Desk.click(self, is_double: Bool = false) {
   match @decision {
     :rebuild if is_double => @tab.double_click("Record rebuild")
     :rebuild => @tab.click("Record rebuild")
@@ -76,7 +75,11 @@ fn Desk.press(self, is_double: Bool = false) -> Bool {
       @tab.click("Remove")
     }
   }
+}
 
+// Returns whether it was saved.
+fn Desk.press(self, is_double: Bool = false) -> Bool {
+  @click(is_double: is_double)
   wait(2s)
   @colleague.send(Server.activity.page(none, "")).happenings[0].author == "eve"
 }
@@ -97,6 +100,41 @@ test "a colleague's change stops one press, whatever has happened to the tab"
         // The second half of a double click mustn't get past the stop.
         expect not desk.press(is_double: true) and desk.tab.screen().contains("has changed since")
       }
+    }
+
+    expect desk.press()
+  })
+}
+
+type Sequel = quiet | slow_double_click | reload | another_change | two_changes_at_once
+
+test "a change that overtakes a press stops that press, and no other" with scenarios, test_tabs {
+  set_time_limit(5m)
+  play(() => {
+    desk = Desk.open(each(Decision.all))
+    (sequel, is_rebuild) = (each(Sequel.all), desk.decision is :rebuild)
+    if is_rebuild and sequel is :reload { desk.tab.type("Note", "Reloaded.") }
+    desk.tab.set_network(:late_request(1s))
+    desk.click()
+    for _ in 0..if sequel is :two_changes_at_once { 2 } else { 1 } { desk.change(then_wait: 0s) }
+    desk.tab.set_network(:ok)
+    refusal: Str = if is_rebuild { "A new warning has reached" } else { "has changed since" }
+    expect becomes_true(15s, () => desk.tab.screen().contains(refusal))
+
+    if is_rebuild and sequel is :slow_double_click {
+      expect not desk.press() and desk.tab.screen().contains(refusal)
+    }
+
+    wait(1s)
+    match sequel {
+      :quiet | :slow_double_click => {}
+      :reload => desk.tab.reload()
+      :another_change => {
+        desk.change()
+        expect not desk.press(is_double: true)
+      }
+      // A refusal names only one warning, but a table's editor shows all that has changed.
+      :two_changes_at_once => if is_rebuild { expect not desk.press(is_double: true) }
     }
 
     expect desk.press()
