@@ -3,6 +3,7 @@ import calls { Seen }
 import time
 import server/backend { Staff, Tx }
 import ../share/days { Day, Span, covers }
+import ../share/refusals
 import ./catalog { Note }
 import ./damage { Mark, is_marked }
 import ./standing { Standing }
@@ -95,7 +96,7 @@ fn check_were_seen(db: Public, marks: [Mark], seen: [Int], cleared: [Span]) {
     (_, warning) = warnings.find(db, mark.warning)
     fail calls.invalid(
       "A new warning has reached these days: “{warning.title}”. Nothing was recorded. If your rebuild fixes that too, record it again."
-    )
+    ).with_code(refusals.code_for(mark.warning))
   }
 }
 

@@ -250,7 +250,7 @@ test "an input that's warned about and rebuilt behind an open form stops a press
     _ = warn(eve, loads, feb(11, 12))
     tab = eve.open_tab("/tables/{loads}/rebuild")
 
-    // The server has to stop a press that's already on its way, and the page stops the next one.
+    // The server has to stop a press that's already on its way, and otherwise the page does.
     is_on_its_way = each(true, false)
     if is_on_its_way {
       tab.set_network(:late_request(2s))
@@ -262,8 +262,9 @@ test "an input that's warned about and rebuilt behind an open form stops a press
     tab.set_network(:ok)
     wait(15s)
     expect tab.has_text(css("form"), "A new warning has reached") == is_on_its_way
-    tab.click("Record rebuild")
-    expect tab.has_text(css("form"), "has changed since") and tab.is_visible("Rows are doubled")
+    if not is_on_its_way { tab.click("Record rebuild") }
+    expect tab.has_text(css("form"), "has changed since") != is_on_its_way
+    expect tab.is_visible("Rows are doubled")
     expect bad_days(raj, loads) == [feb(10, 12)]
 
     press_again(tab)

@@ -11,12 +11,13 @@ pub helper stopping() {
     if @recent is some(error) { fail error }
   }
 
-  pub fn stop(error: CallError) {
-    hold(copy error)
-    fail error
+  // Returns the error, for the caller to fail with.
+  pub fn hold(error: CallError) -> CallError {
+    keep_briefly(copy error)
+    error
   }
 
-  action hold(take error: CallError) {
+  action keep_briefly(take error: CallError) {
     restart if running
 
     @recent = error
@@ -37,11 +38,15 @@ pub helper watching<T: Owned + Copy + Equal>(shown: T) {
 
     // allow(unchecked-edit): A refresh changes `shown`, and never this.
     seen = Seen.of(@noticed)
-    seen.check_unchanged(shown) catch error {
-      @noticed = shown
-      @stops.stop(error)
-    }
-
+    seen.check_unchanged(shown) catch error { fail take_note(error) }
     seen
+  }
+
+  // Pass the server's refusals through this, so that a change which it has stopped a press for
+  // doesn't stop another.
+  pub fn take_note(error: CallError) -> CallError {
+    if error.code != "changed_elsewhere" { return error }
+    @noticed = shown
+    @stops.hold(error)
   }
 }

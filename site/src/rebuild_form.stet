@@ -6,6 +6,7 @@ import router
 import time { Date }
 import widgets/toasts
 import ../../share/days { Span }
+import ../../share/refusals
 import ../../src/board { ListedTable }
 import ../../src/catalog { Note }
 import ../../src/rebuilds { Outcome }
@@ -40,8 +41,8 @@ view RecordRebuildScreen(id: Text) at "/tables/{id}/rebuild" in Shell {
 }
 
 // All that a form holds. `noticed` is the warnings that it showed when it was first opened, or when
-// it last stopped a press.
-data Attempt { first: Text, last: Text, note: Text, noticed: List<Int> }
+// it last stopped a press. `named` is those that the server has refused a press for.
+data Attempt { first: Text, last: Text, note: Text, noticed: List<Int>, named: List<Int> = [] }
 
 data Progress { attempt: Attempt? = none }
 
@@ -53,6 +54,10 @@ fn Attempt.new(table: ListedTable) -> Attempt {
     note: "",
     noticed: warnings_on(table),
   }
+}
+
+fn Attempt.not_named(self, warnings: [Int]) -> List<Int> {
+  warnings.filter(warning => not @named.has(warning))
 }
 
 fn warnings_on(table: ListedTable) -> List<Int> { table.causes.map(cause => cause.warning) }
@@ -69,7 +74,7 @@ view RebuildForm(table: ListedTable, tables: [ListedTable]) {
   live stops = decisions.stopping()
 
   fn change(take changed: Attempt) {
-    @untouched.noticed = changed.noticed
+    @untouched = Attempt { ..@untouched, noticed: changed.noticed, named: changed.named }
     @draft.attempt.set(if changed == @untouched { none } else { some(changed) })
   }
 
@@ -77,14 +82,20 @@ view RebuildForm(table: ListedTable, tables: [ListedTable]) {
   fn record(first: Date, last: Date, note: Note, _progress: Progress) -> Outcome {
     @stops.check_has_looked()
 
-    // allow(unchecked-edit): A refresh changes `table`, and never this.
-    seen = Seen.of(@attempt.noticed)
-    seen.check_unchanged(warnings_on(table)) catch error {
+    // allow(unchecked-edit): A refresh changes `table`, and never the attempt.
+    noticed = Seen.of(@attempt.not_named(@attempt.noticed))
+    noticed.check_unchanged(@attempt.not_named(warnings_on(table))) catch error {
       change(Attempt { ..@attempt, noticed: warnings_on(table) })
-      @stops.stop(error)
+      fail @stops.hold(error)
     }
 
-    await Server.rebuilds.record(table.id, seen, first, last, note)
+    // allow(unchecked-edit): As above.
+    seen = Seen.of(@attempt.noticed + @attempt.named)
+    await Server.rebuilds.record(table.id, seen, first, last, note) catch error {
+      warning = refusals.warning_in(error.code else "") else fail error
+      change(Attempt { ..@attempt, named: @attempt.named + [warning] })
+      fail @stops.hold(error)
+    }
   }
 
   <form

@@ -52,7 +52,8 @@ view EditTableScreen(id: Text) at "/tables/{id}/edit" in Shell {
       accept: "Remove",
       is_destructive: true,
     ) {
-      await Server.tables.remove(id, @decision.confirm())
+      seen = @decision.confirm()
+      await Server.tables.remove(id, seen) catch error { fail @decision.take_note(error) }
       router.push("/tables")
     }
   }
