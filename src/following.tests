@@ -4,7 +4,9 @@ import ../share/days { feb }
 import ./account { joined, signed_in }
 import ./board
 import ./example { id_of, with_example }
+import ./kept_days { Depot }
 import ./main { play }
+import ./people { invited }
 import ./tables { Chain, add_chain, remove_table }
 import ./warnings { warn }
 
@@ -63,5 +65,19 @@ test "a screen that's left open shows a new warning, and a new day" with scenari
     expect tab.texts(css(".ends small")) == ["Jan 31", "Today"]
     wait(21m)
     expect tab.texts(css(".ends small")) == ["Feb 1", "Today"]
+  })
+}
+
+test "a removed report stays on each follower's first screen" with scenarios, test_tabs {
+  play(() => {
+    Depot { eve, weekly, .. } = Depot(invited("eve", :engineer).0)
+    (ann, bob, cy) = (joined("ann"), joined("bob"), joined("cy"))
+    for follower in [copy ann, copy bob] {
+      follower.send(Server.following.set_followed(weekly, true))
+    }
+
+    remove_table(eve, weekly)
+    tabs = [ann, bob, cy].map(reader => reader.open_tab("/"))
+    expect tabs.map(tab => tab.texts(css("article h2")).join(", ")) == ["Weekly", "Weekly", ""]
   })
 }
