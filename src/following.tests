@@ -1,8 +1,10 @@
+import random
 import test_tabs { css }
-import server/scenarios { TestClient, becomes_true, wait }
+import server/scenarios { TestClient, becomes_true, kill, start, wait }
 import ../share/days { feb }
 import ./account { joined, signed_in }
 import ./board
+import ./catalog { table_of }
 import ./example { id_of, with_example }
 import ./kept_days { Depot }
 import ./main { play }
@@ -80,4 +82,57 @@ test "a removed report stays on each follower's first screen" with scenarios, te
     tabs = [ann, bob, cy].map(reader => reader.open_tab("/"))
     expect tabs.map(tab => tab.texts(css("article h2")).join(", ")) == ["Weekly", "Weekly", ""]
   })
+}
+
+type Fate = clean | bad | removed
+
+// Each reader has to have a card for just what they've chosen, until they themselves let it go.
+fn check_first_screens(seed: Int) {
+  var rng = random.new(u64(seed))
+  (eve, readers) = (signed_in("admin"), [joined("ann"), joined("bob")])
+  tabs = readers.map(reader => reader.open_tab("/"))
+  names: List<Text> = ["a", "b", "c", "d"]
+  ids = names.map(name => eve.send(Server.tables.add(table_of(name))))
+  var fates = List.filled(ids.size, Fate.clean), chosen = List.filled(readers.size, Set<Int>())
+  for _ in 0..24 {
+    (who, at) = (rng.below(readers.size), rng.below(ids.size))
+    match (rng.below(8), fates[at]) {
+      (0..=3, :clean | :bad) => {
+        readers[who].send(Server.following.set_followed(ids[at], true))
+        chosen[who].add(at)
+      }
+      (4, _) => {
+        readers[who].send(Server.following.set_followed(ids[at], false))
+        chosen[who].retain(other => other != at)
+      }
+      (5, :clean | :bad) => {
+        _ = warn(eve, ids[at], feb(9, 9))
+        fates[at] = :bad
+      }
+      (6 | 7, :clean | :bad) => {
+        remove_table(eve, ids[at])
+        fates[at] = :removed
+      }
+      (5, :removed) => {
+        kill()
+        start([])
+      }
+      else => continue
+    }
+
+    for reader, tab in tabs {
+      tab.reload()
+      mine = chosen[reader].keys().sorted()
+      expect tab.texts(css("article h2")).sorted() == mine.map(it => names[it])
+      clean = mine.count(it => fates[it] is :clean)
+      expect tab.texts(css("article .badge")).count(text => text == "Clean") == clean
+      expect tab.has_text(css("hgroup"), "clean") == (clean > 0 and clean == mine.size)
+    }
+  }
+}
+
+test "whatever happens, a first screen has all that its reader chose, and no false all-clear"
+    with scenarios, test_tabs {
+  set_time_limit(5m)
+  play(() => check_first_screens(each(0..6)))
 }
