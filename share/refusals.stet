@@ -1,4 +1,4 @@
-// When a rebuild is refused for a new warning, the refusal's code tells the page which one it names.
+// When a rebuild is refused for a new warning, the refusal's code tells the page which one.
 const prefix = "new_warning_"
 
 pub fn code_for(warning: Int) -> Text {

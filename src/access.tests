@@ -55,6 +55,24 @@ test "not even an admin can tell what someone follows" with scenarios {
   })
 }
 
+test "nor can they tell who has dismissed a removed table" with scenarios {
+  set_time_limit(5m)
+  two_worlds.run(play, worlds => {
+    (admin, ann, bo) = (signed_in("admin"), joined("ann"), joined("bo"))
+    costs = add_chain(admin).costs
+    for reader in [copy admin, copy ann, copy bo] {
+      reader.send(Server.following.set_followed(costs, true))
+    }
+
+    remove_table(admin, costs)
+    _ = worlds.secretly(
+      owner: ann,
+      outsiders: [admin, bo],
+      () => ann.post_call(Server.following.set_followed(costs, false)),
+    )
+  })
+}
+
 // The example only loads onto an empty board, which the test above doesn't have.
 test "nor can they tell what someone followed on a board that has been emptied" with scenarios {
   set_time_limit(5m)

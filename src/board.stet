@@ -2,6 +2,7 @@
 import server/backend { User }
 import ../share/days { Day, Span, covers }
 import ./access
+import ./account
 import ./catalog { Input, Kind, Table }
 import ./meaning { Saved }
 import ./standing { Standing }
@@ -23,8 +24,11 @@ pub data ListedTable {
   is_followed: Bool,
 }
 
+// A table that the reader followed, as it was when `author` removed it.
+pub data RemovedTable { key id: Text, name: Text, author: Text, at: Moment, bad: List<Span> }
+
 // A table comes after all of its inputs.
-pub data Board { tables: List<ListedTable>, may_change: Bool }
+pub data Board { tables: List<ListedTable>, removed: List<RemovedTable>, may_change: Bool }
 
 export query current(user: User, db: State) -> Board {
   claim succeeds and are_true(result.tables, db.saved(), db.next_number())
@@ -40,6 +44,7 @@ export query current(user: User, db: State) -> Board {
   followed = access.following(db, user).table_ids
   Board {
     tables: all_listed(db.public(), standing, followed),
+    removed: all_removed(db.public(), followed),
     may_change: access.may_change_board(user),
   }
 }
@@ -81,6 +86,14 @@ fn listed(db: Public, standing: Standing, id: Str, table: Table, is_followed: Bo
       }
     }),
   }
+}
+
+fn all_removed(db: Public, followed: [Text]) -> List<RemovedTable> {
+  followed.filter_map(id => {
+    (entry, removal) = try db.removal_of(id)
+    author = account.name_of(db, entry.author_id)
+    RemovedTable { id, name: entry.table_name, author, at: entry.at, bad: removal.bad }
+  })
 }
 
 // ## What the claims mean

@@ -5,6 +5,7 @@ import ./access
 import ./state { Following, Public, State }
 import ./tables
 
+// To stop following a table that has been removed is to dismiss its notice.
 export mutation set_followed(
   user: User,
   edit db: State,
@@ -22,7 +23,15 @@ fn with_choice(
   table_id: Str,
   is_followed: Bool,
 ) -> Following {
-  following.table_ids.retain(id => id != table_id and db.tables.has(id))
+  // No other choice is lost, even of a table that has been removed.
+  claim if succeeds {
+    every id: Text {
+      result.table_ids.has(id)
+        == if id == table_id { is_followed } else { (old following).table_ids.has(id) }
+    }
+  }
+
+  following.table_ids.retain(id => id != table_id)
   if is_followed {
     _ = tables.find(db, table_id)
     following.table_ids.push(table_id)

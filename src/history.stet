@@ -35,10 +35,13 @@ pub spec fn keeps(kept: Map<Int, TableDays>, id: Text, day: Day, warning: Int) -
   kept.get(warning) is some(days) and has_day(days, id, day)
 }
 
+// The days that were bad when a table was removed, for those who followed it.
+pub data Removal { bad: List<Span> }
+
 pub type Event =
   | listed(List<Source>)
   | relinked(Relink)
-  | removed
+  | removed(Removal?)  // It's none if the first release saved it.
   | warned(Warning)
   | withdrawn(Withdrawal)
   | rebuilt(Rebuild)
@@ -74,7 +77,7 @@ fn upgraded(take event: EventV1) -> Event {
   match take event {
     :listed(sources) => :listed(sources)
     :relinked(sources) => :relinked(Relink { sources, kept: Map(), is_correction: false })
-    :removed => :removed
+    :removed => :removed(none)
     :warned(warning) => :warned(warning)
     :withdrawn(withdrawal) => :withdrawn(withdrawal)
     :rebuilt(rebuild) => :rebuilt(rebuild)

@@ -67,7 +67,7 @@ pub spec fn Saved.brings(self, number: Int, id: Text, day: Day, warning: Int) ->
     :relinked(relink) => @is_warning(number, warning)
       and relink.kept.get(warning) is some(kept)
       and reaches_from(@tables, kept, id, day)
-    :withdrawn(_) | :rebuilt(_) | :listed(_) | :removed => false
+    :withdrawn(_) | :rebuilt(_) | :listed(_) | :removed(_) => false
   }
 }
 
@@ -87,7 +87,7 @@ pub spec fn Saved.lifts(self, number: Int, id: Text, day: Day, warning: Int) -> 
       and rebuild.days.has(day)
       and not covers(rebuild.held, day)
       and not @has_bad_input(number, id, day)
-    :warned(_) | :listed(_) | :relinked(_) | :removed => false
+    :warned(_) | :listed(_) | :relinked(_) | :removed(_) => false
   }
 }
 

@@ -91,7 +91,7 @@ fn replay(edit damage: Damage, db: Public, catalog: Catalog, number: Int, entry:
     }
     (:rebuilt(_), none) => {}
     (:relinked(relink), _) => keep_days(edit damage, db, catalog, number, relink.kept)
-    (:listed(_) | :removed, _) => {}
+    (:listed(_) | :removed(_), _) => {}
   }
 }
 

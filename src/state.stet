@@ -7,7 +7,7 @@ import server/saved_state
 import server/store
 import ../share/days { Day }
 import ./catalog { Catalog, Table }
-import ./history { Entry, Event }
+import ./history { Entry, Event, Removal }
 import ./meaning { Saved }
 import ./roles { Role }
 import ./standing { Standing }
@@ -31,7 +31,7 @@ pub EntryIndexes is store.Indexes<Int, Entry> {
   }
 }
 
-// This may name a table that has since been removed.
+// A table that has been removed stays here until its follower dismisses it.
 pub data Following { table_ids: List<Text> = [] }
 
 pub type State {
@@ -197,6 +197,17 @@ pub fn Public.table_name(self, entry: Entry) -> Text {
 pub fn Public.withdrawal_of(self, warning: Int) -> Entry? {
   (_, entry) = try @history.find(it => it.withdraws, warning)
   entry
+}
+
+// Returns none for a table that's listed, or whose removal saved nothing for its followers.
+pub fn Public.removal_of(self, table_id: Str) -> (Entry, Removal)? {
+  if @tables.has(table_id) { return none }
+  for row in @history.all_with_key(it => it.table, table_id).reversed() {
+    entry = row.value()
+    if entry.event is :removed(removal) { return (copy entry, try removal) }
+  }
+
+  none
 }
 
 pub fn Public.next_number(self) -> Int { @history.size() + 1 }

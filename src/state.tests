@@ -78,6 +78,12 @@ test "a rebuild only counts for days whose inputs were clean" {
   expect not may_record(Rebuild { days: feb(1, 28), cleared: [feb(10, 10)], held: [feb(9, 10)] })
 }
 
+test "a removal that the first release saved has nothing for its followers" {
+  var db = State {}
+  db.history.put(1, entry_by("bo", "a", :removed(none)))
+  expect db.public().removal_of("a") is none
+}
+
 test "nobody changes what someone else follows" {
   (user_id, owner) = (each("ann", "bo"), each("ann", "bo"))
   row = Private(owner, Following {})

@@ -2,9 +2,9 @@
 import calls { Edit, Seen }
 import unicode
 import server/backend { Staff, Tx }
-import ../share/days { Day }
+import ../share/days { Day, covers }
 import ./catalog { Catalog, Table }
-import ./history { Relink, Source, keeps }
+import ./history { Relink, Removal, Source, keeps }
 import ./meaning { Saved }
 import ./standing { Standing }
 import ./state { Public, State }
@@ -72,12 +72,24 @@ fn change_inputs(edit db: State, tx: Tx, id: Text, table: Table, is_correction: 
 
 // allow(mass-assignment): What was seen is only compared.
 export mutation remove(_engineer: Staff, edit db: State, edit tx: Tx, id: Text, seen: Seen<Table>) {
+  // Its followers are left with exactly the days that were bad.
+  claim if succeeds {
+    number = (old db).next_number()
+    db.history.row(number) is some(entry)
+      and entry.table_id == id
+      and entry.event is :removed(some(removal))
+      and every day: Day {
+        covers(removal.bad, day) == (old db).saved().is_bad(number, id, day)
+      }
+  }
+
   table = find(db.public(), id)
   seen.check_unchanged(table)
   check_is_unused(db.public(), id, table)
+  removal = Removal { bad: Standing.of(db.public()).bad_days(id) }
   db.tables.remove(id)
   proof meaning.only_inputs_matter(db.saved(), (old db).saved(), db.next_number())
-  _ = db.record(tx, id, table.name, :removed)
+  _ = db.record(tx, id, table.name, :removed(removal))
 }
 
 pub fn find(db: Public, id: Str) -> Table {

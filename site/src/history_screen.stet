@@ -42,7 +42,7 @@ view HistoryRow(happening: Happening) {
           :warned(warning) => <a href="/warnings/{happening.number}">{warning.title}</a>
           :withdrawn(it) => <a href="/warnings/{it.warning}">{it.reason}</a>
           :rebuilt(rebuild) => "{rebuild_text(rebuild)}"
-          :removed => ""
+          :removed(_) => ""
         }
       </small>
     </div>
@@ -55,7 +55,7 @@ fn deed(event: Event) -> Text {
     :listed(_) => "listed"
     :relinked(relink) if relink.is_correction => "corrected a mistake in the inputs of"
     :relinked(_) => "changed the inputs of"
-    :removed => "removed"
+    :removed(_) => "removed"
     :warned(warning) => "warned about {dates.describe([warning.days])} in"
     :withdrawn(_) => "withdrew a warning about"
     :rebuilt(rebuild) => "rebuilt {dates.describe([rebuild.days])} in"

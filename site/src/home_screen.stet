@@ -1,6 +1,8 @@
 // The first screen, which shows the bad days in the reports that this person follows.
+import locale
 import ../../share/days { Span }
-import ../../src/board { ListedTable }
+import ../../src/board { ListedTable, RemovedTable }
+import ../../src/following
 import ./dates
 import ./layout { Shell }
 import ./parts { Causes, FollowButton, KindIcon, StatusBadge }
@@ -17,12 +19,13 @@ view HomeScreen() at "/" in Shell {
   <header>
     <hgroup>
       <h1>"My reports"</h1>
-      <p role="status">{summary(@followed)}</p>
+      <p role="status">{summary(@followed, @board.removed.size)}</p>
     </hgroup>
   </header>
   if @board.tables.is_empty() { <EmptyBoard/> }
-  if not @followed.is_empty() {
+  if not @followed.is_empty() or not @board.removed.is_empty() {
     <div class="reports">
+      for table in @board.removed { <RemovedCard table={table}/> }
       for table in @followed { <ReportCard table={table} tables={@board.tables}/> }
     </div>
   }
@@ -44,13 +47,46 @@ view HomeScreen() at "/" in Shell {
   }
 }
 
-fn summary(followed: [ListedTable]) -> Text {
-  if followed.is_empty() { return "Follow a report, and its bad days will show here." }
-  match followed.count(table => not table.bad.is_empty()) {
-    0 => "Everything that you follow is clean."
-    1 => "1 of the {followed.size} that you follow has bad days."
-    affected => "{affected} of the {followed.size} that you follow have bad days."
-  }
+fn summary(listed: [ListedTable], removed: Int) -> Text {
+  total = listed.size + removed
+  if total == 0 { return "Follow a report, and its bad days will show here." }
+  affected = listed.count(table => not table.bad.is_empty())
+  if affected == 0 and removed == 0 { return "Everything that you follow is clean." }
+
+  var sentences = List<Text>()
+  if affected > 0 { sentences.push("{some_have(affected, total)} bad days.") }
+  if removed > 0 { sentences.push("{some_have(removed, total)} been removed.") }
+  sentences.join(" ")
+}
+
+fn some_have(count: Int, total: Int) -> Text {
+  "{count} of the {total} that you follow {if count == 1 { "has" } else { "have" }}"
+}
+
+view RemovedCard(table: RemovedTable) {
+  <article class="card stack removed" class.affected={not table.bad.is_empty()}>
+    <div class="heading">
+      <h2>{table.name}</h2>
+      <span class="badge warning">"Removed"</span>
+    </div>
+    <p>"{table.author} removed it on {locale.date_time(table.at)}, and it's no longer checked."</p>
+    if table.bad.is_empty() {
+      <p class="muted">"It had no bad days then, but may have now."</p>
+    } else {
+      <div>
+        <small class="muted">"Bad when it was removed"</small>
+        <p class="bad-days">{dates.describe(table.bad)}</p>
+      </div>
+    }
+    <div>
+      <button
+        aria-label="Dismiss {table.name}"
+        on.click={await Server.following.set_followed(table.id, false)}
+      >
+        "Dismiss"
+      </button>
+    </div>
+  </article>
 }
 
 view ReportCard(table: ListedTable, tables: [ListedTable]) {

@@ -45,7 +45,7 @@ view EditTableScreen(id: Text) at "/tables/{id}/edit" in Shell {
   var draft = Draft.of(@saved)
 
   fn remove() {
-    detail = "It will go from the screens of those who follow it, even if it has bad days."
+    detail = "Those who follow it will be told that it's no longer checked."
     if await dialog.confirm(
       "Remove {@saved.name}?",
       detail: detail,
