@@ -60,6 +60,16 @@ def check_large_board():
     bad = [span["last"] - span["first"] + 1 for table in tables for span in table["bad"]]
     assert bad == [9132, 9132, 9132 + 6, 9132 + 31, 9132 + 31], bad
 
+    # Every table keeps its days when the chain is cut off from its source, and that's removed.
+    source, copy = chains[0][:2]
+    saved = call("tables/details", id=copy)
+    call("tables/update", id=copy, change={"was": saved, "now": saved | {"inputs": []}})
+    call("following/set_followed", table_id=source, is_followed=True)
+    call("tables/remove", id=source, seen=call("tables/details", id=source))
+    board = call("board/current")
+    spans = [span for table in board["removed"] + board["tables"] for span in table["bad"]]
+    assert [span["last"] - span["first"] + 1 for span in spans] == bad, spans
+
 
 settings = {"ADMIN_EMAIL": ADMIN["email"], "ADMIN_PASSWORD": ADMIN["password"]}
 with tempfile.TemporaryDirectory() as folder:

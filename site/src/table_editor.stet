@@ -90,7 +90,7 @@ view MistakeBox() {
     "The old inputs were listed by mistake"
   </label>
   <small class="muted">
-    "Days that are bad because of the old inputs stay bad until they're rebuilt. Tick this only if the table was never built that way, and they'll show as clean."
+    "Bad days outlast a change of inputs, unless this is ticked. Tick it only if the table was never built that way."
   </small>
 }
 
