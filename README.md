@@ -6,33 +6,41 @@ A warning board that follows bad data through the tables built from it. Engineer
 
 Open http://127.0.0.1:8081 and sign in. **Load an example** fills an empty board, and the People screen invites analysts and engineers. Nobody can join without an invitation, and until mail is set up its link is printed in the log. Admins give out roles, and can demote or disable each other. This needs Node 22.15 or later.
 
+Changing a table's inputs keeps the bad days that it would lose, unless the change is marked as correcting a mistake. The board doesn't know when a link began, though. So a new link or table picks up earlier warnings, and an old rebuild from clean inputs counts against them, though its engineer was never shown them.
+
 NOTES.md has the rules, and what was decided where the spec is silent.
 
 ## What's proved and what's tested
-src/meaning.stet defines a bad day from the saved rows alone: a warning reaches it along some path of inputs, and since then the warning hasn't been withdrawn, and the day hasn't been rebuilt from clean inputs. The proofs are against that definition. It uses the links as they are today, so no proof stops a change of links from taking bad days away. The proofs take Stet's store and sign-in on trust, and say nothing of a call that panics, which saves nothing.
+src/meaning.stet defines a bad day from the saved rows alone: a warning, or a day that a change of inputs kept for it, reaches it along some path of today's inputs, and since then the warning hasn't been withdrawn, and the day hasn't been rebuilt from clean inputs. The proofs are against that definition. The proofs take Stet's store and sign-in on trust, and say nothing of a call that panics, which saves nothing.
 
-Proved of the exports themselves (src/board.stet, warnings.stet and rebuilds.stet):
+Proved of the exports themselves (src/board.stet, warnings.stet, rebuilds.stet and tables.stet):
 - The board is sent with every saved table and its inputs, and exactly its bad days, its blocked days and each warning's own days. No day is sent as clean while a day that it's built from is bad.
 - Posting a warning marks exactly the days that are reached from its dates. Withdrawing one takes away its days, and no other's.
 - Recording a rebuild clears exactly those of its days whose inputs are all clean at that moment, and nothing in any other table. Its reply gives exactly the days that were cleared and held back.
 - Recording a rebuild never clears a warning that isn't in the list which the page sends with it. That this list is what the engineer was shown is only tested.
 - An engineer's well-formed rebuild is refused only for such a warning, a table that isn't listed, or dates that are out of order or before 2000.
+- A change of inputs is saved with exactly the days that the new links alone would lose, or with none if it's sent as a correction. Unless it is, no day of any table loses a warning. That the page only sends one when the box is ticked is only tested.
+- A removal is saved with exactly the days that were bad.
 
-Proved for every mutation, and checked on every write too (src/state.stet):
+Proved for every mutation (src/state.stet): a listed table's day only loses a warning by a rebuild from clean inputs, that warning's withdrawal, or a change that's marked as correcting a mistake. Which days a correction clears follows from the definition above.
+
+Proved for every mutation, and checked on every write too:
 - Only an engineer or an admin changes the tables or the history.
 - History is only added to, at its end, and in the caller's own name.
 - A rebuild is only saved as counting for days whose inputs were clean.
 - No table is built from itself, or from one that isn't listed. So `State.catalog` never reaches its panic. Rows that another build saved are checked for this at a start.
-- Nobody changes what someone else follows.
+- Nobody changes what someone else follows or has dismissed.
 
-Proved in src/privacy.stet: what other people follow makes no difference to a reply, a refusal or the public rows that are saved, in any export about tables, warnings, rebuilds, the history, the board or following. That says nothing of timing. For loading the example and for accounts, it's only tested.
+Proved in src/privacy.stet: what other people follow or have dismissed makes no difference to a reply, a refusal or the public rows that are saved, in any export about tables, warnings, rebuilds, the history, the board or following. That says nothing of timing. For loading the example and for accounts, it's only tested.
 
 Only tested:
 - That a valid table, link, warning or withdrawal is accepted, and that a table is saved as it was sent.
 - What the warnings' own screens, the preview and the history are sent, and the board's names, titles and order, and which of its tables the reader follows.
+- That a removed table's followers are sent its notice, until they dismiss it.
+- How a change of inputs and a removal that the first release saved are read.
 - That visitors see nothing, who may manage accounts, and all that the page draws.
 
-src/standing.tests compares the whole server with a plain model that walks a date at a time. It lists, relinks and removes tables between warnings, sends rebuilds from old screens, and crosses a new year and a leap day. src/open_screens.tests checks that a colleague's change stops a press, after a tab has been hidden, offline or signed out.
+src/standing.tests compares the whole server with a plain model that walks a date at a time. It lists, relinks and removes tables between warnings, sends rebuilds from old screens, and crosses a new year and a leap day. src/open_screens.tests checks that a colleague's change stops a press, after a tab has been hidden, offline or signed out, and only one. src/returning_forms.tests leaves the rebuild form in each way, and comes back.
 
 Only checked on every write, and tested: that an analyst can't set someone else's name, and that no two tables have the same name.
 
@@ -42,11 +50,13 @@ Only checked on every write, and tested: that an analyst can't set someone else'
     stet accept            # records the stored types after they change
 
 - share/ has spans of days, and the three ways to draw on a table. `feeds`, in draws.stet, is the definition that the proofs rest on.
-- src/ is the server. Start at meaning.stet, and then lineage.stet, damage.stet and standing.stet. Bad days aren't saved, but are worked out from the history for each request. src/proofs/ has the lemmas.
+- src/ is the server. Start at meaning.stet, and then lineage.stet, damage.stet and standing.stet. Bad days are worked out from the history for each request. A change of inputs saves the days that it keeps in its entry. src/proofs/ has the lemmas.
 - site/ is the page. It uses Stet's look, data tables, zoomable, dialogs, toasts, tabs, tooltips and combobox. It leaves out tree_view, since a table can have several parents. A table's inputs are plain selects, since the combobox's `SelectField` edits an optional and an input always has a source. site/src/decisions.stet takes the place of `calls.deciding_on`, which misses a change that comes while someone signs in again.
 
 ## Putting it online
 Stet's pages are experimental, and `stet doc KNOWN.pages` lists their known bugs.
+
+Take a backup before upgrading from the first release, which can't start on this one's data.
 
 For a hosting service, run `stet release --verify --target x86_64-linux-gnu` and then `stet deploy docker`, which adds a Dockerfile and out/backup. Ship everything in out/, and give it these settings. `stet doc DEPLOY BACKUPS` has the rest.
 - HOST=0.0.0.0 serves other machines, and PORT is 8080 by default. HOSTS lists the names that people call it by, separated by commas, such as notes.example.com or a router's nas.lan or nas.fritz.box. The server refuses any other, apart from an address or a local name such as localhost.
