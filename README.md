@@ -51,7 +51,7 @@ Only checked on every write, and tested: that an analyst can't set someone else'
 
 - share/ has spans of days, and the three ways to draw on a table. `feeds`, in draws.stet, is the definition that the proofs rest on.
 - src/ is the server. Start at meaning.stet, and then lineage.stet, damage.stet and standing.stet. Bad days are worked out from the history for each request. A change of inputs saves the days that it keeps in its entry. src/proofs/ has the lemmas.
-- site/ is the page. It uses Stet's look, data tables, zoomable, dialogs, toasts, tabs, tooltips and combobox. It leaves out tree_view, since a table can have several parents. A table's inputs are plain selects, since the combobox's `SelectField` edits an optional and an input always has a source. site/src/decisions.stet takes the place of `calls.deciding_on`, which misses a change that comes while someone signs in again.
+- site/ is the page. It uses Stet's look, data tables, zoomable, dialogs, toasts, tabs, tooltips, combobox and drafts. It leaves out tree_view, since a table can have several parents. A table's inputs are plain selects, since the combobox's `SelectField` edits an optional and an input always has a source. site/src/decisions.stet takes the place of `calls.deciding_on`, which misses a change that comes while someone signs in again.
 
 ## Putting it online
 Stet's pages are experimental, and `stet doc KNOWN.pages` lists their known bugs.

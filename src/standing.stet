@@ -5,7 +5,7 @@ part proofs/standing
 import ../share/days { Day, Span, covers }
 import ./catalog { Catalog, Note }
 import ./damage { Damage, Mark, days_of, is_bad, is_marked }
-import ./history { Entry, Rebuild, TableDays, has_day, keeps }
+import ./history { Entry, Rebuild, TableDays, keeps }
 import ./meaning { Saved }
 import ./state { Public }
 

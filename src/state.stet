@@ -116,6 +116,7 @@ pub State is saved_state.Stored {
       // That guard uses the replay. This says more, from the definitions in meaning.stet alone.
       proved require after.is_truthful_since(before)
 
+      // No mutation makes bad data look clean. A guard would cost two more replays at each write.
       proved require if before.can_be_built() { after.loses_no_bad_days_since(before) }
 
       // No change can make a loop or leave an input missing, even without the guard below.
