@@ -1,12 +1,15 @@
 // Where the page's links lead.
-import test_tabs { css }
-import server/scenarios
-import ./account { joined }
+import test_tabs { BrowserTab, css }
+import server/scenarios { TestClient, anonymous }
+import ../share/days { feb }
+import ./account { joined, signed_in }
 import ./example { id_of, with_example }
 import ./following
 import ./impact
+import ./kept_days { Depot }
 import ./main { play }
-import ./tables { remove_table }
+import ./tables { relink, remove_table }
+import ./warnings { warn }
 
 with scenarios, test_tabs
 
@@ -52,5 +55,108 @@ test "the history doesn't link to a table that has been removed" {
     expect tab.texts(css(".history p"))[0] == "Admin removed Daily Dispatch"
     expect tab.count(css("a", text: "Daily Dispatch")) == 0
     expect tab.count(css("a", text: "Freight Spend")) == 1
+  })
+}
+
+// A link, by what a screen reader calls it, and the heading of the screen that it's on.
+data Link { name: Text, address: Text, under: Text }
+
+// A question can only be about one element, so this works its way down to each link.
+fn links_in(tab: BrowserTab, parent: Str, under: Str) -> List<Link> {
+  var links = List<Link>()
+  for nth in 1..=tab.count(css("{parent} > :is(a, :has(a))")) {
+    child: Text = "{parent} > :nth-child({nth} of a, :has(a))"
+    if tab.count(css("{child}:is(a)")) == 0 {
+      links.extend(links_in(tab, child, under))
+      continue
+    }
+
+    name = tab.name_of(css(child))
+    address = tab.attribute(css(child), "href") else panic("{name} has no address")
+    links.push(Link { name, address, under })
+  }
+
+  links
+}
+
+// What a screen is called, and why it was withdrawn if it's such a warning's.
+data Screen { heading: Text, withdrawal: Text? }
+
+fn Link.names(self, screen: Screen) -> Bool {
+  heading: Text = match @name {
+    "Bad Data Downstream" | "Go to your reports" => "My reports"
+    "Tables" | "See all tables" => "Tables and reports"
+    "Add a table" => "Add a table or report"
+    "Edit" => "Edit {@under}"
+    "Post a warning" => "Warn about {@under}"
+    "Record a rebuild" => "Record a rebuild of {@under}"
+    "Get a new link" => "Forgot your password?"
+    "Back" => "Bad Data Downstream"
+    else => @name.cut_text(": ").0  // A box in a diagram goes on to give its days.
+  }
+
+  screen.heading == heading or screen.withdrawal == @name
+}
+
+// Follows every link that can be reached from these addresses, and returns the screens' headings.
+fn follow_every_link(reader: TestClient, starts: [Text]) -> List<Text> {
+  tab = reader.open_tab("/")
+  var waiting: List<Text> = starts, screens = Map<Text, Screen>(), links = List<Link>()
+  while waiting.pop() is some(address) {
+    if screens.has(address) { continue }
+    tab.visit(address)
+    heading = tab.texts(css("h1")).join("")
+    verdict = tab.texts(css(".verdict")).first_where(text => text.starts_with("Withdrawn"))
+    screens[address] = Screen {
+      heading,
+      withdrawal: verdict.map(text => Text(text.cut_text(": ").1 else "")),
+    }
+
+    var found = links_in(tab, "body", heading)
+    while tab.is_visible("Older") {
+      tab.click("Older")
+      found.extend(links_in(tab, "main", heading))
+    }
+
+    waiting.extend(found.map(link => link.address))
+    links.extend(found)
+  }
+
+  expect links.filter(link => not link.names(screens[link.address])) == []
+  screens.values().map(screen => screen.heading)
+}
+
+test "on the example, every link leads to the screen that it names" {
+  set_time_limit(5m)
+  play(() => {
+    (admin, is_admin) = (with_example(), each(true, false))
+    headings = follow_every_link(if is_admin { admin } else { joined("ann") }, ["/"])
+
+    // There are seven screens for everyone, 13 tables and four warnings. An admin also has People,
+    // a form for a new table, two forms for each table, and a third for the eight with bad days.
+    expect headings.size == 7 + 13 + 4 + if is_admin { 2 + 26 + 8 } else { 0 }
+  })
+}
+
+test "every link still does once tables have been removed, and from a screen that's missing" {
+  set_time_limit(5m)
+  play(() => {
+    Depot { eve, old_source, new_source, shipments, weekly, monthly, .. } =
+      Depot(signed_in("admin"))
+    for id in [old_source, weekly, monthly] { eve.send(Server.following.set_followed(id, true)) }
+    _ = warn(eve, weekly, feb(3, 3), "Weekly was late")
+    eve.send(Server.warnings.withdraw(warn(eve, new_source, feb(4, 4)), "It was right."))
+    relink(eve, shipments, [])
+    for id in [old_source, new_source, weekly] { remove_table(eve, id) }
+
+    headings = follow_every_link(eve, ["/", "/tables/{weekly}", "/nowhere"])
+    expect headings.has("Weekly was late") and headings.has("That table isn't on the board.")
+  })
+}
+
+test "a visitor's links lead to the screens that they name" {
+  play(() => {
+    expect follow_every_link(anonymous(), ["/", "/reset"]).sorted()
+      == ["Bad Data Downstream", "Choose a password", "Forgot your password?"]
   })
 }
