@@ -42,12 +42,12 @@ pub view Shell(children: view()) in Layout {
     <header>
       <a class="brand" href="/"><Icon name={icons.waves}/>"Bad Data Downstream"</a>
       <nav>
-        <NavLink section=""><Icon name={icons.star}/>"My reports"</NavLink>
-        <NavLink section="diagram"><Icon name={icons.workflow}/>"Diagram"</NavLink>
-        <NavLink section="warnings"><Icon name={icons.triangle_alert}/>"Warnings"</NavLink>
-        <NavLink section="rebuilds"><Icon name={icons.hammer}/>"Rebuilds"</NavLink>
-        <NavLink section="tables"><Icon name={icons.database}/>"Tables"</NavLink>
-        <NavLink section="history"><Icon name={icons.history}/>"History"</NavLink>
+        <NavLink to="/"><Icon name={icons.star}/>"My reports"</NavLink>
+        <NavLink to="/diagram"><Icon name={icons.workflow}/>"Diagram"</NavLink>
+        <NavLink to="/warnings"><Icon name={icons.triangle_alert}/>"Warnings"</NavLink>
+        <NavLink to="/rebuilds"><Icon name={icons.hammer}/>"Rebuilds"</NavLink>
+        <NavLink to="/tables"><Icon name={icons.database}/>"Tables"</NavLink>
+        <NavLink to="/history"><Icon name={icons.history}/>"History"</NavLink>
       </nav>
       <div class="row whoami">
         <a href="/account" aria-label="Your account"><Avatar name={@name}/></a>
@@ -74,10 +74,10 @@ pub view Shell(children: view()) in Layout {
   <tooltips.Tooltips/>
 }
 
-view NavLink(section: Str, children: view()) {
-  live is_current = (router.segments().first() else "") == section
+view NavLink(to: Href, children: view()) {
+  live is_current = "/{router.segments().first() else ""}" == "{to}"
 
-  <a href="/{section}" aria-current={if @is_current { "page" }}>
+  <a href={to} aria-current={if @is_current { "page" }}>
     children()
   </a>
 }
