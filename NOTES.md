@@ -20,6 +20,9 @@ The data:
 - No table is built from itself, however indirectly, or from one that isn't listed.
 - History is never rewritten, and nobody acts in someone else's name.
 
+The screens:
+- Every link that a person is shown leads to the screen that it names.
+
 ## Other rules that a user would notice
 Warnings and rebuilds:
 - A window of N days is the day itself and the N − 1 before it. N is from 2 to 366.
@@ -49,6 +52,6 @@ Tables:
 - No two tables have the same name, whatever its capitals.
 - The history doesn't record a change of name, kind or description, and earlier entries show the new name.
 - A table has up to 100 inputs, and may draw on one source in several ways.
-- A table can't be removed while another draws on it. Its history stays.
+- A table can't be removed while another draws on it. Its history stays, and gives its name with no link.
 - Removing a table is stopped once, if a colleague has changed it while the editor was open.
 - A removed table stays on each follower's first screen until they dismiss it, with who removed it, when, and the bad days that it had then. It's never shown or counted as clean. Removals that were saved before there were notices have none.

@@ -8,6 +8,7 @@ pub data Happening {
   key number: Int,
   table_id: Text,
   table_name: Text,
+  is_listed: Bool,  // A removed table has no screen to link to.
   author: Text,
   at: Moment,
   event: Event,
@@ -44,6 +45,7 @@ fn shown(db: Public, number: Int, entry: Entry) -> Happening {
     number,
     table_id: entry.table_id,
     table_name: db.table_name(entry),
+    is_listed: db.tables.has(entry.table_id),
     author: account.name_of(db, entry.author_id),
     at: entry.at,
     event,

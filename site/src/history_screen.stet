@@ -33,7 +33,11 @@ view HistoryRow(happening: Happening) {
     <div>
       <p>
         "{happening.author} {deed(happening.event)} "
-        <a href="/tables/{happening.table_id}">{happening.table_name}</a>
+        if happening.is_listed {
+          <a href="/tables/{happening.table_id}">{happening.table_name}</a>
+        } else {
+          {happening.table_name}
+        }
       </p>
       <small>
         match happening.event {
