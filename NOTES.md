@@ -22,6 +22,7 @@ The data:
 
 The screens:
 - Every link that a person is shown leads to the screen that it names.
+- A diagram shows each table's whole name, and never a date or a run of days that's cut short. No box covers another box or a label.
 
 ## Other rules that a user would notice
 Warnings and rebuilds:
@@ -55,3 +56,6 @@ Tables:
 - A table can't be removed while another draws on it. Its history stays, and gives its name with no link.
 - Removing a table is stopped once, if a colleague has changed it while the editor was open.
 - A removed table stays on each follower's first screen until they dismiss it, with who removed it, when, and the bad days that it had then. It's never shown or counted as clean. Removals that were saved before there were notices have none.
+
+Diagrams:
+- A box gives its earliest runs of bad days, about two lines of them and at least one, and counts the rest, as in "+2 more". Its tip and the table's screen give them all.

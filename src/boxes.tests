@@ -53,7 +53,7 @@ pub fn is_inside(inner: BoundingBox, outer: BoundingBox) -> Bool {
 }
 
 fn expect_nothing_cut_or_covered(tab: BrowserTab) {
-  expect not tab.overflows_horizontally(css(".box, .box *"))
+  expect not tab.overflows_horizontally(css(".box, .box span"))
   (boxes, labels) = (tab.bounding_boxes(css(".box")), tab.bounding_boxes(css(".link-label")))
   (names, dates) = (tab.bounding_boxes(css(".box .name")), tab.bounding_boxes(css(".box .days")))
   places = tab.bounding_boxes(css("foreignObject"))

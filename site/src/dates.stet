@@ -14,8 +14,29 @@ fn local_today() -> Date {
 pub fn refresh_today() { @today = local_today() }
 
 // Gives text such as "Feb 11–16, Feb 23".
-pub fn describe(spans: [Span]) -> Text {
-  days.merged(spans).map(span => span_text(span, @today.year)).join(", ")
+pub fn describe(spans: [Span]) -> Text { runs_of(spans).join(", ") }
+
+pub fn runs_of(spans: [Span]) -> List<Text> {
+  days.merged(spans).map(span => span_text(span, @today.year))
+}
+
+// Shortens a list of runs to about `room` characters, as in ["Feb 1–7", "+2 more"].
+pub fn abridge(runs: [Text], room: Int) -> List<Text> {
+  // No run is cut short, at least one is given, and the rest are counted.
+  claim result == runs
+    or any shown in 1..runs.size { result == runs[..shown] + ["+{runs.size - shown} more"] }
+
+  if runs.size <= 1 or fits(runs, room) { return runs }
+
+  var shown = 1
+  while shown + 1 < runs.size and fits(first_runs(runs, shown + 1), room) { shown += 1 }
+  first_runs(runs, shown)
+}
+
+fn fits(parts: [Text], room: Int) -> Bool { parts.join(", ").char_count() <= room }
+
+fn first_runs(runs: [Text], count: Size) -> List<Text> {
+  runs[..count] + ["+{runs.size - count} more"]
 }
 
 pub fn describe_day(day: Day) -> Text { describe([Span { first: day, last: day }]) }

@@ -20,7 +20,7 @@ svg { display: block; box-sizing: content-box; width: 100%; height: auto; paddin
 
 .box {
   display: grid;
-  grid-template-columns: 1fr auto;
+  grid-template-columns: minmax(0, 1fr) auto;
   align-content: center;
   box-sizing: border-box;
   height: 100%;
@@ -29,17 +29,19 @@ svg { display: block; box-sizing: content-box; width: 100%; height: auto; paddin
   border-radius: 5px;
   background: var(--card);
   color: var(--foreground);
-  font-size: 13.5px;
-  line-height: 18px;
+  font-size: 13px;
+  line-height: 1.25;
+  overflow-wrap: anywhere;
   text-decoration: none;
   outline-offset: -3px;
 }
 .box.report { border-radius: 18px }
 .box.bad { border-color: var(--bad); background: var(--bad-tint) }
 .box.current, .box:hover { padding-inline: 10px; border-width: 3px }
-.name, .days { overflow: hidden; text-overflow: ellipsis; white-space: nowrap }
 .name { font-weight: 600 }
-.days { grid-column: 1 / -1; color: var(--good); font-size: 12.5px }
+.days { grid-column: 1 / -1; color: var(--good) }
+/* A run stays on one line, unless it's too long for any. */
+.days > span { display: inline-block; text-wrap: balance }
 .bad .days { color: var(--bad); font-weight: 600 }
 .star { color: #e0a010 }
 

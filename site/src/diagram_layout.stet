@@ -2,7 +2,6 @@
 // Boxes are in the even columns, and the lines' labels are in the odd ones.
 
 pub const box_width = 176
-pub const box_height = 54
 const label_width = 88  // This fits "366-day window".
 const label_height = 14
 const column_gap = 32
@@ -19,8 +18,10 @@ pub data Label { text: Text, middle: Point }
 // A line curves from each even point to the next, and runs straight across a column between those.
 pub data Line { source: Size, target: Size, points: List<Point>, labels: List<Label> }
 
-// Each of `boxes` is a top left corner.
-pub data Layout { boxes: List<Point>, lines: List<Line>, width: Int, height: Int }
+// Where a box's top left corner goes, and how tall it is.
+pub data Place { x: Int, y: Int, height: Int }
+
+pub data Layout { boxes: List<Place>, lines: List<Line>, width: Int, height: Int }
 
 // A place in a column, for a box, for one line's labels, or for the lines that pass through on
 // their way from a box. `y` is its middle, and `neighbors` is the slots that it's joined to in the
@@ -31,9 +32,12 @@ data Slot { column: Int, height: Int, y: Int = 0, neighbors: List<Size> = [] }
 data Route { slots: List<Size>, labels: List<Text> }
 
 // `inputs` has the links to each box, whose sources all come before it.
-pub fn Layout.of(inputs: [List<Link>]) -> Layout {
+pub fn Layout.of(inputs: [List<Link>], heights: [Int]) -> Layout {
+  require heights.size == inputs.size
+
   sources = inputs.map(links => links.map(link => link.source))
-  var slots = columns_for(sources).map(column => Slot { column: 2 * column, height: box_height })
+  columns = columns_for(sources)
+  var slots = List.filled_by(columns.size, i => Slot { column: 2 * columns[i], height: heights[i] })
   routes = add_routes(edit slots, inputs)
   column_count = (slots.map(slot => slot.column).max() else 0) + 1
   for _ in 0..4 {
@@ -44,7 +48,11 @@ pub fn Layout.of(inputs: [List<Link>]) -> Layout {
   top = slots.map(slot => slot.y - slot.height / 2).min() else 0
   for edit slot in slots { slot.y += margin - top }
   Layout {
-    boxes: slots[..sources.size].map(slot => Point { x: slot.left(), y: slot.y - box_height / 2 }),
+    boxes: slots[..sources.size].map(slot => Place {
+      x: slot.left(),
+      y: slot.y - slot.height / 2,
+      height: slot.height,
+    }),
     lines: routes.map(route => line_along(slots, route)),
     width: (slots.map(slot => slot.right()).max() else 0) + margin,
     height: (slots.map(slot => slot.y + slot.height / 2).max() else 0) + margin,
