@@ -1,6 +1,7 @@
 // What part of a diagram is in its frame, and how large, as Chromium draws it.
-import test_tabs { BrowserTab, css }
+import test_tabs { BoundingBox, BrowserTab, css }
 import server/scenarios { TestClient, becomes_true, wait }
+import ../share/draws { Draw }
 import ./account { joined, signed_in }
 import ./boxes { is_inside, laptop, open_at, phone }
 import ./catalog { table_of }
@@ -8,7 +9,8 @@ import ./example { id_of, with_example }
 import ./following
 import ./kept_days { feb_2026 }
 import ./main { play }
-import ./tables
+import ./rebuilds { rebuild }
+import ./tables { relink, remove_table }
 import ./warnings { warn }
 
 with scenarios, test_tabs
@@ -86,11 +88,12 @@ test "on a phone, a table's diagram opens at that table, and a warning's at the 
   })
 }
 
-// Lists T1, T2 and so on, each a daily copy of the one before.
-fn add_copies(eve: TestClient, count: Int) -> List<Text> {
-  var ids: List<Text> = [eve.send(Server.tables.add(table_of("T1")))]
-  for number in 2..=count {
-    ids.push(eve.send(Server.tables.add(table_of("T{number}", [(ids[number - 2], :daily)]))))
+// Lists T1, T2 and so on, a layer at a time. Each is a daily copy of one in the layer before.
+fn add_copies(eve: TestClient, layers: Int, rows: Int = 1) -> List<Text> {
+  var ids = List<Text>()
+  for at in 0..layers * rows {
+    sources: List<(Text, Draw)> = if at < rows { [] } else { [(ids[at - rows], :daily)] }
+    ids.push(eve.send(Server.tables.add(table_of("T{at + 1}", sources))))
   }
 
   ids
@@ -108,5 +111,130 @@ test "a long chain opens at its bad table, and a warning leaves the reader where
     _ = warn(eve, ids[0], feb_2026(3, 3))
     expect becomes_true(15s, () => tab.has_text(box_of("T1"), "Feb 3 2026"))
     expect is_in_view(tab, "T1") and not is_in_view(tab, "T12")
+  })
+}
+
+table Shape | layers: Int | rows: Int {
+  single    | 1           | 1
+  short     | 3           | 1
+  long      | 100         | 1
+  tall      | 1           | 40
+  large     | 6           | 10
+}
+
+fn expect_opening_at(tab: BrowserTab, name: Str) {
+  expect type_size(tab) >= 10.0 and is_in_view(tab, name)
+  expect not tab.overflows_horizontally(css("html"))
+  expect count_in_view(tab) == tab.count(css(".box")) or tab.is_visible(more)
+}
+
+// Waits for a colleague's change to show in a box, which mustn't move or change its size.
+fn expect_in_place(tab: BrowserTab, name: Str, change: fn()) {
+  (before, words) = (tab.bounding_box(box_of(name)), tab.texts(box_of(name)))
+  change()
+  expect becomes_true(15s, () => tab.texts(box_of(name)) != words)
+  after = tab.bounding_box(box_of(name))
+  expect is_inside(before, after) and is_inside(after, before)
+}
+
+test "whatever the board and the screen, a diagram opens readable, and stays where it's put" {
+  set_time_limit(5m)
+  play(() => {
+    (eve, shape) = (signed_in("admin"), each(Shape.all))
+    ids = add_copies(eve, shape.layers, rows: shape.rows)
+    last: Text = "T{ids.size}"
+    _ = warn(eve, ids[ids.size - 1], feb_2026(10, 10))
+    for width in [320, 768, laptop] {
+      tab = open_at(eve, width, "/diagram")
+      expect_opening_at(tab, last)
+      window = BoundingBox { x: 0.0, y: 0.0, width: F64(width), height: 800.0 }
+      expect is_inside(tab.bounding_box(css(".zoomable")), window)
+
+      // It only opens in part if the whole would be too small.
+      opening_size = type_size(tab)
+      if tab.is_visible(more) {
+        tab.click("Show all")
+        wait(1s)
+        expect type_size(tab) < 10.0
+      }
+
+      expect count_in_view(tab) == ids.size and not tab.is_visible(more)
+
+      tab.reload()
+      name: Text = "T{max(1, ids.size - 13)}"
+      id = id_of(eve, name)
+      move_to(tab, name)
+      expect_in_place(tab, name, () => { _ = warn(eve, id, feb_2026(3, 3)) })
+      tab.click("Zoom in")
+      wait(1s)
+      expect type_size(tab) > 1.5 * opening_size
+      expect_in_place(tab, name, () => {
+        for table_id in ids[max(0, ids.size - 14)..] { _ = rebuild(eve, table_id, feb_2026(3, 3)) }
+      })
+
+      tab.close()
+    }
+  })
+}
+
+test "a diagram opens at the box that matters most" {
+  play(() => {
+    eve = signed_in("admin")
+    ids = add_copies(eve, 12)
+    eve.send(Server.following.set_followed(ids[2], true))
+    tab = open_at(eve, phone, "/diagram")
+    expect type_size(tab) >= 10.0 and count_in_view(tab) > 0
+
+    // A followed table only comes first if it has bad days.
+    warning = warn(eve, ids[5], feb_2026(10, 10))
+    tab.reload()
+    expect_opening_at(tab, "T6")
+    eve.send(Server.following.set_followed(ids[10], true))
+    tab.reload()
+    expect_opening_at(tab, "T11")
+    tab.visit("/tables/{ids[3]}")
+    expect_opening_at(tab, "T4")
+    tab.visit("/warnings/{warning}")
+    expect_opening_at(tab, "T6")
+
+    relink(eve, ids[6], [])
+    remove_table(eve, ids[5])
+    tab.reload()
+    expect_opening_at(tab, "T11")
+  })
+}
+
+test "when a warning brings more tables into a diagram, it stays readable and in place" {
+  play(() => {
+    eve = signed_in("admin")
+    ids = add_copies(eve, 20)
+    _ = warn(eve, ids[18], feb_2026(10, 10))
+    tab = open_at(eve, laptop, "/diagram?show=bad")
+    _ = warn(eve, ids[9], feb_2026(10, 10))
+    expect becomes_true(15s, () => tab.count(css(".box")) == 11)
+    expect_opening_at(tab, "T19")
+
+    move_to(tab, "T14")
+    expect_in_place(tab, "T14", () => { _ = warn(eve, ids[0], feb_2026(3, 3)) })
+    expect tab.count(css(".box")) == 20
+
+    // Nor does a turn of the screen lose the reader's place.
+    tab.resize(800, 390)
+    wait(1s)
+    expect_opening_at(tab, "T14")
+  })
+}
+
+test "Tab brings each box into view" {
+  play(() => {
+    eve = signed_in("admin")
+    _ = add_copies(eve, 4)
+    tab = open_at(eve, phone, "/diagram")
+    tab.focus(css(frame))
+    for number in 1..=4 {
+      tab.press("tab")
+      expect tab.is_focused(box_of("T{number}"))
+      expect_opening_at(tab, "T{number}")
+    }
   })
 }
