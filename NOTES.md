@@ -59,3 +59,7 @@ Tables:
 
 Diagrams:
 - A box gives its earliest runs of bad days, about two lines of them and at least one, and counts the rest, as in "+2 more". Its tip and the table's screen give them all.
+- A diagram opens with its names and dates in type of at least 10 pixels. It opens whole if it fits its frame at that size, and otherwise at 11 pixels, with a line that says there's more. The frame is never taller than the window has room for under the Diagram screen's heading, unless the window is very low.
+- It opens at the screen's own table or the warned one, or else at a followed table with bad days, any table with some, or any table. On a warning's screen, only that warning's days count. The page itself doesn't scroll to the diagram.
+- A colleague's change or a turn of the screen keeps the reader's place, and the type's size once they've moved. After "Show all" it stays whole.
+- Tab brings each box into view, and a printout has the whole diagram.

@@ -35,20 +35,24 @@ fn type_size(tab: BrowserTab) -> F64 {
   (lines.map(line => line.height).min() else never) / 1.25
 }
 
-// Drags the diagram by the frame's corner, as often as it takes to bring a box into view.
+// Drags the diagram so that a box is in the frame's middle, or as near as one drag can get it.
+fn drag_toward(tab: BrowserTab, name: Str) {
+  (box, edges) = (tab.bounding_box(box_of(name)), tab.bounding_box(css(frame)))
+  (x, y) = (edges.width / 2.0, edges.height / 2.0)
+  across = ((edges.x + x - box.x - box.width / 2.0) / 2.0).clamp(10.0 - x, x - 10.0)
+  down = ((edges.y + y - box.y - box.height / 2.0) / 2.0).clamp(10.0 - y, y - 10.0)
+  tab.point_at(css(frame), x - across, y - down)
+  tab.pointer_down()
+  tab.point_at(css(frame), x, y)
+  tab.point_at(css(frame), x + across, y + down)
+  wait(1s)  // A drag that's still moving when it's let go would glide on.
+  tab.pointer_up()
+}
+
 fn move_to(tab: BrowserTab, name: Str) {
   for _ in 0..40 {
     if is_in_view(tab, name) { return }
-    (box, edges) = (tab.bounding_box(box_of(name)), tab.bounding_box(css(frame)))
-    (x, y) = (edges.width / 2.0, edges.height / 2.0)
-    across = (edges.x + x - box.x - box.width / 2.0).clamp(10.0 - x, x - 10.0)
-    down = (edges.y + y - box.y - box.height / 2.0).clamp(10.0 - y, y - 10.0)
-    tab.point_at(css(frame), x - across, y - down)
-    tab.pointer_down()
-    tab.point_at(css(frame), x, y)
-    tab.point_at(css(frame), x + across, y + down)
-    wait(1s)  // A drag that's still moving when it's let go would glide on.
-    tab.pointer_up()
+    drag_toward(tab, name)
   }
 
   expect is_in_view(tab, name)
@@ -214,7 +218,7 @@ test "when a warning brings more tables into a diagram, it stays readable and in
     expect becomes_true(15s, () => tab.count(css(".box")) == 11)
     expect_opening_at(tab, "T19")
 
-    move_to(tab, "T14")
+    for _ in 0..2 { drag_toward(tab, "T14") }
     expect_in_place(tab, "T14", () => { _ = warn(eve, ids[0], feb_2026(3, 3)) })
     expect tab.count(css(".box")) == 20
 
@@ -225,16 +229,23 @@ test "when a warning brings more tables into a diagram, it stays readable and in
   })
 }
 
-test "Tab brings each box into view" {
+test "Tab brings each box into view, and paper gets them all" {
   play(() => {
     eve = signed_in("admin")
-    _ = add_copies(eve, 4)
-    tab = open_at(eve, phone, "/diagram")
-    tab.focus(css(frame))
-    for number in 1..=4 {
-      tab.press("tab")
-      expect tab.is_focused(box_of("T{number}"))
-      expect_opening_at(tab, "T{number}")
+    source = eve.send(Server.tables.add(table_of("T0")))
+    for number in 1..=30 {
+      _ = eve.send(Server.tables.add(table_of("T{number}", [(source, :daily)])))
     }
+
+    tab = open_at(eve, phone, "/tables/{source}")
+    tab.focus(css(frame))
+    for number in 0..=30 {
+      tab.press("tab")
+      expect tab.is_focused(box_of("T{number}")) and is_in_view(tab, "T{number}")
+      expect 0.0 < tab.bounding_box(box_of("T{number}")).y < 800.0
+    }
+
+    tab.set_printing(true)
+    expect count_in_view(tab) == 31
   })
 }

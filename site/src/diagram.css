@@ -2,8 +2,17 @@
 .diagram :global(.zoomable-frame) { background: none }
 figcaption { padding: 0.5rem 1rem; border-top: 1px solid var(--border); color: var(--muted-foreground); font-size: 0.8125rem }
 
-/* The room at the bottom is for the zoom buttons. */
-svg { display: block; box-sizing: content-box; width: 100%; height: auto; padding-block: 0.5rem 2.75rem }
+/* The frame fits the window, under the Diagram screen's heading. The zoom buttons have a strip below it, where they cover nothing. */
+.diagram :global(.zoomable) {
+  box-sizing: content-box;
+  height: clamp(11rem, var(--natural-height), 100svh - var(--look-bars) - 18rem);
+  padding-bottom: 3rem;
+}
+.more { display: flex; align-items: center; height: 3rem; margin: -3rem 8rem 0 1rem; font-size: 0.8125rem; font-weight: 550; line-height: 1.25 }
+
+.diagram :global(.zoomable-fit) { width: var(--picture-width) }
+svg { display: block; width: 100% }
+.measuring svg { visibility: hidden }
 
 .link-line { fill: none; stroke: var(--muted-foreground); stroke-opacity: 0.45; stroke-width: 1.5 }
 .link-line.bad { stroke: var(--bad); stroke-opacity: 0.85; stroke-width: 2 }
@@ -29,7 +38,6 @@ svg { display: block; box-sizing: content-box; width: 100%; height: auto; paddin
   border-radius: 5px;
   background: var(--card);
   color: var(--foreground);
-  font-size: 13px;
   line-height: 1.25;
   overflow-wrap: anywhere;
   text-decoration: none;
@@ -45,5 +53,12 @@ svg { display: block; box-sizing: content-box; width: 100%; height: auto; paddin
 .bad .days { color: var(--bad); font-weight: 600 }
 .star { color: #e0a010 }
 
-/* A phone shows the whole diagram very small, so it needs room to zoom in. */
-@media (width < 40rem) { svg { min-height: 16rem } }
+/* Paper can't be dragged, so it gets the whole diagram. */
+@media print {
+  .diagram :global(.zoomable-picture) { scale: none !important; translate: none !important }
+  .diagram :global(.zoomable) { height: auto; padding: 0 }
+  .diagram :global(.zoomable-frame) { container-type: normal }
+  .diagram :global(.zoomable-fit) { width: 100% }
+  svg { height: auto !important; max-height: var(--natural-height) }
+  .more { display: none }
+}

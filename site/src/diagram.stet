@@ -1,8 +1,11 @@
 // A drawing of some tables and the links between them, with the bad days in each.
 import browser
+import page
 import extra/zoomable { Zoomable }
+import extra/zoomable/zoom { Zoom }
 import ../../src/board { ListedTable }
 import ./dates
+import ./diagram_frame { Framing, Pair }
 import ./diagram_layout { Layout, Link, Place, box_width }
 import ./links
 import ../../share/days
@@ -13,27 +16,64 @@ const days_characters = 32
 const box_padding = 14
 const usual_height = 63  // for a box that hasn't been measured yet
 
-// A link to a table that isn't among `tables` is left out.
+// A link to a table that isn't among `tables` is left out. A screen can have one diagram.
 pub view Diagram(tables: List<ListedTable>, current_id: Str = "", if_not_bad: Str = "Clean") {
-  var figure: HTMLElement? = none
   var heights = Map<Text, Int>()  // by table
+  var frame: Pair? = none
+  var framed: Framing? = none  // what `zoom` was worked out for
+  var zoom = Zoom.new()
+  var subject_id = ""
   live ids = tables.map(table => table.id)
   live layout = Layout.of(links_of(tables), @ids.map(id => @heights.get(id) else usual_height))
+  live framing = @frame.map(frame => framing_of(@layout, @ids, frame))
+  live picture = @framed?.picture() else Pair { x: 0.0, y: 0.0 }
 
   // Only the browser knows how many lines a name takes, in the reader's fonts.
   task measure_boxes {
-    restart on @ids, @figure
+    restart on @ids
 
-    root = @figure else return
     await next_draw()
-    observer = ResizeObserver(_ => @heights = box_heights(root))
-    for part in root.query_selector_all(".name, .days") { observer.observe(part) }
+    observer = ResizeObserver(_ => @heights = box_heights())
+    for part in document.query_selector_all(".box > .name, .box > .days") { observer.observe(part) }
     await until false
   }
 
-  <figure class="diagram" on.mount={@figure = element}>
-    <Zoomable label="Diagram">
-      <svg viewBox="0 0 {@layout.width} {@layout.height}" style.max-height="{@layout.height}px">
+  task measure_frame {
+    await page.watch_rect(".zoomable-frame", found => {
+      if found is some(rect) and rect.width >= 1.0 and rect.height >= 1.0 {
+        @frame = Pair { x: rect.width.floor(), y: rect.height.floor() }
+      }
+    })
+  }
+
+  task keep_place {
+    restart on @framing
+
+    now = @framing else return
+    if not @ids.has(@subject_id) { @subject_id = subject_of(tables, current_id) else return }
+    @zoom = if @framed is some(before) {
+      now.carry(before, @zoom, @subject_id)
+    } else {
+      now.opening(@subject_id)
+    }
+
+    @framed = now
+  }
+
+  <figure class="diagram" class.measuring={@framed is none}>
+    <Zoomable
+      label="Diagram"
+      fills
+      zoom={edit @zoom}
+      most={@framed?.most() else 1.0}
+      style.--natural-height="{@layout.height}px"
+      style.--picture-width="{@picture.x}px"
+    >
+      <svg
+        viewBox="0 0 {@layout.width} {@layout.height}"
+        style.height="{@picture.y}px"
+        style.font-size="{diagram_frame.type_size}px"
+      >
         for line in @layout.lines key (line.source, line.target) {
           <path
             class="link-line"
@@ -52,10 +92,14 @@ pub view Diagram(tables: List<ListedTable>, current_id: Str = "", if_not_bad: St
             place={@layout.boxes[i]}
             is_current={table.id == current_id}
             if_not_bad={if_not_bad}
+            on.tab_to={if @framed is some(it) { @zoom = it.showing(table.id, @zoom.scale) }}
           />
         }
       </svg>
     </Zoomable>
+    if @framed is some(it) and not it.shows_all(@zoom) {
+      <p class="more">"There's more. Drag to see it."</p>
+    }
     <figcaption>
       "Data flows from left to right. A red line carries bad days, and one with no label is a daily copy."
     </figcaption>
@@ -78,9 +122,23 @@ fn links_of(tables: [ListedTable]) -> List<List<Link>> {
   })
 }
 
-fn box_heights(figure: HTMLElement) -> Map<Text, Int> {
+// Returns the table that the diagram opens at.
+fn subject_of(tables: [ListedTable], current_id: Str) -> Text? {
+  tables.min_by(table => (table.id != current_id, table.bad.is_empty(), not table.is_followed))?.id
+}
+
+fn framing_of(layout: Layout, ids: [Text], frame: Pair) -> Framing {
+  var middles = Map<Text, Pair>()
+  for i, box in layout.boxes {
+    middles[ids[i]] = Pair { x: F64(box.x + box_width / 2), y: F64(box.y + box.height / 2) }
+  }
+
+  Framing { frame, size: Pair { x: F64(layout.width), y: F64(layout.height) }, middles }
+}
+
+fn box_heights() -> Map<Text, Int> {
   var heights = Map<Text, Int>()
-  for box in figure.query_selector_all(".box") {
+  for box in document.query_selector_all(".box") {
     id = box.get_attribute("data-table") else panic("a box has an id")
     heights[id] = height_of(box, ".name") + max(height_of(box, ".days"), days_height) + box_padding
   }
@@ -92,7 +150,7 @@ fn height_of(box: Element, part: Str) -> Int {
   box.query_selector(part)?.client_height else panic("a box has a name and days")
 }
 
-view TableBox(table: ListedTable, place: Place, is_current: Bool, if_not_bad: Str) {
+view TableBox(table: ListedTable, place: Place, is_current: Bool, if_not_bad: Str, on.tab_to) {
   live runs: List<Text> = if table.bad.is_empty() { [if_not_bad] } else { dates.runs_of(table.bad) }
   live verdict = @runs.join(", ")
   live brief = dates.abridge(@runs, days_characters)
@@ -108,6 +166,7 @@ view TableBox(table: ListedTable, place: Place, is_current: Bool, if_not_bad: St
       data-tip="{table.name}: {@verdict}"
       data-table={table.id}
       draggable="false"
+      on.focus={if page.exists(".box:focus-visible") { on.tab_to() }}
     >
       <span class="name">
         for i, piece in pieces_of(table.name) key i { {piece}<wbr/> }
