@@ -2,7 +2,12 @@
 import test_tabs { BoundingBox, css }
 import server/scenarios
 import ./boxes { Freight, freight_names, open_at, phone, stem }
+import ./example { id_of }
+import ./following
+import ./kept_days { feb_2026 }
 import ./main { play }
+import ./tables { relink }
+import ./warnings { warn }
 
 with scenarios, test_tabs
 
@@ -32,5 +37,39 @@ test "how the dates widen has each name on one line, and its bar below" {
     }
 
     expect not tab.overflows_horizontally(css("html"))
+  })
+}
+
+test "no row squeezes a name on a phone, however many days it has" {
+  set_time_limit(2m)
+  play(() => {
+    Freight { eve, raw, weekly, warning } = Freight()
+    eve.send(Server.following.set_followed(weekly, true))
+    for day in 3..3 + 2 * each(0, 2, 9) by 2 { _ = warn(eve, raw, feb_2026(day, day)) }
+    relink(eve, id_of(eve, "{stem}monthly"), [])  // so that it has kept days
+
+    tab = open_at(eve, phone, "/")
+    var squeezed = List<Text>()
+    screens: List<Text> = [
+      "/",
+      "/rebuilds",
+      "/tables",
+      "/history",
+      "/tables/{weekly}",
+      "/warnings/{warning}",
+      "/tables/{raw}/warn",
+    ]
+    for address in screens {
+      tab.visit(address)
+      if address.ends_with("/warn") { tab.type("First bad day", "2026-02-03") }
+      names = css("main a:not(.box), .causes small", showing: stem)
+      for i, box in tab.bounding_boxes(names) {
+        if not is_one_line(box) { squeezed.push("{tab.texts(names)[i]} on {tab.title()}") }
+      }
+
+      expect not tab.overflows_horizontally(css("html"))
+    }
+
+    expect squeezed == []
   })
 }
