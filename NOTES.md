@@ -63,3 +63,6 @@ Diagrams:
 - It opens at the screen's own table or the warned one, or else at a followed table with bad days, any table with some, or any table. On a warning's screen, only that warning's days count. The page itself doesn't scroll to the diagram.
 - A colleague's change or a turn of the screen keeps the reader's place, and the type's size once they've moved. After "Show all" it stays whole.
 - Tab brings each box into view, and a printout has the whole diagram.
+
+On a phone:
+- A table's name or a warning's title has its row's whole width, with the dates, bar, badge or button below it. In the list of tables, a name shares its line with the Follow button.

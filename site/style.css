@@ -42,3 +42,11 @@ main { overflow-wrap: break-word }
 .forecast { --gap: 0.5rem }
 dialog [role=combobox] { width: 100% }
 .list small { white-space: normal }
+
+/* A row's dates, badge or button go below its name before they squeeze it, and on a phone they always do. */
+.list:is(.others, :has(.cause-days)) > li { flex-wrap: wrap; row-gap: 0.375rem }
+.list:is(.others, :has(.cause-days)) > li > div { flex-basis: 14rem }
+@media (width < 40rem) {
+  .list:is(.others, :has(.cause-days)) > li > div { flex-basis: 100% }
+  .cause-days { text-align: start }
+}

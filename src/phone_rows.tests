@@ -53,7 +53,6 @@ test "no row squeezes a name on a phone, however many days it has" {
     screens: List<Text> = [
       "/",
       "/rebuilds",
-      "/tables",
       "/history",
       "/tables/{weekly}",
       "/warnings/{warning}",

@@ -1,6 +1,7 @@
 .reports { display: grid; grid-template-columns: repeat(auto-fill, minmax(min(100%, 24rem), 1fr)); gap: 1rem }
 .card { --gap: 0.75rem; align-content: start; justify-content: stretch }
 .heading, .ends { display: flex; align-items: center; justify-content: space-between; gap: 0.5rem }
+.heading { flex-wrap: wrap }
 .heading h2 { margin: 0; font-size: 1rem }
 .ends { margin-top: 0.25rem; color: var(--muted-foreground) }
 

@@ -13,3 +13,10 @@ a:hover { text-decoration: underline }
 .bar.bad { background: var(--bad) }
 .outcome { color: var(--good); font-weight: 500 }
 .outcome.bad { color: var(--bad) }
+
+/* On a phone a name has the row to itself, with its bar and then its dates below. */
+@media (width < 40rem) {
+  .spread { grid-template-columns: minmax(0, 1fr); gap: 0.25rem }
+  .axis { grid-column: 1 }
+  .outcome:not(:last-child) { margin-bottom: 0.75rem }
+}
