@@ -8,6 +8,8 @@ Open http://127.0.0.1:8081 and sign in. **Load an example** fills an empty board
 
 Changing a table's inputs keeps the bad days that it would lose, unless the change is marked as correcting a mistake. The board doesn't know when a link began, though. So a new link or table picks up earlier warnings, and an old rebuild from clean inputs counts against them, though its engineer was never shown them.
 
+A diagram opens in readable type, and is dragged or zoomed if it doesn't fit. Stet's zoomable enlarges by 1,000 times at most, so on a phone the type opens below 10 pixels once a board has about 1,400 layers, or 6,000 tables in one.
+
 NOTES.md has the rules, and what was decided where the spec is silent.
 
 ## What's proved and what's tested
@@ -33,6 +35,8 @@ Proved for every mutation, and checked on every write too:
 
 Proved in src/privacy.stet: what other people follow or have dismissed makes no difference to a reply, a refusal or the public rows that are saved, in any export about tables, warnings, rebuilds, the history, the board or following. That says nothing of timing. For loading the example and for accounts, it's only tested.
 
+Proved in site/src/dates.stet: when a box's list of runs of days is shortened, it keeps at least one, cuts none short, and counts the rest. How a run is worded, and that the box has room for it, are only tested.
+
 Only tested:
 - That a valid table, link, warning or withdrawal is accepted, and that a table is saved as it was sent.
 - What the warnings' own screens, the preview and the history are sent, and the board's names, titles and order, and which of its tables the reader follows.
@@ -42,16 +46,18 @@ Only tested:
 
 src/standing.tests compares the whole server with a plain model that walks a date at a time. It lists, relinks and removes tables between warnings, sends rebuilds from old screens, and crosses a new year and a leap day. src/open_screens.tests checks that a colleague's change stops a press, after a tab has been hidden, offline or signed out, and only one. src/returning_forms.tests leaves the rebuild form in each way, and comes back.
 
+src/links.tests follows every link of every screen, and checks where it leads. src/boxes.tests, frames.tests and phone_rows.tests measure the diagram and a phone's rows in Chromium. No other browser has been tried.
+
 Only checked on every write, and tested: that an analyst can't set someone else's name, and that no two tables have the same name.
 
 ## The code
-    stet test --scripts    # runs the tests, and opens the built page in Chromium
+    stet test --scripts    # runs the tests and the built page, which takes Chromium
     stet prove             # proves the claims
     stet accept            # records the stored types after they change
 
 - share/ has spans of days, and the three ways to draw on a table. `feeds`, in draws.stet, is the definition that the proofs rest on.
 - src/ is the server. Start at meaning.stet, and then lineage.stet, damage.stet and standing.stet. Bad days are worked out from the history for each request. A change of inputs saves the days that it keeps in its entry. src/proofs/ has the lemmas.
-- site/ is the page. It uses Stet's look, data tables, zoomable, dialogs, toasts, tabs, tooltips, combobox and drafts. It leaves out tree_view, since a table can have several parents. A table's inputs are plain selects, since the combobox's `SelectField` edits an optional and an input always has a source. site/src/decisions.stet takes the place of `calls.deciding_on`, which misses a change that comes while someone signs in again.
+- site/ is the page. It uses Stet's look, data tables, zoomable, dialogs, toasts, tabs, tooltips, combobox and drafts. It leaves out tree_view, since a table can have several parents. A table's inputs are plain selects, since the combobox's `SelectField` edits an optional and an input always has a source. site/src/decisions.stet takes the place of `calls.deciding_on`, which misses a change that comes while someone signs in again. A diagram has the browser measure its boxes and its frame, so it appears once the script has loaded, and any scene that shows one runs in Chromium.
 
 ## Putting it online
 Stet's pages are experimental, and `stet doc KNOWN.pages` lists their known bugs.
