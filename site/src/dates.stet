@@ -25,11 +25,17 @@ pub fn abridge(runs: [Text], room: Int) -> List<Text> {
   // No run is cut short, at least one is given, and the rest are counted.
   claim result == runs
     or any shown in 1..runs.size { result == runs[..shown] + ["+{runs.size - shown} more"] }
+  claim if fits(runs, room) { result == runs } else { fits(result, room) or result.size <= 2 }
 
   if runs.size <= 1 or fits(runs, room) { return runs }
 
   var shown = 1
-  while shown + 1 < runs.size and fits(first_runs(runs, shown + 1), room) { shown += 1 }
+  while shown + 1 < runs.size and fits(first_runs(runs, shown + 1), room) {
+    invariant 1 <= shown < runs.size and (shown == 1 or fits(first_runs(runs, shown), room))
+
+    shown += 1
+  }
+
   first_runs(runs, shown)
 }
 
