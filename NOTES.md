@@ -7,7 +7,7 @@ There are none.
 Who may do what:
 - A visitor sees nothing. Only people who were invited see the board.
 - An analyst sees every table, warning and rebuild, and chooses what to follow.
-- An engineer also lists, changes and removes tables, posts and withdraws warnings, records rebuilds, and invites or disables analysts.
+- An engineer also lists, changes and removes tables, posts and withdraws warnings, records rebuilds and backfills, and invites or disables analysts.
 - An admin also gives out roles, and can load an example onto an empty board.
 - Nobody sees or changes what someone else follows or has dismissed.
 
@@ -16,7 +16,9 @@ The data:
 - A listed table's bad day only becomes clean by a rebuild from clean inputs, a withdrawal, or a change that's marked as correcting a mistake.
 - A rebuild clears a day only if all its inputs were clean when it was recorded, whatever the engineer's screen showed.
 - No day is shown as clean while a day that it's built from is bad, kept days included.
-- Recording a rebuild never clears a warning that its engineer hasn't been shown.
+- Recording a rebuild or a backfill never clears a warning that its engineer hasn't been shown.
+- A backfill leaves exactly the bad days that recording its rebuilds singly, inputs first, would leave at that moment. It's saved whole or not at all.
+- A backfill never records a table or a day that its engineer didn't choose.
 - No table is built from itself, however indirectly, or from one that isn't listed.
 - History is never rewritten, and nobody acts in someone else's name.
 
@@ -49,6 +51,17 @@ The rebuild form:
 - Once anything is typed, the form comes back after a reload, Back, a link or a closed tab, with its note and both dates. It's the same form, so a warning that has come since it was first opened stops one press. A form that brings nothing back is a new one.
 - That draft stays on the device, even through a sign-out, until it's recorded, canceled or discarded, or has been left for six months.
 
+Backfills:
+- An open warning's screen offers a form for the tables and days where that warning is still bad, kept days included. The Rebuilds screen offers one for every bad day. Neither does if there are none.
+- A row comes after everything that it's built from, by today's links. None starts ticked. An optional first and last day cut every row's days, and a row with none left isn't recorded.
+- A row names every warning on the days that it has left. A ticked one says which would be cleared, and which each input would hold back, counting the other ticks.
+- One press records a rebuild of each ticked row's days, inputs first, by the links at that moment. With no days ticked, or dates out of order, it records nothing and says why. A double click or a retry records it once.
+- A backfill has a screen of its own, with each table's rebuilt, cleared and held-back days. The press opens it, and so does its one item on the History screen. A table's own history gives that table's part.
+- A form's rows keep the days that they opened with, even once a colleague has rebuilt those. A removed table drops out.
+- If any row's table, ticked or not, gains or loses a warning or is removed, the next press is stopped once, and the form says what changed. So it is if a warning that the table already had spreads to the row's days.
+- If a change reaches the server first, and the backfill would clear a warning that a row didn't show, or includes a removed table, nothing is recorded. The refusal names each such table, and each such warning with the tables that it has reached. None of those stops a further press.
+- Once anything is ticked or typed, the form comes back whole, as the rebuild form does, and a press just after a stop is stopped too. Each warning has its own, and so has the Rebuilds screen. Cancel or discard it to get a new one, with the new bad days.
+
 Tables:
 - No two tables have the same name, whatever its capitals.
 - The history doesn't record a change of name, kind or description, and earlier entries show the new name.
@@ -65,4 +78,4 @@ Diagrams:
 - Tab brings each box into view, and a printout has the whole diagram.
 
 On a phone:
-- A table's name or a warning's title has its row's whole width, with the dates, bar, badge or button below it. In the list of tables, a name shares its line with the Follow button.
+- A table's name or a warning's title has its row's whole width, with the dates, bar, badge or button below it. In the list of tables, a name shares its line with the Follow button, and in a backfill's form with its tick box.
