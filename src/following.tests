@@ -64,6 +64,7 @@ test "a screen that's left open shows a new warning, and a new day" with scenari
     tab.click("Follow On-Time Delivery")
     _ = warn(admin, id_of(admin, "gps_pings"), feb(1, 1))
     expect becomes_true(15s, () => tab.texts(css(".bad-days")) == ["Feb 1–14"])
+    expect tab.texts(css("hgroup p")) == ["The one that you follow has bad days."]
     expect tab.texts(css(".ends small")) == ["Jan 31", "Today"]
     wait(21m)
     expect tab.texts(css(".ends small")) == ["Feb 1", "Today"]
@@ -83,7 +84,7 @@ test "a removed report stays on each follower's first screen, until they dismiss
     tabs = [ann, bob, cy].map(reader => reader.open_tab("/"))
     expect tabs.map(tab => tab.texts(css("article h2")).join(", ")) == ["Weekly", "Weekly", ""]
     for tab in tabs[..2] {
-      expect tab.texts(css("hgroup p")) == ["1 of the 1 that you follow has been removed."]
+      expect tab.texts(css("hgroup p")) == ["The one that you follow has been removed."]
       expect tab.has_text(css("article"), "eve removed it on Mar 1, 2027, 9:00")
       expect tab.has_text(css("article"), "no longer checked")
       expect tab.texts(css(".bad-days")) == ["Feb 10–16 2026"]

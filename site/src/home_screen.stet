@@ -60,6 +60,7 @@ fn summary(listed: [ListedTable], removed: Int) -> Text {
 }
 
 fn some_have(count: Int, total: Int) -> Text {
+  if total == 1 { return "The one that you follow has" }
   "{count} of the {total} that you follow {if count == 1 { "has" } else { "have" }}"
 }
 
