@@ -128,6 +128,6 @@ fn rebuild(edit db: State, tx: Tx, ids: [Text], sample: Sample, rebuilt: Span, n
   claim db.builds_on(old db, tx.user_id)
 
   id = ids[Int(sample)]
-  outcome = Standing.of(db.public()).rebuild_of(id, rebuilt, note)
+  outcome = Standing.of(db.public()).rebuild_of(id, [rebuilt], note)
   _ = db.record(tx, id, sample.title, :rebuilt(outcome))
 }

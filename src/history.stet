@@ -13,8 +13,15 @@ pub data Warning { days: Span, title: Headline, details: Note = "" }
 pub data Withdrawal { warning: Int, reason: Headline }
 
 // Of the days that were rebuilt, `held` had a bad input at the time, and `cleared` stopped being
-// bad.
-pub data Rebuild { days: Span, cleared: List<Span>, held: List<Span>, note: Note = "" }
+// bad. A backfill is saved as one rebuild for each of its tables, and goes by the number of the
+// first one's entry.
+pub data Rebuild {
+  days: List<Span>,
+  cleared: List<Span>,
+  held: List<Span>,
+  note: Note = "",
+  backfill: Int? = none,
+}
 
 // One of a table's inputs, by the name that it had at the time.
 pub data Source { name: Text, draw: Draw }
@@ -48,6 +55,21 @@ pub type Event =
 
 // An entry keeps its table's name, so that it still makes sense once that's removed.
 pub data Entry { table_id: Text, table_name: Text, author_id: Text, at: Moment, event: Event }
+
+// ## Rebuilds as they were saved before there were backfills
+
+pub Rebuild is store.Row {
+  version = 2
+
+  fn upgrade(take old: RebuildV1) -> Rebuild {
+    RebuildV1 { days, cleared, held, note } = take old
+    Rebuild { days: [days], cleared, held, note }
+  }
+}
+
+data RebuildV1 { days: Span, cleared: List<Span>, held: List<Span>, note: Note = "" }
+
+pub RebuildV1 is store.Row
 
 // ## Entries as the first release saved them
 

@@ -1,3 +1,5 @@
+import ../share/days { feb }
+
 test "a change of inputs that the first release saved keeps no days, and isn't a correction" {
   sources: List<Source> = [Source { name: "New", draw: :rolling(7) }]
   saved = EntryV1 {
@@ -10,4 +12,10 @@ test "a change of inputs that the first release saved keeps no days, and isn't a
 
   expect Entry.upgrade(saved).event
     == :relinked(Relink { sources, kept: Map(), is_correction: false })
+}
+
+test "a rebuild that was saved with one run of days has just that run, and isn't in a backfill" {
+  saved = RebuildV1 { days: feb(9, 12), cleared: [feb(9, 9)], held: [feb(11, 12)], note: "Job 1" }
+  expect Rebuild.upgrade(saved)
+    == Rebuild { days: [feb(9, 12)], cleared: [feb(9, 9)], held: [feb(11, 12)], note: "Job 1" }
 }

@@ -84,7 +84,7 @@ pub spec fn Saved.lifts(self, number: Int, id: Text, day: Day, warning: Int) -> 
   match entry.event {
     :withdrawn(withdrawal) => withdrawal.warning == warning
     :rebuilt(rebuild) => entry.table_id == id
-      and rebuild.days.has(day)
+      and covers(rebuild.days, day)
       and not covers(rebuild.held, day)
       and not @has_bad_input(number, id, day)
     :warned(_) | :listed(_) | :relinked(_) | :removed(_) => false
@@ -115,9 +115,9 @@ pub spec fn Saved.has_bad_input(self, end: Int, id: Text, day: Day) -> Bool {
 pub spec fn Saved.is_outcome(self, end: Int, id: Text, rebuild: Rebuild) -> Bool {
   every day: Day {
     is_blocked = @has_bad_input(end, id, day)
-    covers(rebuild.held, day) == (rebuild.days.has(day) and is_blocked)
+    covers(rebuild.held, day) == (covers(rebuild.days, day) and is_blocked)
       and covers(rebuild.cleared, day)
-        == (rebuild.days.has(day) and @is_bad(end, id, day) and not is_blocked)
+        == (covers(rebuild.days, day) and @is_bad(end, id, day) and not is_blocked)
   }
 }
 

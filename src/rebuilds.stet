@@ -77,7 +77,7 @@ export mutation record(
   table = tables.find(db.public(), table_id)
   rebuilt = warnings.checked_span(first, last)
   standing = Standing.of(db.public())
-  rebuild = standing.rebuild_of(table_id, rebuilt, note)
+  rebuild = standing.rebuild_of(table_id, [rebuilt], note)
   check_were_seen(db.public(), standing.marks(table_id), seen.value, rebuild.cleared)
   _ = db.record(tx, table_id, table.name, :rebuilt(rebuild))
   Outcome { cleared: rebuild.cleared, held: rebuild.held }

@@ -87,7 +87,7 @@ fn replay(edit damage: Damage, db: Public, catalog: Catalog, number: Int, entry:
     // The damage tests the inputs again, since a link may have been added.
     (:rebuilt(rebuild), some(table)) => {
       proof has_the_same_bad_inputs(catalog, damage, saved, number, entry.table_id, table)
-      damage.rebuild(table, days.without([rebuild.days], rebuild.held))
+      damage.rebuild(table, days.without(rebuild.days, rebuild.held))
     }
     (:rebuilt(_), none) => {}
     (:relinked(relink), _) => keep_days(edit damage, db, catalog, number, relink.kept)
@@ -202,11 +202,11 @@ pub fn Standing.bad_table_counts(self) -> Map<Int, Int> {
 }
 
 // Returns what a rebuild of these days would do, if it were recorded now.
-pub fn Standing.rebuild_of(self, table_id: Str, rebuilt: Span, note: Note) -> Rebuild {
+pub fn Standing.rebuild_of(self, table_id: Str, rebuilt: [Span], note: Note) -> Rebuild {
   claim result.days == rebuilt and @saved.is_outcome(@end, table_id, result)
 
-  held = days.common([rebuilt], @blocked_days(table_id))
-  cleared = days.without(days.common([rebuilt], @bad_days(table_id)), held)
+  held = days.common(rebuilt, @blocked_days(table_id))
+  cleared = days.without(days.common(rebuilt, @bad_days(table_id)), held)
   Rebuild { days: rebuilt, cleared, held, note }
 }
 

@@ -192,7 +192,7 @@ fn Trial.check_nothing_is_lost(edit self) {
       expect lost.is_empty() or match latest.event {
         :withdrawn(withdrawal) => withdrawal.warning == cause.warning
         :rebuilt(rebuild) => latest.table_id == was.id and lost.all(day => {
-          dates_of([rebuild.days]).has(day) and not dates_of(was.blocked).has(day)
+          dates_of(rebuild.days).has(day) and not dates_of(was.blocked).has(day)
         })
         :relinked(relink) => relink.is_correction
         else => false

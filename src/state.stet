@@ -173,7 +173,7 @@ fn State.is_sound(self, number: Int) -> Bool {
 
   entry = @history.get(number) else return true
   :rebuilt(rebuild) = entry.event else return true
-  counted = days.without([rebuild.days], rebuild.held) + rebuild.cleared
+  counted = days.without(rebuild.days, rebuild.held) + rebuild.cleared
   days.are_apart(counted, Standing.before(@public(), number).blocked_days(entry.table_id))
 }
 

@@ -73,9 +73,9 @@ fn may_record(rebuild: Rebuild) -> Bool {
 }
 
 test "a rebuild only counts for days whose inputs were clean" {
-  expect may_record(Rebuild { days: feb(1, 28), cleared: [], held: [feb(9, 10)] })
-  expect not may_record(Rebuild { days: feb(1, 28), cleared: [], held: [feb(9, 9)] })
-  expect not may_record(Rebuild { days: feb(1, 28), cleared: [feb(10, 10)], held: [feb(9, 10)] })
+  expect may_record(Rebuild { days: [feb(1, 28)], cleared: [], held: [feb(9, 10)] })
+  expect not may_record(Rebuild { days: [feb(1, 28)], cleared: [], held: [feb(9, 9)] })
+  expect not may_record(Rebuild { days: [feb(1, 28)], cleared: [feb(10, 10)], held: [feb(9, 10)] })
 }
 
 test "a removal that the first release saved has nothing for its followers" {

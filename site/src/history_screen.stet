@@ -62,7 +62,7 @@ fn deed(event: Event) -> Text {
     :removed(_) => "removed"
     :warned(warning) => "warned about {dates.describe([warning.days])} in"
     :withdrawn(_) => "withdrew a warning about"
-    :rebuilt(rebuild) => "rebuilt {dates.describe([rebuild.days])} in"
+    :rebuilt(rebuild) => "rebuilt {dates.describe(rebuild.days)} in"
   }
 }
 
