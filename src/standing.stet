@@ -64,6 +64,20 @@ pub fn Standing.before(db: Public, number: Int) -> Standing {
   Standing { catalog, damage, saved: proof_only(db.saved()), end: proof_only(number) }
 }
 
+// Takes in the first of the entries that were left out.
+pub fn Standing.advance(edit self, db: Public, number: Int) {
+  proved require identical(@saved, db.saved()) and @end == number and number < Int.max_value()
+  claim identical(@saved, db.saved()) and @end == number + 1
+
+  if db.history.get(number) is some(entry) {
+    replay(edit @damage, db, @catalog, number, entry)
+  } else {
+    proof meaning.nothing_changes_between_entries(db.saved(), number, number + 1)
+  }
+
+  @end = proof_only(number + 1)
+}
+
 fn replay(edit damage: Damage, db: Public, catalog: Catalog, number: Int, entry: Entry) {
   spec saved = db.saved()
   proved require number < Int.max_value() and identical(saved.history.get(number), some(entry))

@@ -107,7 +107,7 @@ pub State is saved_state.Stored {
     kept_signed = tx.keeps_rule("nobody acts in someone else's name", is_signed)
     proved require kept_signed
 
-    had_clean_inputs = history.all_changes(before.history, (number, _, _) => after.is_sound(number))
+    had_clean_inputs = after.is_sound_since(before)
     kept_clean_inputs =
       tx.keeps_rule("a rebuild only counts for days whose inputs were clean", had_clean_inputs)
     proved require kept_clean_inputs
@@ -167,14 +167,33 @@ pub proof fn an_empty_board_can_be_built() {
   prove catalog.is_build_order(State {}.tables.contents(), Map())
 }
 
-// Returns false if this entry is a rebuild that counts for a day which had a bad input.
-fn State.is_sound(self, number: Int) -> Bool {
+// Returns false if a rebuild has been added that counts for a day which had a bad input. A backfill
+// adds hundreds, so they share one replay.
+fn State.is_sound_since(self, earlier: State) -> Bool {
+  claim if @is_truthful_since(earlier) { result }
+
+  first = earlier.next_number()
+  if not @history.all().from(first).values().any(entry => entry.event is :rebuilt(_)) {
+    return true
+  }
+
+  var standing = Standing.before(@public(), first)
+  for number in first..@next_number() {
+    if not earlier.history.has(number) and not @is_sound(number, standing) { return false }
+    standing.advance(@public(), number)
+  }
+
+  true
+}
+
+fn State.is_sound(self, number: Int, standing: Standing) -> Bool {
+  proved require identical(standing.saved, @saved()) and standing.end == number
   claim if @saved().is_truthful(number) { result }
 
   entry = @history.get(number) else return true
   :rebuilt(rebuild) = entry.event else return true
   counted = days.without(rebuild.days, rebuild.held) + rebuild.cleared
-  days.are_apart(counted, Standing.before(@public(), number).blocked_days(entry.table_id))
+  days.are_apart(counted, standing.blocked_days(entry.table_id))
 }
 
 pub fn Public.catalog(self) -> Catalog {

@@ -78,6 +78,19 @@ test "a rebuild only counts for days whose inputs were clean" {
   expect not may_record(Rebuild { days: [feb(1, 28)], cleared: [feb(10, 10)], held: [feb(9, 10)] })
 }
 
+test "each of several rebuilds in one change is judged by those that came before it" {
+  (input, output) = (
+    entry_by("ann", "a", :rebuilt(Rebuild { days: [feb(9, 9)], cleared: [feb(9, 9)], held: [] })),
+    entry_by("ann", "b", :rebuilt(Rebuild { days: [feb(9, 10)], cleared: [feb(9, 10)], held: [] })),
+  )
+
+  is_input_first = each(true, false)
+  expect is_input_first == is_allowed(linked_pair(), :engineer, db => {
+    db.history.put(if is_input_first { 2 } else { 3 }, input)
+    db.history.put(if is_input_first { 3 } else { 2 }, output)
+  })
+}
+
 test "a removal that the first release saved has nothing for its followers" {
   var db = State {}
   db.history.put(1, entry_by("bo", "a", :removed(none)))
