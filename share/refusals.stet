@@ -1,4 +1,7 @@
-// When a rebuild is refused for a new warning, the refusal's code tells the page which one.
+// When a rebuild or a backfill is refused for a colleague's change, the refusal's code tells the page
+// what it named.
+import json { Json }
+
 const prefix = "new_warning_"
 
 pub fn code_for(warning: Int) -> Text {
@@ -8,3 +11,24 @@ pub fn code_for(warning: Int) -> Text {
 }
 
 pub fn warning_in(code: Str) -> Int? { code.strip_prefix(prefix)?.to_int() }
+
+// ## Backfills
+
+pub data NewWarning { number: Int, table_ids: List<Text> }
+
+// `removed` is the ids of tables.
+pub data Surprises { removed: List<Text>, warnings: List<NewWarning> }
+
+pub Surprises is Json
+
+pub fn Surprises.code(self) -> Text { json.encode(self) }
+pub fn surprises_in(code: Str) -> Surprises? { json.try_decode<Surprises>(code) }
+
+// The page stops a press in the same words as the server does.
+pub fn reached_text(title: Str, table_names: [Text]) -> Text {
+  "“{title}” has reached {table_names.join(", ")}."
+}
+
+pub fn removed_text(table_name: Str) -> Text { "{table_name} has been removed." }
+
+pub const advice = "If the ticked rows are still right, record them again."

@@ -3,6 +3,7 @@ import server/scenarios { TestClient, anonymous }
 import server/two_worlds
 import ../share/days { feb }
 import ./account { joined, signed_in }
+import ./backfills { Choice }
 import ./catalog { table_of }
 import ./main { play }
 import ./people { invited }
@@ -26,6 +27,12 @@ test "each route keeps users apart" with scenarios {
   ])
 }
 
+// The tests below can't make up a backfill's arguments.
+fn try_backfill(outsider: TestClient, table_id: Text) {
+  choices = Map.of([table_id], id => (copy id, Choice { days: [feb(1, 1)], seen: [] }))
+  _ = outsider.post_call(Server.backfills.record(choices))
+}
+
 // The test above lets a `:shared` route send anything. This one plays a scene twice, changing only
 // a secret, and fails if any route then sends an outsider something different.
 test "only engineers can tell what a member's email address is" with scenarios {
@@ -38,6 +45,9 @@ test "only engineers can tell what a member's email address is" with scenarios {
       () => admin.post_call(Server.people.invite("Ann", "ann@example.com", :analyst)),
       () => admin.post_call(Server.people.invite("Ann", "amy@example.com", :analyst)),
     )
+    costs = admin.send(Server.tables.add(table_of("Costs")))
+    try_backfill(admin, costs)
+    remove_table(admin, costs)  // so that the example can be loaded
   })
 }
 
@@ -52,6 +62,7 @@ test "not even an admin can tell what someone follows" with scenarios {
       () => ann.post_call(Server.following.set_followed(costs, true)),
     )
     _ = warn(admin, costs, feb(9, 9))
+    try_backfill(admin, costs)
   })
 }
 
@@ -64,6 +75,7 @@ test "nor can they tell who has dismissed a removed table" with scenarios {
       reader.send(Server.following.set_followed(costs, true))
     }
 
+    try_backfill(admin, costs)
     remove_table(admin, costs)
     _ = worlds.secretly(
       owner: ann,
@@ -85,6 +97,7 @@ test "nor can they tell what someone followed on a board that has been emptied" 
       () => ann.post_call(Server.following.set_followed(costs, true)),
     )
     _ = ann.send(Server.board.current())
+    try_backfill(admin, costs)
     remove_table(admin, costs)
   })
 }
@@ -107,8 +120,8 @@ fn set_up_users(name: Str) -> Customer {
     people: [user],
     staff: [copy admin, copy clerk],  // They may see every user's data.
     staff_only: [
-      "/_calls/example/*", "/_calls/people/*", "/_calls/rebuilds/*", "/_calls/tables/*",
-      "/_calls/warnings/*",
+      "/_calls/backfills/*", "/_calls/example/*", "/_calls/people/*", "/_calls/rebuilds/*",
+      "/_calls/tables/*", "/_calls/warnings/*",
     ],
     refused: [
       (signed_out, "/_calls/account/my_name"),

@@ -7,6 +7,7 @@ import server/backend { Staff, Tx, User }
 import ../share/days { Span }
 import ./account
 import ./activity
+import ./backfills { Choices }
 import ./board
 import ./catalog { Note, Table }
 import ./following
@@ -154,6 +155,12 @@ pub fn Writing.rebuild(
   claim result
 
   @hides((db, tx) => rebuilds.record(staff, edit db, edit tx, id, seen, first, last, note))
+}
+
+pub fn Writing.backfill(edit self, staff: Staff, choices: Choices, note: Note) -> ProofOnly<Bool> {
+  claim result
+
+  @hides((db, tx) => backfills.record(staff, edit db, edit tx, choices, note))
 }
 
 pub fn Writing.follow(edit self, user: User, id: Text, is_followed: Bool) -> ProofOnly<Bool> {

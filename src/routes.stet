@@ -4,6 +4,7 @@ import server/http
 import ./account
 import ./account_mail
 import ./activity
+import ./backfills
 import ./board
 import ./example
 import ./following
@@ -26,6 +27,7 @@ pub fn config() -> http.Config {
 pub fn add(edit router: backend.Router) {
   account.add_routes(edit router)
   activity.add_routes(edit router)
+  backfills.add_routes(edit router)
   board.add_routes(edit router)
   example.add_routes(edit router)
   following.add_routes(edit router)

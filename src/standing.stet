@@ -224,6 +224,14 @@ pub fn Standing.rebuild_of(self, table_id: Str, rebuilt: [Span], note: Note) -> 
   Rebuild { days: rebuilt, cleared, held, note }
 }
 
+// Moves on to how the board would stand if this rebuild were the history's next entry.
+pub fn Standing.add_rebuild(edit self, entry: Entry) {
+  :rebuilt(rebuild) = entry.event else panic("callers only pass a rebuild")
+  @damage.rebuild(@position(entry.table_id), days.without(rebuild.days, rebuild.held))
+  @saved = proof_only(Saved { tables: @saved.tables, history: @saved.history.with_entry(@end, entry) })
+  @end = proof_only(@end + 1)
+}
+
 // Returns the days that have each warning here, and don't have it in `other`.
 pub fn Standing.days_lost_in(self, other: Standing) -> Map<Int, TableDays> {
   claim every id: Text {

@@ -276,6 +276,14 @@ pub fn State.record(
   number
 }
 
+// Adds several entries to the history, in order.
+pub fn State.record_all(edit self, entries: [Entry]) { append(edit @history, entries) }
+
+// This only takes the history, so the proofs in privacy.stet needn't look inside it.
+fn append(edit history: store.Table<Int, Entry, store.InMemory, EntryIndexes>, entries: [Entry]) {
+  for entry in entries { history.insert(history.size() + 1, entry) }
+}
+
 // Says whether the history is an earlier one with more at its end, all by one author.
 pub spec fn State.continues(self, earlier: State, author_id: Str) -> Bool {
   @history.size() >= earlier.history.size() and every number: Int {

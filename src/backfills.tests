@@ -1,0 +1,161 @@
+// Backfills, as the server sees them. Dates are in February 2026.
+import tasks
+import server/scenarios { TestClient, anonymous, kill, start }
+import ./account { joined, signed_in }
+import ./activity
+import ./board
+import ./catalog { table_of }
+import ./kept_days { feb_2026 }
+import ./main { play }
+import ./people { invited }
+import ./tables { relink, remove_table }
+import ./warnings { warn }
+
+with scenarios
+
+// Daily is a copy of Raw, Weekly is a 7-day window on Daily, Monthly is Daily's monthly total, and
+// Costs is a copy of both Daily and Rates. The warning is about February 10 to 12 in Raw.
+pub data Warehouse {
+  eve: TestClient,
+  colleague: TestClient,
+  raw: Text,
+  rates: Text,
+  daily: Text,
+  weekly: Text,
+  monthly: Text,
+  costs: Text,
+  warning: Int,
+}
+
+pub fn Warehouse.new() -> Warehouse {
+  (colleague, (eve, _)) = (signed_in("admin"), invited("eve", :engineer))
+  raw = eve.send(Server.tables.add(table_of("Raw")))
+  rates = eve.send(Server.tables.add(table_of("Rates")))
+  daily = eve.send(Server.tables.add(table_of("Daily", [(raw, :daily)])))
+  weekly = eve.send(Server.tables.add(table_of("Weekly", [(daily, :rolling(7))])))
+  monthly = eve.send(Server.tables.add(table_of("Monthly", [(daily, :monthly)])))
+  costs = eve.send(Server.tables.add(table_of("Costs", [(daily, :daily), (rates, :daily)])))
+  warning = warn(colleague, raw, feb_2026(10, 12), "Wrong weights")
+  Warehouse { eve, colleague, raw, rates, daily, weekly, monthly, costs, warning }
+}
+
+// Gives the bad days by their days of the month, as in "Raw 10–12 25–25, Daily 10–12".
+pub fn Warehouse.bad(self) -> Text {
+  tables = @eve.send(Server.board.current()).tables.filter(table => not table.bad.is_empty())
+  lines = tables.map(table => {
+    runs = table.bad.map(run => "{run.first_date().day}–{run.last_date().day}")
+    "{table.name} {runs.join(" ")}"
+  })
+
+  lines.join(", ")
+}
+
+pub const as_warned = "Raw 10–12, Daily 10–12, Weekly 10–18, Monthly 1–28, Costs 10–12"
+
+// Returns what a form would send if it were opened now and all ticked, though with the inputs last.
+fn all_bad_days(engineer: TestClient) -> Choices {
+  tables = engineer.send(Server.board.current()).tables.filter(table => not table.bad.is_empty())
+  Map.of(tables.reversed(), table => {
+    (copy table.id, Choice { days: table.bad, seen: table.causes.map(cause => cause.warning) })
+  })
+}
+
+test "a backfill goes inputs first, whatever order it's sent in, and lasts through a restart" {
+  play(() => {
+    house = Warehouse()
+    _ = house.eve.send(Server.backfills.record(all_bad_days(house.eve)))
+    kill()
+    start([])
+    expect house.bad() == ""
+  })
+}
+
+test "a table that isn't chosen isn't touched, and holds back what's built from it" {
+  play(() => {
+    house = Warehouse()
+    var choices = all_bad_days(house.eve)
+    choices.retain((id, _) => id != house.daily)
+    _ = house.eve.send(Server.backfills.record(choices))
+    expect house.bad() == "Daily 10–12, Weekly 10–18, Monthly 1–28, Costs 10–12"
+  })
+}
+
+test "a backfill is refused if it's empty, or comes from an analyst or a visitor" {
+  play(() => {
+    house = Warehouse()
+    recording = Server.backfills.record(all_bad_days(house.eve))
+    expect joined("ann").send(recording) fails e and e.kind is :forbidden
+    expect anonymous().send(recording) fails e and e.kind is :signed_out
+    expect house.eve.send(Server.backfills.record(Map())) fails e
+      and e.message == "No days are ticked, so nothing was recorded."
+    expect house.bad() == as_warned
+  })
+}
+
+test "a refusal saves nothing, and names every new warning and removed table" {
+  play(() => {
+    house = Warehouse()
+    Warehouse { eve, colleague, daily, weekly, monthly, costs, .. } = house
+    recording = Server.backfills.record(all_bad_days(eve))
+    formula = warn(colleague, weekly, feb_2026(15, 15), "Bad formula")
+    late = warn(colleague, daily, feb_2026(12, 12), "Late file")
+    _ = warn(colleague, weekly, feb_2026(1, 1), "About another day")
+    for id in [copy costs, copy monthly] { remove_table(colleague, id) }
+    before = eve.send(Server.activity.page(none, ""))
+
+    named = Surprises {
+      removed: [costs, monthly],
+      warnings: [
+        NewWarning { number: formula, table_ids: [weekly] },
+        NewWarning { number: late, table_ids: [daily, weekly] },
+      ],
+    }
+
+    expect eve.send(recording) fails e
+      and refusals.surprises_in(e.code else "") == named
+      and e.message.starts_with(
+        "Nothing was recorded. “Bad formula” has reached Weekly. “Late file” has reached Daily, Weekly. Costs has been removed. Monthly has been removed. If"
+      )
+    expect eve.send(Server.activity.page(none, "")) == before
+  })
+}
+
+test "a warning that one row showed isn't cleared from a row that didn't show it" {
+  play(() => {
+    house = Warehouse()
+    Warehouse { eve, colleague, weekly, costs, .. } = house
+    _ = warn(colleague, weekly, feb_2026(11, 11), "Bad formula")
+    recording = Server.backfills.record(all_bad_days(eve))
+    relink(colleague, costs, [(weekly, :daily)])
+    expect eve.send(recording) fails e and e.message.contains("“Bad formula” has reached")
+  })
+}
+
+test "if a backfill races a warning and another backfill, the warned day ends up bad" {
+  play(() => {
+    house = Warehouse()
+    recording = Server.backfills.record(all_bad_days(house.eve))
+    day = feb_2026(11, 11).first_date()
+    simulate(only: [], () => {
+      replies = tasks.map_index(3, i => match i {
+        0 => house.eve.post_call(recording)
+        1 => house.colleague.post_call(recording)
+        else => house.colleague.post_call(Server.warnings.post(house.daily, day, day, "Late"))
+      })
+
+      is_saved = replies[..2].any(reply => reply.status() == 200)
+      expect house.bad()
+        == if is_saved { "Daily 11–11, Weekly 11–17, Monthly 1–28, Costs 11–11" } else { as_warned }
+    })
+  })
+}
+
+test "whatever fails, a backfill is saved whole or not at all" {
+  set_time_limit(2m)
+  play(() => {
+    house = Warehouse()
+    recording = Server.backfills.record(all_bad_days(house.eve))
+    reply = simulate(() => house.eve.post_call(recording))
+    expect house.bad() == "" or (house.bad() == as_warned and reply.end != :status(200))
+  })
+}
