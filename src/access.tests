@@ -20,7 +20,7 @@ test "each route keeps users apart" with scenarios {
   access_test.run(play, set_up_users, [
     :shared("/_calls/account/join"),
     :shared("/_calls/reset/*"),
-    :shared("/_calls/activity/page"),
+    :shared("/_calls/activity/*"),
     :shared("/_calls/board/current"),
     :shared("/_calls/impact/*"),
     :shared_input("POST /_calls/following/set_followed", "table_id"),

@@ -53,7 +53,7 @@ pub fn Warehouse.bad(self) -> Text {
 pub const as_warned = "Raw 10–12, Daily 10–12, Weekly 10–18, Monthly 1–28, Costs 10–12"
 
 // Returns what a form would send if it were opened now and all ticked, though with the inputs last.
-fn all_bad_days(engineer: TestClient) -> Choices {
+pub fn all_bad_days(engineer: TestClient) -> Choices {
   tables = engineer.send(Server.board.current()).tables.filter(table => not table.bad.is_empty())
   Map.of(tables.reversed(), table => {
     (copy table.id, Choice { days: table.bad, seen: table.causes.map(cause => cause.warning) })

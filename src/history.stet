@@ -56,6 +56,12 @@ pub type Event =
 // An entry keeps its table's name, so that it still makes sense once that's removed.
 pub data Entry { table_id: Text, table_name: Text, author_id: Text, at: Moment, event: Event }
 
+// Returns the number of the backfill that this is a part of.
+pub fn Entry.backfill(self) -> Int? {
+  :rebuilt(rebuild) = @event else return none
+  rebuild.backfill
+}
+
 // ## Rebuilds as they were saved before there were backfills
 
 pub Rebuild is store.Row {

@@ -51,6 +51,12 @@ pub fn Reading.activity(self, table_id: Text?, cursor: Text) -> ProofOnly<Bool> 
   @hides(db => activity.page(@user, db, table_id, cursor))
 }
 
+pub fn Reading.backfill(self, number: Int) -> ProofOnly<Bool> {
+  claim result
+
+  @hides(db => activity.backfill(@user, db, number))
+}
+
 pub fn Reading.board(self) -> ProofOnly<Bool> {
   claim result
 

@@ -22,12 +22,13 @@ pub TableIndexes is store.Indexes<Text, Table> {
   fn add_keys(edit self, _id: Text, table: Table) { @name.add_unique(unicode.name_key(table.name)) }
 }
 
-pub data EntryIndexes { table: store.Index<Text>, withdraws: store.Index<Int> }
+pub data EntryIndexes { table: store.Index<Text>, withdraws: store.Index<Int>, backfill: store.Index<Int> }
 
 pub EntryIndexes is store.Indexes<Int, Entry> {
   fn add_keys(edit self, _number: Int, entry: Entry) {
     @table.add(entry.table_id)
     if entry.event is :withdrawn(withdrawal) { @withdraws.add_unique(withdrawal.warning) }
+    if entry.backfill() is some(first) { @backfill.add(first) }
   }
 }
 

@@ -1,6 +1,6 @@
 // Who did what, and when.
 import widgets/relative_time { RelativeTime }
-import ../../src/activity { Happening }
+import ../../src/activity { Backfill, Happening }
 import ../../src/history { Event, Rebuild, Source }
 import ./dates
 import ./layout { Shell }
@@ -19,7 +19,13 @@ pub view History(table_id: Text?) {
   if @found is some(page) {
     if page.happenings.is_empty() { <p class="empty">"Nothing has happened yet."</p> }
     <ul class="list history">
-      for happening in page.happenings { <HistoryRow happening={happening}/> }
+      for happening in page.happenings {
+        if table_id is none and happening.backfill is some(backfill) {
+          <BackfillRow first={happening} backfill={backfill}/>
+        } else {
+          <HistoryRow happening={happening}/>
+        }
+      }
     </ul>
     <div class="row">
       if not @cursor.is_empty() { <button on.click={@cursor = ""}>"Newest"</button> }
@@ -33,11 +39,8 @@ view HistoryRow(happening: Happening) {
     <div>
       <p>
         "{happening.author} {deed(happening.event)} "
-        if happening.is_listed {
-          <a href="/tables/{happening.table_id}">{happening.table_name}</a>
-        } else {
-          {happening.table_name}
-        }
+        <TableName happening={happening}/>
+        if happening.backfill is some(backfill) { ", as part of " <BackfillLink backfill={backfill}/> }
       </p>
       <small>
         match happening.event {
@@ -45,13 +48,37 @@ view HistoryRow(happening: Happening) {
           :relinked(relink) => "{sources_text(relink.sources)}"
           :warned(warning) => <a href="/warnings/{happening.number}">{warning.title}</a>
           :withdrawn(it) => <a href="/warnings/{it.warning}">{it.reason}</a>
-          :rebuilt(rebuild) => "{rebuild_text(rebuild)}"
+          :rebuilt(rebuild) => "{outcome_text(rebuild)}{rebuild.note}"
           :removed(_) => ""
         }
       </small>
     </div>
     <RelativeTime class="muted" at={happening.at} is_past={true}/>
   </li>
+}
+
+view BackfillRow(first: Happening, backfill: Backfill) {
+  <li>
+    <div>
+      <p>"{first.author} recorded " <BackfillLink backfill={backfill}/></p>
+      if first.event is :rebuilt(rebuild) { <small>{rebuild.note}</small> }
+    </div>
+    <RelativeTime class="muted" at={first.at} is_past={true}/>
+  </li>
+}
+
+view BackfillLink(backfill: Backfill) {
+  <a href="/backfills/{backfill.number}">
+    "a backfill of {backfill.table_count.with_noun("table", "tables")}"
+  </a>
+}
+
+pub view TableName(happening: Happening) {
+  if happening.is_listed {
+    <a href="/tables/{happening.table_id}">{happening.table_name}</a>
+  } else {
+    {happening.table_name}
+  }
 }
 
 fn deed(event: Event) -> Text {
@@ -71,7 +98,7 @@ fn sources_text(sources: [Source]) -> Text {
   "Built from {sources.map(it => "{it.name} ({links.draw_text(it.draw)})").join(", ")}."
 }
 
-fn rebuild_text(rebuild: Rebuild) -> Text {
+pub fn outcome_text(rebuild: Rebuild) -> Text {
   cleared: Text = if rebuild.cleared.is_empty() {
     "nothing"
   } else {
@@ -83,5 +110,5 @@ fn rebuild_text(rebuild: Rebuild) -> Text {
     text.add("A bad input held back {dates.describe(rebuild.held)}. ")
   }
 
-  text + rebuild.note
+  text
 }
