@@ -56,6 +56,7 @@ Backfills:
 - A row comes after everything that it's built from, by today's links. None starts ticked. An optional first and last day cut every row's days, and a row with none left isn't recorded.
 - A row names every warning on the days that it has left. A ticked one says which would be cleared, and which each input would hold back, counting the other ticks.
 - One press records a rebuild of each ticked row's days, inputs first, by the links at that moment. With no days ticked, or dates out of order, it records nothing and says why. A double click or a retry records it once.
+- If two tables of a backfill are linked later, they count as rebuilt in the order that its screen lists them.
 - A backfill has a screen of its own, with each table's rebuilt, cleared and held-back days. The press opens it, and so does its one item on the History screen. A table's own history gives that table's part.
 - A form's rows keep the days that they opened with, even once a colleague has rebuilt those. A removed table drops out.
 - If any row's table, ticked or not, gains or loses a warning or is removed, the next press is stopped once, and the form says what changed. So it is if a warning that the table already had spreads to the row's days.

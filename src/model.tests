@@ -84,6 +84,11 @@ pub fn Model.is_or_draws_on(self, table: Str, other: Str) -> Bool {
   table == other or @sources(table).any(((source, _)) => @is_or_draws_on(source, other))
 }
 
+// Gives these tables in an order where none comes before one that it's built from.
+pub fn Model.inputs_first(self, tables: [Text]) -> List<Text> {
+  tables.sorted_by(table => @tables.count(other => @is_or_draws_on(table, other)))
+}
+
 // Gives the dates that are bad because of one warning, or else because of any.
 pub fn Model.bad_dates(self, table: Str, warning: Int? = none) -> List<Date> {
   var dates = Set<Date>()

@@ -228,7 +228,8 @@ pub fn Standing.rebuild_of(self, table_id: Str, rebuilt: [Span], note: Note) -> 
 pub fn Standing.add_rebuild(edit self, entry: Entry) {
   :rebuilt(rebuild) = entry.event else panic("callers only pass a rebuild")
   @damage.rebuild(@position(entry.table_id), days.without(rebuild.days, rebuild.held))
-  @saved = proof_only(Saved { tables: @saved.tables, history: @saved.history.with_entry(@end, entry) })
+  @saved =
+    proof_only(Saved { tables: @saved.tables, history: @saved.history.with_entry(@end, entry) })
   @end = proof_only(@end + 1)
 }
 

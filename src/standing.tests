@@ -5,6 +5,7 @@ import time { Date }
 import server/scenarios { TestClient }
 import ../share/days { date }
 import ../share/draws { Draw }
+import ../share/refusals
 import ./account { signed_in }
 import ./catalog { table_of }
 import ./main { play }
@@ -12,6 +13,7 @@ import ./model { Model, Stain, later }
 import ./tables { relink, remove_table }
 import ./warnings { warn }
 import ./activity
+import ./backfills { Choice, Choices }
 import ./board { ListedTable }
 import ./impact
 import ./rebuilds
@@ -25,6 +27,7 @@ data Trial {
   season: Date,  // Every warning begins in the 16 days from this one.
   model: Model = Model {},
   open_forms: List<Form> = [],
+  open_backfills: List<Choices> = [],
   listed_count: Int = 0,
   last_tables: List<ListedTable> = [],  // The board as it was before the latest step.
 }
@@ -122,8 +125,75 @@ fn Trial.send_rebuild(edit self, form: Form) {
   @model.record(:rebuilt(table, counted))
 }
 
+// Ticks most of the tables that have bad days, and sometimes cuts off the earlier days.
+fn Trial.some_backfill(edit self) -> Choices {
+  first = later(@season, if @rng.below(3) == 0 { @rng.below(16) } else { -99 })
+  var choices = Choices()
+  for table in copy @model.tables {
+    dates = @model.bad_dates(table).filter(day => day >= first)
+    if dates.is_empty() or @rng.below(5) == 0 { continue }
+    choices[table] = Choice {
+      days: dates.reversed().map(day => Span.between(day, day) else never),
+      seen: @model.warnings_on(table).filter(number => {
+        @model.bad_dates(table, warning: number).any(day => dates.has(day))
+      }),
+    }
+  }
+
+  choices
+}
+
+// The model has no backfills. It records each rebuild singly, inputs first.
+fn Trial.send_backfill(edit self, choices: Choices) {
+  if choices.is_empty() { return }
+  var singly = copy @model, outcomes = Map<Text, List<List<Date>>>(), unseen = Set<Int>()
+  var counted_days = Map<Text, List<Date>>()
+  for table in @model.inputs_first(choices.keys().filter(id => @model.tables.has(id))) {
+    (rebuilt, blocked) = (dates_of(choices[table].days).sorted(), singly.blocked_dates(table))
+    counted = rebuilt.filter(day => not blocked.has(day))
+    for stain in singly.stains {
+      if stain.table == table
+          and counted.has(stain.day)
+          and not choices[table].seen.has(stain.warning) {
+        unseen.add(stain.warning)
+      }
+    }
+
+    cleared = singly.bad_dates(table).filter(day => counted.has(day))
+    outcomes[table] = [rebuilt, cleared, rebuilt.filter(day => blocked.has(day))]
+    singly.record(:rebuilt(table, counted))
+    counted_days[table] = counted
+  }
+
+  removed = choices.keys().filter(id => not @model.tables.has(id))
+  recording = Server.backfills.record(choices)
+  if not removed.is_empty() or not unseen.is_empty() {
+    expect @engineer.send(recording) fails e
+      and refusals.surprises_in(e.code else "") is some(named)
+      and named.removed == removed
+      and named.warnings.map(it => it.number) == unseen.keys().sorted()
+    return
+  }
+
+  parts = @engineer.send(Server.activity.backfill(@engineer.send(recording)))
+  expect parts.size == outcomes.size
+    and outcomes == Map.of(parts, part => {
+      :rebuilt(it) = part.event else never
+      (copy part.table_id, [it.days, it.cleared, it.held].map(dates_of))
+    })
+
+  // Any order that has inputs first leaves the same days now. A link that's added later goes by the
+  // order that was saved, so the model takes that from the server.
+  for at, part in parts {
+    expect not parts[at + 1..].any(other => @model.is_or_draws_on(part.table_id, other.table_id))
+    @model.record(:rebuilt(part.table_id, counted_days[part.table_id]))
+  }
+
+  expect @model.stains == singly.stains
+}
+
 fn Trial.take_some_step(edit self) {
-  match @rng.below(20) {
+  match @rng.below(23) {
     0 => @list_table()
     1 => @unlist_table()
     2 | 3 => @relink_table()
@@ -133,6 +203,11 @@ fn Trial.take_some_step(edit self) {
       // Each of these forms is left open until two more have been.
       @open_forms.push(@some_form())
       if @open_forms.size > 2 { @send_rebuild(@open_forms.remove(0)) }
+    }
+    20 => @send_backfill(@some_backfill())
+    21 | 22 => {
+      @open_backfills.push(@some_backfill())
+      if @open_backfills.size > 1 { @send_backfill(@open_backfills.remove(0)) }
     }
     else => @send_rebuild(@some_form())
   }
@@ -191,6 +266,14 @@ fn Trial.check_nothing_is_lost(edit self) {
       lost = dates_of(cause.days).filter(day => not dates_of(left).has(day))
       expect lost.is_empty() or match latest.event {
         :withdrawn(withdrawal) => withdrawal.warning == cause.warning
+        :rebuilt(Rebuild { backfill: some(number), .. }) => @engineer.send(
+          Server.activity.backfill(number)
+        )
+          .any(part => {
+            part.table_id == was.id and part.event is :rebuilt(rebuild) and lost.all(day => {
+              dates_of(rebuild.days).has(day) and not dates_of(now.blocked).has(day)
+            })
+          })
         :rebuilt(rebuild) => latest.table_id == was.id and lost.all(day => {
           dates_of(rebuild.days).has(day) and not dates_of(was.blocked).has(day)
         })
@@ -206,11 +289,11 @@ fn Trial.check_nothing_is_lost(edit self) {
 fn compare_with_model(season: Date, seed: Int) {
   var trial = Trial { engineer: signed_in("admin"), rng: random.new(u64(seed)), season }
   for _ in 0..6 { trial.list_table() }
-  for step in 1..=60 {
+  for step in 1..=69 {
     trial.take_some_step()
     trial.check_nothing_is_lost()
     trial.compare_board()
-    if step % 20 == 0 { trial.compare_warnings() }
+    if step % 23 == 0 { trial.compare_warnings() }
   }
 }
 
