@@ -1,5 +1,5 @@
-// When a rebuild or a backfill is refused for a colleague's change, the refusal's code tells the page
-// what it named.
+// When a rebuild or a backfill is refused for a colleague's change, the refusal's code tells the
+// page what it named.
 import json { Json }
 
 const prefix = "new_warning_"

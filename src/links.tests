@@ -134,7 +134,8 @@ test "on the example, every link leads to the screen that it names" {
 
     // There are seven screens for everyone, 13 tables and four warnings. An admin also has People,
     // a form for a new table, two forms for each table, and a third for the eight with bad days.
-    expect headings.size == 7 + 13 + 4 + if is_admin { 2 + 26 + 8 } else { 0 }
+    // There's a backfill's form for the board, and one for each of the two open warnings.
+    expect headings.size == 7 + 13 + 4 + if is_admin { 2 + 26 + 8 + 3 } else { 0 }
   })
 }
 

@@ -22,7 +22,11 @@ pub TableIndexes is store.Indexes<Text, Table> {
   fn add_keys(edit self, _id: Text, table: Table) { @name.add_unique(unicode.name_key(table.name)) }
 }
 
-pub data EntryIndexes { table: store.Index<Text>, withdraws: store.Index<Int>, backfill: store.Index<Int> }
+pub data EntryIndexes {
+  table: store.Index<Text>,
+  withdraws: store.Index<Int>,
+  backfill: store.Index<Int>,
+}
 
 pub EntryIndexes is store.Indexes<Int, Entry> {
   fn add_keys(edit self, _number: Int, entry: Entry) {

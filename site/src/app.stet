@@ -4,6 +4,7 @@ import calls { CallError }
 import site
 import ./layout { Layout }
 import ./account_screen
+import ./backfill_form
 import ./backfill_screen
 import ./diagram_screen
 import ./history_screen

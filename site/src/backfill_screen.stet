@@ -40,8 +40,9 @@ view Part(part: Happening) {
   <li>
     <div>
       <p><TableName happening={part}/></p>
-      <small class.warning={not rebuild.held.is_empty()}>
-        "Rebuilt {dates.describe(rebuild.days)}. {outcome_text(rebuild)}"
+      <small>
+        "Rebuilt {dates.describe(rebuild.days)}. "
+        <span class.warning={not rebuild.held.is_empty()}>{outcome_text(rebuild)}</span>
       </small>
     </div>
   </li>

@@ -40,7 +40,9 @@ view HistoryRow(happening: Happening) {
       <p>
         "{happening.author} {deed(happening.event)} "
         <TableName happening={happening}/>
-        if happening.backfill is some(backfill) { ", as part of " <BackfillLink backfill={backfill}/> }
+        if happening.backfill is some(backfill) {
+          ", as part of " <BackfillLink backfill={backfill}/>
+        }
       </p>
       <small>
         match happening.event {

@@ -29,6 +29,9 @@ view RebuildsScreen() at "/rebuilds" in Shell {
       <h1>"Rebuilds"</h1>
       <p>"A rebuild clears a day only if all of its inputs are clean, so work from the top."</p>
     </hgroup>
+    if @board.may_change and @board.tables.any(table => not table.bad.is_empty()) {
+      <a class="button primary" href="/rebuilds/backfill">"Record a backfill"</a>
+    }
   </header>
   if @ready.is_empty() {
     <p class="empty">"There's nothing to rebuild."</p>

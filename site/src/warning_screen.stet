@@ -26,6 +26,9 @@ view WarningScreen(number: Int) at "/warnings/{number}" in Shell {
     if @board.may_change and @summary.status is :open | :cleared {
       <WithdrawButton number={number}/>
     }
+    if @board.may_change and @summary.status is :open {
+      <a class="button primary" href="/warnings/{number}/backfill">"Record a backfill"</a>
+    }
   </header>
   if not @warning.details.is_blank() { <p class="typed">{@warning.details}</p> }
   <p

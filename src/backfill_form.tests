@@ -1,0 +1,209 @@
+// The form for a backfill, on the board that backfills.tests sets up.
+import test_tabs { BrowserTab, css }
+import server/scenarios { wait }
+import ./account { joined }
+import ./activity
+import ./backfills { Warehouse, as_warned }
+import ./kept_days { feb_2026 }
+import ./main { play }
+import ./tables { relink }
+import ./warnings { warn }
+
+with scenarios, test_tabs
+
+pub fn form_for_warning(house: Warehouse) -> BrowserTab {
+  house.eve.open_tab("/warnings/{house.warning}/backfill")
+}
+
+pub fn form_for_board(house: Warehouse) -> BrowserTab {
+  tab = house.eve.open_tab("/rebuilds")
+  tab.click("Record a backfill")
+  tab
+}
+
+// Leaves out the year.
+pub fn read(tab: BrowserTab, selector: Str) -> List<Text> {
+  tab.texts(css(selector)).map(text => text.replace(" 2026", ""))
+}
+
+pub fn rows(tab: BrowserTab) -> List<Text> {
+  (names, dates) = (read(tab, ".rows .name"), read(tab, ".rows .days"))
+  List.filled_by(names.size, i => "{names[i]}: {dates[i]}")
+}
+
+pub const first_rows: List<Text> = [
+  "Raw: Feb 10–12",
+  "Daily: Feb 10–12",
+  "Weekly: Feb 10–18",
+  "Monthly: All of February",
+  "Costs: Feb 10–12",
+]
+
+// It waits afterwards, so that the next press isn't taken for the rest of a double click.
+pub fn press(tab: BrowserTab) {
+  tab.click("Record backfill")
+  wait(2s)
+}
+
+fn record_all(tab: BrowserTab) {
+  tab.click("Tick all")
+  press(tab)
+}
+
+pub fn backfill_count(house: Warehouse) -> Int {
+  house.eve.send(Server.activity.page(none, "")).happenings.count(it => it.backfill is not none)
+}
+
+test "one press clears a warning from every table, and is recorded once" {
+  set_time_limit(2m)
+  play(() => {
+    house = Warehouse()
+    (analyst, warning_screen) = (joined("ann").open_tab("/rebuilds"), "/warnings/{house.warning}")
+    expect not analyst.is_visible("Record a backfill")
+    analyst.visit(warning_screen)
+    expect not analyst.is_visible("Record a backfill")
+    analyst.visit("{warning_screen}/backfill")
+    expect analyst.is_visible("Only an engineer can do this.") and rows(analyst).is_empty()
+
+    tab = house.eve.open_tab(warning_screen)
+    tab.click("Record a backfill")
+    expect rows(tab) == first_rows and tab.count(css(":checked")) == 0
+    press(tab)
+    expect tab.has_text(css("form"), "No days are ticked, so nothing was recorded.")
+    expect house.bad() == as_warned
+
+    tab.click("Tick all")
+    tab.type("Note", "Job 4411")
+    tab.double_click("Record backfill")
+    wait(10m)
+    expect house.bad() == "" and backfill_count(house) == 1
+    expect tab.is_visible("No days were held back.") and tab.count(css(".parts li")) == 5
+
+    tab.visit(warning_screen)
+    expect tab.is_visible("Every day that it reaches has been rebuilt.")
+    expect not tab.is_visible("Record a backfill")
+    tab.click("Rebuilds")
+    expect not tab.is_visible("Record a backfill")
+    tab.click("History")
+    expect read(tab, ".history p")[..2]
+      == ["eve recorded a backfill of 5 tables", "Admin warned about Feb 10–12 in Raw"]
+    expect read(tab, ".history small")[0] == "Job 4411"
+    tab.visit("/tables/{house.weekly}")
+    expect read(tab, ".history p")[0]
+      == "eve rebuilt Feb 10–18 in Weekly, as part of a backfill of 5 tables"
+  })
+}
+
+test "a row's forecast counts the other ticks, and a day that's held back never counts" {
+  play(() => {
+    house = Warehouse()
+    var tab = form_for_warning(house)
+    for name in ["Raw", "Weekly"] { tab.click(name) }
+    expect read(tab, ".forecast")
+      == ["This will clear Feb 10–12.", "This won't clear any days. Daily holds back Feb 10–18."]
+    tab.click("Daily")
+    expect read(tab, ".forecast")[2] == "This will clear Feb 10–18."
+    tab.click("Daily")
+    press(tab)
+    expect house.bad() == "Daily 10–12, Weekly 10–18, Monthly 1–28, Costs 10–12"
+
+    tab = form_for_warning(house)
+    tab.click("Tick all")
+    tab.click("Untick all")
+    tab.click("Daily")
+    press(tab)
+    expect house.bad() == "Weekly 10–18, Monthly 1–28, Costs 10–12"
+
+    relink(house.colleague, house.weekly, [])  // It keeps its days.
+    tab = form_for_warning(house)
+    expect rows(tab).has("Weekly: Feb 10–18")
+    tab.click("Weekly")
+    press(tab)
+    expect house.bad() == "Monthly 1–28, Costs 10–12"
+  })
+}
+
+test "a first and a last day cut every row's days" {
+  play(() => {
+    house = Warehouse()
+    tab = form_for_warning(house)
+    tab.click("Tick all")
+    tab.type("First day", "2026-02-20")
+    tab.type("Last day", "2026-02-11")
+    press(tab)
+    expect tab.has_text(css("form"), "The last day can't be before the first.")
+    tab.type("First day", "2026-03-01")
+    tab.type("Last day", "2026-03-05")
+    press(tab)
+    expect tab.has_text(css("form"), "No days are ticked") and backfill_count(house) == 0
+
+    tab.type("First day", "2026-02-11")
+    tab.type("Last day", "")
+    expect read(tab, ".forecast")[2] == "This will clear Feb 17–18. Daily holds back Feb 11–16."
+    press(tab)
+    expect read(tab, ".parts small") == [
+      "Rebuilt Feb 11–12. Cleared Feb 11–12.",
+      "Rebuilt Feb 11–12. Cleared Feb 11–12.",
+      "Rebuilt Feb 11–18. Cleared Feb 17–18. A bad input held back Feb 11–16.",
+      "Rebuilt Feb 11–28. Cleared nothing. A bad input held back Feb 11–28.",
+      "Rebuilt Feb 11–12. Cleared Feb 11–12.",
+    ]
+    expect house.bad() == "Raw 10–10, Daily 10–10, Weekly 10–16, Monthly 1–28, Costs 10–10"
+  })
+}
+
+test "a ticked row that has no days left isn't recorded" {
+  play(() => {
+    tab = form_for_warning(Warehouse())
+    tab.type("Last day", "2026-02-09")
+    expect rows(tab)[2..4] == ["Weekly: No days in this range", "Monthly: Feb 1–9"]
+    record_all(tab)
+    expect read(tab, "h1") == ["A backfill of 1 table"] and read(tab, ".parts p") == ["Monthly"]
+  })
+}
+
+test "a row names every warning on its days, and the input that holds any back" {
+  play(() => {
+    house = Warehouse()
+    _ = warn(house.colleague, house.rates, feb_2026(12, 13), "Old rates")
+    _ = warn(house.colleague, house.weekly, feb_2026(18, 19), "Bad formula")
+    var tab = form_for_warning(house)
+    expect rows(tab) == first_rows
+    expect read(tab, ".warnings")[2..]
+      == ["Wrong weights; Bad formula", "Wrong weights", "Wrong weights; Old rates"]
+    tab.click("Tick all")
+    expect read(tab, ".forecast")[4] == "This will clear Feb 10–11. Rates holds back Feb 12."
+    press(tab)
+    expect house.bad() == "Rates 12–13, Weekly 19–19, Costs 12–13"
+    expect rows(form_for_warning(house)) == ["Costs: Feb 12"]
+
+    tab = form_for_board(house)
+    expect rows(tab) == ["Rates: Feb 12–13", "Weekly: Feb 19", "Costs: Feb 12–13"]
+    record_all(tab)
+    expect house.bad() == ""
+  })
+}
+
+test "a row may have several runs of days, and no day between them is recorded" {
+  play(() => {
+    house = Warehouse()
+    _ = warn(house.colleague, house.raw, feb_2026(25, 25))
+    if each(true, false) {
+      tab = form_for_board(house)
+      expect rows(tab)[..3] == [
+        "Raw: Feb 10–12, Feb 25",
+        "Daily: Feb 10–12, Feb 25",
+        "Weekly: Feb 10–18, Feb 25 – Mar 3",
+      ]
+      record_all(tab)
+      expect house.bad() == ""
+      expect read(tab, ".parts small")[2]
+        == "Rebuilt Feb 10–18, Feb 25 – Mar 3. Cleared Feb 10–18, Feb 25 – Mar 3."
+    } else {
+      tab = form_for_warning(house)
+      record_all(tab)
+      expect read(tab, ".parts small")[3].ends_with("A bad input held back All of February.")
+      expect house.bad() == "Raw 25–25, Daily 25–25, Weekly 25–3, Monthly 1–28, Costs 25–25"
+    }
+  })
+}
