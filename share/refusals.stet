@@ -31,4 +31,6 @@ pub fn reached_text(title: Str, table_names: [Text]) -> Text {
 
 pub fn removed_text(table_name: Str) -> Text { "{table_name} has been removed." }
 
-pub const advice = "If the ticked rows are still right, record them again."
+pub fn stop_text(changes: [Text]) -> Text {
+  "Nothing was recorded. {changes.join(" ")} If the ticked rows are still right, record them again."
+}

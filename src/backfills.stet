@@ -76,7 +76,7 @@ fn refusal(db: Public, removed: [Text], unseen: Set<Int>) -> calls.CallError {
     }
   }
 
-  var sentences: List<Text> = ["Nothing was recorded."]
+  var sentences = List<Text>()
   for number, table_ids in reached {
     (_, warning) = warnings.find(db, number)
     names = table_ids.map(id => Text(standing.catalog.tables[id].name))
@@ -84,13 +84,12 @@ fn refusal(db: Public, removed: [Text], unseen: Set<Int>) -> calls.CallError {
   }
 
   for id in removed { sentences.push(refusals.removed_text(last_name(db, id))) }
-  sentences.push(refusals.advice)
   surprises = Surprises {
     removed,
     warnings: reached.map((number, table_ids) => NewWarning { number, table_ids }),
   }
 
-  calls.invalid(sentences.join(" ")).with_code(surprises.code())
+  calls.invalid(refusals.stop_text(sentences)).with_code(surprises.code())
 }
 
 fn last_name(db: Public, table_id: Str) -> Text {

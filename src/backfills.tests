@@ -41,7 +41,7 @@ pub fn Warehouse.new() -> Warehouse {
 
 // Gives the bad days by their days of the month, as in "Raw 10–12 25–25, Daily 10–12".
 pub fn Warehouse.bad(self) -> Text {
-  tables = @eve.send(Server.board.current()).tables.filter(table => not table.bad.is_empty())
+  tables = @colleague.send(Server.board.current()).tables.filter(table => not table.bad.is_empty())
   lines = tables.map(table => {
     runs = table.bad.map(run => "{run.first_date().day}–{run.last_date().day}")
     "{table.name} {runs.join(" ")}"

@@ -2,12 +2,14 @@
 import calls
 import router
 import time { Date }
+import ../../share/refusals
 import ../../src/backfills { Choice }
 import ../../src/board { Board, ListedTable }
 import ../../src/catalog { Note }
 import ../../src/impact
 import ./backfill_rows { Attempt, Line }
 import ./dates
+import ./decisions
 import ./layout { Field, Shell }
 import ./parts { EngineersOnly }
 
@@ -39,21 +41,30 @@ view Backfill(board: Board, warning: Int?, children: view()) {
 view BackfillForm(tables: [ListedTable], warning: Int?) {
   var attempt = Attempt(tables, warning)
   live lines = @attempt.lines(tables)
+  live stops = decisions.stopping()
 
   fn change(take changed: Attempt) { @attempt = changed }
 
   // The dates are read here so that one which is half typed stops the form.
   fn record(first: Date?, last: Date?, note: Note) -> Int {
+    @stops.check_has_looked()
+    changes = @attempt.changes(tables)
+    if not changes.is_empty() {
+      change(@attempt.having_noticed(tables))
+      fail @stops.hold(calls.invalid(refusals.stop_text(changes)))
+    }
+
     if first is some(from) and last is some(to) and to < from {
       fail calls.invalid("The last day can't be before the first.", field: "last")
     }
 
     chosen = @lines.filter(line => line.is_ticked and not line.days.is_empty())
-    choices = Map.of(chosen, line => {
-      (copy line.id, Choice { days: line.days, seen: line.causes.map(cause => cause.warning) })
-    })
-
-    await Server.backfills.record(choices, note)
+    choices = Map.of(chosen, line => (copy line.id, Choice { days: line.days, seen: line.seen }))
+    await Server.backfills.record(choices, note) catch error {
+      surprises = refusals.surprises_in(error.code else "") else fail error
+      change(@attempt.having_been_told(surprises))
+      fail @stops.hold(error)
+    }
   }
 
   <form

@@ -1,23 +1,42 @@
 // What a backfill's form holds, and what each of its rows says.
 import time { Date }
 import ../../share/days { Span }
+import ../../share/refusals { Surprises }
 import ../../src/board { Cause, ListedTable }
 
 // A table, and the days that were bad when the form was opened. Those don't follow the board, so
 // that a new warning can't change what the engineer says they did.
-pub data Row { id: Text, days: List<Span>, is_ticked: Bool = false }
+pub data Row {
+  id: Text,
+  name: Text,
+  days: List<Span>,
+  is_ticked: Bool = false,
+  // The warnings on its table and on its days, when the form was opened or last stopped a press.
+  on_table: List<Int> = [],
+  on_days: List<Int> = [],
+  named: List<Int> = [],  // The warnings that a refusal has said are on its table.
+}
 
-pub data Attempt { rows: List<Row>, first: Text = "", last: Text = "", note: Text = "" }
+pub data Title { warning: Int, text: Text }
+
+// The titles are for naming a warning that has since left the board.
+pub data Attempt {
+  rows: List<Row>,
+  titles: List<Title> = [],
+  first: Text = "",
+  last: Text = "",
+  note: Text = "",
+}
 
 // Lists one warning's bad days, or else all of them.
 pub fn Attempt.new(tables: [ListedTable], warning: Int?) -> Attempt {
   rows = tables.filter_map(table => {
     causes = table.causes.filter(cause => warning is none or cause.warning == warning)
     if causes.is_empty() { return none }
-    some(Row { id: table.id, days: days.merged(causes.flat_map(cause => cause.days)) })
+    some(Row { id: table.id, name: table.name, days: days.merged(causes.flat_map(it => it.days)) })
   })
 
-  Attempt { rows }
+  Attempt { rows }.having_noticed(tables)
 }
 
 // Ticks or unticks one row, or else all of them.
@@ -37,6 +56,75 @@ pub fn Attempt.range(self) -> List<Span> {
   if first <= last { [Span { first, last }] } else { [] }
 }
 
+// ## Colleagues' changes
+
+// Says what has changed since the engineer last took notice, in a sentence for each thing.
+pub fn Attempt.changes(self, tables: [ListedTable]) -> List<Text> {
+  listed = Map.of(tables, table => (copy table.id, copy table))
+  var reached = Map<Title, List<Text>>(), gone = Map<Int, List<Text>>(), removed = List<Text>()
+  for row in @rows {
+    table = listed.get(row.id) else {
+      removed.push(refusals.removed_text(row.name))
+      continue
+    }
+
+    for cause in table.causes {
+      if row.is_surprised_by(cause) { reached.get_or_insert(title_of(cause), []).push(table.name) }
+    }
+
+    for warning in row.on_table {
+      if not table.causes.any(cause => cause.warning == warning) {
+        gone.get_or_insert(warning, []).push(table.name)
+      }
+    }
+  }
+
+  lifted = @titles.filter_map(title => {
+    names = try gone.get(title.warning)
+    some(Text("“{title.text}” is no longer on {names.join(", ")}."))
+  })
+
+  reached.map((title, names) => refusals.reached_text(title.text, names)) + lifted + removed
+}
+
+fn Row.is_surprised_by(self, cause: Cause) -> Bool {
+  noticed = if days.are_apart(cause.days, @days) { @on_table } else { @on_days }
+  not noticed.has(cause.warning) and not @named.has(cause.warning)
+}
+
+fn title_of(cause: Cause) -> Title { Title { warning: cause.warning, text: cause.title } }
+
+// Returns the same form, with none of the board's changes left to stop a press.
+pub fn Attempt.having_noticed(self, tables: [ListedTable]) -> Attempt {
+  listed = Map.of(tables, table => (copy table.id, copy table))
+  var rows = List<Row>(), titles = Set<Title>()
+  for row in @rows {
+    table = listed.get(row.id) else continue
+    titles.extend(table.causes.map(title_of))
+    on_table = table.causes.map(cause => cause.warning)
+    on_days = causes_on(table, row.days).map(cause => cause.warning)
+    rows.push(Row { ..row, name: table.name, on_table, on_days })
+  }
+
+  Attempt { ..self, rows, titles: titles.keys() }
+}
+
+// The page may not have these changes yet, and they mustn't stop a press once it does.
+pub fn Attempt.having_been_told(self, surprises: Surprises) -> Attempt {
+  rows = @rows.filter(row => not surprises.removed.has(row.id)).map(row => {
+    named = surprises.warnings.filter(it => it.table_ids.has(row.id)).map(it => it.number)
+    Row { ..row, named: row.named + named }
+  })
+
+  Attempt { ..self, rows }
+}
+
+fn causes_on(table: ListedTable, spans: [Span]) -> List<Cause> {
+  table.causes.filter(cause => not days.are_apart(cause.days, spans))
+}
+
+// ## What's shown
+
 // The days that one input holds back.
 pub data Hold { key input: Text, days: List<Span> }
 
@@ -47,6 +135,7 @@ pub data Line {
   is_ticked: Bool,
   days: List<Span>,
   causes: List<Cause>,
+  seen: List<Int>,  // Those warnings, and any that a refusal has named.
   cleared: List<Span> = [],
   holds: List<Hold> = [],
 }
@@ -60,8 +149,17 @@ pub fn Attempt.lines(self, tables: [ListedTable]) -> List<Line> {
     left[table.id] = table
     row = rows.get(table.id) else continue
     cut = days.common(row.days, range)
-    causes = table.causes.filter(cause => not days.are_apart(cause.days, cut))
-    var line = Line { id: table.id, name: table.name, is_ticked: row.is_ticked, days: cut, causes }
+    causes = causes_on(table, cut)
+    seen = causes.map(cause => cause.warning) + row.named
+    var line = Line {
+      id: table.id,
+      name: table.name,
+      is_ticked: row.is_ticked,
+      days: cut,
+      causes,
+      seen,
+    }
+
     if row.is_ticked {
       line.holds = holds_on(table, cut, left)
       line.cleared = days.without(days.common(cut, table.bad), line.holds.flat_map(it => it.days))
