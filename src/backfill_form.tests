@@ -51,7 +51,8 @@ fn record_all(tab: BrowserTab) {
 }
 
 pub fn backfill_count(house: Warehouse) -> Int {
-  house.colleague.send(Server.activity.page(none, "")).happenings.count(it => it.backfill is not none)
+  house.colleague.send(Server.activity.page(none, "")).happenings
+    .count(it => it.backfill is not none)
 }
 
 test "one press clears a warning from every table, and is recorded once" {

@@ -1,9 +1,11 @@
 // Where an engineer records a backfill.
 import calls
+import drafts
+import editing { Draft }
 import router
 import time { Date }
 import ../../share/refusals
-import ../../src/backfills { Choice }
+import ../../src/backfills { Choice, Choices }
 import ../../src/board { Board, ListedTable }
 import ../../src/catalog { Note }
 import ../../src/impact
@@ -38,16 +40,43 @@ view Backfill(board: Board, warning: Int?, children: view()) {
   }
 }
 
+data Progress { attempt: Attempt? = none }
+
 view BackfillForm(tables: [ListedTable], warning: Int?) {
-  var attempt = Attempt(tables, warning)
+  live if_opened_now = Attempt(tables, warning)
+  var untouched = Attempt(tables, warning)
+
+  // Once anything is ticked or typed, the device keeps the whole attempt, as the rebuild form's
+  // does.
+  var draft = Draft.of(Progress {})
+  live attempt = @draft.attempt.value() else @untouched
   live lines = @attempt.lines(tables)
   live stops = decisions.stopping()
 
-  fn change(take changed: Attempt) { @attempt = changed }
+  // A press that may have been saved is sent again just as it was, so that it's only saved once.
+  // The changes on the board may be its own.
+  var unanswered: Choices? = none
 
-  // The dates are read here so that one which is half typed stops the form.
-  fn record(first: Date?, last: Date?, note: Note) -> Int {
+  fn change(take changed: Attempt) {
+    @unanswered = none
+    @untouched = changed.blank()
+    @draft.attempt.set(if changed == @untouched { none } else { some(changed) })
+  }
+
+  // Taking the dates stops the form if one is half typed, and taking the draft tells Autosave that
+  // it was sent.
+  fn record(first: Date?, last: Date?, note: Note, _progress: Progress) -> Int {
     @stops.check_has_looked()
+    choices = @unanswered else checked_choices(first, last)
+    await Server.backfills.record(choices, note) catch error {
+      if error.kind is :uncertain { @unanswered = choices }
+      surprises = refusals.surprises_in(error.code else "") else fail error
+      change(@attempt.having_been_told(surprises))
+      fail @stops.hold(error)
+    }
+  }
+
+  fn checked_choices(first: Date?, last: Date?) -> Choices {
     changes = @attempt.changes(tables)
     if not changes.is_empty() {
       change(@attempt.having_noticed(tables))
@@ -59,22 +88,25 @@ view BackfillForm(tables: [ListedTable], warning: Int?) {
     }
 
     chosen = @lines.filter(line => line.is_ticked and not line.days.is_empty())
-    choices = Map.of(chosen, line => (copy line.id, Choice { days: line.days, seen: line.seen }))
-    await Server.backfills.record(choices, note) catch error {
-      surprises = refusals.surprises_in(error.code else "") else fail error
-      change(@attempt.having_been_told(surprises))
-      fail @stops.hold(error)
-    }
+    Map.of(chosen, line => (copy line.id, Choice { days: line.days, seen: line.seen }))
   }
 
   <form
     class="card"
+    edits={edit @draft}
+    key={warning else 0}
+    on.reset={(@untouched, @unanswered) = (@if_opened_now, none)}
     on.submit={
       number = await record(form)
       form.reset()
       router.push("/backfills/{number}")
     }
   >
+    if @attempt.lacks_days_of(@if_opened_now) {
+      <p class="alert">
+        "More days have gone bad since this form was opened. They need a new one, once this is recorded or canceled."
+      </p>
+    }
     if @lines.is_empty() {
       <p class="empty">"There's nothing to backfill."</p>
     } else {
@@ -115,6 +147,7 @@ view BackfillForm(tables: [ListedTable], warning: Int?) {
         ></textarea>
       </label>
     }
+    <drafts.Autosave name="backfill"/>
     <footer>
       <button
         type="button"

@@ -49,6 +49,15 @@ pub fn Attempt.ticking(self, is_ticked: Bool, only: Text? = none) -> Attempt {
   changed
 }
 
+// Returns the same form with nothing ticked or typed.
+pub fn Attempt.blank(self) -> Attempt { Attempt { rows: @ticking(false).rows, titles: @titles } }
+
+// Says whether another form lists a day that this one doesn't.
+pub fn Attempt.lacks_days_of(self, other: Attempt) -> Bool {
+  listed = Map.of(@rows, row => (copy row.id, copy row.days))
+  other.rows.any(row => not days.without(row.days, listed.get(row.id) else []).is_empty())
+}
+
 // Returns the days from the first to the last, which is none of them if those are out of order.
 pub fn Attempt.range(self) -> List<Span> {
   first = Date.parse(@first)?.day_number() else 0
