@@ -1,8 +1,12 @@
 // Rows that have a table's name and its days, on a phone.
 import test_tabs { BoundingBox, css }
 import server/scenarios
+import ./account { signed_in }
 import ./boxes { Freight, freight_names, open_at, phone, stem }
+import ./catalog { table_of }
 import ./example { id_of }
+import ./activity
+import ./board
 import ./following
 import ./kept_days { feb_2026 }
 import ./main { play }
@@ -53,6 +57,7 @@ test "no row squeezes a name on a phone, however many days it has" {
     screens: List<Text> = [
       "/",
       "/rebuilds",
+      "/rebuilds/backfill",
       "/history",
       "/tables/{weekly}",
       "/warnings/{warning}",
@@ -61,7 +66,7 @@ test "no row squeezes a name on a phone, however many days it has" {
     for address in screens {
       tab.visit(address)
       if address.ends_with("/warn") { tab.type("First bad day", "2026-02-03") }
-      names = css("main a:not(.box), .causes small", showing: stem)
+      names = css("main a:not(.box), .causes small, .rows .name", showing: stem)
       for i, box in tab.bounding_boxes(names) {
         if not is_one_line(box) { squeezed.push("{tab.texts(names)[i]} on {tab.title()}") }
       }
@@ -70,5 +75,38 @@ test "no row squeezes a name on a phone, however many days it has" {
     }
 
     expect squeezed == []
+  })
+}
+
+test "a backfill of 301 tables takes one press, and a name has its row beside its tick box" {
+  set_time_limit(5m)
+  play(() => {
+    eve = signed_in("admin")
+    source = eve.send(Server.tables.add(table_of("{stem}raw")))
+    var inputs = List.filled(50, source)
+    for layer in 0..6 {
+      for i in 0..50 {
+        inputs[i] =
+          eve.send(Server.tables.add(table_of("{stem}{layer}_{i}", [(inputs[i], :daily)])))
+      }
+    }
+
+    tab = open_at(eve, phone, "/warnings/{warn(eve, source, feb_2026(10, 10))}/backfill")
+    tab.click("Tick all")
+    (ticks, names) =
+      (tab.bounding_boxes(css(".rows input")), tab.bounding_boxes(css(".rows .name")))
+    (rows, dates) = (tab.bounding_boxes(css(".rows li")), tab.bounding_boxes(css(".rows .days")))
+    expect names.size == 301 and not tab.overflows_horizontally(css("html"))
+    for i, name in names {
+      expect is_one_line(name) and is_below(dates[i], name) and not is_below(name, ticks[i])
+      expect name.x > ticks[i].x and name.width > rows[i].width - 40.0
+    }
+
+    tab.click("Record backfill")
+    expect tab.count(css(".parts li")) == 301 and not tab.overflows_horizontally(css("html"))
+    expect eve.send(Server.board.current()).tables.all(table => table.bad.is_empty())
+    tab.click("History")
+    expect tab.texts(css(".history p"))[..2]
+      == ["Admin recorded a backfill of 301 tables", "Admin warned about Feb 10 2026 in {stem}raw"]
   })
 }

@@ -1,6 +1,6 @@
 #!/usr/bin/env python3
 """Fills the built server with a large board and a long history, and checks that it still answers."""
-import datetime, http.client, json, os, subprocess, tempfile, time, uuid
+import contextlib, datetime, http.client, json, os, subprocess, tempfile, time, uuid
 
 CHAINS, CHAIN_LENGTH, WARNINGS = 60, 5, 300
 DRAWS = ["daily", {"rolling": 7}, "monthly", "daily"]
@@ -44,7 +44,6 @@ def warn(table_id, first, last):
 
 
 def check_large_board():
-    sign_in_once_started()
     chains = [add_chain(number) for number in range(CHAINS)]
     for count in range(WARNINGS):
         chain = chains[count % CHAINS]
@@ -71,12 +70,55 @@ def check_large_board():
     assert [span["last"] - span["first"] + 1 for span in spans] == bad, spans
 
 
-settings = {"ADMIN_EMAIL": ADMIN["email"], "ADMIN_PASSWORD": ADMIN["password"]}
-with tempfile.TemporaryDirectory() as folder:
-    settings["DATA"] = f"{folder}/data"
+def check_large_backfill():
+    """Clears a source and six layers of 50 tables, on top of that history."""
+    source = call("tables/add", table={"name": "source"})
+    layer = [source] * 50
+    for depth in range(6):
+        inputs = [[{"row": 0, "source_id": source_id, "draw": "daily"}] for source_id in layer]
+        layer = [call("tables/add", table={"name": f"l{depth}.{i}", "inputs": it}) for i, it in enumerate(inputs)]
+
+    warning = warn(source, "2026-02-10", "2026-02-10")
+    started = time.monotonic()
+    number = call("backfills/record", choices=bad_days_of(warning))
+    assert len(call("activity/backfill", number=number)) == 301
+    seconds = time.monotonic() - started
+    print(f"the backfill took {seconds:.3f} s")
+    assert seconds < 3 and not bad_days_of(warning)
+    newest = call("activity/page", table_id=None, cursor="")["happenings"]
+    assert [it["number"] for it in newest[:2]] == [number, warning], newest
+    return number
+
+
+def bad_days_of(warning):
+    return {
+        table["id"]: {"days": cause["days"], "seen": [warning]}
+        for table in call("board/current")["tables"]
+        for cause in table["causes"]
+        if cause["warning"] == warning
+    }
+
+
+def all_that_is_shown(backfill):
+    return call("board/current"), call("activity/backfill", number=backfill), call("activity/page", table_id=None, cursor="")
+
+
+@contextlib.contextmanager
+def serving(folder):
+    settings = {"ADMIN_EMAIL": ADMIN["email"], "ADMIN_PASSWORD": ADMIN["password"], "DATA": f"{folder}/data"}
     server = subprocess.Popen([os.environ["PROGRAM"]], env=os.environ | settings, stderr=subprocess.DEVNULL)
     try:
-        check_large_board()
+        sign_in_once_started()
+        yield
     finally:
         server.kill()
         server.wait()
+
+
+with tempfile.TemporaryDirectory() as folder:
+    with serving(folder):
+        check_large_board()
+        backfill = check_large_backfill()
+        shown = all_that_is_shown(backfill)
+    with serving(folder):
+        assert all_that_is_shown(backfill) == shown
