@@ -60,7 +60,7 @@ Backfills:
 - A backfill has a screen of its own, with each table's rebuilt, cleared and held-back days. The press opens it, and so does its one item on the History screen. A table's own history gives that table's part.
 - A form's rows keep the days that they opened with, even once a colleague has rebuilt those. A removed table drops out.
 - If any row's table, ticked or not, gains or loses a warning or is removed, the next press is stopped once, and the form says what changed. So it is if a warning that the table already had spreads to the row's days.
-- If a change reaches the server first, and the backfill would clear a warning that a row didn't show, or includes a removed table, nothing is recorded. The refusal names each such table, and each such warning with the tables that it has reached. None of those stops a further press.
+- If a change reaches the server first, and the backfill would clear a warning that a row didn't show, or includes a removed table, nothing is recorded. The refusal names each such table, and each such warning with the tables that it has reached, or ten of them if there are over 12. None of those stops a further press.
 - If nobody can say whether a press was saved, the next one repeats it, unless the form has been edited. Only the server's refusal stops that one.
 - Once anything is ticked or typed, the form comes back whole, as the rebuild form does, and a press just after a stop is stopped too. Each warning has its own, and so has the Rebuilds screen. Cancel or discard it to get a new one, with the new bad days.
 

@@ -26,8 +26,16 @@ pub fn surprises_in(code: Str) -> Surprises? { json.try_decode<Surprises>(code) 
 
 // The page stops a press in the same words as the server does.
 pub fn reached_text(title: Str, table_names: [Text]) -> Text {
-  "“{title}” has reached {table_names.join(", ")}."
+  "“{title}” has reached {some_of(table_names)}."
 }
+
+// Hundreds of names would bury the warning's title.
+pub fn some_of(names: [Text]) -> Text {
+  if names.size <= 12 { return names.join(", ") }
+  "{names[..10].join(", ")} and {names.size - 10} more tables"
+}
+
+expect some_of(List.filled(13, Text("a"))) == "a, a, a, a, a, a, a, a, a, a and 3 more tables"
 
 pub fn removed_text(table_name: Str) -> Text { "{table_name} has been removed." }
 

@@ -5,7 +5,6 @@ import ./account { signed_in }
 import ./boxes { Freight, freight_names, open_at, phone, stem }
 import ./catalog { table_of }
 import ./example { id_of }
-import ./activity
 import ./board
 import ./following
 import ./kept_days { feb_2026 }

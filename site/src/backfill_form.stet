@@ -2,6 +2,7 @@
 import calls
 import drafts
 import editing { Draft }
+import json
 import router
 import time { Date }
 import ../../share/refusals
@@ -40,7 +41,9 @@ view Backfill(board: Board, warning: Int?, children: view()) {
   }
 }
 
-data Progress { attempt: Attempt? = none }
+// The attempt is JSON, since Autosave goes through each of a draft's parts at every key, and
+// there'd be thousands. The note is apart from it, so that typing doesn't work out every row again.
+data Progress { attempt: Text = "", note: Text = "" }
 
 view BackfillForm(tables: [ListedTable], warning: Int?) {
   live if_opened_now = Attempt(tables, warning)
@@ -49,27 +52,37 @@ view BackfillForm(tables: [ListedTable], warning: Int?) {
   // Once anything is ticked or typed, the device keeps the whole attempt, as the rebuild form's
   // does.
   var draft = Draft.of(Progress {})
-  live attempt = @draft.attempt.value() else @untouched
+  live kept = @draft.attempt.text()
+  live attempt = json.try_decode<Attempt>(@kept) else @untouched
   live lines = @attempt.lines(tables)
   live stops = decisions.stopping()
 
   // A press that may have been saved is sent again just as it was, so that it's only saved once.
   // The changes on the board may be its own.
-  var unanswered: Choices? = none
+  var unanswered: (Progress, Choices)? = none
 
   fn change(take changed: Attempt) {
-    @unanswered = none
     @untouched = changed.blank()
-    @draft.attempt.set(if changed == @untouched { none } else { some(changed) })
+    is_blank = changed == @untouched and @draft.note.text().is_empty()
+    @draft.attempt.set(if is_blank { "" } else { json.encode(changed) })
+  }
+
+  fn change_note(note: Text) {
+    @draft.note.set(note)
+    if note.is_empty() or @kept.is_empty() { change(@attempt) }
   }
 
   // Taking the dates stops the form if one is half typed, and taking the draft tells Autosave that
   // it was sent.
-  fn record(first: Date?, last: Date?, note: Note, _progress: Progress) -> Int {
+  fn record(first: Date?, last: Date?, note: Note, progress: Progress) -> Int {
     @stops.check_has_looked()
-    choices = @unanswered else checked_choices(first, last)
+    choices = match @unanswered {
+      some((sent, choices)) if sent == progress => copy choices
+      else => checked_choices(first, last)
+    }
+
     await Server.backfills.record(choices, note) catch error {
-      if error.kind is :uncertain { @unanswered = choices }
+      if error.kind is :uncertain { @unanswered = (progress, choices) }
       surprises = refusals.surprises_in(error.code else "") else fail error
       change(@attempt.having_been_told(surprises))
       fail @stops.hold(error)
@@ -95,7 +108,7 @@ view BackfillForm(tables: [ListedTable], warning: Int?) {
     class="card"
     edits={edit @draft}
     key={warning else 0}
-    on.reset={(@untouched, @unanswered) = (@if_opened_now, none)}
+    on.reset={@untouched = @if_opened_now}
     on.submit={
       number = await record(form)
       form.reset()
@@ -140,11 +153,7 @@ view BackfillForm(tables: [ListedTable], warning: Int?) {
       </ul>
       <label>
         "Note"
-        <textarea
-          name="note"
-          value={@attempt.note}
-          on.input={change(Attempt { ..@attempt, note: value })}
-        ></textarea>
+        <textarea name="note" value={@draft.note.text()} on.input={change_note(value)}></textarea>
       </label>
     }
     <drafts.Autosave name="backfill"/>

@@ -1,4 +1,5 @@
 // What a backfill's form holds, and what each of its rows says.
+import json { Json }
 import time { Date }
 import ../../share/days { Span }
 import ../../share/refusals { Surprises }
@@ -20,13 +21,9 @@ pub data Row {
 pub data Title { warning: Int, text: Text }
 
 // The titles are for naming a warning that has since left the board.
-pub data Attempt {
-  rows: List<Row>,
-  titles: List<Title> = [],
-  first: Text = "",
-  last: Text = "",
-  note: Text = "",
-}
+pub data Attempt { rows: List<Row>, titles: List<Title> = [], first: Text = "", last: Text = "" }
+
+pub Attempt is Json
 
 // Lists one warning's bad days, or else all of them.
 pub fn Attempt.new(tables: [ListedTable], warning: Int?) -> Attempt {
@@ -90,7 +87,7 @@ pub fn Attempt.changes(self, tables: [ListedTable]) -> List<Text> {
 
   lifted = @titles.filter_map(title => {
     names = try gone.get(title.warning)
-    some(Text("“{title.text}” is no longer on {names.join(", ")}."))
+    some(Text("“{title.text}” is no longer on {refusals.some_of(names)}."))
   })
 
   reached.map((title, names) => refusals.reached_text(title.text, names)) + lifted + removed
