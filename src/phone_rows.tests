@@ -9,6 +9,7 @@ import ./board
 import ./following
 import ./kept_days { feb_2026 }
 import ./main { play }
+import ./open_backfills { overtake }
 import ./tables { relink }
 import ./warnings { warn }
 
@@ -77,7 +78,7 @@ test "no row squeezes a name on a phone, however many days it has" {
   })
 }
 
-test "a backfill of 301 tables takes one press, and a name has its row beside its tick box" {
+test "in a backfill of 301 tables, a name has its row beside its tick box, and a refusal fits" {
   set_time_limit(5m)
   play(() => {
     eve = signed_in("admin")
@@ -101,6 +102,10 @@ test "a backfill of 301 tables takes one press, and a name has its row beside it
       expect name.x > ticks[i].x and name.width > rows[i].width - 40.0
     }
 
+    overtake(tab, () => _ = warn(eve, source, feb_2026(10, 10), "Late file"))
+    expect tab.has_text(css(".form-error"), "“Late file” has reached {stem}raw, ")
+    expect tab.has_text(css(".form-error"), "and 291 more tables.")
+    expect not tab.overflows_horizontally(css("html"))
     tab.click("Record backfill")
     expect tab.count(css(".parts li")) == 301 and not tab.overflows_horizontally(css("html"))
     expect eve.send(Server.board.current()).tables.all(table => table.bad.is_empty())
