@@ -135,3 +135,14 @@ pub spec fn Saved.is_same_before(self, other: Saved, end: Int) -> Bool {
     if number < end { identical(@history.get(number), other.history.get(number)) }
   }
 }
+
+// Says whether these are the earlier rows with more entries, which are numbered from `first`.
+pub spec fn Saved.adds(self, earlier: Saved, first: Int, entries: [Entry]) -> Bool {
+  identical(@tables, earlier.tables) and every number: Int {
+    if first <= number < first + entries.size {
+      identical(@history.get(number), some(entries[number - first]))
+    } else {
+      identical(@history.get(number), earlier.history.get(number))
+    }
+  }
+}

@@ -27,6 +27,7 @@ pub fn config() -> http.Config {
 pub fn add(edit router: backend.Router) {
   account.add_routes(edit router)
   activity.add_routes(edit router)
+
   // A backfill lists every run of bad days in every table.
   router.with(http.Options { max_body: 16 << 20 }, group => backfills.add_routes(edit group))
   board.add_routes(edit router)

@@ -226,11 +226,38 @@ pub fn Standing.rebuild_of(self, table_id: Str, rebuilt: [Span], note: Note) -> 
 
 // Moves on to how the board would stand if this rebuild were the history's next entry.
 pub fn Standing.add_rebuild(edit self, entry: Entry) {
-  :rebuilt(rebuild) = entry.event else panic("callers only pass a rebuild")
-  @damage.rebuild(@position(entry.table_id), days.without(rebuild.days, rebuild.held))
-  @saved =
-    proof_only(Saved { tables: @saved.tables, history: @saved.history.with_entry(@end, entry) })
-  @end = proof_only(@end + 1)
+  proved require @end < Int.max_value()
+  proved require entry.event is :rebuilt(it) and @saved.is_outcome(@end, entry.table_id, it)
+  claim @follows(old self, entry)
+
+  :rebuilt(rebuild) = entry.event else never
+  table = @position(entry.table_id)
+  spec next = Saved { tables: @saved.tables, history: @saved.history.with_entry(@end, entry) }
+  proof meaning.the_past_is_fixed(@saved, next, @end)
+  proof meaning.after_one_entry(next, @end)
+  proof has_the_same_bad_inputs(@catalog, @damage, @saved, @end, entry.table_id, table)
+  @damage.rebuild(table, days.without(rebuild.days, rebuild.held))
+  (@saved, @end) = (proof_only(next), proof_only(@end + 1))
+}
+
+// Says whether this is an earlier standing with one more entry, which is a truthful rebuild.
+pub spec fn Standing.follows(self, earlier: Standing, entry: Entry) -> Bool {
+  identical(@catalog, earlier.catalog)
+    and @saved.adds(earlier.saved, earlier.end, [entry])
+    and @end == earlier.end + 1
+    and @saved.is_truthful(earlier.end)
+    and entry.event is :rebuilt(rebuild)
+    and every id: Text {
+      every day: Day {
+        every warning: Int {
+          @saved.is_marked(@end, id, day, warning)
+            == (earlier.saved.is_marked(earlier.end, id, day, warning)
+              and not (id == entry.table_id
+                and covers(rebuild.days, day)
+                and not earlier.saved.has_bad_input(earlier.end, id, day)))
+        }
+      }
+    }
 }
 
 // Returns the days that have each warning here, and don't have it in `other`.

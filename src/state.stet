@@ -282,11 +282,40 @@ pub fn State.record(
 }
 
 // Adds several entries to the history, in order.
-pub fn State.record_all(edit self, entries: [Entry]) { append(edit @history, entries) }
+pub fn State.record_all(edit self, entries: [Entry]) {
+  claim identical(self, State { ..old self, history: @history })
+  claim @saved().adds((old self).saved(), old @next_number(), entries)
+  claim @next_number() == old @next_number() + entries.size
+
+  append(edit @history, entries)
+}
 
 // This only takes the history, so the proofs in privacy.stet needn't look inside it.
 fn append(edit history: store.Table<Int, Entry, store.InMemory, EntryIndexes>, entries: [Entry]) {
-  for entry in entries { history.insert(history.size() + 1, entry) }
+  spec size = (old history).size()
+  claim history.size() == size + entries.size
+  claim every number: Int {
+    if size < number <= history.size() {
+      (old history).row(number) is none
+        and identical(history.row(number), some(entries[number - size - 1]))
+    } else {
+      identical(history.row(number), (old history).row(number))
+    }
+  }
+
+  for at, entry in entries {
+    invariant history.size() == size + at
+    invariant every number: Int {
+      if size < number <= history.size() {
+        (old history).row(number) is none
+          and identical(history.row(number), some(entries[number - size - 1]))
+      } else {
+        identical(history.row(number), (old history).row(number))
+      }
+    }
+
+    history.insert(history.size() + 1, entry)
+  }
 }
 
 // Says whether the history is an earlier one with more at its end, all by one author.

@@ -41,3 +41,16 @@ proof fn has_the_same_bad_inputs(
     has_the_same_bad_days(catalog, damage, saved, end, inputs[i].source_id, links[i].source)
   }
 }
+
+pub proof fn Standing.inputs_come_first(self) {
+  claim every id: Text { (@catalog.position(id) is not none) == @saved.tables.has(id) }
+  claim every id: Text {
+    if @saved.tables.get(id) is some(table) {
+      @catalog.position(id) is some(at)
+        and at < @catalog.tables.size
+        and every input in table.inputs {
+          @catalog.position(input.source_id) is some(source) and source < at
+        }
+    }
+  }
+}
