@@ -95,6 +95,7 @@ fn Plan.of(db: Public, choices: Choices, note: Note, author_id: Text, at: Moment
   order = copy plan.after.catalog
   proof order.each_position_has_a_table()
   for position, table_id in order.tables.keys() {
+    // The proof is by induction over the order of building.
     invariant identical(plan.after.catalog, order) and plan.is_saved_as(before, first, author_id)
     invariant plan.has_rebuilds(first, choices, position)
     invariant plan.clears(before, first, choices, position)

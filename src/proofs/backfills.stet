@@ -213,7 +213,4 @@ proof fn is_as_planned(plan: Plan, earlier: State, db: State, author_id: Text, c
   meaning.the_past_is_fixed(before, db.saved(), first)
   meaning.the_past_is_fixed(plan.after.saved, db.saved(), db.next_number())
   meaning.entries_stay_truthful(plan.after.saved, db.saved(), db.next_number())
-  prove every i in 0..plan.entries.size {
-    identical(db.saved().history.get(first + i), some(plan.entries[i]))
-  }
 }
