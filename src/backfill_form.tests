@@ -1,11 +1,15 @@
 // The form for a backfill, on the board that backfills.tests sets up.
+import random
 import test_tabs { BrowserTab, css }
 import server/scenarios { wait }
-import ./account { joined }
+import ../share/draws { Draw }
+import ./account { joined, signed_in }
 import ./activity
 import ./backfills { Warehouse, as_warned }
+import ./catalog { table_of }
 import ./kept_days { feb_2026 }
 import ./main { play }
+import ./rebuilds { rebuild }
 import ./tables { relink }
 import ./warnings { warn }
 
@@ -207,4 +211,50 @@ test "a row may have several runs of days, and no day between them is recorded" 
       expect house.bad() == "Raw 25–25, Daily 25–25, Weekly 25–3, Monthly 1–28, Costs 25–25"
     }
   })
+}
+
+// The page works out its forecast by itself, so this compares it with what the server then does.
+fn check_forecasts(seed: Int) {
+  var rng = random.new(u64(seed)), ids = List<Text>()
+  eve = signed_in("admin")
+  ways: List<Draw> = [:daily, :rolling(3), :monthly]
+  for number in 0..8 {
+    var sources = List<(Text, Draw)>()
+    for source in ids {
+      for way in ways {
+        if rng.below(7) == 0 { sources.push((source, way)) }
+      }
+    }
+
+    ids.push(eve.send(Server.tables.add(table_of("t{number}", sources))))
+  }
+
+  for day in [5, 10, 11, 20] {
+    _ = warn(eve, ids[rng.below(4)], feb_2026(day, day + rng.below(3)))
+  }
+
+  tab = eve.open_tab("/rebuilds/backfill")
+  for name in read(tab, ".rows .name") {
+    if rng.below(6) > 0 { tab.click(name) }
+  }
+
+  if rng.below(2) == 0 { tab.type("First day", "2026-02-11") }
+  _ = rebuild(eve, ids[rng.below(4)], feb_2026(1, 10))
+  wait(15s)
+  forecasts = read(tab, ".forecast")
+  press(tab)
+  if tab.is_visible("Record backfill") { press(tab) }  // The rebuild may have stopped the first.
+
+  outcomes = read(tab, ".parts small")
+  expect outcomes.size == forecasts.size and outcomes.size > 0
+  for i, forecast in forecasts {
+    cleared: Str = forecast.strip_prefix("This will clear ")?.cut('.').0 else "nothing"
+    expect outcomes[i].contains("Cleared {cleared}.")
+    expect outcomes[i].contains("held back") == forecast.contains("holds back")
+  }
+}
+
+test "on any board, a press clears just the days that its rows said it would" {
+  set_time_limit(5m)
+  play(() => check_forecasts(each(0..12)))
 }
