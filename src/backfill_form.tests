@@ -157,6 +157,18 @@ test "a first and a last day cut every row's days" {
   })
 }
 
+test "a date that's half typed isn't taken for no date" {
+  play(() => {
+    house = Warehouse()
+    tab = form_for_warning(house)
+    _ = tab.bounding_box("First day")  // This moves the test to Chromium, whose dates have parts.
+    tab.focus("First day")
+    for key in ["0", "2", "1", "1"] { tab.press(key) }
+    record_all(tab)
+    expect tab.count(css(".field-error")) == 1 and backfill_count(house) == 0
+  })
+}
+
 test "a ticked row that has no days left isn't recorded" {
   play(() => {
     tab = form_for_warning(Warehouse())
