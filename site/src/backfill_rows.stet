@@ -23,7 +23,7 @@ pub data Title { warning: Int, text: Text }
 // The titles are for naming a warning that has since left the board.
 pub data Attempt { rows: List<Row>, titles: List<Title> = [], first: Text = "", last: Text = "" }
 
-pub Attempt is Json
+pub Attempt is Json { is_saved = true }  // in the device's draft
 
 // Lists one warning's bad days, or else all of them.
 pub fn Attempt.new(tables: [ListedTable], warning: Int?) -> Attempt {
