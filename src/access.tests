@@ -41,13 +41,11 @@ test "only engineers can tell what a member's email address is" with scenarios {
     (admin, (bo, _)) = (signed_in("admin"), invited("bo"))
     _ = worlds.secretly_either(
       owner: admin,
-      outsiders: [bo, anonymous()],
+      outsiders: [copy bo, anonymous()],
       () => admin.post_call(Server.people.invite("Ann", "ann@example.com", :analyst)),
       () => admin.post_call(Server.people.invite("Ann", "amy@example.com", :analyst)),
     )
-    costs = admin.send(Server.tables.add(table_of("Costs")))
-    try_backfill(admin, costs)
-    remove_table(admin, costs)  // so that the example can be loaded
+    for outsider in [bo, anonymous()] { try_backfill(outsider, "gone") }
   })
 }
 
