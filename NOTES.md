@@ -7,18 +7,20 @@ There are none.
 Who may do what:
 - A visitor sees nothing. Only people who were invited see the board.
 - An analyst sees every table, warning and rebuild, and chooses what to follow.
-- An engineer also lists, changes and removes tables, posts and withdraws warnings, records rebuilds and backfills, and invites or disables analysts.
+- An engineer also lists, changes and removes tables, posts and withdraws warnings, records rebuilds and backfills, takes back rebuilds, and invites or disables analysts.
 - An admin also gives out roles, and can load an example onto an empty board.
 - Nobody sees or changes what someone else follows or has dismissed.
 
 The data:
-- A table's bad days are exactly those reached along any path from a warning or a kept day, less those that a later rebuild has cleared.
+- A table's bad days are exactly those reached along any path from a warning, a kept day or a day whose rebuild was taken back, less those that a later rebuild has cleared.
 - A listed table's bad day only becomes clean by a rebuild from clean inputs, a withdrawal, or a change that's marked as correcting a mistake.
 - A rebuild clears a day only if all its inputs were clean when it was recorded, whatever the engineer's screen showed.
 - No day is shown as clean while a day that it's built from is bad, kept days included.
 - Recording a rebuild or a backfill never clears a warning that its engineer hasn't been shown.
 - A backfill leaves exactly the bad days that recording its rebuilds singly, inputs first, would leave at that moment. It's saved whole or not at all.
 - A backfill never records a table or a day that its engineer didn't choose.
+- Taking back a rebuild never makes a bad day clean, and never brings back a withdrawn warning.
+- A rebuild is taken back at most once, and only by an engineer or an admin.
 - No table is built from itself, however indirectly, or from one that isn't listed.
 - History is never rewritten, and nobody acts in someone else's name.
 
@@ -64,6 +66,15 @@ Backfills:
 - If nobody can say whether a press was saved, the next one repeats it, unless the form has been edited. Only the server's refusal stops that one.
 - Once anything is ticked or typed, the form comes back whole, as the rebuild form does, and a press just after a stop is stopped too. Each warning has its own, and so has the Rebuilds screen. Cancel or discard it to get a new one, with the new bad days.
 
+Taking back a rebuild:
+- Any engineer can take back a rebuild that cleared days of a table that's still listed, however old it is, with a reason. That's offered beside it in the history, and on a backfill's screen, where it's for that table alone.
+- The days that it cleared get back the warnings that it cleared from them, apart from withdrawn ones, as if those were posted again just then. So only a rebuild that's recorded afterwards clears them.
+- The days that are built from those get the same warnings, even if they've been rebuilt since, because no day is clean while its input is bad. Those tables' rebuilds aren't marked, and other warnings that they cleared stay cleared.
+- If inputs have changed in between, even as a correction, it still brings back all that it cleared. What today's links don't bring to the table is kept, as a change of inputs keeps days.
+- A rebuild that's taken back doesn't count against the earlier warnings that a new link picks up, whether the link came before or after.
+- The history's item gives the days that the rebuild had cleared, even if their warnings have all been withdrawn. The rebuild is marked with who took it back, and a backfill's item says how many of its tables were.
+- The form stays open if a colleague takes the rebuild back or removes its table, and the press is then refused, saying which. A removed table's own screen goes, with its form.
+
 Tables:
 - No two tables have the same name, whatever its capitals.
 - The history doesn't record a change of name, kind or description, and earlier entries show the new name.
@@ -71,6 +82,10 @@ Tables:
 - A table can't be removed while another draws on it. Its history stays, and gives its name with no link.
 - Removing a table is stopped once, if a colleague has changed it while the editor was open.
 - A removed table stays on each follower's first screen until they dismiss it, with who removed it, when, and the bad days that it had then. It's never shown or counted as clean. Removals that were saved before there were notices have none.
+
+Wording:
+- A whole month is "all of February" within a sentence, and "All of February" where the days stand alone or come first.
+- An open warning's screen counts the reports and the tables that are still bad, and leaves out a count of none.
 
 Diagrams:
 - A box gives its earliest runs of bad days, about two lines of them and at least one, and counts the rest, as in "+2 more". Its tip and the table's screen give them all.
@@ -81,3 +96,4 @@ Diagrams:
 
 On a phone:
 - A table's name or a warning's title has its row's whole width, with the dates, bar, badge or button below it. In the list of tables, a name shares its line with the Follow button, and in a backfill's form with its tick box.
+- The message that stops a backfill's press is brought into view, clear of the menu.
