@@ -60,7 +60,7 @@ test "a backfill is one item, which opens to give each table's days, and a table
     expect tab.texts(css(".parts p")) == ["Raw", "Daily", "Weekly", "Monthly", "Costs"]
     expect tab.texts(css(".parts a")) == ["Raw", "Daily", "Weekly", "Costs"]
     expect tab.texts(css(".parts small"))[3..] == [
-      "Rebuilt All of February 2026. Cleared All of February 2026.",
+      "Rebuilt all of February 2026. Cleared all of February 2026.",
       "Rebuilt Feb 10–12 2026. Cleared Feb 10 2026, Feb 12 2026. A bad input held back Feb 11 2026.",
     ]
 

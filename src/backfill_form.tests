@@ -2,6 +2,7 @@
 import random
 import test_tabs { BrowserTab, css }
 import server/scenarios { wait }
+import ../share/days { span }
 import ../share/draws { Draw }
 import ./account { joined, signed_in }
 import ./activity
@@ -96,6 +97,42 @@ test "one press clears a warning from every table, and is recorded once" {
     tab.visit("/tables/{house.weekly}")
     expect read(tab, ".history p")[0]
       == "eve rebuilt Feb 10–18 in Weekly, as part of a backfill of 5 tables"
+  })
+}
+
+test "a whole month has no capital in mid-sentence, and a count of no reports is left out" {
+  play(() => {
+    house = Warehouse.of_four()
+    tab = house.eve.open_tab("/warnings/{house.warning}")
+    expect tab.is_visible("Still bad in 4 tables.")
+    tab.click("Record a backfill")
+    tab.click("Monthly")
+    expect read(tab, ".forecast")
+      == ["This won't clear any days. Daily holds back all of February."]
+    tab.click("Tick all")
+    expect tab.texts(css(".forecast"))[3] == "This will clear all of February 2026."
+    expect tab.texts(css(".rows .days"))[3] == "All of February 2026"
+    press(tab)
+
+    _ = warn(house.eve, house.monthly, feb_2026(1, 28))
+    tab.visit("/tables/{house.monthly}")
+    expect read(tab, ".history p")[..2] == [
+      "eve warned about all of February in Monthly",
+      "eve rebuilt all of February in Monthly, as part of a backfill of 4 tables",
+    ]
+    expect read(tab, ".history small")[1] == "Cleared all of February."
+    tab.click("Record a rebuild")
+    expect read(tab, ".forecast") == ["This will clear all of February."]
+    tab.click("Record rebuild")
+    expect tab.is_visible("Cleared in Monthly: all of February 2026.")
+
+    _ = warn(house.eve, house.raw, feb_2026(1, 1))
+    _ = warn(house.eve, house.raw, span("2026-04-01", "2026-04-01"))
+    tab.visit("/tables/{house.monthly}/rebuild")
+    tab.type("First day rebuilt", "2026-02-01")
+    tab.type("Last day rebuilt", "2026-04-30")
+    expect read(tab, ".forecast p")[1]
+      == "All of February, all of April will stay bad, because of Daily."
   })
 }
 
@@ -219,7 +256,7 @@ test "a row may have several runs of days, and no day between them is recorded" 
     } else {
       tab = form_for_warning(house)
       record_all(tab)
-      expect read(tab, ".parts small")[3].ends_with("A bad input held back All of February.")
+      expect read(tab, ".parts small")[3].ends_with("A bad input held back all of February.")
       expect house.bad() == "Raw 25–25, Daily 25–25, Weekly 25–3, Monthly 1–28, Costs 25–25"
     }
   })

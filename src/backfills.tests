@@ -39,6 +39,13 @@ pub fn Warehouse.new() -> Warehouse {
   Warehouse { eve, colleague, raw, rates, daily, weekly, monthly, costs, warning }
 }
 
+// The same board with just Raw, Daily, Weekly and Monthly.
+pub fn Warehouse.of_four() -> Warehouse {
+  house = Warehouse()
+  for id in [copy house.costs, copy house.rates] { remove_table(house.colleague, id) }
+  house
+}
+
 // Gives the bad days by their days of the month, as in "Raw 10–12 25–25, Daily 10–12".
 pub fn Warehouse.bad(self) -> Text {
   tables = @colleague.send(Server.board.current()).tables.filter(table => not table.bad.is_empty())

@@ -215,7 +215,7 @@ test "a warning's screen lists its kept days, though its table has been removed"
     depot.move_shipments()
     remove_table(eve, old_source)
     tab.reload()
-    expect tab.is_visible("Still bad in 2 reports and 0 tables.")
+    expect tab.is_visible("Still bad in 2 reports.")
     expect tab.has_text(css(".kept"), "These came through a link that has since changed")
     expect tab.texts(css(".kept a")) == ["Weekly", "Monthly"]
     expect tab.texts(css(".kept .cause-days")) == ["Feb 10–16 2026", "All of February 2026"]

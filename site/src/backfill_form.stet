@@ -198,9 +198,9 @@ view Forecast(line: Line) {
   if line.cleared.is_empty() {
     "This won't clear any days."
   } else {
-    <span class="success">"This will clear {dates.describe(line.cleared)}."</span>
+    <span class="success">"This will clear {dates.in_sentence(line.cleared)}."</span>
   }
   for hold in line.holds {
-    " " <span class="warning">"{hold.input} holds back {dates.describe(hold.days)}."</span>
+    " " <span class="warning">"{hold.input} holds back {dates.in_sentence(hold.days)}."</span>
   }
 }

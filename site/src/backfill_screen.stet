@@ -41,7 +41,7 @@ view Part(part: Happening) {
     <div>
       <p><TableName happening={part}/></p>
       <small>
-        "Rebuilt {dates.describe(rebuild.days)}. "
+        "Rebuilt {dates.in_sentence(rebuild.days)}. "
         <span class.warning={not rebuild.held.is_empty()}>{outcome_text(rebuild)}</span>
       </small>
     </div>

@@ -16,6 +16,12 @@ pub fn refresh_today() { @today = local_today() }
 // Gives text such as "Feb 11–16, Feb 23".
 pub fn describe(spans: [Span]) -> Text { runs_of(spans).join(", ") }
 
+// Days that come within a sentence, where a whole month has no capital.
+pub fn in_sentence(spans: [Span]) -> Text { describe(spans).replace("All of", "all of") }
+
+// Days that begin a sentence, where only the first run can have one.
+pub fn opening(spans: [Span]) -> Text { describe(spans).replace(", All of", ", all of") }
+
 pub fn runs_of(spans: [Span]) -> List<Text> {
   days.merged(spans).map(span => span_text(span, @today.year))
 }

@@ -89,9 +89,9 @@ fn deed(event: Event) -> Text {
     :relinked(relink) if relink.is_correction => "corrected a mistake in the inputs of"
     :relinked(_) => "changed the inputs of"
     :removed(_) => "removed"
-    :warned(warning) => "warned about {dates.describe([warning.days])} in"
+    :warned(warning) => "warned about {dates.in_sentence([warning.days])} in"
     :withdrawn(_) => "withdrew a warning about"
-    :rebuilt(rebuild) => "rebuilt {dates.describe(rebuild.days)} in"
+    :rebuilt(rebuild) => "rebuilt {dates.in_sentence(rebuild.days)} in"
   }
 }
 
@@ -104,12 +104,12 @@ pub fn outcome_text(rebuild: Rebuild) -> Text {
   cleared: Text = if rebuild.cleared.is_empty() {
     "nothing"
   } else {
-    dates.describe(rebuild.cleared)
+    dates.in_sentence(rebuild.cleared)
   }
 
   var text = "Cleared {cleared}. "
   if not rebuild.held.is_empty() {
-    text.add("A bad input held back {dates.describe(rebuild.held)}. ")
+    text.add("A bad input held back {dates.in_sentence(rebuild.held)}. ")
   }
 
   text

@@ -166,15 +166,15 @@ view Forecast(table: ListedTable, tables: [ListedTable], rebuilt: Span) {
     if @cleared.is_empty() {
       <p class="alert">"This won't clear any days."</p>
     } else {
-      <p class="alert success">"This will clear {dates.describe(@cleared)}."</p>
+      <p class="alert success">"This will clear {dates.in_sentence(@cleared)}."</p>
     }
     if not @held.is_empty() {
       <p class="alert warning">
-        "{dates.describe(@held)} will stay bad, because of {bad_inputs(table, tables, @held)}."
+        "{dates.opening(@held)} will stay bad, because of {bad_inputs(table, tables, @held)}."
       </p>
     }
     if not @left_out.is_empty() {
-      <p class="muted">"Also ready: {dates.describe(@left_out)}."</p>
+      <p class="muted">"Also ready: {dates.in_sentence(@left_out)}."</p>
     }
     if rebuilt.last_date() > dates.today {
       <p class="muted">
@@ -188,11 +188,11 @@ fn announce(name: Str, outcome: Outcome) {
   if outcome.cleared.is_empty() {
     toasts.show("The rebuild of {name} was recorded, and cleared no days.")
   } else {
-    toasts.show("Cleared in {name}: {dates.describe(outcome.cleared)}.", kind: :success)
+    toasts.show("Cleared in {name}: {dates.in_sentence(outcome.cleared)}.", kind: :success)
   }
 
   if not outcome.held.is_empty() {
-    text = "Still bad in {name}, because an input is: {dates.describe(outcome.held)}."
+    text = "Still bad in {name}, because an input is: {dates.in_sentence(outcome.held)}."
     toasts.show(text, kind: :warning, duration: 0s)
   }
 }

@@ -78,9 +78,12 @@ fn verdict(warning: Impact) -> Text {
   if warning.summary.status is :cleared { return "Every day that it reaches has been rebuilt." }
 
   bad = warning.steps.filter(step => not step.bad.is_empty())
-  reports = bad.count(step => step.kind is :report).with_noun("report", "reports")
-  tables = bad.count(step => step.kind is :table).with_noun("table", "tables")
-  "Still bad in {reports} and {tables}."
+  reports = bad.count(step => step.kind is :report)
+  tables = bad.count(step => step.kind is :table)
+  var counts = List<Text>()
+  if reports > 0 { counts.push(reports.with_noun("report", "reports")) }
+  if tables > 0 { counts.push(tables.with_noun("table", "tables")) }
+  "Still bad in {counts.join(" and ")}."
 }
 
 // Gives each table just this warning's bad days.
