@@ -50,3 +50,6 @@ dialog [role=combobox] { width: 100% }
   .list:is(.others, :has(.cause-days)) > li > div { flex-basis: 100% }
   .cause-days { text-align: start }
 }
+
+/* Stet scrolls to a form's message as it appears, but only to the window's edge, where a phone has the menu. */
+main .form-error { scroll-margin-bottom: calc(var(--look-bars, 0px) + 1rem) }

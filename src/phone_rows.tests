@@ -1,7 +1,9 @@
 // Rows that have a table's name and its days, on a phone.
-import test_tabs { BoundingBox, css }
-import server/scenarios
+import test_tabs { BoundingBox, BrowserTab, css }
+import server/scenarios { wait }
 import ./account { signed_in }
+import ./backfill_form { press }
+import ./backfills { Warehouse }
 import ./boxes { Freight, freight_names, open_at, phone, stem }
 import ./catalog { table_of }
 import ./example { id_of }
@@ -9,7 +11,7 @@ import ./board
 import ./following
 import ./kept_days { feb_2026 }
 import ./main { play }
-import ./open_backfills { overtake }
+import ./open_backfills { is_stopped_for, overtake }
 import ./tables { relink }
 import ./warnings { warn }
 
@@ -78,6 +80,41 @@ test "no row squeezes a name on a phone, however many days it has" {
   })
 }
 
+fn expect_stop_in_view(tab: BrowserTab) {
+  (stop, menu) = (tab.bounding_box(css(".form-error")), tab.bounding_box(css("nav")))
+  expect is_below(menu, stop) and stop.y >= 0.0
+  expect not stop.overlaps(tab.bounding_box(css(".shell > header")))
+}
+
+test "all of the message that stops a backfill's press is in view, above the menu" {
+  set_time_limit(2m)
+  play(() => {
+    house = Warehouse.of_four()
+    tab = open_at(house.eve, phone, "/warnings/{house.warning}/backfill")
+    tab.click("Tick all")
+
+    // If the page hasn't heard of the warning, the server stops the press, and the rows then grow.
+    has_heard = each(true, false)
+    if not has_heard { tab.set_network(:late_reply(10s), only: "/_calls/live") }
+    house.eve.send(Server.following.set_followed(house.raw, true))  // The page then asks again.
+    wait(2s)
+    _ = warn(house.colleague, house.raw, feb_2026(12, 13), "Late file")
+    wait(2s)
+
+    // The button is at the page's end, or else only just above the menu.
+    tab.focus("Record backfill")
+    (button, menu) = (tab.bounding_box("Record backfill"), tab.bounding_box(css("nav")))
+    tab.scroll_by("Record backfill", 0.0, button.y + button.height + each(200.0, 2.0) - menu.y)
+    wait(1s)
+    expect is_below(menu, tab.bounding_box("Record backfill"))
+    expect tab.has_text(css("form"), "Late file") == has_heard
+    press(tab)
+    wait(15s)
+    expect is_stopped_for(tab, "“Late file” has reached Raw, Daily, Weekly, Monthly.")
+    expect_stop_in_view(tab)
+  })
+}
+
 test "in a backfill of 301 tables, a name has its row beside its tick box, and a refusal fits" {
   set_time_limit(5m)
   play(() => {
@@ -105,6 +142,7 @@ test "in a backfill of 301 tables, a name has its row beside its tick box, and a
     overtake(tab, () => _ = warn(eve, source, feb_2026(10, 10), "Late file"))
     expect tab.has_text(css(".form-error"), "“Late file” has reached {stem}raw, ")
     expect tab.has_text(css(".form-error"), "and 291 more tables.")
+    expect_stop_in_view(tab)
     expect not tab.overflows_horizontally(css("html"))
     tab.click("Record backfill")
     expect tab.count(css(".parts li")) == 301 and not tab.overflows_horizontally(css("html"))
