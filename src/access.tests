@@ -119,7 +119,7 @@ fn set_up_users(name: Str) -> Customer {
     staff: [copy admin, copy clerk],  // They may see every user's data.
     staff_only: [
       "/_calls/backfills/*", "/_calls/example/*", "/_calls/people/*", "/_calls/rebuilds/*",
-      "/_calls/tables/*", "/_calls/warnings/*",
+      "/_calls/tables/*", "/_calls/take_backs/*", "/_calls/warnings/*",
     ],
     refused: [
       (signed_out, "/_calls/account/my_name"),

@@ -23,6 +23,9 @@ pub data Rebuild {
   backfill: Int? = none,
 }
 
+// `rebuild` is the number of a rebuild's entry, and `days` is what that had cleared.
+pub data TakeBack { rebuild: Int, days: List<Span>, reason: Headline }
+
 // One of a table's inputs, by the name that it had at the time.
 pub data Source { name: Text, draw: Draw }
 
@@ -52,6 +55,7 @@ pub type Event =
   | warned(Warning)
   | withdrawn(Withdrawal)
   | rebuilt(Rebuild)
+  | taken_back(TakeBack)
 
 // An entry keeps its table's name, so that it still makes sense once that's removed.
 pub data Entry { table_id: Text, table_name: Text, author_id: Text, at: Moment, event: Event }

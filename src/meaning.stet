@@ -59,20 +59,53 @@ pub spec fn Saved.is_marked(self, end: Int, id: Text, day: Day, warning: Int) ->
 }
 
 // A warning is brought by its own entry. If a change of inputs keeps a day, it's as if the warning
-// had been posted again just then, about that day.
+// had been posted again just then, about that day. So it is for the days that a rebuild cleared, if
+// that's taken back.
 pub spec fn Saved.brings(self, number: Int, id: Text, day: Day, warning: Int) -> Bool {
+  decreases (number - Int.min_value(), 5)
+
   entry = @history.get(number) else return false
   match entry.event {
     :warned(posted) => warning == number and reaches(@tables, entry.table_id, posted.days, id, day)
     :relinked(relink) => @is_warning(number, warning)
       and relink.kept.get(warning) is some(kept)
       and reaches_from(@tables, kept, id, day)
+    :taken_back(it) => it.rebuild < number
+      and not @is_withdrawn(number, warning)
+      and @reaches_from_cleared(it.rebuild, id, day, warning)
     :withdrawn(_) | :rebuilt(_) | :listed(_) | :removed(_) => false
   }
 }
 
 pub spec fn Saved.is_warning(self, end: Int, number: Int) -> Bool {
   number < end and @history.get(number)?.event is some(:warned(_))
+}
+
+pub spec fn Saved.is_withdrawn(self, end: Int, warning: Int) -> Bool {
+  any number: Int {
+    number < end and @history.get(number)?.event is some(:withdrawn(it)) and it.warning == warning
+  }
+}
+
+// Says whether this entry is a rebuild that, by today's links, cleared this warning from this day.
+pub spec fn Saved.clears(self, number: Int, id: Text, day: Day, warning: Int) -> Bool {
+  decreases (number - Int.min_value(), 4)
+
+  @history.get(number)?.event is some(:rebuilt(_))
+    and @is_marked(number, id, day, warning)
+    and @lifts(number, id, day, warning)
+}
+
+// Says whether this day is reached from one that this entry cleared the warning from.
+pub spec fn Saved.reaches_from_cleared(self, number: Int, id: Text, day: Day, warning: Int) -> Bool {
+  decreases (number - Int.min_value(), 5)
+
+  any origin_id: Text {
+    any origin_day: Day {
+      @clears(number, origin_id, origin_day, warning)
+        and reaches(@tables, origin_id, Span { first: origin_day, last: origin_day }, id, day)
+    }
+  }
 }
 
 // An entry lifts a warning from a day if it withdraws the warning, or rebuilds the day from clean
@@ -87,7 +120,7 @@ pub spec fn Saved.lifts(self, number: Int, id: Text, day: Day, warning: Int) -> 
       and covers(rebuild.days, day)
       and not covers(rebuild.held, day)
       and not @has_bad_input(number, id, day)
-    :warned(_) | :listed(_) | :relinked(_) | :removed(_) => false
+    :warned(_) | :listed(_) | :relinked(_) | :removed(_) | :taken_back(_) => false
   }
 }
 

@@ -16,6 +16,7 @@ import ./impact
 import ./rebuilds
 import ./state { State }
 import ./tables
+import ./take_backs
 import ./warnings
 
 // Says whether two States differ in nothing but what other people follow.
@@ -167,6 +168,12 @@ pub fn Writing.backfill(edit self, staff: Staff, choices: Choices, note: Note) -
   claim result
 
   @hides((db, tx) => backfills.record(staff, edit db, edit tx, choices, note))
+}
+
+pub fn Writing.take_back(edit self, staff: Staff, number: Int, reason: Headline) -> ProofOnly<Bool> {
+  claim result
+
+  @hides((db, tx) => take_backs.record(staff, edit db, edit tx, number, reason))
 }
 
 pub fn Writing.follow(edit self, user: User, id: Text, is_followed: Bool) -> ProofOnly<Bool> {

@@ -14,6 +14,7 @@ import ./rebuilds
 import ./reset
 import ./state { database }
 import ./tables
+import ./take_backs
 import ./warnings
 
 // To keep one user from filling the server, add `calls_per_tenant` (`stet doc OVERLOAD`).
@@ -38,6 +39,7 @@ pub fn add(edit router: backend.Router) {
   rebuilds.add_routes(edit router)
   reset.add_routes(edit router)
   tables.add_routes(edit router)
+  take_backs.add_routes(edit router)
   warnings.add_routes(edit router)
   backend.add_sign_out(edit router, database)
   router.background(() => account_mail.send_codes(database))

@@ -12,11 +12,16 @@ import ./state { Public }
 pub type Standing {
   pub readonly catalog: Catalog,
   damage: Damage,
+  cleared: Cleared,
   // It shows these rows, as of just before the entry whose number is `end`.
   pub readonly saved: ProofOnly<Saved>,
   pub readonly end: ProofOnly<Int>,
 }
   claim shows(@catalog, @damage, @saved, @end)
+
+// The days that lost each warning, for each rebuild so far that's ever taken back, by its number.
+// They're found by today's links, so that such a rebuild hides nothing which a new link picks up.
+type Cleared = Map<Int, Map<Int, TableDays>>
 
 spec fn shows(catalog: Catalog, damage: Damage, saved: Saved, end: Int) -> Bool {
   opaque
@@ -47,7 +52,7 @@ pub fn Standing.before(db: Public, number: Int) -> Standing {
   claim identical(result.saved, db.saved()) and result.end == number
 
   catalog = db.catalog()
-  var damage = Damage(catalog.lineage)
+  var damage = Damage(catalog.lineage), cleared = Cleared()
   spec var next = Int.min_value()
   for row in db.history.all().before(number) {
     invariant Int.min_value() <= next <= number and shows(catalog, damage, db.saved(), next)
@@ -56,12 +61,12 @@ pub fn Standing.before(db: Public, number: Int) -> Standing {
     }
 
     proof meaning.nothing_changes_between_entries(db.saved(), next, row.key())
-    replay(edit damage, db, catalog, row.key(), row.value())
+    replay(edit damage, edit cleared, db, catalog, row.key(), row.value())
     spec next = row.key() + 1
   }
 
   proof meaning.nothing_changes_between_entries(db.saved(), next, number)
-  Standing { catalog, damage, saved: proof_only(db.saved()), end: proof_only(number) }
+  Standing { catalog, damage, cleared, saved: proof_only(db.saved()), end: proof_only(number) }
 }
 
 // Takes in the first of the entries that were left out.
@@ -70,7 +75,7 @@ pub fn Standing.advance(edit self, db: Public, number: Int) {
   claim identical(@saved, db.saved()) and @end == number + 1
 
   if db.history.get(number) is some(entry) {
-    replay(edit @damage, db, @catalog, number, entry)
+    replay(edit @damage, edit @cleared, db, @catalog, number, entry)
   } else {
     proof meaning.nothing_changes_between_entries(db.saved(), number, number + 1)
   }
@@ -78,7 +83,40 @@ pub fn Standing.advance(edit self, db: Public, number: Int) {
   @end = proof_only(number + 1)
 }
 
-fn replay(edit damage: Damage, db: Public, catalog: Catalog, number: Int, entry: Entry) {
+fn replay(
+  edit damage: Damage,
+  edit cleared: Cleared,
+  db: Public,
+  catalog: Catalog,
+  number: Int,
+  entry: Entry,
+) {
+  if entry.event is not :rebuilt(_) or db.take_back_of(number) is none {
+    apply(edit damage, cleared, db, catalog, number, entry)
+    return
+  }
+
+  had = marks_of(damage, catalog, entry.table_id)
+  apply(edit damage, cleared, db, catalog, number, entry)
+  var lost = Map<Int, TableDays>()
+  add_lost(edit lost, entry.table_id, had, marks_of(damage, catalog, entry.table_id))
+  cleared[number] = lost
+}
+
+// A table that has been removed has none.
+fn marks_of(damage: Damage, catalog: Catalog, table_id: Str) -> List<Mark> {
+  table = catalog.position(table_id) else return []
+  damage.marks[table]
+}
+
+fn apply(
+  edit damage: Damage,
+  cleared: Cleared,
+  db: Public,
+  catalog: Catalog,
+  number: Int,
+  entry: Entry,
+) {
   spec saved = db.saved()
   proved require number < Int.max_value() and identical(saved.history.get(number), some(entry))
   proved require shows(catalog, damage, saved, number)
@@ -105,8 +143,17 @@ fn replay(edit damage: Damage, db: Public, catalog: Catalog, number: Int, entry:
     }
     (:rebuilt(_), none) => {}
     (:relinked(relink), _) => keep_days(edit damage, db, catalog, number, relink.kept)
+    (:taken_back(it), _) => {
+      lost = cleared.get(it.rebuild) else panic("only an earlier rebuild is taken back")
+      keep_days(edit damage, db, catalog, number, not_withdrawn(db, number, lost))
+    }
     (:listed(_) | :removed(_), _) => {}
   }
+}
+
+fn not_withdrawn(db: Public, end: Int, take days: Map<Int, TableDays>) -> Map<Int, TableDays> {
+  days.retain((warning, _) => not db.is_withdrawn(end, warning))
+  days
 }
 
 fn keep_days(

@@ -26,6 +26,7 @@ pub data EntryIndexes {
   table: store.Index<Text>,
   withdraws: store.Index<Int>,
   backfill: store.Index<Int>,
+  takes_back: store.Index<Int>,
 }
 
 pub EntryIndexes is store.Indexes<Int, Entry> {
@@ -33,6 +34,7 @@ pub EntryIndexes is store.Indexes<Int, Entry> {
     @table.add(entry.table_id)
     if entry.event is :withdrawn(withdrawal) { @withdraws.add_unique(withdrawal.warning) }
     if entry.backfill() is some(first) { @backfill.add(first) }
+    if entry.event is :taken_back(it) { @takes_back.add_unique(it.rebuild) }
   }
 }
 
@@ -221,6 +223,15 @@ pub fn Public.table_name(self, entry: Entry) -> Text {
 
 pub fn Public.withdrawal_of(self, warning: Int) -> Entry? {
   (_, entry) = try @history.find(it => it.withdraws, warning)
+  entry
+}
+
+pub fn Public.is_withdrawn(self, end: Int, warning: Int) -> Bool {
+  @history.find(it => it.withdraws, warning) is some((number, _)) and number < end
+}
+
+pub fn Public.take_back_of(self, rebuild: Int) -> Entry? {
+  (_, entry) = try @history.find(it => it.takes_back, rebuild)
   entry
 }
 

@@ -51,6 +51,7 @@ view HistoryRow(happening: Happening) {
           :warned(warning) => <a href="/warnings/{happening.number}">{warning.title}</a>
           :withdrawn(it) => <a href="/warnings/{it.warning}">{it.reason}</a>
           :rebuilt(rebuild) => "{outcome_text(rebuild)}{rebuild.note}"
+          :taken_back(it) => "{it.reason}"
           :removed(_) => ""
         }
       </small>
@@ -92,6 +93,7 @@ fn deed(event: Event) -> Text {
     :warned(warning) => "warned about {dates.in_sentence([warning.days])} in"
     :withdrawn(_) => "withdrew a warning about"
     :rebuilt(rebuild) => "rebuilt {dates.in_sentence(rebuild.days)} in"
+    :taken_back(it) => "took back a rebuild that had cleared {dates.in_sentence(it.days)} in"
   }
 }
 

@@ -1,0 +1,175 @@
+// Taking back a rebuild, as the server sees it. Dates are in February 2026.
+import tasks
+import server/scenarios { TestClient, anonymous, kill, start }
+import ./account { joined }
+import ./activity
+import ./backfills { Warehouse, all_bad_days }
+import ./board { listed_table }
+import ./catalog { table_of }
+import ./impact
+import ./kept_days { feb_2026 }
+import ./main { play }
+import ./rebuilds { rebuild }
+import ./tables { relink, remove_table }
+import ./warnings { warn }
+
+with scenarios
+
+pub const downstream = "Daily 10–12, Weekly 10–18, Monthly 1–28"
+
+// Eve records a rebuild. Returns the number of its entry.
+pub fn rebuilt(house: Warehouse, table_id: Str, first: Int, last: Int) -> Int {
+  _ = rebuild(house.eve, table_id, feb_2026(first, last))
+  house.eve.send(Server.activity.page(none, "")).happenings[0].number
+}
+
+// Eve rebuilds all that's bad, in the order Raw, Daily, Weekly and Monthly. Returns Raw's number.
+pub fn backfilled(house: Warehouse) -> Int {
+  house.eve.send(Server.backfills.record(all_bad_days(house.eve)))
+}
+
+pub fn take_back(engineer: TestClient, number: Int) {
+  engineer.send(Server.take_backs.record(number, "Job failed"))
+}
+
+pub fn take_back_count(house: Warehouse) -> Int {
+  happenings = house.eve.send(Server.activity.page(none, "")).happenings
+  happenings.count(it => it.event is :taken_back(_))
+}
+
+// Gives a table's warnings and their days of the month, as in "Late file 12–13".
+fn causes(house: Warehouse, table_id: Str) -> List<Text> {
+  listed_table(house.eve, table_id).causes.map(cause => {
+    runs = cause.days.map(run => "{run.first_date().day}–{run.last_date().day}")
+    "{cause.title} {runs.join(" ")}"
+  })
+}
+
+test "just the days that were cleared are bad again, until a new rebuild clears them" {
+  play(() => {
+    house = Warehouse.of_four()
+    for _ in 0..2 {
+      take_back(house.eve, rebuilt(house, house.raw, 1, 20))
+      kill()
+      start([])
+      expect causes(house, house.raw) == ["Wrong weights 10–12"]
+    }
+
+    _ = rebuilt(house, house.raw, 10, 12)
+    expect house.bad() == downstream
+  })
+}
+
+test "a rebuild that came in between neither saves those days nor loses its own" {
+  play(() => {
+    house = Warehouse.of_four()
+    first = rebuilt(house, house.raw, 10, 11)
+    (from, to) = each((12, 12), (1, 20))
+    _ = rebuilt(house, house.raw, from, to)
+    take_back(house.eve, first)
+    expect causes(house, house.raw) == ["Wrong weights 10–11"]
+  })
+}
+
+test "a withdrawn warning doesn't come back, and one that did can still be withdrawn" {
+  play(() => {
+    house = Warehouse.of_four()
+    late = warn(house.eve, house.raw, feb_2026(12, 13), "Late file")
+    number = rebuilt(house, house.raw, 10, 13)
+    house.eve.send(Server.warnings.withdraw(house.warning, "It was fine"))
+    if each(true, false) {
+      take_back(house.eve, number)
+      expect causes(house, house.raw) == ["Late file 12–13"]
+      house.eve.send(Server.warnings.withdraw(late, "It was fine"))
+    } else {
+      house.eve.send(Server.warnings.withdraw(late, "It was fine"))
+      take_back(house.eve, number)
+    }
+
+    expect house.bad() == "" and take_back_count(house) == 1
+  })
+}
+
+test "what's built from those days is bad again too, but only because of their warnings" {
+  play(() => {
+    house = Warehouse.of_four()
+    _ = warn(house.eve, house.weekly, feb_2026(15, 25), "Bad formula")
+    take_back(house.eve, backfilled(house) + 1)
+    expect house.bad() == downstream and causes(house, house.weekly) == ["Wrong weights 10–18"]
+    expect house.eve.send(Server.impact.one(house.warning)).summary.status is :open
+  })
+}
+
+test "only an engineer takes back a rebuild, once, if it cleared days of a listed table" {
+  play(() => {
+    house = Warehouse.of_four()
+    expect take_back(house.eve, rebuilt(house, house.daily, 10, 12)) fails e
+      and e.message == "This rebuild cleared no days, so there's nothing to take back."
+    expect take_back(house.eve, house.warning) fails e and e.kind is :not_found
+
+    raw = backfilled(house)
+    expect take_back(joined("ann"), raw) fails e and e.kind is :forbidden
+    expect take_back(anonymous(), raw) fails e and e.kind is :signed_out
+    remove_table(house.colleague, house.monthly)
+    expect take_back(house.eve, raw + 3) fails e
+      and e.message == "Monthly has been removed, so its rebuild can't be taken back."
+    expect house.bad() == "" and take_back_count(house) == 0
+
+    take_back(house.colleague, raw)
+    _ = backfilled(house)
+    expect take_back(house.eve, raw) fails e
+      and e.message == "Admin has already taken back this rebuild."
+    expect house.bad() == "" and take_back_count(house) == 1
+  })
+}
+
+test "if two engineers race to take back a rebuild, just one does" {
+  play(() => {
+    house = Warehouse.of_four()
+    taking = Server.take_backs.record(rebuilt(house, house.raw, 10, 12), "Job failed")
+    first = each(0, 1)
+    replies = tasks.map_index(2, i => {
+      if i == first { house.eve.post_call(taking) } else { house.colleague.post_call(taking) }
+    })
+
+    expect replies.count(reply => reply.status() == 200) == 1 and take_back_count(house) == 1
+    expect house.bad() == "Raw 10–12, {downstream}"
+  })
+}
+
+// ## Changes of inputs
+
+test "a rebuild can't be taken back once a link that leads to its table has changed" {
+  play(() => {
+    house = Warehouse.of_four()
+    raw = backfilled(house)
+    relink(house.colleague, house.daily, [])
+    expect take_back(house.eve, raw + each(1, 2)) fails e
+      and e.message.starts_with("The inputs of Daily have changed since this rebuild")
+    take_back(house.eve, raw)
+    expect house.bad() == "Raw 10–12"
+  })
+}
+
+test "a later change of inputs keeps the days that came back, unless it's a correction" {
+  play(() => {
+    house = Warehouse.of_four()
+    take_back(house.eve, backfilled(house) + 1)
+    is_correction = each(false, true)
+    relink(house.colleague, house.daily, [], is_correction: is_correction)
+    expect house.bad() == if is_correction { "" } else { downstream }
+  })
+}
+
+test "a rebuild that was taken back doesn't hide a warning that a new link picks up" {
+  play(() => {
+    house = Warehouse.of_four()
+    rates = house.eve.send(Server.tables.add(table_of("Rates")))
+    _ = warn(house.eve, rates, feb_2026(20, 20), "Old rates")
+    _ = rebuilt(house, rates, 20, 20)
+    number = rebuilt(house, house.raw, 1, 28)
+    take_back(house.eve, number)
+    relink(house.colleague, house.raw, [(rates, :daily)])
+    expect causes(house, house.raw) == ["Wrong weights 10–12", "Old rates 20–20"]
+  })
+}
