@@ -71,6 +71,7 @@ Taking back a rebuild:
 - The days that it cleared get back the warnings that it cleared from them, apart from withdrawn ones, as if those were posted again just then. So only a rebuild that's recorded afterwards clears them.
 - The days that are built from those get the same warnings, even if they've been rebuilt since, because no day is clean while its input is bad. Those tables' rebuilds aren't marked, and other warnings that they cleared stay cleared.
 - If inputs have changed in between, even as a correction, it still brings back all that it cleared. What today's links don't bring to the table is kept, as a change of inputs keeps days.
+- A rebuild that was recorded before any could be taken back is refused, with the reason, if the inputs of its table, or of one that it's built from, have changed since.
 - A rebuild that's taken back doesn't count against the earlier warnings that a new link picks up, whether the link came before or after.
 - The history's item gives the days that the rebuild had cleared, even if their warnings have all been withdrawn. The rebuild is marked with who took it back, and a backfill's item says how many of its tables were.
 - The form stays open if a colleague takes the rebuild back or removes its table, and the press is then refused, saying which. A removed table's own screen goes, with its form.

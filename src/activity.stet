@@ -2,7 +2,7 @@
 import calls
 import server/backend { User }
 import ./account
-import ./history { Entry, Event, Relink }
+import ./history { Entry, Event, Rebuild, Relink, TakeBack }
 import ./state { Public, State }
 
 pub data Happening {
@@ -52,10 +52,12 @@ fn parts_of(db: Public, number: Int) -> List<Happening> {
 }
 
 fn shown(db: Public, number: Int, entry: Entry) -> Happening {
-  // Kept days may run to thousands, and each warning's own screen has them.
+  // Kept days and marks may run to thousands, and each warning's own screen has its days.
   event: Event = match entry.event {
     :relinked(Relink { sources, is_correction, .. }) =>
       :relinked(Relink { sources, kept: Map(), is_correction })
+    :rebuilt(rebuild) => :rebuilt(Rebuild { ..rebuild, marks: none })
+    :taken_back(it) => :taken_back(TakeBack { ..it, kept: Map() })
     else => entry.event
   }
 

@@ -160,7 +160,7 @@ pub fn Damage.rebuild(edit self, table: Size, rebuilt: [Span]) {
   @marks[table] = unmarked(@marks[table], clean)
 }
 
-fn unmarked(marks: [Mark], clean: [Span]) -> List<Mark> {
+pub fn unmarked(marks: [Mark], clean: [Span]) -> List<Mark> {
   claim every mark in result { mark.days.size > 0 }
   claim every day: Day {
     every number: Int {

@@ -3,6 +3,7 @@ import server/store
 import ../share/days { Day, Span, covers }
 import ../share/draws { Draw }
 import ./catalog { Note }
+import ./damage { Mark }
 
 pub type Headline = Text
   where not it.is_blank() and it.char_count() <= 120, "Say it in a line of up to 120 characters."
@@ -21,10 +22,12 @@ pub data Rebuild {
   held: List<Span>,
   note: Note = "",
   backfill: Int? = none,
+  marks: List<Mark>? = none,  // Each warning's part of `cleared`. Earlier releases didn't save it.
 }
 
-// `rebuild` is the number of a rebuild's entry, and `days` is what that had cleared.
-pub data TakeBack { rebuild: Int, days: List<Span>, reason: Headline }
+// `rebuild` is the number of a rebuild's entry, and `days` is what that had cleared. If inputs have
+// changed since, `kept` has the days that it cleared of each warning, and wouldn't by the new links.
+pub data TakeBack { rebuild: Int, days: List<Span>, reason: Headline, kept: Map<Int, TableDays> }
 
 // One of a table's inputs, by the name that it had at the time.
 pub data Source { name: Text, draw: Draw }
@@ -64,6 +67,15 @@ pub data Entry { table_id: Text, table_name: Text, author_id: Text, at: Moment, 
 pub fn Entry.backfill(self) -> Int? {
   :rebuilt(rebuild) = @event else return none
   rebuild.backfill
+}
+
+// Returns the days that this keeps for one warning.
+pub fn Entry.kept_for(self, warning: Int) -> read TableDays? {
+  match @event {
+    :relinked(relink) => relink.kept.get(warning)
+    :taken_back(it) => it.kept.get(warning)
+    else => none
+  }
 }
 
 // ## Rebuilds as they were saved before there were backfills

@@ -81,7 +81,7 @@ fn impact_of(db: Public, number: Int) -> Impact {
 fn kept_days(db: Public, number: Int) -> TableDays {
   var all = TableDays()
   for row in db.history.all().after(number) {
-    if row.value().event is :relinked(relink) and relink.kept.get(number) is some(kept) {
+    if row.value().kept_for(number) is some(kept) {
       for table_id, spans in kept { all.get_or_insert(table_id, []).extend(spans) }
     }
   }

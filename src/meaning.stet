@@ -67,14 +67,17 @@ pub spec fn Saved.brings(self, number: Int, id: Text, day: Day, warning: Int) ->
   entry = @history.get(number) else return false
   match entry.event {
     :warned(posted) => warning == number and reaches(@tables, entry.table_id, posted.days, id, day)
-    :relinked(relink) => @is_warning(number, warning)
-      and relink.kept.get(warning) is some(kept)
-      and reaches_from(@tables, kept, id, day)
-    :taken_back(it) => it.rebuild < number
-      and not @is_withdrawn(number, warning)
-      and @reaches_from_cleared(it.rebuild, id, day, warning)
+    :relinked(relink) => @brings_kept(number, relink.kept, id, day, warning)
+    :taken_back(it) => @brings_kept(number, it.kept, id, day, warning)
+      or (it.rebuild < number
+        and not @is_withdrawn(number, warning)
+        and @reaches_from_cleared(it.rebuild, id, day, warning))
     :withdrawn(_) | :rebuilt(_) | :listed(_) | :removed(_) => false
   }
+}
+
+pub spec fn Saved.brings_kept(self, number: Int, kept: Map<Int, TableDays>, id: Text, day: Day, warning: Int) -> Bool {
+  @is_warning(number, warning) and kept.get(warning) is some(days) and reaches_from(@tables, days, id, day)
 }
 
 pub spec fn Saved.is_warning(self, end: Int, number: Int) -> Bool {

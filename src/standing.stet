@@ -4,7 +4,7 @@ part proofs/standing
 
 import ../share/days { Day, Span, covers }
 import ./catalog { Catalog, Note }
-import ./damage { Damage, Mark, days_of, is_bad, is_marked }
+import ./damage { Damage, Mark, days_of, is_bad, is_marked, unmarked }
 import ./history { Entry, Rebuild, TableDays, keeps }
 import ./meaning { Saved }
 import ./state { Public }
@@ -146,12 +146,13 @@ fn apply(
     (:taken_back(it), _) => {
       lost = cleared.get(it.rebuild) else panic("only an earlier rebuild is taken back")
       keep_days(edit damage, db, catalog, number, not_withdrawn(db, number, lost))
+      keep_days(edit damage, db, catalog, number, it.kept)
     }
     (:listed(_) | :removed(_), _) => {}
   }
 }
 
-fn not_withdrawn(db: Public, end: Int, take days: Map<Int, TableDays>) -> Map<Int, TableDays> {
+pub fn not_withdrawn(db: Public, end: Int, take days: Map<Int, TableDays>) -> Map<Int, TableDays> {
   days.retain((warning, _) => not db.is_withdrawn(end, warning))
   days
 }
@@ -267,8 +268,10 @@ pub fn Standing.rebuild_of(self, table_id: Str, rebuilt: [Span], note: Note) -> 
   claim result.days == rebuilt and @saved.is_outcome(@end, table_id, result)
 
   held = days.common(rebuilt, @blocked_days(table_id))
-  cleared = days.without(days.common(rebuilt, @bad_days(table_id)), held)
-  Rebuild { days: rebuilt, cleared, held, note }
+  bad = @bad_days(table_id)
+  cleared = days.without(days.common(rebuilt, bad), held)
+  marks = unmarked(@marks(table_id), days.without(bad, cleared))
+  Rebuild { days: rebuilt, cleared, held, note, marks }
 }
 
 // Moves on to how the board would stand if this rebuild were the history's next entry.
@@ -340,7 +343,7 @@ pub fn Standing.days_lost_in(self, other: Standing) -> Map<Int, TableDays> {
   lost
 }
 
-fn add_lost(edit lost: Map<Int, TableDays>, table_id: Text, had: [Mark], left: [Mark]) {
+pub fn add_lost(edit lost: Map<Int, TableDays>, table_id: Text, had: [Mark], left: [Mark]) {
   claim every id: Text {
     every day: Day {
       every warning: Int {

@@ -1,8 +1,10 @@
 // How engineers take back a rebuild that was recorded by mistake.
 import calls
 import server/backend { Staff, Tx }
+import ../share/days
 import ./account
-import ./history { Entry, Headline, Rebuild, TakeBack }
+import ./history { Entry, Headline, Rebuild, TableDays, TakeBack }
+import ./standing { Standing, add_lost, not_withdrawn }
 import ./state { Public, State }
 
 // A rebuild can't be edited, so the number of its entry says all that the engineer saw.
@@ -15,8 +17,8 @@ export mutation record(
 ) {
   (entry, rebuild) = find(db.public(), number)
   if obstacle(db.public(), number, entry, rebuild) is some(why) { fail calls.invalid(why) }
-  check_links_are_the_same(db.public(), number, entry.table_id)
-  take_back = TakeBack { rebuild: number, days: rebuild.cleared, reason }
+  kept = days_to_keep(db.public(), number, entry.table_id, rebuild)
+  take_back = TakeBack { rebuild: number, days: rebuild.cleared, reason, kept }
   table_name = db.public().table_name(entry)
   _ = db.record(tx, entry.table_id, table_name, :taken_back(take_back))
 }
@@ -42,8 +44,22 @@ pub fn obstacle(db: Public, number: Int, entry: Entry, rebuild: Rebuild) -> Text
   }
 }
 
-// The history is replayed over today's links, which only shows what a rebuild cleared at the time
-// if none that leads to its table has changed.
+// A replay brings back what the rebuild clears by today's links. This returns whatever else it
+// cleared at the time, unless that has been withdrawn.
+fn days_to_keep(db: Public, number: Int, table_id: Text, rebuild: Rebuild) -> Map<Int, TableDays> {
+  var kept = Map<Int, TableDays>()
+  if rebuild.marks is some(marks) {
+    counted = days.without(rebuild.days, rebuild.held)
+    by_new_links = Standing.before(db, number).rebuild_of(table_id, counted, "").marks else never
+    add_lost(edit kept, table_id, marks, by_new_links)
+  } else {
+    check_links_are_the_same(db, number, table_id)
+  }
+
+  not_withdrawn(db, db.next_number(), kept)
+}
+
+// If a rebuild's warnings weren't saved, only a replay can find them, and only by the same links.
 fn check_links_are_the_same(db: Public, number: Int, table_id: Text) {
   catalog = db.catalog()
   var upstream = Set.of([table_id])

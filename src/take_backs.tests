@@ -6,6 +6,8 @@ import ./activity
 import ./backfills { Warehouse, all_bad_days }
 import ./board { listed_table }
 import ./catalog { table_of }
+import ./damage { Mark }
+import ./history { Event, Relink, Warning }
 import ./impact
 import ./kept_days { feb_2026 }
 import ./main { play }
@@ -139,15 +141,44 @@ test "if two engineers race to take back a rebuild, just one does" {
 
 // ## Changes of inputs
 
-test "a rebuild can't be taken back once a link that leads to its table has changed" {
+test "a rebuild's own warnings come back after its table has been moved, as kept days" {
   play(() => {
     house = Warehouse.of_four()
-    raw = backfilled(house)
+    _ = warn(house.eve, house.daily, feb_2026(10, 12), "Bad join")
+    daily = backfilled(house) + 1
+    relink(house.colleague, house.daily, [], is_correction: each(false, true))
+    remove_table(house.colleague, house.raw)
+    take_back(house.eve, daily)
+    expect causes(house, house.daily) == ["Wrong weights 10–12", "Bad join 10–12"]
+    expect house.bad() == downstream
+
+    steps = house.eve.send(Server.impact.one(house.warning)).steps
+    expect steps.map(step => step.bad)
+      == [[feb_2026(10, 12)], [feb_2026(10, 18)], [feb_2026(1, 28)]]
+    expect steps.map(step => step.kept) == [[feb_2026(10, 12)], [], []]
+  })
+}
+
+test "a withdrawn warning doesn't come back as a kept day" {
+  play(() => {
+    house = Warehouse.of_four()
+    daily = backfilled(house) + 1
     relink(house.colleague, house.daily, [])
-    expect take_back(house.eve, raw + each(1, 2)) fails e
-      and e.message.starts_with("The inputs of Daily have changed since this rebuild")
-    take_back(house.eve, raw)
-    expect house.bad() == "Raw 10–12"
+    house.eve.send(Server.warnings.withdraw(house.warning, "It was fine"))
+    take_back(house.eve, daily)
+    expect house.bad() == ""
+  })
+}
+
+test "if a window has been narrowed, only the days that it no longer reaches are kept" {
+  play(() => {
+    house = Warehouse.of_four()
+    weekly = backfilled(house) + 2
+    relink(house.colleague, house.weekly, [(house.daily, :rolling(3))])
+    take_back(house.eve, weekly)
+    expect house.bad() == "Weekly 10–18"
+    steps = house.eve.send(Server.impact.one(house.warning)).steps
+    expect steps.flat_map(step => step.kept) == [feb_2026(15, 18)]
   })
 }
 
@@ -168,8 +199,43 @@ test "a rebuild that was taken back doesn't hide a warning that a new link picks
     _ = warn(house.eve, rates, feb_2026(20, 20), "Old rates")
     _ = rebuilt(house, rates, 20, 20)
     number = rebuilt(house, house.raw, 1, 28)
+    is_link_first = each(false, true)
+    if is_link_first { relink(house.colleague, house.raw, [(rates, :daily)]) }
     take_back(house.eve, number)
-    relink(house.colleague, house.raw, [(rates, :daily)])
+    if not is_link_first { relink(house.colleague, house.raw, [(rates, :daily)]) }
     expect causes(house, house.raw) == ["Wrong weights 10–12", "Old rates 20–20"]
   })
+}
+
+// ## Rebuilds that an earlier release saved, without their warnings
+
+fn add_entry(edit db: State, table_id: Str, event: Event) {
+  entry = Entry { table_id, table_name: table_id, author_id: "eve", at: Moment.epoch(), event }
+  db.history.put(db.next_number(), entry)
+}
+
+test "an earlier release's rebuild is only refused if a link that leads to its table has changed" {
+  var db = State {}
+  db.tables.put("a", table_of("a"))
+  for (id, source) in [("b", "a"), ("c", "b"), ("d", "c"), ("beside", "a")] {
+    db.tables.put(id, table_of(id, [(source, :daily)]))
+  }
+
+  relinked: Event = :relinked(Relink { sources: [], kept: Map(), is_correction: false })
+  old_rebuild = Rebuild { days: [feb_2026(1, 20)], cleared: [feb_2026(10, 12)], held: [] }
+  add_entry(edit db, "c", :warned(Warning { days: feb_2026(10, 12), title: "Wrong weights" }))
+  add_entry(edit db, "c", relinked)
+  add_entry(edit db, "c", :rebuilt(old_rebuild))
+  changed = each("a", "b", "c", "d", "beside")
+  add_entry(edit db, changed, relinked)
+
+  if changed is "a" | "b" | "c" {
+    expect days_to_keep(db.public(), 3, "c", old_rebuild) fails e
+      and e.message.starts_with("The inputs of {changed} have changed since this rebuild, so it's")
+  } else {
+    kept = days_to_keep(db.public(), 3, "c", old_rebuild)
+    expect Standing.of(db.public()).bad_days("c").is_empty()
+    add_entry(edit db, "c", :taken_back(TakeBack { rebuild: 3, days: [], reason: "Oops", kept }))
+    expect Standing.of(db.public()).marks("c") == [Mark { warning: 1, days: [feb_2026(10, 12)] }]
+  }
 }
