@@ -10,13 +10,17 @@ pub type Deed =
   | warned(warning: Int, table: Text, dates: List<Date>)
   | kept(Stain)
   | withdrawn(warning: Int)
-  | rebuilt(table: Text, counted: List<Date>)
+  | rebuilt(number: Int, table: Text, counted: List<Date>)
+  | taken_back(rebuild: Int)
 
 pub data Model {
   tables: List<Text> = [],
   edges: List<Edge> = [],
   deeds: List<Deed> = [],
   stains: Set<Stain> = Set(),
+  // What each rebuild cleared when it was recorded, and what it clears by today's links.
+  cleared_then: Map<Int, List<Stain>> = Map(),
+  cleared_now: Map<Int, List<Stain>> = Map(),
 }
 
 pub fn later(day: Date, count: Int) -> Date { day.plus_days(count) else never }
@@ -34,13 +38,27 @@ pub fn Model.record(edit self, deed: Deed) {
     :warned(warning, table, dates) => for day in dates { @spread(Stain { table, day, warning }) }
     :kept(stain) => @spread(stain)
     :withdrawn(warning) => @stains.retain(stain => stain.warning != warning)
-    :rebuilt(table, counted) => {
-      blocked = @blocked_dates(table)
+    :rebuilt(number, table, counted) => {
+      (had, blocked) = (@stains.keys(), @blocked_dates(table))
       @stains.retain(it => it.table != table or not counted.has(it.day) or blocked.has(it.day))
+      @cleared_now[number] = had.filter(stain => not @stains.has(stain))
+      if not @cleared_then.has(number) { @cleared_then[number] = @cleared_now[number] }
     }
+    :taken_back(rebuild) => for stain in @not_withdrawn(@cleared_now[rebuild]) { @spread(stain) }
   }
 
   @deeds.push(deed)
+}
+
+pub fn Model.take_back(edit self, rebuild: Int) {
+  @record(:taken_back(rebuild))
+  for stain in @not_withdrawn(@cleared_then[rebuild]) {
+    if not @cleared_now[rebuild].has(stain) { @record(:kept(stain)) }
+  }
+}
+
+fn Model.not_withdrawn(self, stains: [Stain]) -> List<Stain> {
+  stains.filter(stain => not @deeds.has(:withdrawn(stain.warning)))
 }
 
 fn Model.spread(edit self, stain: Stain) {

@@ -11,8 +11,9 @@ import ./catalog { table_of }
 import ./main { play }
 import ./model { Model, Stain, later }
 import ./tables { relink, remove_table }
+import ./take_backs { take_back }
 import ./warnings { warn }
-import ./activity
+import ./activity { Happening }
 import ./backfills { Choice, Choices }
 import ./board { ListedTable }
 import ./impact
@@ -35,6 +36,8 @@ data Trial {
 fn dates_of(spans: [Span]) -> List<Date> {
   spans.flat_map(span => span.first_date().through(span.last_date()))
 }
+
+fn Trial.latest(self) -> Happening { @engineer.send(Server.activity.page(none, "")).happenings[0] }
 
 fn Trial.some_table(edit self) -> Text { @model.tables[@rng.below(@model.tables.size)] }
 
@@ -122,7 +125,7 @@ fn Trial.send_rebuild(edit self, form: Form) {
   outcome = @engineer.send(recording)
   expect dates_of(outcome.cleared) == @model.bad_dates(table).filter(day => counted.has(day))
   expect dates_of(outcome.held) == blocked.filter(day => first <= day <= last)
-  @model.record(:rebuilt(table, counted))
+  @model.record(:rebuilt(@latest().number, table, counted))
 }
 
 // Ticks most of the tables that have bad days, and sometimes cuts off the earlier days.
@@ -161,7 +164,7 @@ fn Trial.send_backfill(edit self, choices: Choices) {
 
     cleared = singly.bad_dates(table).filter(day => counted.has(day))
     outcomes[table] = [rebuilt, cleared, rebuilt.filter(day => blocked.has(day))]
-    singly.record(:rebuilt(table, counted))
+    singly.record(:rebuilt(0, table, counted))
     counted_days[table] = counted
   }
 
@@ -186,14 +189,42 @@ fn Trial.send_backfill(edit self, choices: Choices) {
   // order that was saved, so the model takes that from the server.
   for at, part in parts {
     expect not parts[at + 1..].any(other => @model.is_or_draws_on(part.table_id, other.table_id))
-    @model.record(:rebuilt(part.table_id, counted_days[part.table_id]))
+    @model.record(:rebuilt(part.number, part.table_id, counted_days[part.table_id]))
   }
 
   expect @model.stains == singly.stains
 }
 
+// Most rebuilds clear nothing, so those are seldom chosen.
+fn Trial.take_back_rebuild(edit self) {
+  is_any = @rng.below(5) == 0
+  choices = @model.deeds.filter_map(deed => {
+    :rebuilt(number, table, _) = deed else return none
+    if is_any or not @model.cleared_then[number].is_empty() {
+      some((number, copy table))
+    } else {
+      none
+    }
+  })
+
+  if choices.is_empty() { return }
+  (number, table) = choices[@rng.below(choices.size)]
+  cleared = Set.of(@model.cleared_then[number].map(stain => stain.day)).keys().sorted()
+  if cleared.is_empty() or not @model.tables.has(table) or @model.deeds.has(:taken_back(number)) {
+    expect take_back(@engineer, number) fails e and e.kind is :invalid
+    return
+  }
+
+  take_back(@engineer, number)
+  @model.take_back(number)
+  latest = @latest()
+  expect latest.table_id == table
+    and latest.event is :taken_back(it)
+    and dates_of(it.days) == cleared
+}
+
 fn Trial.take_some_step(edit self) {
-  match @rng.below(23) {
+  match @rng.below(26) {
     0 => @list_table()
     1 => @unlist_table()
     2 | 3 => @relink_table()
@@ -209,6 +240,7 @@ fn Trial.take_some_step(edit self) {
       @open_backfills.push(@some_backfill())
       if @open_backfills.size > 1 { @send_backfill(@open_backfills.remove(0)) }
     }
+    23..=25 => @take_back_rebuild()
     else => @send_rebuild(@some_form())
   }
 }
@@ -258,7 +290,7 @@ fn Trial.compare_warnings(self) {
 // have lost a warning if the history has a reason.
 fn Trial.check_nothing_is_lost(edit self) {
   tables = @engineer.send(Server.board.current()).tables
-  latest = @engineer.send(Server.activity.page(none, "")).happenings[0]
+  latest = @latest()
   for was in @last_tables {
     now = tables.first_where(table => table.id == was.id) else continue
     for cause in was.causes {
@@ -289,11 +321,11 @@ fn Trial.check_nothing_is_lost(edit self) {
 fn compare_with_model(season: Date, seed: Int) {
   var trial = Trial { engineer: signed_in("admin"), rng: random.new(u64(seed)), season }
   for _ in 0..6 { trial.list_table() }
-  for step in 1..=69 {
+  for step in 1..=78 {
     trial.take_some_step()
     trial.check_nothing_is_lost()
     trial.compare_board()
-    if step % 23 == 0 { trial.compare_warnings() }
+    if step % 26 == 0 { trial.compare_warnings() }
   }
 }
 
