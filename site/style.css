@@ -42,6 +42,8 @@ main { overflow-wrap: break-word }
 .forecast { --gap: 0.5rem }
 dialog [role=combobox] { width: 100% }
 .list small { white-space: normal }
+.take-back, .taken-back { width: fit-content; max-width: 100%; margin-block-start: 0.375rem }
+.taken-back { height: auto; white-space: normal; overflow-wrap: anywhere }
 
 /* A row's dates, badge or button go below its name before they squeeze it, and on a phone they always do. */
 .list:is(.others, :has(.cause-days)) > li { flex-wrap: wrap; row-gap: 0.375rem }

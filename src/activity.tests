@@ -85,6 +85,7 @@ test "a backfill takes one place on a page of the history, wherever the page end
     older = eve.send(Server.activity.page(none, newest.next else ""))
     all = newest.happenings + older.happenings
     expect newest.happenings.size == 20 and all.size == later + 1 + 7
-    expect all.filter_map(it => it.backfill) == [Backfill { number: 8, table_count: 5 }]
+    expect all.filter_map(it => it.backfill)
+      == [Backfill { number: 8, table_count: 5, taken_back_count: 0 }]
   })
 }

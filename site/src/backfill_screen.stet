@@ -4,9 +4,11 @@ import ../../src/activity { Happening }
 import ./dates
 import ./history_screen { TableName, outcome_text }
 import ./layout { Shell }
+import ./take_back_form { TakeBackButton, TakeBackDialog, TakenBackBadge }
 
 view BackfillScreen(number: Int) at "/backfills/{number}" in Shell {
   live parts = await Server.activity.backfill(number)
+  var taking_back: Happening? = none
   live heading = "A backfill of {@parts.size.with_noun("table", "tables")}"
   live held = @parts.count(part => part.event is :rebuilt(it) and not it.held.is_empty())
 
@@ -30,11 +32,14 @@ view BackfillScreen(number: Int) at "/backfills/{number}" in Shell {
     </p>
   }
   <ul class="list parts">
-    for part in @parts { <Part part={part}/> }
+    for part in @parts { <Part part={part} on.take_back={@taking_back = part}/> }
   </ul>
+  if @taking_back is some(part) {
+    <TakeBackDialog rebuild={part} on.close={@taking_back = none}/>
+  }
 }
 
-view Part(part: Happening) {
+view Part(part: Happening, on.take_back) {
   :rebuilt(rebuild) = part.event else return
 
   <li>
@@ -44,6 +49,8 @@ view Part(part: Happening) {
         "Rebuilt {dates.in_sentence(rebuild.days)}. "
         <span class.warning={not rebuild.held.is_empty()}>{outcome_text(rebuild)}</span>
       </small>
+      <TakenBackBadge rebuild={part}/>
+      <TakeBackButton rebuild={part} on.click={on.take_back()}/>
     </div>
   </li>
 }

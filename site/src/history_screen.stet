@@ -5,6 +5,7 @@ import ../../src/history { Event, Rebuild, Source }
 import ./dates
 import ./layout { Shell }
 import ./links
+import ./take_back_form { TakeBackButton, TakeBackDialog, TakenBackBadge }
 
 view HistoryScreen() at "/history" in Shell {
   <title>"History"</title>
@@ -14,6 +15,7 @@ view HistoryScreen() at "/history" in Shell {
 
 pub view History(table_id: Text?) {
   var cursor = ""
+  var taking_back: Happening? = none
   live found = Server.activity.page(table_id, @cursor)
 
   if @found is some(page) {
@@ -23,7 +25,7 @@ pub view History(table_id: Text?) {
         if table_id is none and happening.backfill is some(backfill) {
           <BackfillRow first={happening} backfill={backfill}/>
         } else {
-          <HistoryRow happening={happening}/>
+          <HistoryRow happening={happening} on.take_back={@taking_back = happening}/>
         }
       }
     </ul>
@@ -32,9 +34,12 @@ pub view History(table_id: Text?) {
       if page.next is some(next) { <button on.click={@cursor = next}>"Older"</button> }
     </div>
   }
+  if @taking_back is some(rebuild) {
+    <TakeBackDialog rebuild={rebuild} on.close={@taking_back = none}/>
+  }
 }
 
-view HistoryRow(happening: Happening) {
+view HistoryRow(happening: Happening, on.take_back) {
   <li>
     <div>
       <p>
@@ -55,6 +60,8 @@ view HistoryRow(happening: Happening) {
           :removed(_) => ""
         }
       </small>
+      <TakenBackBadge rebuild={happening}/>
+      <TakeBackButton rebuild={happening} on.click={on.take_back()}/>
     </div>
     <RelativeTime class="muted" at={happening.at} is_past={true}/>
   </li>
@@ -65,6 +72,11 @@ view BackfillRow(first: Happening, backfill: Backfill) {
     <div>
       <p>"{first.author} recorded " <BackfillLink backfill={backfill}/></p>
       if first.event is :rebuilt(rebuild) { <small>{rebuild.note}</small> }
+      if backfill.taken_back_count > 0 {
+        <span class="badge warning taken-back">
+          "Taken back in {backfill.taken_back_count.with_noun("table", "tables")}"
+        </span>
+      }
     </div>
     <RelativeTime class="muted" at={first.at} is_past={true}/>
   </li>
