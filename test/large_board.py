@@ -90,6 +90,20 @@ def check_large_backfill():
     return number
 
 
+def check_large_take_back(backfill):
+    """Takes back every part of that backfill, with its source last."""
+    warning = backfill - 1
+    started = time.monotonic()
+    for count, part in enumerate(reversed(call("activity/backfill", number=backfill))):
+        if count in (0, 50, 300):
+            assert len(bad_days_of(warning)) == count
+        call("take_backs/record", number=part["number"], reason="Job failed")
+    print(f"each take-back took {(time.monotonic() - started) / 301:.3f} s")
+    assert len(bad_days_of(warning)) == 301
+    parts = call("activity/backfill", number=backfill)
+    assert all(part["taken_back_by"] and part["backfill"]["taken_back_count"] == 301 for part in parts)
+
+
 def bad_days_of(warning):
     return {
         table["id"]: {"days": cause["days"], "seen": [warning]}
@@ -119,6 +133,7 @@ with tempfile.TemporaryDirectory() as folder:
     with serving(folder):
         check_large_board()
         backfill = check_large_backfill()
+        check_large_take_back(backfill)
         shown = all_that_is_shown(backfill)
     with serving(folder):
         assert all_that_is_shown(backfill) == shown
