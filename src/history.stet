@@ -26,7 +26,8 @@ pub data Rebuild {
 }
 
 // `rebuild` is the number of a rebuild's entry, and `days` is what that had cleared. If inputs have
-// changed since, `kept` has the days that it cleared of each warning, and wouldn't by the new links.
+// changed since, `kept` has the days that it cleared of each warning, and wouldn't by the new
+// links.
 pub data TakeBack { rebuild: Int, days: List<Span>, reason: Headline, kept: Map<Int, TableDays> }
 
 // One of a table's inputs, by the name that it had at the time.

@@ -6,6 +6,7 @@ part proofs/meaning
 import ../share/days { Day, Span, covers }
 import ../share/draws { feeds }
 import ./catalog { Catalog, Listing }
+import ./damage
 import ./history { Entry, Rebuild, TableDays, has_day, keeps }
 
 // Says whether some path of inputs leads from a `warned` day of `origin_id` to this day of `id`.
@@ -70,14 +71,24 @@ pub spec fn Saved.brings(self, number: Int, id: Text, day: Day, warning: Int) ->
     :relinked(relink) => @brings_kept(number, relink.kept, id, day, warning)
     :taken_back(it) => @brings_kept(number, it.kept, id, day, warning)
       or (it.rebuild < number
+        and @is_warning(number, warning)
         and not @is_withdrawn(number, warning)
         and @reaches_from_cleared(it.rebuild, id, day, warning))
     :withdrawn(_) | :rebuilt(_) | :listed(_) | :removed(_) => false
   }
 }
 
-pub spec fn Saved.brings_kept(self, number: Int, kept: Map<Int, TableDays>, id: Text, day: Day, warning: Int) -> Bool {
-  @is_warning(number, warning) and kept.get(warning) is some(days) and reaches_from(@tables, days, id, day)
+pub spec fn Saved.brings_kept(
+  self,
+  number: Int,
+  kept: Map<Int, TableDays>,
+  id: Text,
+  day: Day,
+  warning: Int,
+) -> Bool {
+  @is_warning(number, warning)
+    and kept.get(warning) is some(days)
+    and reaches_from(@tables, days, id, day)
 }
 
 pub spec fn Saved.is_warning(self, end: Int, number: Int) -> Bool {
@@ -90,6 +101,14 @@ pub spec fn Saved.is_withdrawn(self, end: Int, warning: Int) -> Bool {
   }
 }
 
+pub spec fn Saved.takes_back(self, number: Int, rebuild: Int) -> Bool {
+  @history.get(number)?.event is some(:taken_back(it)) and it.rebuild == rebuild
+}
+
+pub spec fn Saved.is_taken_back(self, rebuild: Int) -> Bool {
+  any number: Int { @takes_back(number, rebuild) }
+}
+
 // Says whether this entry is a rebuild that, by today's links, cleared this warning from this day.
 pub spec fn Saved.clears(self, number: Int, id: Text, day: Day, warning: Int) -> Bool {
   decreases (number - Int.min_value(), 4)
@@ -100,7 +119,15 @@ pub spec fn Saved.clears(self, number: Int, id: Text, day: Day, warning: Int) ->
 }
 
 // Says whether this day is reached from one that this entry cleared the warning from.
-pub spec fn Saved.reaches_from_cleared(self, number: Int, id: Text, day: Day, warning: Int) -> Bool {
+pub spec fn Saved.reaches_from_cleared(
+  self,
+  number: Int,
+  id: Text,
+  day: Day,
+  warning: Int,
+) -> Bool {
+  opaque
+
   decreases (number - Int.min_value(), 5)
 
   any origin_id: Text {
@@ -154,16 +181,27 @@ pub spec fn Saved.is_outcome(self, end: Int, id: Text, rebuild: Rebuild) -> Bool
     covers(rebuild.held, day) == (covers(rebuild.days, day) and is_blocked)
       and covers(rebuild.cleared, day)
         == (covers(rebuild.days, day) and @is_bad(end, id, day) and not is_blocked)
+      and rebuild.marks is some(marks)
+      and every warning: Int {
+        damage.is_marked(marks, day, warning)
+          == (covers(rebuild.cleared, day) and @is_marked(end, id, day, warning))
+      }
   }
 }
 
-// If this entry is a rebuild, it was saved with the right outcome.
+// If this entry is a rebuild, it was saved with the right outcome. If it takes one back, it's the
+// first to.
 pub spec fn Saved.is_truthful(self, number: Int) -> Bool {
   opaque
 
   entry = @history.get(number) else return true
-  :rebuilt(rebuild) = entry.event else return true
-  @is_outcome(number, entry.table_id, rebuild)
+  match entry.event {
+    :rebuilt(rebuild) => @is_outcome(number, entry.table_id, rebuild)
+    :taken_back(it) => every earlier: Int {
+      if earlier < number { not @takes_back(earlier, it.rebuild) }
+    }
+    :warned(_) | :withdrawn(_) | :listed(_) | :relinked(_) | :removed(_) => true
+  }
 }
 
 pub spec fn Saved.is_same_before(self, other: Saved, end: Int) -> Bool {

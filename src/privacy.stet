@@ -170,7 +170,12 @@ pub fn Writing.backfill(edit self, staff: Staff, choices: Choices, note: Note) -
   @hides((db, tx) => backfills.record(staff, edit db, edit tx, choices, note))
 }
 
-pub fn Writing.take_back(edit self, staff: Staff, number: Int, reason: Headline) -> ProofOnly<Bool> {
+pub fn Writing.take_back(
+  edit self,
+  staff: Staff,
+  number: Int,
+  reason: Headline,
+) -> ProofOnly<Bool> {
   claim result
 
   @hides((db, tx) => take_backs.record(staff, edit db, edit tx, number, reason))

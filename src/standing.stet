@@ -18,10 +18,25 @@ pub type Standing {
   pub readonly end: ProofOnly<Int>,
 }
   claim shows(@catalog, @damage, @saved, @end)
+  claim remembers(@cleared, @saved, @end)
 
 // The days that lost each warning, for each rebuild so far that's ever taken back, by its number.
 // They're found by today's links, so that such a rebuild hides nothing which a new link picks up.
 type Cleared = Map<Int, Map<Int, TableDays>>
+
+spec fn remembers(cleared: Cleared, saved: Saved, end: Int) -> Bool {
+  opaque
+
+  every number, lost in cleared {
+    number < end and every id: Text {
+      every day: Day {
+        every warning: Int {
+          keeps(lost, id, day, warning) == saved.clears(number, id, day, warning)
+        }
+      }
+    }
+  }
+}
 
 spec fn shows(catalog: Catalog, damage: Damage, saved: Saved, end: Int) -> Bool {
   opaque
@@ -56,6 +71,7 @@ pub fn Standing.before(db: Public, number: Int) -> Standing {
   spec var next = Int.min_value()
   for row in db.history.all().before(number) {
     invariant Int.min_value() <= next <= number and shows(catalog, damage, db.saved(), next)
+    invariant remembers(cleared, db.saved(), next)
     invariant every other: Int {
       _rest.rows_left().has(other) == (next <= other < number and db.saved().history.has(other))
     }
@@ -91,6 +107,11 @@ fn replay(
   number: Int,
   entry: Entry,
 ) {
+  spec saved = db.saved()
+  proved require number < Int.max_value() and identical(saved.history.get(number), some(entry))
+  proved require shows(catalog, damage, saved, number) and remembers(cleared, saved, number)
+  claim shows(catalog, damage, saved, number + 1) and remembers(cleared, saved, number + 1)
+
   if entry.event is not :rebuilt(_) or db.take_back_of(number) is none {
     apply(edit damage, cleared, db, catalog, number, entry)
     return
@@ -100,6 +121,8 @@ fn replay(
   apply(edit damage, cleared, db, catalog, number, entry)
   var lost = Map<Int, TableDays>()
   add_lost(edit lost, entry.table_id, had, marks_of(damage, catalog, entry.table_id))
+  proof meaning.after_one_entry(saved, number)
+  proof meaning.marks_are_real(saved, number)
   cleared[number] = lost
 }
 
@@ -119,7 +142,7 @@ fn apply(
 ) {
   spec saved = db.saved()
   proved require number < Int.max_value() and identical(saved.history.get(number), some(entry))
-  proved require shows(catalog, damage, saved, number)
+  proved require shows(catalog, damage, saved, number) and remembers(cleared, saved, number)
   claim shows(catalog, damage, saved, number + 1)
 
   proof meaning.after_one_entry(saved, number)
@@ -145,6 +168,7 @@ fn apply(
     (:relinked(relink), _) => keep_days(edit damage, db, catalog, number, relink.kept)
     (:taken_back(it), _) => {
       lost = cleared.get(it.rebuild) else panic("only an earlier rebuild is taken back")
+      proof reaches_the_same(saved, it.rebuild, lost)
       keep_days(edit damage, db, catalog, number, not_withdrawn(db, number, lost))
       keep_days(edit damage, db, catalog, number, it.kept)
     }
@@ -153,6 +177,13 @@ fn apply(
 }
 
 pub fn not_withdrawn(db: Public, end: Int, take days: Map<Int, TableDays>) -> Map<Int, TableDays> {
+  claim every warning: Int {
+    identical(
+      result.get(warning),
+      if db.saved().is_withdrawn(end, warning) { none } else { (old days).get(warning) },
+    )
+  }
+
   days.retain((warning, _) => not db.is_withdrawn(end, warning))
   days
 }
@@ -223,6 +254,7 @@ pub fn Standing.marks(self, table_id: Str) -> List<Mark> {
   claim every mark in result { @saved.history.get(mark.warning)?.event is some(:warned(_)) }
 
   marks = @damage.marks[@position(table_id)]
+  proof meaning.marks_are_real(@saved, @end)
   prove every mark in marks {
     @saved.is_marked(@end, table_id, mark.days[0].first, mark.warning)
   }
@@ -285,6 +317,7 @@ pub fn Standing.add_rebuild(edit self, entry: Entry) {
   spec next = Saved { tables: @saved.tables, history: @saved.history.with_entry(@end, entry) }
   proof meaning.the_past_is_fixed(@saved, next, @end)
   proof meaning.after_one_entry(next, @end)
+  proof still_remembers(@cleared, @saved, next, @end)
   proof has_the_same_bad_inputs(@catalog, @damage, @saved, @end, entry.table_id, table)
   @damage.rebuild(table, days.without(rebuild.days, rebuild.held))
   (@saved, @end) = (proof_only(next), proof_only(@end + 1))

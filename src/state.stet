@@ -121,6 +121,7 @@ pub State is saved_state.Stored {
 
     if not tx.skips_proof {
       // That guard uses the replay. This says more, from the definitions in meaning.stet alone.
+      // It also says that a rebuild is taken back at most once, which a unique index guards.
       proved require after.is_truthful_since(before)
 
       // No mutation makes bad data look clean. A guard would cost two more replays at each write.
@@ -227,10 +228,14 @@ pub fn Public.withdrawal_of(self, warning: Int) -> Entry? {
 }
 
 pub fn Public.is_withdrawn(self, end: Int, warning: Int) -> Bool {
+  claim result == @saved().is_withdrawn(end, warning)
+
   @history.find(it => it.withdraws, warning) is some((number, _)) and number < end
 }
 
 pub fn Public.take_back_of(self, rebuild: Int) -> Entry? {
+  claim (result is not none) == @saved().is_taken_back(rebuild)
+
   (_, entry) = try @history.find(it => it.takes_back, rebuild)
   entry
 }
@@ -260,6 +265,8 @@ pub fn State.record(
   proved require if event is :rebuilt(rebuild) {
     @saved().is_outcome(@next_number(), table_id, rebuild)
   }
+
+  proved require if event is :taken_back(it) { not @saved().is_taken_back(it.rebuild) }
 
   claim @builds_on(old self, tx.user_id)
     and identical(self, State { ..old self, history: @history })
@@ -339,7 +346,8 @@ pub spec fn State.continues(self, earlier: State, author_id: Str) -> Bool {
   }
 }
 
-// Says whether each rebuild that has been added was saved with the right outcome.
+// Says whether each rebuild that has been added was saved with the right outcome, and each
+// take-back was the first of its rebuild.
 pub spec fn State.is_truthful_since(self, earlier: State) -> Bool {
   every number: Int {
     earlier.history.row(number) is not none or @saved().is_truthful(number)

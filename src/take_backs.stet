@@ -1,9 +1,13 @@
 // How engineers take back a rebuild that was recorded by mistake.
+part proofs/take_backs
+
 import calls
 import server/backend { Staff, Tx }
-import ../share/days
+import ../share/days { Day, Span }
 import ./account
-import ./history { Entry, Headline, Rebuild, TableDays, TakeBack }
+import ./damage { Mark, is_marked }
+import ./history { Entry, Headline, Rebuild, TableDays, TakeBack, keeps }
+import ./meaning { Saved }
 import ./standing { Standing, add_lost, not_withdrawn }
 import ./state { Public, State }
 
@@ -15,16 +19,57 @@ export mutation record(
   number: Int,
   reason: Headline,
 ) {
+  spec saved = (old db).saved()
+  spec end = (old db).next_number()
+
+  // It never makes a bad day clean, and never brings back a withdrawn warning.
+  claim every id: Text {
+    every day: Day {
+      every warning: Int {
+        if (old db).is_marked(id, day, warning) or saved.is_withdrawn(end, warning) {
+          db.is_marked(id, day, warning) == (old db).is_marked(id, day, warning)
+        }
+      }
+    }
+  }
+
+  // Each other warning comes back to just the days that it was cleared from, and those they reach.
+  claim if succeeds {
+    every id: Text {
+      every day: Day {
+        every warning: Int {
+          db.is_marked(id, day, warning)
+            == ((old db).is_marked(id, day, warning)
+              or (not saved.is_withdrawn(end, warning)
+                and (saved.reaches_from_cleared(number, id, day, warning)
+                  or reaches_from_marks(saved, end, number, id, day, warning))))
+        }
+      }
+    }
+  }
+
+  // Any rebuild that cleared days of a listed table can be taken back, once. Only one that was
+  // saved without its warnings may still be refused.
+  claim if succeeds {
+    is_eligible(saved, number) and db.saved().is_taken_back(number)
+  } else {
+    identical(db, old db)
+      and not (is_eligible(saved, number) and saved_marks(saved, number) is not none)
+  }
+
   (entry, rebuild) = find(db.public(), number)
   if obstacle(db.public(), number, entry, rebuild) is some(why) { fail calls.invalid(why) }
   kept = days_to_keep(db.public(), number, entry.table_id, rebuild)
+  spec the_rest = kept
   take_back = TakeBack { rebuild: number, days: rebuild.cleared, reason, kept }
   table_name = db.public().table_name(entry)
   _ = db.record(tx, entry.table_id, table_name, :taken_back(take_back))
+  proof brings_back_all_it_cleared(saved, db.saved(), end, number, the_rest)
 }
 
 fn find(db: Public, number: Int) -> (Entry, Rebuild) {
   if db.history.get(number) is some(entry) and entry.event is :rebuilt(rebuild) {
+    if number >= db.next_number() { panic("entries are numbered from 1, with no gaps") }
     return (copy entry, copy rebuild)
   }
 
@@ -33,6 +78,11 @@ fn find(db: Public, number: Int) -> (Entry, Rebuild) {
 
 // Says why a rebuild isn't one to take back, if it isn't.
 pub fn obstacle(db: Public, number: Int, entry: Entry, rebuild: Rebuild) -> Text? {
+  claim (result is none)
+    == (rebuild.cleared.size > 0
+      and db.tables.contents().has(entry.table_id)
+      and not db.saved().is_taken_back(number))
+
   if db.take_back_of(number) is some(earlier) {
     "{account.name_of(db, earlier.author_id)} has already taken back this rebuild."
   } else if not db.tables.has(entry.table_id) {
@@ -47,6 +97,13 @@ pub fn obstacle(db: Public, number: Int, entry: Entry, rebuild: Rebuild) -> Text
 // A replay brings back what the rebuild clears by today's links. This returns whatever else it
 // cleared at the time, unless that has been withdrawn.
 fn days_to_keep(db: Public, number: Int, table_id: Text, rebuild: Rebuild) -> Map<Int, TableDays> {
+  spec saved = db.saved()
+  proved require saved.history.get(number) is some(entry)
+    and entry.table_id == table_id
+    and identical(entry.event, :rebuilt(rebuild))
+  claim succeeds or rebuild.marks is none
+  claim if succeeds { is_the_rest(result, saved, db.next_number(), number) }
+
   var kept = Map<Int, TableDays>()
   if rebuild.marks is some(marks) {
     counted = days.without(rebuild.days, rebuild.held)
@@ -76,4 +133,44 @@ fn check_links_are_the_same(db: Public, number: Int, table_id: Text) {
       )
     }
   }
+}
+
+// ## What the claims mean
+
+spec fn is_eligible(saved: Saved, number: Int) -> Bool {
+  saved.history.get(number) is some(entry)
+    and entry.event is :rebuilt(rebuild)
+    and rebuild.cleared.size > 0
+    and saved.tables.has(entry.table_id)
+    and not saved.is_taken_back(number)
+}
+
+spec fn saved_marks(saved: Saved, number: Int) -> List<Mark>? {
+  some(:rebuilt(rebuild)) = saved.history.get(number)?.event else return none
+  rebuild.marks
+}
+
+// Says whether this day is reached from one that the rebuild was saved as clearing the warning
+// from.
+spec fn reaches_from_marks(
+  saved: Saved,
+  end: Int,
+  number: Int,
+  id: Text,
+  day: Day,
+  warning: Int,
+) -> Bool {
+  saved.is_warning(end, warning)
+    and saved.history.get(number) is some(entry)
+    and saved_marks(saved, number) is some(marks)
+    and any origin_day: Day {
+      is_marked(marks, origin_day, warning)
+        and meaning.reaches(
+          saved.tables,
+          entry.table_id,
+          Span { first: origin_day, last: origin_day },
+          id,
+          day,
+        )
+    }
 }

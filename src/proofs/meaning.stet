@@ -162,6 +162,7 @@ pub proof fn kept_days_are_marked(earlier: Saved, saved: Saved, number: Int) {
     prove saved.tables.has(id)
       == reaches_within(saved.tables, id, Span { first: day, last: day }, id, day, 0)
     after_one_entry(saved, number)
+    marks_are_real(earlier, number)
   }
 }
 
@@ -234,11 +235,60 @@ pub proof fn the_past_is_fixed(saved: Saved, other: Saved, end: Int) {
     the_past_is_fixed(saved, other, end - 1)
     after_one_entry(saved, end - 1)
     after_one_entry(other, end - 1)
+    if saved.history.get(end - 1)?.event is some(:taken_back(it)) and it.rebuild < end - 1 {
+      the_past_is_fixed(saved, other, it.rebuild)
+      clears_the_same(saved, other, it.rebuild)
+    }
+
     prove every id: Text {
       every day: Day {
         every warning: Int {
           saved.brings(end - 1, id, day, warning) == other.brings(end - 1, id, day, warning)
             and saved.lifts(end - 1, id, day, warning) == other.lifts(end - 1, id, day, warning)
+        }
+      }
+    }
+  }
+}
+
+// If two histories agree up to a rebuild, it clears the same days in each.
+pub proof fn clears_the_same(saved: Saved, other: Saved, number: Int) {
+  require identical(saved.tables, other.tables)
+  require identical(saved.history.get(number), other.history.get(number))
+  require every id: Text {
+    every day: Day {
+      saved.has_bad_input(number, id, day) == other.has_bad_input(number, id, day)
+        and every warning: Int {
+          saved.is_marked(number, id, day, warning) == other.is_marked(number, id, day, warning)
+        }
+    }
+  }
+
+  claim every id: Text {
+    every day: Day {
+      every warning: Int {
+        saved.clears(number, id, day, warning) == other.clears(number, id, day, warning)
+      }
+    }
+  }
+
+  claim every id: Text {
+    every day: Day {
+      every warning: Int {
+        saved.reaches_from_cleared(number, id, day, warning)
+          == other.reaches_from_cleared(number, id, day, warning)
+      }
+    }
+  }
+}
+
+// A day is only marked by a warning that has been posted, and only in a table that's listed.
+pub proof fn marks_are_real(saved: Saved, end: Int) {
+  claim every id: Text {
+    every day: Day {
+      every warning: Int {
+        if saved.is_marked(end, id, day, warning) {
+          saved.is_warning(end, warning) and saved.tables.has(id)
         }
       }
     }
@@ -269,17 +319,7 @@ pub spec fn is_part_of(some_tables: Listing, tables: Listing) -> Bool {
 // A table's bad days don't depend on the tables that it isn't built from.
 pub proof fn only_inputs_matter(part: Saved, whole: Saved, end: Int) {
   spec is_part = is_part_of(part.tables, whole.tables) and identical(part.history, whole.history)
-  claim if is_part {
-    every id: Text {
-      every day: Day {
-        every warning: Int {
-          if part.tables.has(id) {
-            part.is_marked(end, id, day, warning) == whole.is_marked(end, id, day, warning)
-          }
-        }
-      }
-    }
-  }
+  claim if is_part { has_the_same_marks(part, whole, end) }
 
   decreases end - Int.min_value()
 
@@ -288,6 +328,12 @@ pub proof fn only_inputs_matter(part: Saved, whole: Saved, end: Int) {
     a_part_has_the_same_paths(part.tables, whole.tables)
     after_one_entry(part, end - 1)
     after_one_entry(whole, end - 1)
+    if part.history.get(end - 1)?.event is some(:taken_back(it)) and it.rebuild < end - 1 {
+      only_inputs_matter(part, whole, it.rebuild)
+      only_inputs_matter(part, whole, it.rebuild + 1)
+      a_part_has_the_same_take_backs(part, whole, it.rebuild)
+    }
+
     prove every id: Text {
       every day: Day {
         if part.tables.has(id) {
@@ -313,6 +359,51 @@ pub proof fn only_inputs_matter(part: Saved, whole: Saved, end: Int) {
           }
         }
       }
+    }
+  }
+}
+
+pub spec fn has_the_same_marks(part: Saved, whole: Saved, end: Int) -> Bool {
+  every id: Text {
+    every day: Day {
+      every warning: Int {
+        if part.tables.has(id) {
+          part.is_marked(end, id, day, warning) == whole.is_marked(end, id, day, warning)
+        }
+      }
+    }
+  }
+}
+
+proof fn a_part_has_the_same_take_backs(part: Saved, whole: Saved, rebuild: Int) {
+  require is_part_of(part.tables, whole.tables) and identical(part.history, whole.history)
+  require rebuild < Int.max_value()
+  require has_the_same_marks(part, whole, rebuild) and has_the_same_marks(part, whole, rebuild + 1)
+  claim every id: Text {
+    every day: Day {
+      every warning: Int {
+        if part.tables.has(id) {
+          part.reaches_from_cleared(rebuild, id, day, warning)
+            == whole.reaches_from_cleared(rebuild, id, day, warning)
+        }
+      }
+    }
+  }
+
+  after_one_entry(part, rebuild)
+  after_one_entry(whole, rebuild)
+  a_part_has_the_same_paths(part.tables, whole.tables)
+  prove every origin_id: Text {
+    every warned: Span {
+      every id: Text {
+        every day: Day {
+          part.tables.has(origin_id) or not reaches(part.tables, origin_id, warned, id, day)
+        }
+      }
+    }
+  } by {
+    if not part.tables.has(origin_id) {
+      a_removed_table_reaches_nothing(part.tables, origin_id, warned)
     }
   }
 }

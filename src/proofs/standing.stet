@@ -54,3 +54,41 @@ pub proof fn Standing.inputs_come_first(self) {
     }
   }
 }
+
+proof fn still_remembers(cleared: Cleared, saved: Saved, next: Saved, end: Int) {
+  require remembers(cleared, saved, end) and saved.is_same_before(next, end)
+  require end < Int.max_value()
+  claim remembers(cleared, next, end + 1)
+
+  prove every number in cleared.keys() {
+    every id: Text {
+      every day: Day {
+        every warning: Int {
+          saved.clears(number, id, day, warning) == next.clears(number, id, day, warning)
+        }
+      }
+    }
+  } by {
+    meaning.the_past_is_fixed(saved, next, number)
+  }
+}
+
+proof fn reaches_the_same(saved: Saved, rebuild: Int, lost: Map<Int, TableDays>) {
+  require every id: Text {
+    every day: Day {
+      every warning: Int {
+        keeps(lost, id, day, warning) == saved.clears(rebuild, id, day, warning)
+      }
+    }
+  }
+
+  claim every id: Text {
+    every day: Day {
+      every warning: Int {
+        saved.reaches_from_cleared(rebuild, id, day, warning)
+          == (lost.get(warning) is some(origins)
+            and meaning.reaches_from(saved.tables, origins, id, day))
+      }
+    }
+  }
+}
