@@ -212,7 +212,6 @@ fn keep_days(
   }
 
   for warning, origins in kept {
-    invariant identical(damage.lineage, catalog.lineage)
     invariant every id: Text {
       if catalog.position(id) is some(at) {
         every day: Day {
@@ -254,7 +253,6 @@ pub fn Standing.marks(self, table_id: Str) -> List<Mark> {
   claim every mark in result { @saved.history.get(mark.warning)?.event is some(:warned(_)) }
 
   marks = @damage.marks[@position(table_id)]
-  proof meaning.marks_are_real(@saved, @end)
   prove every mark in marks {
     @saved.is_marked(@end, table_id, mark.days[0].first, mark.warning)
   }

@@ -162,7 +162,6 @@ pub proof fn kept_days_are_marked(earlier: Saved, saved: Saved, number: Int) {
     prove saved.tables.has(id)
       == reaches_within(saved.tables, id, Span { first: day, last: day }, id, day, 0)
     after_one_entry(saved, number)
-    marks_are_real(earlier, number)
   }
 }
 
@@ -233,8 +232,8 @@ pub proof fn the_past_is_fixed(saved: Saved, other: Saved, end: Int) {
 
   if end > Int.min_value() {
     the_past_is_fixed(saved, other, end - 1)
-    after_one_entry(saved, end - 1)
-    after_one_entry(other, end - 1)
+    after_one_entry(saved, end - 1)  // The induction goes an entry at a time,
+    after_one_entry(other, end - 1)  // in both histories.
     if saved.history.get(end - 1)?.event is some(:taken_back(it)) and it.rebuild < end - 1 {
       the_past_is_fixed(saved, other, it.rebuild)
       clears_the_same(saved, other, it.rebuild)
@@ -326,8 +325,8 @@ pub proof fn only_inputs_matter(part: Saved, whole: Saved, end: Int) {
   if is_part and end > Int.min_value() {
     only_inputs_matter(part, whole, end - 1)
     a_part_has_the_same_paths(part.tables, whole.tables)
-    after_one_entry(part, end - 1)
-    after_one_entry(whole, end - 1)
+    after_one_entry(part, end - 1)   // The induction goes an entry at a time,
+    after_one_entry(whole, end - 1)  // on both boards.
     if part.history.get(end - 1)?.event is some(:taken_back(it)) and it.rebuild < end - 1 {
       only_inputs_matter(part, whole, it.rebuild)
       only_inputs_matter(part, whole, it.rebuild + 1)

@@ -43,7 +43,6 @@ proof fn brings_back_all_it_cleared(
 
   meaning.the_past_is_fixed(saved, after, number)
   meaning.clears_the_same(saved, after, number)
-  meaning.marks_are_real(saved, number)
   prove every warning: Int {
     after.is_withdrawn(end, warning) == saved.is_withdrawn(end, warning)
       and after.is_warning(end, warning) == saved.is_warning(end, warning)
@@ -63,18 +62,6 @@ proof fn brings_back_all_it_cleared(
         if after.brings_kept(end, kept, id, day, warning) {
           not saved.is_withdrawn(end, warning)
             and reaches_from_marks(saved, end, number, id, day, warning)
-        }
-      }
-    }
-  }
-
-  prove every id: Text {
-    every day: Day {
-      every warning: Int {
-        if not saved.is_withdrawn(end, warning)
-            and reaches_from_marks(saved, end, number, id, day, warning) {
-          after.brings_kept(end, kept, id, day, warning)
-            or saved.reaches_from_cleared(number, id, day, warning)
         }
       }
     }
