@@ -68,7 +68,7 @@ Backfills:
 
 Taking back a rebuild:
 - Any engineer can take back a rebuild that cleared days of a table that's still listed, however old it is, with a reason. That's offered beside it in the history, and on a backfill's screen, where it's for that table alone.
-- The days that it cleared get back the warnings that it cleared from them, apart from withdrawn ones, as if those were posted again just then. So only a rebuild that's recorded afterwards clears them.
+- The days that it cleared get back the warnings that it cleared from them, apart from withdrawn ones, as if those were posted again just then. So a rebuild that was recorded in between doesn't clear them. A later correction of inputs takes away those that only came by the mistaken link.
 - The days that are built from those get the same warnings, even if they've been rebuilt since, because no day is clean while its input is bad. Those tables' rebuilds aren't marked, and other warnings that they cleared stay cleared.
 - If inputs have changed in between, even as a correction, it still brings back all that it cleared. What today's links don't bring to the table is kept, as a change of inputs keeps days.
 - A rebuild that was recorded before any could be taken back is refused, with the reason, if the inputs of its table, or of one that it's built from, have changed since.
@@ -85,7 +85,7 @@ Tables:
 - A removed table stays on each follower's first screen until they dismiss it, with who removed it, when, and the bad days that it had then. It's never shown or counted as clean. Removals that were saved before there were notices have none.
 
 Wording:
-- A whole month is "all of February" within a sentence, and "All of February" where the days stand alone or come first.
+- A whole month is "all of February" within a sentence, and "All of February" where the days come first or stand alone, as they do in bold on a table's screen.
 - An open warning's screen counts the reports and the tables that are still bad, and leaves out a count of none.
 
 Diagrams:

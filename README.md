@@ -1,6 +1,6 @@
 # Bad Data Downstream
 
-A warning board that follows bad data through the tables built from it. Engineers list their tables and how each draws on others, post warnings about particular days, and record rebuilds, one table at a time or a whole backfill in one go. Analysts follow reports, and see the bad dates, their causes and a diagram. Open screens update by themselves. No alerts are mailed.
+A warning board that follows bad data through the tables built from it. Engineers list their tables and how each draws on others, post warnings about particular days, and record rebuilds, one table at a time or a whole backfill in one go. A rebuild that was recorded by mistake can be taken back. Analysts follow reports, and see the bad dates, their causes and a diagram. Open screens update by themselves. No alerts are mailed.
 
     ADMIN_EMAIL=you@example.com ADMIN_PASSWORD=a-long-password stet run --watch
 
@@ -8,14 +8,16 @@ Open http://127.0.0.1:8081 and sign in. **Load an example** fills an empty board
 
 Changing a table's inputs keeps the bad days that it would lose, unless the change is marked as correcting a mistake. The board doesn't know when a link began, though. So a new link or table picks up earlier warnings, and an old rebuild from clean inputs counts against them, though its engineer was never shown them.
 
+Taking back a rebuild makes the days that it cleared bad again, and those that are built from them. Each rebuild is saved with the warnings that it cleared, but earlier releases didn't do that. **So one of their rebuilds can't be taken back if the inputs of its table, or of any that it's built from, have changed since,** because it's then unclear which warnings those were. The form says so, and the remedy is a new warning.
+
 A diagram opens in readable type, and is dragged or zoomed if it doesn't fit. Stet's zoomable enlarges by 1,000 times at most, so on a phone the type opens below 10 pixels once a board has about 1,400 layers, or 6,000 tables in one.
 
 NOTES.md has the rules, and what was decided where the spec is silent.
 
 ## What's proved and what's tested
-src/meaning.stet defines a bad day from the saved rows alone: a warning, or a day that a change of inputs kept for it, reaches it along some path of today's inputs, and since then the warning hasn't been withdrawn, and the day hasn't been rebuilt from clean inputs. The proofs are against that definition. The proofs take Stet's store and sign-in on trust, and say nothing of a call that panics, which saves nothing.
+src/meaning.stet defines a bad day from the saved rows alone: a warning, a day that a change of inputs kept for it, or a day that got it back when a rebuild was taken back, reaches it along some path of today's inputs, and since then the warning hasn't been withdrawn, and the day hasn't been rebuilt from clean inputs. The proofs are against that definition. The proofs take Stet's store and sign-in on trust, and say nothing of a call that panics, which saves nothing.
 
-Proved of the exports themselves (src/board.stet, warnings.stet, rebuilds.stet, backfills.stet and tables.stet):
+Proved of the exports themselves (src/board.stet, warnings.stet, rebuilds.stet, backfills.stet, take_backs.stet and tables.stet):
 - The board is sent with every saved table and its inputs, and exactly its bad days, its blocked days and each warning's own days. No day is sent as clean while a day that it's built from is bad.
 - Posting a warning marks exactly the days that are reached from its dates. Withdrawing one takes away its days, and no other's.
 - Recording a rebuild clears exactly those of its days whose inputs are all clean at that moment, and nothing in any other table. Its reply gives exactly the days that were cleared and held back.
@@ -24,6 +26,9 @@ Proved of the exports themselves (src/board.stet, warnings.stet, rebuilds.stet, 
 - A backfill is saved as one rebuild of exactly the chosen days for each chosen table, and none comes before that of one of its own inputs. It clears exactly the chosen days whose inputs end up clean, and if it's refused it changes nothing.
 - A backfill never clears a warning that isn't in the list which the page sends for that table. That the page sends just what was ticked and shown is only tested.
 - An engineer's backfill is accepted if it chooses some days, its tables are listed, and each unseen warning on those days has a bad input day that wasn't chosen. That it's also accepted when the unseen warning is held back from further upstream, and what a refusal names, are only tested.
+- Taking back a rebuild never makes a bad day clean, and never brings back a withdrawn warning.
+- It brings back each other warning to exactly the days that the rebuild was saved as clearing it from, those that it clears it from by today's links, and all that those reach. A rebuild or a backfill is saved with exactly the warnings that it cleared from each day. For an earlier release's rebuild, that today's links give what it cleared at the time is only tested.
+- An engineer's take-back is accepted just when the rebuild cleared days of a listed table and hasn't been taken back, and otherwise changes nothing. The exception is an earlier release's rebuild, and which of those are refused is only tested.
 - A change of inputs is saved with exactly the days that the new links alone would lose, or with none if it's sent as a correction. Unless it is, no day of any table loses a warning. That the page only sends one when the box is ticked is only tested.
 - A removal is saved with exactly the days that were bad.
 
@@ -33,21 +38,23 @@ Proved for every mutation, and checked on every write too:
 - Only an engineer or an admin changes the tables or the history.
 - History is only added to, at its end, and in the caller's own name.
 - A rebuild is only saved as counting for days whose inputs were clean.
+- A rebuild is taken back at most once.
 - No table is built from itself, or from one that isn't listed. So `State.catalog` never reaches its panic. Rows that another build saved are checked for this at a start.
 - Nobody changes what someone else follows or has dismissed.
 
-Proved in src/privacy.stet: what other people follow or have dismissed makes no difference to a reply, a refusal or the public rows that are saved, in any export about tables, warnings, rebuilds, backfills, the history, the board or following. That says nothing of timing. For loading the example and for accounts, it's only tested.
+Proved in src/privacy.stet: what other people follow or have dismissed makes no difference to a reply, a refusal or the public rows that are saved, in any export about tables, warnings, rebuilds, backfills, take-backs, the history, the board or following. That says nothing of timing. For loading the example and for accounts, it's only tested.
 
 Proved in site/src/dates.stet: when a box's list of runs of days is shortened, it keeps at least one, cuts none short, and counts the rest. How a run is worded, and that the box has room for it, are only tested.
 
 Only tested:
 - That a valid table, link, warning or withdrawal is accepted, and that a table is saved as it was sent.
 - What the warnings' own screens, the preview, the history and a backfill's screen are sent, and the board's names, titles and order, and which of its tables the reader follows.
+- The table, days and reason in a take-back's item, what its refusals say, and which rebuilds are marked or offer "Take back".
 - That a removed table's followers are sent its notice, until they dismiss it.
 - How a change of inputs, a removal and a rebuild that an earlier release saved are read.
 - That visitors see nothing, who may manage accounts, and all that the page draws.
 
-src/standing.tests compares the whole server with a plain model that walks a date at a time. It lists, relinks and removes tables between warnings, sends rebuilds and backfills from old screens, and crosses a new year and a leap day. src/open_screens.tests checks that a colleague's change stops a press, after a tab has been hidden, offline or signed out, and only one. src/returning_forms.tests leaves the rebuild form in each way, and comes back. src/open_backfills.tests and returning_backfills.tests do the like for a backfill's form, and lose its press on the way. src/backfill_form.tests compares its rows' forecasts with what's then recorded. test/large_board.py records a backfill of 301 tables on the built server, and restarts it.
+src/standing.tests compares the whole server with a plain model that walks a date at a time. It lists, relinks and removes tables between warnings, sends rebuilds and backfills from old screens, takes rebuilds back, and crosses a new year and a leap day. src/open_screens.tests checks that a colleague's change stops a press, after a tab has been hidden, offline or signed out, and only one. src/returning_forms.tests leaves the rebuild form in each way, and comes back. src/open_backfills.tests and returning_backfills.tests do the like for a backfill's form, and lose its press on the way. src/backfill_form.tests compares its rows' forecasts with what's then recorded. test/large_board.py records a backfill of 301 tables on the built server, takes back each part, and restarts it. src/take_backs.tests and take_back_form.tests have two engineers take back the same rebuild, and change inputs before and after.
 
 src/links.tests follows every link of every screen, and checks where it leads. src/boxes.tests, frames.tests and phone_rows.tests measure the diagram and a phone's rows in Chromium. No other browser has been tried.
 
@@ -59,13 +66,13 @@ Only checked on every write, and tested: that an analyst can't set someone else'
     stet accept            # records the stored types after they change
 
 - share/ has spans of days, and the three ways to draw on a table. `feeds`, in draws.stet, is the definition that the proofs rest on.
-- src/ is the server. Start at meaning.stet, and then lineage.stet, damage.stet and standing.stet. Bad days are worked out from the history for each request. A change of inputs saves the days that it keeps in its entry. A backfill is one entry for each of its tables, which the History screen shows as one item. src/proofs/ has the lemmas.
+- src/ is the server. Start at meaning.stet, and then lineage.stet, damage.stet and standing.stet. Bad days are worked out from the history for each request. A change of inputs saves the days that it keeps in its entry. A take-back is an entry that names its rebuild's. A backfill is one entry for each of its tables, which the History screen shows as one item. src/proofs/ has the lemmas.
 - site/ is the page. It uses Stet's look, data tables, zoomable, dialogs, toasts, tabs, tooltips, combobox and drafts. It leaves out tree_view, since a table can have several parents. A backfill's rows are a plain list and not a data table, since their order is fixed, and their ticks have to be in the form's draft. A table's inputs are plain selects, since the combobox's `SelectField` edits an optional and an input always has a source. site/src/decisions.stet takes the place of `calls.deciding_on`, which misses a change that comes while someone signs in again. A diagram has the browser measure its boxes and its frame, so it appears once the script has loaded, and any scene that shows one runs in Chromium.
 
 ## Putting it online
 Stet's pages are experimental, and `stet doc KNOWN.pages` lists their known bugs.
 
-Take a backup before upgrading from a release that has no backfills, which can't start on this one's data.
+Take a backup before upgrading from a release that can't take back a rebuild, since that can't start on this one's data.
 
 For a hosting service, run `stet release --verify --target x86_64-linux-gnu` and then `stet deploy docker`, which adds a Dockerfile and out/backup. Ship everything in out/, and give it these settings. `stet doc DEPLOY BACKUPS` has the rest.
 - HOST=0.0.0.0 serves other machines, and PORT is 8080 by default. HOSTS lists the names that people call it by, separated by commas, such as notes.example.com or a router's nas.lan or nas.fritz.box. The server refuses any other, apart from an address or a local name such as localhost.
