@@ -15,24 +15,30 @@ A diagram opens in readable type, and is dragged or zoomed if it doesn't fit. St
 NOTES.md has the rules, and what was decided where the spec is silent.
 
 ## What's proved and what's tested
-src/meaning.stet defines a bad day from the saved rows alone: a warning, a day that a change of inputs kept for it, or a day that got it back when a rebuild was taken back, reaches it along some path of today's inputs, and since then the warning hasn't been withdrawn, and the day hasn't been rebuilt from clean inputs. The proofs are against that definition. The proofs take Stet's store and sign-in on trust, and say nothing of a call that panics, which saves nothing.
+The proofs use the definition of a bad day in src/meaning.stet. A day is bad if a warning reaches it along some path of today's links, and since then the warning hasn't been withdrawn, and the day hasn't been rebuilt from clean inputs. A path starts at the warning's own days, at a day that a change of inputs kept, or at a day whose rebuild was taken back.
 
-Proved of the exports themselves (src/board.stet, warnings.stet, rebuilds.stet, backfills.stet, take_backs.stet and tables.stet):
-- The board is sent with every saved table and its inputs, and exactly its bad days, its blocked days and each warning's own days. No day is sent as clean while a day that it's built from is bad.
+All the rules below share these limits:
+- **They go by today's links, and not by how a table was built at the time.** So a warning or a take-back doesn't reach a table that has already been moved off that source. And a correction clears any day that isn't kept and that the new links don't reach, even one that first came by a real link.
+- **They say nothing of a call that panics, or that's stopped after 10 seconds of work.** Such a call saves nothing. With hundreds of tables and of old warnings, a new link can make every rebuild take that long (see REVIEWS.md).
+- They take Stet's store and sign-in on trust.
+
+Proved of the server's calls (src/board.stet, warnings.stet, rebuilds.stet, backfills.stet, take_backs.stet and tables.stet):
+- The board is sent with every saved table and its inputs, and exactly its bad days, which of those have a bad input, and which warnings each has. No day is sent as clean while a day that it's built from is bad.
 - Posting a warning marks exactly the days that are reached from its dates. Withdrawing one takes away its days, and no other's.
 - Recording a rebuild clears exactly those of its days whose inputs are all clean at that moment, and nothing in any other table. Its reply gives exactly the days that were cleared and held back.
 - Recording a rebuild never clears a warning that isn't in the list which the page sends with it. That this list is what the engineer was shown is only tested.
 - An engineer's well-formed rebuild is refused only for such a warning, a table that isn't listed, or dates that are out of order or before 2000.
 - A backfill is saved as one rebuild of exactly the chosen days for each chosen table, and none comes before that of one of its own inputs. It clears exactly the chosen days whose inputs end up clean, and if it's refused it changes nothing.
 - A backfill never clears a warning that isn't in the list which the page sends for that table. That the page sends just what was ticked and shown is only tested.
-- An engineer's backfill is accepted if it chooses some days, its tables are listed, and each unseen warning on those days has a bad input day that wasn't chosen. That it's also accepted when the unseen warning is held back from further upstream, and what a refusal names, are only tested.
+- An engineer's backfill is accepted if it chooses some days of listed tables, and every warning on those days is in the page's list. A warning that isn't in the list doesn't stop it where a bad input day, which wasn't chosen, holds the day back. The same for a day that's held back from further upstream is only tested, and so is what a refusal names.
 - Taking back a rebuild never makes a bad day clean, and never brings back a withdrawn warning.
-- It brings back each other warning to exactly the days that the rebuild was saved as clearing it from, those that it clears it from by today's links, and all that those reach. A rebuild or a backfill is saved with exactly the warnings that it cleared from each day. For an earlier release's rebuild, that today's links give what it cleared at the time is only tested.
+- A take-back gives each day the other warnings that the rebuild cleared from it, either at the time or by today's links. Those spread to the days that are built from it, and nothing else changes. For an earlier release's rebuild, only the part about today's links is proved.
+- A rebuild or a backfill is saved with exactly the warnings that it cleared from each day.
 - An engineer's take-back is accepted just when the rebuild cleared days of a listed table and hasn't been taken back, and otherwise changes nothing. The exception is an earlier release's rebuild, and which of those are refused is only tested.
-- A change of inputs is saved with exactly the days that the new links alone would lose, or with none if it's sent as a correction. Unless it is, no day of any table loses a warning. That the page only sends one when the box is ticked is only tested.
+- A change of inputs keeps exactly the days that the new links alone would lose, so no day of any table loses a warning. The exception is a correction, which keeps none. That the page only sends a correction when the box is ticked is only tested.
 - A removal is saved with exactly the days that were bad.
 
-Proved for every mutation (src/state.stet): a listed table's day only loses a warning by a rebuild from clean inputs, that warning's withdrawal, or a change that's marked as correcting a mistake. Which days a correction clears follows from the definition above.
+Proved for every mutation (src/state.stet): a listed table's day only loses a warning by a rebuild from clean inputs, that warning's withdrawal, or a change that's marked as correcting a mistake.
 
 Proved for every mutation, and checked on every write too:
 - Only an engineer or an admin changes the tables or the history.
