@@ -1,34 +1,10 @@
 #!/usr/bin/env python3
 """Fills the built server with a large board and a long history, and checks that it still answers."""
-import contextlib, datetime, http.client, json, os, subprocess, tempfile, time, uuid
+import datetime, tempfile, time
+from built_server import call, serving, warn
 
 CHAINS, CHAIN_LENGTH, WARNINGS = 60, 5, 300
 DRAWS = ["daily", {"rolling": 7}, "monthly", "daily"]
-ADMIN = {"email": "admin@example.com", "password": "a-long-password"}
-
-connection = http.client.HTTPConnection("127.0.0.1", int(os.environ["PORT"]), timeout=30)
-headers = {"content-type": "application/json"}
-
-
-def call(name, **arguments):
-    key = {"idempotency-key": uuid.uuid4().hex}
-    connection.request("POST", f"/_calls/{name}", json.dumps(arguments), headers | key)
-    reply = connection.getresponse()
-    body = reply.read()
-    assert reply.status == 200, (name, reply.status, body)
-    if cookies := reply.headers.get_all("set-cookie"):
-        headers["cookie"] = "; ".join(cookie.split(";")[0] for cookie in cookies)
-    return json.loads(body)
-
-
-def sign_in_once_started():
-    for _ in range(300):
-        try:
-            return call("account/sign_in", **ADMIN)
-        except ConnectionError:
-            connection.close()
-            time.sleep(0.1)
-    raise SystemExit("the server didn't start")
 
 
 def add_chain(number):
@@ -37,10 +13,6 @@ def add_chain(number):
         inputs = [{"row": 0, "source_id": ids[-1], "draw": DRAWS[step - 1]}] if ids else []
         ids.append(call("tables/add", table={"name": f"t{number}.{step}", "inputs": inputs}))
     return ids
-
-
-def warn(table_id, first, last):
-    return call("warnings/post", table_id=table_id, first=first, last=last, title="Wrong")
 
 
 def check_large_board():
@@ -115,18 +87,6 @@ def bad_days_of(warning):
 
 def all_that_is_shown(backfill):
     return call("board/current"), call("activity/backfill", number=backfill), call("activity/page", table_id=None, cursor="")
-
-
-@contextlib.contextmanager
-def serving(folder):
-    settings = {"ADMIN_EMAIL": ADMIN["email"], "ADMIN_PASSWORD": ADMIN["password"], "DATA": f"{folder}/data"}
-    server = subprocess.Popen([os.environ["PROGRAM"]], env=os.environ | settings, stderr=subprocess.DEVNULL)
-    try:
-        sign_in_once_started()
-        yield
-    finally:
-        server.kill()
-        server.wait()
 
 
 with tempfile.TemporaryDirectory() as folder:
