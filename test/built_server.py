@@ -37,11 +37,8 @@ def sign_in_once_started():
 
 def add_copy(name, source_id=None):
     """Lists a daily copy of a table, or a table with no inputs."""
-    return call("tables/add", table={"name": name, "inputs": daily_from(source_id) if source_id else []})
-
-
-def daily_from(source_id):
-    return [{"row": 0, "source_id": source_id, "draw": "daily"}]
+    inputs = [{"row": 0, "source_id": source_id, "draw": "daily"}] if source_id else []
+    return call("tables/add", table={"name": name, "inputs": inputs})
 
 
 def warn(table_id, first, last):

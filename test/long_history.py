@@ -4,7 +4,7 @@
 Its arguments are the number of tables that are built from Daily, and the number of warnings.
 """
 import datetime, sys, tempfile
-from built_server import add_copy, call, daily_from, serving, timed_call, warn
+from built_server import add_copy, call, serving, timed_call, warn
 
 TABLES, WARNINGS = map(int, sys.argv[1:] or [100, 400])
 EPOCH, LAST_DAY = datetime.date(1970, 1, 1), datetime.date(2026, 12, 29)
@@ -23,14 +23,26 @@ def bad_tables(limit):
     return [table for table in within(limit, "board/current")["tables"] if table["bad"]]
 
 
-def move(table_id, source_id, is_correction=False):
+def replay_seconds():
+    """The list of warnings replays the whole history, and its reply is small."""
+    return min(timed_call("impact/list")[1] for _ in range(5))
+
+
+def check_replay(when, at_first):
+    """However many days are bad, a replay costs about what it did when they were all cleared in turn."""
+    seconds = replay_seconds()
+    print(f"{when}, a replay took {seconds / at_first:.1f} times as long", flush=True)
+    assert seconds < 8 * at_first
+
+
+def move(table_id, source_id, draw="daily", is_correction=False):
     saved = call("tables/details", id=table_id)
-    change = {"was": saved, "now": saved | {"inputs": daily_from(source_id)}}
+    change = {"was": saved, "now": saved | {"inputs": [{"row": 0, "source_id": source_id, "draw": draw}]}}
     within(5, "tables/update", id=table_id, change=change, is_correction=is_correction)
 
 
-def reopen_history():
-    """Returns Staging's id, and the numbers of the warnings."""
+def make_history():
+    """Returns the ids of Raw and Daily, and the numbers of the warnings."""
     raw = add_copy("Raw")
     daily = add_copy("Daily", raw)
     ids = [raw, daily] + [add_copy(f"T{number}", daily) for number in range(TABLES)]
@@ -40,30 +52,41 @@ def reopen_history():
         call("backfills/record", choices={id: {"days": [span], "seen": warnings[-1:]} for id in ids})
 
     assert not bad_tables(1)
-    staging = add_copy("Staging", raw)
-    move(daily, staging)
-    assert [table["bad"] for table in bad_tables(2)] == [SPANS] * (TABLES + 2)
-    return staging, warnings
+    return raw, daily, warnings
 
 
-def backfill_all(warnings):
-    choices = {table["id"]: {"days": table["bad"], "seen": warnings} for table in bad_tables(2)}
-    within(5, "backfills/record", choices=choices)
-    assert not bad_tables(1)
+def backfill_all(warnings, leaving_out=None):
+    tables = [table for table in bad_tables(2) if table["id"] != leaving_out]
+    within(5, "backfills/record", choices={it["id"]: {"days": it["bad"], "seen": warnings} for it in tables})
 
 
-def rebuild_alone(staging, warnings):
+def rebuild_and_take_back(staging, warnings):
     days = {"first": str(DATES[0]), "last": str(DATES[-1])}
     assert within(5, "rebuilds/record", table_id=staging, seen=warnings, **days)["cleared"] == SPANS
     assert len(bad_tables(2)) == TABLES + 1
+    rebuild = call("activity/page", table_id=staging, cursor="")["happenings"][0]["number"]
+    within(5, "take_backs/record", number=rebuild, reason="Job failed")
 
 
 with tempfile.TemporaryDirectory() as folder:
     with serving(folder):
-        staging, warnings = reopen_history()
-        rebuild_alone(staging, warnings)
-        rebuild = call("activity/page", table_id=staging, cursor="")["happenings"][0]["number"]
-        within(5, "take_backs/record", number=rebuild, reason="Job failed")
+        raw, daily, warnings = make_history()
+        at_first = replay_seconds()
+        staging = add_copy("Staging", raw)
+        move(daily, staging)
+        assert [table["bad"] for table in bad_tables(2)] == [SPANS] * (TABLES + 2)
+        check_replay("with every warning reopened", at_first)
+
+        for draw in [{"rolling": 7}, "monthly", "daily"]:
+            move(daily, staging, draw, is_correction=True)
+            check_replay(f"with a link that's {draw}", at_first)
+
+        backfill_all(warnings, leaving_out=staging)
+        check_replay("after a backfill that was all held back", at_first)
+        rebuild_and_take_back(staging, warnings)
+        check_replay("after a take-back", at_first)
         backfill_all(warnings)
+        assert not bad_tables(1)
+        check_replay("after the last backfill", at_first)
     with serving(folder):
         assert not bad_tables(1)
