@@ -29,3 +29,9 @@ test "spans that overlap or touch are merged, and no day is counted twice" {
   expect merged(spans) == [feb(1, 6), feb(8, 9)]
   expect count(spans) == 8 and count([]) == 0
 }
+
+test "days that have been put in order are cut from spans that haven't" {
+  runs = Runs([feb(20, 21), feb(3, 4), feb(9, 12)])
+  expect runs.cut_from([feb(11, 25), feb(1, 3)]) == [feb(13, 19), feb(22, 25), feb(1, 2)]
+  expect runs.meets([feb(25, 26), feb(12, 12)]) and not runs.meets([feb(13, 19), feb(1, 2)])
+}

@@ -44,3 +44,30 @@ pub fn Draw.widen_all(self, inputs: [Span]) -> List<Span> {
 
   inputs.map(input => @widen(input))
 }
+
+// Returns a span that has every day of the input which any of `built` is built from.
+pub fn Draw.look_back(self, built: Span) -> Span {
+  claim every day: Day {
+    every input_day: Day {
+      if built.has(day) and feeds(self, input_day, day) { result.has(input_day) }
+    }
+  }
+
+  match self {
+    :daily => built
+    :monthly => {
+      prove every day: Day {
+        every input_day: Day { feeds(self, input_day, day) == feeds(self, day, input_day) }
+      } by {
+        days.months_match_the_calendar(day, input_day)
+        days.months_match_the_calendar(input_day, day)
+      }
+
+      @widen(built)
+    }
+    :rolling(length) => Span {
+      first: max(built.first - length + 1, days.first_day),
+      last: built.last,
+    }
+  }
+}

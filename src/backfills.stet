@@ -3,7 +3,7 @@ part proofs/backfills
 
 import calls
 import server/backend { Staff, Tx }
-import ../share/days { Day, Span, covers }
+import ../share/days { Day, Runs, Span, covers }
 import ../share/draws { feeds }
 import ../share/refusals { NewWarning, Surprises }
 import ./catalog { Note }
@@ -131,10 +131,9 @@ fn add_unseen(edit unseen: Set<Int>, marks: [Mark], seen: [Int], cleared: [Span]
       }
     })
 
+  runs = Runs(cleared)
   for mark in marks {
-    if not seen.has(mark.warning) and not days.are_apart(mark.days, cleared) {
-      unseen.add(mark.warning)
-    }
+    if runs.meets(mark.days) and not seen.has(mark.warning) { unseen.add(mark.warning) }
   }
 }
 

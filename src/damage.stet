@@ -1,5 +1,5 @@
 // Which days of which tables are bad, and how a warning, a withdrawal and a rebuild change that.
-import ../share/days { Day, Span, covers }
+import ../share/days { Day, Runs, Span, covers }
 import ../share/draws { Draw, feeds }
 import ./lineage { Lineage, Link }
 
@@ -115,7 +115,7 @@ fn add_days(edit marks: List<Mark>, warning: Int, spans: [Span]) {
     }
   }
 
-  at = marks.find_where(mark => mark.warning >= warning) else marks.size
+  at = marks.partition_point(mark => mark.warning < warning)
   if at < marks.size and marks[at].warning == warning {
     edit mark = marks[at]
     mark.days.extend(spans)
@@ -156,25 +156,93 @@ pub fn Damage.rebuild(edit self, table: Size, rebuilt: [Span]) {
     }
   }
 
-  clean = days.without(rebuilt, @blocked_days(table))
-  @marks[table] = unmarked(@marks[table], clean)
+  var clean: List<Span> = rebuilt
+  links = @lineage.inputs[table]
+  for at, link in links {
+    invariant every day: Day {
+      covers(clean, day) == (covers(rebuilt, day) and not any i in 0..at { @spoils(links[i], day) })
+    }
+
+    clean = unspoiled(clean, link.draw, @marks[link.source])
+  }
+
+  if not clean.is_empty() { unmark(edit @marks[table], clean) }
 }
 
-pub fn unmarked(marks: [Mark], clean: [Span]) -> List<Mark> {
-  claim every mark in result { mark.days.size > 0 }
+// Returns those of `rebuilt` that aren't built from a marked day of this input.
+fn unspoiled(rebuilt: [Span], draw: Draw, input: [Mark]) -> List<Span> {
   claim every day: Day {
-    every number: Int {
-      is_marked(result, day, number) == (is_marked(marks, day, number) and not covers(clean, day))
+    covers(result, day)
+      == (covers(rebuilt, day)
+        and not any input_day: Day { feeds(draw, input_day, day) and is_bad(input, input_day) })
+  }
+
+  whole = days.extent(rebuilt) else return []
+  days.without(rebuilt, draw.widen_all(bad_days_near(input, draw.look_back(whole))))
+}
+
+// Returns some of the bad days, with all those in `near`. A replay does this for every rebuild, and
+// most are for the latest warning, so it starts there and stops once all of `near` is bad.
+fn bad_days_near(marks: [Mark], near: Span) -> List<Span> {
+  claim every day: Day {
+    if covers(result, day) {
+      is_bad(marks, day)
+    } else {
+      not (near.has(day) and is_bad(marks, day))
     }
   }
 
-  var kept = List<Mark>()
-  for mark in marks {
-    left = days.without(mark.days, clean)
-    if not left.is_empty() { kept.push(Mark { warning: mark.warning, days: left }) }
+  var found = List<Span>()
+  for at, mark in reverse marks {
+    invariant every day: Day {
+      if covers(found, day) {
+        is_bad(marks, day)
+      } else {
+        not (near.has(day) and any i in at + 1..marks.size { covers(marks[i].days, day) })
+      }
+    }
+
+    spec had = found
+    for done, span in mark.days {
+      invariant every day: Day {
+        if covers(found, day) {
+          is_bad(marks, day)
+        } else {
+          not covers(had, day) and not (near.has(day) and covers(mark.days[..done], day))
+        }
+      }
+
+      if span.has(near.first) and span.has(near.last) { return [span] }
+      if span.meets(near) { found.push(span) }
+    }
   }
 
-  kept
+  found
+}
+
+pub fn unmark(edit marks: List<Mark>, clean: [Span]) {
+  claim every mark in marks { mark.days.size > 0 }
+  claim every day: Day {
+    every number: Int {
+      is_marked(marks, day, number)
+        == (is_marked(old marks, day, number) and not covers(clean, day))
+    }
+  }
+
+  runs = Runs(clean)
+  for at in 0..marks.size {
+    invariant marks.size == (old marks).size and every i in 0..marks.size {
+      marks[i].warning == (old marks)[i].warning and every day: Day {
+        covers(marks[i].days, day)
+          == (covers((old marks)[i].days, day) and not (i < at and covers(clean, day)))
+      }
+    }
+
+    edit mark = marks[at]
+    if runs.meets(mark.days) { mark.days = runs.cut_from(mark.days) }
+  }
+
+  marks.retain(mark => not mark.days.is_empty())
 }
 
 pub fn days_of(marks: [Mark], warning: Int) -> List<Span> {

@@ -4,7 +4,7 @@ part proofs/standing
 
 import ../share/days { Day, Span, covers }
 import ./catalog { Catalog, Note }
-import ./damage { Damage, Mark, days_of, is_bad, is_marked, unmarked }
+import ./damage { Damage, Mark, days_of, is_bad, is_marked, unmark }
 import ./history { Entry, Rebuild, TableDays, keeps }
 import ./meaning { Saved }
 import ./state { Public }
@@ -300,7 +300,8 @@ pub fn Standing.rebuild_of(self, table_id: Str, rebuilt: [Span], note: Note) -> 
   held = days.common(rebuilt, @blocked_days(table_id))
   bad = @bad_days(table_id)
   cleared = days.without(days.common(rebuilt, bad), held)
-  marks = unmarked(@marks(table_id), days.without(bad, cleared))
+  var marks = @marks(table_id)
+  unmark(edit marks, days.without(bad, cleared))
   Rebuild { days: rebuilt, cleared, held, note, marks }
 }
 

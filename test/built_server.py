@@ -3,7 +3,6 @@ import contextlib, http.client, json, os, subprocess, time, uuid
 
 ADMIN = {"email": "admin@example.com", "password": "a-long-password"}
 
-connection = http.client.HTTPConnection("127.0.0.1", int(os.environ["PORT"]), timeout=30)
 headers = {"content-type": "application/json"}
 
 
@@ -15,9 +14,10 @@ def timed_call(name, /, **arguments):
     """Also returns the seconds that the server took to take the call and send all of its reply."""
     key, request = {"idempotency-key": uuid.uuid4().hex}, json.dumps(arguments)
     started = time.monotonic()
-    connection.request("POST", f"/_calls/{name}", request, headers | key)
-    reply = connection.getresponse()
-    body = reply.read()
+    with contextlib.closing(http.client.HTTPConnection("127.0.0.1", int(os.environ["PORT"]), timeout=30)) as connection:
+        connection.request("POST", f"/_calls/{name}", request, headers | key)
+        reply = connection.getresponse()
+        body = reply.read()
     seconds = time.monotonic() - started
     assert reply.status == 200, (name, reply.status, body)
     if cookies := reply.headers.get_all("set-cookie"):
@@ -30,7 +30,6 @@ def sign_in_once_started():
         try:
             return call("account/sign_in", **ADMIN)
         except ConnectionError:
-            connection.close()
             time.sleep(0.1)
     raise SystemExit("the server didn't start")
 

@@ -3,8 +3,9 @@
 
 Its arguments are the number of tables that are built from Daily, and the number of warnings.
 """
-import datetime, sys, tempfile
+import datetime, sys, tempfile, time
 from built_server import add_copy, call, serving, timed_call, warn
+from chromium import signed_in_tab
 
 TABLES, WARNINGS = map(int, sys.argv[1:] or [100, 400])
 EPOCH, LAST_DAY = datetime.date(1970, 1, 1), datetime.date(2026, 12, 29)
@@ -55,9 +56,25 @@ def make_history():
     return raw, daily, warnings
 
 
-def backfill_all(warnings, leaving_out=None):
-    tables = [table for table in bad_tables(2) if table["id"] != leaving_out]
+def backfill_all_but(staging, warnings):
+    tables = [table for table in bad_tables(2) if table["id"] != staging]
     within(5, "backfills/record", choices={it["id"]: {"days": it["bad"], "seen": warnings} for it in tables})
+
+
+def backfill_by_the_form():
+    with signed_in_tab() as tab:
+        started = time.monotonic()
+        tab.visit("/rebuilds/backfill", ".rows")
+        tab.click("Tick all")
+        tab.wait_for(".forecast")
+        tab.click("Record backfill")
+        tab.wait_for(".parts")
+        in_all = time.monotonic() - started
+        calls = tab.evaluate("performance.getEntriesByType('resource').map(it => [it.name, it.duration])")
+        [seconds] = [ms / 1000 for address, ms in calls if "backfills/record" in address]
+
+    print(f"the form took {in_all:.2f} s in all, and its call {seconds:.2f} s", flush=True)
+    assert seconds < 5 and in_all < 30
 
 
 def rebuild_and_take_back(staging, warnings):
@@ -81,11 +98,11 @@ with tempfile.TemporaryDirectory() as folder:
             move(daily, staging, draw, is_correction=True)
             check_replay(f"with a link that's {draw}", at_first)
 
-        backfill_all(warnings, leaving_out=staging)
+        backfill_all_but(staging, warnings)
         check_replay("after a backfill that was all held back", at_first)
         rebuild_and_take_back(staging, warnings)
         check_replay("after a take-back", at_first)
-        backfill_all(warnings)
+        backfill_by_the_form()
         assert not bad_tables(1)
         check_replay("after the last backfill", at_first)
     with serving(folder):

@@ -1,7 +1,7 @@
 // What a backfill's form holds, and what each of its rows says.
 import json { Json }
 import time { Date }
-import ../../share/days { Span }
+import ../../share/days { Runs, Span }
 import ../../share/refusals { Surprises }
 import ../../src/board { Cause, ListedTable }
 
@@ -74,14 +74,13 @@ pub fn Attempt.changes(self, tables: [ListedTable]) -> List<Text> {
       continue
     }
 
-    for cause in table.causes {
-      if row.is_surprised_by(cause) { reached.get_or_insert(title_of(cause), []).push(table.name) }
+    for cause in row.surprises_among(table.causes) {
+      reached.get_or_insert(title_of(cause), []).push(table.name)
     }
 
+    still_on = Set.of(table.causes.map(cause => cause.warning))
     for warning in row.on_table {
-      if not table.causes.any(cause => cause.warning == warning) {
-        gone.get_or_insert(warning, []).push(table.name)
-      }
+      if not still_on.has(warning) { gone.get_or_insert(warning, []).push(table.name) }
     }
   }
 
@@ -93,9 +92,15 @@ pub fn Attempt.changes(self, tables: [ListedTable]) -> List<Text> {
   reached.map((title, names) => refusals.reached_text(title.text, names)) + lifted + removed
 }
 
-fn Row.is_surprised_by(self, cause: Cause) -> Bool {
-  noticed = if days.are_apart(cause.days, @days) { @on_table } else { @on_days }
-  not noticed.has(cause.warning) and not @named.has(cause.warning)
+fn Row.surprises_among(self, causes: [Cause]) -> List<Cause> {
+  (runs, on_days, on_table) = (Runs(@days), Set.of(@on_days + @named), Set.of(@on_table + @named))
+  causes.filter(cause => {
+    if runs.meets(cause.days) {
+      not on_days.has(cause.warning)
+    } else {
+      not on_table.has(cause.warning)
+    }
+  })
 }
 
 fn title_of(cause: Cause) -> Title { Title { warning: cause.warning, text: cause.title } }
@@ -126,7 +131,8 @@ pub fn Attempt.having_been_told(self, surprises: Surprises) -> Attempt {
 }
 
 fn causes_on(table: ListedTable, spans: [Span]) -> List<Cause> {
-  table.causes.filter(cause => not days.are_apart(cause.days, spans))
+  runs = Runs(spans)
+  table.causes.filter(cause => runs.meets(cause.days))
 }
 
 // ## What's shown

@@ -1,5 +1,5 @@
 // What's left to rebuild, in an order that works.
-import ../../share/days { Span }
+import ../../share/days { Runs, Span }
 import ../../src/board { ListedTable }
 import ./dates
 import ./layout { Shell }
@@ -79,6 +79,7 @@ view RebuildsScreen() at "/rebuilds" in Shell {
 }
 
 fn ready_titles(table: ListedTable) -> Text {
-  causes = table.causes.filter(cause => not days.without(cause.days, table.blocked).is_empty())
+  ready = Runs(ready_days(table))
+  causes = table.causes.filter(cause => ready.meets(cause.days))
   causes.map(cause => cause.title).join("; ")
 }
