@@ -25,7 +25,7 @@ pub data Model {
 
 pub fn later(day: Date, count: Int) -> Date { day.plus_days(count) else never }
 
-fn built_from(edge: Edge, day: Date) -> List<Date> {
+pub fn built_from(edge: Edge, day: Date) -> List<Date> {
   match edge.draw {
     :daily => [day]
     :rolling(length) => List.filled_by(length, i => later(day, i))

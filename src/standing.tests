@@ -12,6 +12,7 @@ import ./main { play }
 import ./model { Model, Stain, later }
 import ./tables { relink, remove_table }
 import ./take_backs { take_back }
+import ./trails { Trails }
 import ./warnings { warn }
 import ./activity { Happening }
 import ./backfills { Choice, Choices }
@@ -27,6 +28,7 @@ data Trial {
   rng: random.Rng,
   season: Date,  // Every warning begins in the 16 days from this one.
   model: Model = Model {},
+  trails: Trails = Trails {},
   open_forms: List<Form> = [],
   open_backfills: List<Choices> = [],
   listed_count: Int = 0,
@@ -60,12 +62,28 @@ fn Trial.list_table(edit self) {
 
 fn Trial.relink_table(edit self) {
   (table, sources) = (@some_table(), @some_sources(1))
+  @relink(table, sources, 4)
+}
+
+// Takes away one input, or adds one, or both.
+fn Trial.swap_input(edit self) {
+  (table, source) = (@some_table(), @some_table())
+  var sources = @model.sources(table)
+  if not sources.is_empty() and @rng.below(3) > 0 { _ = sources.remove(@rng.below(sources.size)) }
+  link: (Text, Draw) = (copy source, if @rng.below(4) == 0 { :rolling(3) } else { :daily })
+  if not @model.is_or_draws_on(source, table) and not sources.has(link) { sources.push(link) }
+  @relink(table, sources, 2)
+}
+
+fn Trial.relink(edit self, table: Text, sources: [(Text, Draw)], mistake_odds: Int) {
   if sources.any(((source, _)) => @model.is_or_draws_on(source, table)) {
     expect relink(@engineer, table, sources) fails e and e.message.contains("make a loop")
   } else {
-    is_correction = @rng.below(4) == 0
+    is_correction = @rng.below(mistake_odds) == 0
     expect relink(@engineer, table, sources, is_correction: is_correction) succeeds
+    was = copy @model.edges
     @model.link(table, sources, is_correction: is_correction)
+    @trails.unlink(was.filter(edge => not @model.edges.has(edge)), is_correction)
   }
 }
 
@@ -318,12 +336,34 @@ fn Trial.check_nothing_is_lost(edit self) {
   @last_tables = tables
 }
 
-fn compare_with_model(season: Date, seed: Int) {
+// Nor does this. Each day that really had a warning, and wasn't rebuilt, still has it.
+fn Trial.check_trails(self) {
+  for trail in @trails.open {
+    Stain { table, day, warning } = trail.stain
+    shown = @last_tables.first_where(it => it.id == table) else continue
+    expect shown.causes.any(it => it.warning == warning and days.covers(it.days, day.day_number()))
+  }
+}
+
+fn Trial.take_step_among_links(edit self) {
+  match @rng.below(12) {
+    0 | 1 => @post_warning()
+    2 => @send_rebuild(@some_form())
+    3 | 4 => @send_backfill(@some_backfill())
+    5 => @take_back_rebuild()
+    else => @swap_input()
+  }
+}
+
+fn compare_with_model(season: Date, seed: Int, take_step: fn(edit Trial)) {
   var trial = Trial { engineer: signed_in("admin"), rng: random.new(u64(seed)), season }
   for _ in 0..6 { trial.list_table() }
   for step in 1..=78 {
-    trial.take_some_step()
+    done = trial.model.deeds.size
+    take_step(edit trial)
+    for deed in trial.model.deeds[done..] { trial.trails.record(deed, trial.model.edges) }
     trial.check_nothing_is_lost()
+    trial.check_trails()
     trial.compare_board()
     if step % 26 == 0 { trial.compare_warnings() }
   }
@@ -331,10 +371,17 @@ fn compare_with_model(season: Date, seed: Int) {
 
 test "the server matches the model after each step, around a new year" with scenarios {
   set_time_limit(5m)
-  play(() => compare_with_model(date("2026-12-20"), each(0..20)))
+  play(() => compare_with_model(date("2026-12-20"), each(0..20), it => it.take_some_step()))
 }
 
 test "the server matches the model after each step, around a leap day" with scenarios {
   set_time_limit(5m)
-  play(() => compare_with_model(date("2024-02-18"), each(20..40)))
+  play(() => compare_with_model(date("2024-02-18"), each(20..40), it => it.take_some_step()))
+}
+
+test "the server matches the model while links keep being moved and corrected" with scenarios {
+  set_time_limit(5m)
+  play(() => {
+    compare_with_model(date("2026-02-05"), each(40..70), it => it.take_step_among_links())
+  })
 }
