@@ -1,7 +1,7 @@
 # Notes
 
 ## Open questions about the spec
-There are none.
+- Should a correction clear a day that came through both a mistaken link and, on the same path, one that was really removed? For example, Daily is moved from Raw to Staging, and then Weekly's link to Daily is called a mistake. For now Weekly keeps its days, since they came by the removed link, and that's the safer answer. A rebuild clears them.
 
 ## Rules that must always hold
 Who may do what:
@@ -14,6 +14,7 @@ Who may do what:
 The data:
 - A table's bad days are exactly those reached along any path from a warning, a kept day or a day whose rebuild was taken back, less those that a later rebuild has cleared.
 - A listed table's bad day only becomes clean by a rebuild from clean inputs, a withdrawal, or a change that's marked as correcting a mistake.
+- A correction never clears a day that also came by a link which was removed without being marked as a mistake.
 - A rebuild clears a day only if all its inputs were clean when it was recorded, whatever the engineer's screen showed.
 - No day is shown as clean while a day that it's built from is bad, kept days included.
 - Recording a rebuild or a backfill never clears a warning that its engineer hasn't been shown.
@@ -42,8 +43,10 @@ Changing a table's inputs:
 - Each day of any table that would lose a warning keeps it, as if the warning had also been posted about that day at the moment of the change. Fixing or removing the old source doesn't clear it.
 - Later warnings don't pass through a link that's gone, even if they're about days before it went.
 - A warning stays open while it has kept days, and its screen lists those that are still bad.
-- A change that's saved with "The old inputs were listed by mistake" keeps no days, and the history says that it corrected a mistake. Days that earlier changes kept stay. The box is off each time that the editor opens, even after a reload or Back, and does nothing if the inputs are the same.
-- Changes that were saved before days could be kept have kept none.
+- A change that's saved with "The old inputs were listed by mistake" only takes away what came by the links that it removes, and the history says that it corrected a mistake. Days that earlier changes kept stay. The box is off each time that the editor opens, even after a reload or Back, and does nothing if the inputs are the same.
+- In any table, a day that also had the warning by a link which was removed without that tick stays too, unless it has been rebuilt since. The correction makes it a kept day. So it is if the day has come back with a take-back. To change how a table draws on a source is to remove one link and add another.
+- A day didn't have a warning by a link if it had been rebuilt, and was only bad again because of some other link.
+- Changes that were saved before days could be kept have kept none. Nor does a correction keep anything for a link that an earlier release removed.
 - A new link or table picks up every earlier warning that wasn't withdrawn, even one that had been fixed in its inputs, and kept days too. An old rebuild counts against those if the new input was clean at the time, and otherwise stops counting.
 
 The rebuild form:

@@ -66,7 +66,7 @@ fn shown(db: Public, number: Int, entry: Entry, may_change: Bool) -> Happening {
     :relinked(Relink { sources, is_correction, .. }) =>
       :relinked(Relink { sources, kept: Map(), is_correction })
     :rebuilt(rebuild) => :rebuilt(Rebuild { ..rebuild, marks: none })
-    :taken_back(it) => :taken_back(TakeBack { ..it, kept: Map() })
+    :taken_back(it) => :taken_back(TakeBack { ..it, kept: Map(), carried: Map() })
     else => entry.event
   }
 

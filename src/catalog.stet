@@ -23,6 +23,15 @@ pub data Table { name: TableName, kind: Kind = :table, description: Note = "", i
 
 pub Table is Json
 
+// Says whether it draws on the same table in the same way, in whichever row.
+pub fn Table.has_link(self, link: Input) -> Bool {
+  @inputs.any(input => input.source_id == link.source_id and input.draw == link.draw)
+}
+
+pub fn Table.keeping_links_of(self, other: Table) -> Table {
+  Table { ..self, inputs: @inputs.filter(input => other.has_link(input)) }
+}
+
 pub type Catalog {
   // By id. A table comes after all of its inputs.
   pub readonly tables: Map<Text, Table>,
@@ -110,6 +119,26 @@ fn Catalog.place(edit self, id: Text, table: Table, take links: List<Link>) {
 
 // Returns the number that the lineage knows a table by.
 pub fn Catalog.position(self, id: Str) -> Size? { @positions.get(id) }
+
+// Returns these ids, and those of all that they're built from.
+pub fn Catalog.upstream(self, ids: [Text]) -> Set<Text> {
+  var found = Set.of(ids)
+  for id in reverse @tables.keys() {
+    if found.has(id) { found.extend(@tables[id].inputs.map(it => it.source_id)) }
+  }
+
+  found
+}
+
+// Returns this id, and those of all that's built from it.
+pub fn Catalog.downstream(self, id: Text) -> Set<Text> {
+  var found = Set.of([id])
+  for other_id, table in @tables {
+    if table.inputs.any(input => found.has(input.source_id)) { found.add(other_id) }
+  }
+
+  found
+}
 
 // Returns none until all of the table's sources have been placed.
 fn Catalog.links_of(self, table: Table) -> List<Link>? {

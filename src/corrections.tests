@@ -2,6 +2,7 @@
 import test_tabs { css }
 import server/scenarios { TestClient }
 import ./account { signed_in }
+import ./activity
 import ./backfills { all_bad_days }
 import ./board
 import ./catalog { table_of }
@@ -10,6 +11,7 @@ import ./main { play }
 import ./people { invited }
 import ./rebuilds { rebuild }
 import ./tables { relink }
+import ./take_backs { take_back }
 import ./warnings { warn }
 
 with scenarios
@@ -98,5 +100,58 @@ test "if both links were mistakes, nothing stays" {
     yard = Yard()
     for id in [copy yard.staging, copy yard.other] { yard.move_daily([id], is_correction: true) }
     expect yard.bad() == "Raw 10–12, Staging 10–12"
+  })
+}
+
+test "they stay in a table whose own other link was the mistake" {
+  play(() => {
+    yard = Yard()
+    Yard { eve, raw, staging, daily, weekly, .. } = yard
+    relink(eve, weekly, [(daily, :rolling(7)), (staging, :monthly)])
+    yard.rebuild([raw, daily])
+    yard.move_daily([yard.other])
+    relink(eve, weekly, [(daily, :rolling(7))], is_correction: true)
+    expect yard.bad() == "Staging 10–12, Weekly 10–18"
+  })
+}
+
+test "they stay if they came back with a take-back, before the link was removed or after" {
+  play(() => {
+    yard = Yard()
+    daily_rebuild = yard.eve.send(Server.backfills.record(all_bad_days(yard.eve))) + 2
+    is_move_first = each(false, true)
+    if is_move_first { yard.move_daily([yard.staging]) }
+    take_back(yard.eve, daily_rebuild)
+    if not is_move_first { yard.move_daily([yard.staging]) }
+    yard.move_daily([yard.other], is_correction: true)
+    expect yard.bad() == "Daily 10–12, Weekly 10–18"
+  })
+}
+
+test "days that were rebuilt, and only went bad again by the mistaken link, don't stay" {
+  play(() => {
+    yard = Yard()
+    yard.rebuild([yard.raw, yard.daily])
+    _ = rebuild(yard.eve, yard.weekly, feb_2026(10, 18))
+    yard.move_daily([yard.raw, yard.staging])
+    yard.move_daily([yard.staging])
+    expect yard.bad() == "Daily 10–12, Staging 10–12, Weekly 10–18"
+    yard.move_daily([yard.other], is_correction: true)
+    expect yard.bad() == "Staging 10–12"
+  })
+}
+
+test "a correction doesn't let a second rebuild stand in for one that was taken back" {
+  play(() => {
+    yard = Yard()
+    Yard { eve, raw, other, staging, .. } = yard
+    _ = warn(eve, other, feb_2026(10, 12), "Late file")
+    yard.rebuild([raw, staging])
+    first_rebuild = eve.send(Server.activity.page(none, "")).happenings[0].number
+    yard.rebuild([other, staging])
+    take_back(eve, first_rebuild)
+    relink(eve, staging, [(raw, :daily), (other, :daily), (yard.daily, :daily)])
+    relink(eve, staging, [(raw, :daily), (other, :daily)], is_correction: true)
+    expect yard.bad() == "Daily 10–12, Staging 10–12, Weekly 10–18"
   })
 }

@@ -45,8 +45,9 @@ pub spec fn reaches_from(tables: Listing, origins: TableDays, id: Text, day: Day
 }
 
 // The saved tables, and the history by its entries' numbers. Each method takes an `end`, and is
-// about the moment just before the entry that has that number.
-pub spec data Saved { tables: Listing, history: SpecMap<Int, Entry> }
+// about the moment just before the entry that has that number. Only a correction `counts_carried`
+// days, to find out what would be bad without its mistaken links.
+pub spec data Saved { tables: Listing, history: SpecMap<Int, Entry>, counts_carried: Bool = false }
 
 // A day is bad because of a warning if some entry brought that to it, and none since has lifted it.
 pub spec fn Saved.is_marked(self, end: Int, id: Text, day: Day, warning: Int) -> Bool {
@@ -69,7 +70,9 @@ pub spec fn Saved.brings(self, number: Int, id: Text, day: Day, warning: Int) ->
   match entry.event {
     :warned(posted) => warning == number and reaches(@tables, entry.table_id, posted.days, id, day)
     :relinked(relink) => @brings_kept(number, relink.kept, id, day, warning)
+      or (@counts_carried and @brings_kept(number, relink.carried, id, day, warning))
     :taken_back(it) => @brings_kept(number, it.kept, id, day, warning)
+      or (@counts_carried and @brings_kept(number, it.carried, id, day, warning))
       or (it.rebuild < number
         and @is_warning(number, warning)
         and not @is_withdrawn(number, warning)
@@ -110,12 +113,19 @@ pub spec fn Saved.is_taken_back(self, rebuild: Int) -> Bool {
 }
 
 // Says whether this entry is a rebuild that, by today's links, cleared this warning from this day.
+// A correction also counts a day that it cleared at the time, and that only a later link holds
+// back.
 pub spec fn Saved.clears(self, number: Int, id: Text, day: Day, warning: Int) -> Bool {
   decreases (number - Int.min_value(), 4)
 
-  @history.get(number)?.event is some(:rebuilt(_))
+  @history.get(number) is some(entry)
+    and entry.event is :rebuilt(rebuild)
     and @is_marked(number, id, day, warning)
-    and @lifts(number, id, day, warning)
+    and (@lifts(number, id, day, warning)
+      or (@counts_carried
+        and entry.table_id == id
+        and rebuild.marks is some(marks)
+        and damage.is_marked(marks, day, warning)))
 }
 
 // Says whether this day is reached from one that this entry cleared the warning from.
@@ -151,6 +161,26 @@ pub spec fn Saved.lifts(self, number: Int, id: Text, day: Day, warning: Int) -> 
       and not covers(rebuild.held, day)
       and not @has_bad_input(number, id, day)
     :warned(_) | :listed(_) | :relinked(_) | :removed(_) | :taken_back(_) => false
+  }
+}
+
+// Says whether a change of inputs was saved as having carried this warning to this day, and nobody
+// has rebuilt the day or withdrawn the warning since.
+pub spec fn Saved.is_still_carried(self, end: Int, id: Text, day: Day, warning: Int) -> Bool {
+  any number: Int {
+    number < end
+      and @is_warning(number, warning)
+      and @history.get(number)?.event is some(:relinked(relink))
+      and keeps(relink.carried, id, day, warning)
+      and every later: Int {
+        if number < later < end and @history.get(later) is some(entry) {
+          match entry.event {
+            :withdrawn(it) => it.warning != warning
+            :rebuilt(it) => entry.table_id != id or not covers(it.days, day)
+            else => true
+          }
+        }
+      }
   }
 }
 
@@ -204,15 +234,19 @@ pub spec fn Saved.is_truthful(self, number: Int) -> Bool {
   }
 }
 
+pub spec fn Saved.has_links_of(self, other: Saved) -> Bool {
+  identical(@tables, other.tables) and @counts_carried == other.counts_carried
+}
+
 pub spec fn Saved.is_same_before(self, other: Saved, end: Int) -> Bool {
-  identical(@tables, other.tables) and every number: Int {
+  @has_links_of(other) and every number: Int {
     if number < end { identical(@history.get(number), other.history.get(number)) }
   }
 }
 
 // Says whether these are the earlier rows with more entries, which are numbered from `first`.
 pub spec fn Saved.adds(self, earlier: Saved, first: Int, entries: [Entry]) -> Bool {
-  identical(@tables, earlier.tables) and every number: Int {
+  @has_links_of(earlier) and every number: Int {
     if first <= number < first + entries.size {
       identical(@history.get(number), some(entries[number - first]))
     } else {

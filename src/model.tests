@@ -6,9 +6,14 @@ import ../share/draws { Draw }
 pub data Edge { source: Text, target: Text, draw: Draw }
 pub data Stain { table: Text, day: Date, warning: Int }
 
+// The paths that led through the links which were removed from `target`.
+pub data Paths { target: Text, tables: List<Text>, edges: List<Edge> }
+
 pub type Deed =
   | warned(warning: Int, table: Text, dates: List<Date>)
   | kept(Stain)
+  | carried(Stain)
+  | unlinked(Paths)
   | withdrawn(warning: Int)
   | rebuilt(number: Int, table: Text, counted: List<Date>)
   | taken_back(rebuild: Int)
@@ -21,6 +26,7 @@ pub data Model {
   // What each rebuild cleared when it was recorded, and what it clears by today's links.
   cleared_then: Map<Int, List<Stain>> = Map(),
   cleared_now: Map<Int, List<Stain>> = Map(),
+  counts_carried: Bool = false,
 }
 
 pub fn later(day: Date, count: Int) -> Date { day.plus_days(count) else never }
@@ -37,11 +43,16 @@ pub fn Model.record(edit self, deed: Deed) {
   match deed {
     :warned(warning, table, dates) => for day in dates { @spread(Stain { table, day, warning }) }
     :kept(stain) => @spread(stain)
+    :carried(stain) => if @counts_carried { @spread(stain) }
+    :unlinked(_) => {}
     :withdrawn(warning) => @stains.retain(stain => stain.warning != warning)
     :rebuilt(number, table, counted) => {
       (had, blocked) = (@stains.keys(), @blocked_dates(table))
       @stains.retain(it => it.table != table or not counted.has(it.day) or blocked.has(it.day))
-      @cleared_now[number] = had.filter(stain => not @stains.has(stain))
+      @cleared_now[number] = had.filter(it => {
+        not @stains.has(it) or (@counts_carried and @cleared_then.get(number)?.has(it) == true)
+      })
+
       if not @cleared_then.has(number) { @cleared_then[number] = @cleared_now[number] }
     }
     :taken_back(rebuild) => for stain in @not_withdrawn(@cleared_now[rebuild]) { @spread(stain) }
@@ -52,9 +63,44 @@ pub fn Model.record(edit self, deed: Deed) {
 
 pub fn Model.take_back(edit self, rebuild: Int) {
   @record(:taken_back(rebuild))
+  at = @deeds.find_where(deed => deed is :rebuilt(number, _, _) and number == rebuild) else never
+  carried = @deeds[at..].flat_map(deed => {
+    if deed is :unlinked(paths) { @came_by(paths, @deeds[..at]) } else { [] }
+  })
+
   for stain in @not_withdrawn(@cleared_then[rebuild]) {
-    if not @cleared_now[rebuild].has(stain) { @record(:kept(stain)) }
+    if not @cleared_now[rebuild].has(stain) {
+      @record(:kept(stain))
+    } else if carried.has(stain) {
+      @record(:carried(stain))
+    }
   }
+}
+
+// A day came by some links if a warning reaches it through them, and it would be bad even if the
+// paths through them were the only ones.
+fn Model.came_by(self, paths: Paths, deeds: [Deed]) -> List<Stain> {
+  var alone = Model {
+    tables: paths.tables,
+    edges: paths.edges,
+    cleared_then: @cleared_then,
+    counts_carried: true,
+  }
+
+  var reach = copy alone
+  for deed in deeds {
+    alone.record(deed)
+    start = match deed {
+      :warned(_, table, _) => table
+      :kept(stain) | :carried(stain) => stain.table
+      else => continue
+    }
+
+    if not alone.is_or_draws_on(start, paths.target) { reach.record(deed) }
+  }
+
+  alone.stains.keys()
+    .filter(it => reach.stains.has(it) and alone.is_or_draws_on(it.table, paths.target))
 }
 
 fn Model.not_withdrawn(self, stains: [Stain]) -> List<Stain> {
@@ -71,15 +117,42 @@ fn Model.spread(edit self, stain: Stain) {
   }
 }
 
-// Lists a table, or changes its inputs. Each day that would lose a warning is warned about again.
+// Lists a table, or changes its inputs. Each day that would lose a warning is warned about again,
+// unless it wouldn't have had that without the links that were mistakes.
 pub fn Model.link(edit self, target: Text, sources: [(Text, Draw)], is_correction: Bool = false) {
   had = @stains.keys()
+  removed =
+    @edges.filter(edge => edge.target == target and not sources.has((edge.source, edge.draw)))
+  through = @edges.filter(edge => {
+    removed.has(edge)
+      or @is_or_draws_on(edge.source, target) == @is_or_draws_on(edge.target, target)
+  })
+
+  var real = Model {
+    ..self,
+    edges: @edges.filter(edge => not removed.has(edge)),
+    counts_carried: true,
+  }
+
+  real.relive()
+
   if not @tables.has(target) { @tables.push(target) }
   @edges.retain(edge => edge.target != target)
   for (source, draw) in sources { @edges.push(Edge { source, target, draw }) }
   @relive()
-  if is_correction { return }
-  for stain in had.filter(stain => not @stains.has(stain)) { @record(:kept(stain)) }
+  lost = had.filter(stain => not @stains.has(stain))
+  if not is_correction and not removed.is_empty() {
+    paths = Paths { target, tables: @tables, edges: through }
+    for stain in @came_by(paths, @deeds) {
+      if had.has(stain) and not lost.has(stain) { @record(:carried(stain)) }
+    }
+
+    @record(:unlinked(paths))
+  }
+
+  for stain in lost {
+    if not is_correction or real.stains.has(stain) { @record(:kept(stain)) }
+  }
 }
 
 pub fn Model.remove(edit self, table: Str) {

@@ -3,8 +3,8 @@
 part proofs/standing
 
 import ../share/days { Day, Span, covers }
-import ./catalog { Catalog, Note }
-import ./damage { Damage, Mark, days_of, is_bad, is_marked, unmark }
+import ./catalog { Catalog, Listing, Note }
+import ./damage { Damage, Mark, days_of, is_bad, is_marked, shared_marks, unmark }
 import ./history { Entry, Rebuild, TableDays, keeps }
 import ./meaning { Saved }
 import ./state { Public }
@@ -66,23 +66,54 @@ pub spec fn Standing.is_current(self, db: Public) -> Bool {
 pub fn Standing.before(db: Public, number: Int) -> Standing {
   claim identical(result.saved, db.saved()) and result.end == number
 
-  catalog = db.catalog()
+  Standing.replayed(db, number, db.catalog(), false, proof_only(db.saved()))
+}
+
+// Returns how the board would have stood before that entry, with just the catalog's tables and
+// links, and with the days that removed links had carried.
+pub fn Standing.supposing(
+  db: Public,
+  number: Int,
+  take catalog: Catalog,
+  tables: ProofOnly<Listing>,
+) -> Standing {
+  spec saved = Saved { tables, history: db.saved().history, counts_carried: true }
+  proved require catalog.lists(tables)
+  claim identical(result.saved, saved) and result.end == number
+
+  Standing.replayed(db, number, catalog, true, proof_only(saved))
+}
+
+fn Standing.replayed(
+  db: Public,
+  number: Int,
+  take catalog: Catalog,
+  counts_carried: Bool,
+  saved: ProofOnly<Saved>,
+) -> Standing {
+  proved require catalog.lists(saved.tables) and has_history_of(saved, db, counts_carried)
+  claim identical(result.saved, saved) and result.end == number
+
   var damage = Damage(catalog.lineage), cleared = Cleared()
   spec var next = Int.min_value()
   for row in db.history.all().before(number) {
-    invariant Int.min_value() <= next <= number and shows(catalog, damage, db.saved(), next)
-    invariant remembers(cleared, db.saved(), next)
+    invariant Int.min_value() <= next <= number and shows(catalog, damage, saved, next)
+    invariant remembers(cleared, saved, next)
     invariant every other: Int {
-      _rest.rows_left().has(other) == (next <= other < number and db.saved().history.has(other))
+      _rest.rows_left().has(other) == (next <= other < number and saved.history.has(other))
     }
 
-    proof meaning.nothing_changes_between_entries(db.saved(), next, row.key())
-    replay(edit damage, edit cleared, db, catalog, row.key(), row.value())
+    proof meaning.nothing_changes_between_entries(saved, next, row.key())
+    replay(edit damage, edit cleared, db, catalog, counts_carried, saved, row.key(), row.value())
     spec next = row.key() + 1
   }
 
-  proof meaning.nothing_changes_between_entries(db.saved(), next, number)
-  Standing { catalog, damage, cleared, saved: proof_only(db.saved()), end: proof_only(number) }
+  proof meaning.nothing_changes_between_entries(saved, next, number)
+  Standing { catalog, damage, cleared, saved, end: proof_only(number) }
+}
+
+spec fn has_history_of(saved: Saved, db: Public, counts_carried: Bool) -> Bool {
+  identical(saved.history, db.saved().history) and saved.counts_carried == counts_carried
 }
 
 // Takes in the first of the entries that were left out.
@@ -91,7 +122,7 @@ pub fn Standing.advance(edit self, db: Public, number: Int) {
   claim identical(@saved, db.saved()) and @end == number + 1
 
   if db.history.get(number) is some(entry) {
-    replay(edit @damage, edit @cleared, db, @catalog, number, entry)
+    replay(edit @damage, edit @cleared, db, @catalog, false, @saved, number, entry)
   } else {
     proof meaning.nothing_changes_between_entries(db.saved(), number, number + 1)
   }
@@ -104,23 +135,29 @@ fn replay(
   edit cleared: Cleared,
   db: Public,
   catalog: Catalog,
+  counts_carried: Bool,
+  saved: ProofOnly<Saved>,
   number: Int,
   entry: Entry,
 ) {
-  spec saved = db.saved()
+  proved require has_history_of(saved, db, counts_carried)
   proved require number < Int.max_value() and identical(saved.history.get(number), some(entry))
   proved require shows(catalog, damage, saved, number) and remembers(cleared, saved, number)
   claim shows(catalog, damage, saved, number + 1) and remembers(cleared, saved, number + 1)
 
   if entry.event is not :rebuilt(_) or db.take_back_of(number) is none {
-    apply(edit damage, cleared, db, catalog, number, entry)
+    apply(edit damage, cleared, db, catalog, counts_carried, saved, number, entry)
     return
   }
 
   had = marks_of(damage, catalog, entry.table_id)
-  apply(edit damage, cleared, db, catalog, number, entry)
+  apply(edit damage, cleared, db, catalog, counts_carried, saved, number, entry)
   var lost = Map<Int, TableDays>()
   add_lost(edit lost, entry.table_id, had, marks_of(damage, catalog, entry.table_id))
+  if counts_carried and entry.event is :rebuilt(rebuild) and rebuild.marks is some(marks) {
+    add_lost(edit lost, entry.table_id, shared_marks(had, marks), [])
+  }
+
   proof meaning.after_one_entry(saved, number)
   proof meaning.marks_are_real(saved, number)
   cleared[number] = lost
@@ -137,10 +174,12 @@ fn apply(
   cleared: Cleared,
   db: Public,
   catalog: Catalog,
+  counts_carried: Bool,
+  saved: ProofOnly<Saved>,
   number: Int,
   entry: Entry,
 ) {
-  spec saved = db.saved()
+  proved require has_history_of(saved, db, counts_carried)
   proved require number < Int.max_value() and identical(saved.history.get(number), some(entry))
   proved require shows(catalog, damage, saved, number) and remembers(cleared, saved, number)
   claim shows(catalog, damage, saved, number + 1)
@@ -165,12 +204,20 @@ fn apply(
       damage.rebuild(table, days.without(rebuild.days, rebuild.held))
     }
     (:rebuilt(_), none) => {}
-    (:relinked(relink), _) => keep_days(edit damage, db, catalog, number, relink.kept)
+    (:relinked(relink), _) => {
+      keep_days(edit damage, db, catalog, saved, number, relink.kept)
+      if counts_carried {
+        keep_days(edit damage, db, catalog, saved, number, relink.carried)
+      }
+    }
     (:taken_back(it), _) => {
       lost = cleared.get(it.rebuild) else panic("only an earlier rebuild is taken back")
       proof reaches_the_same(saved, it.rebuild, lost)
-      keep_days(edit damage, db, catalog, number, not_withdrawn(db, number, lost))
-      keep_days(edit damage, db, catalog, number, it.kept)
+      keep_days(edit damage, db, catalog, saved, number, not_withdrawn(db, number, lost))
+      keep_days(edit damage, db, catalog, saved, number, it.kept)
+      if counts_carried {
+        keep_days(edit damage, db, catalog, saved, number, it.carried)
+      }
     }
     (:listed(_) | :removed(_), _) => {}
   }
@@ -192,10 +239,11 @@ fn keep_days(
   edit damage: Damage,
   db: Public,
   catalog: Catalog,
+  saved: ProofOnly<Saved>,
   number: Int,
   kept: Map<Int, TableDays>,
 ) {
-  proved require catalog.lists(db.saved().tables) and identical(damage.lineage, catalog.lineage)
+  proved require catalog.lists(saved.tables) and identical(damage.lineage, catalog.lineage)
   claim identical(damage.lineage, catalog.lineage)
   claim every warning, _ in kept { db.saved().is_warning(number, warning) }
   claim every id: Text {
@@ -205,7 +253,7 @@ fn keep_days(
           is_marked(damage.marks[at], day, warning)
             == (is_marked((old damage.marks)[at], day, warning)
               or (kept.get(warning) is some(origins)
-                and meaning.reaches_from(db.saved().tables, origins, id, day)))
+                and meaning.reaches_from(saved.tables, origins, id, day)))
         }
       }
     }
@@ -220,7 +268,7 @@ fn keep_days(
               == (is_marked((old damage.marks)[at], day, other)
                 or (not _rest.has(other)
                   and kept.get(other) is some(done)
-                  and meaning.reaches_from(db.saved().tables, done, id, day)))
+                  and meaning.reaches_from(saved.tables, done, id, day)))
           }
         }
       }
@@ -231,7 +279,7 @@ fn keep_days(
     }
 
     starts = by_position(catalog, origins)
-    proof meaning.lineage_has_the_same_paths_from(catalog, db.saved().tables, origins, starts)
+    proof meaning.lineage_has_the_same_paths_from(catalog, saved.tables, origins, starts)
     damage.warn_again(warning, starts)
   }
 }
@@ -313,7 +361,7 @@ pub fn Standing.add_rebuild(edit self, entry: Entry) {
 
   :rebuilt(rebuild) = entry.event else never
   table = @position(entry.table_id)
-  spec next = Saved { tables: @saved.tables, history: @saved.history.with_entry(@end, entry) }
+  spec next = Saved { ..@saved, history: @saved.history.with_entry(@end, entry) }
   proof meaning.the_past_is_fixed(@saved, next, @end)
   proof meaning.after_one_entry(next, @end)
   proof still_remembers(@cleared, @saved, next, @end)
@@ -342,37 +390,34 @@ pub spec fn Standing.follows(self, earlier: Standing, entry: Entry) -> Bool {
     }
 }
 
-// Returns the days that have each warning here, and don't have it in `other`.
-pub fn Standing.days_lost_in(self, other: Standing) -> Map<Int, TableDays> {
+// Returns the days that have each warning.
+pub fn Standing.marked_days(self) -> Map<Int, TableDays> {
   claim every id: Text {
     every day: Day {
       every warning: Int {
         keeps(result, id, day, warning)
-          == (@saved.tables.has(id)
-            and @saved.is_marked(@end, id, day, warning)
-            and not other.saved.is_marked(other.end, id, day, warning))
+          == (@saved.tables.has(id) and @saved.is_marked(@end, id, day, warning))
       }
     }
   }
 
-  var lost = Map<Int, TableDays>()
+  var marked = Map<Int, TableDays>()
   for id, _ in @catalog.tables {
     invariant every done: Text {
       every day: Day {
         every warning: Int {
-          keeps(lost, done, day, warning)
+          keeps(marked, done, day, warning)
             == (@saved.tables.has(done)
               and not _rest.has(done)
-              and @saved.is_marked(@end, done, day, warning)
-              and not other.saved.is_marked(other.end, done, day, warning))
+              and @saved.is_marked(@end, done, day, warning))
         }
       }
     }
 
-    add_lost(edit lost, id, @marks(id), other.marks(id))
+    add_lost(edit marked, id, @marks(id), [])
   }
 
-  lost
+  marked
 }
 
 pub fn add_lost(edit lost: Map<Int, TableDays>, table_id: Text, had: [Mark], left: [Mark]) {
@@ -408,6 +453,6 @@ pub fn add_lost(edit lost: Map<Int, TableDays>, table_id: Text, had: [Mark], lef
   }
 }
 
-fn Standing.position(self, table_id: Str) -> Size {
+pub fn Standing.position(self, table_id: Str) -> Size {
   @catalog.position(table_id) else panic("callers only ask about a table that's listed")
 }

@@ -4,8 +4,9 @@ import unicode
 import server/backend { Staff, Tx }
 import ../share/days { Day, covers }
 import ./catalog { Catalog, Table }
-import ./history { Relink, Removal, Source, keeps }
+import ./history { Relink, Removal, Source, TableDays, keeps }
 import ./meaning { Saved }
+import ./removed_links
 import ./standing { Standing }
 import ./state { Public, State }
 
@@ -37,12 +38,13 @@ export mutation update(
   change: Edit<Table>,
   is_correction: Bool = false,
 ) -> Table {
-  // Unless it corrects a mistake, no day of any table loses a warning.
-  claim if succeeds and (old db).can_be_built() and not is_correction { has_all_marks(db, old db) }
+  // No day of any table loses a warning, unless it only came by a link that this calls a mistake.
+  // One that a removed link had carried stays, whatever the links are now.
+  claim if succeeds and (old db).can_be_built() { has_all_marks(db, old db, id, is_correction) }
 
-  // A change of inputs is saved with exactly the days that the new links alone would lose.
+  // A change of inputs is saved with exactly those of them that the new links alone would lose.
   claim if succeeds and (old db).tables.row(id)?.inputs != result.inputs {
-    ends_with_relink(db, old db, is_correction)
+    ends_with_relink(db, old db, id, is_correction)
   }
 
   saved = find(db.public(), id)
@@ -59,15 +61,49 @@ export mutation update(
 }
 
 fn change_inputs(edit db: State, tx: Tx, id: Text, table: Table, is_correction: Bool) {
-  claim if succeeds { ends_with_relink(db, old db, is_correction) }
-  claim if succeeds and not is_correction { has_all_marks(db, old db) }
+  claim if succeeds { ends_with_relink(db, old db, id, is_correction) }
+  claim if succeeds { has_all_marks(db, old db, id, is_correction) }
 
-  before = Standing.of(db.public())
+  (number, was, before) = (db.next_number(), find(db.public(), id), Standing.of(db.public()))
+  var staying = before.marked_days(), paths = Map<Text, Table>()
+  if is_correction {
+    real = days_by_real_links(db.public(), id, was.keeping_links_of(table))
+    staying = history.common(staying, real)
+  } else {
+    removed = was.inputs.filter(input => not table.has_link(input))
+    paths = removed_links.paths_through(before.catalog, id, removed)
+  }
+
   db.tables.put(id, table)
-  kept = if is_correction { Map() } else { before.days_lost_in(Standing.of(db.public())) }
-  relink = Relink { sources: sources_of(db.public(), table), kept, is_correction }
+  kept = history.without(staying, Standing.of(db.public()).marked_days())
+  carried = removed_links.carried_by(db.public(), number, id, paths, history.without(staying, kept))
+  relink = Relink { sources: sources_of(db.public(), table), kept, is_correction, carried, paths }
   _ = db.record(tx, id, table.name, :relinked(relink))
-  proof meaning.kept_days_are_marked((old db).saved(), db.saved(), (old db).next_number())
+  proof meaning.kept_days_are_marked((old db).saved(), db.saved(), number)
+  proof meaning.carried_days_are_marked(
+    (old db).saved(),
+    without_mistaken_links(db, old db, id),
+    number,
+  )
+}
+
+// Returns the days that would have each warning if a table only had its real links.
+fn days_by_real_links(db: Public, id: Text, real: Table) -> Map<Int, TableDays> {
+  spec listing = db.tables.contents().with_entry(id, real)
+  spec saved = Saved { tables: listing, history: db.saved().history, counts_carried: true }
+  claim every other: Text {
+    every day: Day {
+      every warning: Int {
+        keeps(result, other, day, warning)
+          == (listing.has(other) and saved.is_marked(db.next_number(), other, day, warning))
+      }
+    }
+  }
+
+  var tables = db.tables.all().to_map()
+  tables[id] = real
+  catalog = Catalog.of(tables) else panic("taking links away can't make a loop")
+  Standing.supposing(db, db.next_number(), catalog, proof_only(listing)).marked_days()
 }
 
 // allow(mass-assignment): What was seen is only compared.
@@ -150,11 +186,26 @@ fn check_is_unused(db: Public, id: Str, table: Table) {
 
 // ## What the claims mean
 
-spec fn has_all_marks(db: State, earlier: State) -> Bool {
+// The earlier rows, less the links that have been taken from one table, and with what other links
+// had carried by the time that they were removed.
+spec fn without_mistaken_links(db: State, earlier: State, table_id: Text) -> Saved {
+  saved = earlier.saved()
+  was = saved.tables.get(table_id) else return saved
+  table = db.saved().tables.get(table_id) else return saved
+  tables = saved.tables.with_entry(table_id, was.keeping_links_of(table))
+  Saved { tables, history: saved.history, counts_carried: true }
+}
+
+spec fn has_all_marks(db: State, earlier: State, table_id: Text, is_correction: Bool) -> Bool {
+  real = without_mistaken_links(db, earlier, table_id)
   every id: Text {
     every day: Day {
       every warning: Int {
-        if earlier.tables.contents().has(id) and earlier.is_marked(id, day, warning) {
+        if earlier.tables.contents().has(id)
+            and earlier.is_marked(id, day, warning)
+            and (not is_correction
+              or real.is_marked(earlier.next_number(), id, day, warning)
+              or earlier.saved().is_still_carried(earlier.next_number(), id, day, warning)) {
           db.is_marked(id, day, warning)
         }
       }
@@ -162,8 +213,9 @@ spec fn has_all_marks(db: State, earlier: State) -> Bool {
   }
 }
 
-spec fn ends_with_relink(db: State, earlier: State, is_correction: Bool) -> Bool {
+spec fn ends_with_relink(db: State, earlier: State, table_id: Text, is_correction: Bool) -> Bool {
   number = earlier.next_number()
+  real = without_mistaken_links(db, earlier, table_id)
   by_new_links = Saved { tables: db.saved().tables, history: earlier.saved().history }
   db.next_number() == number + 1
     and db.history.row(number)?.event is some(:relinked(relink))
@@ -172,7 +224,7 @@ spec fn ends_with_relink(db: State, earlier: State, is_correction: Bool) -> Bool
       every day: Day {
         every warning: Int {
           keeps(relink.kept, id, day, warning)
-            == (not is_correction
+            == ((not is_correction or real.is_marked(number, id, day, warning))
               and earlier.tables.contents().has(id)
               and earlier.is_marked(id, day, warning)
               and not by_new_links.is_marked(number, id, day, warning))

@@ -8,6 +8,7 @@ import ./account
 import ./damage { Mark, is_marked }
 import ./history { Entry, Headline, Rebuild, TableDays, TakeBack, keeps }
 import ./meaning { Saved }
+import ./removed_links
 import ./standing { Standing, add_lost, not_withdrawn }
 import ./state { Public, State }
 
@@ -61,7 +62,8 @@ export mutation record(
   if obstacle(db.public(), number, entry, rebuild) is some(why) { fail calls.invalid(why) }
   kept = days_to_keep(db.public(), number, entry.table_id, rebuild)
   spec the_rest = kept
-  take_back = TakeBack { rebuild: number, days: rebuild.cleared, reason, kept }
+  carried = days_carried(db.public(), number, entry.table_id, rebuild, kept)
+  take_back = TakeBack { rebuild: number, days: rebuild.cleared, reason, kept, carried }
   table_name = db.public().table_name(entry)
   _ = db.record(tx, entry.table_id, table_name, :taken_back(take_back))
   proof brings_back_all_it_cleared(saved, db.saved(), end, number, the_rest)
@@ -116,16 +118,23 @@ fn days_to_keep(db: Public, number: Int, table_id: Text, rebuild: Rebuild) -> Ma
   not_withdrawn(db, db.next_number(), kept)
 }
 
+// Returns whatever else it cleared that had come by a link which has really been removed since.
+fn days_carried(
+  db: Public,
+  number: Int,
+  table_id: Text,
+  rebuild: Rebuild,
+  kept: Map<Int, TableDays>,
+) -> Map<Int, TableDays> {
+  var cleared = Map<Int, TableDays>()
+  add_lost(edit cleared, table_id, rebuild.marks else [], [])
+  rest = not_withdrawn(db, db.next_number(), history.without(cleared, kept))
+  removed_links.carried_since(db, number, table_id, rest)
+}
+
 // If a rebuild's warnings weren't saved, only a replay can find them, and only by the same links.
 fn check_links_are_the_same(db: Public, number: Int, table_id: Text) {
-  catalog = db.catalog()
-  var upstream = Set.of([table_id])
-  for id in reverse catalog.tables.keys() {
-    if upstream.has(id) {
-      upstream.extend(catalog.tables[id].inputs.map(it => it.source_id))
-    }
-  }
-
+  upstream = db.catalog().upstream([table_id])
   for entry in db.history.all().after(number).values() {
     if entry.event is :relinked(_) and upstream.has(entry.table_id) {
       fail calls.invalid(

@@ -81,8 +81,20 @@ def rebuild_and_take_back(staging, warnings):
     days = {"first": str(DATES[0]), "last": str(DATES[-1])}
     assert within(5, "rebuilds/record", table_id=staging, seen=warnings, **days)["cleared"] == SPANS
     assert len(bad_tables(2)) == TABLES + 1
-    rebuild = call("activity/page", table_id=staging, cursor="")["happenings"][0]["number"]
+    take_back_latest(staging)
+
+
+def take_back_latest(table_id):
+    rebuild = call("activity/page", table_id=table_id, cursor="")["happenings"][0]["number"]
     within(5, "take_backs/record", number=rebuild, reason="Job failed")
+
+
+def move_and_correct(staging, daily):
+    """Every bad day of every table has then come by a removed link, and so is kept."""
+    take_back_latest(staging)
+    move(daily, add_copy("Copy", staging))
+    move(daily, add_copy("Other"), is_correction=True)
+    assert [table["bad"] for table in bad_tables(2)] == [SPANS] * (TABLES + 3)
 
 
 with tempfile.TemporaryDirectory() as folder:
@@ -107,3 +119,4 @@ with tempfile.TemporaryDirectory() as folder:
         check_replay("after the last backfill", at_first)
     with serving(folder):
         assert not bad_tables(1)
+        move_and_correct(staging, daily)

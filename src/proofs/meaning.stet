@@ -165,6 +165,23 @@ pub proof fn kept_days_are_marked(earlier: Saved, saved: Saved, number: Int) {
   }
 }
 
+// A carried day needs no link.
+pub proof fn carried_days_are_marked(earlier: Saved, real: Saved, end: Int) {
+  require real.counts_carried and identical(real.history, earlier.history)
+  claim every id: Text {
+    every day: Day {
+      every warning: Int {
+        if real.tables.has(id) and earlier.is_still_carried(end, id, day, warning) {
+          real.is_marked(end, id, day, warning)
+        }
+      }
+    }
+  } by {
+    prove real.tables.has(id)
+      == reaches_within(real.tables, id, Span { first: day, last: day }, id, day, 0)
+  }
+}
+
 pub proof fn nothing_changes_between_entries(saved: Saved, from: Int, end: Int) {
   require from <= end and every number: Int {
     if from <= number < end { not saved.history.has(number) }
@@ -252,7 +269,7 @@ pub proof fn the_past_is_fixed(saved: Saved, other: Saved, end: Int) {
 
 // If two histories agree up to a rebuild, it clears the same days in each.
 pub proof fn clears_the_same(saved: Saved, other: Saved, number: Int) {
-  require identical(saved.tables, other.tables)
+  require saved.has_links_of(other)
   require identical(saved.history.get(number), other.history.get(number))
   require every id: Text {
     every day: Day {
@@ -317,7 +334,10 @@ pub spec fn is_part_of(some_tables: Listing, tables: Listing) -> Bool {
 
 // A table's bad days don't depend on the tables that it isn't built from.
 pub proof fn only_inputs_matter(part: Saved, whole: Saved, end: Int) {
-  spec is_part = is_part_of(part.tables, whole.tables) and identical(part.history, whole.history)
+  spec is_part = is_part_of(part.tables, whole.tables)
+    and identical(part.history, whole.history)
+    and not part.counts_carried
+    and not whole.counts_carried
   claim if is_part { has_the_same_marks(part, whole, end) }
 
   decreases end - Int.min_value()
@@ -375,7 +395,10 @@ pub spec fn has_the_same_marks(part: Saved, whole: Saved, end: Int) -> Bool {
 }
 
 proof fn a_part_has_the_same_take_backs(part: Saved, whole: Saved, rebuild: Int) {
-  require is_part_of(part.tables, whole.tables) and identical(part.history, whole.history)
+  require is_part_of(part.tables, whole.tables)
+    and identical(part.history, whole.history)
+    and not part.counts_carried
+    and not whole.counts_carried
   require rebuild < Int.max_value()
   require has_the_same_marks(part, whole, rebuild) and has_the_same_marks(part, whole, rebuild + 1)
   claim every id: Text {

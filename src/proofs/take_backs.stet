@@ -25,6 +25,7 @@ proof fn brings_back_all_it_cleared(
   kept: Map<Int, TableDays>,
 ) {
   require saved.is_same_before(after, end)
+    and not saved.counts_carried
     and number < end
     and is_the_rest(kept, saved, end, number)
   require after.history.get(end)?.event is some(:taken_back(it))
