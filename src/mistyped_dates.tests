@@ -3,6 +3,7 @@
 import test_tabs { BrowserTab, css }
 import server/scenarios { wait }
 import ../share/days { Span, span }
+import ./activity
 import ./backfill_form { press }
 import ./board { bad_days }
 import ./corrections { Yard }
@@ -44,5 +45,114 @@ test "a last day that doesn't exist has to be entered again after a reload" {
     type_keys(tab, "Last day", "02282026")
     press(tab)
     expect bad_days(yard.eve, yard.raw) == [march()]
+  })
+}
+
+table Form | button: Str       | first: Str          | last: Str {
+  backfill | "Record backfill" | "First day"         | "Last day"
+  rebuild  | "Record rebuild"  | "First day rebuilt" | "Last day rebuilt"
+  warning  | "Post warning"    | "First bad day"     | "Last, if there are several"
+}
+
+type Slip = no_such_day | no_year | short_year | part_erased
+type Way = reload | link | back | new_tab
+
+fn Form.address(self, yard: Yard) -> Text {
+  match self {
+    :backfill => "/rebuilds/backfill"
+    :rebuild => "/tables/{yard.raw}/rebuild"
+    :warning => "/tables/{yard.raw}/warn"
+  }
+}
+
+// Fills in enough that a press would be recorded.
+fn Form.fill_in(self, tab: BrowserTab) {
+  _ = tab.bounding_box(@first)  // This moves the test to Chromium.
+  match self {
+    :backfill => tab.click("Raw")
+    :rebuild => tab.type("Note", "Job 4411")
+    :warning => {
+      tab.type("What's wrong", "Late file")
+      type_keys(tab, @first, "02112026")
+    }
+  }
+}
+
+fn Form.press(self, tab: BrowserTab) {
+  tab.click(@button)
+  wait(2s)
+}
+
+fn make_slip(tab: BrowserTab, label: Str, slip: Slip) {
+  if not tab.value(label).is_empty() { tab.type(label, "") }
+  tab.focus(css("textarea"))  // so that typing begins at the month
+  type_keys(tab, label, match slip {
+    :no_such_day => "02292026"
+    :no_year => "0211"
+    :short_year => "021126"
+    :part_erased => "02112026"
+  })
+
+  if slip is :part_erased { tab.press("backspace") }
+}
+
+fn Form.leave_and_return(self, yard: Yard, edit tab: BrowserTab, way: Way) {
+  match way {
+    :reload => tab.reload()
+    :link => {
+      tab.click(if self is :backfill { "Rebuilds" } else { "Tables" })
+      if self is not :backfill { tab.click("Raw") }
+      tab.click(match self {
+        :backfill => "Record a backfill"
+        :rebuild => "Record a rebuild"
+        :warning => "Post a warning"
+      })
+    }
+    :back => {
+      tab.click("History")
+      tab.back()
+    }
+    :new_tab => {
+      tab.close()
+      tab = yard.eve.open_tab(@address(yard))
+    }
+  }
+
+  wait(2s)
+}
+
+fn expect_nothing_recorded(form: Form, label: Str, slip: Slip, way: Way, is_pressed_first: Bool) {
+  yard = Yard()
+  before = yard.eve.send(Server.activity.page(none, ""))
+  var tab = yard.eve.open_tab(form.address(yard))
+  form.fill_in(tab)
+  make_slip(tab, label, slip)
+  if is_pressed_first { form.press(tab) }
+  form.leave_and_return(yard, edit tab, way)
+
+  // Nor does it help to pass through the field, or to press again.
+  for _ in 0..2 {
+    form.press(tab)
+    expect yard.eve.send(Server.activity.page(none, "")) == before
+    expect tab.attribute(label, "aria-invalid") == "true"
+      or (form is :warning and tab.value("What's wrong") == "")
+    tab.press_in(label, "tab")
+  }
+}
+
+test "no form is recorded without a date that was mistyped, however it comes back" {
+  set_time_limit(10m)
+  play(() => {
+    (form, slip, way) = (each(Form.all), each(Slip.all), each(Way.all))
+
+    // Each slip and each way still meets both fields, with a press first and without.
+    mix = (Int(slip) + Int(way)) % 4
+    expect_nothing_recorded(
+      form,
+      if mix < 2 { form.first } else { form.last },
+      slip,
+      way,
+      mix % 2 == 0,
+    )
   })
 }
