@@ -19,7 +19,7 @@ The data:
 - No day is shown as clean while a day that it's built from is bad, kept days included.
 - Recording a rebuild or a backfill never clears a warning that its engineer hasn't been shown.
 - A backfill leaves exactly the bad days that recording its rebuilds singly, inputs first, would leave at that moment. It's saved whole or not at all.
-- A backfill never records a table or a day that its engineer didn't choose.
+- A backfill never records a table or a day that its engineer didn't choose, even from a form that has come back.
 - Taking back a rebuild never makes a bad day clean, and never brings back a withdrawn warning.
 - A rebuild is taken back at most once, and only by an engineer or an admin.
 - No table is built from itself, however indirectly, or from one that isn't listed.
@@ -48,6 +48,10 @@ Changing a table's inputs:
 - A day didn't have a warning by a link if it had been rebuilt, and was only bad again because of some other link.
 - Changes that were saved before days could be kept have kept none. Nor does a correction keep anything for a link that an earlier release removed.
 - A new link or table picks up every earlier warning that wasn't withdrawn, even one that had been fixed in its inputs, and kept days too. An old rebuild counts against those if the new input was clean at the time, and otherwise stops counting.
+
+Dates in forms:
+- If a form comes back with a date that was mistyped or half typed, every press records nothing and names that date, until it's entered again. Backspace or Delete in the empty field leaves an optional one blank.
+- The form for a warning stays on the device, as the rebuild form does.
 
 The rebuild form:
 - If a table's warnings change while its form is open, the next press is stopped, even if the engineer has had to sign in again.

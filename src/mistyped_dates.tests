@@ -42,7 +42,12 @@ test "a last day that doesn't exist has to be entered again after a reload" {
     expect tab.texts(css(".field-error"))
       == ["The last day was mistyped or half typed, and has to be entered again."]
 
-    type_keys(tab, "Last day", "02282026")
+    if each(true, false) {
+      type_keys(tab, "Last day", "02282026")
+    } else {
+      tab.type("Last day", "2026-02-28")  // all at once, as from the browser's calendar
+    }
+
     press(tab)
     expect bad_days(yard.eve, yard.raw) == [march()]
   })
@@ -135,7 +140,6 @@ fn expect_nothing_recorded(form: Form, label: Str, slip: Slip, way: Way, is_pres
     form.press(tab)
     expect yard.eve.send(Server.activity.page(none, "")) == before
     expect tab.attribute(label, "aria-invalid") == "true"
-      or (form is :warning and tab.value("What's wrong") == "")
     tab.press_in(label, "tab")
   }
 }
@@ -154,5 +158,28 @@ test "no form is recorded without a date that was mistyped, however it comes bac
       way,
       mix % 2 == 0,
     )
+  })
+}
+
+test "a form comes back and is recorded by one press, if its last day was left blank or put right" {
+  set_time_limit(5m)
+  play(() => {
+    (yard, form, way) = (Yard(), each(Form.backfill, Form.warning), each(Way.all))
+    var tab = yard.eve.open_tab(form.address(yard))
+    form.fill_in(tab)
+    typed = each("", "02", "02122026")
+    type_keys(tab, form.last, typed)
+    if typed == "02" {
+      for key in ["left", "backspace"] { tab.press(key) }
+    }
+
+    form.leave_and_return(yard, edit tab, way)
+    form.press(tab)
+    latest = yard.eve.send(Server.activity.page(none, "")).happenings[0]
+    expect latest.number == yard.warning + 1 and match latest.event {
+      :rebuilt(it) => it.days == [feb_2026(10, 12)]
+      :warned(it) => it.days == feb_2026(11, if typed.size == 8 { 12 } else { 11 })
+      else => false
+    }
   })
 }

@@ -11,6 +11,7 @@ import ../../src/board { Board, ListedTable }
 import ../../src/catalog { Note }
 import ../../src/impact
 import ./backfill_rows { Attempt, Line }
+import ./date_fields { End }
 import ./dates
 import ./decisions
 import ./layout { Field, Shell }
@@ -72,6 +73,11 @@ view BackfillForm(tables: [ListedTable], warning: Int?) {
     if note.is_empty() or @kept.is_empty() { change(@attempt) }
   }
 
+  fn look_at(end: End, key: Str = "") {
+    is_mistyped = date_fields.is_mistyped(end, key: key) else return
+    if is_mistyped != @attempt.mistyped.has(end) { change(@attempt.marking(end, is_mistyped)) }
+  }
+
   // Taking the dates stops the form if one is half typed, and taking the draft tells Autosave that
   // it was sent.
   fn record(first: Date?, last: Date?, note: Note, progress: Progress) -> Int {
@@ -90,6 +96,7 @@ view BackfillForm(tables: [ListedTable], warning: Int?) {
   }
 
   fn checked_choices(first: Date?, last: Date?) -> Choices {
+    if @attempt.mistyped.first() is some(end) { fail date_fields.asking_again(end) }
     changes = @attempt.changes(tables)
     if not changes.is_empty() {
       change(@attempt.having_noticed(tables))
@@ -129,14 +136,24 @@ view BackfillForm(tables: [ListedTable], warning: Int?) {
           name="first"
           type="date"
           value={@attempt.first}
-          on.input={change(Attempt { ..@attempt, first: value })}
+          on.input={
+            change(Attempt { ..@attempt, first: value })
+            look_at(:first)
+          }
+          on.keyup={look_at(:first, key: event.key)}
+          on.blur={look_at(:first)}
         />
         <Field
           label="Last day"
           name="last"
           type="date"
           value={@attempt.last}
-          on.input={change(Attempt { ..@attempt, last: value })}
+          on.input={
+            change(Attempt { ..@attempt, last: value })
+            look_at(:last)
+          }
+          on.keyup={look_at(:last, key: event.key)}
+          on.blur={look_at(:last)}
         />
       </div>
       <p class="muted">

@@ -4,6 +4,7 @@ import time { Date }
 import ../../share/days { Runs, Span }
 import ../../share/refusals { Surprises }
 import ../../src/board { Cause, ListedTable }
+import ./date_fields { End }
 
 // A table, and the days that were bad when the form was opened. Those don't follow the board, so
 // that a new warning can't change what the engineer says they did.
@@ -21,7 +22,13 @@ pub data Row {
 pub data Title { warning: Int, text: Text }
 
 // The titles are for naming a warning that has since left the board.
-pub data Attempt { rows: List<Row>, titles: List<Title> = [], first: Text = "", last: Text = "" }
+pub data Attempt {
+  rows: List<Row>,
+  titles: List<Title> = [],
+  first: Text = "",
+  last: Text = "",
+  mistyped: List<End> = [],
+}
 
 pub Attempt is Json { is_saved = true }  // in the device's draft
 
@@ -46,8 +53,15 @@ pub fn Attempt.ticking(self, is_ticked: Bool, only: Text? = none) -> Attempt {
   changed
 }
 
+pub fn Attempt.marking(self, end: End, is_mistyped: Bool) -> Attempt {
+  mistyped = End.all.filter(it => if it == end { is_mistyped } else { @mistyped.has(it) })
+  Attempt { ..self, mistyped }
+}
+
 // Returns the same form with nothing ticked or typed.
-pub fn Attempt.blank(self) -> Attempt { Attempt { rows: @ticking(false).rows, titles: @titles } }
+pub fn Attempt.blank(self) -> Attempt {
+  Attempt { rows: @ticking(false).rows, titles: @titles, mistyped: [] }
+}
 
 // Says whether another form lists a day that this one doesn't.
 pub fn Attempt.lacks_days_of(self, other: Attempt) -> Bool {

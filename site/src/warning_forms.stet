@@ -1,4 +1,6 @@
 // Where an engineer posts a warning, or withdraws one.
+import drafts
+import editing { Draft }
 import router
 import text_search
 import time { Date }
@@ -11,6 +13,7 @@ import ../../src/history { Headline }
 import ../../src/impact
 import ../../src/tables
 import ../../src/warnings
+import ./date_fields
 import ./layout { Field, Shell }
 import ./spread { Spread }
 
@@ -39,35 +42,72 @@ pub view PostWarningButton(choices: List<ListedTable>) {
   }
 }
 
+// The device keeps all of this. The page's own keeping would drop a last day that's half typed.
+data Posting {
+  title: Headline,
+  first: Date,
+  last: Date?,
+  details: Note = "",
+  is_last_mistyped: Bool = false,
+}
+
 view NewWarningScreen(id: Text) at "/tables/{id}/warn" in Shell {
   live table = await Server.tables.details(id)
-  var first_day: Date? = none
-  var last_day: Date? = none
-  live warned = if @first_day is some(first) {
-    Span.between(first, @last_day else first)
+  var draft = Draft<Posting>.blank()
+  live warned = if @draft.first.value() is some(first) {
+    Span.between(first, @draft.last.value() else first)
   } else {
     none
   }
 
-  action post(first: Date, last: Date?, title: Headline, details: Note) {
-    skip if running
+  fn look_at_last_day(key: Str = "") {
+    @draft.is_last_mistyped.set(date_fields.is_mistyped(:last, key: key) else return)
+  }
 
-    number = await Server.warnings.post(id, first, last else first, title, details)
-    router.push("/warnings/{number}")
+  fn post(posting: Posting) -> Int {
+    Posting { title, first, last, details, is_last_mistyped } = posting
+    if is_last_mistyped { fail date_fields.asking_again(:last) }
+    await Server.warnings.post(id, first, last else first, title, details)
   }
 
   <title>"Warn about {@table.name}"</title>
   <h1>"Warn about {@table.name}"</h1>
   <div class="columns">
-    <form class="card" on.submit={post(form)}>
-      <Field label="What's wrong" name="title" required autocomplete="off"/>
+    <form
+      class="card"
+      edits={edit @draft}
+      key={id}
+      on.submit={
+        number = await post(form)
+        form.reset()
+        router.push("/warnings/{number}")
+      }
+    >
+      <Field label="What's wrong" value={edit @draft.title} required autocomplete="off"/>
       <div class="field-pair">
-        <Field label="First bad day" name="first" type="date" value={edit @first_day} required/>
-        <Field label="Last, if there are several" name="last" type="date" value={edit @last_day}/>
+        <Field label="First bad day" name="first" type="date" value={edit @draft.first} required/>
+        <Field
+          label="Last, if there are several"
+          name="last"
+          type="date"
+          value={edit @draft.last}
+          on.input={look_at_last_day()}
+          on.keyup={look_at_last_day(key: event.key)}
+          on.blur={look_at_last_day()}
+        />
       </div>
-      <label>"Details for analysts" <textarea name="details"></textarea></label>
+      <label>"Details for analysts" <textarea value={edit @draft.details}></textarea></label>
+      <drafts.Autosave name="warning"/>
       <footer>
-        <button type="button" on.click={router.push("/tables/{id}")}>"Cancel"</button>
+        <button
+          type="button"
+          on.click={
+            form.reset()
+            router.push("/tables/{id}")
+          }
+        >
+          "Cancel"
+        </button>
         <button class="primary">"Post warning"</button>
       </footer>
     </form>
