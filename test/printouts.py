@@ -1,10 +1,10 @@
 #!/usr/bin/env python3
 """Prints diagrams to PDF in Chromium, since a scene isn't split into sheets of paper."""
-import base64, re, tempfile
+import base64, re, tempfile, time
 from built_server import add_copy, call, serving, warn
 from chromium import signed_in_tab
 
-PAPERS = {"A4": (8.27, 11.69), "Letter": (8.5, 11)}
+PAPERS = [(8.27, 11.69), (8.5, 11), (11.69, 8.27), (11, 8.5)]  # A4 and Letter, each way up
 DIAGRAM = ".diagram:not(.measuring)"
 
 # Gives all that's drawn over a box, apart from the diagram itself and what it's in.
@@ -36,8 +36,38 @@ def sheets(tab, width, height):
     return [{id for link in sheet for id in re.findall(r"/tables/(\w+)\)", objects[link])} for sheet in links]
 
 
-def all_ids():
-    return {table["id"] for table in call("board/current")["tables"]}
+def check_printout(tab, is_on_first_sheet):
+    """No box is covered, and they're all on one sheet, so that none is cut in two."""
+    check_nothing_is_covered(tab)
+    ids = set(tab.evaluate("[...document.querySelectorAll('.box')].map(box => box.dataset.table)"))
+
+    # The screen's other links would be taken for boxes.
+    tab.evaluate("document.querySelectorAll('main a:not(.box)').forEach(it => it.removeAttribute('href'))")
+    for paper in PAPERS:
+        printed = sheets(tab, *paper)
+        assert (printed if is_on_first_sheet else list(filter(None, printed))) == [ids], (paper, list(map(len, printed)))
+
+
+def check_each_screen(tab, table_id, warning):
+    for path in ["/diagram", f"/tables/{table_id}", f"/warnings/{warning}"]:
+        tab.visit(path, DIAGRAM)
+        check_printout(tab, path == "/diagram")
+
+
+def check_with_message_and_tip(tab, held_back_id):
+    tab.visit(f"/tables/{held_back_id}/rebuild", "input[name=first]")
+    for name in ["first", "last"]:
+        field = f"document.querySelector('input[name={name}]')"
+        tab.evaluate(f"{field}.value = '2026-02-10'; {field}.dispatchEvent(new Event('input', {{bubbles: true}}))")
+    tab.click("Record rebuild")
+    tab.wait_for(".waiting")
+    tab.evaluate("document.querySelector('nav a[href=\"/diagram\"]').click()")
+    tab.wait_for(DIAGRAM)
+    x, y = tab.evaluate("(it => [it.x + 9, it.y + 9])(document.querySelector('.box').getBoundingClientRect())")
+    tab.send("Input.dispatchMouseEvent", type="mouseMoved", x=x, y=y)
+    time.sleep(1.5)
+    assert "Still bad in" in tab.evaluate("document.body.innerText")
+    check_printout(tab, True)
 
 
 with tempfile.TemporaryDirectory() as folder, serving(folder), signed_in_tab() as tab:
@@ -46,11 +76,16 @@ with tempfile.TemporaryDirectory() as folder, serving(folder), signed_in_tab() a
     window = {"row": 0, "source_id": daily, "draw": {"rolling": 7}}
     weekly = call("tables/add", table={"name": "Weekly", "inputs": [window]})
     warning = warn(raw, "2026-02-10", "2026-02-12")
-    tab.visit(f"/tables/{weekly}", DIAGRAM)
-    check_nothing_is_covered(tab)
+    check_each_screen(tab, weekly, warning)
 
     for number in range(20):
         add_copy(f"Copy {number}", daily)
-    tab.visit("/diagram", DIAGRAM)
-    for size in PAPERS.values():
-        assert sheets(tab, *size) == [all_ids()]
+    check_each_screen(tab, daily, warning)
+    check_with_message_and_tip(tab, daily)
+
+    # It's now wide too, and opens zoomed in on a phone.
+    last = weekly
+    for number in range(12):
+        last = add_copy(f"Link {number}", last)
+    tab.send("Emulation.setDeviceMetricsOverride", width=390, height=800, deviceScaleFactor=1, mobile=True)
+    check_each_screen(tab, daily, warning)
