@@ -100,7 +100,8 @@ Diagrams:
 - A diagram opens with its names and dates in type of at least 10 pixels. It opens whole if it fits its frame at that size, and otherwise at 11 pixels, with a line that says there's more. The frame is never taller than the window has room for under the Diagram screen's heading, unless the window is very low.
 - It opens at the screen's own table or the warned one, or else at a followed table with bad days, any table with some, or any table. On a warning's screen, only that warning's days count. The page itself doesn't scroll to the diagram.
 - A colleague's change or a turn of the screen keeps the reader's place, and the type's size once they've moved. After "Show all" it stays whole.
-- Tab brings each box into view, and a printout has the whole diagram.
+- Tab brings each box into view.
+- A printout has the whole diagram, with no zoom buttons, tips or messages, and the Diagram screen's begins on the first sheet. It's shrunk to fit one sheet, unless it's over about 25 boxes tall. It then runs on, and a sheet's edge may pass through a box.
 
 On a phone:
 - A table's name or a warning's title has its row's whole width, with the dates, bar, badge or button below it. In the list of tables, a name shares its line with the Follow button, and in a backfill's form with its tick box.

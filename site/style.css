@@ -55,3 +55,9 @@ dialog [role=combobox] { width: 100% }
 
 /* Stet scrolls to a form's message as it appears, but only to the window's edge, where a phone has the menu. */
 main .form-error { scroll-margin-bottom: calc(var(--look-bars, 0px) + 1rem) }
+
+@media print {
+  /* A tip or a message would cover whatever it had floated over. */
+  [popover] { display: none !important }
+  section:has(> .diagram:not(.tall)) { break-inside: avoid }
+}

@@ -21,9 +21,11 @@ COVERING = """
 
 def check_nothing_is_covered(tab):
     tab.send("Emulation.setEmulatedMedia", media="print")
+    tab.evaluate("document.body.style.width = '7.5in'")
     covering = tab.evaluate(f"(() => {{{COVERING}}})()")
     assert covering == [], covering
     assert tab.evaluate("[...document.querySelectorAll('.diagram button')].some(it => it.checkVisibility())") is False
+    tab.evaluate("document.body.style.width = ''")
     tab.send("Emulation.setEmulatedMedia", media="")
 
 
@@ -84,8 +86,19 @@ with tempfile.TemporaryDirectory() as folder, serving(folder), signed_in_tab() a
     check_with_message_and_tip(tab, daily)
 
     # It's now wide too, and opens zoomed in on a phone.
-    last = weekly
+    chain = [weekly]
     for number in range(12):
-        last = add_copy(f"Link {number}", last)
+        chain.append(add_copy(f"Link {number}", chain[-1]))
     tab.send("Emulation.setDeviceMetricsOverride", width=390, height=800, deviceScaleFactor=1, mobile=True)
     check_each_screen(tab, daily, warning)
+
+    # One that's too tall for a sheet begins on the first, and runs on.
+    for id in reversed(chain[1:]):
+        call("tables/remove", id=id, seen=call("tables/details", id=id))
+    for number in range(20, 50):
+        add_copy(f"Copy {number}", daily)
+    tab.visit("/diagram", DIAGRAM)
+    check_nothing_is_covered(tab)
+    for paper in PAPERS:
+        printed = sheets(tab, *paper)
+        assert len(printed) > 1 and printed[0] and len(set().union(*printed)) == 55, (paper, list(map(len, printed)))

@@ -33,6 +33,13 @@ svg { display: block; width: 100% }
   .diagram :global(.zoomable) { height: auto; padding: 0 }
   .diagram :global(.zoomable-frame) { container-type: normal }
   .diagram :global(.zoomable-fit) { width: 100% }
-  svg { height: auto !important; max-height: var(--natural-height) }
-  .more { display: none }
+  .more, .diagram :global(.zoomable-buttons) { display: none }
+
+  /* A sheet's edge would cut a box in two, so it fits on one, under the Diagram screen's heading. */
+  .diagram:not(.tall) { break-inside: avoid }
+  svg { height: auto !important; max-height: min(var(--natural-height), 100vh - 20rem) }
+
+  /* That would leave a tall one too small to read. In the flow, it wouldn't begin until the next sheet. */
+  .tall :global(.zoomable-picture) { position: relative; width: 100%; aspect-ratio: var(--shape); max-height: var(--natural-height) }
+  .tall svg { position: absolute; height: 100% !important; max-height: none }
 }

@@ -9,6 +9,9 @@ import ./diagram_frame { Framing, Pair }
 import ./diagram_layout { Layout, Link, box_width }
 import ./links
 
+// In the layout's units, the tallest diagram that's shrunk to fit a sheet of paper.
+const most_on_a_sheet = 2_000
+
 // A link to a table that isn't among `tables` is left out. A screen can have one diagram.
 pub view Diagram(tables: List<ListedTable>, current_id: Str = "", if_not_bad: Str = "Clean") {
   var heights = Map<Text, Int>()  // by table
@@ -52,13 +55,18 @@ pub view Diagram(tables: List<ListedTable>, current_id: Str = "", if_not_bad: St
     @framed = now
   }
 
-  <figure class="diagram" class.measuring={@framed is none}>
+  <figure
+    class="diagram"
+    class.measuring={@framed is none}
+    class.tall={@layout.height > most_on_a_sheet}
+  >
     <Zoomable
       label="Diagram"
       fills
       zoom={edit @zoom}
       most={@framed?.most() else 1.0}
       style.--natural-height="{@layout.height}px"
+      style.--shape={F64(@layout.width) / F64(@layout.height)}
       style.--picture-width="{@picture.x}px"
     >
       <svg
