@@ -1,11 +1,25 @@
 // What a table is called, once it has been renamed or removed.
 import calls { Edit }
+import random
 import test_tabs { css }
-import server/scenarios { TestClient, kill, start }
+import server/scenarios { TestClient, kill, start, wait }
+import ./account { signed_in }
+import ./activity
+import ./backfill_form { press }
+import ./backfills { Choice }
+import ./board
 import ./catalog { Table, TableName, table_of }
 import ./corrections { Yard }
+import ./following
+import ./history { Relink }
+import ./impact
+import ./kept_days { feb_2026 }
 import ./main { play }
+import ./open_backfills { is_stopped_for }
+import ./rebuilds { rebuild }
 import ./tables { relink, remove_table }
+import ./take_backs { take_back }
+import ./warnings { warn }
 
 with scenarios, test_tabs
 
@@ -43,5 +57,122 @@ test "a renamed table keeps its new name, even once it's removed and another has
       "eve warned about Feb 10–12 2026 in Raw_old",
       "eve listed Raw_old",
     ]
+  })
+}
+
+test "a backfill's form gives the last name of a table that was removed while it was open" {
+  play(() => {
+    Yard { eve, staging, .. } = Yard()
+    tab = eve.open_tab("/rebuilds/backfill")
+    tab.click("Tick all")
+    rename(eve, staging, "Staging_old")
+    remove_table(eve, staging)
+    wait(5s)
+    press(tab)
+    expect is_stopped_for(tab, "Staging_old has been removed.")
+  })
+}
+
+// Tables keep taking each other's names. `names` has each one's latest, and `inputs` has the ids
+// that each entry was saved with.
+data Shuffle {
+  eve: TestClient,
+  rng: random.Rng,
+  listed: List<Text> = [],
+  names: Map<Text, Text> = Map(),
+  inputs: Map<Int, List<Text>> = Map(),
+  warnings: List<Int> = [],
+  rebuilds: Map<Int, Text> = Map(),
+}
+
+fn Shuffle.latest(self) -> Int {
+  @eve.send(Server.activity.page(none, "")).happenings[0].number
+}
+
+fn Shuffle.free_name(edit self) -> Text {
+  free = List
+    .filled_by(@listed.size + 2, i => Text("T{i}"))
+    .filter(name => not @listed.any(id => @names[id] == name))
+  free[@rng.below(free.size)]
+}
+
+// It only draws on those that were listed before it, so there's no loop.
+fn Shuffle.some_inputs(edit self, at: Size) -> List<Text> {
+  var ids = List<Text>()
+  for id in copy @listed[..at] {
+    if @rng.below(3) == 0 { ids.insert(@rng.below(ids.size + 1), id) }
+  }
+
+  ids
+}
+
+fn Shuffle.take_step(edit self) {
+  if @listed.size < 3 or @rng.below(8) == 0 {
+    (name, ids) = (@free_name(), @some_inputs(@listed.size))
+    id = @eve.send(Server.tables.add(table_of(name, ids.map(it => (copy it, :daily)))))
+    @eve.send(Server.following.set_followed(id, true))
+    @inputs[@latest()] = ids
+    @names[id] = name
+    @listed.push(id)
+    return
+  }
+
+  at = @rng.below(@listed.size)
+  (id, before) = (copy @listed[at], @latest())
+  match @rng.below(8) {
+    0 | 1 | 2 => {
+      @names[id] = @free_name()
+      rename(@eve, id, @names[id])
+    }
+    3 => {
+      ids = @some_inputs(at)
+      relink(@eve, id, ids.map(it => (copy it, :daily)))
+      if @latest() > before { @inputs[before + 1] = ids }
+    }
+    4 => {
+      @warnings.push(warn(@eve, id, feb_2026(1, 1)))
+      _ = rebuild(@eve, id, feb_2026(1, 1))
+      @rebuilds[@latest()] = id
+    }
+    5 => if @warnings.pop() is some(number) { @eve.send(Server.warnings.withdraw(number, "Fine")) }
+    else => {
+      remove_table(@eve, id) catch _ { return }  // Another table draws on it.
+      _ = @listed.remove(at)
+    }
+  }
+}
+
+fn Shuffle.check_names(self) {
+  for id, name in @names {
+    for it in @eve.send(Server.activity.page(id, "")).happenings {
+      expect it.table_name == name
+      if it.event is :listed(sources) | :relinked(Relink { sources, .. }) {
+        expect sources.map(source => source.name) == @inputs[it.number].map(input => @names[input])
+      }
+    }
+
+    if @listed.has(id) { continue }
+    choices = Map.of([id], it => (copy it, Choice { days: [feb_2026(1, 1)], seen: [] }))
+    expect @eve.send(Server.backfills.record(choices)) fails e
+      and e.message.contains(" {name} has been removed")
+  }
+
+  expect @eve.send(Server.impact.list()).all(it => it.table_name == @names[it.table_id])
+  expect @eve.send(Server.board.current()).removed.all(it => it.name == @names[it.id])
+  for number, id in @rebuilds {
+    if @listed.has(id) { continue }
+    expect take_back(@eve, number) fails e
+      and e.message.starts_with("{@names[id]} has been removed")
+  }
+}
+
+test "whatever names a table gives its present name, or its last one" {
+  set_time_limit(2m)
+  play(() => {
+    var shuffle = Shuffle { eve: signed_in("admin"), rng: random.new(u64(each(0..12))) }
+    for step in 1..=60 {
+      shuffle.take_step()
+      if step % 15 == 0 { shuffle.check_names() }
+    }
   })
 }
