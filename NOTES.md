@@ -85,7 +85,7 @@ Taking back a rebuild:
 
 Tables:
 - No two tables have the same name, whatever its capitals.
-- The history doesn't record a change of name, kind or description, and earlier entries show the new name.
+- The history doesn't record a change of name, kind or description. Wherever a table is named, even as an input in an earlier entry, it has its present name, or its last one if it has been removed.
 - A table has up to 100 inputs, and may draw on one source in several ways.
 - A table can't be removed while another draws on it. Its history stays, and gives its name with no link.
 - Removing a table is stopped once, if a colleague has changed it while the editor was open.

@@ -4,6 +4,7 @@ import server/backend { User }
 import ./access
 import ./account
 import ./history { Entry, Event, Rebuild, Relink, TakeBack }
+import ./source_names
 import ./state { Public, State }
 import ./take_backs
 
@@ -63,8 +64,12 @@ fn parts_of(db: Public, number: Int, may_change: Bool) -> List<Happening> {
 fn shown(db: Public, number: Int, entry: Entry, may_change: Bool) -> Happening {
   // Kept days and marks may run to thousands, and each warning's own screen has its days.
   event: Event = match entry.event {
-    :relinked(Relink { sources, is_correction, .. }) =>
-      :relinked(Relink { sources, kept: Map(), is_correction })
+    :listed(sources) => :listed(source_names.renamed(db, number, entry.table_id, sources))
+    :relinked(Relink { sources, is_correction, .. }) => :relinked(Relink {
+      sources: source_names.renamed(db, number, entry.table_id, sources),
+      kept: Map(),
+      is_correction,
+    })
     :rebuilt(rebuild) => :rebuilt(Rebuild { ..rebuild, marks: none })
     :taken_back(it) => :taken_back(TakeBack { ..it, kept: Map(), carried: Map() })
     else => entry.event

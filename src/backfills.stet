@@ -154,21 +154,13 @@ fn refusal(db: Public, removed: [Text], unseen: Set<Int>) -> calls.CallError {
     sentences.push(refusals.reached_text(warning.title, names))
   }
 
-  for id in removed { sentences.push(refusals.removed_text(last_name(db, id))) }
+  for id in removed { sentences.push(refusals.removed_text(db.last_name(id) else "A table")) }
   surprises = Surprises {
     removed,
     warnings: reached.map((number, table_ids) => NewWarning { number, table_ids }),
   }
 
   calls.invalid(refusals.stop_text(sentences)).with_code(surprises.code())
-}
-
-fn last_name(db: Public, table_id: Str) -> Text {
-  for row in db.history.all_with_key(it => it.table, table_id).reversed() {
-    return row.value().table_name
-  }
-
-  "A table"
 }
 
 // ## What the claims mean

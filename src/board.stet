@@ -27,8 +27,12 @@ pub data ListedTable {
 // A table that the reader followed, as it was when `author` removed it.
 pub data RemovedTable { key id: Text, name: Text, author: Text, at: Moment, bad: List<Span> }
 
-// A table comes after all of its inputs.
-pub data Board { tables: List<ListedTable>, removed: List<RemovedTable>, may_change: Bool }
+pub data Board {
+  tables: List<ListedTable>,  // A table comes after all of its inputs.
+  removed: List<RemovedTable>,
+  removed_names: Map<Text, Text>,  // by id, whoever followed them
+  may_change: Bool,
+}
 
 export query current(user: User, db: State) -> Board {
   claim succeeds and are_true(result.tables, db.saved(), db.next_number())
@@ -45,6 +49,7 @@ export query current(user: User, db: State) -> Board {
   Board {
     tables: all_listed(db.public(), standing, followed),
     removed: all_removed(db.public(), followed),
+    removed_names: db.public().removed_names(),
     may_change: access.may_change_board(user),
   }
 }

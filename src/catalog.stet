@@ -23,6 +23,8 @@ pub data Table { name: TableName, kind: Kind = :table, description: Note = "", i
 
 pub Table is Json
 
+pub fn Table.input_ids(self) -> List<Text> { @inputs.map(input => input.source_id) }
+
 // Says whether it draws on the same table in the same way, in whichever row.
 pub fn Table.has_link(self, link: Input) -> Bool {
   @inputs.any(input => input.source_id == link.source_id and input.draw == link.draw)
@@ -124,7 +126,7 @@ pub fn Catalog.position(self, id: Str) -> Size? { @positions.get(id) }
 pub fn Catalog.upstream(self, ids: [Text]) -> Set<Text> {
   var found = Set.of(ids)
   for id in reverse @tables.keys() {
-    if found.has(id) { found.extend(@tables[id].inputs.map(it => it.source_id)) }
+    if found.has(id) { found.extend(@tables[id].input_ids()) }
   }
 
   found

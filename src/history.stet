@@ -58,6 +58,7 @@ pub data Relink {
   carried: Map<Int, TableDays> = Map(),
   // The part of the board that led through those links, in case an earlier rebuild is taken back.
   paths: Map<Text, Table> = Map(),
+  old_input_ids: List<Text>? = none,  // Earlier releases didn't save these.
 }
 
 pub spec fn keeps(kept: Map<Int, TableDays>, id: Text, day: Day, warning: Int) -> Bool {
@@ -116,7 +117,7 @@ pub fn common(some_days: Map<Int, TableDays>, others: Map<Int, TableDays>) -> Ma
 }
 
 // The days that were bad when a table was removed, for those who followed it.
-pub data Removal { bad: List<Span> }
+pub data Removal { bad: List<Span>, old_input_ids: List<Text>? = none }
 
 pub type Event =
   | listed(List<Source>)
@@ -127,7 +128,7 @@ pub type Event =
   | rebuilt(Rebuild)
   | taken_back(TakeBack)
 
-// An entry keeps its table's name, so that it still makes sense once that's removed.
+// `table_name` may be out of date, so show `Public.table_name`.
 pub data Entry { table_id: Text, table_name: Text, author_id: Text, at: Moment, event: Event }
 
 // Returns the number of the backfill that this is a part of.

@@ -27,6 +27,7 @@ pub data EntryIndexes {
   withdraws: store.Index<Int>,
   backfill: store.Index<Int>,
   takes_back: store.Index<Int>,
+  removes: store.Index<Text>,
 }
 
 pub EntryIndexes is store.Indexes<Int, Entry> {
@@ -35,6 +36,7 @@ pub EntryIndexes is store.Indexes<Int, Entry> {
     if entry.event is :withdrawn(withdrawal) { @withdraws.add_unique(withdrawal.warning) }
     if entry.backfill() is some(first) { @backfill.add(first) }
     if entry.event is :taken_back(it) { @takes_back.add_unique(it.rebuild) }
+    if entry.event is :removed(_) { @removes.add(entry.table_id) }
   }
 }
 
@@ -218,8 +220,21 @@ fn Public.try_catalog(self) -> Catalog? {
 }
 
 pub fn Public.table_name(self, entry: Entry) -> Text {
-  table = @tables.get(entry.table_id) else return entry.table_name
-  table.name
+  @last_name(entry.table_id) else entry.table_name
+}
+
+// Returns a table's present name, or the one that it was removed with.
+pub fn Public.last_name(self, table_id: Str) -> Text? {
+  if @tables.get(table_id) is some(table) { return Text(table.name) }
+  @removal_entry(table_id)?.table_name
+}
+
+pub fn Public.removed_names(self) -> Map<Text, Text> {
+  Map.of(@history.all_by(it => it.removes).values(), it => (copy it.table_id, copy it.table_name))
+}
+
+fn Public.removal_entry(self, table_id: Str) -> Entry? {
+  @history.all_with_key(it => it.removes, table_id).values().pop()
 }
 
 pub fn Public.withdrawal_of(self, warning: Int) -> Entry? {
@@ -242,13 +257,9 @@ pub fn Public.take_back_of(self, rebuild: Int) -> Entry? {
 
 // Returns none for a table that's listed, or whose removal saved nothing for its followers.
 pub fn Public.removal_of(self, table_id: Str) -> (Entry, Removal)? {
-  if @tables.has(table_id) { return none }
-  for row in @history.all_with_key(it => it.table, table_id).reversed() {
-    entry = row.value()
-    if entry.event is :removed(removal) { return (copy entry, try removal) }
-  }
-
-  none
+  entry = try @removal_entry(table_id)
+  :removed(removal) = entry.event else return none
+  (copy entry, try removal)
 }
 
 pub fn Public.next_number(self) -> Int { @history.size() + 1 }

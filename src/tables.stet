@@ -77,7 +77,7 @@ fn change_inputs(edit db: State, tx: Tx, id: Text, table: Table, is_correction: 
   db.tables.put(id, table)
   kept = history.without(staying, Standing.of(db.public()).marked_days())
   carried = removed_links.carried_by(db.public(), number, id, paths, history.without(staying, kept))
-  relink = Relink { sources: sources_of(db.public(), table), kept, is_correction, carried, paths }
+  relink = Relink { sources: sources_of(db.public(), table), kept, is_correction, carried, paths, old_input_ids: was.input_ids() }
   _ = db.record(tx, id, table.name, :relinked(relink))
   proof meaning.kept_days_are_marked((old db).saved(), db.saved(), number)
   proof meaning.carried_days_are_marked(
@@ -122,7 +122,7 @@ export mutation remove(_engineer: Staff, edit db: State, edit tx: Tx, id: Text, 
   table = find(db.public(), id)
   seen.check_unchanged(table)
   check_is_unused(db.public(), id, table)
-  removal = Removal { bad: Standing.of(db.public()).bad_days(id) }
+  removal = Removal { bad: Standing.of(db.public()).bad_days(id), old_input_ids: table.input_ids() }
   db.tables.remove(id)
   proof meaning.only_inputs_matter(db.saved(), (old db).saved(), db.next_number())
   _ = db.record(tx, id, table.name, :removed(removal))

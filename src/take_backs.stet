@@ -88,7 +88,7 @@ pub fn obstacle(db: Public, number: Int, entry: Entry, rebuild: Rebuild) -> Text
   if db.take_back_of(number) is some(earlier) {
     "{account.name_of(db, earlier.author_id)} has already taken back this rebuild."
   } else if not db.tables.has(entry.table_id) {
-    "{entry.table_name} has been removed, so its rebuild can't be taken back."
+    "{db.table_name(entry)} has been removed, so its rebuild can't be taken back."
   } else if rebuild.cleared.is_empty() {
     "This rebuild cleared no days, so there's nothing to take back."
   } else {

@@ -36,7 +36,7 @@ view Backfill(board: Board, warning: Int?, children: view()) {
   <title>"Record a backfill"</title>
   <header><hgroup><h1>"Record a backfill"</h1><p>children()</p></hgroup></header>
   if board.may_change {
-    <BackfillForm tables={board.tables} warning={warning}/>
+    <BackfillForm tables={board.tables} removed_names={board.removed_names} warning={warning}/>
   } else {
     <EngineersOnly/>
   }
@@ -46,7 +46,7 @@ view Backfill(board: Board, warning: Int?, children: view()) {
 // there'd be thousands. The note is apart from it, so that typing doesn't work out every row again.
 data Progress { attempt: Text = "", note: Text = "" }
 
-view BackfillForm(tables: [ListedTable], warning: Int?) {
+view BackfillForm(tables: [ListedTable], removed_names: Map<Text, Text>, warning: Int?) {
   live if_opened_now = Attempt(tables, warning)
   var untouched = Attempt(tables, warning)
 
@@ -97,7 +97,7 @@ view BackfillForm(tables: [ListedTable], warning: Int?) {
 
   fn checked_choices(first: Date?, last: Date?) -> Choices {
     if @attempt.mistyped.first() is some(end) { fail date_fields.asking_again(end) }
-    changes = @attempt.changes(tables)
+    changes = @attempt.changes(tables, removed_names: removed_names)
     if not changes.is_empty() {
       change(@attempt.having_noticed(tables))
       fail @stops.hold(calls.invalid(refusals.stop_text(changes)))
