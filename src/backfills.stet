@@ -154,7 +154,10 @@ fn refusal(db: Public, removed: [Text], unseen: Set<Int>) -> calls.CallError {
     sentences.push(refusals.reached_text(warning.title, names))
   }
 
-  for id in removed { sentences.push(refusals.removed_text(db.last_name(id) else "A table")) }
+  for id in removed {
+    sentences.push(refusals.removed_text(db.last_name(id) else "A table"))
+  }
+
   surprises = Surprises {
     removed,
     warnings: reached.map((number, table_ids) => NewWarning { number, table_ids }),

@@ -1,6 +1,7 @@
 // Backfills, as the server sees them. Dates are in February 2026.
 import tasks
 import server/scenarios { TestClient, anonymous, kill, start }
+import ../share/days { span }
 import ./account { joined, signed_in }
 import ./activity
 import ./board
@@ -96,6 +97,22 @@ test "a backfill is refused if it's empty, or comes from an analyst or a visitor
     expect house.eve.send(Server.backfills.record(Map())) fails e
       and e.message == "No days are ticked, so nothing was recorded."
     expect house.bad() == as_warned
+  })
+}
+
+test "a backfill is refused if it includes a day before 2000" {
+  play(() => {
+    house = Warehouse()
+    var choices = all_bad_days(house.eve)
+    first = each("1999-12-31", "2000-01-01")
+    choices[house.weekly].days.push(span(first, "2000-01-05"))
+    if first == "2000-01-01" {
+      expect house.eve.send(Server.backfills.record(choices)) succeeds
+    } else {
+      expect house.eve.send(Server.backfills.record(choices)) fails e
+        and e.message == "Choose days in 2000 or later."
+      expect house.bad() == as_warned
+    }
   })
 }
 

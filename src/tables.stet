@@ -77,7 +77,15 @@ fn change_inputs(edit db: State, tx: Tx, id: Text, table: Table, is_correction: 
   db.tables.put(id, table)
   kept = history.without(staying, Standing.of(db.public()).marked_days())
   carried = removed_links.carried_by(db.public(), number, id, paths, history.without(staying, kept))
-  relink = Relink { sources: sources_of(db.public(), table), kept, is_correction, carried, paths, old_input_ids: was.input_ids() }
+  relink = Relink {
+    sources: sources_of(db.public(), table),
+    kept,
+    is_correction,
+    carried,
+    paths,
+    old_input_ids: was.input_ids(),
+  }
+
   _ = db.record(tx, id, table.name, :relinked(relink))
   proof meaning.kept_days_are_marked((old db).saved(), db.saved(), number)
   proof meaning.carried_days_are_marked(

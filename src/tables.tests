@@ -5,9 +5,11 @@ import ../share/draws { Draw }
 import ./account { joined, signed_in }
 import ./board { open_table }
 import ./catalog { table_of }
+import ./corrections { Yard }
 import ./example { with_example }
 import ./main { play }
 import ./people { invited }
+import ./renames { rename }
 
 with scenarios
 
@@ -92,6 +94,21 @@ test "an analyst can't list, change or remove a table" {
     expect ann.send(Server.tables.update(costs, Edit.of(seen, table_of("mine")))) fails e
       and e.kind is :forbidden
     expect ann.send(Server.tables.remove(costs, Seen.of(seen))) fails e and e.kind is :forbidden
+  })
+}
+
+test "a name that only differs by a zero-width space is a duplicate, and a line break is refused" {
+  play(() => {
+    Yard { eve, other, .. } = Yard()
+    before = eve.send(Server.board.current())
+    (name, why) = each(
+      ("Raw\u{200b}", "Raw is already listed."),
+      ("Raw\ndata", "A name can't have a line break in it."),
+    )
+
+    expect eve.send(Server.tables.add(table_of(name))) fails e and e.message == why
+    expect rename(eve, other, name) fails e and e.message == why
+    expect eve.send(Server.board.current()) == before
   })
 }
 
