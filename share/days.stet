@@ -5,6 +5,7 @@ import time
 pub type Day = time.DayNumber
 
 pub const first_day: Day = -719_528  // January 1 of the year 0
+pub const start_of_2000: Day = 10_957
 pub const last_day: Day = 2_932_896  // December 31, 9999
 
 // A span includes both of its ends.

@@ -9,6 +9,7 @@ pub fn feb(first: Int, last: Int) -> Span {
   span("2027-02-{first.zero_pad(2)}", "2027-02-{last.zero_pad(2)}")
 }
 
+expect start_of_2000 == date("2000-01-01").day_number()
 expect Span.between(date("2027-02-02"), date("2027-02-01")) is none
 
 test "a month runs from its first day to its last, in a leap year too" {

@@ -60,6 +60,7 @@ export mutation record(
       and are_single_rebuilds(db.saved(), result, db.next_number(), choices)
   }
 
+  claim if succeeds { are_from_2000(choices) }
   claim if not choices.is_empty() and has_no_surprise(old db, choices) { succeeds }
 
   if choices.is_empty() {
@@ -170,6 +171,10 @@ fn refusal(db: Public, removed: [Text], unseen: Set<Int>) -> calls.CallError {
 
 spec fn is_chosen(choices: Choices, id: Text, day: Day) -> Bool {
   choices.get(id) is some(choice) and covers(choice.days, day)
+}
+
+spec fn are_from_2000(choices: Choices) -> Bool {
+  every _, choice in choices { every span in choice.days { span.first >= days.start_of_2000 } }
 }
 
 spec fn was_seen(choices: Choices, id: Text, warning: Int) -> Bool {

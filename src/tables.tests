@@ -4,7 +4,7 @@ import server/scenarios { TestClient }
 import ../share/draws { Draw }
 import ./account { joined, signed_in }
 import ./board { open_table }
-import ./catalog { table_of }
+import ./catalog { TableName, table_of }
 import ./corrections { Yard }
 import ./example { with_example }
 import ./main { play }
@@ -110,6 +110,51 @@ test "a name that only differs by a zero-width space is a duplicate, and a line 
     expect rename(eve, other, name) fails e and e.message == why
     expect eve.send(Server.board.current()) == before
   })
+}
+
+fn board_of(names: [TableName]) -> State {
+  var db = State {}
+  for name in names { db.tables.put(Text(name), table_of(name)) }
+  db
+}
+
+test "nothing that a screen doesn't show makes a name new, wherever it's put" {
+  db = board_of(["Café sales"])
+  unseen = each(
+    "\u{200b}",
+    "\u{200d}",
+    "\u{2060}",
+    "\u{feff}",
+    "\u{ad}",
+    "\u{200e}",
+    "\u{fe0f}",
+    "\u{e0020}",
+  )
+  name: Text = each(
+    "{unseen}Café sales",
+    "Ca{unseen}fé sales",
+    "CAFE{unseen}\u{301} SALES",
+    "Café {unseen} sales",
+    "Café\u{a0}sales {unseen}",
+  )
+
+  expect check_fits(db.public(), "new", table_of(name)) fails e
+    and e.message == "Café sales is already listed."
+  expect check_fits(db.public(), "new", table_of("{name}2")) succeeds
+  expect check_fits(db.public(), "new", table_of(unseen)) fails e and e.message == "Enter a name."
+}
+
+test "no kind of line break is accepted in a name" {
+  line_break = each("\n", "\r", "\u{b}", "\u{c}", "\u{85}", "\u{2028}", "\u{2029}")
+  name: Text = each("a{line_break}b", "a{line_break}")
+  expect check_fits(State {}.public(), "new", table_of(name)) fails e
+    and e.message.contains("line break")
+}
+
+test "a table that was saved with such a name can keep it, or be renamed" {
+  db = board_of(["Raw", "Raw\u{200b}", "Two\nlines"])
+  id: Text = each("Raw", "Raw\u{200b}", "Two\nlines")
+  expect check_fits(db.public(), id, table_of(each(copy id, "Plain"), [], :report)) succeeds
 }
 
 // ## Through the page
