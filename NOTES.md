@@ -33,7 +33,7 @@ The screens:
 Warnings and rebuilds:
 - A window of N days is the day itself and the N − 1 before it. N is from 2 to 366.
 - A bad day spoils the whole calendar month of a monthly total, including the days before it.
-- A warning is about days from the year 2000 on that have begun somewhere on Earth.
+- A warning is about days from the year 2000 on that have begun somewhere on Earth. A rebuild or a backfill can't include a day before 2000 either.
 - Days that haven't come yet are bad if a window or a month reaches them. A rebuild may cover them too, and a later warning marks them again.
 - Fixing a source doesn't fix what was built from it. Each table has its bad days until it's rebuilt itself.
 - Any engineer can withdraw a false alarm, with a reason. Days that another warning reaches stay bad.
@@ -84,7 +84,8 @@ Taking back a rebuild:
 - The form stays open if a colleague takes the rebuild back or removes its table, and the press is then refused, saying which. A removed table's own screen goes, with its form.
 
 Tables:
-- No two tables have the same name, whatever its capitals.
+- No two tables have the same name, whatever its capitals, the length of its gaps, or any characters that a screen doesn't show, such as a zero-width space. Letters from different alphabets count as different, even if they look alike.
+- A name can't have a line break. A table that's already listed keeps its name until it's renamed, even if that would now be refused.
 - The history doesn't record a change of name, kind or description. Wherever a table is named, even as an input in an earlier entry, it has its present name, or its last one if it has been removed.
 - A table has up to 100 inputs, and may draw on one source in several ways.
 - A table can't be removed while another draws on it. Its history stays, and gives its name with no link.

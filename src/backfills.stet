@@ -61,10 +61,16 @@ export mutation record(
   }
 
   claim if succeeds { are_from_2000(choices) }
-  claim if not choices.is_empty() and has_no_surprise(old db, choices) { succeeds }
+  claim if not choices.is_empty() and are_from_2000(choices) and has_no_surprise(old db, choices) {
+    succeeds
+  }
 
   if choices.is_empty() {
     fail calls.invalid("No days are ticked, so nothing was recorded.")
+  }
+
+  if choices.any((_, choice) => choice.days.any(span => span.first < days.start_of_2000)) {
+    fail calls.invalid("Choose days in 2000 or later.")
   }
 
   number = db.next_number()
@@ -174,7 +180,9 @@ spec fn is_chosen(choices: Choices, id: Text, day: Day) -> Bool {
 }
 
 spec fn are_from_2000(choices: Choices) -> Bool {
-  every _, choice in choices { every span in choice.days { span.first >= days.start_of_2000 } }
+  every _, choice in choices {
+    every span in choice.days { span.first >= days.start_of_2000 }
+  }
 }
 
 spec fn was_seen(choices: Choices, id: Text, warning: Int) -> Bool {

@@ -150,17 +150,40 @@ fn check_fits(db: Public, id: Str, table: Table) {
     catalog.can_be_built(db.tables.contents().with_entry(id, table))
   }
 
-  if db.tables.find(it => it.name, unicode.name_key(table.name)) is some((other_id, other))
-      and other_id != id {
-    fail calls.invalid("{other.name} is already listed.", field: "name")
-  }
-
+  // An earlier release may have saved a name that would now be refused.
+  if db.tables.get(id)?.name != table.name { check_name(db, id, table.name) }
   check_inputs(db, table)
   var tables = db.tables.all().to_map()
   tables[id] = table
   if Catalog.of(tables) is none {
     fail calls.invalid("Those inputs make a loop, so {table.name} would be built from itself.")
   }
+}
+
+fn check_name(db: Public, id: Str, name: Str) {
+  for letter in name.chars {
+    if letter is '\n'..='\r' | '\u{85}' | '\u{2028}' | '\u{2029}' {
+      fail calls.invalid("A name can't have a line break in it.", field: "name")
+    }
+  }
+
+  look = look_of(name)
+  for row in db.tables.all() {
+    other = row.value()
+    if row.key() != id and look_of(other.name) == look {
+      fail calls.invalid("{other.name} is already listed.", field: "name")
+    }
+  }
+}
+
+// A screen leaves out some characters, and shows any run of spaces as one.
+fn look_of(name: Str) -> Text {
+  var shown = Text("")
+  for letter in name.chars {
+    if not unicode.is_default_ignorable(letter) { shown.push_char(letter) }
+  }
+
+  unicode.name_key(unicode.words(shown).join(" "))
 }
 
 fn check_inputs(db: Public, table: Table) {

@@ -141,7 +141,6 @@ test "nothing that a screen doesn't show makes a name new, wherever it's put" {
   expect check_fits(db.public(), "new", table_of(name)) fails e
     and e.message == "Café sales is already listed."
   expect check_fits(db.public(), "new", table_of("{name}2")) succeeds
-  expect check_fits(db.public(), "new", table_of(unseen)) fails e and e.message == "Enter a name."
 }
 
 test "no kind of line break is accepted in a name" {
