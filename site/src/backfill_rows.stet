@@ -79,7 +79,11 @@ pub fn Attempt.range(self) -> List<Span> {
 // ## Colleagues' changes
 
 // Says what has changed since the engineer last took notice, in a sentence for each thing.
-pub fn Attempt.changes(self, tables: [ListedTable], removed_names: Map<Text, Text> = Map()) -> List<Text> {
+pub fn Attempt.changes(
+  self,
+  tables: [ListedTable],
+  removed_names: Map<Text, Text> = Map(),
+) -> List<Text> {
   listed = Map.of(tables, table => (copy table.id, copy table))
   var reached = Map<Title, List<Text>>(), gone = Map<Int, List<Text>>(), removed = List<Text>()
   for row in @rows {
