@@ -20,6 +20,7 @@ The data:
 - Recording a rebuild or a backfill never clears a warning that its engineer hasn't been shown.
 - A backfill leaves exactly the bad days that recording its rebuilds singly, inputs first, would leave at that moment. It's saved whole or not at all.
 - A backfill never records a table or a day that its engineer didn't choose, even from a form that has come back.
+- A board that an earlier release saved opens with the same bad days.
 - Taking back a rebuild never makes a bad day clean, and never brings back a withdrawn warning.
 - A rebuild is taken back at most once, and only by an engineer or an admin.
 - No table is built from itself, however indirectly, or from one that isn't listed.

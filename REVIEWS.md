@@ -1,4 +1,5 @@
 # Reviews
+Each is as it was written. README.md lists the findings that are still open.
 
 ## 2027-01-08, of b587160
 I tried the built server and its page in Chromium, and some scenes:
