@@ -50,7 +50,7 @@ Proved of the server's calls (src/board.stet, warnings.stet, rebuilds.stet, back
 - A backfill is saved as one rebuild of exactly the chosen days for each chosen table, and none comes before that of one of its own inputs. It clears exactly the chosen days whose inputs end up clean, and if it's refused it changes nothing.
 - A backfill never clears a warning that isn't in the list which the page sends for that table. That the page sends just what was ticked and shown is only tested.
 - A backfill never includes a day before 2000.
-- An engineer's backfill is accepted if it chooses some later days of listed tables, and every warning on those days is in the page's list. A warning that isn't in the list doesn't stop it where a bad input day, which wasn't chosen, holds the day back. The same for a day that's held back from further upstream is only tested, and so is what a refusal names.
+- An engineer's backfill is accepted if it chooses some days of listed tables, none before 2000, and every warning on those days is in the page's list. A warning that isn't in the list doesn't stop it where a bad input day, which wasn't chosen, holds the day back. The same for a day that's held back from further upstream is only tested, and so is what a refusal names.
 - Taking back a rebuild never makes a bad day clean, and never brings back a withdrawn warning.
 - A take-back gives each day the other warnings that the rebuild cleared from it, either at the time or by today's links. Those spread to the days that are built from it, and nothing else changes. For an earlier release's rebuild, only the part about today's links is proved.
 - A rebuild or a backfill is saved with exactly the warnings that it cleared from each day.

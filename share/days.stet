@@ -81,7 +81,6 @@ pub fn merged(spans: [Span]) -> List<Span> {
   var runs = List<Span>()
   for at, span in in_order {
     invariant every day: Day { covers(runs, day) == covers(in_order[..at], day) }
-    invariant are_in_order(runs)
 
     if runs.last() is some(run) and span.first <= run.last + 1 {
       runs[runs.size - 1] = Span { first: run.first, last: max(run.last, span.last) }

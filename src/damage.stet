@@ -193,15 +193,7 @@ fn bad_days_near(marks: [Mark], near: Span) -> List<Span> {
   }
 
   var found = List<Span>()
-  for at, mark in reverse marks {
-    invariant every day: Day {
-      if covers(found, day) {
-        is_bad(marks, day)
-      } else {
-        not (near.has(day) and any i in at + 1..marks.size { covers(marks[i].days, day) })
-      }
-    }
-
+  for mark in reverse marks {
     spec had = found
     for done, span in mark.days {
       invariant every day: Day {

@@ -176,9 +176,6 @@ pub proof fn carried_days_are_marked(earlier: Saved, real: Saved, end: Int) {
         }
       }
     }
-  } by {
-    prove real.tables.has(id)
-      == reaches_within(real.tables, id, Span { first: day, last: day }, id, day, 0)
   }
 }
 
