@@ -10,11 +10,13 @@ Changing a table's inputs keeps the bad days that it would lose. If the change i
 
 Taking back a rebuild makes the days that it cleared bad again, and those that are built from them. Each rebuild is saved with the warnings that it cleared, but earlier releases didn't do that. **So one of their rebuilds can't be taken back if the inputs of its table, or of any that it's built from, have changed since,** because it's then unclear which warnings those were. The form says so, and the remedy is a new warning.
 
-A diagram opens in readable type, and is dragged or zoomed if it doesn't fit. Stet's zoomable enlarges by 1,000 times at most, so on a phone the type opens below 10 pixels once a board has about 1,400 layers, or 6,000 tables in one. On paper, a diagram up to about 25 boxes tall is shrunk to one sheet, which at 20 leaves its type at about 4 points.
+A diagram opens in readable type, and is dragged or zoomed if it doesn't fit. Stet's zoomable enlarges by 1,000 times at most, so on a phone the type opens below 10 pixels once a board has about 1,400 layers, or 6,000 tables in one. On paper, a diagram up to about 25 boxes tall is shrunk to one sheet, which at 20 leaves its type at about 4 points. A taller one runs on, and a sheet's edge may pass through a box.
 
 **The largest history that's been tried** has 303 tables, 750 warnings and 750 backfills, which is about 227,000 entries. With every warning reopened in 302 tables, the server sends the board in 0.5 seconds, records a backfill of it all in 1.2, and then sends the clean board in 0.4. In Chromium, that form takes about 10 seconds in all to open, tick and send. 1,000 warnings on 103 tables take about half as long. Every call replays the history, so it slows as that grows: moving a table near the top of that board while it's all bad takes 2.5 seconds and adds 0.05 to each load, and with all 302 parts of the backfill taken back, a load takes 3.3.
 
 **An input in an earlier release's history item may keep its old name,** if that release also changed the table's inputs again or removed it. Renames aren't recorded, so the input is then found from the names in the entries before and after. If several tables were renamed around then, it's unclear which was meant, and the old name stays. A table that was renamed and then renamed back, with no entry in between, goes unnoticed, and another may be taken for it.
+
+Earlier releases saved less. A change of inputs from before days could be kept has kept none, a correction keeps nothing for a link that an earlier release removed, and a removal from before there were notices has none.
 
 NOTES.md has the rules, and what was decided where the spec is silent.
 
