@@ -1,7 +1,7 @@
 import server/access_test { Customer }
 import server/scenarios { TestClient, anonymous }
 import server/two_worlds
-import ../share/days { feb }
+import ../share/days { feb_2027 }
 import ./account { joined, signed_in }
 import ./backfills { Choice }
 import ./catalog { table_of }
@@ -29,7 +29,7 @@ test "each route keeps users apart" with scenarios {
 
 // The tests below can't make up a backfill's arguments.
 fn try_backfill(outsider: TestClient, table_id: Text) {
-  choices = Map.of([table_id], id => (copy id, Choice { days: [feb(1, 1)], seen: [] }))
+  choices = Map.of([table_id], id => (copy id, Choice { days: [feb_2027(1, 1)], seen: [] }))
   _ = outsider.post_call(Server.backfills.record(choices))
 }
 
@@ -59,7 +59,7 @@ test "not even an admin can tell what someone follows" with scenarios {
       outsiders: [copy admin, bo],
       () => ann.post_call(Server.following.set_followed(costs, true)),
     )
-    _ = warn(admin, costs, feb(9, 9))
+    _ = warn(admin, costs, feb_2027(9, 9))
     try_backfill(admin, costs)
   })
 }
@@ -133,7 +133,7 @@ fn set_up_users(name: Str) -> Customer {
 // Sends the calls whose arguments the test can't make up.
 fn fill_board(engineer: TestClient, name: Str) {
   source = engineer.send(Server.tables.add(table_of("source {name}")))
-  _ = warn(engineer, source, feb(9, 9))
+  _ = warn(engineer, source, feb_2027(9, 9))
   report = table_of("report {name}", [(source, :rolling(7)), (source, :monthly)])
   relink(engineer, engineer.send(Server.tables.add(report)), [
     (source, :daily),

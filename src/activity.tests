@@ -1,11 +1,10 @@
 import test_tabs { css }
 import server/scenarios
-import ../share/days { feb }
+import ../share/days { feb_2026, feb_2027 }
 import ./account { joined }
 import ./backfills { Warehouse, all_bad_days }
 import ./board { open_table }
 import ./example { id_of, with_example }
-import ./kept_days { feb_2026 }
 import ./main { play }
 import ./rebuilds { rebuild }
 import ./tables { remove_table }
@@ -16,7 +15,10 @@ with scenarios, test_tabs
 test "a table's history says what each rebuild cleared, and what was held back" {
   play(() => {
     eve = with_example()
-    for name in ["shipments", "freight_costs"] { _ = rebuild(eve, id_of(eve, name), feb(12, 25)) }
+    for name in ["shipments", "freight_costs"] {
+      _ = rebuild(eve, id_of(eve, name), feb_2027(12, 25))
+    }
+
     tab = open_table(eve, "freight_costs")
     expect tab.texts(css(".history p"))
       == ["Admin rebuilt Feb 12–25 in freight_costs", "Admin listed freight_costs"]

@@ -2,13 +2,12 @@
 import random
 import test_tabs { BrowserTab, css }
 import server/scenarios { wait }
-import ../share/days { span }
+import ../share/days { feb_2026, span }
 import ../share/draws { Draw }
 import ./account { joined, signed_in }
 import ./activity
 import ./backfills { Warehouse, as_warned }
 import ./catalog { table_of }
-import ./kept_days { feb_2026 }
 import ./main { play }
 import ./rebuilds { rebuild }
 import ./tables { relink }

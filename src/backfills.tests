@@ -1,12 +1,11 @@
 // Backfills, as the server sees them. Dates are in February 2026.
 import tasks
 import server/scenarios { TestClient, anonymous, kill, start }
-import ../share/days { span }
+import ../share/days { feb_2026, span }
 import ./account { joined, signed_in }
 import ./activity
 import ./board
 import ./catalog { table_of }
-import ./kept_days { feb_2026 }
 import ./main { play }
 import ./people { invited }
 import ./tables { relink, remove_table }

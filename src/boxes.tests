@@ -3,13 +3,12 @@ import calls { Edit }
 import random { Rng }
 import test_tabs { BoundingBox, BrowserTab, css }
 import server/scenarios { TestClient, becomes_true }
-import ../share/days { Span, date }
+import ../share/days { Span, date, feb_2026 }
 import ../share/draws { Draw }
 import ./account { signed_in }
 import ./board
 import ./catalog { Kind, Table, table_of }
 import ./following
-import ./kept_days { feb_2026 }
 import ./main { play }
 import ./tables
 import ./warnings { warn }

@@ -1,12 +1,12 @@
 // What a correction of inputs takes away, after other changes. Dates are in February 2026.
 import test_tabs { css }
 import server/scenarios { TestClient }
+import ../share/days { feb_2026 }
 import ./account { signed_in }
 import ./activity
 import ./backfills { all_bad_days }
 import ./board
 import ./catalog { table_of }
-import ./kept_days { feb_2026 }
 import ./main { play }
 import ./people { invited }
 import ./rebuilds { rebuild }

@@ -1,5 +1,5 @@
 import server/scenarios { TestClient }
-import ../share/days { feb, span }
+import ../share/days { feb_2027, span }
 import ./account { signed_in }
 import ./board { bad_days }
 import ./main { play }
@@ -21,7 +21,8 @@ test "the example has reports that are clean, and others that are bad" with scen
   play(() => {
     admin = with_example()
     expect bad_days(admin, id_of(admin, "On-Time Delivery")).is_empty()
-    expect bad_days(admin, id_of(admin, "Carrier Scorecard")) == [feb(11, 16), feb(23, 27)]
+    expect bad_days(admin, id_of(admin, "Carrier Scorecard"))
+      == [feb_2027(11, 16), feb_2027(23, 27)]
     expect bad_days(admin, id_of(admin, "Truck Utilization")) == [span("2027-02-23", "2027-03-03")]
   })
 }

@@ -1,7 +1,7 @@
 import random
 import test_tabs { css }
 import server/scenarios { TestClient, becomes_true, kill, start, wait }
-import ../share/days { feb }
+import ../share/days { feb_2027 }
 import ./account { joined, signed_in }
 import ./board
 import ./catalog { table_of }
@@ -62,7 +62,7 @@ test "a screen that's left open shows a new warning, and a new day" with scenari
     wait(14h + 50m)
     tab = joined("ann").open_tab("/")
     tab.click("Follow On-Time Delivery")
-    _ = warn(admin, id_of(admin, "gps_pings"), feb(1, 1))
+    _ = warn(admin, id_of(admin, "gps_pings"), feb_2027(1, 1))
     expect becomes_true(15s, () => tab.texts(css(".bad-days")) == ["Feb 1–14"])
     expect tab.texts(css("hgroup p")) == ["The one that you follow has bad days."]
     expect tab.texts(css(".ends small")) == ["Jan 31", "Today"]
@@ -139,7 +139,7 @@ fn check_first_screens(seed: Int) {
         chosen[who].retain(other => other != at)
       }
       (5, :clean | :bad) => {
-        _ = warn(eve, ids[at], feb(9, 9))
+        _ = warn(eve, ids[at], feb_2027(9, 9))
         fates[at] = :bad
       }
       (6 | 7, :clean | :bad) => {

@@ -1,13 +1,13 @@
 // What part of a diagram is in its frame, and how large, as Chromium draws it.
 import test_tabs { BoundingBox, BrowserTab, css }
 import server/scenarios { TestClient, becomes_true, wait }
+import ../share/days { feb_2026 }
 import ../share/draws { Draw }
 import ./account { joined, signed_in }
 import ./boxes { is_inside, laptop, open_at, phone }
 import ./catalog { table_of }
 import ./example { id_of, with_example }
 import ./following
-import ./kept_days { feb_2026 }
 import ./main { play }
 import ./rebuilds { rebuild }
 import ./tables { relink, remove_table }

@@ -1,4 +1,4 @@
-import ../share/days { feb }
+import ../share/days { feb_2027 }
 
 test "a change of inputs that the first release saved keeps no days, and isn't a correction" {
   sources: List<Source> = [Source { name: "New", draw: :rolling(7) }]
@@ -15,7 +15,17 @@ test "a change of inputs that the first release saved keeps no days, and isn't a
 }
 
 test "a rebuild that was saved with one run of days has just that run, and isn't in a backfill" {
-  saved = RebuildV1 { days: feb(9, 12), cleared: [feb(9, 9)], held: [feb(11, 12)], note: "Job 1" }
-  expect Rebuild.upgrade(saved)
-    == Rebuild { days: [feb(9, 12)], cleared: [feb(9, 9)], held: [feb(11, 12)], note: "Job 1" }
+  saved = RebuildV1 {
+    days: feb_2027(9, 12),
+    cleared: [feb_2027(9, 9)],
+    held: [feb_2027(11, 12)],
+    note: "Job 1",
+  }
+
+  expect Rebuild.upgrade(saved) == Rebuild {
+    days: [feb_2027(9, 12)],
+    cleared: [feb_2027(9, 9)],
+    held: [feb_2027(11, 12)],
+    note: "Job 1",
+  }
 }

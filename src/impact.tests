@@ -1,6 +1,6 @@
 import test_tabs { css }
 import server/scenarios
-import ../share/days { feb }
+import ../share/days { feb_2027 }
 import ./account { joined, signed_in }
 import ./catalog { table_of }
 import ./example { with_example }
@@ -43,8 +43,8 @@ test "a bar is split into the days that are still bad and those that were rebuil
   play(() => {
     eve = signed_in("admin")
     id = eve.send(Server.tables.add(table_of("weights")))
-    number = warn(eve, id, feb(11, 20))
-    _ = rebuild(eve, id, feb(1, 13))
+    number = warn(eve, id, feb_2027(11, 20))
+    _ = rebuild(eve, id, feb_2027(1, 13))
     tab = eve.open_tab("/warnings/{number}")
     expect tab.attribute(css(".bar.bad"), "style") == "left: 30%; width: 70%;"
     expect tab.attribute(css(".bar:not(.bad)"), "style") == "left: 0%; width: 30%;"

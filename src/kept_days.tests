@@ -3,7 +3,7 @@ import calls { Edit }
 import tasks
 import test_tabs { css }
 import server/scenarios { TestClient, kill, start, wait }
-import ../share/days { Span, span }
+import ../share/days { feb_2026 }
 import ./account { joined, signed_in }
 import ./activity
 import ./board
@@ -16,10 +16,6 @@ import ./tables { relink, remove_table }
 import ./warnings { warn }
 
 with scenarios
-
-pub fn feb_2026(first: Int, last: Int) -> Span {
-  span("2026-02-{first.zero_pad(2)}", "2026-02-{last.zero_pad(2)}")
-}
 
 // Shipments is a daily copy of Old, Weekly is a 7-day window on Shipments, and Monthly is its
 // monthly total. Nothing draws on New. The warning is about February 10 in Old.

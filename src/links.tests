@@ -1,7 +1,7 @@
 // Where the page's links lead.
 import test_tabs { BrowserTab, css }
 import server/scenarios { TestClient, anonymous }
-import ../share/days { feb }
+import ../share/days { feb_2027 }
 import ./account { joined, signed_in }
 import ./example { id_of, with_example }
 import ./following
@@ -145,8 +145,8 @@ test "every link still does once tables have been removed, and from a screen tha
     Depot { eve, old_source, new_source, shipments, weekly, monthly, .. } =
       Depot(signed_in("admin"))
     for id in [old_source, weekly, monthly] { eve.send(Server.following.set_followed(id, true)) }
-    _ = warn(eve, weekly, feb(3, 3), "Weekly was late")
-    eve.send(Server.warnings.withdraw(warn(eve, new_source, feb(4, 4)), "It was right."))
+    _ = warn(eve, weekly, feb_2027(3, 3), "Weekly was late")
+    eve.send(Server.warnings.withdraw(warn(eve, new_source, feb_2027(4, 4)), "It was right."))
     relink(eve, shipments, [])
     for id in [old_source, new_source, weekly] { remove_table(eve, id) }
 

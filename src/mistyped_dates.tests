@@ -2,12 +2,11 @@
 // Chromium, whose date fields have parts.
 import test_tabs { BrowserTab, css }
 import server/scenarios { wait }
-import ../share/days { Span, span }
+import ../share/days { Span, feb_2026, span }
 import ./activity
 import ./backfill_form { press }
 import ./board { bad_days }
 import ./corrections { Yard }
-import ./kept_days { feb_2026 }
 import ./main { play }
 import ./warnings { warn }
 

@@ -1,10 +1,10 @@
 // A colleague changes the board while a backfill's form is open, or while its press is on its way.
 import test_tabs { BrowserTab, css }
 import server/scenarios { becomes_true, wait }
+import ../share/days { feb_2026 }
 import ./account { end_sessions, sign_in_by_form }
 import ./backfill_form { backfill_count, first_rows, form_for_warning, press, read, rows }
 import ./backfills { Warehouse, as_warned }
-import ./kept_days { feb_2026 }
 import ./main { play }
 import ./rebuilds { rebuild }
 import ./tables { relink, remove_table }

@@ -3,7 +3,7 @@
 import calls { Edit }
 import test_tabs { BrowserTab }
 import server/scenarios { TestClient, becomes_true, kill, start, wait }
-import ../share/days { feb }
+import ../share/days { feb_2027 }
 import ./account { end_sessions, sign_in_by_form, signed_in }
 import ./catalog { Table, table_of }
 import ./main { play }
@@ -21,14 +21,14 @@ data Desk { decision: Decision, tab: BrowserTab, colleague: TestClient, table_id
 fn Desk.open(decision: Decision) -> Desk {
   (colleague, (eve, _)) = (signed_in("admin"), invited("eve", :engineer))
   table_id = colleague.send(Server.tables.add(table_of("weights")))
-  _ = warn(colleague, table_id, feb(9, 12))
+  _ = warn(colleague, table_id, feb_2027(9, 12))
   screen = if decision is :rebuild { "rebuild" } else { "edit" }
   Desk { decision, tab: eve.open_tab("/tables/{table_id}/{screen}"), colleague, table_id }
 }
 
 fn Desk.change(self, then_wait: Duration = 15s) {
   match @decision {
-    :rebuild => _ = warn(@colleague, @table_id, feb(10, 10), "Rows are doubled")
+    :rebuild => _ = warn(@colleague, @table_id, feb_2027(10, 10), "Rows are doubled")
     :removal => {
       saved = @colleague.send(Server.tables.details(@table_id))
       changed = Table { ..saved, description: "{saved.description} Still in use." }

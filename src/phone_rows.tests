@@ -1,15 +1,15 @@
 // Rows that have a table's name and its days, on a phone.
 import test_tabs { BoundingBox, BrowserTab, css }
 import server/scenarios { wait }
+import ../share/days { feb_2026 }
 import ./account { signed_in }
 import ./backfill_form { press }
 import ./backfills { Warehouse }
+import ./board
 import ./boxes { Freight, freight_names, open_at, phone, stem }
 import ./catalog { table_of }
 import ./example { id_of }
-import ./board
 import ./following
-import ./kept_days { feb_2026 }
 import ./main { play }
 import ./open_backfills { is_stopped_for, overtake }
 import ./tables { relink }

@@ -3,6 +3,7 @@ import calls { Edit }
 import random
 import test_tabs { css }
 import server/scenarios { TestClient, kill, start, wait }
+import ../share/days { feb_2026 }
 import ./account { signed_in }
 import ./activity
 import ./backfill_form { press }
@@ -13,7 +14,6 @@ import ./corrections { Yard }
 import ./following
 import ./history { Relink }
 import ./impact
-import ./kept_days { feb_2026 }
 import ./main { play }
 import ./open_backfills { is_stopped_for }
 import ./rebuilds { rebuild }

@@ -1,9 +1,9 @@
 // An engineer leaves a backfill's form and comes back, or its press is lost on the way.
 import test_tabs { BrowserTab, css }
 import server/scenarios { wait }
+import ../share/days { feb_2026 }
 import ./backfill_form { backfill_count, first_rows, form_for_board, press, rows }
 import ./backfills { Warehouse }
-import ./kept_days { feb_2026 }
 import ./main { play }
 import ./open_backfills { all_ticked, is_stopped_for, overtake }
 import ./warnings { warn }

@@ -2,7 +2,7 @@
 // anything that they typed is back, it's the same form. Otherwise it's a new one.
 import test_tabs { BrowserTab, css }
 import server/scenarios { TestClient, wait }
-import ../share/days { feb }
+import ../share/days { feb_2027 }
 import ./account { signed_in }
 import ./board { bad_days }
 import ./catalog { table_of }
@@ -22,7 +22,7 @@ data Visit { eve: TestClient, raj: TestClient, table_id: Text, tab: BrowserTab }
 fn Visit.open(typing: Typing) -> Visit {
   (raj, (eve, _)) = (signed_in("admin"), invited("eve", :engineer))
   table_id = raj.send(Server.tables.add(table_of("Weights")))
-  _ = warn(raj, table_id, feb(9, 12))
+  _ = warn(raj, table_id, feb_2027(9, 12))
   tab = eve.open_tab("/rebuilds")
   tab.click("Record a rebuild of Weights")
   match typing {
@@ -39,7 +39,7 @@ fn Visit.open(typing: Typing) -> Visit {
 
 // The colleague's warning widens the days that a new form suggests, at both ends.
 fn Visit.warn(self) {
-  _ = warn(@raj, @table_id, feb(8, 13), "Rows are doubled")
+  _ = warn(@raj, @table_id, feb_2027(8, 13), "Rows are doubled")
   wait(5s)
 }
 
@@ -94,7 +94,7 @@ test "a form comes back whole and stops one press, or else is new and stops none
     expect not visit.press()
     visit.leave_and_return(way, _ => {})
     expect visit.entries() == as_pressed and visit.press()
-    expect days.covers(bad_days(visit.raj, visit.table_id), feb(13, 13).first)
+    expect days.covers(bad_days(visit.raj, visit.table_id), feb_2027(13, 13).first)
   })
 }
 

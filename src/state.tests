@@ -1,6 +1,6 @@
 // These tests break each rule in `State.rules` on purpose. The mutations never do, so nothing else
 // would notice if a rule were weakened or removed.
-import ../share/days { feb }
+import ../share/days { feb_2027 }
 import ./catalog { table_of }
 import ./history { Rebuild, Warning }
 
@@ -37,7 +37,7 @@ fn entry_by(author_id: Str, table_id: Str, event: Event) -> Entry {
 }
 
 fn warning_by(author_id: Str) -> Entry {
-  entry_by(author_id, "a", :warned(Warning { days: feb(9, 9), title: "Wrong" }))
+  entry_by(author_id, "a", :warned(Warning { days: feb_2027(9, 9), title: "Wrong" }))
 }
 
 test "no table is built from itself, or from one that isn't listed" {
@@ -73,15 +73,27 @@ fn may_record(rebuild: Rebuild) -> Bool {
 }
 
 test "a rebuild only counts for days whose inputs were clean" {
-  expect may_record(Rebuild { days: [feb(1, 28)], cleared: [], held: [feb(9, 10)] })
-  expect not may_record(Rebuild { days: [feb(1, 28)], cleared: [], held: [feb(9, 9)] })
-  expect not may_record(Rebuild { days: [feb(1, 28)], cleared: [feb(10, 10)], held: [feb(9, 10)] })
+  expect may_record(Rebuild { days: [feb_2027(1, 28)], cleared: [], held: [feb_2027(9, 10)] })
+  expect not may_record(Rebuild { days: [feb_2027(1, 28)], cleared: [], held: [feb_2027(9, 9)] })
+  expect not may_record(Rebuild {
+    days: [feb_2027(1, 28)],
+    cleared: [feb_2027(10, 10)],
+    held: [feb_2027(9, 10)],
+  })
 }
 
 test "each of several rebuilds in one change is judged by those that came before it" {
   (input, output) = (
-    entry_by("ann", "a", :rebuilt(Rebuild { days: [feb(9, 9)], cleared: [feb(9, 9)], held: [] })),
-    entry_by("ann", "b", :rebuilt(Rebuild { days: [feb(9, 10)], cleared: [feb(9, 10)], held: [] })),
+    entry_by("ann", "a", :rebuilt(Rebuild {
+      days: [feb_2027(9, 9)],
+      cleared: [feb_2027(9, 9)],
+      held: [],
+    })),
+    entry_by("ann", "b", :rebuilt(Rebuild {
+      days: [feb_2027(9, 10)],
+      cleared: [feb_2027(9, 10)],
+      held: [],
+    })),
   )
 
   is_input_first = each(true, false)

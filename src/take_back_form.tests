@@ -1,11 +1,11 @@
 // Taking back a rebuild through the page, on the board that backfills.tests sets up.
 import test_tabs { BrowserTab, css }
 import server/scenarios { becomes_true, kill, start, wait }
+import ../share/days { feb_2026 }
 import ./account { joined }
 import ./backfill_form { read }
 import ./backfills { Warehouse }
 import ./following
-import ./kept_days { feb_2026 }
 import ./main { play }
 import ./tables { remove_table }
 import ./take_backs { backfilled, downstream, rebuilt, take_back, take_back_count }

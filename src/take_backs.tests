@@ -1,6 +1,7 @@
 // Taking back a rebuild, as the server sees it. Dates are in February 2026.
 import tasks
 import server/scenarios { TestClient, anonymous, kill, start }
+import ../share/days { feb_2026 }
 import ./account { joined }
 import ./activity
 import ./backfills { Warehouse, all_bad_days }
@@ -9,7 +10,6 @@ import ./catalog { table_of }
 import ./damage { Mark }
 import ./history { Event, Relink, Warning }
 import ./impact
-import ./kept_days { feb_2026 }
 import ./main { play }
 import ./rebuilds { rebuild }
 import ./tables { relink, remove_table }

@@ -1,6 +1,6 @@
 import test_tabs { css }
 import server/scenarios { TestClient, kill, start, wait }
-import ../share/days { date, feb, span }
+import ../share/days { date, feb_2027, span }
 import ./account { joined, signed_in }
 import ./board { bad_days }
 import ./catalog { table_of }
@@ -23,8 +23,8 @@ test "an analyst sees a warning's days widen from table to table" {
   play(() => {
     (eve, ann) = (signed_in("admin"), joined("ann"))
     Chain { weights, loads, costs } = add_chain(eve)
-    _ = warn(eve, weights, feb(27, 27))
-    expect bad_days(ann, weights) == [feb(27, 27)]
+    _ = warn(eve, weights, feb_2027(27, 27))
+    expect bad_days(ann, weights) == [feb_2027(27, 27)]
     expect bad_days(ann, loads) == [span("2027-02-27", "2027-03-01")]
     expect bad_days(ann, costs) == [span("2027-02-01", "2027-03-31")]
   })
@@ -34,13 +34,13 @@ test "an earlier warning follows the links as they are now" {
   play(() => {
     eve = signed_in("admin")
     Chain { weights, loads, .. } = add_chain(eve)
-    _ = warn(eve, weights, feb(9, 9))
+    _ = warn(eve, weights, feb_2027(9, 9))
     late = eve.send(Server.tables.add(table_of("late", [(loads, :rolling(2))])))
-    expect bad_days(eve, late) == [feb(9, 12)]
+    expect bad_days(eve, late) == [feb_2027(9, 12)]
     relink(eve, loads, [], is_correction: true)
     expect bad_days(eve, late).is_empty()
     relink(eve, loads, [(weights, :daily)])
-    expect bad_days(eve, late) == [feb(9, 10)]
+    expect bad_days(eve, late) == [feb_2027(9, 10)]
   })
 }
 
@@ -48,10 +48,10 @@ test "a false alarm is withdrawn once, and leaves the other warnings" {
   play(() => {
     eve = signed_in("admin")
     Chain { weights, loads, .. } = add_chain(eve)
-    false_alarm = warn(eve, weights, feb(9, 9))
-    _ = warn(eve, weights, feb(10, 10))
+    false_alarm = warn(eve, weights, feb_2027(9, 9))
+    _ = warn(eve, weights, feb_2027(10, 10))
     eve.send(Server.warnings.withdraw(false_alarm, "It was fine"))
-    expect bad_days(eve, loads) == [feb(10, 12)]
+    expect bad_days(eve, loads) == [feb_2027(10, 12)]
     expect eve.send(Server.warnings.withdraw(false_alarm, "Again")) fails e
       and e.message == "Admin has already withdrawn this warning."
     expect eve.send(Server.warnings.withdraw(1, "It's a listing")) fails e and e.kind is :not_found
@@ -74,7 +74,7 @@ test "a warning needs days that have begun, in order, of a table that's listed" 
     _ = warn(eve, costs, tomorrow)
 
     remove_table(eve, costs)
-    expect warn(eve, costs, feb(9, 9)) fails e and e.kind is :not_found
+    expect warn(eve, costs, feb_2027(9, 9)) fails e and e.kind is :not_found
     expect eve.send(Server.board.current()).tables.all(table => table.bad.is_empty())
   })
 }
@@ -83,8 +83,8 @@ test "an analyst can't post or withdraw a warning" {
   play(() => {
     (eve, ann) = (signed_in("admin"), joined("ann"))
     weights = add_chain(eve).weights
-    number = warn(eve, weights, feb(9, 9))
-    expect warn(ann, weights, feb(9, 9)) fails e and e.kind is :forbidden
+    number = warn(eve, weights, feb_2027(9, 9))
+    expect warn(ann, weights, feb_2027(9, 9)) fails e and e.kind is :forbidden
     expect ann.send(Server.warnings.withdraw(number, "No")) fails e and e.kind is :forbidden
   })
 }
