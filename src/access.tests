@@ -4,13 +4,14 @@ import server/two_worlds
 import ../share/days { feb_2027 }
 import ./account { joined, signed_in }
 import ./backfills { Choice }
-import ./catalog { table_of }
-import ./main { play }
-import ./people { invited }
-import ./tables { add_chain, relink, remove_table }
-import ./warnings { warn }
 import ./board
 import ./following
+import ./helpers/boards { add_chain }
+import ./helpers/requests { add_table, relink, remove_table, warn }
+import ./helpers/rows { table_of }
+import ./main { play }
+import ./people { invited }
+import ./tables
 
 // This fails if a user can see or change what's another's, or use what's only for staff. It finds
 // each export by itself. If the app is meant to share
@@ -88,7 +89,7 @@ test "nor can they tell what someone followed on a board that has been emptied" 
   set_time_limit(5m)
   two_worlds.run(play, worlds => {
     (admin, ann) = (signed_in("admin"), joined("ann"))
-    costs = admin.send(Server.tables.add(table_of("Costs")))
+    costs = add_table(admin, "Costs")
     _ = worlds.secretly(
       owner: ann,
       outsiders: [copy admin],
@@ -132,7 +133,7 @@ fn set_up_users(name: Str) -> Customer {
 
 // Sends the calls whose arguments the test can't make up.
 fn fill_board(engineer: TestClient, name: Str) {
-  source = engineer.send(Server.tables.add(table_of("source {name}")))
+  source = add_table(engineer, "source {name}")
   _ = warn(engineer, source, feb_2027(9, 9))
   report = table_of("report {name}", [(source, :rolling(7)), (source, :monthly)])
   relink(engineer, engineer.send(Server.tables.add(report)), [

@@ -2,13 +2,11 @@ import test_tabs { css }
 import server/scenarios
 import ../share/days { feb_2026, feb_2027 }
 import ./account { joined }
-import ./backfills { Warehouse, all_bad_days }
-import ./board { open_table }
-import ./example { id_of, with_example }
+import ./backfills { Warehouse }
+import ./helpers/boards { with_example }
+import ./helpers/requests { all_bad_days, history_page, id_of, rebuild, remove_table, warn }
+import ./helpers/tabs { open_table }
 import ./main { play }
-import ./rebuilds { rebuild }
-import ./tables { remove_table }
-import ./warnings { warn }
 
 with scenarios, test_tabs
 
@@ -83,7 +81,7 @@ test "a backfill takes one place on a page of the history, wherever the page end
     _ = eve.send(Server.backfills.record(all_bad_days(eve)))
     later = each(18..=20)
     for _ in 0..later { _ = warn(eve, rates, feb_2026(1, 1)) }
-    newest = eve.send(Server.activity.page(none, ""))
+    newest = history_page(eve)
     older = eve.send(Server.activity.page(none, newest.next else ""))
     all = newest.happenings + older.happenings
     expect newest.happenings.size == 20 and all.size == later + 1 + 7

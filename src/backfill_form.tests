@@ -5,13 +5,10 @@ import server/scenarios { wait }
 import ../share/days { feb_2026, span }
 import ../share/draws { Draw }
 import ./account { joined, signed_in }
-import ./activity
 import ./backfills { Warehouse, as_warned }
-import ./catalog { table_of }
+import ./helpers/requests { add_table, history_page, rebuild, relink, warn }
+import ./helpers/tabs { read }
 import ./main { play }
-import ./rebuilds { rebuild }
-import ./tables { relink }
-import ./warnings { warn }
 
 with scenarios, test_tabs
 
@@ -23,11 +20,6 @@ pub fn form_for_board(house: Warehouse) -> BrowserTab {
   tab = house.eve.open_tab("/rebuilds")
   tab.click("Record a backfill")
   tab
-}
-
-// Leaves out the year.
-pub fn read(tab: BrowserTab, selector: Str) -> List<Text> {
-  tab.texts(css(selector)).map(text => text.replace(" 2026", ""))
 }
 
 pub fn rows(tab: BrowserTab) -> List<Text> {
@@ -55,8 +47,7 @@ fn record_all(tab: BrowserTab) {
 }
 
 pub fn backfill_count(house: Warehouse) -> Int {
-  house.colleague.send(Server.activity.page(none, "")).happenings
-    .count(it => it.backfill is not none)
+  history_page(house.colleague).happenings.count(it => it.backfill is not none)
 }
 
 test "one press clears a warning from every table, and is recorded once" {
@@ -274,7 +265,7 @@ fn check_forecasts(seed: Int) {
       }
     }
 
-    ids.push(eve.send(Server.tables.add(table_of("t{number}", sources))))
+    ids.push(add_table(eve, "t{number}", sources))
   }
 
   for day in [5, 10, 11, 20] {

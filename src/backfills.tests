@@ -3,13 +3,11 @@ import tasks
 import server/scenarios { TestClient, anonymous, kill, start }
 import ../share/days { feb_2026, span }
 import ./account { joined, signed_in }
-import ./activity
 import ./board
-import ./catalog { table_of }
+import ./helpers/requests { add_table, all_bad_days, history_page, relink, remove_table, warn }
 import ./main { play }
 import ./people { invited }
-import ./tables { relink, remove_table }
-import ./warnings { warn }
+import ./warnings
 
 with scenarios
 
@@ -29,12 +27,12 @@ pub data Warehouse {
 
 pub fn Warehouse.new() -> Warehouse {
   (colleague, (eve, _)) = (signed_in("admin"), invited("eve", :engineer))
-  raw = eve.send(Server.tables.add(table_of("Raw")))
-  rates = eve.send(Server.tables.add(table_of("Rates")))
-  daily = eve.send(Server.tables.add(table_of("Daily", [(raw, :daily)])))
-  weekly = eve.send(Server.tables.add(table_of("Weekly", [(daily, :rolling(7))])))
-  monthly = eve.send(Server.tables.add(table_of("Monthly", [(daily, :monthly)])))
-  costs = eve.send(Server.tables.add(table_of("Costs", [(daily, :daily), (rates, :daily)])))
+  raw = add_table(eve, "Raw")
+  rates = add_table(eve, "Rates")
+  daily = add_table(eve, "Daily", [(raw, :daily)])
+  weekly = add_table(eve, "Weekly", [(daily, :rolling(7))])
+  monthly = add_table(eve, "Monthly", [(daily, :monthly)])
+  costs = add_table(eve, "Costs", [(daily, :daily), (rates, :daily)])
   warning = warn(colleague, raw, feb_2026(10, 12), "Wrong weights")
   Warehouse { eve, colleague, raw, rates, daily, weekly, monthly, costs, warning }
 }
@@ -58,14 +56,6 @@ pub fn Warehouse.bad(self) -> Text {
 }
 
 pub const as_warned = "Raw 10–12, Daily 10–12, Weekly 10–18, Monthly 1–28, Costs 10–12"
-
-// Returns what a form would send if it were opened now and all ticked, though with the inputs last.
-pub fn all_bad_days(engineer: TestClient) -> Choices {
-  tables = engineer.send(Server.board.current()).tables.filter(table => not table.bad.is_empty())
-  Map.of(tables.reversed(), table => {
-    (copy table.id, Choice { days: table.bad, seen: table.causes.map(cause => cause.warning) })
-  })
-}
 
 test "a backfill goes inputs first, whatever order it's sent in, and lasts through a restart" {
   play(() => {
@@ -124,7 +114,7 @@ test "a refusal saves nothing, and names every new warning and removed table" {
     late = warn(colleague, daily, feb_2026(12, 12), "Late file")
     _ = warn(colleague, weekly, feb_2026(1, 1), "About another day")
     for id in [copy costs, copy monthly] { remove_table(colleague, id) }
-    before = eve.send(Server.activity.page(none, ""))
+    before = history_page(eve)
 
     named = Surprises {
       removed: [costs, monthly],
@@ -139,7 +129,7 @@ test "a refusal saves nothing, and names every new warning and removed table" {
       and e.message.starts_with(
         "Nothing was recorded. “Bad formula” has reached Weekly. “Late file” has reached Daily, Weekly. Costs has been removed. Monthly has been removed. If"
       )
-    expect eve.send(Server.activity.page(none, "")) == before
+    expect history_page(eve) == before
   })
 }
 

@@ -1,29 +1,17 @@
-import test_tabs { BrowserTab, css }
-import server/scenarios { TestClient, anonymous, becomes_true }
+import test_tabs { css }
+import server/scenarios { anonymous, becomes_true }
 import ../share/days { span }
 import ./account { joined, signed_in }
-import ./catalog { table_of }
-import ./example { id_of, with_example }
+import ./helpers/boards { with_example }
+import ./helpers/requests { add_table, id_of, warn }
+import ./helpers/tabs { open_table }
 import ./main { play }
-import ./warnings { warn }
-import ./tables
-
-pub fn listed_table(reader: TestClient, id: Str) -> ListedTable {
-  tables = reader.send(Server.board.current()).tables
-  tables.first_where(table => table.id == id) else panic("it isn't listed")
-}
-
-pub fn bad_days(reader: TestClient, id: Str) -> List<Span> { listed_table(reader, id).bad }
 
 test "a new board is empty, and a visitor can't see it" with scenarios, test_tabs {
   play(() => {
     expect joined("ann").open_tab("/tables").is_visible("No tables are listed yet.")
     expect anonymous().send(Server.board.current()) fails e and e.kind is :signed_out
   })
-}
-
-pub fn open_table(reader: TestClient, name: Str) -> BrowserTab {
-  reader.open_tab("/tables/{id_of(reader, name)}")
 }
 
 test "the list of tables gives each one's bad days" with scenarios, test_tabs {
@@ -84,10 +72,10 @@ test "a table's diagram has just what's upstream and downstream of it" with scen
 test "where two links cross, neither's label hides the other's" with scenarios, test_tabs {
   play(() => {
     eve = signed_in("admin")
-    orders = eve.send(Server.tables.add(table_of("orders")))
-    loads = eve.send(Server.tables.add(table_of("loads")))
-    _ = eve.send(Server.tables.add(table_of("Revenue", [(orders, :daily), (loads, :rolling(7))])))
-    _ = eve.send(Server.tables.add(table_of("Costs", [(orders, :monthly), (loads, :daily)])))
+    orders = add_table(eve, "orders")
+    loads = add_table(eve, "loads")
+    _ = add_table(eve, "Revenue", [(orders, :daily), (loads, :rolling(7))])
+    _ = add_table(eve, "Costs", [(orders, :monthly), (loads, :daily)])
 
     tab = eve.open_tab("/diagram")
     levels = ["7-day window", "monthly total"].map(label => {

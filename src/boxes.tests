@@ -1,17 +1,18 @@
 // What a diagram's boxes say, as Chromium draws them.
 import calls { Edit }
 import random { Rng }
-import test_tabs { BoundingBox, BrowserTab, css }
+import test_tabs { BrowserTab, css }
 import server/scenarios { TestClient, becomes_true }
 import ../share/days { Span, date, feb_2026 }
 import ../share/draws { Draw }
 import ./account { signed_in }
 import ./board
-import ./catalog { Kind, Table, table_of }
+import ./catalog { Kind, Table }
 import ./following
+import ./helpers/requests { add_table, warn }
+import ./helpers/tabs { is_inside, laptop, open_at, phone }
 import ./main { play }
 import ./tables
-import ./warnings { warn }
 
 with scenarios, test_tabs
 
@@ -24,31 +25,12 @@ pub data Freight { eve: TestClient, raw: Text, weekly: Text, warning: Int }
 
 pub fn Freight.new() -> Freight {
   eve = signed_in("admin")
-  raw = eve.send(Server.tables.add(table_of("{stem}raw")))
-  daily = eve.send(Server.tables.add(table_of("{stem}daily", [(raw, :daily)])))
-  weekly = eve.send(Server.tables.add(table_of("{stem}weekly", [(daily, :rolling(7))], :report)))
-  _ = eve.send(Server.tables.add(table_of("{stem}monthly", [(daily, :monthly)], :report)))
+  raw = add_table(eve, "{stem}raw")
+  daily = add_table(eve, "{stem}daily", [(raw, :daily)])
+  weekly = add_table(eve, "{stem}weekly", [(daily, :rolling(7))], :report)
+  _ = add_table(eve, "{stem}monthly", [(daily, :monthly)], :report)
   warnings = [1, 10, 20].map(day => warn(eve, raw, feb_2026(day, day)))
   Freight { eve, raw, weekly, warning: warnings[0] }
-}
-
-// Opens an address in a window that already has this width.
-pub fn open_at(reader: TestClient, width: Int, address: Text) -> BrowserTab {
-  tab = reader.open_tab("/account")
-  tab.resize(width, 800)
-  tab.visit(address)
-  tab
-}
-
-pub const phone = 390
-pub const laptop = 1280
-
-// Allows half a pixel for rounding.
-pub fn is_inside(inner: BoundingBox, outer: BoundingBox) -> Bool {
-  inner.x >= outer.x - 0.5
-    and inner.y >= outer.y - 0.5
-    and inner.x + inner.width <= outer.x + outer.width + 0.5
-    and inner.y + inner.height <= outer.y + outer.height + 0.5
 }
 
 fn expect_nothing_cut_or_covered(tab: BrowserTab) {
@@ -72,7 +54,7 @@ test "a box shows its whole name, with a star too, and even if it has 80 charact
 
     eve.send(Server.following.set_followed(weekly, true))
     long_names: List<Text> = ["{"shipment".repeat(10)[1..]}1", "{"shipment".repeat(10)[1..]}2"]
-    for name in long_names { _ = eve.send(Server.tables.add(table_of(name))) }
+    for name in long_names { _ = add_table(eve, name) }
     tab.reload()
     expect tab.texts(css(".box:has(.star) .name")) == ["{stem}weekly"]
     expect tab.texts(css(".box .name")).sorted() == (freight_names + long_names).sorted()
@@ -83,7 +65,7 @@ test "a box shows its whole name, with a star too, and even if it has 80 charact
 test "a box shows whole runs of days, and counts those that it leaves out" {
   play(() => {
     eve = Freight().eve
-    weights = eve.send(Server.tables.add(table_of("Weights")))
+    weights = add_table(eve, "Weights")
     for day in 1..=23 by 2 { _ = warn(eve, weights, feb_2026(day, day)) }
     tab = open_at(eve, laptop, "/diagram")
     expect not tab.overflows_horizontally(css(".box .days"))
@@ -121,7 +103,7 @@ fn draw_board(eve: TestClient, edit rng: Rng) -> Int {
     draws: List<Draw> = [:daily, :daily, :rolling(3), :rolling(366), :monthly]
     sources = rng.sample(ids, min(ids.size, 2)).map(id => (id, draws[rng.below(draws.size)]))
     kind = if rng.chance(0.5) { Kind.report } else { :table }
-    id = eve.send(Server.tables.add(table_of(draw_name(edit rng, number), sources, kind)))
+    id = add_table(eve, draw_name(edit rng, number), sources, kind)
     eve.send(Server.following.set_followed(id, rng.chance(0.5)))
     ids.push(id)
     for _ in 0..rng.below(5) {

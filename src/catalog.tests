@@ -1,10 +1,6 @@
-pub fn table_of(name: TableName, sources: [(Text, Draw)] = [], kind: Kind = :table) -> Table {
-  var inputs = List<Input>()
-  for row, (source_id, draw) in sources { inputs.push(Input { row, source_id, draw }) }
-  Table { name, kind, inputs }
-}
-
 // Each table's id is its name.
+import ./helpers/rows { table_of }
+
 fn order_of(tables: [Table]) -> List<Text>? {
   Catalog.of(Map.of(tables, table => (Text(table.name), copy table)))?.tables.keys()
 }

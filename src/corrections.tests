@@ -3,16 +3,13 @@ import test_tabs { css }
 import server/scenarios { TestClient }
 import ../share/days { feb_2026 }
 import ./account { signed_in }
-import ./activity
-import ./backfills { all_bad_days }
+import ./backfills
 import ./board
-import ./catalog { table_of }
+import ./helpers/requests {
+  add_table, all_bad_days, latest_entry, rebuild, relink, take_back, warn,
+}
 import ./main { play }
 import ./people { invited }
-import ./rebuilds { rebuild }
-import ./tables { relink }
-import ./take_backs { take_back }
-import ./warnings { warn }
 
 with scenarios
 
@@ -30,11 +27,11 @@ pub data Yard {
 
 pub fn Yard.new() -> Yard {
   (_, (eve, _)) = (signed_in("admin"), invited("eve", :engineer))
-  raw = eve.send(Server.tables.add(table_of("Raw")))
-  other = eve.send(Server.tables.add(table_of("Other")))
-  staging = eve.send(Server.tables.add(table_of("Staging", [(raw, :daily)])))
-  daily = eve.send(Server.tables.add(table_of("Daily", [(raw, :daily)])))
-  weekly = eve.send(Server.tables.add(table_of("Weekly", [(daily, :rolling(7))])))
+  raw = add_table(eve, "Raw")
+  other = add_table(eve, "Other")
+  staging = add_table(eve, "Staging", [(raw, :daily)])
+  daily = add_table(eve, "Daily", [(raw, :daily)])
+  weekly = add_table(eve, "Weekly", [(daily, :rolling(7))])
   warning = warn(eve, raw, feb_2026(10, 12), "Wrong weights")
   Yard { eve, raw, other, staging, daily, weekly, warning }
 }
@@ -147,7 +144,7 @@ test "a correction doesn't let a second rebuild stand in for one that was taken 
     Yard { eve, raw, other, staging, .. } = yard
     _ = warn(eve, other, feb_2026(10, 12), "Late file")
     yard.rebuild([raw, staging])
-    first_rebuild = eve.send(Server.activity.page(none, "")).happenings[0].number
+    first_rebuild = latest_entry(eve).number
     yard.rebuild([other, staging])
     take_back(eve, first_rebuild)
     relink(eve, staging, [(raw, :daily), (other, :daily), (yard.daily, :daily)])

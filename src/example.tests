@@ -1,21 +1,9 @@
-import server/scenarios { TestClient }
+import server/scenarios
 import ../share/days { feb_2027, span }
-import ./account { signed_in }
-import ./board { bad_days }
+import ./helpers/boards { with_example }
+import ./helpers/requests { bad_days, id_of }
 import ./main { play }
 import ./people { invited }
-
-// Loads the example, and returns the admin who did. Its Tuesday is February 23.
-pub fn with_example() -> TestClient {
-  admin = signed_in("admin")
-  admin.send(Server.example.load())
-  admin
-}
-
-pub fn id_of(reader: TestClient, name: Str) -> Text {
-  listed = reader.send(Server.board.current()).tables
-  listed.first_where(table => table.name == name)?.id else panic("it isn't listed")
-}
 
 test "the example has reports that are clean, and others that are bad" with scenarios {
   play(() => {

@@ -4,13 +4,12 @@ import server/scenarios { TestClient, becomes_true, kill, start, wait }
 import ../share/days { feb_2027 }
 import ./account { joined, signed_in }
 import ./board
-import ./catalog { table_of }
-import ./example { id_of, with_example }
+import ./helpers/boards { Chain, add_chain, with_example }
+import ./helpers/requests { add_table, id_of, remove_table, warn }
 import ./kept_days { Depot }
 import ./main { play }
 import ./people { invited }
-import ./tables { Chain, add_chain, remove_table }
-import ./warnings { warn }
+import ./warnings
 
 fn followed_names(reader: TestClient) -> List<Text> {
   tables = reader.send(Server.board.current()).tables
@@ -125,7 +124,7 @@ fn check_first_screens(seed: Int) {
   (eve, readers) = (signed_in("admin"), [joined("ann"), joined("bob")])
   tabs = readers.map(reader => reader.open_tab("/"))
   names: List<Text> = ["a", "b", "c", "d"]
-  ids = names.map(name => eve.send(Server.tables.add(table_of(name))))
+  ids = names.map(name => add_table(eve, name))
   var fates = List.filled(ids.size, Fate.clean), chosen = List.filled(readers.size, Set<Int>())
   for _ in 0..24 {
     (who, at) = (rng.below(readers.size), rng.below(ids.size))

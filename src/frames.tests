@@ -4,14 +4,11 @@ import server/scenarios { TestClient, becomes_true, wait }
 import ../share/days { feb_2026 }
 import ../share/draws { Draw }
 import ./account { joined, signed_in }
-import ./boxes { is_inside, laptop, open_at, phone }
-import ./catalog { table_of }
-import ./example { id_of, with_example }
 import ./following
+import ./helpers/boards { with_example }
+import ./helpers/requests { add_table, id_of, rebuild, relink, remove_table, warn }
+import ./helpers/tabs { is_inside, laptop, open_at, phone }
 import ./main { play }
-import ./rebuilds { rebuild }
-import ./tables { relink, remove_table }
-import ./warnings { warn }
 
 with scenarios, test_tabs
 
@@ -97,7 +94,7 @@ fn add_copies(eve: TestClient, layers: Int, rows: Int = 1) -> List<Text> {
   var ids = List<Text>()
   for at in 0..layers * rows {
     sources: List<(Text, Draw)> = if at < rows { [] } else { [(ids[at - rows], :daily)] }
-    ids.push(eve.send(Server.tables.add(table_of("T{at + 1}", sources))))
+    ids.push(add_table(eve, "T{at + 1}", sources))
   }
 
   ids
@@ -232,10 +229,8 @@ test "when a warning brings more tables into a diagram, it stays readable and in
 test "Tab brings each box into view, and paper gets them all" {
   play(() => {
     eve = signed_in("admin")
-    source = eve.send(Server.tables.add(table_of("T0")))
-    for number in 1..=30 {
-      _ = eve.send(Server.tables.add(table_of("T{number}", [(source, :daily)])))
-    }
+    source = add_table(eve, "T0")
+    for number in 1..=30 { _ = add_table(eve, "T{number}", [(source, :daily)]) }
 
     tab = open_at(eve, phone, "/tables/{source}")
     tab.focus(css(frame))

@@ -2,12 +2,9 @@ import test_tabs { css }
 import server/scenarios
 import ../share/days { feb_2027 }
 import ./account { joined, signed_in }
-import ./catalog { table_of }
-import ./example { with_example }
+import ./helpers/boards { with_example }
+import ./helpers/requests { add_table, rebuild, remove_table, warn }
 import ./main { play }
-import ./rebuilds { rebuild }
-import ./tables { remove_table }
-import ./warnings { warn }
 
 with scenarios, test_tabs
 
@@ -42,7 +39,7 @@ test "a warning's screen shows its own days in each table, and no other warning'
 test "a bar is split into the days that are still bad and those that were rebuilt" {
   play(() => {
     eve = signed_in("admin")
-    id = eve.send(Server.tables.add(table_of("weights")))
+    id = add_table(eve, "weights")
     number = warn(eve, id, feb_2027(11, 20))
     _ = rebuild(eve, id, feb_2027(1, 13))
     tab = eve.open_tab("/warnings/{number}")

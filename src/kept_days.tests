@@ -5,15 +5,15 @@ import test_tabs { css }
 import server/scenarios { TestClient, kill, start, wait }
 import ../share/days { feb_2026 }
 import ./account { joined, signed_in }
-import ./activity
 import ./board
-import ./catalog { table_of }
+import ./helpers/requests { add_table, latest_entry, rebuild, relink, remove_table, warn }
+import ./helpers/rows { table_of }
 import ./impact
 import ./main { play }
 import ./people { invited }
-import ./rebuilds { Outcome, rebuild }
-import ./tables { relink, remove_table }
-import ./warnings { warn }
+import ./rebuilds { Outcome }
+import ./tables
+import ./warnings
 
 with scenarios
 
@@ -30,11 +30,11 @@ pub data Depot {
 }
 
 pub fn Depot.new(eve: TestClient) -> Depot {
-  old_source = eve.send(Server.tables.add(table_of("Old")))
-  new_source = eve.send(Server.tables.add(table_of("New")))
-  shipments = eve.send(Server.tables.add(table_of("Shipments", [(old_source, :daily)])))
-  weekly = eve.send(Server.tables.add(table_of("Weekly", [(shipments, :rolling(7))], :report)))
-  monthly = eve.send(Server.tables.add(table_of("Monthly", [(shipments, :monthly)], :report)))
+  old_source = add_table(eve, "Old")
+  new_source = add_table(eve, "New")
+  shipments = add_table(eve, "Shipments", [(old_source, :daily)])
+  weekly = add_table(eve, "Weekly", [(shipments, :rolling(7))], :report)
+  monthly = add_table(eve, "Monthly", [(shipments, :monthly)], :report)
   warning = warn(eve, old_source, feb_2026(10, 10))
   Depot { eve, old_source, new_source, shipments, weekly, monthly, warning }
 }
@@ -129,7 +129,7 @@ test "kept days reach a new table, and outlast a later correction" {
   play(() => {
     depot = Depot(signed_in("admin"))
     depot.move_shipments()
-    _ = depot.eve.send(Server.tables.add(table_of("Digest", [(depot.weekly, :rolling(2))])))
+    _ = add_table(depot.eve, "Digest", [(depot.weekly, :rolling(2))])
     expect depot.bad() == "Digest 10–17, {as_warned}"
     relink(depot.eve, each(depot.shipments, depot.monthly), [], is_correction: true)
     expect depot.bad() == "Digest 10–17, {as_warned}"
@@ -153,7 +153,7 @@ test "if a warning races a move, either all of its days are kept or it stays in 
     })
 
     expect replies.all(reply => reply.status() == 200)
-    was_move_last = eve.send(Server.activity.page(none, "")).happenings[0].event is :relinked(_)
+    was_move_last = latest_entry(eve).event is :relinked(_)
     late = eve.send(Server.impact.list()).first_where(it => it.title == "Late") else never
     expect late.bad_tables == if was_move_last { 4 } else { 1 }
   })

@@ -3,13 +3,13 @@ import test_tabs { BrowserTab, css }
 import server/scenarios { TestClient, anonymous }
 import ../share/days { feb_2027 }
 import ./account { joined, signed_in }
-import ./example { id_of, with_example }
 import ./following
+import ./helpers/boards { with_example }
+import ./helpers/requests { id_of, relink, remove_table, warn }
 import ./impact
 import ./kept_days { Depot }
 import ./main { play }
-import ./tables { relink, remove_table }
-import ./warnings { warn }
+import ./warnings
 
 with scenarios, test_tabs
 

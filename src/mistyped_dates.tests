@@ -3,12 +3,10 @@
 import test_tabs { BrowserTab, css }
 import server/scenarios { wait }
 import ../share/days { Span, feb_2026, span }
-import ./activity
 import ./backfill_form { press }
-import ./board { bad_days }
 import ./corrections { Yard }
+import ./helpers/requests { bad_days, history_page, latest_entry, warn }
 import ./main { play }
-import ./warnings { warn }
 
 with scenarios, test_tabs
 
@@ -127,7 +125,7 @@ fn Form.leave_and_return(self, yard: Yard, edit tab: BrowserTab, way: Way) {
 
 fn expect_nothing_recorded(form: Form, label: Str, slip: Slip, way: Way, is_pressed_first: Bool) {
   yard = Yard()
-  before = yard.eve.send(Server.activity.page(none, ""))
+  before = history_page(yard.eve)
   var tab = yard.eve.open_tab(form.address(yard))
   form.fill_in(tab)
   make_slip(tab, label, slip)
@@ -137,7 +135,7 @@ fn expect_nothing_recorded(form: Form, label: Str, slip: Slip, way: Way, is_pres
   // Nor does it help to pass through the field, or to press again.
   for _ in 0..2 {
     form.press(tab)
-    expect yard.eve.send(Server.activity.page(none, "")) == before
+    expect history_page(yard.eve) == before
     expect tab.attribute(label, "aria-invalid") == "true"
     tab.press_in(label, "tab")
   }
@@ -174,7 +172,7 @@ test "a form comes back and is recorded by one press, if its last day was left b
 
     form.leave_and_return(yard, edit tab, way)
     form.press(tab)
-    latest = yard.eve.send(Server.activity.page(none, "")).happenings[0]
+    latest = latest_entry(yard.eve)
     expect latest.number == yard.warning + 1 and match latest.event {
       :rebuilt(it) => it.days == [feb_2026(10, 12)]
       :warned(it) => it.days == feb_2026(11, if typed.size == 8 { 12 } else { 11 })

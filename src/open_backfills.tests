@@ -3,12 +3,12 @@ import test_tabs { BrowserTab, css }
 import server/scenarios { becomes_true, wait }
 import ../share/days { feb_2026 }
 import ./account { end_sessions, sign_in_by_form }
-import ./backfill_form { backfill_count, first_rows, form_for_warning, press, read, rows }
+import ./backfill_form { backfill_count, first_rows, form_for_warning, press, rows }
 import ./backfills { Warehouse, as_warned }
+import ./helpers/requests { rebuild, relink, remove_table, warn }
+import ./helpers/tabs { read }
 import ./main { play }
-import ./rebuilds { rebuild }
-import ./tables { relink, remove_table }
-import ./warnings { warn }
+import ./warnings
 
 with scenarios, test_tabs
 

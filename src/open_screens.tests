@@ -5,11 +5,10 @@ import test_tabs { BrowserTab }
 import server/scenarios { TestClient, becomes_true, kill, start, wait }
 import ../share/days { feb_2027 }
 import ./account { end_sessions, sign_in_by_form, signed_in }
-import ./catalog { Table, table_of }
+import ./catalog { Table }
+import ./helpers/requests { add_table, latest_entry, warn }
 import ./main { play }
 import ./people { invited }
-import ./warnings { warn }
-import ./activity
 import ./tables
 
 type Decision = rebuild | removal
@@ -20,7 +19,7 @@ data Desk { decision: Decision, tab: BrowserTab, colleague: TestClient, table_id
 
 fn Desk.open(decision: Decision) -> Desk {
   (colleague, (eve, _)) = (signed_in("admin"), invited("eve", :engineer))
-  table_id = colleague.send(Server.tables.add(table_of("weights")))
+  table_id = add_table(colleague, "weights")
   _ = warn(colleague, table_id, feb_2027(9, 12))
   screen = if decision is :rebuild { "rebuild" } else { "edit" }
   Desk { decision, tab: eve.open_tab("/tables/{table_id}/{screen}"), colleague, table_id }
@@ -81,7 +80,7 @@ fn Desk.click(self, is_double: Bool = false) {
 fn Desk.press(self, is_double: Bool = false) -> Bool {
   @click(is_double: is_double)
   wait(2s)
-  @colleague.send(Server.activity.page(none, "")).happenings[0].author == "eve"
+  latest_entry(@colleague).author == "eve"
 }
 
 test "a colleague's change stops one press, whatever has happened to the tab"

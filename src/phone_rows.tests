@@ -6,14 +6,12 @@ import ./account { signed_in }
 import ./backfill_form { press }
 import ./backfills { Warehouse }
 import ./board
-import ./boxes { Freight, freight_names, open_at, phone, stem }
-import ./catalog { table_of }
-import ./example { id_of }
+import ./boxes { Freight, freight_names, stem }
 import ./following
+import ./helpers/requests { add_table, id_of, relink, warn }
+import ./helpers/tabs { open_at, phone }
 import ./main { play }
 import ./open_backfills { is_stopped_for, overtake }
-import ./tables { relink }
-import ./warnings { warn }
 
 with scenarios, test_tabs
 
@@ -119,12 +117,11 @@ test "in a backfill of 301 tables, a name has its row beside its tick box, and a
   set_time_limit(5m)
   play(() => {
     eve = signed_in("admin")
-    source = eve.send(Server.tables.add(table_of("{stem}raw")))
+    source = add_table(eve, "{stem}raw")
     var inputs = List.filled(50, source)
     for layer in 0..6 {
       for i in 0..50 {
-        inputs[i] =
-          eve.send(Server.tables.add(table_of("{stem}{layer}_{i}", [(inputs[i], :daily)])))
+        inputs[i] = add_table(eve, "{stem}{layer}_{i}", [(inputs[i], :daily)])
       }
     }
 

@@ -1,27 +1,18 @@
 import tasks
 import test_tabs { BrowserTab, css }
-import server/scenarios { TestClient, becomes_true, kill, start, wait }
+import server/scenarios { becomes_true, kill, start, wait }
 import ../share/days { date, feb_2027 }
 import ./account { end_sessions, joined, sign_in_by_form, signed_in }
-import ./board { bad_days, listed_table, open_table }
-import ./catalog { table_of }
-import ./example { id_of, with_example }
+import ./helpers/boards { Chain, add_chain, with_example }
+import ./helpers/requests {
+  add_table, bad_days, id_of, listed_table, rebuild, rebuilding, relink, warn,
+}
+import ./helpers/tabs { open_table }
 import ./main { play }
 import ./people { invited }
-import ./tables { Chain, add_chain, relink }
-import ./warnings { warn }
+import ./warnings
 
 with scenarios
-
-// Returns the call that a screen would send if it were opened now.
-fn rebuilding(engineer: TestClient, table_id: Str, rebuilt: Span) -> calls.ExportCall<Outcome> {
-  seen = listed_table(engineer, table_id).causes.map(cause => cause.warning)
-  Server.rebuilds.record(table_id, Seen.of(seen), rebuilt.first_date(), rebuilt.last_date())
-}
-
-pub fn rebuild(engineer: TestClient, table_id: Str, rebuilt: Span) -> Outcome {
-  engineer.send(rebuilding(engineer, table_id, rebuilt))
-}
 
 test "a rebuild clears the days whose inputs are clean, and holds back the rest" {
   play(() => {
@@ -69,7 +60,7 @@ test "a rebuild stops counting if it turns out to have had an input that was bad
   play(() => {
     eve = signed_in("admin")
     weights = add_chain(eve).weights
-    audit = eve.send(Server.tables.add(table_of("audit")))
+    audit = add_table(eve, "audit")
     _ = warn(eve, weights, feb_2027(9, 10))
     _ = rebuild(eve, weights, feb_2027(9, 9))
     _ = rebuild(eve, audit, feb_2027(1, 28))

@@ -1,5 +1,4 @@
 // What a table is called, once it has been renamed or removed.
-import calls { Edit }
 import random
 import test_tabs { css }
 import server/scenarios { TestClient, kill, start, wait }
@@ -9,30 +8,24 @@ import ./activity
 import ./backfill_form { press }
 import ./backfills { Choice }
 import ./board
-import ./catalog { Table, TableName, table_of }
 import ./corrections { Yard }
 import ./following
+import ./helpers/requests {
+  add_table, latest_entry, rebuild, relink, remove_table, rename, take_back, warn,
+}
 import ./history { Relink }
 import ./impact
 import ./main { play }
 import ./open_backfills { is_stopped_for }
-import ./rebuilds { rebuild }
-import ./tables { relink, remove_table }
-import ./take_backs { take_back }
-import ./warnings { warn }
+import ./warnings
 
 with scenarios, test_tabs
-
-pub fn rename(engineer: TestClient, id: Str, name: TableName) {
-  seen = engineer.send(Server.tables.details(id))
-  _ = engineer.send(Server.tables.update(id, Edit.of(seen, Table { ..seen, name })))
-}
 
 test "a renamed table keeps its new name, even once it's removed and another has its old one" {
   play(() => {
     Yard { eve, raw, staging, daily, warning, .. } = Yard()
     rename(eve, raw, "Raw_old")
-    new_raw = eve.send(Server.tables.add(table_of("Raw")))
+    new_raw = add_table(eve, "Raw")
     tab = eve.open_tab("/tables/{daily}")
     expect tab.texts(css(".history small")) == ["Built from Raw_old (daily copy)."]
 
@@ -85,10 +78,6 @@ data Shuffle {
   rebuilds: Map<Int, Text> = Map(),
 }
 
-fn Shuffle.latest(self) -> Int {
-  @eve.send(Server.activity.page(none, "")).happenings[0].number
-}
-
 fn Shuffle.free_name(edit self) -> Text {
   free = List
     .filled_by(@listed.size + 2, i => Text("T{i}"))
@@ -109,16 +98,16 @@ fn Shuffle.some_inputs(edit self, at: Size) -> List<Text> {
 fn Shuffle.take_step(edit self) {
   if @listed.size < 3 or @rng.below(8) == 0 {
     (name, ids) = (@free_name(), @some_inputs(@listed.size))
-    id = @eve.send(Server.tables.add(table_of(name, ids.map(it => (copy it, :daily)))))
+    id = add_table(@eve, name, ids.map(it => (copy it, :daily)))
     @eve.send(Server.following.set_followed(id, true))
-    @inputs[@latest()] = ids
+    @inputs[latest_entry(@eve).number] = ids
     @names[id] = name
     @listed.push(id)
     return
   }
 
   at = @rng.below(@listed.size)
-  (id, before) = (copy @listed[at], @latest())
+  (id, before) = (copy @listed[at], latest_entry(@eve).number)
   match @rng.below(8) {
     0 | 1 | 2 => {
       @names[id] = @free_name()
@@ -127,12 +116,12 @@ fn Shuffle.take_step(edit self) {
     3 => {
       ids = @some_inputs(at)
       relink(@eve, id, ids.map(it => (copy it, :daily)))
-      if @latest() > before { @inputs[before + 1] = ids }
+      if latest_entry(@eve).number > before { @inputs[before + 1] = ids }
     }
     4 => {
       @warnings.push(warn(@eve, id, feb_2026(1, 1)))
       _ = rebuild(@eve, id, feb_2026(1, 1))
-      @rebuilds[@latest()] = id
+      @rebuilds[latest_entry(@eve).number] = id
     }
     5 => if @warnings.pop() is some(number) { @eve.send(Server.warnings.withdraw(number, "Fine")) }
     else => {

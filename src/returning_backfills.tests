@@ -4,9 +4,10 @@ import server/scenarios { wait }
 import ../share/days { feb_2026 }
 import ./backfill_form { backfill_count, first_rows, form_for_board, press, rows }
 import ./backfills { Warehouse }
+import ./helpers/requests { warn }
 import ./main { play }
 import ./open_backfills { all_ticked, is_stopped_for, overtake }
-import ./warnings { warn }
+import ./warnings
 
 with scenarios, test_tabs
 

@@ -4,13 +4,9 @@ import test_tabs { BrowserTab, css }
 import server/scenarios { TestClient, wait }
 import ../share/days { feb_2027 }
 import ./account { signed_in }
-import ./board { bad_days }
-import ./catalog { table_of }
+import ./helpers/requests { add_table, bad_days, latest_entry, warn }
 import ./main { play }
 import ./people { invited }
-import ./warnings { warn }
-import ./activity
-import ./tables
 
 with scenarios, test_tabs
 
@@ -21,7 +17,7 @@ data Visit { eve: TestClient, raj: TestClient, table_id: Text, tab: BrowserTab }
 
 fn Visit.open(typing: Typing) -> Visit {
   (raj, (eve, _)) = (signed_in("admin"), invited("eve", :engineer))
-  table_id = raj.send(Server.tables.add(table_of("Weights")))
+  table_id = add_table(raj, "Weights")
   _ = warn(raj, table_id, feb_2027(9, 12))
   tab = eve.open_tab("/rebuilds")
   tab.click("Record a rebuild of Weights")
@@ -71,7 +67,7 @@ const suggested: List<Text> = ["2027-02-08", "2027-02-13", ""]
 fn Visit.press(self) -> Bool {
   @tab.click("Record rebuild")
   wait(2s)
-  @raj.send(Server.activity.page(none, "")).happenings[0].author == "eve"
+  latest_entry(@raj).author == "eve"
 }
 
 test "a form comes back whole and stops one press, or else is new and stops none" {

@@ -1,12 +1,7 @@
 // Entries that an earlier release saved, which have no ids for their inputs.
-import ./catalog { table_of }
-import ./history { Event, Withdrawal }
+import ./helpers/rows { add_entry, table_of }
+import ./history { Withdrawal }
 import ./state { State }
-
-fn add_entry(edit db: State, table_id: Str, table_name: Str, event: Event) {
-  entry = Entry { table_id, table_name, author_id: "eve", at: Moment.epoch(), event }
-  db.history.put(db.next_number(), entry)
-}
 
 fn from(name: Text) -> List<Source> { [Source { name, draw: :daily }] }
 

@@ -7,18 +7,16 @@ import ../share/days { date }
 import ../share/draws { Draw }
 import ../share/refusals
 import ./account { signed_in }
-import ./catalog { table_of }
-import ./main { play }
-import ./model { Model, Stain, later }
-import ./tables { relink, remove_table }
-import ./take_backs { take_back }
-import ./trails { Trails }
-import ./warnings { warn }
-import ./activity { Happening }
+import ./activity
 import ./backfills { Choice, Choices }
 import ./board { ListedTable }
+import ./helpers/requests { add_table, latest_entry, relink, remove_table, take_back, warn }
 import ./impact
+import ./main { play }
+import ./model { Model, Stain, later }
 import ./rebuilds
+import ./trails { Trails }
+import ./warnings
 
 // A form for recording a rebuild, and the warnings that it showed when it was opened.
 data Form { table: Text, seen: List<Int> }
@@ -39,8 +37,6 @@ fn dates_of(spans: [Span]) -> List<Date> {
   spans.flat_map(span => span.first_date().through(span.last_date()))
 }
 
-fn Trial.latest(self) -> Happening { @engineer.send(Server.activity.page(none, "")).happenings[0] }
-
 fn Trial.some_table(edit self) -> Text { @model.tables[@rng.below(@model.tables.size)] }
 
 fn Trial.some_sources(edit self, chance_in_five: Int) -> List<(Text, Draw)> {
@@ -56,7 +52,7 @@ fn Trial.some_sources(edit self, chance_in_five: Int) -> List<(Text, Draw)> {
 fn Trial.list_table(edit self) {
   sources = @some_sources(2)
   @listed_count += 1
-  id = @engineer.send(Server.tables.add(table_of("table {@listed_count}", sources)))
+  id = add_table(@engineer, "table {@listed_count}", sources)
   @model.link(id, sources)
 }
 
@@ -143,7 +139,7 @@ fn Trial.send_rebuild(edit self, form: Form) {
   outcome = @engineer.send(recording)
   expect dates_of(outcome.cleared) == @model.bad_dates(table).filter(day => counted.has(day))
   expect dates_of(outcome.held) == blocked.filter(day => first <= day <= last)
-  @model.record(:rebuilt(@latest().number, table, counted))
+  @model.record(:rebuilt(latest_entry(@engineer).number, table, counted))
 }
 
 // Ticks most of the tables that have bad days, and sometimes cuts off the earlier days.
@@ -235,7 +231,7 @@ fn Trial.take_back_rebuild(edit self) {
 
   take_back(@engineer, number)
   @model.take_back(number)
-  latest = @latest()
+  latest = latest_entry(@engineer)
   expect latest.table_id == table
     and latest.event is :taken_back(it)
     and dates_of(it.days) == cleared
@@ -308,7 +304,7 @@ fn Trial.compare_warnings(self) {
 // have lost a warning if the history has a reason.
 fn Trial.check_nothing_is_lost(edit self) {
   tables = @engineer.send(Server.board.current()).tables
-  latest = @latest()
+  latest = latest_entry(@engineer)
   for was in @last_tables {
     now = tables.first_where(table => table.id == was.id) else continue
     for cause in was.causes {

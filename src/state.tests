@@ -1,7 +1,7 @@
 // These tests break each rule in `State.rules` on purpose. The mutations never do, so nothing else
 // would notice if a rule were weakened or removed.
 import ../share/days { feb_2027 }
-import ./catalog { table_of }
+import ./helpers/rows { table_of }
 import ./history { Rebuild, Warning }
 
 // Returns whether the rules let Ann make this edit to `before`, if she has this role.

@@ -1,44 +1,24 @@
 import tasks
 import test_tabs { css }
-import server/scenarios { TestClient }
-import ../share/draws { Draw }
+import server/scenarios
 import ./account { joined, signed_in }
-import ./board { open_table }
-import ./catalog { TableName, table_of }
+import ./board
+import ./catalog { TableName }
 import ./corrections { Yard }
-import ./example { with_example }
+import ./helpers/boards { Chain, add_chain, with_example }
+import ./helpers/requests { add_table, relink, remove_table, rename }
+import ./helpers/rows { table_of }
+import ./helpers/tabs { open_table }
 import ./main { play }
 import ./people { invited }
-import ./renames { rename }
 
 with scenarios
-
-// The ids of a source, a three-day window on it, and a report of that window's monthly totals.
-pub data Chain { weights: Text, loads: Text, costs: Text }
-
-pub fn add_chain(engineer: TestClient) -> Chain {
-  weights = engineer.send(Server.tables.add(table_of("weights")))
-  loads = engineer.send(Server.tables.add(table_of("loads", [(weights, :rolling(3))])))
-  costs = engineer.send(Server.tables.add(table_of("Costs", [(loads, :monthly)], :report)))
-  Chain { weights, loads, costs }
-}
-
-pub fn relink(engineer: TestClient, id: Str, sources: [(Text, Draw)], is_correction: Bool = false) {
-  seen = engineer.send(Server.tables.details(id))
-  change = Edit.of(seen, table_of(seen.name, sources, seen.kind))
-  _ = engineer.send(Server.tables.update(id, change, is_correction: is_correction))
-}
-
-pub fn remove_table(engineer: TestClient, id: Str) {
-  engineer.send(Server.tables.remove(id, Seen.of(engineer.send(Server.tables.details(id)))))
-}
 
 test "a name that's taken, a missing or repeated input, and a loop are each explained" {
   play(() => {
     eve = signed_in("admin")
     Chain { weights, costs, .. } = add_chain(eve)
-    expect eve.send(Server.tables.add(table_of(" WEIGHTS"))) fails e
-      and e.message == "weights is already listed."
+    expect add_table(eve, " WEIGHTS") fails e and e.message == "weights is already listed."
     expect relink(eve, costs, [("gone", :daily)]) fails e
       and e.message == "Choose a table that's on the board."
     expect relink(eve, costs, [(weights, :daily), (weights, :daily)]) fails e
@@ -55,7 +35,7 @@ test "two engineers can't make a loop by each adding half of it at once" {
   play(() => {
     engineers = [signed_in("admin"), invited("eve", :engineer).0]
     names: List<Text> = ["a", "b"]
-    ids = names.map(name => engineers[0].send(Server.tables.add(table_of(name))))
+    ids = names.map(name => add_table(engineers[0], name))
     replies = tasks.map_index(2, i => {
       change = Edit.of(table_of(names[i]), table_of(names[i], [(ids[1 - i], :daily)]))
       engineers[i].post_call(Server.tables.update(ids[i], change))
@@ -90,7 +70,7 @@ test "an analyst can't list, change or remove a table" {
     (eve, ann) = (signed_in("admin"), joined("ann"))
     costs = add_chain(eve).costs
     seen = eve.send(Server.tables.details(costs))
-    expect ann.send(Server.tables.add(table_of("mine"))) fails e and e.kind is :forbidden
+    expect add_table(ann, "mine") fails e and e.kind is :forbidden
     expect ann.send(Server.tables.update(costs, Edit.of(seen, table_of("mine")))) fails e
       and e.kind is :forbidden
     expect ann.send(Server.tables.remove(costs, Seen.of(seen))) fails e and e.kind is :forbidden
@@ -106,7 +86,7 @@ test "a name that only differs by a zero-width space is a duplicate, and a line 
       ("Raw\ndata", "A name can't have a line break in it."),
     )
 
-    expect eve.send(Server.tables.add(table_of(name))) fails e and e.message == why
+    expect add_table(eve, name) fails e and e.message == why
     expect rename(eve, other, name) fails e and e.message == why
     expect eve.send(Server.board.current()) == before
   })

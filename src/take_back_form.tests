@@ -3,13 +3,12 @@ import test_tabs { BrowserTab, css }
 import server/scenarios { becomes_true, kill, start, wait }
 import ../share/days { feb_2026 }
 import ./account { joined }
-import ./backfill_form { read }
 import ./backfills { Warehouse }
 import ./following
+import ./helpers/requests { remove_table, take_back, warn }
+import ./helpers/tabs { read }
 import ./main { play }
-import ./tables { remove_table }
-import ./take_backs { backfilled, downstream, rebuilt, take_back, take_back_count }
-import ./warnings { warn }
+import ./take_backs { backfilled, downstream, rebuilt, take_back_count }
 
 with scenarios, test_tabs
 

@@ -1,19 +1,19 @@
 // Taking back a rebuild, as the server sees it. Dates are in February 2026.
 import tasks
-import server/scenarios { TestClient, anonymous, kill, start }
+import server/scenarios { anonymous, kill, start }
 import ../share/days { feb_2026 }
 import ./account { joined }
-import ./activity
-import ./backfills { Warehouse, all_bad_days }
-import ./board { listed_table }
-import ./catalog { table_of }
+import ./backfills { Warehouse }
 import ./damage { Mark }
+import ./helpers/requests {
+  add_table, all_bad_days, history_page, latest_entry, listed_table, rebuild, relink, remove_table,
+  take_back, warn,
+}
+import ./helpers/rows { add_entry, table_of }
 import ./history { Event, Relink, Warning }
 import ./impact
 import ./main { play }
-import ./rebuilds { rebuild }
-import ./tables { relink, remove_table }
-import ./warnings { warn }
+import ./warnings
 
 with scenarios
 
@@ -22,7 +22,7 @@ pub const downstream = "Daily 10–12, Weekly 10–18, Monthly 1–28"
 // Eve records a rebuild. Returns the number of its entry.
 pub fn rebuilt(house: Warehouse, table_id: Str, first: Int, last: Int) -> Int {
   _ = rebuild(house.eve, table_id, feb_2026(first, last))
-  house.eve.send(Server.activity.page(none, "")).happenings[0].number
+  latest_entry(house.eve).number
 }
 
 // Eve rebuilds all that's bad, in the order Raw, Daily, Weekly and Monthly. Returns Raw's number.
@@ -30,12 +30,8 @@ pub fn backfilled(house: Warehouse) -> Int {
   house.eve.send(Server.backfills.record(all_bad_days(house.eve)))
 }
 
-pub fn take_back(engineer: TestClient, number: Int) {
-  engineer.send(Server.take_backs.record(number, "Job failed"))
-}
-
 pub fn take_back_count(house: Warehouse) -> Int {
-  happenings = house.eve.send(Server.activity.page(none, "")).happenings
+  happenings = history_page(house.eve).happenings
   happenings.count(it => it.event is :taken_back(_))
 }
 
@@ -195,7 +191,7 @@ test "a later change of inputs keeps the days that came back, unless it's a corr
 test "a rebuild that was taken back doesn't hide a warning that a new link picks up" {
   play(() => {
     house = Warehouse.of_four()
-    rates = house.eve.send(Server.tables.add(table_of("Rates")))
+    rates = add_table(house.eve, "Rates")
     _ = warn(house.eve, rates, feb_2026(20, 20), "Old rates")
     _ = rebuilt(house, rates, 20, 20)
     number = rebuilt(house, house.raw, 1, 28)
@@ -209,11 +205,6 @@ test "a rebuild that was taken back doesn't hide a warning that a new link picks
 
 // ## Rebuilds that an earlier release saved, without their warnings
 
-fn add_entry(edit db: State, table_id: Str, event: Event) {
-  entry = Entry { table_id, table_name: table_id, author_id: "eve", at: Moment.epoch(), event }
-  db.history.put(db.next_number(), entry)
-}
-
 test "an earlier release's rebuild is only refused if a link that leads to its table has changed" {
   var db = State {}
   db.tables.put("a", table_of("a"))
@@ -223,11 +214,11 @@ test "an earlier release's rebuild is only refused if a link that leads to its t
 
   relinked: Event = :relinked(Relink { sources: [], kept: Map(), is_correction: false })
   old_rebuild = Rebuild { days: [feb_2026(1, 20)], cleared: [feb_2026(10, 12)], held: [] }
-  add_entry(edit db, "c", :warned(Warning { days: feb_2026(10, 12), title: "Wrong weights" }))
-  add_entry(edit db, "c", relinked)
-  add_entry(edit db, "c", :rebuilt(old_rebuild))
+  add_entry(edit db, "c", "c", :warned(Warning { days: feb_2026(10, 12), title: "Wrong weights" }))
+  add_entry(edit db, "c", "c", relinked)
+  add_entry(edit db, "c", "c", :rebuilt(old_rebuild))
   changed = each("a", "b", "c", "d", "beside")
-  add_entry(edit db, changed, relinked)
+  add_entry(edit db, changed, changed, relinked)
 
   if changed is "a" | "b" | "c" {
     expect days_to_keep(db.public(), 3, "c", old_rebuild) fails e
@@ -235,7 +226,13 @@ test "an earlier release's rebuild is only refused if a link that leads to its t
   } else {
     kept = days_to_keep(db.public(), 3, "c", old_rebuild)
     expect Standing.of(db.public()).bad_days("c").is_empty()
-    add_entry(edit db, "c", :taken_back(TakeBack { rebuild: 3, days: [], reason: "Oops", kept }))
+    add_entry(edit db, "c", "c", :taken_back(TakeBack {
+      rebuild: 3,
+      days: [],
+      reason: "Oops",
+      kept,
+    }))
+
     expect Standing.of(db.public()).marks("c") == [Mark { warning: 1, days: [feb_2026(10, 12)] }]
   }
 }

@@ -1,23 +1,13 @@
 import test_tabs { css }
-import server/scenarios { TestClient, kill, start, wait }
+import server/scenarios { kill, start, wait }
 import ../share/days { date, feb_2027, span }
 import ./account { joined, signed_in }
-import ./board { bad_days }
-import ./catalog { table_of }
-import ./example { with_example }
+import ./board
+import ./helpers/boards { Chain, add_chain, with_example }
+import ./helpers/requests { add_table, bad_days, relink, remove_table, warn }
 import ./main { play }
-import ./tables { Chain, add_chain, relink, remove_table }
 
 with scenarios
-
-pub fn warn(
-  engineer: TestClient,
-  table_id: Str,
-  warned: Span,
-  title: Str = "Scale was off",
-) -> Int {
-  engineer.send(Server.warnings.post(table_id, warned.first_date(), warned.last_date(), title))
-}
 
 test "an analyst sees a warning's days widen from table to table" {
   play(() => {
@@ -35,7 +25,7 @@ test "an earlier warning follows the links as they are now" {
     eve = signed_in("admin")
     Chain { weights, loads, .. } = add_chain(eve)
     _ = warn(eve, weights, feb_2027(9, 9))
-    late = eve.send(Server.tables.add(table_of("late", [(loads, :rolling(2))])))
+    late = add_table(eve, "late", [(loads, :rolling(2))])
     expect bad_days(eve, late) == [feb_2027(9, 12)]
     relink(eve, loads, [], is_correction: true)
     expect bad_days(eve, late).is_empty()
