@@ -2,10 +2,11 @@ import test_tabs { css }
 import server/scenarios
 import ../share/days { feb_2026, feb_2027 }
 import ./account { joined }
-import ./backfills { Warehouse }
+import ./backfills
 import ./helpers/boards { with_example }
 import ./helpers/requests { all_bad_days, history_page, id_of, rebuild, remove_table, warn }
 import ./helpers/tabs { open_table }
+import ./helpers/warehouse { Warehouse }
 import ./main { play }
 
 with scenarios, test_tabs
@@ -41,9 +42,9 @@ test "the board's history comes in pages, and remembers a table that was removed
 
 test "a backfill is one item, which opens to give each table's days, and a table has its part" {
   play(() => {
-    Warehouse { eve, rates, weekly, monthly, .. } = Warehouse()
+    Warehouse { eve, other, weekly, monthly, .. } = Warehouse([:monthly, :costs])
     choices = all_bad_days(eve)
-    _ = warn(eve, rates, feb_2026(11, 11))
+    _ = warn(eve, other, feb_2026(11, 11))
     number = eve.send(Server.backfills.record(choices, "Job 4411"))
     remove_table(eve, monthly)
 
@@ -51,7 +52,7 @@ test "a backfill is one item, which opens to give each table's days, and a table
     expect tab.texts(css(".history p"))[..3] == [
       "eve removed Monthly",
       "eve recorded a backfill of 5 tables",
-      "eve warned about Feb 11 2026 in Rates",
+      "eve warned about Feb 11 2026 in Other",
     ]
     expect tab.texts(css(".history li:nth-child(2) small")) == ["Job 4411"]
     tab.click("a backfill of 5 tables")
@@ -77,10 +78,10 @@ test "a backfill is one item, which opens to give each table's days, and a table
 
 test "a backfill takes one place on a page of the history, wherever the page ends" {
   play(() => {
-    Warehouse { eve, rates, .. } = Warehouse()
+    Warehouse { eve, other, .. } = Warehouse([:monthly, :costs])
     _ = eve.send(Server.backfills.record(all_bad_days(eve)))
     later = each(18..=20)
-    for _ in 0..later { _ = warn(eve, rates, feb_2026(1, 1)) }
+    for _ in 0..later { _ = warn(eve, other, feb_2026(1, 1)) }
     newest = history_page(eve)
     older = eve.send(Server.activity.page(none, newest.next else ""))
     all = newest.happenings + older.happenings

@@ -1,59 +1,27 @@
-// The form for a backfill, on the board that backfills.tests sets up.
+// The form for a backfill. Dates are in February 2026.
 import random
 import test_tabs { BrowserTab, css }
 import server/scenarios { wait }
 import ../share/days { feb_2026, span }
 import ../share/draws { Draw }
 import ./account { joined, signed_in }
-import ./backfills { Warehouse, as_warned }
-import ./helpers/requests { add_table, history_page, rebuild, relink, warn }
+import ./helpers/backfill_tabs { first_rows, form_for_board, form_for_warning, press, rows }
+import ./helpers/requests { add_table, rebuild, relink, warn }
 import ./helpers/tabs { read }
+import ./helpers/warehouse { Warehouse, as_warned_with_costs }
 import ./main { play }
 
 with scenarios, test_tabs
-
-pub fn form_for_warning(house: Warehouse) -> BrowserTab {
-  house.eve.open_tab("/warnings/{house.warning}/backfill")
-}
-
-pub fn form_for_board(house: Warehouse) -> BrowserTab {
-  tab = house.eve.open_tab("/rebuilds")
-  tab.click("Record a backfill")
-  tab
-}
-
-pub fn rows(tab: BrowserTab) -> List<Text> {
-  (names, dates) = (read(tab, ".rows .name"), read(tab, ".rows .days"))
-  List.filled_by(names.size, i => "{names[i]}: {dates[i]}")
-}
-
-pub const first_rows: List<Text> = [
-  "Raw: Feb 10–12",
-  "Daily: Feb 10–12",
-  "Weekly: Feb 10–18",
-  "Monthly: All of February",
-  "Costs: Feb 10–12",
-]
-
-// It waits afterwards, so that the next press isn't taken for the rest of a double click.
-pub fn press(tab: BrowserTab) {
-  tab.click("Record backfill")
-  wait(2s)
-}
 
 fn record_all(tab: BrowserTab) {
   tab.click("Tick all")
   press(tab)
 }
 
-pub fn backfill_count(house: Warehouse) -> Int {
-  history_page(house.colleague).happenings.count(it => it.backfill is not none)
-}
-
 test "one press clears a warning from every table, and is recorded once" {
   set_time_limit(2m)
   play(() => {
-    house = Warehouse()
+    house = Warehouse([:monthly, :costs])
     (analyst, warning_screen) = (joined("ann").open_tab("/rebuilds"), "/warnings/{house.warning}")
     expect not analyst.is_visible("Record a backfill")
     analyst.visit(warning_screen)
@@ -66,13 +34,13 @@ test "one press clears a warning from every table, and is recorded once" {
     expect rows(tab) == first_rows and tab.count(css(":checked")) == 0
     press(tab)
     expect tab.has_text(css("form"), "No days are ticked, so nothing was recorded.")
-    expect house.bad() == as_warned
+    expect house.bad() == as_warned_with_costs
 
     tab.click("Tick all")
     tab.type("Note", "Job 4411")
     tab.double_click("Record backfill")
     wait(10m)
-    expect house.bad() == "" and backfill_count(house) == 1
+    expect house.bad() == "" and house.backfill_count() == 1
     expect tab.is_visible("No days were held back.") and tab.count(css(".parts li")) == 5
 
     tab.visit(warning_screen)
@@ -92,7 +60,7 @@ test "one press clears a warning from every table, and is recorded once" {
 
 test "a whole month has no capital in mid-sentence, and a count of no reports is left out" {
   play(() => {
-    house = Warehouse.of_four()
+    house = Warehouse([:monthly], kind: :table)
     tab = house.eve.open_tab("/warnings/{house.warning}")
     expect tab.is_visible("Still bad in 4 tables.")
     tab.click("Record a backfill")
@@ -128,7 +96,7 @@ test "a whole month has no capital in mid-sentence, and a count of no reports is
 
 test "a row's forecast counts the other ticks, and a day that's held back never counts" {
   play(() => {
-    house = Warehouse()
+    house = Warehouse([:monthly, :costs])
     var tab = form_for_warning(house)
     for name in ["Raw", "Weekly"] { tab.click(name) }
     expect read(tab, ".forecast")
@@ -157,7 +125,7 @@ test "a row's forecast counts the other ticks, and a day that's held back never 
 
 test "a first and a last day cut every row's days" {
   play(() => {
-    house = Warehouse()
+    house = Warehouse([:monthly, :costs])
     tab = form_for_warning(house)
     tab.click("Tick all")
     tab.type("First day", "2026-02-20")
@@ -167,7 +135,7 @@ test "a first and a last day cut every row's days" {
     tab.type("First day", "2026-03-01")
     tab.type("Last day", "2026-03-05")
     press(tab)
-    expect tab.has_text(css("form"), "No days are ticked") and backfill_count(house) == 0
+    expect tab.has_text(css("form"), "No days are ticked") and house.backfill_count() == 0
 
     tab.type("First day", "2026-02-11")
     tab.type("Last day", "")
@@ -186,19 +154,19 @@ test "a first and a last day cut every row's days" {
 
 test "a date that's half typed isn't taken for no date" {
   play(() => {
-    house = Warehouse()
+    house = Warehouse([:monthly, :costs])
     tab = form_for_warning(house)
     _ = tab.bounding_box("First day")  // This moves the test to Chromium, whose dates have parts.
     tab.focus("First day")
     for key in ["0", "2", "1", "1"] { tab.press(key) }
     record_all(tab)
-    expect tab.count(css(".field-error")) == 1 and backfill_count(house) == 0
+    expect tab.count(css(".field-error")) == 1 and house.backfill_count() == 0
   })
 }
 
 test "a ticked row that has no days left isn't recorded" {
   play(() => {
-    tab = form_for_warning(Warehouse())
+    tab = form_for_warning(Warehouse([:monthly, :costs]))
     tab.type("Last day", "2026-02-09")
     expect rows(tab)[2..4] == ["Weekly: No days in this range", "Monthly: Feb 1–9"]
     record_all(tab)
@@ -208,21 +176,22 @@ test "a ticked row that has no days left isn't recorded" {
 
 test "a row names every warning on its days, and the input that holds any back" {
   play(() => {
-    house = Warehouse()
-    _ = warn(house.colleague, house.rates, feb_2026(12, 13), "Old rates")
+    house = Warehouse([:monthly, :costs])
+    _ = warn(house.colleague, house.other, feb_2026(12, 13), "Old rates")
     _ = warn(house.colleague, house.weekly, feb_2026(18, 19), "Bad formula")
     var tab = form_for_warning(house)
     expect rows(tab) == first_rows
     expect read(tab, ".warnings")[2..]
       == ["Wrong weights; Bad formula", "Wrong weights", "Wrong weights; Old rates"]
     tab.click("Tick all")
-    expect read(tab, ".forecast")[4] == "This will clear Feb 10–11. Rates holds back Feb 12."
+    expect read(tab, ".forecast")[4] == "This will clear Feb 10–11. Other holds back Feb 12."
     press(tab)
-    expect house.bad() == "Rates 12–13, Weekly 19–19, Costs 12–13"
+    expect house.bad()
+      == "Costs 12–12; Old rates: Other 12–13, Costs 12–13; Bad formula: Weekly 19–19"
     expect rows(form_for_warning(house)) == ["Costs: Feb 12"]
 
     tab = form_for_board(house)
-    expect rows(tab) == ["Rates: Feb 12–13", "Weekly: Feb 19", "Costs: Feb 12–13"]
+    expect rows(tab) == ["Other: Feb 12–13", "Weekly: Feb 19", "Costs: Feb 12–13"]
     record_all(tab)
     expect house.bad() == ""
   })
@@ -230,8 +199,8 @@ test "a row names every warning on its days, and the input that holds any back" 
 
 test "a row may have several runs of days, and no day between them is recorded" {
   play(() => {
-    house = Warehouse()
-    _ = warn(house.colleague, house.raw, feb_2026(25, 25))
+    house = Warehouse([:monthly, :costs])
+    _ = warn(house.colleague, house.raw, feb_2026(25, 25), "Late file")
     if each(true, false) {
       tab = form_for_board(house)
       expect rows(tab)[..3] == [
@@ -247,7 +216,8 @@ test "a row may have several runs of days, and no day between them is recorded" 
       tab = form_for_warning(house)
       record_all(tab)
       expect read(tab, ".parts small")[3].ends_with("A bad input held back all of February.")
-      expect house.bad() == "Raw 25–25, Daily 25–25, Weekly 25–3, Monthly 1–28, Costs 25–25"
+      late = "Late file: Raw 25–25, Daily 25–25, Weekly 25–3, Monthly 1–28, Costs 25–25"
+      expect house.bad() == "Monthly 1–28; {late}"
     }
   })
 }

@@ -1,66 +1,19 @@
 // Backfills, as the server sees them. Dates are in February 2026.
 import tasks
-import server/scenarios { TestClient, anonymous, kill, start }
+import server/scenarios { anonymous, kill, start }
 import ../share/days { feb_2026, span }
-import ./account { joined, signed_in }
-import ./board
-import ./helpers/requests { add_table, all_bad_days, history_page, relink, remove_table, warn }
+import ./account { joined }
+import ./helpers/requests { all_bad_days, history_page, relink, remove_table, warn }
+import ./helpers/warehouse { Warehouse, as_warned_with_costs }
 import ./main { play }
-import ./people { invited }
 import ./warnings
 
 with scenarios
 
-// Daily is a copy of Raw, Weekly is a 7-day window on Daily, Monthly is Daily's monthly total, and
-// Costs is a copy of both Daily and Rates. The warning is about February 10 to 12 in Raw.
-pub data Warehouse {
-  eve: TestClient,
-  colleague: TestClient,
-  raw: Text,
-  rates: Text,
-  daily: Text,
-  weekly: Text,
-  monthly: Text,
-  costs: Text,
-  warning: Int,
-}
-
-pub fn Warehouse.new() -> Warehouse {
-  (colleague, (eve, _)) = (signed_in("admin"), invited("eve", :engineer))
-  raw = add_table(eve, "Raw")
-  rates = add_table(eve, "Rates")
-  daily = add_table(eve, "Daily", [(raw, :daily)])
-  weekly = add_table(eve, "Weekly", [(daily, :rolling(7))])
-  monthly = add_table(eve, "Monthly", [(daily, :monthly)])
-  costs = add_table(eve, "Costs", [(daily, :daily), (rates, :daily)])
-  warning = warn(colleague, raw, feb_2026(10, 12), "Wrong weights")
-  Warehouse { eve, colleague, raw, rates, daily, weekly, monthly, costs, warning }
-}
-
-// The same board with just Raw, Daily, Weekly and Monthly.
-pub fn Warehouse.of_four() -> Warehouse {
-  house = Warehouse()
-  for id in [copy house.costs, copy house.rates] { remove_table(house.colleague, id) }
-  house
-}
-
-// Gives the bad days by their days of the month, as in "Raw 10–12 25–25, Daily 10–12".
-pub fn Warehouse.bad(self) -> Text {
-  tables = @colleague.send(Server.board.current()).tables.filter(table => not table.bad.is_empty())
-  lines = tables.map(table => {
-    runs = table.bad.map(run => "{run.first_date().day}–{run.last_date().day}")
-    "{table.name} {runs.join(" ")}"
-  })
-
-  lines.join(", ")
-}
-
-pub const as_warned = "Raw 10–12, Daily 10–12, Weekly 10–18, Monthly 1–28, Costs 10–12"
-
 test "a backfill goes inputs first, whatever order it's sent in, and lasts through a restart" {
   play(() => {
-    house = Warehouse()
-    _ = house.eve.send(Server.backfills.record(all_bad_days(house.eve)))
+    house = Warehouse([:monthly, :costs])
+    _ = house.backfilled()
     kill()
     start([])
     expect house.bad() == ""
@@ -69,7 +22,7 @@ test "a backfill goes inputs first, whatever order it's sent in, and lasts throu
 
 test "a table that isn't chosen isn't touched, and holds back what's built from it" {
   play(() => {
-    house = Warehouse()
+    house = Warehouse([:monthly, :costs])
     var choices = all_bad_days(house.eve)
     choices.retain((id, _) => id != house.daily)
     _ = house.eve.send(Server.backfills.record(choices))
@@ -79,19 +32,19 @@ test "a table that isn't chosen isn't touched, and holds back what's built from 
 
 test "a backfill is refused if it's empty, or comes from an analyst or a visitor" {
   play(() => {
-    house = Warehouse()
+    house = Warehouse([:monthly, :costs])
     recording = Server.backfills.record(all_bad_days(house.eve))
     expect joined("ann").send(recording) fails e and e.kind is :forbidden
     expect anonymous().send(recording) fails e and e.kind is :signed_out
     expect house.eve.send(Server.backfills.record(Map())) fails e
       and e.message == "No days are ticked, so nothing was recorded."
-    expect house.bad() == as_warned
+    expect house.bad() == as_warned_with_costs
   })
 }
 
 test "a backfill is refused if it includes a day before 2000" {
   play(() => {
-    house = Warehouse()
+    house = Warehouse([:monthly, :costs])
     var choices = all_bad_days(house.eve)
     first = each("1999-12-31", "2000-01-01")
     choices[house.weekly].days.push(span(first, "2000-01-05"))
@@ -100,14 +53,14 @@ test "a backfill is refused if it includes a day before 2000" {
     } else {
       expect house.eve.send(Server.backfills.record(choices)) fails e
         and e.message == "Choose days in 2000 or later."
-      expect house.bad() == as_warned
+      expect house.bad() == as_warned_with_costs
     }
   })
 }
 
 test "a refusal saves nothing, and names every new warning and removed table" {
   play(() => {
-    house = Warehouse()
+    house = Warehouse([:monthly, :costs])
     Warehouse { eve, colleague, daily, weekly, monthly, costs, .. } = house
     recording = Server.backfills.record(all_bad_days(eve))
     formula = warn(colleague, weekly, feb_2026(15, 15), "Bad formula")
@@ -135,7 +88,7 @@ test "a refusal saves nothing, and names every new warning and removed table" {
 
 test "a warning that one row showed isn't cleared from a row that didn't show it" {
   play(() => {
-    house = Warehouse()
+    house = Warehouse([:monthly, :costs])
     Warehouse { eve, colleague, weekly, costs, .. } = house
     _ = warn(colleague, weekly, feb_2026(11, 11), "Bad formula")
     recording = Server.backfills.record(all_bad_days(eve))
@@ -146,7 +99,7 @@ test "a warning that one row showed isn't cleared from a row that didn't show it
 
 test "if a backfill races a warning and another backfill, the warned day ends up bad" {
   play(() => {
-    house = Warehouse()
+    house = Warehouse([:monthly, :costs])
     recording = Server.backfills.record(all_bad_days(house.eve))
     day = feb_2026(11, 11).first_date()
     simulate(only: [], () => {
@@ -157,8 +110,8 @@ test "if a backfill races a warning and another backfill, the warned day ends up
       })
 
       is_saved = replies[..2].any(reply => reply.status() == 200)
-      expect house.bad()
-        == if is_saved { "Daily 11–11, Weekly 11–17, Monthly 1–28, Costs 11–11" } else { as_warned }
+      late = "Late: Daily 11–11, Weekly 11–17, Monthly 1–28, Costs 11–11"
+      expect house.bad() == if is_saved { late } else { "{as_warned_with_costs}; {late}" }
     })
   })
 }
@@ -166,9 +119,9 @@ test "if a backfill races a warning and another backfill, the warned day ends up
 test "whatever fails, a backfill is saved whole or not at all" {
   set_time_limit(2m)
   play(() => {
-    house = Warehouse()
+    house = Warehouse([:monthly, :costs])
     recording = Server.backfills.record(all_bad_days(house.eve))
     reply = simulate(() => house.eve.post_call(recording))
-    expect house.bad() == "" or (house.bad() == as_warned and reply.end != :status(200))
+    expect house.bad() == "" or (house.bad() == as_warned_with_costs and reply.end != :status(200))
   })
 }

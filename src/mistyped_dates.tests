@@ -3,8 +3,8 @@
 import test_tabs { BrowserTab, css }
 import server/scenarios { wait }
 import ../share/days { Span, feb_2026, span }
-import ./backfill_form { press }
 import ./corrections { Yard }
+import ./helpers/backfill_tabs { press }
 import ./helpers/requests { bad_days, history_page, latest_entry, warn }
 import ./main { play }
 

@@ -1,36 +1,26 @@
 // A colleague changes the board while a backfill's form is open, or while its press is on its way.
-import test_tabs { BrowserTab, css }
+import test_tabs
 import server/scenarios { becomes_true, wait }
 import ../share/days { feb_2026 }
 import ./account { end_sessions, sign_in_by_form }
-import ./backfill_form { backfill_count, first_rows, form_for_warning, press, rows }
-import ./backfills { Warehouse, as_warned }
+import ./helpers/backfill_tabs {
+  all_ticked, first_rows, form_for_warning, is_stopped_for, overtake, press, rows,
+}
 import ./helpers/requests { rebuild, relink, remove_table, warn }
 import ./helpers/tabs { read }
+import ./helpers/warehouse { Warehouse, as_warned, as_warned_with_costs }
 import ./main { play }
 import ./warnings
 
 with scenarios, test_tabs
 
-pub fn all_ticked(house: Warehouse) -> BrowserTab {
-  tab = form_for_warning(house)
-  tab.click("Tick all")
-  tab
-}
-
-// Says whether the form has stopped a press, for just these changes.
-pub fn is_stopped_for(tab: BrowserTab, changes: Str) -> Bool {
-  tab.texts(css(".form-error"))
-    == ["Nothing was recorded. {changes} If the ticked rows are still right, record them again."]
-}
-
 test "a new warning adds no days, and stops one press, even a double click or after a sign-in" {
   play(() => {
-    house = Warehouse()
+    house = Warehouse([:monthly, :costs])
     (tab, is_signed_out) = (all_ticked(house), each(false, true))
     if is_signed_out { end_sessions("eve") }
     _ = warn(house.colleague, house.raw, feb_2026(12, 13), "Late file")
-    _ = warn(house.colleague, house.rates, feb_2026(1, 1), "Old rates")
+    _ = warn(house.colleague, house.other, feb_2026(1, 1), "Old rates")
     wait(15s)
     if is_signed_out { sign_in_by_form(tab, "eve", "a-password") }
     expect rows(tab) == first_rows and read(tab, ".warnings")[0] == "Wrong weights; Late file"
@@ -38,19 +28,19 @@ test "a new warning adds no days, and stops one press, even a double click or af
 
     tab.double_click("Record backfill")
     wait(2s)
-    expect backfill_count(house) == 0
+    expect house.backfill_count() == 0
       and is_stopped_for(
         tab,
         "“Late file” has reached Raw, Daily, Weekly, Monthly, Costs. “Old rates” has reached Costs.",
       )
     press(tab)
-    expect backfill_count(house) == 1
+    expect house.backfill_count() == 1
   })
 }
 
 test "a warning that goes and a table that's removed stop a press, though they aren't ticked" {
   play(() => {
-    house = Warehouse()
+    house = Warehouse([:monthly, :costs])
     formula = warn(house.colleague, house.weekly, feb_2026(1, 1), "Bad formula")
     tab = form_for_warning(house)
     tab.click("Daily")
@@ -70,10 +60,10 @@ test "a warning that goes and a table that's removed stop a press, though they a
 
 test "a table's other warning stops a press once it spreads to the row's days" {
   play(() => {
-    house = Warehouse()
-    _ = warn(house.colleague, house.rates, feb_2026(8, 8), "Old rates")
+    house = Warehouse([:monthly, :costs])
+    _ = warn(house.colleague, house.other, feb_2026(8, 8), "Old rates")
     tab = all_ticked(house)
-    relink(house.colleague, house.costs, [(house.daily, :daily), (house.rates, :rolling(3))])
+    relink(house.colleague, house.costs, [(house.daily, :daily), (house.other, :rolling(3))])
     wait(15s)
     press(tab)
     expect is_stopped_for(tab, "“Old rates” has reached Costs.")
@@ -82,11 +72,11 @@ test "a table's other warning stops a press once it spreads to the row's days" {
 
 test "a new link reorders the rows, and stops nothing if it brings no other warning" {
   play(() => {
-    house = Warehouse()
-    Warehouse { colleague, daily, rates, weekly, costs, .. } = house
+    house = Warehouse([:monthly, :costs])
+    Warehouse { colleague, daily, other, weekly, costs, .. } = house
     tab = all_ticked(house)
     if each(true, false) {
-      relink(colleague, costs, [(daily, :daily), (rates, :daily), (weekly, :daily)])
+      relink(colleague, costs, [(daily, :daily), (other, :daily), (weekly, :daily)])
       wait(15s)
       press(tab)
       expect house.bad() == "Costs 13–18"
@@ -99,36 +89,28 @@ test "a new link reorders the rows, and stops nothing if it brings no other warn
   })
 }
 
-// Presses, and lets a colleague's change reach the server first.
-pub fn overtake(tab: BrowserTab, change: fn()) {
-  tab.set_network(:late_request(1s))
-  tab.click("Record backfill")
-  change()
-  tab.set_network(:ok)
-  wait(15s)
-}
-
 test "a change that overtakes a press stops it, with nothing recorded, and no other" {
   play(() => {
-    house = Warehouse()
+    house = Warehouse([:monthly, :costs])
     tab = all_ticked(house)
     if each(true, false) {
       overtake(tab, () => _ = warn(house.colleague, house.weekly, feb_2026(15, 15), "Bad formula"))
-      expect is_stopped_for(tab, "“Bad formula” has reached Weekly.") and house.bad() == as_warned
+      expect is_stopped_for(tab, "“Bad formula” has reached Weekly.")
+      expect house.bad() == "{as_warned_with_costs}; Bad formula: Weekly 15–15"
     } else {
       overtake(tab, () => remove_table(house.colleague, house.costs))
       expect is_stopped_for(tab, "Costs has been removed.") and rows(tab) == first_rows[..4]
-      expect "{house.bad()}, Costs 10–12" == as_warned
+      expect house.bad() == as_warned
     }
 
     press(tab)
-    expect house.bad() == "" and backfill_count(house) == 1
+    expect house.bad() == "" and house.backfill_count() == 1
   })
 }
 
 test "a refusal is the stop for its warning on every row, but not for one that it didn't name" {
   play(() => {
-    house = Warehouse()
+    house = Warehouse([:monthly, :costs])
     (tab, is_another) = (form_for_warning(house), each(false, true))
     tab.click("Raw")
     overtake(tab, () => {
@@ -145,17 +127,17 @@ test "a refusal is the stop for its warning on every row, but not for one that i
     }
 
     press(tab)
-    expect backfill_count(house) == 1
+    expect house.backfill_count() == 1
   })
 }
 
 test "a warning on an input that overtakes a press only holds a day back" {
   play(() => {
-    house = Warehouse()
+    house = Warehouse([:monthly, :costs])
     tab = all_ticked(house)
-    overtake(tab, () => _ = warn(house.colleague, house.rates, feb_2026(11, 11)))
+    overtake(tab, () => _ = warn(house.colleague, house.other, feb_2026(11, 11), "Old rates"))
     expect read(tab, ".parts small")[4]
       == "Rebuilt Feb 10–12. Cleared Feb 10, Feb 12. A bad input held back Feb 11."
-    expect house.bad() == "Rates 11–11, Costs 11–11"
+    expect house.bad() == "Costs 11–11; Old rates: Other 11–11, Costs 11–11"
   })
 }

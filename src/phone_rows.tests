@@ -3,15 +3,14 @@ import test_tabs { BoundingBox, BrowserTab, css }
 import server/scenarios { wait }
 import ../share/days { feb_2026 }
 import ./account { signed_in }
-import ./backfill_form { press }
-import ./backfills { Warehouse }
 import ./board
 import ./boxes { Freight, freight_names, stem }
 import ./following
+import ./helpers/backfill_tabs { is_stopped_for, overtake, press }
 import ./helpers/requests { add_table, id_of, relink, warn }
 import ./helpers/tabs { open_at, phone }
+import ./helpers/warehouse { Warehouse }
 import ./main { play }
-import ./open_backfills { is_stopped_for, overtake }
 
 with scenarios, test_tabs
 
@@ -87,7 +86,7 @@ fn expect_stop_in_view(tab: BrowserTab) {
 test "all of the message that stops a backfill's press is in view, above the menu" {
   set_time_limit(2m)
   play(() => {
-    house = Warehouse.of_four()
+    house = Warehouse([:monthly])
     tab = open_at(house.eve, phone, "/warnings/{house.warning}/backfill")
     tab.click("Tick all")
 

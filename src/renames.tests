@@ -5,18 +5,17 @@ import server/scenarios { TestClient, kill, start, wait }
 import ../share/days { feb_2026 }
 import ./account { signed_in }
 import ./activity
-import ./backfill_form { press }
 import ./backfills { Choice }
 import ./board
 import ./corrections { Yard }
 import ./following
+import ./helpers/backfill_tabs { is_stopped_for, press }
 import ./helpers/requests {
   add_table, latest_entry, rebuild, relink, remove_table, rename, take_back, warn,
 }
 import ./history { Relink }
 import ./impact
 import ./main { play }
-import ./open_backfills { is_stopped_for }
 import ./warnings
 
 with scenarios, test_tabs

@@ -2,11 +2,12 @@
 import test_tabs { BrowserTab, css }
 import server/scenarios { wait }
 import ../share/days { feb_2026 }
-import ./backfill_form { backfill_count, first_rows, form_for_board, press, rows }
-import ./backfills { Warehouse }
+import ./helpers/backfill_tabs {
+  all_ticked, first_rows, form_for_board, is_stopped_for, overtake, press, rows,
+}
 import ./helpers/requests { warn }
+import ./helpers/warehouse { Warehouse }
 import ./main { play }
-import ./open_backfills { all_ticked, is_stopped_for, overtake }
 import ./warnings
 
 with scenarios, test_tabs
@@ -47,7 +48,7 @@ fn leave_and_return(house: Warehouse, edit tab: BrowserTab, way: Way, meanwhile:
 test "a backfill's form comes back whole and stops one press, or else is new and stops none" {
   set_time_limit(5m)
   play(() => {
-    (house, entering, way) = (Warehouse(), each(Entering.all), each(Way.all))
+    (house, entering, way) = (Warehouse([:monthly, :costs]), each(Entering.all), each(Way.all))
     var tab = form_for_board(house)
     match entering {
       :nothing => {}
@@ -76,13 +77,13 @@ test "a backfill's form comes back whole and stops one press, or else is new and
     }
 
     press(tab)
-    expect backfill_count(house) == 1 and house.bad().contains("13–13") != is_new
+    expect house.backfill_count() == 1 and house.bad().contains("13–13") != is_new
   })
 }
 
 test "after a reload, the second press records just the days that the form opened with" {
   play(() => {
-    house = Warehouse()
+    house = Warehouse([:monthly, :costs])
     tab = all_ticked(house)
     tab.type("Note", "Job 4411")
     warn_late_file(house)
@@ -92,25 +93,26 @@ test "after a reload, the second press records just the days that the form opene
     press(tab)
     expect is_stopped_for(tab, late_file)
     press(tab)
-    expect house.bad() == "Raw 13–13, Daily 13–13, Weekly 13–19, Monthly 1–28, Costs 13–13"
+    late = "Late file: Raw 13–13, Daily 13–13, Weekly 13–19, Monthly 1–28, Costs 13–13"
+    expect house.bad() == "Weekly 13–18, Monthly 1–28; {late}"
   })
 }
 
 test "a warning that a refusal has named stops no press after a reload" {
   play(() => {
-    house = Warehouse()
+    house = Warehouse([:monthly, :costs])
     tab = all_ticked(house)
     overtake(tab, () => warn_late_file(house))
     expect is_stopped_for(tab, late_file)
     tab.reload()
     press(tab)
-    expect backfill_count(house) == 1
+    expect house.backfill_count() == 1
   })
 }
 
 test "a form comes back even if a new one would have nothing to list" {
   play(() => {
-    house = Warehouse()
+    house = Warehouse([:monthly, :costs])
     tab = all_ticked(house)
     house.colleague.send(Server.warnings.withdraw(house.warning, "It was fine"))
     tab.reload()
@@ -122,11 +124,11 @@ test "a form comes back even if a new one would have nothing to list" {
 
 test "each warning has a form of its own, and so has the Rebuilds screen" {
   play(() => {
-    house = Warehouse()
-    other = warn(house.colleague, house.rates, feb_2026(1, 1), "Old rates")
+    house = Warehouse([:monthly, :costs])
+    second = warn(house.colleague, house.other, feb_2026(1, 1), "Old rates")
     forms: List<Text> = [
       "/warnings/{house.warning}/backfill",
-      "/warnings/{other}/backfill",
+      "/warnings/{second}/backfill",
       "/rebuilds/backfill",
     ]
     tab = house.eve.open_tab("/")
@@ -147,7 +149,7 @@ test "each warning has a form of its own, and so has the Rebuilds screen" {
 
 test "a backfill's form that was canceled, discarded or recorded gives way to a new one" {
   play(() => {
-    house = Warehouse()
+    house = Warehouse([:monthly, :costs])
     tab = form_for_board(house)
     tab.click("Weekly")
     warn_late_file(house)
@@ -167,7 +169,7 @@ type Mishap = lost_reply | repeated | no_replies | no_requests | reload_before_r
 test "a backfill is recorded once, whatever becomes of its press" {
   set_time_limit(2m)
   play(() => {
-    (house, mishap) = (Warehouse(), each(Mishap.all))
+    (house, mishap) = (Warehouse([:monthly, :costs]), each(Mishap.all))
     tab = all_ticked(house)
     tab.set_network(match mishap {
       :lost_reply => :lost_reply(1)
@@ -183,7 +185,7 @@ test "a backfill is recorded once, whatever becomes of its press" {
     wait(1m)
     if mishap is :no_replies | :no_requests { press(tab) }
     expect house.bad() == ""
-      and backfill_count(house) == 1
+      and house.backfill_count() == 1
       and not tab.is_visible("Record backfill")
     expect tab.is_visible("No days were held back.") or mishap is :reload_before_reply
   })

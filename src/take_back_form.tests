@@ -1,14 +1,13 @@
-// Taking back a rebuild through the page, on the board that backfills.tests sets up.
+// Taking back a rebuild through the page. Dates are in February 2026.
 import test_tabs { BrowserTab, css }
 import server/scenarios { becomes_true, kill, start, wait }
 import ../share/days { feb_2026 }
 import ./account { joined }
-import ./backfills { Warehouse }
 import ./following
 import ./helpers/requests { remove_table, take_back, warn }
 import ./helpers/tabs { read }
+import ./helpers/warehouse { Warehouse, as_warned, downstream }
 import ./main { play }
-import ./take_backs { backfilled, downstream, rebuilt, take_back_count }
 
 with scenarios, test_tabs
 
@@ -25,15 +24,15 @@ fn send_reason(tab: BrowserTab) {
 test "a rebuild is taken back once, with a reason, and is then marked in both histories" {
   set_time_limit(2m)
   play(() => {
-    house = Warehouse.of_four()
-    _ = rebuilt(house, house.raw, 1, 20)
+    house = Warehouse([:monthly])
+    _ = house.rebuilt(house.raw, 1, 20)
     tab = house.eve.open_tab("/history")
     tab.click(button_for("Feb 1–20", "Raw"))
     expect tab.has_text(css("dialog"), "It cleared Feb 10–12 2026.")
     tab.type("Reason", each("", "  "))
     tab.click("Take back rebuild")
     expect read(tab, "dialog .field-error") == ["Say it in a line of up to 120 characters."]
-    expect house.bad() == downstream and take_back_count(house) == 0
+    expect house.bad() == downstream and house.take_back_count() == 0
 
     tab.type("Reason", "Job failed")
     tab.set_network(each(:ok, :lost_reply(1)))
@@ -41,7 +40,7 @@ test "a rebuild is taken back once, with a reason, and is then marked in both hi
     wait(45s)
     expect tab.count(css("dialog[open]")) == 0
     for address in ["/history", "/tables/{house.raw}"] {
-      expect house.bad() == "Raw 10–12, {downstream}" and take_back_count(house) == 1
+      expect house.bad() == as_warned and house.take_back_count() == 1
       tab.visit(address)
       expect read(tab, ".history p")[..2] == [
         "eve took back a rebuild that had cleared Feb 10–12 in Raw",
@@ -62,8 +61,8 @@ test "a rebuild is taken back once, with a reason, and is then marked in both hi
 test "one part of a backfill is taken back from its screen, and an analyst sees that at once" {
   set_time_limit(2m)
   play(() => {
-    (house, ann) = (Warehouse.of_four(), joined("ann"))
-    number = backfilled(house)
+    (house, ann) = (Warehouse([:monthly]), joined("ann"))
+    number = house.backfilled()
     ann.send(Server.following.set_followed(house.weekly, true))
     analyst = ann.open_tab("/")
     expect read(analyst, ".bad-days") == ["No known problems"]
@@ -79,7 +78,7 @@ test "one part of a backfill is taken back from its screen, and an analyst sees 
     tab.click("Rebuilds")
     expect read(tab, ".ready div a") == ["Weekly"]
     tab.visit("/warnings/{house.warning}")
-    expect tab.is_visible("Still bad in 1 table.")
+    expect tab.is_visible("Still bad in 1 report.")
     tab.click("History")
     expect read(tab, ".history li:nth-child(2) .taken-back") == ["Taken back in 1 table"]
 
@@ -88,7 +87,7 @@ test "one part of a backfill is taken back from its screen, and an analyst sees 
     tab.click(button_for("all of February", "Monthly"))
     send_reason(tab)
     expect house.bad() == "Weekly 10–18, Monthly 1–28"
-    _ = backfilled(house)
+    _ = house.backfilled()
     tab.click("History")
     expect read(tab, ".taken-back") == ["Taken back in 2 tables"]
   })
@@ -96,10 +95,10 @@ test "one part of a backfill is taken back from its screen, and an analyst sees 
 
 test "it isn't offered for a rebuild that cleared nothing, or to an analyst" {
   play(() => {
-    house = Warehouse.of_four()
-    _ = rebuilt(house, house.daily, 10, 12)
-    _ = rebuilt(house, house.raw, 10, 12)
-    number = backfilled(house)
+    house = Warehouse([:monthly])
+    _ = house.rebuilt(house.daily, 10, 12)
+    _ = house.rebuilt(house.raw, 10, 12)
+    number = house.backfilled()
     tab = house.eve.open_tab("/history")
     expect tab.count(css(".take-back")) == 1 and tab.is_visible(button_for("Feb 10–12", "Raw"))
 
@@ -113,8 +112,8 @@ test "it isn't offered for a rebuild that cleared nothing, or to an analyst" {
 test "if a colleague gets there first, the press says who, even once the row has left the page" {
   set_time_limit(2m)
   play(() => {
-    house = Warehouse.of_four()
-    number = rebuilt(house, house.raw, 10, 12)
+    house = Warehouse([:monthly])
+    number = house.rebuilt(house.raw, 10, 12)
     tab = house.eve.open_tab("/history")
     tab.click(button_for("Feb 10–12", "Raw"))
     for _ in 0..each(0, 20) { _ = warn(house.colleague, house.weekly, feb_2026(1, 1)) }
@@ -122,14 +121,14 @@ test "if a colleague gets there first, the press says who, even once the row has
     wait(15s)
     send_reason(tab)
     expect read(tab, "dialog .form-error") == ["Admin has already taken back this rebuild."]
-    expect take_back_count(house) == 1
+    expect house.take_back_count() == 1
   })
 }
 
 test "if a colleague removes the table, the press says so, and its part no longer offers it" {
   play(() => {
-    house = Warehouse.of_four()
-    tab = house.eve.open_tab("/backfills/{backfilled(house)}")
+    house = Warehouse([:monthly])
+    tab = house.eve.open_tab("/backfills/{house.backfilled()}")
     tab.click(button_for("all of February", "Monthly"))
     remove_table(house.colleague, house.monthly)
     wait(15s)
@@ -138,14 +137,14 @@ test "if a colleague removes the table, the press says so, and its part no longe
       == ["Monthly has been removed, so its rebuild can't be taken back."]
     tab.click("Cancel")
     expect tab.count(css(".take-back")) == 3 and tab.count(css("li:nth-child(4) .take-back")) == 0
-    expect take_back_count(house) == 0
+    expect house.take_back_count() == 0
   })
 }
 
 test "a reason that was typed for one rebuild doesn't appear in another's form" {
   play(() => {
-    house = Warehouse.of_four()
-    tab = house.eve.open_tab("/backfills/{backfilled(house)}")
+    house = Warehouse([:monthly])
+    tab = house.eve.open_tab("/backfills/{house.backfilled()}")
     tab.click(button_for("Feb 10–12", "Raw"))
     tab.type("Reason", "Job failed")
     if each(true, false) { tab.click("Cancel") } else { tab.reload() }

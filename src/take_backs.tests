@@ -3,37 +3,16 @@ import tasks
 import server/scenarios { anonymous, kill, start }
 import ../share/days { feb_2026 }
 import ./account { joined }
-import ./backfills { Warehouse }
 import ./damage { Mark }
-import ./helpers/requests {
-  add_table, all_bad_days, history_page, latest_entry, listed_table, rebuild, relink, remove_table,
-  take_back, warn,
-}
+import ./helpers/requests { listed_table, rebuild, relink, remove_table, take_back, warn }
 import ./helpers/rows { add_entry, table_of }
+import ./helpers/warehouse { Warehouse, as_warned, downstream }
 import ./history { Event, Relink, Warning }
 import ./impact
 import ./main { play }
 import ./warnings
 
 with scenarios
-
-pub const downstream = "Daily 10–12, Weekly 10–18, Monthly 1–28"
-
-// Eve records a rebuild. Returns the number of its entry.
-pub fn rebuilt(house: Warehouse, table_id: Str, first: Int, last: Int) -> Int {
-  _ = rebuild(house.eve, table_id, feb_2026(first, last))
-  latest_entry(house.eve).number
-}
-
-// Eve rebuilds all that's bad, in the order Raw, Daily, Weekly and Monthly. Returns Raw's number.
-pub fn backfilled(house: Warehouse) -> Int {
-  house.eve.send(Server.backfills.record(all_bad_days(house.eve)))
-}
-
-pub fn take_back_count(house: Warehouse) -> Int {
-  happenings = history_page(house.eve).happenings
-  happenings.count(it => it.event is :taken_back(_))
-}
 
 // Gives a table's warnings and their days of the month, as in "Late file 12–13".
 fn causes(house: Warehouse, table_id: Str) -> List<Text> {
@@ -45,25 +24,25 @@ fn causes(house: Warehouse, table_id: Str) -> List<Text> {
 
 test "just the days that were cleared are bad again, until a new rebuild clears them" {
   play(() => {
-    house = Warehouse.of_four()
+    house = Warehouse([:monthly])
     for _ in 0..2 {
-      take_back(house.eve, rebuilt(house, house.raw, 1, 20))
+      take_back(house.eve, house.rebuilt(house.raw, 1, 20))
       kill()
       start([])
       expect causes(house, house.raw) == ["Wrong weights 10–12"]
     }
 
-    _ = rebuilt(house, house.raw, 10, 12)
+    _ = house.rebuilt(house.raw, 10, 12)
     expect house.bad() == downstream
   })
 }
 
 test "a rebuild that came in between neither saves those days nor loses its own" {
   play(() => {
-    house = Warehouse.of_four()
-    first = rebuilt(house, house.raw, 10, 11)
+    house = Warehouse([:monthly])
+    first = house.rebuilt(house.raw, 10, 11)
     (from, to) = each((12, 12), (1, 20))
-    _ = rebuilt(house, house.raw, from, to)
+    _ = house.rebuilt(house.raw, from, to)
     take_back(house.eve, first)
     expect causes(house, house.raw) == ["Wrong weights 10–11"]
   })
@@ -71,9 +50,9 @@ test "a rebuild that came in between neither saves those days nor loses its own"
 
 test "a withdrawn warning doesn't come back, and one that did can still be withdrawn" {
   play(() => {
-    house = Warehouse.of_four()
+    house = Warehouse([:monthly])
     late = warn(house.eve, house.raw, feb_2026(12, 13), "Late file")
-    number = rebuilt(house, house.raw, 10, 13)
+    number = house.rebuilt(house.raw, 10, 13)
     house.eve.send(Server.warnings.withdraw(house.warning, "It was fine"))
     if each(true, false) {
       take_back(house.eve, number)
@@ -84,15 +63,15 @@ test "a withdrawn warning doesn't come back, and one that did can still be withd
       take_back(house.eve, number)
     }
 
-    expect house.bad() == "" and take_back_count(house) == 1
+    expect house.bad() == "" and house.take_back_count() == 1
   })
 }
 
 test "what's built from those days is bad again too, but only because of their warnings" {
   play(() => {
-    house = Warehouse.of_four()
+    house = Warehouse([:monthly])
     _ = warn(house.eve, house.weekly, feb_2026(15, 25), "Bad formula")
-    take_back(house.eve, backfilled(house) + 1)
+    take_back(house.eve, house.backfilled() + 1)
     expect house.bad() == downstream and causes(house, house.weekly) == ["Wrong weights 10–18"]
     expect house.eve.send(Server.impact.one(house.warning)).summary.status is :open
   })
@@ -100,38 +79,38 @@ test "what's built from those days is bad again too, but only because of their w
 
 test "only an engineer takes back a rebuild, once, if it cleared days of a listed table" {
   play(() => {
-    house = Warehouse.of_four()
-    expect take_back(house.eve, rebuilt(house, house.daily, 10, 12)) fails e
+    house = Warehouse([:monthly])
+    expect take_back(house.eve, house.rebuilt(house.daily, 10, 12)) fails e
       and e.message == "This rebuild cleared no days, so there's nothing to take back."
     expect take_back(house.eve, house.warning) fails e and e.kind is :not_found
 
-    raw = backfilled(house)
+    raw = house.backfilled()
     expect take_back(joined("ann"), raw) fails e and e.kind is :forbidden
     expect take_back(anonymous(), raw) fails e and e.kind is :signed_out
     remove_table(house.colleague, house.monthly)
     expect take_back(house.eve, raw + 3) fails e
       and e.message == "Monthly has been removed, so its rebuild can't be taken back."
-    expect house.bad() == "" and take_back_count(house) == 0
+    expect house.bad() == "" and house.take_back_count() == 0
 
     take_back(house.colleague, raw)
-    _ = backfilled(house)
+    _ = house.backfilled()
     expect take_back(house.eve, raw) fails e
       and e.message == "Admin has already taken back this rebuild."
-    expect house.bad() == "" and take_back_count(house) == 1
+    expect house.bad() == "" and house.take_back_count() == 1
   })
 }
 
 test "if two engineers race to take back a rebuild, just one does" {
   play(() => {
-    house = Warehouse.of_four()
-    taking = Server.take_backs.record(rebuilt(house, house.raw, 10, 12), "Job failed")
+    house = Warehouse([:monthly])
+    taking = Server.take_backs.record(house.rebuilt(house.raw, 10, 12), "Job failed")
     first = each(0, 1)
     replies = tasks.map_index(2, i => {
       if i == first { house.eve.post_call(taking) } else { house.colleague.post_call(taking) }
     })
 
-    expect replies.count(reply => reply.status() == 200) == 1 and take_back_count(house) == 1
-    expect house.bad() == "Raw 10–12, {downstream}"
+    expect replies.count(reply => reply.status() == 200) == 1 and house.take_back_count() == 1
+    expect house.bad() == as_warned
   })
 }
 
@@ -139,14 +118,14 @@ test "if two engineers race to take back a rebuild, just one does" {
 
 test "a rebuild's own warnings come back after its table has been moved, as kept days" {
   play(() => {
-    house = Warehouse.of_four()
+    house = Warehouse([:monthly])
     _ = warn(house.eve, house.daily, feb_2026(10, 12), "Bad join")
-    daily = backfilled(house) + 1
+    daily = house.backfilled() + 1
     relink(house.colleague, house.daily, [], is_correction: each(false, true))
     remove_table(house.colleague, house.raw)
     take_back(house.eve, daily)
     expect causes(house, house.daily) == ["Wrong weights 10–12", "Bad join 10–12"]
-    expect house.bad() == downstream
+    expect house.bad() == "{downstream}; Bad join: {downstream}"
 
     steps = house.eve.send(Server.impact.one(house.warning)).steps
     expect steps.map(step => step.bad)
@@ -157,8 +136,8 @@ test "a rebuild's own warnings come back after its table has been moved, as kept
 
 test "a withdrawn warning doesn't come back as a kept day" {
   play(() => {
-    house = Warehouse.of_four()
-    daily = backfilled(house) + 1
+    house = Warehouse([:monthly])
+    daily = house.backfilled() + 1
     relink(house.colleague, house.daily, [])
     house.eve.send(Server.warnings.withdraw(house.warning, "It was fine"))
     take_back(house.eve, daily)
@@ -168,8 +147,8 @@ test "a withdrawn warning doesn't come back as a kept day" {
 
 test "if a window has been narrowed, only the days that it no longer reaches are kept" {
   play(() => {
-    house = Warehouse.of_four()
-    weekly = backfilled(house) + 2
+    house = Warehouse([:monthly])
+    weekly = house.backfilled() + 2
     relink(house.colleague, house.weekly, [(house.daily, :rolling(3))])
     take_back(house.eve, weekly)
     expect house.bad() == "Weekly 10–18"
@@ -180,8 +159,8 @@ test "if a window has been narrowed, only the days that it no longer reaches are
 
 test "a later change of inputs keeps the days that came back, unless it's a correction" {
   play(() => {
-    house = Warehouse.of_four()
-    take_back(house.eve, backfilled(house) + 1)
+    house = Warehouse([:monthly])
+    take_back(house.eve, house.backfilled() + 1)
     is_correction = each(false, true)
     relink(house.colleague, house.daily, [], is_correction: is_correction)
     expect house.bad() == if is_correction { "" } else { downstream }
@@ -190,15 +169,14 @@ test "a later change of inputs keeps the days that came back, unless it's a corr
 
 test "a rebuild that was taken back doesn't hide a warning that a new link picks up" {
   play(() => {
-    house = Warehouse.of_four()
-    rates = add_table(house.eve, "Rates")
-    _ = warn(house.eve, rates, feb_2026(20, 20), "Old rates")
-    _ = rebuilt(house, rates, 20, 20)
-    number = rebuilt(house, house.raw, 1, 28)
+    house = Warehouse([:monthly])
+    _ = warn(house.eve, house.other, feb_2026(20, 20), "Old rates")
+    _ = house.rebuilt(house.other, 20, 20)
+    number = house.rebuilt(house.raw, 1, 28)
     is_link_first = each(false, true)
-    if is_link_first { relink(house.colleague, house.raw, [(rates, :daily)]) }
+    if is_link_first { relink(house.colleague, house.raw, [(house.other, :daily)]) }
     take_back(house.eve, number)
-    if not is_link_first { relink(house.colleague, house.raw, [(rates, :daily)]) }
+    if not is_link_first { relink(house.colleague, house.raw, [(house.other, :daily)]) }
     expect causes(house, house.raw) == ["Wrong weights 10–12", "Old rates 20–20"]
   })
 }
