@@ -11,27 +11,11 @@ import ./catalog { Kind, Table }
 import ./following
 import ./helpers/requests { add_table, warn }
 import ./helpers/tabs { is_inside, laptop, open_at, phone }
+import ./helpers/warehouse { Warehouse, long_names, stem }
 import ./main { play }
 import ./tables
 
 with scenarios, test_tabs
-
-pub const stem = "warehouse.freight.shipments_"
-pub const freight_names: List<Text> = ["{stem}raw", "{stem}daily", "{stem}weekly", "{stem}monthly"]
-
-// Daily is a copy of raw, and the two reports draw on daily. Raw has warnings about February 1, 10
-// and 20, and `warning` is the first of those.
-pub data Freight { eve: TestClient, raw: Text, weekly: Text, warning: Int }
-
-pub fn Freight.new() -> Freight {
-  eve = signed_in("admin")
-  raw = add_table(eve, "{stem}raw")
-  daily = add_table(eve, "{stem}daily", [(raw, :daily)])
-  weekly = add_table(eve, "{stem}weekly", [(daily, :rolling(7))], :report)
-  _ = add_table(eve, "{stem}monthly", [(daily, :monthly)], :report)
-  warnings = [1, 10, 20].map(day => warn(eve, raw, feb_2026(day, day)))
-  Freight { eve, raw, weekly, warning: warnings[0] }
-}
 
 fn expect_nothing_cut_or_covered(tab: BrowserTab) {
   expect not tab.overflows_horizontally(css(".box, .box span"))
@@ -47,33 +31,33 @@ fn expect_nothing_cut_or_covered(tab: BrowserTab) {
 
 test "a box shows its whole name, with a star too, and even if it has 80 characters" {
   play(() => {
-    Freight { eve, weekly, .. } = Freight()
-    tab = open_at(eve, laptop, "/diagram")
-    expect tab.texts(css(".box .name")) == freight_names
+    Warehouse { colleague: admin, weekly, .. } = Warehouse.with_long_names()
+    tab = open_at(admin, laptop, "/diagram")
+    expect tab.texts(css(".box .name")) == long_names
     expect_nothing_cut_or_covered(tab)
 
-    eve.send(Server.following.set_followed(weekly, true))
-    long_names: List<Text> = ["{"shipment".repeat(10)[1..]}1", "{"shipment".repeat(10)[1..]}2"]
-    for name in long_names { _ = add_table(eve, name) }
+    admin.send(Server.following.set_followed(weekly, true))
+    longest: List<Text> = ["{"shipment".repeat(10)[1..]}1", "{"shipment".repeat(10)[1..]}2"]
+    for name in longest { _ = add_table(admin, name) }
     tab.reload()
     expect tab.texts(css(".box:has(.star) .name")) == ["{stem}weekly"]
-    expect tab.texts(css(".box .name")).sorted() == (freight_names + long_names).sorted()
+    expect tab.texts(css(".box .name")).sorted() == (long_names + longest).sorted()
     expect_nothing_cut_or_covered(tab)
   })
 }
 
 test "a box shows whole runs of days, and counts those that it leaves out" {
   play(() => {
-    eve = Freight().eve
-    weights = add_table(eve, "Weights")
-    for day in 1..=23 by 2 { _ = warn(eve, weights, feb_2026(day, day)) }
-    tab = open_at(eve, laptop, "/diagram")
+    admin = Warehouse.with_long_names().colleague
+    weights = add_table(admin, "Weights")
+    for day in 1..=23 by 2 { _ = warn(admin, weights, feb_2026(day, day)) }
+    tab = open_at(admin, laptop, "/diagram")
     expect not tab.overflows_horizontally(css(".box .days"))
     expect tab.texts(css(".box[href$='{weights}'] .days")) == ["Feb 1 2026, Feb 3 2026, +10 more"]
 
     weekly = css(".box", showing: "weekly")
     expect tab.has_text(weekly, "Feb 1–7 2026, +2 more")
-    all_runs = "Feb 1–7 2026, Feb 10–16 2026, Feb 20–26 2026"
+    all_runs = "Feb 1–7 2026, Feb 10–18 2026, Feb 20–26 2026"
     expect tab.attribute(weekly, "data-tip") == "{stem}weekly: {all_runs}"
     tab.click(weekly)
     expect tab.texts(css(".verdict strong")) == [all_runs]

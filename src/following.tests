@@ -6,9 +6,8 @@ import ./account { joined, signed_in }
 import ./board
 import ./helpers/boards { Chain, add_chain, with_example }
 import ./helpers/requests { add_table, id_of, remove_table, warn }
-import ./kept_days { Depot }
+import ./helpers/warehouse { Warehouse }
 import ./main { play }
-import ./people { invited }
 import ./warnings
 
 fn followed_names(reader: TestClient) -> List<Text> {
@@ -73,7 +72,7 @@ test "a screen that's left open shows a new warning, and a new day" with scenari
 test "a removed report stays on each follower's first screen, until they dismiss it"
     with scenarios, test_tabs {
   play(() => {
-    Depot { eve, weekly, warning, .. } = Depot(invited("eve", :engineer).0)
+    Warehouse { eve, weekly, warning, .. } = Warehouse([:monthly])
     (ann, bob, cy) = (joined("ann"), joined("bob"), joined("cy"))
     for follower in [copy ann, copy bob] {
       follower.send(Server.following.set_followed(weekly, true))
@@ -86,13 +85,13 @@ test "a removed report stays on each follower's first screen, until they dismiss
       expect tab.texts(css("hgroup p")) == ["The one that you follow has been removed."]
       expect tab.has_text(css("article"), "eve removed it on Mar 1, 2027, 9:00")
       expect tab.has_text(css("article"), "no longer checked")
-      expect tab.texts(css(".bad-days")) == ["Feb 10–16 2026"]
+      expect tab.texts(css(".bad-days")) == ["Feb 10–18 2026"]
     }
 
     // The dates are those that it had then, whatever becomes of the warning.
     eve.send(Server.warnings.withdraw(warning, "It was fine"))
     tabs[0].click("Follow Monthly")
-    expect tabs[0].texts(css(".bad-days")) == ["Feb 10–16 2026", "No known problems"]
+    expect tabs[0].texts(css(".bad-days")) == ["Feb 10–18 2026", "No known problems"]
     expect tabs[0].texts(css("hgroup p")) == ["1 of the 2 that you follow has been removed."]
     tabs[0].click("Dismiss Weekly")
     expect tabs[0].is_visible("Everything that you follow is clean.")
@@ -105,11 +104,11 @@ test "a removed report stays on each follower's first screen, until they dismiss
 
 test "a table that was clean when it was removed isn't called clean" with scenarios, test_tabs {
   play(() => {
-    Depot { eve, new_source, weekly, .. } = Depot(signed_in("admin"))
-    for id in [copy new_source, weekly] { eve.send(Server.following.set_followed(id, true)) }
+    Warehouse { eve, other, weekly, .. } = Warehouse([:monthly])
+    for id in [copy other, weekly] { eve.send(Server.following.set_followed(id, true)) }
     tab = eve.open_tab("/")
-    remove_table(eve, new_source)
-    expect becomes_true(15s, () => tab.texts(css("article .badge")) == ["Removed", "7 bad days"])
+    remove_table(eve, other)
+    expect becomes_true(15s, () => tab.texts(css("article .badge")) == ["Removed", "9 bad days"])
     expect tab.is_visible("It had no bad days then, but may have now.")
     expect tab.texts(css("hgroup p"))
       == ["1 of the 2 that you follow has bad days. 1 of the 2 that you follow has been removed."]

@@ -1,154 +1,107 @@
-// What becomes of bad days when a table's inputs change.
+// What becomes of bad days when a table's inputs change. Dates are in February 2026.
 import calls { Edit }
 import tasks
 import test_tabs { css }
-import server/scenarios { TestClient, kill, start, wait }
+import server/scenarios { kill, start, wait }
 import ../share/days { feb_2026 }
-import ./account { joined, signed_in }
-import ./board
+import ./account { joined }
 import ./helpers/requests { add_table, latest_entry, rebuild, relink, remove_table, warn }
 import ./helpers/rows { table_of }
+import ./helpers/warehouse { Warehouse, as_warned, downstream }
 import ./impact
 import ./main { play }
-import ./people { invited }
 import ./rebuilds { Outcome }
 import ./tables
 import ./warnings
 
 with scenarios
 
-// Shipments is a daily copy of Old, Weekly is a 7-day window on Shipments, and Monthly is its
-// monthly total. Nothing draws on New. The warning is about February 10 in Old.
-pub data Depot {
-  eve: TestClient,
-  old_source: Text,
-  new_source: Text,
-  shipments: Text,
-  weekly: Text,
-  monthly: Text,
-  warning: Int,
-}
-
-pub fn Depot.new(eve: TestClient) -> Depot {
-  old_source = add_table(eve, "Old")
-  new_source = add_table(eve, "New")
-  shipments = add_table(eve, "Shipments", [(old_source, :daily)])
-  weekly = add_table(eve, "Weekly", [(shipments, :rolling(7))], :report)
-  monthly = add_table(eve, "Monthly", [(shipments, :monthly)], :report)
-  warning = warn(eve, old_source, feb_2026(10, 10))
-  Depot { eve, old_source, new_source, shipments, weekly, monthly, warning }
-}
-
-fn Depot.move_shipments(self, is_correction: Bool = false) {
-  relink(@eve, @shipments, [(@new_source, :daily)], is_correction: is_correction)
-}
-
-// Gives each table's bad days in February, once for each warning, as in "Weekly 10–16".
-fn Depot.bad(self) -> Text {
-  tables = @eve.send(Server.board.current()).tables.sorted_by(table => table.name[..])
-  var lines = List<Text>()
-  for table in tables {
-    for cause in table.causes {
-      origin: Str = if cause.warning == @warning { "" } else { " (another warning)" }
-      for it in cause.days {
-        lines.push("{table.name} {it.first_date().day}–{it.last_date().day}{origin}")
-      }
-    }
-  }
-
-  lines.join(", ")
-}
-
-const as_warned = "Monthly 1–28, Old 10–10, Shipments 10–10, Weekly 10–16"
-
 test "a table that's moved keeps its bad days, and its reports theirs, until each is rebuilt" {
   play(() => {
-    depot = Depot(signed_in("admin"))
-    Depot { eve, old_source, shipments, weekly, .. } = depot
-    depot.move_shipments()
-    expect depot.bad() == as_warned
+    house = Warehouse([:monthly])
+    Warehouse { eve, raw, daily, weekly, .. } = house
+    house.move_daily([house.other])
+    expect house.bad() == as_warned
 
-    week = feb_2026(10, 16)
+    week = feb_2026(10, 18)
     expect rebuild(eve, weekly, week) == Outcome { cleared: [], held: [week] }
-    expect rebuild(eve, shipments, feb_2026(10, 10)).cleared == [feb_2026(10, 10)]
+    expect rebuild(eve, daily, feb_2026(10, 12)).cleared == [feb_2026(10, 12)]
     expect rebuild(eve, weekly, week) == Outcome { cleared: [week], held: [] }
-    expect depot.bad() == "Monthly 1–28, Old 10–10"
+    expect house.bad() == "Raw 10–12, Monthly 1–28"
 
-    _ = warn(eve, old_source, feb_2026(20, 20))
-    expect depot.bad() == "Monthly 1–28, Old 10–10, Old 20–20 (another warning)"
+    _ = warn(eve, raw, feb_2026(20, 20), "Late file")
+    expect house.bad() == "Raw 10–12, Monthly 1–28; Late file: Raw 20–20"
   })
 }
 
 test "kept days outlast their source and a restart, and go when the warning is withdrawn" {
   play(() => {
-    depot = Depot(signed_in("admin"))
-    Depot { eve, old_source, shipments, warning, .. } = depot
-    for id in [copy old_source, copy shipments] { _ = rebuild(eve, id, feb_2026(10, 10)) }
-    depot.move_shipments()
-    remove_table(eve, old_source)
+    house = Warehouse([:monthly])
+    Warehouse { eve, raw, daily, warning, .. } = house
+    house.rebuild_each([raw, daily])
+    house.move_daily([house.other])
+    remove_table(eve, raw)
     if each(false, true) {
       kill()
       start([])
     }
 
-    expect depot.bad() == "Monthly 1–28, Weekly 10–16"
+    expect house.bad() == "Weekly 10–18, Monthly 1–28"
     expect eve.send(Server.impact.one(warning)).summary.status is :open
     eve.send(Server.warnings.withdraw(warning, "It was fine"))
-    expect depot.bad() == ""
+    expect house.bad() == ""
   })
 }
 
 test "fixing the old source doesn't clear a kept day" {
   play(() => {
-    depot = Depot(signed_in("admin"))
-    depot.move_shipments()
-    _ = rebuild(depot.eve, depot.old_source, feb_2026(10, 10))
-    expect depot.bad() == "Monthly 1–28, Shipments 10–10, Weekly 10–16"
+    house = Warehouse([:monthly])
+    house.move_daily([house.other])
+    house.rebuild_each([house.raw])
+    expect house.bad() == downstream
   })
 }
 
 test "a window that's narrowed keeps its bad days, and is rebuilt by its new length" {
   play(() => {
-    depot = Depot(signed_in("admin"))
-    relink(depot.eve, depot.weekly, [(depot.shipments, :rolling(3))])
-    expect depot.bad() == as_warned
-    expect rebuild(depot.eve, depot.weekly, feb_2026(10, 16))
-      == Outcome { cleared: [feb_2026(13, 16)], held: [feb_2026(10, 12)] }
+    house = Warehouse([:monthly])
+    relink(house.eve, house.weekly, [(house.daily, :rolling(3))])
+    expect house.bad() == as_warned
+    expect rebuild(house.eve, house.weekly, feb_2026(10, 18))
+      == Outcome { cleared: [feb_2026(15, 18)], held: [feb_2026(10, 14)] }
   })
 }
 
 test "a change that corrects a mistake keeps no days" {
   play(() => {
-    depot = Depot(signed_in("admin"))
-    depot.move_shipments(is_correction: true)
-    expect depot.bad() == "Old 10–10"
+    house = Warehouse([:monthly])
+    house.move_daily([house.other], is_correction: true)
+    expect house.bad() == "Raw 10–12"
   })
 }
 
 test "kept days reach a new table, and outlast a later correction" {
   play(() => {
-    depot = Depot(signed_in("admin"))
-    depot.move_shipments()
-    _ = add_table(depot.eve, "Digest", [(depot.weekly, :rolling(2))])
-    expect depot.bad() == "Digest 10–17, {as_warned}"
-    relink(depot.eve, each(depot.shipments, depot.monthly), [], is_correction: true)
-    expect depot.bad() == "Digest 10–17, {as_warned}"
+    house = Warehouse([:monthly])
+    house.move_daily([house.other])
+    _ = add_table(house.eve, "Digest", [(house.weekly, :rolling(2))])
+    expect house.bad() == "{as_warned}, Digest 10–19"
+    relink(house.eve, each(house.daily, house.monthly), [], is_correction: true)
+    expect house.bad() == "{as_warned}, Digest 10–19"
   })
 }
 
 test "if a warning races a move, either all of its days are kept or it stays in the old source" {
   play(() => {
-    depot = Depot(signed_in("admin"))
-    Depot { eve, old_source, new_source, shipments, .. } = depot
-    (raj, _) = invited("raj", :engineer)
-    saved = eve.send(Server.tables.details(shipments))
-    moving = Edit.of(saved, table_of("Shipments", [(new_source, :daily)]))
+    Warehouse { eve, colleague, raw, other, daily, .. } = Warehouse([:monthly])
+    saved = eve.send(Server.tables.details(daily))
+    moving = Edit.of(saved, table_of("Daily", [(other, :daily)]))
     (day, first) = (feb_2026(20, 20).first_date(), each(0, 1))
     replies = tasks.map_index(2, i => {
       if i == first {
-        eve.post_call(Server.tables.update(shipments, moving))
+        eve.post_call(Server.tables.update(daily, moving))
       } else {
-        raj.post_call(Server.warnings.post(old_source, day, day, "Late"))
+        colleague.post_call(Server.warnings.post(raw, day, day, "Late"))
       }
     })
 
@@ -165,15 +118,15 @@ const mistake_box = "The old inputs were listed by mistake"
 
 test "a move keeps its days unless the box is ticked, and the history says which" with test_tabs {
   play(() => {
-    depot = Depot(signed_in("admin"))
-    tab = depot.eve.open_tab("/tables/{depot.shipments}/edit")
-    tab.type("Input 1", "New")
+    house = Warehouse([:monthly])
+    tab = house.eve.open_tab("/tables/{house.daily}/edit")
+    tab.type("Input 1", "Other")
     is_ticked = each(false, true)
     if is_ticked { tab.click(mistake_box) }
     tab.click("Save")
-    expect depot.bad() == if is_ticked { "Old 10–10" } else { as_warned }
+    expect house.bad() == if is_ticked { "Raw 10–12" } else { as_warned }
     deed: Str = if is_ticked { "corrected a mistake in" } else { "changed" }
-    expect tab.texts(css(".history p"))[0] == "Admin {deed} the inputs of Shipments"
+    expect tab.texts(css(".history p"))[0] == "eve {deed} the inputs of Daily"
 
     tab.click("Edit")
     expect not tab.is_checked(mistake_box)
@@ -182,9 +135,9 @@ test "a move keeps its days unless the box is ticked, and the history says which
 
 test "the box is off each time that the editor opens, even if typing comes back" with test_tabs {
   play(() => {
-    depot = Depot(signed_in("admin"))
-    tab = depot.eve.open_tab("/tables/{depot.shipments}/edit")
-    tab.type("Input 1", "New")
+    house = Warehouse([:monthly])
+    tab = house.eve.open_tab("/tables/{house.daily}/edit")
+    tab.type("Input 1", "Other")
     tab.click(mistake_box)
     expect tab.is_checked(mistake_box)
     if each(true, false) {
@@ -195,30 +148,30 @@ test "the box is off each time that the editor opens, even if typing comes back"
     }
 
     wait(1s)
-    expect tab.value("Input 1") == depot.new_source and not tab.is_checked(mistake_box)
+    expect tab.value("Input 1") == house.other and not tab.is_checked(mistake_box)
     tab.click("Save")
-    expect depot.bad() == as_warned
+    expect house.bad() == as_warned
   })
 }
 
 test "a warning's screen lists its kept days, though its table has been removed" with test_tabs {
   play(() => {
-    depot = Depot(signed_in("admin"))
-    Depot { eve, old_source, shipments, weekly, warning, .. } = depot
+    house = Warehouse([:monthly])
+    Warehouse { eve, raw, daily, weekly, warning, .. } = house
     tab = joined("ann").open_tab("/warnings/{warning}")
     expect tab.count(css(".kept")) == 0
-    for id in [copy old_source, copy shipments] { _ = rebuild(eve, id, feb_2026(10, 10)) }
-    depot.move_shipments()
-    remove_table(eve, old_source)
+    house.rebuild_each([raw, daily])
+    house.move_daily([house.other])
+    remove_table(eve, raw)
     tab.reload()
     expect tab.is_visible("Still bad in 2 reports.")
     expect tab.has_text(css(".kept"), "These came through a link that has since changed")
     expect tab.texts(css(".kept a")) == ["Weekly", "Monthly"]
-    expect tab.texts(css(".kept .cause-days")) == ["Feb 10–16 2026", "All of February 2026"]
+    expect tab.texts(css(".kept .cause-days")) == ["Feb 10–18 2026", "All of February 2026"]
 
     _ = rebuild(eve, weekly, feb_2026(10, 12))
     tab.reload()
-    expect tab.texts(css(".kept .cause-days")) == ["Feb 13–16 2026", "All of February 2026"]
+    expect tab.texts(css(".kept .cause-days")) == ["Feb 13–18 2026", "All of February 2026"]
     expect eve.open_tab("/warnings/{warning}").is_visible("Withdraw")
   })
 }

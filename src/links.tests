@@ -2,12 +2,12 @@
 import test_tabs { BrowserTab, css }
 import server/scenarios { TestClient, anonymous }
 import ../share/days { feb_2027 }
-import ./account { joined, signed_in }
+import ./account { joined }
 import ./following
 import ./helpers/boards { with_example }
 import ./helpers/requests { id_of, relink, remove_table, warn }
+import ./helpers/warehouse { Warehouse }
 import ./impact
-import ./kept_days { Depot }
 import ./main { play }
 import ./warnings
 
@@ -142,15 +142,15 @@ test "on the example, every link leads to the screen that it names" {
 test "every link still does once tables have been removed, and from a screen that's missing" {
   set_time_limit(5m)
   play(() => {
-    Depot { eve, old_source, new_source, shipments, weekly, monthly, .. } =
-      Depot(signed_in("admin"))
-    for id in [old_source, weekly, monthly] { eve.send(Server.following.set_followed(id, true)) }
+    Warehouse { eve, colleague: admin, raw, other, daily, weekly, monthly, .. } =
+      Warehouse([:monthly])
+    for id in [raw, weekly, monthly] { admin.send(Server.following.set_followed(id, true)) }
     _ = warn(eve, weekly, feb_2027(3, 3), "Weekly was late")
-    eve.send(Server.warnings.withdraw(warn(eve, new_source, feb_2027(4, 4)), "It was right."))
-    relink(eve, shipments, [])
-    for id in [old_source, new_source, weekly] { remove_table(eve, id) }
+    eve.send(Server.warnings.withdraw(warn(eve, other, feb_2027(4, 4)), "It was right."))
+    relink(eve, daily, [])
+    for id in [raw, other, weekly] { remove_table(eve, id) }
 
-    headings = follow_every_link(eve, ["/", "/tables/{weekly}", "/nowhere"])
+    headings = follow_every_link(admin, ["/", "/tables/{weekly}", "/nowhere"])
     expect headings.has("Weekly was late") and headings.has("That table isn't on the board.")
   })
 }

@@ -3,9 +3,9 @@
 import test_tabs { BrowserTab, css }
 import server/scenarios { wait }
 import ../share/days { Span, feb_2026, span }
-import ./corrections { Yard }
 import ./helpers/backfill_tabs { press }
 import ./helpers/requests { bad_days, history_page, latest_entry, warn }
+import ./helpers/warehouse { Warehouse }
 import ./main { play }
 
 with scenarios, test_tabs
@@ -13,9 +13,9 @@ with scenarios, test_tabs
 fn march() -> Span { span("2026-03-05", "2026-03-06") }
 
 // Raw gets a second warning, and is ticked.
-fn open_form(yard: Yard) -> BrowserTab {
-  _ = warn(yard.eve, yard.raw, march(), "Late file")
-  tab = yard.eve.open_tab("/rebuilds/backfill")
+fn open_form(house: Warehouse) -> BrowserTab {
+  _ = warn(house.eve, house.raw, march(), "Late file")
+  tab = house.eve.open_tab("/rebuilds/backfill")
   _ = tab.bounding_box("First day")  // This moves the test to Chromium.
   tab.click("Raw")
   tab
@@ -29,13 +29,13 @@ fn type_keys(tab: BrowserTab, label: Str, digits: Str) {
 
 test "a last day that doesn't exist has to be entered again after a reload" {
   play(() => {
-    yard = Yard()
-    tab = open_form(yard)
+    house = Warehouse([:staging])
+    tab = open_form(house)
     type_keys(tab, "Last day", "02292026")
     press(tab)
     tab.reload()
     press(tab)
-    expect bad_days(yard.eve, yard.raw) == [feb_2026(10, 12), march()]
+    expect bad_days(house.eve, house.raw) == [feb_2026(10, 12), march()]
     expect tab.texts(css(".field-error"))
       == ["The last day was mistyped or half typed, and has to be entered again."]
 
@@ -46,7 +46,7 @@ test "a last day that doesn't exist has to be entered again after a reload" {
     }
 
     press(tab)
-    expect bad_days(yard.eve, yard.raw) == [march()]
+    expect bad_days(house.eve, house.raw) == [march()]
   })
 }
 
@@ -59,11 +59,11 @@ table Form | button: Str       | first: Str          | last: Str {
 type Slip = no_such_day | no_year | short_year | part_erased
 type Way = reload | link | back | new_tab
 
-fn Form.address(self, yard: Yard) -> Text {
+fn Form.address(self, house: Warehouse) -> Text {
   match self {
     :backfill => "/rebuilds/backfill"
-    :rebuild => "/tables/{yard.raw}/rebuild"
-    :warning => "/tables/{yard.raw}/warn"
+    :rebuild => "/tables/{house.raw}/rebuild"
+    :warning => "/tables/{house.raw}/warn"
   }
 }
 
@@ -98,7 +98,7 @@ fn make_slip(tab: BrowserTab, label: Str, slip: Slip) {
   if slip is :part_erased { tab.press("backspace") }
 }
 
-fn Form.leave_and_return(self, yard: Yard, edit tab: BrowserTab, way: Way) {
+fn Form.leave_and_return(self, house: Warehouse, edit tab: BrowserTab, way: Way) {
   match way {
     :reload => tab.reload()
     :link => {
@@ -116,7 +116,7 @@ fn Form.leave_and_return(self, yard: Yard, edit tab: BrowserTab, way: Way) {
     }
     :new_tab => {
       tab.close()
-      tab = yard.eve.open_tab(@address(yard))
+      tab = house.eve.open_tab(@address(house))
     }
   }
 
@@ -124,18 +124,18 @@ fn Form.leave_and_return(self, yard: Yard, edit tab: BrowserTab, way: Way) {
 }
 
 fn expect_nothing_recorded(form: Form, label: Str, slip: Slip, way: Way, is_pressed_first: Bool) {
-  yard = Yard()
-  before = history_page(yard.eve)
-  var tab = yard.eve.open_tab(form.address(yard))
+  house = Warehouse([:staging])
+  before = history_page(house.eve)
+  var tab = house.eve.open_tab(form.address(house))
   form.fill_in(tab)
   make_slip(tab, label, slip)
   if is_pressed_first { form.press(tab) }
-  form.leave_and_return(yard, edit tab, way)
+  form.leave_and_return(house, edit tab, way)
 
   // Nor does it help to pass through the field, or to press again.
   for _ in 0..2 {
     form.press(tab)
-    expect history_page(yard.eve) == before
+    expect history_page(house.eve) == before
     expect tab.attribute(label, "aria-invalid") == "true"
     tab.press_in(label, "tab")
   }
@@ -161,8 +161,8 @@ test "no form is recorded without a date that was mistyped, however it comes bac
 test "a form comes back and is recorded by one press, if its last day was left blank or put right" {
   set_time_limit(5m)
   play(() => {
-    (yard, form, way) = (Yard(), each(Form.backfill, Form.warning), each(Way.all))
-    var tab = yard.eve.open_tab(form.address(yard))
+    (house, form, way) = (Warehouse([:staging]), each(Form.backfill, Form.warning), each(Way.all))
+    var tab = house.eve.open_tab(form.address(house))
     form.fill_in(tab)
     typed = each("", "02", "02122026")
     type_keys(tab, form.last, typed)
@@ -170,10 +170,10 @@ test "a form comes back and is recorded by one press, if its last day was left b
       for key in ["left", "backspace"] { tab.press(key) }
     }
 
-    form.leave_and_return(yard, edit tab, way)
+    form.leave_and_return(house, edit tab, way)
     form.press(tab)
-    latest = latest_entry(yard.eve)
-    expect latest.number == yard.warning + 1 and match latest.event {
+    latest = latest_entry(house.eve)
+    expect latest.number == house.warning + 1 and match latest.event {
       :rebuilt(it) => it.days == [feb_2026(10, 12)]
       :warned(it) => it.days == feb_2026(11, if typed.size == 8 { 12 } else { 11 })
       else => false

@@ -4,12 +4,11 @@ import server/scenarios { wait }
 import ../share/days { feb_2026 }
 import ./account { signed_in }
 import ./board
-import ./boxes { Freight, freight_names, stem }
 import ./following
 import ./helpers/backfill_tabs { is_stopped_for, overtake, press }
-import ./helpers/requests { add_table, id_of, relink, warn }
+import ./helpers/requests { add_table, relink, warn }
 import ./helpers/tabs { open_at, phone }
-import ./helpers/warehouse { Warehouse }
+import ./helpers/warehouse { Warehouse, long_names, stem }
 import ./main { play }
 
 with scenarios, test_tabs
@@ -19,10 +18,10 @@ fn is_below(lower: BoundingBox, upper: BoundingBox) -> Bool { lower.y >= upper.y
 
 test "a table that's ready to rebuild has its name on one line, and the rest below" {
   play(() => {
-    tab = open_at(Freight().eve, phone, "/rebuilds")
+    tab = open_at(Warehouse.with_long_names().colleague, phone, "/rebuilds")
     name = tab.bounding_box(css(".ready a", text: "{stem}raw"))
     expect is_one_line(name)
-    expect tab.texts(css(".ready .cause-days")) == ["Feb 1 2026, Feb 10 2026, Feb 20 2026"]
+    expect tab.texts(css(".ready .cause-days")) == ["Feb 1 2026, Feb 10–12 2026, Feb 20 2026"]
     expect is_below(tab.bounding_box(css(".ready .cause-days")), name)
     expect is_below(tab.bounding_box(css("a", text: "Record a rebuild")), name)
     expect not tab.overflows_horizontally(css("html"))
@@ -31,9 +30,9 @@ test "a table that's ready to rebuild has its name on one line, and the rest bel
 
 test "how the dates widen has each name on one line, and its bar below" {
   play(() => {
-    Freight { eve, warning, .. } = Freight()
-    tab = open_at(eve, phone, "/warnings/{warning}")
-    expect tab.texts(css(".spread a")) == freight_names
+    Warehouse { colleague: admin, warning, .. } = Warehouse.with_long_names()
+    tab = open_at(admin, phone, "/warnings/{warning}")
+    expect tab.texts(css(".spread a")) == long_names
     bars = tab.bounding_boxes(css(".track"))
     for i, name in tab.bounding_boxes(css(".spread a")) {
       expect is_one_line(name) and is_below(bars[i], name)
@@ -46,12 +45,12 @@ test "how the dates widen has each name on one line, and its bar below" {
 test "no row squeezes a name on a phone, however many days it has" {
   set_time_limit(2m)
   play(() => {
-    Freight { eve, raw, weekly, warning } = Freight()
-    eve.send(Server.following.set_followed(weekly, true))
-    for day in 3..3 + 2 * each(0, 2, 9) by 2 { _ = warn(eve, raw, feb_2026(day, day)) }
-    relink(eve, id_of(eve, "{stem}monthly"), [])  // so that it has kept days
+    Warehouse { colleague: admin, raw, weekly, monthly, warning, .. } = Warehouse.with_long_names()
+    admin.send(Server.following.set_followed(weekly, true))
+    for day in 3..3 + 2 * each(0, 2, 11) by 2 { _ = warn(admin, raw, feb_2026(day, day)) }
+    relink(admin, monthly, [])  // so that it has kept days
 
-    tab = open_at(eve, phone, "/")
+    tab = open_at(admin, phone, "/")
     var squeezed = List<Text>()
     screens: List<Text> = [
       "/",

@@ -7,12 +7,12 @@ import ./account { signed_in }
 import ./activity
 import ./backfills { Choice }
 import ./board
-import ./corrections { Yard }
 import ./following
 import ./helpers/backfill_tabs { is_stopped_for, press }
 import ./helpers/requests {
   add_table, latest_entry, rebuild, relink, remove_table, rename, take_back, warn,
 }
+import ./helpers/warehouse { Warehouse }
 import ./history { Relink }
 import ./impact
 import ./main { play }
@@ -22,7 +22,7 @@ with scenarios, test_tabs
 
 test "a renamed table keeps its new name, even once it's removed and another has its old one" {
   play(() => {
-    Yard { eve, raw, staging, daily, warning, .. } = Yard()
+    Warehouse { eve, raw, staging, daily, warning, .. } = Warehouse([:staging])
     rename(eve, raw, "Raw_old")
     new_raw = add_table(eve, "Raw")
     tab = eve.open_tab("/tables/{daily}")
@@ -46,7 +46,7 @@ test "a renamed table keeps its new name, even once it's removed and another has
     expect tab.texts(css(".history p")).filter(text => text.contains("Raw")) == [
       "eve removed Raw_old",
       "eve listed Raw",
-      "eve warned about Feb 10–12 2026 in Raw_old",
+      "Admin warned about Feb 10–12 2026 in Raw_old",
       "eve listed Raw_old",
     ]
   })
@@ -54,7 +54,7 @@ test "a renamed table keeps its new name, even once it's removed and another has
 
 test "a backfill's form gives the last name of a table that was removed while it was open" {
   play(() => {
-    Yard { eve, staging, .. } = Yard()
+    Warehouse { eve, staging, .. } = Warehouse([:staging])
     tab = eve.open_tab("/rebuilds/backfill")
     tab.click("Tick all")
     rename(eve, staging, "Staging_old")

@@ -4,11 +4,11 @@ import server/scenarios
 import ./account { joined, signed_in }
 import ./board
 import ./catalog { TableName }
-import ./corrections { Yard }
 import ./helpers/boards { Chain, add_chain, with_example }
 import ./helpers/requests { add_table, relink, remove_table, rename }
 import ./helpers/rows { table_of }
 import ./helpers/tabs { open_table }
+import ./helpers/warehouse { Warehouse }
 import ./main { play }
 import ./people { invited }
 
@@ -79,7 +79,7 @@ test "an analyst can't list, change or remove a table" {
 
 test "a name that only differs by a zero-width space is a duplicate, and a line break is refused" {
   play(() => {
-    Yard { eve, other, .. } = Yard()
+    Warehouse { eve, other, .. } = Warehouse([:staging])
     before = eve.send(Server.board.current())
     (name, why) = each(
       ("Raw\u{200b}", "Raw is already listed."),

@@ -7,7 +7,9 @@ import ../backfills
 import ../board
 import ../catalog { Kind }
 import ../people { invited }
-import ./requests { add_table, all_bad_days, history_page, latest_entry, rebuild, warn }
+import ./requests {
+  add_table, all_bad_days, history_page, latest_entry, rebuild, relink, remove_table, rename, warn,
+}
 
 // The tables that a scene may ask for as well. Staging is a copy of Raw, Monthly is Daily's monthly
 // total, and Costs is a copy of both Daily and Other.
@@ -48,6 +50,22 @@ pub fn Warehouse.new(extras: [Extra], kind: Kind = :report) -> Warehouse {
   Warehouse { eve, colleague, raw, other, staging, daily, weekly, monthly, costs, warning }
 }
 
+pub const stem = "warehouse.freight.shipments_"
+pub const long_names: List<Text> = ["{stem}raw", "{stem}daily", "{stem}weekly", "{stem}monthly"]
+
+// For tests of layout. It has just those four tables, and warnings about February 1 and 20 too.
+pub fn Warehouse.with_long_names() -> Warehouse {
+  house = Warehouse([:monthly])
+  Warehouse { eve, raw, other, daily, weekly, monthly, .. } = house
+  remove_table(eve, other)
+  for at, id in [copy raw, copy daily, copy weekly, copy monthly] {
+    rename(eve, id, long_names[at])
+  }
+
+  for day in [1, 20] { _ = warn(eve, raw, feb_2026(day, day)) }
+  house
+}
+
 // Gives each warning's bad days by their days of the month, and names any warning but the first, as
 // in "Raw 10–10 12–12, Daily 10–12; Late file: Raw 25–25".
 pub fn Warehouse.bad(self) -> Text {
@@ -73,6 +91,16 @@ pub fn Warehouse.bad(self) -> Text {
 pub const as_warned: Text = "Raw 10–12, {downstream}"
 pub const as_warned_with_costs: Text = "{as_warned}, Costs 10–12"
 pub const downstream = "Daily 10–12, Weekly 10–18, Monthly 1–28"
+
+// Eve makes Daily a copy of just these tables.
+pub fn Warehouse.move_daily(self, sources: [Text], is_correction: Bool = false) {
+  relink(@eve, @daily, sources.map(id => (copy id, :daily)), is_correction: is_correction)
+}
+
+// Eve rebuilds the warning's own days in each of these tables, in turn.
+pub fn Warehouse.rebuild_each(self, table_ids: [Text]) {
+  for id in table_ids { _ = rebuild(@eve, id, feb_2026(10, 12)) }
+}
 
 // Eve records a rebuild. Returns the number of its entry.
 pub fn Warehouse.rebuilt(self, table_id: Str, first: Int, last: Int) -> Int {
