@@ -5,6 +5,7 @@ import server/scenarios { wait }
 import ../share/days { Span, feb_2026, span }
 import ./helpers/backfill_tabs { press }
 import ./helpers/requests { bad_days, history_page, latest_entry, warn }
+import ./helpers/tabs { Way, leave_and_return, type_keys }
 import ./helpers/warehouse { Warehouse }
 import ./main { play }
 
@@ -19,12 +20,6 @@ fn open_form(house: Warehouse) -> BrowserTab {
   _ = tab.bounding_box("First day")  // This moves the test to Chromium.
   tab.click("Raw")
   tab
-}
-
-// Types a month, a day and a year, or the first part of them.
-fn type_keys(tab: BrowserTab, label: Str, digits: Str) {
-  tab.focus(label)
-  for digit in digits.chars { tab.press("{digit}") }
 }
 
 test "a last day that doesn't exist has to be entered again after a reload" {
@@ -57,13 +52,20 @@ table Form | button: Str       | first: Str          | last: Str {
 }
 
 type Slip = no_such_day | no_year | short_year | part_erased
-type Way = reload | link | back | new_tab
 
 fn Form.address(self, house: Warehouse) -> Text {
   match self {
     :backfill => "/rebuilds/backfill"
     :rebuild => "/tables/{house.raw}/rebuild"
     :warning => "/tables/{house.raw}/warn"
+  }
+}
+
+fn Form.route(self) -> List<Str> {
+  match self {
+    :backfill => ["Rebuilds", "Record a backfill"]
+    :rebuild => ["Tables", "Raw", "Record a rebuild"]
+    :warning => ["Tables", "Raw", "Post a warning"]
   }
 }
 
@@ -98,31 +100,6 @@ fn make_slip(tab: BrowserTab, label: Str, slip: Slip) {
   if slip is :part_erased { tab.press("backspace") }
 }
 
-fn Form.leave_and_return(self, house: Warehouse, edit tab: BrowserTab, way: Way) {
-  match way {
-    :reload => tab.reload()
-    :link => {
-      tab.click(if self is :backfill { "Rebuilds" } else { "Tables" })
-      if self is not :backfill { tab.click("Raw") }
-      tab.click(match self {
-        :backfill => "Record a backfill"
-        :rebuild => "Record a rebuild"
-        :warning => "Post a warning"
-      })
-    }
-    :back => {
-      tab.click("History")
-      tab.back()
-    }
-    :new_tab => {
-      tab.close()
-      tab = house.eve.open_tab(@address(house))
-    }
-  }
-
-  wait(2s)
-}
-
 fn expect_nothing_recorded(form: Form, label: Str, slip: Slip, way: Way, is_pressed_first: Bool) {
   house = Warehouse([:staging])
   before = history_page(house.eve)
@@ -130,7 +107,7 @@ fn expect_nothing_recorded(form: Form, label: Str, slip: Slip, way: Way, is_pres
   form.fill_in(tab)
   make_slip(tab, label, slip)
   if is_pressed_first { form.press(tab) }
-  form.leave_and_return(house, edit tab, way)
+  leave_and_return(house.eve, edit tab, way, form.route())
 
   // Nor does it help to pass through the field, or to press again.
   for _ in 0..2 {
@@ -170,7 +147,7 @@ test "a form comes back and is recorded by one press, if its last day was left b
       for key in ["left", "backspace"] { tab.press(key) }
     }
 
-    form.leave_and_return(house, edit tab, way)
+    leave_and_return(house.eve, edit tab, way, form.route())
     form.press(tab)
     latest = latest_entry(house.eve)
     expect latest.number == house.warning + 1 and match latest.event {

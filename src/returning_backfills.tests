@@ -6,6 +6,7 @@ import ./helpers/backfill_tabs {
   all_ticked, first_rows, form_for_board, is_stopped_for, overtake, press, rows,
 }
 import ./helpers/requests { warn }
+import ./helpers/tabs { Way, leave_and_return }
 import ./helpers/warehouse { Warehouse }
 import ./main { play }
 import ./warnings
@@ -13,8 +14,8 @@ import ./warnings
 with scenarios, test_tabs
 
 type Entering = nothing | unticked | one_tick | note | first_day | last_day
-type Way = reload | back | link | new_tab
 
+const route: [Str] = ["Rebuilds", "Record a backfill"]
 const late_file = "“Late file” has reached Raw, Daily, Weekly, Monthly, Costs."
 
 fn warn_late_file(house: Warehouse) {
@@ -25,24 +26,6 @@ fn warn_late_file(house: Warehouse) {
 fn entries(tab: BrowserTab) -> List<Text> {
   ticks = ["Raw", "Daily", "Costs"].map(name => Text("{tab.is_checked(name)}"))
   ticks + ["First day", "Last day", "Note"].map(label => tab.value(label)) + rows(tab)
-}
-
-fn leave_and_return(house: Warehouse, edit tab: BrowserTab, way: Way, meanwhile: fn()) {
-  match way {
-    :reload => {}
-    :back | :link => tab.click("Rebuilds")
-    :new_tab => tab.close()
-  }
-
-  meanwhile()
-  match way {
-    :reload => tab.reload()
-    :back => tab.back()
-    :link => tab.click("Record a backfill")
-    :new_tab => tab = form_for_board(house)
-  }
-
-  wait(2s)
 }
 
 test "a backfill's form comes back whole and stops one press, or else is new and stops none" {
@@ -60,7 +43,7 @@ test "a backfill's form comes back whole and stops one press, or else is new and
     }
 
     as_left = entries(tab)
-    leave_and_return(house, edit tab, way, () => warn_late_file(house))
+    leave_and_return(house.eve, edit tab, way, route, meanwhile: () => warn_late_file(house))
     is_new = entering is :nothing | :unticked
     expect if is_new { rows(tab)[0] == "Raw: Feb 10–13" } else { entries(tab) == as_left }
     expect tab.has_text(css("form"), "More days have gone bad") != is_new
@@ -72,7 +55,7 @@ test "a backfill's form comes back whole and stops one press, or else is new and
       press(tab)
       expect is_stopped_for(tab, late_file)
       as_pressed = entries(tab)
-      leave_and_return(house, edit tab, way, () => {})
+      leave_and_return(house.eve, edit tab, way, route)
       expect entries(tab) == as_pressed
     }
 

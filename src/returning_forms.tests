@@ -5,13 +5,15 @@ import server/scenarios { TestClient, wait }
 import ../share/days { feb_2027 }
 import ./account { signed_in }
 import ./helpers/requests { add_table, bad_days, latest_entry, warn }
+import ./helpers/tabs { Way, leave_and_return }
 import ./main { play }
 import ./people { invited }
 
 with scenarios, test_tabs
 
 type Typing = nothing | erased_note | note | first_day | last_day | blank_day
-type Way = reload | back | link | new_tab
+
+const route: [Str] = ["Rebuilds", "Record a rebuild of Weights"]
 
 data Visit { eve: TestClient, raj: TestClient, table_id: Text, tab: BrowserTab }
 
@@ -34,27 +36,9 @@ fn Visit.open(typing: Typing) -> Visit {
 }
 
 // The colleague's warning widens the days that a new form suggests, at both ends.
-fn Visit.warn(self) {
-  _ = warn(@raj, @table_id, feb_2027(8, 13), "Rows are doubled")
+fn warn_wider(colleague: TestClient, table_id: Str) {
+  _ = warn(colleague, table_id, feb_2027(8, 13), "Rows are doubled")
   wait(5s)
-}
-
-fn Visit.leave_and_return(edit self, way: Way, meanwhile: fn(Visit)) {
-  match way {
-    :reload => {}
-    :back | :link => @tab.click("Rebuilds")
-    :new_tab => @tab.close()
-  }
-
-  meanwhile(self)
-  match way {
-    :reload => @tab.reload()
-    :back => @tab.back()
-    :link => @tab.click("Record a rebuild of Weights")
-    :new_tab => @tab = @eve.open_tab("/tables/{@table_id}/rebuild")
-  }
-
-  wait(2s)
 }
 
 fn Visit.entries(self) -> List<Text> {
@@ -76,19 +60,26 @@ test "a form comes back whole and stops one press, or else is new and stops none
     (typing, way) = (each(Typing.all), each(Way.all))
     var visit = Visit.open(typing)
     as_left = visit.entries()
-    visit.leave_and_return(way, it => it.warn())
+    (raj, table_id) = (copy visit.raj, copy visit.table_id)
+    leave_and_return(
+      visit.eve,
+      edit visit.tab,
+      way,
+      route,
+      meanwhile: () => warn_wider(raj, table_id),
+    )
     if typing is :nothing | :erased_note {
       expect visit.entries() == suggested and visit.press()
       return
     }
 
     // It's the same form however often it comes back, and so doesn't stop a press twice.
-    visit.leave_and_return(way, _ => {})
+    leave_and_return(visit.eve, edit visit.tab, way, route)
     expect visit.entries() == as_left
     if typing is :blank_day { visit.tab.type("Last day rebuilt", "2027-02-12") }
     as_pressed = visit.entries()
     expect not visit.press()
-    visit.leave_and_return(way, _ => {})
+    leave_and_return(visit.eve, edit visit.tab, way, route)
     expect visit.entries() == as_pressed and visit.press()
     expect days.covers(bad_days(visit.raj, visit.table_id), feb_2027(13, 13).first)
   })
@@ -98,7 +89,7 @@ test "a form that was canceled or saved brings nothing back" {
   play(() => {
     var visit = Visit.open(:note)
     visit.tab.click(each("Cancel", "Record rebuild"))
-    visit.warn()
+    warn_wider(visit.raj, visit.table_id)
     if each(true, false) {
       visit.tab.back()
     } else {
@@ -116,7 +107,7 @@ test "a form that's reloaded while it's being sent is the same form, if it wasn'
     as_left = visit.entries()
     visit.tab.set_network(:lost_request(99), only: "/_calls/rebuilds/record")
     visit.tab.click("Record rebuild")
-    visit.warn()
+    warn_wider(visit.raj, visit.table_id)
     visit.tab.reload()
     visit.tab.set_network(:ok)
     wait(15s)
