@@ -3,6 +3,7 @@ import test_tabs { css }
 import server/scenarios
 import ../share/days { feb_2026 }
 import ./helpers/requests { latest_entry, rebuild, relink, take_back, warn }
+import ./helpers/tabs { read }
 import ./helpers/warehouse { Warehouse }
 import ./main { play }
 
@@ -99,5 +100,33 @@ test "a correction doesn't let a second rebuild stand in for one that was taken 
     relink(eve, staging, [(raw, :daily), (other, :daily), (house.daily, :daily)])
     relink(eve, staging, [(raw, :daily), (other, :daily)], is_correction: true)
     expect house.bad() == "Staging 10–12, Daily 10–12, Weekly 10–18"
+  })
+}
+
+test "they stay if the mistaken link was further along the same path" with test_tabs {
+  play(() => {
+    house = Warehouse([:staging])
+    Warehouse { eve, other, staging, weekly, warning, .. } = house
+    house.move_daily([staging])
+    relink(eve, weekly, [(other, :daily)], is_correction: true)
+    above_weekly = "Raw 10–12, Staging 10–12, Daily 10–12"
+    expect house.bad() == "{above_weekly}, Weekly 10–18"
+    tab = eve.open_tab("/warnings/{warning}")
+    expect read(tab, ".kept a") == ["Weekly"] and read(tab, ".kept .cause-days") == ["Feb 10–18"]
+
+    expect rebuild(eve, weekly, feb_2026(10, 18)).cleared == [feb_2026(10, 18)]
+    expect house.bad() == above_weekly
+  })
+}
+
+test "a window that's corrected loses its later days, unless a real change came first" {
+  play(() => {
+    house = Warehouse([:staging])
+    Warehouse { eve, daily, weekly, .. } = house
+    is_changed_first = each(false, true)
+    if is_changed_first { relink(eve, weekly, [(daily, :rolling(5))]) }
+    relink(eve, weekly, [(daily, :rolling(3))], is_correction: true)
+    last = if is_changed_first { 18 } else { 14 }
+    expect house.bad() == "Raw 10–12, Staging 10–12, Daily 10–12, Weekly 10–{last}"
   })
 }

@@ -45,6 +45,24 @@ test "a last day that doesn't exist has to be entered again after a reload" {
   })
 }
 
+test "Delete in a backfill's empty last day leaves it blank, once that has come back mistyped" {
+  play(() => {
+    house = Warehouse([:staging])
+    tab = open_form(house)
+    type_keys(tab, "Last day", "02292026")
+    tab.reload()
+    press(tab)
+    expect house.backfill_count() == 0 and tab.count(css(".field-error")) == 1
+
+    tab.press_in("Last day", "delete")
+    press(tab)
+    expect house.backfill_count() == 1 and bad_days(house.eve, house.raw).is_empty()
+    for id in [house.staging, house.daily] {
+      expect bad_days(house.eve, id) == [feb_2026(10, 12), march()]
+    }
+  })
+}
+
 table Form | button: Str       | first: Str          | last: Str {
   backfill | "Record backfill" | "First day"         | "Last day"
   rebuild  | "Record rebuild"  | "First day rebuilt" | "Last day rebuilt"

@@ -8,6 +8,7 @@ import ./helpers/requests {
   add_table, bad_days, id_of, listed_table, rebuild, rebuilding, relink, warn,
 }
 import ./helpers/tabs { open_table }
+import ./helpers/warehouse { Warehouse }
 import ./main { play }
 import ./people { invited }
 import ./warnings
@@ -179,6 +180,23 @@ test "the form blames only the inputs that hold back the chosen days" with test_
     tab.type("Last day rebuilt", "2027-02-28")
     expect tab.texts(css(".forecast p"))
       == ["This won't clear any days.", "Feb 23 will stay bad, because of shipments."]
+  })
+}
+
+test "the form mentions days that haven't come yet, or else those that it leaves out"
+    with test_tabs {
+  play(() => {
+    Warehouse { eve, raw, .. } = Warehouse([:staging])
+    tab = eve.open_tab("/tables/{raw}/rebuild")
+    tab.type("Last day rebuilt", "2099-12-31")
+    expect tab.texts(css(".forecast p")) == [
+      "This will clear Feb 10–12 2026.",
+      "Include days that haven't come yet if they'll be built from the corrected data.",
+    ]
+
+    tab.type("Last day rebuilt", "2026-02-10")
+    expect tab.texts(css(".forecast p"))
+      == ["This will clear Feb 10 2026.", "Also ready: Feb 11–12 2026."]
   })
 }
 

@@ -1,11 +1,13 @@
 import tasks
 import test_tabs { css }
 import server/scenarios
+import ../share/days { span }
+import ../share/draws { Draw }
 import ./account { joined, signed_in }
 import ./board
 import ./catalog { TableName }
 import ./helpers/boards { Chain, add_chain, with_example }
-import ./helpers/requests { add_table, relink, remove_table, rename }
+import ./helpers/requests { add_table, bad_days, listed_table, relink, remove_table, rename }
 import ./helpers/rows { table_of }
 import ./helpers/tabs { open_table }
 import ./helpers/warehouse { Warehouse }
@@ -28,6 +30,29 @@ test "a name that's taken, a missing or repeated input, and a loop are each expl
     }
 
     relink(eve, costs, [(weights, :rolling(7)), (weights, :monthly)])
+  })
+}
+
+test "a table can have 100 inputs, and no more" {
+  play(() => {
+    eve = Warehouse([:staging]).eve
+    sources = List.filled_by(101, i => (add_table(eve, "T{i}"), Draw.daily))
+
+    // No Table can hold them all, so this writes the call out.
+    inputs = List.filled_by(101, i => "\{\"row\": {i}, \"source_id\": \"{sources[i].0}\"}")
+    table = `{"name": "Wide", "inputs": [` + inputs.join(", ") + "]}"
+    refusal = eve.post("/_calls/tables/add", "\{\"table\": {table}}")
+    expect refusal.status() == 400 and refusal.contains("A table can have up to 100 inputs.")
+
+    expect listed_table(eve, add_table(eve, "Wide", sources[..100])).inputs.size == 100
+  })
+}
+
+test "the longest window carries a bad day into the next year" {
+  play(() => {
+    Warehouse { eve, raw, .. } = Warehouse([:staging])
+    yearly = add_table(eve, "Yearly", [(raw, :rolling(366))])
+    expect bad_days(eve, yearly) == [span("2026-02-10", "2027-02-12")]
   })
 }
 

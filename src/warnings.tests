@@ -1,10 +1,11 @@
-import test_tabs { css }
+import test_tabs { BrowserTab, css }
 import server/scenarios { kill, start, wait }
 import ../share/days { date, feb_2027, span }
 import ./account { joined, signed_in }
 import ./board
 import ./helpers/boards { Chain, add_chain, with_example }
 import ./helpers/requests { add_table, bad_days, relink, remove_table, warn }
+import ./helpers/warehouse { Warehouse }
 import ./main { play }
 
 with scenarios
@@ -132,4 +133,28 @@ test "an analyst isn't offered a way to post or withdraw" with test_tabs {
     tab.click("Tuesday's shipment weights were wrong")
     expect not tab.is_visible("Withdraw")
   })
+}
+
+test "each table has its own form for a warning, which comes back until it's canceled"
+    with test_tabs {
+  play(() => {
+    Warehouse { eve, raw, other, .. } = Warehouse([:staging])
+    tab = eve.open_tab("/tables/{other}/warn")
+    tab.type("What's wrong", "Late file")
+    tab.type("First bad day", "2026-02-20")
+    expect reopen_form(tab, raw) == ["", ""]
+    expect reopen_form(tab, other) == ["Late file", "2026-02-20"]
+
+    tab.click("Cancel")
+    expect reopen_form(tab, other) == ["", ""] and bad_days(eve, other).is_empty()
+  })
+}
+
+// Returns its title and its first day.
+fn reopen_form(tab: BrowserTab, table_id: Str) -> List<Text> {
+  tab.click("Tables")
+  tab.click(css("tbody a[href$='{table_id}']"))
+  tab.click("Post a warning")
+  wait(2s)
+  ["What's wrong", "First bad day"].map(label => tab.value(label))
 }
