@@ -1,9 +1,10 @@
 // What engineers have done, in the order that the server recorded it.
 import server/store
-import ../share/days { Day, Span, covers }
+import ../share/days { Span }
 import ../share/draws { Draw }
 import ./catalog { Note, Table }
 import ./damage { Mark }
+import ./warning_days { TableDays, WarningDays }
 
 pub type Headline = Text
   where not it.is_blank() and it.char_count() <= 120, "Say it in a line of up to 120 characters."
@@ -32,88 +33,26 @@ pub data TakeBack {
   rebuild: Int,
   days: List<Span>,
   reason: Headline,
-  kept: Map<Int, TableDays>,
-  carried: Map<Int, TableDays> = Map(),
+  kept: WarningDays,
+  carried: WarningDays = Map(),
 }
 
 // One of a table's inputs, by the name that it had at the time.
 pub data Source { name: Text, draw: Draw }
-
-// Some days of some tables, by the tables' ids.
-pub type TableDays = Map<Text, List<Span>>
-
-pub spec fn has_day(days: TableDays, id: Text, day: Day) -> Bool {
-  days.get(id) is some(spans) and covers(spans, day)
-}
 
 // A change of a table's inputs. `kept` has the days, of any table, that it would otherwise have
 // taken each warning from. A correction says that the old inputs were listed by mistake, and
 // doesn't keep what came by them alone.
 pub data Relink {
   sources: List<Source>,
-  kept: Map<Int, TableDays>,
+  kept: WarningDays,
   is_correction: Bool,
   // The other days that had come by the links which it removed, unless those were mistakes. They
   // make no day bad, but a later correction keeps them.
-  carried: Map<Int, TableDays> = Map(),
+  carried: WarningDays = Map(),
   // The part of the board that led through those links, in case an earlier rebuild is taken back.
   paths: Map<Text, Table> = Map(),
   old_input_ids: List<Text>? = none,  // Earlier releases didn't save these.
-}
-
-pub spec fn keeps(kept: Map<Int, TableDays>, id: Text, day: Day, warning: Int) -> Bool {
-  kept.get(warning) is some(days) and has_day(days, id, day)
-}
-
-// Returns the days of each warning that aren't in `cuts`.
-pub fn without(all: Map<Int, TableDays>, cuts: Map<Int, TableDays>) -> Map<Int, TableDays> {
-  claim every id: Text {
-    every day: Day {
-      every warning: Int {
-        keeps(result, id, day, warning)
-          == (keeps(all, id, day, warning) and not keeps(cuts, id, day, warning))
-      }
-    }
-  }
-
-  var left = Map<Int, TableDays>()
-  for warning, tables in all {
-    invariant every id: Text {
-      every day: Day {
-        every done: Int {
-          keeps(left, id, day, done)
-            == (not _rest.has(done)
-              and keeps(all, id, day, done)
-              and not keeps(cuts, id, day, done))
-        }
-      }
-    }
-
-    rest = if cuts.get(warning) is some(cut) { tables_without(tables, cut) } else { copy tables }
-    if not rest.is_empty() { left[warning] = rest }
-  }
-
-  left
-}
-
-fn tables_without(all: TableDays, cuts: TableDays) -> TableDays {
-  claim every id: Text {
-    every day: Day {
-      has_day(result, id, day) == (has_day(all, id, day) and not has_day(cuts, id, day))
-    }
-  }
-
-  var left = TableDays()
-  for id, spans in all {
-    rest = days.without(spans, cuts.get(id) else [])
-    if not rest.is_empty() { left[id] = rest }
-  }
-
-  left
-}
-
-pub fn common(some_days: Map<Int, TableDays>, others: Map<Int, TableDays>) -> Map<Int, TableDays> {
-  without(some_days, without(some_days, others))
 }
 
 // The days that were bad when a table was removed, for those who followed it.

@@ -4,10 +4,11 @@ import ../share/days { Span }
 import ./account
 import ./catalog { Catalog, Kind }
 import ./damage { days_of }
-import ./history { Entry, TableDays, Warning }
+import ./history { Entry, Warning }
 import ./standing { Standing, by_position }
 import ./state { Public, State }
 import ./warnings
+import ./warning_days { TableDays, add_tables }
 
 pub type Status = open | cleared | withdrawn | table_removed
 
@@ -62,7 +63,7 @@ fn summaries_of(db: Public) -> List<Summary> {
 fn impact_of(db: Public, number: Int) -> Impact {
   (entry, warning) = warnings.find(db, number)
   standing = Standing.of(db)
-  kept = kept_days(db, number)
+  kept = ever_kept(db, number)
   var steps = steps_from(standing.catalog, entry.table_id, warning.days, kept)
   for edit step in steps {
     step.bad = days_of(standing.marks(step.table_id), number)
@@ -78,12 +79,10 @@ fn impact_of(db: Public, number: Int) -> Impact {
 }
 
 // Returns the days that any change of inputs has kept for a warning, even if they've been rebuilt.
-fn kept_days(db: Public, number: Int) -> TableDays {
+fn ever_kept(db: Public, number: Int) -> TableDays {
   var all = TableDays()
   for row in db.history.all().after(number) {
-    if row.value().kept_for(number) is some(kept) {
-      for table_id, spans in kept { all.get_or_insert(table_id, []).extend(spans) }
-    }
+    if row.value().kept_for(number) is some(kept) { add_tables(edit all, kept) }
   }
 
   all

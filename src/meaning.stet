@@ -7,7 +7,8 @@ import ../share/days { Day, Span, covers }
 import ../share/draws { feeds }
 import ./catalog { Catalog, Listing }
 import ./damage
-import ./history { Entry, Rebuild, TableDays, has_day, keeps }
+import ./history { Entry, Rebuild }
+import ./warning_days { TableDays, WarningDays, has_day, includes }
 
 // Says whether some path of inputs leads from a `warned` day of `origin_id` to this day of `id`.
 pub spec fn reaches(tables: Listing, origin_id: Text, warned: Span, id: Text, day: Day) -> Bool {
@@ -84,7 +85,7 @@ pub spec fn Saved.brings(self, number: Int, id: Text, day: Day, warning: Int) ->
 pub spec fn Saved.brings_kept(
   self,
   number: Int,
-  kept: Map<Int, TableDays>,
+  kept: WarningDays,
   id: Text,
   day: Day,
   warning: Int,
@@ -171,7 +172,7 @@ pub spec fn Saved.is_still_carried(self, end: Int, id: Text, day: Day, warning: 
     number < end
       and @is_warning(number, warning)
       and @history.get(number)?.event is some(:relinked(relink))
-      and keeps(relink.carried, id, day, warning)
+      and includes(relink.carried, id, day, warning)
       and every later: Int {
         if number < later < end and @history.get(later) is some(entry) {
           match entry.event {

@@ -1,9 +1,10 @@
 // What came by a link that has been removed, and wasn't a mistake. Other links may bring the same
 // days, so they're saved as `carried`, in case those turn out to be mistakes.
 import ./catalog { Catalog, Input, Table }
-import ./history { Relink, TableDays, TakeBack }
+import ./history { Relink, TakeBack }
 import ./standing { Standing, by_position }
 import ./state { Public }
+import ./warning_days { WarningDays }
 
 // Cuts the board down to the paths that go through some of one table's links.
 pub fn paths_through(catalog: Catalog, table_id: Text, links: [Input]) -> Map<Text, Table> {
@@ -36,33 +37,33 @@ pub fn carried_by(
   end: Int,
   table_id: Text,
   paths: Map<Text, Table>,
-  marked: Map<Int, TableDays>,
-) -> Map<Int, TableDays> {
+  marked: WarningDays,
+) -> WarningDays {
   if paths.is_empty() or marked.is_empty() { return Map() }
 
   alone = Standing.supposing(db, end, catalog_of(paths), proof_only(SpecMap.of(paths)))
   below = alone.catalog.downstream(table_id)
-  var reached = Map<Int, TableDays>()
+  var reached = WarningDays()
   for warning, starts in starts_outside(db, end, below) {
     if not marked.has(warning) { continue }
     reach = alone.catalog.lineage.reach_from(by_position(alone.catalog, starts))
     reached[warning] = Map.of(below.keys(), id => (copy id, copy reach[alone.position(id)]))
   }
 
-  history.common(history.common(marked, reached), alone.marked_days())
+  warning_days.common(warning_days.common(marked, reached), alone.marked_days())
 }
 
 // Returns the days that each warning was posted about, or has been kept or carried for, apart from
 // those of some tables.
-fn starts_outside(db: Public, end: Int, left_out: Set<Text>) -> Map<Int, TableDays> {
-  var starts = Map<Int, TableDays>()
+fn starts_outside(db: Public, end: Int, left_out: Set<Text>) -> WarningDays {
+  var starts = WarningDays()
   for row in db.history.all().before(end) {
     entry = row.value()
     match entry.event {
       :warned(warning) => starts.get_or_insert(row.key(), Map())[entry.table_id] = [warning.days]
       :relinked(Relink { kept, carried, .. }) | :taken_back(TakeBack { kept, carried, .. }) => {
-        add_all(edit starts, kept)
-        add_all(edit starts, carried)
+        warning_days.add_all(edit starts, kept)
+        warning_days.add_all(edit starts, carried)
       }
       else => {}
     }
@@ -72,20 +73,13 @@ fn starts_outside(db: Public, end: Int, left_out: Set<Text>) -> Map<Int, TableDa
   starts
 }
 
-fn add_all(edit all: Map<Int, TableDays>, more: Map<Int, TableDays>) {
-  for warning, tables in more {
-    edit known = all.get_or_insert(warning, Map())
-    for id, spans in tables { known.get_or_insert(id, []).extend(spans) }
-  }
-}
-
 // Returns those of a rebuild's cleared days that had come by a link which has been removed since.
 pub fn carried_since(
   db: Public,
   rebuild: Int,
   table_id: Text,
-  cleared: Map<Int, TableDays>,
-) -> Map<Int, TableDays> {
+  cleared: WarningDays,
+) -> WarningDays {
   var left = copy cleared
   for row in db.history.all().after(rebuild) {
     entry = row.value()
@@ -96,10 +90,10 @@ pub fn carried_since(
     needed = catalog.upstream([table_id])
     var paths = copy relink.paths
     paths.retain((id, _) => needed.has(id))
-    left = history.without(left, carried_by(db, rebuild, entry.table_id, paths, left))
+    left = warning_days.without(left, carried_by(db, rebuild, entry.table_id, paths, left))
   }
 
-  history.without(cleared, left)
+  warning_days.without(cleared, left)
 }
 
 fn catalog_of(paths: Map<Text, Table>) -> Catalog {

@@ -4,10 +4,11 @@ part proofs/standing
 
 import ../share/days { Day, Span, covers }
 import ./catalog { Catalog, Listing, Note }
-import ./damage { Damage, Mark, days_of, is_bad, is_marked, shared_marks, unmark }
-import ./history { Entry, Rebuild, TableDays, keeps }
+import ./damage { Damage, Mark, is_bad, is_marked, unmark }
+import ./history { Entry, Rebuild }
 import ./meaning { Saved }
 import ./state { Public }
+import ./warning_days { TableDays, WarningDays, includes }
 
 pub type Standing {
   pub readonly catalog: Catalog,
@@ -22,7 +23,7 @@ pub type Standing {
 
 // The days that lost each warning, for each rebuild so far that's ever taken back, by its number.
 // They're found by today's links, so that such a rebuild hides nothing which a new link picks up.
-type Cleared = Map<Int, Map<Int, TableDays>>
+type Cleared = Map<Int, WarningDays>
 
 spec fn remembers(cleared: Cleared, saved: Saved, end: Int) -> Bool {
   opaque
@@ -31,7 +32,7 @@ spec fn remembers(cleared: Cleared, saved: Saved, end: Int) -> Bool {
     number < end and every id: Text {
       every day: Day {
         every warning: Int {
-          keeps(lost, id, day, warning) == saved.clears(number, id, day, warning)
+          includes(lost, id, day, warning) == saved.clears(number, id, day, warning)
         }
       }
     }
@@ -150,23 +151,22 @@ fn replay(
     return
   }
 
-  had = marks_of(damage, catalog, entry.table_id)
+  had = days_in(damage, catalog, entry.table_id)
   apply(edit damage, cleared, db, catalog, counts_carried, saved, number, entry)
-  var lost = Map<Int, TableDays>()
-  add_lost(edit lost, entry.table_id, had, marks_of(damage, catalog, entry.table_id))
+  var left = days_in(damage, catalog, entry.table_id)
   if counts_carried and entry.event is :rebuilt(rebuild) and rebuild.marks is some(marks) {
-    add_lost(edit lost, entry.table_id, shared_marks(had, marks), [])
+    left = warning_days.without(left, warning_days.of_marks(entry.table_id, marks))
   }
 
   proof meaning.after_one_entry(saved, number)
   proof meaning.marks_are_real(saved, number)
-  cleared[number] = lost
+  cleared[number] = warning_days.without(had, left)
 }
 
 // A table that has been removed has none.
-fn marks_of(damage: Damage, catalog: Catalog, table_id: Str) -> List<Mark> {
-  table = catalog.position(table_id) else return []
-  damage.marks[table]
+fn days_in(damage: Damage, catalog: Catalog, table_id: Text) -> WarningDays {
+  table = catalog.position(table_id) else return Map()
+  warning_days.of_marks(table_id, damage.marks[table])
 }
 
 fn apply(
@@ -213,7 +213,14 @@ fn apply(
     (:taken_back(it), _) => {
       lost = cleared.get(it.rebuild) else panic("only an earlier rebuild is taken back")
       proof reaches_the_same(saved, it.rebuild, lost)
-      keep_days(edit damage, db, catalog, saved, number, not_withdrawn(db, number, lost))
+      keep_days(
+        edit damage,
+        db,
+        catalog,
+        saved,
+        number,
+        warning_days.not_withdrawn(db, number, lost),
+      )
       keep_days(edit damage, db, catalog, saved, number, it.kept)
       if counts_carried {
         keep_days(edit damage, db, catalog, saved, number, it.carried)
@@ -223,25 +230,13 @@ fn apply(
   }
 }
 
-pub fn not_withdrawn(db: Public, end: Int, take days: Map<Int, TableDays>) -> Map<Int, TableDays> {
-  claim every warning: Int {
-    identical(
-      result.get(warning),
-      if db.saved().is_withdrawn(end, warning) { none } else { (old days).get(warning) },
-    )
-  }
-
-  days.retain((warning, _) => not db.is_withdrawn(end, warning))
-  days
-}
-
 fn keep_days(
   edit damage: Damage,
   db: Public,
   catalog: Catalog,
   saved: ProofOnly<Saved>,
   number: Int,
-  kept: Map<Int, TableDays>,
+  kept: WarningDays,
 ) {
   proved require catalog.lists(saved.tables) and identical(damage.lineage, catalog.lineage)
   claim identical(damage.lineage, catalog.lineage)
@@ -391,22 +386,22 @@ pub spec fn Standing.follows(self, earlier: Standing, entry: Entry) -> Bool {
 }
 
 // Returns the days that have each warning.
-pub fn Standing.marked_days(self) -> Map<Int, TableDays> {
+pub fn Standing.marked_days(self) -> WarningDays {
   claim every id: Text {
     every day: Day {
       every warning: Int {
-        keeps(result, id, day, warning)
+        includes(result, id, day, warning)
           == (@saved.tables.has(id) and @saved.is_marked(@end, id, day, warning))
       }
     }
   }
 
-  var marked = Map<Int, TableDays>()
+  var marked = WarningDays()
   for id, _ in @catalog.tables {
     invariant every done: Text {
       every day: Day {
         every warning: Int {
-          keeps(marked, done, day, warning)
+          includes(marked, done, day, warning)
             == (@saved.tables.has(done)
               and not _rest.has(done)
               and @saved.is_marked(@end, done, day, warning))
@@ -414,43 +409,10 @@ pub fn Standing.marked_days(self) -> Map<Int, TableDays> {
       }
     }
 
-    add_lost(edit marked, id, @marks(id), [])
+    warning_days.add_marks(edit marked, id, @marks(id))
   }
 
   marked
-}
-
-pub fn add_lost(edit lost: Map<Int, TableDays>, table_id: Text, had: [Mark], left: [Mark]) {
-  claim every id: Text {
-    every day: Day {
-      every warning: Int {
-        keeps(lost, id, day, warning)
-          == (keeps(old lost, id, day, warning)
-            or (id == table_id
-              and is_marked(had, day, warning)
-              and not is_marked(left, day, warning)))
-      }
-    }
-  }
-
-  for at, mark in had {
-    invariant every id: Text {
-      every day: Day {
-        every warning: Int {
-          keeps(lost, id, day, warning)
-            == (keeps(old lost, id, day, warning)
-              or (id == table_id
-                and is_marked(had[..at], day, warning)
-                and not is_marked(left, day, warning)))
-        }
-      }
-    }
-
-    gone = days.without(mark.days, days_of(left, mark.warning))
-    if not gone.is_empty() {
-      lost.get_or_insert(mark.warning, Map()).get_or_insert(table_id, []).extend(gone)
-    }
-  }
 }
 
 pub fn Standing.position(self, table_id: Str) -> Size {

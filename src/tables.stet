@@ -4,11 +4,12 @@ import unicode
 import server/backend { Staff, Tx }
 import ../share/days { Day, covers }
 import ./catalog { Catalog, Table }
-import ./history { Relink, Removal, Source, TableDays, keeps }
+import ./history { Relink, Removal, Source }
 import ./meaning { Saved }
 import ./removed_links
 import ./standing { Standing }
 import ./state { Public, State }
+import ./warning_days { WarningDays, includes }
 
 export query details(_engineer: Staff, db: State, id: Text) -> Table { find(db.public(), id) }
 
@@ -68,15 +69,16 @@ fn change_inputs(edit db: State, tx: Tx, id: Text, table: Table, is_correction: 
   var staying = before.marked_days(), paths = Map<Text, Table>()
   if is_correction {
     real = days_by_real_links(db.public(), id, was.keeping_links_of(table))
-    staying = history.common(staying, real)
+    staying = warning_days.common(staying, real)
   } else {
     removed = was.inputs.filter(input => not table.has_link(input))
     paths = removed_links.paths_through(before.catalog, id, removed)
   }
 
   db.tables.put(id, table)
-  kept = history.without(staying, Standing.of(db.public()).marked_days())
-  carried = removed_links.carried_by(db.public(), number, id, paths, history.without(staying, kept))
+  kept = warning_days.without(staying, Standing.of(db.public()).marked_days())
+  carried =
+    removed_links.carried_by(db.public(), number, id, paths, warning_days.without(staying, kept))
   relink = Relink {
     sources: sources_of(db.public(), table),
     kept,
@@ -96,13 +98,13 @@ fn change_inputs(edit db: State, tx: Tx, id: Text, table: Table, is_correction: 
 }
 
 // Returns the days that would have each warning if a table only had its real links.
-fn days_by_real_links(db: Public, id: Text, real: Table) -> Map<Int, TableDays> {
+fn days_by_real_links(db: Public, id: Text, real: Table) -> WarningDays {
   spec listing = db.tables.contents().with_entry(id, real)
   spec saved = Saved { tables: listing, history: db.saved().history, counts_carried: true }
   claim every other: Text {
     every day: Day {
       every warning: Int {
-        keeps(result, other, day, warning)
+        includes(result, other, day, warning)
           == (listing.has(other) and saved.is_marked(db.next_number(), other, day, warning))
       }
     }
@@ -254,7 +256,7 @@ spec fn ends_with_relink(db: State, earlier: State, table_id: Text, is_correctio
     and every id: Text {
       every day: Day {
         every warning: Int {
-          keeps(relink.kept, id, day, warning)
+          includes(relink.kept, id, day, warning)
             == ((not is_correction or real.is_marked(number, id, day, warning))
               and earlier.tables.contents().has(id)
               and earlier.is_marked(id, day, warning)

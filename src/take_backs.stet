@@ -6,11 +6,12 @@ import server/backend { Staff, Tx }
 import ../share/days { Day, Span }
 import ./account
 import ./damage { Mark, is_marked }
-import ./history { Entry, Headline, Rebuild, TableDays, TakeBack, keeps }
+import ./history { Entry, Headline, Rebuild, TakeBack }
 import ./meaning { Saved }
 import ./removed_links
-import ./standing { Standing, add_lost, not_withdrawn }
+import ./standing { Standing }
 import ./state { Public, State }
+import ./warning_days { WarningDays, includes, of_marks }
 
 // A rebuild can't be edited, so the number of its entry says all that the engineer saw.
 export mutation record(
@@ -98,7 +99,7 @@ pub fn obstacle(db: Public, number: Int, entry: Entry, rebuild: Rebuild) -> Text
 
 // A replay brings back what the rebuild clears by today's links. This returns whatever else it
 // cleared at the time, unless that has been withdrawn.
-fn days_to_keep(db: Public, number: Int, table_id: Text, rebuild: Rebuild) -> Map<Int, TableDays> {
+fn days_to_keep(db: Public, number: Int, table_id: Text, rebuild: Rebuild) -> WarningDays {
   spec saved = db.saved()
   proved require saved.history.get(number) is some(entry)
     and entry.table_id == table_id
@@ -106,16 +107,16 @@ fn days_to_keep(db: Public, number: Int, table_id: Text, rebuild: Rebuild) -> Ma
   claim succeeds or rebuild.marks is none
   claim if succeeds { is_the_rest(result, saved, db.next_number(), number) }
 
-  var kept = Map<Int, TableDays>()
+  var kept = WarningDays()
   if rebuild.marks is some(marks) {
     counted = days.without(rebuild.days, rebuild.held)
     by_new_links = Standing.before(db, number).rebuild_of(table_id, counted, "").marks else never
-    add_lost(edit kept, table_id, marks, by_new_links)
+    kept = warning_days.without(of_marks(table_id, marks), of_marks(table_id, by_new_links))
   } else {
     check_links_are_the_same(db, number, table_id)
   }
 
-  not_withdrawn(db, db.next_number(), kept)
+  warning_days.not_withdrawn(db, db.next_number(), kept)
 }
 
 // Returns whatever else it cleared that had come by a link which has really been removed since.
@@ -124,11 +125,10 @@ fn days_carried(
   number: Int,
   table_id: Text,
   rebuild: Rebuild,
-  kept: Map<Int, TableDays>,
-) -> Map<Int, TableDays> {
-  var cleared = Map<Int, TableDays>()
-  add_lost(edit cleared, table_id, rebuild.marks else [], [])
-  rest = not_withdrawn(db, db.next_number(), history.without(cleared, kept))
+  kept: WarningDays,
+) -> WarningDays {
+  cleared = of_marks(table_id, rebuild.marks else [])
+  rest = warning_days.not_withdrawn(db, db.next_number(), warning_days.without(cleared, kept))
   removed_links.carried_since(db, number, table_id, rest)
 }
 

@@ -151,7 +151,7 @@ pub proof fn kept_days_are_marked(earlier: Saved, saved: Saved, number: Int) {
     every day: Day {
       every warning: Int {
         if saved.history.get(number)?.event is some(:relinked(relink))
-            and keeps(relink.kept, id, day, warning)
+            and includes(relink.kept, id, day, warning)
             and saved.tables.has(id)
             and earlier.is_marked(number, id, day, warning) {
           saved.is_marked(number + 1, id, day, warning)

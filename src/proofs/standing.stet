@@ -73,11 +73,11 @@ proof fn still_remembers(cleared: Cleared, saved: Saved, next: Saved, end: Int) 
   }
 }
 
-proof fn reaches_the_same(saved: Saved, rebuild: Int, lost: Map<Int, TableDays>) {
+proof fn reaches_the_same(saved: Saved, rebuild: Int, lost: WarningDays) {
   require every id: Text {
     every day: Day {
       every warning: Int {
-        keeps(lost, id, day, warning) == saved.clears(rebuild, id, day, warning)
+        includes(lost, id, day, warning) == saved.clears(rebuild, id, day, warning)
       }
     }
   }

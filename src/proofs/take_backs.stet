@@ -2,11 +2,11 @@
 part of take_backs
 
 // Says whether `kept` is what the rebuild was saved as clearing, and doesn't by today's links.
-spec fn is_the_rest(kept: Map<Int, TableDays>, saved: Saved, end: Int, number: Int) -> Bool {
+spec fn is_the_rest(kept: WarningDays, saved: Saved, end: Int, number: Int) -> Bool {
   every id: Text {
     every day: Day {
       every warning: Int {
-        keeps(kept, id, day, warning)
+        includes(kept, id, day, warning)
           == (saved.history.get(number)?.table_id == id
             and saved_marks(saved, number) is some(marks)
             and is_marked(marks, day, warning)
@@ -22,7 +22,7 @@ proof fn brings_back_all_it_cleared(
   after: Saved,
   end: Int,
   number: Int,
-  kept: Map<Int, TableDays>,
+  kept: WarningDays,
 ) {
   require saved.is_same_before(after, end)
     and not saved.counts_carried
