@@ -5,7 +5,8 @@ import ./account
 import ./catalog { Catalog, Kind }
 import ./damage { days_of }
 import ./history { Entry, Warning }
-import ./standing { Standing, by_position }
+import ./replay { by_position }
+import ./standing { Standing }
 import ./state { Public, State }
 import ./warnings
 import ./warning_days { TableDays, add_tables }

@@ -2,7 +2,8 @@
 // days, so they're saved as `carried`, in case those turn out to be mistakes.
 import ./catalog { Catalog, Input, Table }
 import ./history { Relink, TakeBack }
-import ./standing { Standing, by_position }
+import ./replay { by_position }
+import ./standing { Standing }
 import ./state { Public }
 import ./warning_days { WarningDays }
 

@@ -1,7 +1,7 @@
-// The lemmas behind standing.stet's claims.
-part of standing
+// The lemmas behind replay.stet's claims.
+part of replay
 
-proof fn has_the_same_bad_days(
+pub proof fn has_the_same_bad_days(
   catalog: Catalog,
   damage: Damage,
   saved: Saved,
@@ -19,7 +19,7 @@ proof fn has_the_same_bad_days(
   }
 }
 
-proof fn has_the_same_bad_inputs(
+pub proof fn has_the_same_bad_inputs(
   catalog: Catalog,
   damage: Damage,
   saved: Saved,
@@ -42,20 +42,7 @@ proof fn has_the_same_bad_inputs(
   }
 }
 
-pub proof fn Standing.inputs_come_first(self) {
-  claim every id: Text { (@catalog.position(id) is not none) == @saved.tables.has(id) }
-  claim every id: Text {
-    if @saved.tables.get(id) is some(table) {
-      @catalog.position(id) is some(at)
-        and at < @catalog.tables.size
-        and every input in table.inputs {
-          @catalog.position(input.source_id) is some(source) and source < at
-        }
-    }
-  }
-}
-
-proof fn still_remembers(cleared: Cleared, saved: Saved, next: Saved, end: Int) {
+pub proof fn still_remembers(cleared: Map<Int, WarningDays>, saved: Saved, next: Saved, end: Int) {
   require remembers(cleared, saved, end) and saved.is_same_before(next, end)
   require end < Int.max_value()
   claim remembers(cleared, next, end + 1)
@@ -73,20 +60,13 @@ proof fn still_remembers(cleared: Cleared, saved: Saved, next: Saved, end: Int) 
   }
 }
 
-proof fn reaches_the_same(saved: Saved, rebuild: Int, lost: WarningDays) {
-  require every id: Text {
-    every day: Day {
-      every warning: Int {
-        includes(lost, id, day, warning) == saved.clears(rebuild, id, day, warning)
-      }
-    }
-  }
-
+proof fn reaches_the_same(saved: Saved, rebuild: Int, cleared: WarningDays) {
+  require is_cleared_by(cleared, saved, rebuild)
   claim every id: Text {
     every day: Day {
       every warning: Int {
         saved.reaches_from_cleared(rebuild, id, day, warning)
-          == (lost.get(warning) is some(origins)
+          == (cleared.get(warning) is some(origins)
             and meaning.reaches_from(saved.tables, origins, id, day))
       }
     }
