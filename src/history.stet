@@ -27,8 +27,7 @@ pub data Rebuild {
 }
 
 // `rebuild` is the number of a rebuild's entry, and `days` is what that had cleared. If inputs have
-// changed since, `kept` has the days that it cleared of each warning, and wouldn't by the new
-// links. `carried` has any others that had come by a link which has really been removed since.
+// changed since, some of those may be kept or carried, as relinks.stet says.
 pub data TakeBack {
   rebuild: Int,
   days: List<Span>,
@@ -40,17 +39,14 @@ pub data TakeBack {
 // One of a table's inputs, by the name that it had at the time.
 pub data Source { name: Text, draw: Draw }
 
-// A change of a table's inputs. `kept` has the days, of any table, that it would otherwise have
-// taken each warning from. A correction says that the old inputs were listed by mistake, and
-// doesn't keep what came by them alone.
+// A change of a table's inputs. relinks.stet says which days, of any table, are kept or carried. A
+// correction says that the old inputs were listed by mistake, so it has no carried days or paths.
 pub data Relink {
   sources: List<Source>,
   kept: WarningDays,
   is_correction: Bool,
-  // The other days that had come by the links which it removed, unless those were mistakes. They
-  // make no day bad, but a later correction keeps them.
   carried: WarningDays = Map(),
-  // The part of the board that led through those links, in case an earlier rebuild is taken back.
+  // The part of the board that led through the removed links, for a later take-back.
   paths: Map<Text, Table> = Map(),
   old_input_ids: List<Text>? = none,  // Earlier releases didn't save these.
 }

@@ -1,5 +1,4 @@
-// What came by a link that has been removed, and wasn't a mistake. Other links may bring the same
-// days, so they're saved as `carried`, in case those turn out to be mistakes.
+// Finds the days that a removed link had carried. relinks.stet says why they're saved.
 import ./catalog { Catalog, Input, Table }
 import ./history { Relink, TakeBack }
 import ./replay { by_position }

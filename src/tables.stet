@@ -4,12 +4,11 @@ import unicode
 import server/backend { Staff, Tx }
 import ../share/days { Day, covers }
 import ./catalog { Catalog, Table }
-import ./history { Relink, Removal, Source }
-import ./meaning { Saved }
-import ./removed_links
+import ./history { Removal, Source }
+import ./meaning
+import ./relinks { ends_with_relink, has_all_marks }
 import ./standing { Standing }
 import ./state { Public, State }
-import ./warning_days { WarningDays, includes }
 
 export query details(_engineer: Staff, db: State, id: Text) -> Table { find(db.public(), id) }
 
@@ -54,66 +53,13 @@ export mutation update(
   if table.inputs == saved.inputs {
     db.tables.put(id, table)
     proof meaning.only_inputs_matter((old db).saved(), db.saved(), db.next_number())
+  } else if is_correction {
+    relinks.correct_inputs(edit db, tx, id, table)
   } else {
-    change_inputs(edit db, tx, id, table, is_correction)
+    relinks.change_inputs(edit db, tx, id, table)
   }
 
   table
-}
-
-fn change_inputs(edit db: State, tx: Tx, id: Text, table: Table, is_correction: Bool) {
-  claim if succeeds { ends_with_relink(db, old db, id, is_correction) }
-  claim if succeeds { has_all_marks(db, old db, id, is_correction) }
-
-  (number, was, before) = (db.next_number(), find(db.public(), id), Standing.of(db.public()))
-  var staying = before.marked_days(), paths = Map<Text, Table>()
-  if is_correction {
-    real = days_by_real_links(db.public(), id, was.keeping_links_of(table))
-    staying = warning_days.common(staying, real)
-  } else {
-    removed = was.inputs.filter(input => not table.has_link(input))
-    paths = removed_links.paths_through(before.catalog, id, removed)
-  }
-
-  db.tables.put(id, table)
-  kept = warning_days.without(staying, Standing.of(db.public()).marked_days())
-  carried =
-    removed_links.carried_by(db.public(), number, id, paths, warning_days.without(staying, kept))
-  relink = Relink {
-    sources: sources_of(db.public(), table),
-    kept,
-    is_correction,
-    carried,
-    paths,
-    old_input_ids: was.input_ids(),
-  }
-
-  _ = db.record(tx, id, table.name, :relinked(relink))
-  proof meaning.kept_days_are_marked((old db).saved(), db.saved(), number)
-  proof meaning.carried_days_are_marked(
-    (old db).saved(),
-    without_mistaken_links(db, old db, id),
-    number,
-  )
-}
-
-// Returns the days that would have each warning if a table only had its real links.
-fn days_by_real_links(db: Public, id: Text, real: Table) -> WarningDays {
-  spec listing = db.tables.contents().with_entry(id, real)
-  spec saved = Saved { tables: listing, history: db.saved().history, counts_carried: true }
-  claim every other: Text {
-    every day: Day {
-      every warning: Int {
-        includes(result, other, day, warning)
-          == (listing.has(other) and saved.is_marked(db.next_number(), other, day, warning))
-      }
-    }
-  }
-
-  var tables = db.tables.all().to_map()
-  tables[id] = real
-  catalog = Catalog.of(tables) else panic("taking links away can't make a loop")
-  Standing.supposing(db, db.next_number(), catalog, proof_only(listing)).marked_days()
 }
 
 // allow(mass-assignment): What was seen is only compared.
@@ -143,7 +89,7 @@ pub fn find(db: Public, id: Str) -> Table {
     else fail calls.not_found("That table isn't on the board. It may have been removed.")
 }
 
-fn sources_of(db: Public, table: Table) -> List<Source> {
+pub fn sources_of(db: Public, table: Table) -> List<Source> {
   table.inputs.map(input => Source { name: find(db, input.source_id).name, draw: input.draw })
 }
 
@@ -215,53 +161,4 @@ fn check_is_unused(db: Public, id: Str, table: Table) {
       fail calls.invalid("{table.name} can't be removed while {other.name} draws on it.")
     }
   }
-}
-
-// ## What the claims mean
-
-// The earlier rows, less the links that have been taken from one table, and with what other links
-// had carried by the time that they were removed.
-spec fn without_mistaken_links(db: State, earlier: State, table_id: Text) -> Saved {
-  saved = earlier.saved()
-  was = saved.tables.get(table_id) else return saved
-  table = db.saved().tables.get(table_id) else return saved
-  tables = saved.tables.with_entry(table_id, was.keeping_links_of(table))
-  Saved { tables, history: saved.history, counts_carried: true }
-}
-
-spec fn has_all_marks(db: State, earlier: State, table_id: Text, is_correction: Bool) -> Bool {
-  real = without_mistaken_links(db, earlier, table_id)
-  every id: Text {
-    every day: Day {
-      every warning: Int {
-        if earlier.tables.contents().has(id)
-            and earlier.is_marked(id, day, warning)
-            and (not is_correction
-              or real.is_marked(earlier.next_number(), id, day, warning)
-              or earlier.saved().is_still_carried(earlier.next_number(), id, day, warning)) {
-          db.is_marked(id, day, warning)
-        }
-      }
-    }
-  }
-}
-
-spec fn ends_with_relink(db: State, earlier: State, table_id: Text, is_correction: Bool) -> Bool {
-  number = earlier.next_number()
-  real = without_mistaken_links(db, earlier, table_id)
-  by_new_links = Saved { tables: db.saved().tables, history: earlier.saved().history }
-  db.next_number() == number + 1
-    and db.history.row(number)?.event is some(:relinked(relink))
-    and relink.is_correction == is_correction
-    and every id: Text {
-      every day: Day {
-        every warning: Int {
-          includes(relink.kept, id, day, warning)
-            == ((not is_correction or real.is_marked(number, id, day, warning))
-              and earlier.tables.contents().has(id)
-              and earlier.is_marked(id, day, warning)
-              and not by_new_links.is_marked(number, id, day, warning))
-        }
-      }
-    }
 }
