@@ -4,6 +4,7 @@ import server/backend { User }
 import ./access
 import ./account
 import ./history { Entry, Event, Rebuild, Relink, TakeBack }
+import ./lookups
 import ./source_names
 import ./state { Public, State }
 import ./take_backs
@@ -78,13 +79,13 @@ fn shown(db: Public, number: Int, entry: Entry, may_change: Bool) -> Happening {
   Happening {
     number,
     table_id: entry.table_id,
-    table_name: db.table_name(entry),
+    table_name: lookups.table_name(db, entry),
     is_listed: db.tables.has(entry.table_id),
     author: account.name_of(db, entry.author_id),
     at: entry.at,
     event,
     backfill: entry.backfill().map(first => backfill_of(db, first)),
-    taken_back_by: db.take_back_of(number).map(it => account.name_of(db, it.author_id)),
+    taken_back_by: lookups.take_back_of(db, number).map(it => account.name_of(db, it.author_id)),
     may_take_back: may_change
       and entry.event is :rebuilt(rebuild)
       and take_backs.obstacle(db, number, entry, rebuild) is none,

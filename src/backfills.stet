@@ -9,6 +9,7 @@ import ../share/refusals { NewWarning, Surprises }
 import ./catalog { Note }
 import ./damage { Mark, is_marked }
 import ./history { Entry, Event, Rebuild }
+import ./lookups
 import ./meaning { Saved }
 import ./standing { Standing }
 import ./state { Public, State }
@@ -162,7 +163,7 @@ fn refusal(db: Public, removed: [Text], unseen: Set<Int>) -> calls.CallError {
   }
 
   for id in removed {
-    sentences.push(refusals.removed_text(db.last_name(id) else "A table"))
+    sentences.push(refusals.removed_text(lookups.last_name(db, id) else "A table"))
   }
 
   surprises = Surprises {

@@ -4,6 +4,7 @@ import ../share/days { Day, Span, covers }
 import ./access
 import ./account
 import ./catalog { Input, Kind, Table }
+import ./lookups
 import ./meaning { Saved }
 import ./standing { Standing }
 import ./state { Public, State }
@@ -49,7 +50,7 @@ export query current(user: User, db: State) -> Board {
   Board {
     tables: all_listed(db.public(), standing, followed),
     removed: all_removed(db.public(), followed),
-    removed_names: db.public().removed_names(),
+    removed_names: lookups.removed_names(db.public()),
     may_change: access.may_change_board(user),
   }
 }
@@ -95,7 +96,7 @@ fn listed(db: Public, standing: Standing, id: Str, table: Table, is_followed: Bo
 
 fn all_removed(db: Public, followed: [Text]) -> List<RemovedTable> {
   followed.filter_map(id => {
-    (entry, removal) = try db.removal_of(id)
+    (entry, removal) = try lookups.removal_of(db, id)
     author = account.name_of(db, entry.author_id)
     RemovedTable { id, name: entry.table_name, author, at: entry.at, bad: removal.bad }
   })

@@ -63,7 +63,7 @@ pub type Event =
   | rebuilt(Rebuild)
   | taken_back(TakeBack)
 
-// `table_name` may be out of date, so show `Public.table_name`.
+// `table_name` may be out of date, so show `lookups.table_name`.
 pub data Entry { table_id: Text, table_name: Text, author_id: Text, at: Moment, event: Event }
 
 // Returns the number of the backfill that this is a part of.

@@ -5,6 +5,7 @@ import ./account
 import ./catalog { Catalog, Kind }
 import ./damage { days_of }
 import ./history { Entry, Warning }
+import ./lookups
 import ./replay { by_position }
 import ./standing { Standing }
 import ./state { Public, State }
@@ -117,13 +118,13 @@ fn summarize(
     number,
     title: warning.title,
     table_id: entry.table_id,
-    table_name: db.table_name(entry),
+    table_name: lookups.table_name(db, entry),
     days: warning.days,
     author: account.name_of(db, entry.author_id),
     at: entry.at,
     status: status_of(
       bad_tables > 0,
-      db.withdrawal_of(number) is not none,
+      lookups.withdrawal_of(db, number) is not none,
       db.tables.has(entry.table_id),
     ),
     bad_tables,
@@ -138,7 +139,7 @@ table status_of(has_bad_days: Bool, is_withdrawn: Bool, is_listed: Bool) -> Stat
 }
 
 fn retraction_of(db: Public, number: Int) -> Retraction? {
-  entry = try db.withdrawal_of(number)
+  entry = try lookups.withdrawal_of(db, number)
   :withdrawn(withdrawal) = entry.event else return none
   Retraction { author: account.name_of(db, entry.author_id), reason: withdrawal.reason }
 }

@@ -5,6 +5,7 @@ import ../share/days { Day, Span, covers }
 import ./catalog { Catalog }
 import ./damage { Damage, is_bad, is_marked }
 import ./history { Entry, Rebuild, Warning }
+import ./lookups
 import ./meaning { Saved }
 import ./state { Public }
 import ./warning_days { TableDays, WarningDays, includes }
@@ -60,7 +61,7 @@ pub fn Replay.one_entry(self, edit tally: Tally, number: Int, entry: Entry) {
   match entry.event {
     :warned(warning) => @warn(edit tally.damage, number, entry, warning)
     :withdrawn(withdrawal) => tally.damage.withdraw(withdrawal.warning)
-    :rebuilt(rebuild) => if @db.take_back_of(number) is none {
+    :rebuilt(rebuild) => if lookups.take_back_of(@db, number) is none {
       @rebuild(edit tally.damage, number, entry, rebuild)
     } else {
       tally.cleared[number] = @rebuild_and_note(edit tally.damage, number, entry, rebuild)

@@ -1,6 +1,7 @@
 // What the inputs in an old entry are called now. An entry only has their names at the time, but
 // they stayed the table's inputs until its next change or its removal, which gives their ids.
 import ./history { Entry, Relink, Removal, Source }
+import ./lookups
 import ./state { Public }
 
 pub fn renamed(db: Public, number: Int, table_id: Text, sources: [Source]) -> List<Source> {
@@ -13,7 +14,7 @@ pub fn renamed(db: Public, number: Int, table_id: Text, sources: [Source]) -> Li
       only_one_called(db, number, table_id, source.name)
     }
 
-    Source { ..source, name: id.map(it => db.last_name(it) else never) else source.name }
+    Source { ..source, name: id.map(it => lookups.last_name(db, it) else never) else source.name }
   })
 }
 
@@ -34,10 +35,11 @@ fn input_ids(db: Public, number: Int, table_id: Text) -> List<Text>? {
 // the name both before and after, or else the only other one that was renamed in between.
 fn only_one_called(db: Public, number: Int, table_id: Text, name: Str) -> Text? {
   var changed = List<Text>()
-  for id in db.tables.all().keys() + db.removed_names().keys() {
+  for id in db.tables.all().keys() + lookups.removed_names(db).keys() {
     earlier = first_naming(db, id, number, is_earlier: true) else continue
     if id == table_id or earlier.event is :removed(_) { continue }
-    later = first_naming(db, id, number, is_earlier: false)?.table_name else db.table_name(earlier)
+    later = first_naming(db, id, number, is_earlier: false)?.table_name
+      else lookups.table_name(db, earlier)
     if earlier.table_name != later { changed.push(id) } else if later == name { return id }
   }
 

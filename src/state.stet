@@ -1,5 +1,7 @@
 // What the server saves, and the rules that it follows. Rows are held in memory, and each change is
 // synced to a log on disk before the reply is sent.
+part recording
+
 import unicode
 import server/members
 import server/private_rows { Private }
@@ -7,7 +9,7 @@ import server/saved_state
 import server/store
 import ../share/days { Day }
 import ./catalog { Catalog, Table }
-import ./history { Entry, Event, Removal }
+import ./history { Entry, Event }
 import ./meaning { Saved }
 import ./roles { Role }
 import ./standing { Standing }
@@ -154,29 +156,6 @@ pub State is saved_state.Stored {
   }
 }
 
-pub spec fn State.saved(self) -> Saved { @public().saved() }
-
-pub spec fn Public.saved(self) -> Saved {
-  Saved { tables: @tables.contents(), history: @history.contents() }
-}
-
-// Says whether this day of this table is bad now because of this warning.
-pub spec fn State.is_marked(self, id: Text, day: Day, warning: Int) -> Bool {
-  @saved().is_marked(@next_number(), id, day, warning)
-}
-
-pub spec fn State.has_bad_input(self, id: Text, day: Day) -> Bool {
-  @saved().has_bad_input(@next_number(), id, day)
-}
-
-pub spec fn State.can_be_built(self) -> Bool { catalog.can_be_built(@tables.contents()) }
-
-pub proof fn an_empty_board_can_be_built() {
-  claim State {}.can_be_built()
-
-  prove catalog.is_build_order(State {}.tables.contents(), Map())
-}
-
 // Returns false if a rebuild has been added that counts for a day which had a bad input. A backfill
 // adds hundreds, so they share one replay.
 fn State.is_sound_since(self, earlier: State) -> Bool {
@@ -219,142 +198,32 @@ fn Public.try_catalog(self) -> Catalog? {
   Catalog.of(@tables.all().to_map())
 }
 
-pub fn Public.table_name(self, entry: Entry) -> Text {
-  @last_name(entry.table_id) else entry.table_name
-}
-
-// Returns a table's present name, or the one that it was removed with.
-pub fn Public.last_name(self, table_id: Str) -> Text? {
-  if @tables.get(table_id) is some(table) { return Text(table.name) }
-  @removal_entry(table_id)?.table_name
-}
-
-pub fn Public.removed_names(self) -> Map<Text, Text> {
-  Map.of(@history.all_by(it => it.removes).values(), it => (copy it.table_id, copy it.table_name))
-}
-
-fn Public.removal_entry(self, table_id: Str) -> Entry? {
-  @history.all_with_key(it => it.removes, table_id).values().pop()
-}
-
-pub fn Public.withdrawal_of(self, warning: Int) -> Entry? {
-  (_, entry) = try @history.find(it => it.withdraws, warning)
-  entry
-}
-
-pub fn Public.is_withdrawn(self, end: Int, warning: Int) -> Bool {
-  claim result == @saved().is_withdrawn(end, warning)
-
-  @history.find(it => it.withdraws, warning) is some((number, _)) and number < end
-}
-
-pub fn Public.take_back_of(self, rebuild: Int) -> Entry? {
-  claim (result is not none) == @saved().is_taken_back(rebuild)
-
-  (_, entry) = try @history.find(it => it.takes_back, rebuild)
-  entry
-}
-
-// Returns none for a table that's listed, or whose removal saved nothing for its followers.
-pub fn Public.removal_of(self, table_id: Str) -> (Entry, Removal)? {
-  entry = try @removal_entry(table_id)
-  :removed(removal) = entry.event else return none
-  (copy entry, try removal)
-}
-
 pub fn Public.next_number(self) -> Int { @history.size() + 1 }
 pub fn State.next_number(self) -> Int { @public().next_number() }
 
-// Adds an entry to the history, and returns its number.
-pub fn State.record(
-  edit self,
-  tx: saved_state.Tx,
-  table_id: Str,
-  table_name: Str,
-  take event: Event,
-) -> Int {
-  proved require if event is :rebuilt(rebuild) {
-    @saved().is_outcome(@next_number(), table_id, rebuild)
-  }
+// ## What the claims mean
 
-  proved require if event is :taken_back(it) { not @saved().is_taken_back(it.rebuild) }
+pub spec fn State.saved(self) -> Saved { @public().saved() }
 
-  claim @builds_on(old self, tx.user_id)
-    and identical(self, State { ..old self, history: @history })
-  claim result == old @next_number() and @next_number() == result + 1
-  claim @history.differs_only_at(old @history, result)
-  claim @history.row(result) is some(entry)
-    and entry.table_id == table_id
-    and identical(entry.event, old event)
-  claim every id: Text {
-    every day: Day {
-      @saved().has_bad_input(result, id, day) == (old self).has_bad_input(id, day)
-    }
-  }
-
-  claim every id: Text {
-    every day: Day {
-      every warning: Int {
-        @is_marked(id, day, warning)
-          == (@saved().brings(result, id, day, warning)
-            or ((old self).is_marked(id, day, warning)
-              and not @saved().lifts(result, id, day, warning)))
-      }
-    }
-  }
-
-  number = @next_number()
-  @history.insert(number, Entry { table_id, table_name, author_id: tx.user_id, at: tx.now, event })
-  proof meaning.the_past_is_fixed((old self).saved(), @saved(), number)
-  proof meaning.entries_stay_truthful((old self).saved(), @saved(), number)
-  number
+pub spec fn Public.saved(self) -> Saved {
+  Saved { tables: @tables.contents(), history: @history.contents() }
 }
 
-// Adds several entries to the history, in order.
-pub fn State.record_all(edit self, entries: [Entry]) {
-  claim identical(self, State { ..old self, history: @history })
-  claim @saved().adds((old self).saved(), old @next_number(), entries)
-  claim @next_number() == old @next_number() + entries.size
-
-  append(edit @history, entries)
+// Says whether this day of this table is bad now because of this warning.
+pub spec fn State.is_marked(self, id: Text, day: Day, warning: Int) -> Bool {
+  @saved().is_marked(@next_number(), id, day, warning)
 }
 
-// This only takes the history, so the proofs in privacy.stet needn't look inside it.
-fn append(edit history: store.Table<Int, Entry, store.InMemory, EntryIndexes>, entries: [Entry]) {
-  spec size = (old history).size()
-  claim history.size() == size + entries.size
-  claim every number: Int {
-    if size < number <= history.size() {
-      (old history).row(number) is none
-        and identical(history.row(number), some(entries[number - size - 1]))
-    } else {
-      identical(history.row(number), (old history).row(number))
-    }
-  }
-
-  for at, entry in entries {
-    invariant history.size() == size + at
-    invariant every number: Int {
-      if size < number <= history.size() {
-        (old history).row(number) is none
-          and identical(history.row(number), some(entries[number - size - 1]))
-      } else {
-        identical(history.row(number), (old history).row(number))
-      }
-    }
-
-    history.insert(history.size() + 1, entry)
-  }
+pub spec fn State.has_bad_input(self, id: Text, day: Day) -> Bool {
+  @saved().has_bad_input(@next_number(), id, day)
 }
 
-// Says whether the history is an earlier one with more at its end, all by one author.
-pub spec fn State.continues(self, earlier: State, author_id: Str) -> Bool {
-  @history.size() >= earlier.history.size() and every number: Int {
-    identical(@history.row(number), earlier.history.row(number))
-      or (earlier.history.row(number) is none
-        and earlier.history.size() < number <= @history.size()
-        and @history.row(number)?.author_id == author_id)
-  }
+pub spec fn State.can_be_built(self) -> Bool { catalog.can_be_built(@tables.contents()) }
+
+pub proof fn an_empty_board_can_be_built() {
+  claim State {}.can_be_built()
+
+  prove catalog.is_build_order(State {}.tables.contents(), Map())
 }
 
 // Says whether each rebuild that has been added was saved with the right outcome, and each
@@ -381,16 +250,4 @@ pub spec fn State.loses_no_bad_days_since(self, earlier: State) -> Bool {
       }
     }
   }
-}
-
-// Says whether entries were only added, all of them truthful, and the tables were left alone.
-pub spec fn State.builds_on(self, earlier: State, author_id: Str) -> Bool {
-  @continues(earlier, author_id)
-    and identical(@tables, earlier.tables)
-    and @is_truthful_since(earlier)
-    and every number: Int {
-      if number < earlier.next_number() and earlier.saved().is_truthful(number) {
-        @saved().is_truthful(number)
-      }
-    }
 }

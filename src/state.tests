@@ -3,6 +3,7 @@
 import ../share/days { feb_2027 }
 import ./helpers/rows { table_of }
 import ./history { Rebuild, Warning }
+import ./lookups
 
 // Returns whether the rules let Ann make this edit to `before`, if she has this role.
 fn is_allowed(before: State, role: Role, make_edit: fn(edit State)) -> Bool {
@@ -106,7 +107,7 @@ test "each of several rebuilds in one change is judged by those that came before
 test "a removal that the first release saved has nothing for its followers" {
   var db = State {}
   db.history.put(1, entry_by("bo", "a", :removed(none)))
-  expect db.public().removal_of("a") is none
+  expect lookups.removal_of(db.public(), "a") is none
 }
 
 test "nobody changes what someone else follows" {

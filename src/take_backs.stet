@@ -7,6 +7,7 @@ import ../share/days { Day, Span }
 import ./account
 import ./damage { Mark, is_marked }
 import ./history { Entry, Headline, Rebuild, TakeBack }
+import ./lookups
 import ./meaning { Saved }
 import ./removed_links
 import ./standing { Standing }
@@ -65,7 +66,7 @@ export mutation record(
   spec the_rest = kept
   carried = days_carried(db.public(), number, entry.table_id, rebuild, kept)
   take_back = TakeBack { rebuild: number, days: rebuild.cleared, reason, kept, carried }
-  table_name = db.public().table_name(entry)
+  table_name = lookups.table_name(db.public(), entry)
   _ = db.record(tx, entry.table_id, table_name, :taken_back(take_back))
   proof brings_back_all_it_cleared(saved, db.saved(), end, number, the_rest)
 }
@@ -86,10 +87,10 @@ pub fn obstacle(db: Public, number: Int, entry: Entry, rebuild: Rebuild) -> Text
       and db.tables.contents().has(entry.table_id)
       and not db.saved().is_taken_back(number))
 
-  if db.take_back_of(number) is some(earlier) {
+  if lookups.take_back_of(db, number) is some(earlier) {
     "{account.name_of(db, earlier.author_id)} has already taken back this rebuild."
   } else if not db.tables.has(entry.table_id) {
-    "{db.table_name(entry)} has been removed, so its rebuild can't be taken back."
+    "{lookups.table_name(db, entry)} has been removed, so its rebuild can't be taken back."
   } else if rebuild.cleared.is_empty() {
     "This rebuild cleared no days, so there's nothing to take back."
   } else {
@@ -138,7 +139,7 @@ fn check_links_are_the_same(db: Public, number: Int, table_id: Text) {
   for entry in db.history.all().after(number).values() {
     if entry.event is :relinked(_) and upstream.has(entry.table_id) {
       fail calls.invalid(
-        "The inputs of {db.table_name(entry)} have changed since this rebuild, so it's unclear which warnings it cleared. Nothing was taken back. Post a new warning about its days instead."
+        "The inputs of {lookups.table_name(db, entry)} have changed since this rebuild, so it's unclear which warnings it cleared. Nothing was taken back. Post a new warning about its days instead."
       )
     }
   }

@@ -2,6 +2,7 @@
 // them says which.
 import ../share/days { Day, Span, covers }
 import ./damage { Mark, is_marked }
+import ./lookups
 import ./state { Public }
 
 pub type TableDays = Map<Text, List<Span>>  // by the tables' ids
@@ -126,6 +127,6 @@ pub fn not_withdrawn(db: Public, end: Int, take days: WarningDays) -> WarningDay
     )
   }
 
-  days.retain((warning, _) => not db.is_withdrawn(end, warning))
+  days.retain((warning, _) => not lookups.is_withdrawn(db, end, warning))
   days
 }

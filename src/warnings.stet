@@ -6,6 +6,7 @@ import ../share/days { Day, Span }
 import ./account
 import ./catalog { Note }
 import ./history { Entry, Headline, Warning, Withdrawal }
+import ./lookups
 import ./meaning
 import ./state { Public, State }
 import ./tables
@@ -69,7 +70,7 @@ export mutation withdraw(
   }
 
   (entry, _) = find(db.public(), number)
-  if db.public().withdrawal_of(number) is some(earlier) {
+  if lookups.withdrawal_of(db.public(), number) is some(earlier) {
     fail calls.invalid(
       "{account.name_of(db.public(), earlier.author_id)} has already withdrawn this warning."
     )
