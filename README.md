@@ -86,7 +86,7 @@ Only tested:
 
 src/standing.tests compares the whole server with a plain model that walks a date at a time. It lists, relinks and removes tables between warnings, sends rebuilds and backfills from old screens, takes rebuilds back, and crosses a new year and a leap day. It also checks against src/trails.tests, which follows each warning as it really went, that no correction clears a day which had come by a real link. src/open_screens.tests checks that a colleague's change stops a press, after a tab has been hidden, offline or signed out, and only one. src/returning_forms.tests leaves the rebuild form in each way, and comes back. src/open_backfills.tests and returning_backfills.tests do the like for a backfill's form, and lose its press on the way. src/mistyped_dates.tests mistypes each form's dates, and comes back. src/renames.tests has tables keep taking each other's names. src/backfill_form.tests compares its rows' forecasts with what's then recorded. test/large_board.py records a backfill of 301 tables on the built server, takes back each part, and restarts it. test/long_history.py reopens a long history and times it, and slow/longest_history.sh does that at the sizes above, in about six minutes. src/take_backs.tests and take_back_form.tests have two engineers take back the same rebuild, and change inputs before and after.
 
-src/links.tests follows every link of every screen, and checks where it leads. src/boxes.tests, frames.tests and phone_rows.tests measure the diagram and a phone's rows in Chromium, and test/printouts.py prints diagrams on A4 and Letter. No other browser has been tried.
+src/hyperlinks.tests follows every link of every screen, and checks where it leads. src/boxes.tests, frames.tests and phone_rows.tests measure the diagram and a phone's rows in Chromium, and test/printouts.py prints diagrams on A4 and Letter. No other browser has been tried.
 
 Only checked on every write, and tested: that an analyst can't set someone else's name, and that no two tables have the same name, whatever its capitals.
 

@@ -5,8 +5,13 @@ import time
 pub type Day = time.DayNumber
 
 pub const first_day: Day = -719_528  // January 1 of the year 0
-pub const start_of_2000: Day = 10_957
 pub const last_day: Day = 2_932_896  // December 31, 9999
+
+pub const start_of_2000: Day = 10_957
+
+// No warning, rebuild or backfill may include such a day. That catches a year that was typed with
+// two digits.
+pub fn is_too_early(day: Day) -> Bool { day < start_of_2000 }
 
 // A span includes both of its ends.
 pub data Span { first: Day, last: Day } where first <= last

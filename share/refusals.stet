@@ -1,7 +1,28 @@
+// The refusals that several calls give, or that the page reads or gives too.
+import calls { CallError }
+import json { Json }
+import time { Date }
+import ./days { Span }
+
+// ## Dates
+
+// Returns the days from a form's first to its last.
+pub fn checked_span(first: Date, last: Date) -> Span {
+  if days.is_too_early(first.day_number()) {
+    fail calls.invalid("Choose a day in 2000 or later.", field: "first")
+  }
+
+  Span.between(first, last) else fail out_of_order()
+}
+
+pub fn out_of_order() -> CallError {
+  calls.invalid("The last day can't be before the first.", field: "last")
+}
+
+// ## Rebuilds
+
 // When a rebuild or a backfill is refused for a colleague's change, the refusal's code tells the
 // page what it named.
-import json { Json }
-
 const prefix = "new_warning_"
 
 pub fn code_for(warning: Int) -> Text {

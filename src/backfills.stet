@@ -70,7 +70,7 @@ export mutation record(
     fail calls.invalid("No days are ticked, so nothing was recorded.")
   }
 
-  if choices.any((_, choice) => choice.days.any(span => span.first < days.start_of_2000)) {
+  if choices.any((_, choice) => choice.days.any(span => days.is_too_early(span.first))) {
     fail calls.invalid("Choose days in 2000 or later.")
   }
 

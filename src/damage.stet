@@ -65,7 +65,8 @@ pub fn Damage.blocked_days(self, table: Size) -> List<Span> {
   days.merged(spans)
 }
 
-// Marks exactly the days that the warning reaches, along any path.
+// Marks exactly the days that a new warning reaches, along any path. `warn_again` would give the
+// same marks, but a replay does this for every warning, and it's quicker for having one span.
 pub fn Damage.warn(edit self, warning: Int, origin: Size, warned: Span) {
   claim identical(@lineage, old @lineage)
   claim every table in 0..@marks.size {

@@ -34,7 +34,8 @@ pub spec fn Lineage.reaches(self, origin: Size, warned: Span, table: Size, day: 
 }
 
 // Returns the days of each table that a warning reaches. Every path keeps the warned days and only
-// widens them, so the paths to a table overlap, and one span holds exactly their days.
+// widens them, so the paths to a table overlap, and one span holds exactly their days. So this
+// needs none of the lists that `reach_from` has to make and merge for each table.
 pub fn Lineage.reach(self, origin: Size, warned: Span) -> List<Span?> {
   claim result.size == @inputs.size
   claim every table in 0..result.size {

@@ -75,7 +75,7 @@ export mutation record(
   }
 
   table = tables.find(db.public(), table_id)
-  rebuilt = warnings.checked_span(first, last)
+  rebuilt = refusals.checked_span(first, last)
   standing = Standing.of(db.public())
   rebuild = standing.rebuild_of(table_id, [rebuilt], note)
   check_were_seen(db.public(), standing.marks(table_id), seen.value, rebuild.cleared)

@@ -18,6 +18,8 @@ import ./standing { Standing }
 pub type UserName = Text
   where not it.is_blank() and it.char_count() <= 100, "Enter a name of up to 100 characters."
 
+// This is looser than the check in tables.stet, which also ignores what a screen doesn't show. An
+// earlier release accepted such look-alikes, and the store won't open if its rows break an index.
 pub data TableIndexes { name: store.Index<Text> }
 
 pub TableIndexes is store.Indexes<Text, Table> {

@@ -124,7 +124,8 @@ fn check_name(db: Public, id: Str, name: Str) {
   }
 }
 
-// A screen leaves out some characters, and shows any run of spaces as one.
+// A screen leaves out some characters, and shows any run of spaces as one. `TableIndexes` says why
+// the store's own check doesn't go this far.
 fn look_of(name: Str) -> Text {
   var shown = Text("")
   for letter in name.chars {

@@ -3,6 +3,7 @@ import calls
 import time
 import server/backend { Staff, Tx }
 import ../share/days { Day, Span }
+import ../share/refusals
 import ./account
 import ./catalog { Note }
 import ./history { Entry, Headline, Warning, Withdrawal }
@@ -40,7 +41,7 @@ export mutation post(
   }
 
   table = tables.find(db.public(), table_id)
-  days = checked_span(first, last)
+  days = refusals.checked_span(first, last)
   today = time.date(tx.now + earliest_zone)
   if last > today {
     field = if first > today { "first" } else { "last" }
@@ -86,14 +87,4 @@ pub fn find(db: Public, number: Int) -> (Entry, Warning) {
   }
 
   fail calls.not_found("There's no such warning.")
-}
-
-// The limit on the year catches one that was typed with two digits.
-pub fn checked_span(first: time.Date, last: time.Date) -> Span {
-  if first.year < 2000 {
-    fail calls.invalid("Choose a day in 2000 or later.", field: "first")
-  }
-
-  Span.between(first, last)
-    else fail calls.invalid("The last day can't be before the first.", field: "last")
 }

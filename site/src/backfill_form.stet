@@ -103,9 +103,7 @@ view BackfillForm(tables: [ListedTable], removed_names: Map<Text, Text>, warning
       fail @stops.hold(calls.invalid(refusals.stop_text(changes)))
     }
 
-    if first is some(from) and last is some(to) and to < from {
-      fail calls.invalid("The last day can't be before the first.", field: "last")
-    }
+    if first is some(from) and last is some(to) and to < from { fail refusals.out_of_order() }
 
     chosen = @lines.filter(line => line.is_ticked and not line.days.is_empty())
     Map.of(chosen, line => (copy line.id, Choice { days: line.days, seen: line.seen }))

@@ -1,4 +1,5 @@
-// Finding one's way around the board.
+// Finds tables on the board, and follows the links between them. As on the server, a link is one of
+// a table's inputs, and never a hyperlink.
 import ../../share/draws { Draw }
 import ../../src/board { ListedTable }
 

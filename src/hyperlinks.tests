@@ -1,4 +1,4 @@
-// Where the page's links lead.
+// Where the page's hyperlinks lead.
 import test_tabs { BrowserTab, css }
 import server/scenarios { TestClient, anonymous }
 import ../share/days { feb_2027 }
@@ -58,22 +58,22 @@ test "the history doesn't link to a table that has been removed" {
   })
 }
 
-// A link, by what a screen reader calls it, and the heading of the screen that it's on.
-data Link { name: Text, address: Text, under: Text }
+// A hyperlink, by what a screen reader calls it, and the heading of the screen that it's on.
+data Hyperlink { name: Text, address: Text, under: Text }
 
-// A question can only be about one element, so this works its way down to each link.
-fn links_in(tab: BrowserTab, parent: Str, under: Str) -> List<Link> {
-  var links = List<Link>()
+// A question can only be about one element, so this works its way down to each hyperlink.
+fn hyperlinks_in(tab: BrowserTab, parent: Str, under: Str) -> List<Hyperlink> {
+  var links = List<Hyperlink>()
   for nth in 1..=tab.count(css("{parent} > :is(a, :has(a))")) {
     child: Text = "{parent} > :nth-child({nth} of a, :has(a))"
     if tab.count(css("{child}:is(a)")) == 0 {
-      links.extend(links_in(tab, child, under))
+      links.extend(hyperlinks_in(tab, child, under))
       continue
     }
 
     name = tab.name_of(css(child))
     address = tab.attribute(css(child), "href") else panic("{name} has no address")
-    links.push(Link { name, address, under })
+    links.push(Hyperlink { name, address, under })
   }
 
   links
@@ -82,7 +82,7 @@ fn links_in(tab: BrowserTab, parent: Str, under: Str) -> List<Link> {
 // What a screen is called, and why it was withdrawn if it's such a warning's.
 data Screen { heading: Text, withdrawal: Text? }
 
-fn Link.names(self, screen: Screen) -> Bool {
+fn Hyperlink.names(self, screen: Screen) -> Bool {
   heading: Text = match @name {
     "Bad Data Downstream" | "Go to your reports" => "My reports"
     "Tables" | "See all tables" => "Tables and reports"
@@ -98,10 +98,10 @@ fn Link.names(self, screen: Screen) -> Bool {
   screen.heading == heading or screen.withdrawal == @name
 }
 
-// Follows every link that can be reached from these addresses, and returns the screens' headings.
-fn follow_every_link(reader: TestClient, starts: [Text]) -> List<Text> {
+// Follows every one that can be reached from these addresses, and returns the screens' headings.
+fn follow_every_hyperlink(reader: TestClient, starts: [Text]) -> List<Text> {
   tab = reader.open_tab("/")
-  var waiting: List<Text> = starts, screens = Map<Text, Screen>(), links = List<Link>()
+  var waiting: List<Text> = starts, screens = Map<Text, Screen>(), links = List<Hyperlink>()
   while waiting.pop() is some(address) {
     if screens.has(address) { continue }
     tab.visit(address)
@@ -112,10 +112,10 @@ fn follow_every_link(reader: TestClient, starts: [Text]) -> List<Text> {
       withdrawal: verdict.map(text => Text(text.cut_text(": ").1 else "")),
     }
 
-    var found = links_in(tab, "body", heading)
+    var found = hyperlinks_in(tab, "body", heading)
     while tab.is_visible("Older") {
       tab.click("Older")
-      found.extend(links_in(tab, "main", heading))
+      found.extend(hyperlinks_in(tab, "main", heading))
     }
 
     waiting.extend(found.map(link => link.address))
@@ -126,11 +126,11 @@ fn follow_every_link(reader: TestClient, starts: [Text]) -> List<Text> {
   screens.values().map(screen => screen.heading)
 }
 
-test "on the example, every link leads to the screen that it names" {
+test "on the example, every hyperlink leads to the screen that it names" {
   set_time_limit(5m)
   play(() => {
     (admin, is_admin) = (with_example(), each(true, false))
-    headings = follow_every_link(if is_admin { admin } else { joined("ann") }, ["/"])
+    headings = follow_every_hyperlink(if is_admin { admin } else { joined("ann") }, ["/"])
 
     // There are seven screens for everyone, 13 tables and four warnings. An admin also has People,
     // a form for a new table, two forms for each table, and a third for the eight with bad days.
@@ -139,7 +139,7 @@ test "on the example, every link leads to the screen that it names" {
   })
 }
 
-test "every link still does once tables have been removed, and from a screen that's missing" {
+test "every hyperlink still does once tables have been removed, and from a screen that's missing" {
   set_time_limit(5m)
   play(() => {
     Warehouse { eve, colleague: admin, raw, other, daily, weekly, monthly, .. } =
@@ -150,14 +150,14 @@ test "every link still does once tables have been removed, and from a screen tha
     relink(eve, daily, [])
     for id in [raw, other, weekly] { remove_table(eve, id) }
 
-    headings = follow_every_link(admin, ["/", "/tables/{weekly}", "/nowhere"])
+    headings = follow_every_hyperlink(admin, ["/", "/tables/{weekly}", "/nowhere"])
     expect headings.has("Weekly was late") and headings.has("That table isn't on the board.")
   })
 }
 
-test "a visitor's links lead to the screens that they name" {
+test "a visitor's hyperlinks lead to the screens that they name" {
   play(() => {
-    expect follow_every_link(anonymous(), ["/", "/reset"]).sorted()
+    expect follow_every_hyperlink(anonymous(), ["/", "/reset"]).sorted()
       == ["Bad Data Downstream", "Choose a password", "Forgot your password?"]
   })
 }
