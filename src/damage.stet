@@ -238,6 +238,18 @@ pub fn unmark(edit marks: List<Mark>, clean: [Span]) {
   marks.retain(mark => not mark.days.is_empty())
 }
 
+// Returns the days that have the same warning in both.
+pub fn shared_marks(marks: [Mark], others: [Mark]) -> List<Mark> {
+  claim every day: Day {
+    every number: Int {
+      is_marked(result, day, number)
+        == (is_marked(marks, day, number) and is_marked(others, day, number))
+    }
+  }
+
+  marks.map(mark => Mark { ..mark, days: days.common(mark.days, days_of(others, mark.warning)) })
+}
+
 pub fn days_of(marks: [Mark], warning: Int) -> List<Span> {
   claim every day: Day { covers(result, day) == is_marked(marks, day, warning) }
 

@@ -3,7 +3,7 @@ part proofs/replay
 
 import ../share/days { Day, Span, covers }
 import ./catalog { Catalog }
-import ./damage { Damage, is_bad, is_marked }
+import ./damage { Damage, is_bad, is_marked, shared_marks, unmark }
 import ./history { Entry, Rebuild, Warning }
 import ./lookups
 import ./meaning { Saved }
@@ -119,21 +119,20 @@ fn Replay.rebuild_and_note(
   proved require @is_next(damage, number, entry) and identical(entry.event, :rebuilt(rebuild))
   claim shows(@catalog, damage, @saved, number + 1) and is_cleared_by(result, @saved, number)
 
-  had = @days_in(damage, entry.table_id)
-  @rebuild(edit damage, number, entry, rebuild)
-  var left = @days_in(damage, entry.table_id)
-  if @carried is :counted and rebuild.marks is some(marks) {
-    left = warning_days.without(left, warning_days.of_marks(entry.table_id, marks))
-  }
-
   proof meaning.after_one_entry(@saved, number)
   proof meaning.marks_are_real(@saved, number)
-  warning_days.without(had, left)
-}
+  table = @catalog.position(entry.table_id) else return Map()
+  var had = copy damage.marks[table], cleared = WarningDays()
+  if @carried is :counted and rebuild.marks is some(marks) {
+    warning_days.add_marks(edit cleared, entry.table_id, shared_marks(had, marks))
+  }
 
-fn Replay.days_in(self, damage: Damage, table_id: Text) -> WarningDays {
-  table = @catalog.position(table_id) else return Map()
-  warning_days.of_marks(table_id, damage.marks[table])
+  // A rebuild takes all of a day's warnings, or none.
+  @rebuild(edit damage, number, entry, rebuild)
+  proof has_the_same_bad_days(@catalog, damage, @saved, number + 1, entry.table_id, table)
+  unmark(edit had, damage.bad_days(table))
+  warning_days.add_marks(edit cleared, entry.table_id, had)
+  cleared
 }
 
 // Posts each warning again about these days, as the entry `number`.

@@ -45,6 +45,7 @@ pub fn add_marks(edit all: WarningDays, table_id: Text, marks: [Mark]) {
       }
     }
 
+    if mark.days.is_empty() { continue }
     all.get_or_insert(mark.warning, Map()).get_or_insert(table_id, []).extend(mark.days)
   }
 }
