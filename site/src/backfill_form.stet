@@ -11,10 +11,10 @@ import ../../src/board { Board, ListedTable }
 import ../../src/catalog { Note }
 import ../../src/impact
 import ./backfill_rows { Attempt, Line }
-import ./date_fields { End }
+import ./date_fields { End, OptionalDate }
 import ./dates
 import ./decisions
-import ./layout { Field, Shell }
+import ./layout { Shell }
 import ./parts { EngineersOnly }
 
 view BoardBackfillScreen() at "/rebuilds/backfill" in Shell {
@@ -73,8 +73,7 @@ view BackfillForm(tables: [ListedTable], removed_names: Map<Text, Text>, warning
     if note.is_empty() or @kept.is_empty() { change(@attempt) }
   }
 
-  fn look_at(end: End, key: Str = "") {
-    is_mistyped = date_fields.is_mistyped(end, key: key) else return
+  fn mark(end: End, is_mistyped: Bool) {
     if is_mistyped != @attempt.mistyped.has(end) { change(@attempt.marking(end, is_mistyped)) }
   }
 
@@ -129,29 +128,21 @@ view BackfillForm(tables: [ListedTable], removed_names: Map<Text, Text>, warning
       <p class="empty">"There's nothing to backfill."</p>
     } else {
       <div class="field-pair">
-        <Field
+        <OptionalDate
           label="First day"
           name="first"
-          type="date"
+          end={:first}
           value={@attempt.first}
-          on.input={
-            change(Attempt { ..@attempt, first: value })
-            look_at(:first)
-          }
-          on.keyup={look_at(:first, key: event.key)}
-          on.blur={look_at(:first)}
+          on.input={change(Attempt { ..@attempt, first: value })}
+          on.mistyped={mark(:first, value)}
         />
-        <Field
+        <OptionalDate
           label="Last day"
           name="last"
-          type="date"
+          end={:last}
           value={@attempt.last}
-          on.input={
-            change(Attempt { ..@attempt, last: value })
-            look_at(:last)
-          }
-          on.keyup={look_at(:last, key: event.key)}
-          on.blur={look_at(:last)}
+          on.input={change(Attempt { ..@attempt, last: value })}
+          on.mistyped={mark(:last, value)}
         />
       </div>
       <p class="muted">

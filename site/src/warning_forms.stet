@@ -13,7 +13,7 @@ import ../../src/history { Headline }
 import ../../src/impact
 import ../../src/tables
 import ../../src/warnings
-import ./date_fields
+import ./date_fields { OptionalDate }
 import ./layout { Field, Shell }
 import ./spread { Spread }
 
@@ -43,6 +43,8 @@ pub view PostWarningButton(choices: List<ListedTable>) {
 }
 
 // The device keeps all of this. The page's own keeping would drop a last day that's half typed.
+// A backfill's form lists its marks, since it has two such dates. Here a Bool does, and drafts that
+// are already on devices have it.
 data Posting {
   title: Headline,
   first: Date,
@@ -58,10 +60,6 @@ view NewWarningScreen(id: Text) at "/tables/{id}/warn" in Shell {
     Span.between(first, @draft.last.value() else first)
   } else {
     none
-  }
-
-  fn look_at_last_day(key: Str = "") {
-    @draft.is_last_mistyped.set(date_fields.is_mistyped(:last, key: key) else return)
   }
 
   fn post(posting: Posting) -> Int {
@@ -86,14 +84,12 @@ view NewWarningScreen(id: Text) at "/tables/{id}/warn" in Shell {
       <Field label="What's wrong" value={edit @draft.title} required autocomplete="off"/>
       <div class="field-pair">
         <Field label="First bad day" name="first" type="date" value={edit @draft.first} required/>
-        <Field
+        <OptionalDate
           label="Last, if there are several"
           name="last"
-          type="date"
+          end={:last}
           value={edit @draft.last}
-          on.input={look_at_last_day()}
-          on.keyup={look_at_last_day(key: event.key)}
-          on.blur={look_at_last_day()}
+          on.mistyped={@draft.is_last_mistyped.set(value)}
         />
       </div>
       <label>"Details for analysts" <textarea value={edit @draft.details}></textarea></label>
