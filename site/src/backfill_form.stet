@@ -10,6 +10,7 @@ import ../../src/backfills { Choice, Choices }
 import ../../src/board { Board, ListedTable }
 import ../../src/catalog { Note }
 import ../../src/impact
+import ./attempts
 import ./backfill_rows { Attempt, Line }
 import ./date_fields { End, OptionalDate }
 import ./dates
@@ -48,13 +49,15 @@ data Progress { attempt: Text = "", note: Text = "" }
 
 view BackfillForm(tables: [ListedTable], removed_names: Map<Text, Text>, warning: Int?) {
   live if_opened_now = Attempt(tables, warning)
-  var untouched = Attempt(tables, warning)
-
-  // Once anything is ticked or typed, the device keeps the whole attempt, as the rebuild form's
-  // does.
   var draft = Draft.of(Progress {})
   live kept = @draft.attempt.text()
-  live attempt = json.try_decode<Attempt>(@kept) else @untouched
+  live keeper = attempts.keeping(
+    @if_opened_now,
+    () => json.try_decode<Attempt>(@kept),
+    (changed, _) => changed.blank(),
+    on.keep: keep(value),
+  )
+  live attempt = @keeper.attempt
   live lines = @attempt.lines(tables)
   live stops = decisions.stopping()
 
@@ -62,19 +65,21 @@ view BackfillForm(tables: [ListedTable], removed_names: Map<Text, Text>, warning
   // The changes on the board may be its own.
   var unanswered: (Progress, Choices)? = none
 
-  fn change(take changed: Attempt) {
-    @untouched = changed.blank()
-    is_blank = changed == @untouched and @draft.note.text().is_empty()
-    @draft.attempt.set(if is_blank { "" } else { json.encode(changed) })
+  // A note by itself is enough for the device to keep the attempt.
+  fn keep(entered: Attempt?) {
+    is_blank = entered is none and @draft.note.text().is_empty()
+    @draft.attempt.set(if is_blank { "" } else { json.encode(entered else @keeper.untouched) })
   }
 
   fn change_note(note: Text) {
     @draft.note.set(note)
-    if note.is_empty() or @kept.is_empty() { change(@attempt) }
+    if note.is_empty() or @kept.is_empty() { @keeper.change(@attempt) }
   }
 
   fn mark(end: End, is_mistyped: Bool) {
-    if is_mistyped != @attempt.mistyped.has(end) { change(@attempt.marking(end, is_mistyped)) }
+    if is_mistyped != @attempt.mistyped.has(end) {
+      @keeper.change(@attempt.marking(end, is_mistyped))
+    }
   }
 
   // Taking the dates stops the form if one is half typed, and taking the draft tells Autosave that
@@ -89,7 +94,7 @@ view BackfillForm(tables: [ListedTable], removed_names: Map<Text, Text>, warning
     await Server.backfills.record(choices, note) catch error {
       if error.kind is :uncertain { @unanswered = (progress, choices) }
       surprises = refusals.surprises_in(error.code else "") else fail error
-      change(@attempt.having_been_told(surprises))
+      @keeper.change(@attempt.having_been_told(surprises))
       fail @stops.hold(error)
     }
   }
@@ -98,7 +103,7 @@ view BackfillForm(tables: [ListedTable], removed_names: Map<Text, Text>, warning
     if @attempt.mistyped.first() is some(end) { fail date_fields.asking_again(end) }
     changes = @attempt.changes(tables, removed_names: removed_names)
     if not changes.is_empty() {
-      change(@attempt.having_noticed(tables))
+      @keeper.change(@attempt.having_noticed(tables))
       fail @stops.hold(calls.invalid(refusals.stop_text(changes)))
     }
 
@@ -112,7 +117,7 @@ view BackfillForm(tables: [ListedTable], removed_names: Map<Text, Text>, warning
     class="card"
     edits={edit @draft}
     key={warning else 0}
-    on.reset={@untouched = @if_opened_now}
+    on.reset={@keeper.start_over()}
     on.submit={
       number = await record(form)
       form.reset()
@@ -133,7 +138,7 @@ view BackfillForm(tables: [ListedTable], removed_names: Map<Text, Text>, warning
           name="first"
           end={:first}
           value={@attempt.first}
-          on.input={change(Attempt { ..@attempt, first: value })}
+          on.input={@keeper.change(Attempt { ..@attempt, first: value })}
           on.mistyped={mark(:first, value)}
         />
         <OptionalDate
@@ -141,7 +146,7 @@ view BackfillForm(tables: [ListedTable], removed_names: Map<Text, Text>, warning
           name="last"
           end={:last}
           value={@attempt.last}
-          on.input={change(Attempt { ..@attempt, last: value })}
+          on.input={@keeper.change(Attempt { ..@attempt, last: value })}
           on.mistyped={mark(:last, value)}
         />
       </div>
@@ -149,12 +154,14 @@ view BackfillForm(tables: [ListedTable], removed_names: Map<Text, Text>, warning
         "Tick each table whose days were rebuilt after its ticked inputs. The dates are optional, and cut every row's days."
       </p>
       <div class="row">
-        <button type="button" on.click={change(@attempt.ticking(true))}>"Tick all"</button>
-        <button type="button" on.click={change(@attempt.ticking(false))}>"Untick all"</button>
+        <button type="button" on.click={@keeper.change(@attempt.ticking(true))}>"Tick all"</button>
+        <button type="button" on.click={@keeper.change(@attempt.ticking(false))}>
+          "Untick all"
+        </button>
       </div>
       <ul class="list rows">
         for line in @lines {
-          <LineItem line={line} on.tick={change(@attempt.ticking(value, only: line.id))}/>
+          <LineItem line={line} on.tick={@keeper.change(@attempt.ticking(value, only: line.id))}/>
         }
       </ul>
       <label>

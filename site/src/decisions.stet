@@ -11,6 +11,21 @@ pub helper stopping() {
     if @recent is some(error) { fail error }
   }
 
+  // Stops the press if what's shown isn't what was noticed. `notice` has to catch up with it, so
+  // that the person can look, and then press again.
+  pub fn confirm<T: Owned + Copy + Equal>(noticed: T, shown: T, notice: fn()) -> Seen<T> {
+    check_has_looked()
+
+    // allow(unchecked-edit): A refresh changes `shown`, and never `noticed`.
+    seen = Seen.of(noticed)
+    seen.check_unchanged(shown) catch error {
+      notice()
+      fail hold(error)
+    }
+
+    seen
+  }
+
   // Returns the error, for the caller to fail with.
   pub fn hold(error: CallError) -> CallError {
     keep_briefly(copy error)
@@ -28,18 +43,14 @@ pub helper stopping() {
 
 // Use this in place of `calls.deciding_on`, which stops nothing for a change that's first drawn as
 // someone signs in again. It counts a person's own changes too, so leave the screen after a save.
+// A form that comes back keeps what was noticed in its attempt, and uses `stopping` directly.
 pub helper watching<T: Owned + Copy + Equal>(shown: T) {
   var noticed = shown
   live stops = stopping()
 
-  // Fails once after a change, so that the person can look, and then press again.
+  // Fails once after a change.
   pub fn confirm() -> Seen<T> {
-    @stops.check_has_looked()
-
-    // allow(unchecked-edit): A refresh changes `shown`, and never this.
-    seen = Seen.of(@noticed)
-    seen.check_unchanged(shown) catch error { fail take_note(error) }
-    seen
+    @stops.confirm(copy @noticed, shown, () => { @noticed = shown })
   }
 
   // Pass the server's refusals through this, so that a change which it has stopped a press for

@@ -10,6 +10,7 @@ import ../../share/refusals
 import ../../src/board { ListedTable }
 import ../../src/catalog { Note }
 import ../../src/rebuilds { Outcome }
+import ./attempts
 import ./dates
 import ./decisions
 import ./layout { Field, Shell }
@@ -56,6 +57,10 @@ fn Attempt.new(table: ListedTable) -> Attempt {
   }
 }
 
+fn Attempt.emptied(self, untouched: Attempt) -> Attempt {
+  Attempt { ..untouched, noticed: @noticed, named: @named }
+}
+
 fn Attempt.not_named(self, warnings: [Int]) -> List<Int> {
   warnings.filter(warning => not @named.has(warning))
 }
@@ -63,37 +68,31 @@ fn Attempt.not_named(self, warnings: [Int]) -> List<Int> {
 fn warnings_on(table: ListedTable) -> List<Int> { table.causes.map(cause => cause.warning) }
 
 view RebuildForm(table: ListedTable, tables: [ListedTable]) {
-  // This doesn't follow the board, so that a new warning can't change what the engineer says they
-  // did.
-  var untouched = Attempt(table)
-
-  // Once anything is typed, the device keeps the whole attempt, so none of it comes back without
-  // the rest. The dates aren't a preset, since a draft isn't put back once its preset has changed.
+  // The dates aren't a preset, since a draft isn't put back once its preset has changed.
   var draft = Draft.of(Progress {})
-  live attempt = @draft.attempt.value() else @untouched
+  live keeper = attempts.keeping(
+    Attempt(table),
+    () => @draft.attempt.value(),
+    Attempt.emptied,
+    on.keep: @draft.attempt.set(value),
+  )
+  live attempt = @keeper.attempt
   live stops = decisions.stopping()
-
-  fn change(take changed: Attempt) {
-    @untouched = Attempt { ..@untouched, noticed: changed.noticed, named: changed.named }
-    @draft.attempt.set(if changed == @untouched { none } else { some(changed) })
-  }
 
   // Taking the draft tells Autosave that it was sent, in case the reply is lost with the page.
   fn record(first: Date, last: Date, note: Note, _progress: Progress) -> Outcome {
-    @stops.check_has_looked()
+    on_table = warnings_on(table)
+    _ = @stops.confirm(
+      @attempt.not_named(@attempt.noticed),
+      @attempt.not_named(on_table),
+      () => @keeper.change(Attempt { ..@attempt, noticed: on_table }),
+    )
 
     // allow(unchecked-edit): A refresh changes `table`, and never the attempt.
-    noticed = Seen.of(@attempt.not_named(@attempt.noticed))
-    noticed.check_unchanged(@attempt.not_named(warnings_on(table))) catch error {
-      change(Attempt { ..@attempt, noticed: warnings_on(table) })
-      fail @stops.hold(error)
-    }
-
-    // allow(unchecked-edit): As above.
     seen = Seen.of(@attempt.noticed + @attempt.named)
     await Server.rebuilds.record(table.id, seen, first, last, note) catch error {
       warning = refusals.warning_in(error.code else "") else fail error
-      change(Attempt { ..@attempt, named: @attempt.named + [warning] })
+      @keeper.change(Attempt { ..@attempt, named: @attempt.named + [warning] })
       fail @stops.hold(error)
     }
   }
@@ -115,7 +114,7 @@ view RebuildForm(table: ListedTable, tables: [ListedTable]) {
         name="first"
         type="date"
         value={@attempt.first}
-        on.input={change(Attempt { ..@attempt, first: value })}
+        on.input={@keeper.change(Attempt { ..@attempt, first: value })}
         required
       />
       <Field
@@ -123,7 +122,7 @@ view RebuildForm(table: ListedTable, tables: [ListedTable]) {
         name="last"
         type="date"
         value={@attempt.last}
-        on.input={change(Attempt { ..@attempt, last: value })}
+        on.input={@keeper.change(Attempt { ..@attempt, last: value })}
         required
       />
     </div>
@@ -137,7 +136,7 @@ view RebuildForm(table: ListedTable, tables: [ListedTable]) {
       <textarea
         name="note"
         value={@attempt.note}
-        on.input={change(Attempt { ..@attempt, note: value })}
+        on.input={@keeper.change(Attempt { ..@attempt, note: value })}
       ></textarea>
     </label>
     <drafts.Autosave name="rebuild"/>
