@@ -5,6 +5,7 @@ import ../../share/days { Runs, Span }
 import ../../share/refusals { Surprises }
 import ../../src/board { Cause, ListedTable }
 import ./date_fields { End }
+import ./holds { Hold, Source }
 
 // A table, and the days that were bad when the form was opened. Those don't follow the board, so
 // that a new warning can't change what the engineer says they did.
@@ -155,9 +156,6 @@ fn causes_on(table: ListedTable, spans: [Span]) -> List<Cause> {
 
 // ## What's shown
 
-// The days that one input holds back.
-pub data Hold { key input: Text, days: List<Span> }
-
 // A row as it's shown, with its days cut to the range. Only a ticked one has `cleared` or `holds`.
 pub data Line {
   key id: Text,
@@ -174,9 +172,10 @@ pub data Line {
 // is only a guide, since the server decides again.
 pub fn Attempt.lines(self, tables: [ListedTable]) -> List<Line> {
   (rows, range) = (Map.of(@rows, row => (copy row.id, copy row)), @range())
-  var lines = List<Line>(), left = Map<Text, ListedTable>()
+  var lines = List<Line>()
+  var left = Map<Text, Source>()  // Each table so far, as the ticks would leave it.
   for table in tables {
-    left[table.id] = table
+    left[table.id] = Source.of(table)
     row = rows.get(table.id) else continue
     cut = days.common(row.days, range)
     causes = causes_on(table, cut)
@@ -191,7 +190,7 @@ pub fn Attempt.lines(self, tables: [ListedTable]) -> List<Line> {
     }
 
     if row.is_ticked {
-      line.holds = holds_on(table, cut, left)
+      line.holds = holds.on_days(table, cut, id => left.get(id))
       line.cleared = days.without(days.common(cut, table.bad), line.holds.flat_map(it => it.days))
       left[table.id].bad = days.without(table.bad, line.cleared)
     }
@@ -200,16 +199,4 @@ pub fn Attempt.lines(self, tables: [ListedTable]) -> List<Line> {
   }
 
   lines
-}
-
-// `left` has each input as the ticks would leave it. A table may draw on one in several ways.
-fn holds_on(table: ListedTable, rebuilt: [Span], left: Map<Text, ListedTable>) -> List<Hold> {
-  var held = Map<Text, List<Span>>()
-  for input in table.inputs {
-    source = left[input.source_id]
-    spoiled = days.common(rebuilt, input.draw.widen_all(source.bad))
-    if not spoiled.is_empty() { held.get_or_insert(source.name, []).extend(spoiled) }
-  }
-
-  held.map((input, days) => Hold { input, days })
 }

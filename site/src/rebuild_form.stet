@@ -13,10 +13,11 @@ import ../../src/rebuilds { Outcome }
 import ./attempts
 import ./dates
 import ./decisions
+import ./holds { bad_inputs }
 import ./layout { Field, Shell }
 import ./links
 import ./parts { Causes, EngineersOnly, MissingTable }
-import ./rebuilds_screen { bad_inputs, ready_days }
+import ./rebuilds_screen { ready_days }
 
 view RecordRebuildScreen(id: Text) at "/tables/{id}/rebuild" in Shell {
   live board = await Server.board.current()

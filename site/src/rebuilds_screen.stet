@@ -2,21 +2,10 @@
 import ../../share/days { Runs, Span }
 import ../../src/board { ListedTable }
 import ./dates
+import ./holds { bad_inputs }
 import ./layout { Shell }
-import ./links
 
 pub fn ready_days(table: ListedTable) -> List<Span> { days.without(table.bad, table.blocked) }
-
-// Names the inputs that hold back any of these days.
-pub fn bad_inputs(table: ListedTable, tables: [ListedTable], held: [Span]) -> Text {
-  var names = Set<Text>()
-  for input in table.inputs {
-    source = links.find(tables, input.source_id) else continue
-    if not days.common(input.draw.widen_all(source.bad), held).is_empty() { names.add(source.name) }
-  }
-
-  names.keys().join(" and ")
-}
 
 view RebuildsScreen() at "/rebuilds" in Shell {
   live board = await Server.board.current()
