@@ -6,7 +6,7 @@ import json
 import router
 import time { Date }
 import ../../share/refusals
-import ../../src/backfills { Choice, Choices }
+import ../../src/backfills { Choices }
 import ../../src/board { Board, ListedTable }
 import ../../src/catalog { Note }
 import ../../src/impact
@@ -59,11 +59,7 @@ view BackfillForm(tables: [ListedTable], removed_names: Map<Text, Text>, warning
   )
   live attempt = @keeper.attempt
   live lines = @attempt.lines(tables)
-  live stops = decisions.stopping()
-
-  // A press that may have been saved is sent again just as it was, so that it's only saved once.
-  // The changes on the board may be its own.
-  var unanswered: (Progress, Choices)? = none
+  live press = pressing(@keeper, tables, removed_names)
 
   // A note by itself is enough for the device to keep the attempt.
   fn keep(entered: Attempt?) {
@@ -76,50 +72,13 @@ view BackfillForm(tables: [ListedTable], removed_names: Map<Text, Text>, warning
     if note.is_empty() or @kept.is_empty() { @keeper.change(@attempt) }
   }
 
-  fn mark(end: End, is_mistyped: Bool) {
-    if is_mistyped != @attempt.mistyped.has(end) {
-      @keeper.change(@attempt.marking(end, is_mistyped))
-    }
-  }
-
-  // Taking the dates stops the form if one is half typed, and taking the draft tells Autosave that
-  // it was sent.
-  fn record(first: Date?, last: Date?, note: Note, progress: Progress) -> Int {
-    @stops.check_has_looked()
-    choices = match @unanswered {
-      some((sent, choices)) if sent == progress => copy choices
-      else => checked_choices(first, last)
-    }
-
-    await Server.backfills.record(choices, note) catch error {
-      if error.kind is :uncertain { @unanswered = (progress, choices) }
-      surprises = refusals.surprises_in(error.code else "") else fail error
-      @keeper.change(@attempt.having_been_told(surprises))
-      fail @stops.hold(error)
-    }
-  }
-
-  fn checked_choices(first: Date?, last: Date?) -> Choices {
-    if @attempt.mistyped.first() is some(end) { fail date_fields.asking_again(end) }
-    changes = @attempt.changes(tables, removed_names: removed_names)
-    if not changes.is_empty() {
-      @keeper.change(@attempt.having_noticed(tables))
-      fail @stops.hold(calls.invalid(refusals.stop_text(changes)))
-    }
-
-    if first is some(from) and last is some(to) and to < from { fail refusals.out_of_order() }
-
-    chosen = @lines.filter(line => line.is_ticked and not line.days.is_empty())
-    Map.of(chosen, line => (copy line.id, Choice { days: line.days, seen: line.seen }))
-  }
-
   <form
     class="card"
     edits={edit @draft}
     key={warning else 0}
     on.reset={@keeper.start_over()}
     on.submit={
-      number = await record(form)
+      number = await @press.record(@lines, form)
       form.reset()
       router.push("/backfills/{number}")
     }
@@ -139,7 +98,7 @@ view BackfillForm(tables: [ListedTable], removed_names: Map<Text, Text>, warning
           end={:first}
           value={@attempt.first}
           on.input={@keeper.change(Attempt { ..@attempt, first: value })}
-          on.mistyped={mark(:first, value)}
+          on.mistyped={mark(@keeper, :first, value)}
         />
         <OptionalDate
           label="Last day"
@@ -147,23 +106,10 @@ view BackfillForm(tables: [ListedTable], removed_names: Map<Text, Text>, warning
           end={:last}
           value={@attempt.last}
           on.input={@keeper.change(Attempt { ..@attempt, last: value })}
-          on.mistyped={mark(:last, value)}
+          on.mistyped={mark(@keeper, :last, value)}
         />
       </div>
-      <p class="muted">
-        "Tick each table whose days were rebuilt after its ticked inputs. The dates are optional, and cut every row's days."
-      </p>
-      <div class="row">
-        <button type="button" on.click={@keeper.change(@attempt.ticking(true))}>"Tick all"</button>
-        <button type="button" on.click={@keeper.change(@attempt.ticking(false))}>
-          "Untick all"
-        </button>
-      </div>
-      <ul class="list rows">
-        for line in @lines {
-          <LineItem line={line} on.tick={@keeper.change(@attempt.ticking(value, only: line.id))}/>
-        }
-      </ul>
+      <Ticks keeper={@keeper} lines={@lines}/>
       <label>
         "Note"
         <textarea name="note" value={@draft.note.text()} on.input={change_note(value)}></textarea>
@@ -175,11 +121,7 @@ view BackfillForm(tables: [ListedTable], removed_names: Map<Text, Text>, warning
         type="button"
         on.click={
           form.reset()
-          if warning is some(number) {
-            router.push("/warnings/{number}")
-          } else {
-            router.push("/rebuilds")
-          }
+          go_back(warning)
         }
       >
         "Cancel"
@@ -187,6 +129,74 @@ view BackfillForm(tables: [ListedTable], removed_names: Map<Text, Text>, warning
       if not @lines.is_empty() { <button class="primary">"Record backfill"</button> }
     </footer>
   </form>
+}
+
+// Sends a press, unless something has to stop it.
+helper pressing(
+  keeper: attempts.keeping<Attempt>,
+  tables: [ListedTable],
+  removed_names: Map<Text, Text>,
+) {
+  live stops = decisions.stopping()
+
+  // A press that may have been saved is sent again just as it was, so that it's only saved once.
+  // The changes on the board may be its own.
+  var unanswered: (Progress, Choices)? = none
+
+  // Taking the dates stops the form if one is half typed, and taking the draft tells Autosave that
+  // it was sent.
+  pub fn record(lines: [Line], first: Date?, last: Date?, note: Note, progress: Progress) -> Int {
+    @stops.check_has_looked()
+    choices = match @unanswered {
+      some((sent, choices)) if sent == progress => copy choices
+      else => checked_choices(lines, first, last)
+    }
+
+    await Server.backfills.record(choices, note) catch error {
+      if error.kind is :uncertain { @unanswered = (progress, choices) }
+      surprises = refusals.surprises_in(error.code else "") else fail error
+      keeper.change(keeper.attempt.having_been_told(surprises))
+      fail @stops.hold(error)
+    }
+  }
+
+  fn checked_choices(lines: [Line], first: Date?, last: Date?) -> Choices {
+    if keeper.attempt.mistyped.first() is some(end) { fail date_fields.asking_again(end) }
+    changes = keeper.attempt.changes(tables, removed_names: removed_names)
+    if not changes.is_empty() {
+      keeper.change(keeper.attempt.having_noticed(tables))
+      fail @stops.hold(calls.invalid(refusals.stop_text(changes)))
+    }
+
+    if first is some(from) and last is some(to) and to < from { fail refusals.out_of_order() }
+    backfill_rows.choices_of(lines)
+  }
+}
+
+fn mark(keeper: attempts.keeping<Attempt>, end: End, is_mistyped: Bool) {
+  if is_mistyped == keeper.attempt.mistyped.has(end) { return }
+  keeper.change(keeper.attempt.marking(end, is_mistyped))
+}
+
+fn go_back(warning: Int?) {
+  if warning is some(number) { router.push("/warnings/{number}") } else { router.push("/rebuilds") }
+}
+
+view Ticks(keeper: attempts.keeping<Attempt>, lines: [Line]) {
+  <p class="muted">
+    "Tick each table whose days were rebuilt after its ticked inputs. The dates are optional, and cut every row's days."
+  </p>
+  <div class="row">
+    <button type="button" on.click={keeper.change(keeper.attempt.ticking(true))}>"Tick all"</button>
+    <button type="button" on.click={keeper.change(keeper.attempt.ticking(false))}>
+      "Untick all"
+    </button>
+  </div>
+  <ul class="list rows">
+    for line in lines {
+      <LineItem line={line} on.tick={keeper.change(keeper.attempt.ticking(value, only: line.id))}/>
+    }
+  </ul>
 }
 
 view LineItem(line: Line, on.tick: Bool) {

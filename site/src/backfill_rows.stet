@@ -3,6 +3,7 @@ import json { Json }
 import time { Date }
 import ../../share/days { Runs, Span }
 import ../../share/refusals { Surprises }
+import ../../src/backfills { Choice, Choices }
 import ../../src/board { Cause, ListedTable }
 import ./date_fields { End }
 import ./holds { Hold, Source }
@@ -199,4 +200,10 @@ pub fn Attempt.lines(self, tables: [ListedTable]) -> List<Line> {
   }
 
   lines
+}
+
+// Returns what a press sends, which is each ticked row that has days left.
+pub fn choices_of(lines: [Line]) -> Choices {
+  chosen = lines.filter(line => line.is_ticked and not line.days.is_empty())
+  Map.of(chosen, line => (copy line.id, Choice { days: line.days, seen: line.seen }))
 }
